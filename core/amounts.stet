@@ -2,3 +2,34 @@
 
 // A quantity of one resource, in a unit that the user chooses.
 pub type Amount = Int where it >= 0
+
+pub fn zeros(count: Size) -> List<Amount> { List.filled(count, Amount(0)) }
+
+// Returns a resource in which `demand` on top of `used` would pass `limit`. Resources that aren't
+// asked for don't count, even if they're past the limit already.
+pub fn shortage(demand: [Amount], used: [Amount], limit: [Amount]) -> Size? {
+  require demand.size == used.size and demand.size == limit.size
+  claim if result is some(r) {
+    r < demand.size and demand[r] > 0 and used[r] + demand[r] > limit[r]
+  }
+
+  claim if result is none {
+    every r, amount in demand { amount == 0 or used[r] + amount <= limit[r] }
+  }
+
+  for r, amount in demand {
+    if amount > 0 and amount > limit[r] - used[r] { return r }
+  }
+
+  none
+}
+
+pub fn add(edit total: [Amount], more: [Amount]) {
+  require total.size == more.size
+  claim every r, amount in more { total[r] == (old total)[r] + amount }
+
+  for r, amount in more { total[r] += amount }
+}
+
+// The amount of resource r, for claims, which need an answer for any position.
+pub spec fn amount_of(amounts: [Amount], r: Int) -> Int { amounts.get(r) else 0 }

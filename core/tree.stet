@@ -1,0 +1,76 @@
+// The tenants, with their weights and minimums. Inside the package, a tenant is a position here.
+import ./amounts { Amount, amount_of }
+import ./share { Weight }
+
+// Stands above the top-level tenants. Its minimum is the capacity, since every other minimum is
+// carved out of it.
+pub const root: Size = 0
+
+pub data Node {
+  parent: Size?,
+  // The path from the root to this node, with both ends.
+  lineage: List<Size>,
+  children: List<Size> = [],
+  weight: Weight,
+  minimum: List<Amount>,
+  // The total of the children's minimums.
+  reserved: List<Amount>,
+}
+
+pub type Tree { pub readonly resource_count: Size, pub readonly nodes: List<Node> }
+  claim @nodes.size > 0
+  claim every node in @nodes {
+    node.minimum.size == @resource_count and node.reserved.size == @resource_count
+  }
+  claim every at, node in @nodes {
+    if node.parent is some(parent) { parent < at } else { at == root }
+  }
+  // All minimums can be met at once.
+  claim every at, node in @nodes {
+    every r in 0..@resource_count {
+      promised(@nodes, at, r) == node.reserved[r] and node.reserved[r] <= node.minimum[r]
+    }
+  }
+
+// The total of the minimums directly under `parent`.
+pub spec fn promised(nodes: [Node], parent: Int, r: Int) -> Int {
+  nodes.sum(node => if node.parent == parent { amount_of(node.minimum, r) } else { 0 })
+}
+
+// The minimums under one parent would add up to more than it has of this resource.
+pub data Overpromised { resource: Size }
+
+pub fn Tree.new(take capacity: List<Amount>) -> Tree {
+  resource_count = capacity.size
+  reserved = amounts.zeros(resource_count)
+  top = Node { parent: none, lineage: [root], weight: 1, minimum: capacity, reserved }
+  Tree { resource_count, nodes: [top] }
+}
+
+pub fn Tree.capacity(self) -> [Amount] { @nodes[root].minimum }
+
+pub fn Tree.add(edit self, parent: Size, weight: Weight, take minimum: List<Amount>) -> Size {
+  require parent < @nodes.size and minimum.size == @resource_count
+
+  // A minimum is refused only if it can't be met.
+  claim fails == any r, amount in old minimum {
+    promised(old @nodes, parent, r) + amount > (old @nodes)[parent].minimum[r]
+  }
+
+  claim if fails { identical(self, old self) }
+  claim if succeeds {
+    @nodes[result].parent == parent and @nodes[result].minimum == old minimum
+  }
+
+  added = @nodes.size
+  edit above = @nodes[parent]
+  if amounts.shortage(minimum, above.reserved, above.minimum) is some(resource) {
+    fail Overpromised { resource }
+  }
+
+  amounts.add(edit above.reserved, minimum)
+  above.children.push(added)
+  lineage = above.lineage + [added]
+  @nodes.push(Node { parent, lineage, weight, minimum, reserved: amounts.zeros(@resource_count) })
+  added
+}
