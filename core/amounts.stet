@@ -24,11 +24,11 @@ pub fn shortage(demand: [Amount], used: [Amount], limit: [Amount]) -> Size? {
   none
 }
 
-pub fn add(edit total: [Amount], more: [Amount]) {
+pub fn add(edit total: [Amount], more: [Amount], times: Int = 1) {
   require total.size == more.size
-  claim every r, amount in more { total[r] == (old total)[r] + amount }
+  claim every r, amount in more { total[r] == (old total)[r] + times * amount }
 
-  for r, amount in more { total[r] += amount }
+  for r, amount in more { total[r] += times * amount }
 }
 
 // The amount of resource r, for claims, which need an answer for any position.

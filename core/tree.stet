@@ -6,10 +6,26 @@ import ./share { Weight }
 // carved out of it.
 pub const root: Size = 0
 
+// The path from the root to a node, with both ends.
+pub type Lineage { pub readonly nodes: List<Size> }
+  claim @nodes.size > 0 and @nodes[0] == root
+  claim every j in 0..@nodes.size {
+    every i in 0..j { @nodes[i] < @nodes[j] }
+  }
+
+pub fn Lineage.of_root() -> Lineage { Lineage { nodes: [root] } }
+
+pub fn Lineage.last(self) -> Size { @nodes[@nodes.size - 1] }
+
+pub fn Lineage.child(self, node: Size) -> Lineage {
+  require node > @last()
+
+  Lineage { nodes: @nodes + [node] }
+}
+
 pub data Node {
   parent: Size?,
-  // The path from the root to this node, with both ends.
-  lineage: List<Size>,
+  lineage: Lineage,
   children: List<Size> = [],
   weight: Weight,
   minimum: List<Amount>,
@@ -43,7 +59,7 @@ pub data Overpromised { resource: Size }
 pub fn Tree.new(take capacity: List<Amount>) -> Tree {
   resource_count = capacity.size
   reserved = amounts.zeros(resource_count)
-  top = Node { parent: none, lineage: [root], weight: 1, minimum: capacity, reserved }
+  top = Node { parent: none, lineage: Lineage.of_root(), weight: 1, minimum: capacity, reserved }
   Tree { resource_count, nodes: [top] }
 }
 
@@ -70,7 +86,7 @@ pub fn Tree.add(edit self, parent: Size, weight: Weight, take minimum: List<Amou
 
   amounts.add(edit above.reserved, minimum)
   above.children.push(added)
-  lineage = above.lineage + [added]
+  lineage = above.lineage.child(added)
   @nodes.push(Node { parent, lineage, weight, minimum, reserved: amounts.zeros(@resource_count) })
   added
 }

@@ -1,0 +1,56 @@
+// The record of what has been granted. Whatever the policy proposes, only this module can hand out
+// capacity or take it back.
+import ./amounts { Amount }
+import ./tree { root }
+import ./usage { Usage, Work }
+
+pub data Grant { work: Work }
+
+pub type Ledger<Id: Key + Copy + Owned> {
+  pub readonly grants: Map<Id, Grant>,
+  pub readonly held: Usage,
+}
+  claim @held.size > 0
+  claim every _, grant in @grants {
+    every node in grant.work.lineage.nodes { node < @held.size }
+  }
+  // What a tenant is said to hold is exactly the total of its grants and its members' grants.
+  claim every node, row in @held {
+    every r, amount in row {
+      amount == @grants.values().sum(grant => grant.work.charge(node, r))
+    }
+  }
+
+pub fn Ledger.new(resource_count: Size) -> Ledger<Id> {
+  Ledger { grants: Map(), held: usage.empty(1, resource_count) }
+}
+
+// Opens an account for the node that has just been added to the tree.
+pub fn Ledger.add_node(edit self) { @held.push(amounts.zeros(@held[root].size)) }
+
+pub spec fn Ledger.is_within(self, capacity: [Amount]) -> Bool {
+  @held[root].size == capacity.size and every r, whole in capacity { @held[root][r] <= whole }
+}
+
+// Grants the work if it fits in the capacity that's free, and returns whether it did.
+pub fn Ledger.grant(edit self, id: Id, work: Work, capacity: [Amount]) -> Bool {
+  require not @grants.has(id) and work.lineage.last() < @held.size
+  claim if (old self).is_within(capacity) { @is_within(capacity) }
+  claim result == every r, amount in work.demand {
+    amount == 0 or (old @held)[root][r] + amount <= capacity[r]
+  }
+
+  if amounts.shortage(work.demand, @held[root], capacity) is not none { return false }
+  usage.add(edit @held, work)
+  @grants.put(id, Grant { work })
+  true
+}
+
+// Returns false if there's no such grant.
+pub fn Ledger.release(edit self, id: Id) -> Bool {
+  claim result == (old @grants).has(id) and not @grants.has(id)
+
+  grant = @grants.swap_remove(id) else return false
+  usage.subtract(edit @held, grant.work)
+  true
+}

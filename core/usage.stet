@@ -1,0 +1,41 @@
+// Totals of work for each tenant. A group's total includes its members', and the root's everyone's.
+import ./amounts { Amount, amount_of }
+import ./tree { Lineage }
+
+// What a tenant has asked for or been granted. Older work has a lower serial number.
+pub data Work { serial: Size, lineage: Lineage, demand: List<Amount> }
+
+// How much of resource r this work adds to a node's total.
+pub spec fn Work.charge(self, node: Int, r: Int) -> Int {
+  if @lineage.nodes.any(above => above == node) { amount_of(@demand, r) } else { 0 }
+}
+
+// For each node, an amount of each resource.
+pub type Usage = List<List<Amount>>
+
+pub fn empty(node_count: Size, resource_count: Size) -> Usage {
+  List.filled(node_count, amounts.zeros(resource_count))
+}
+
+pub fn add(edit usage: Usage, work: Work) { add_times(edit usage, work, 1) }
+pub fn subtract(edit usage: Usage, work: Work) { add_times(edit usage, work, -1) }
+
+fn add_times(edit usage: Usage, work: Work, times: Int) {
+  claim usage.size == old usage.size
+  claim every node, row in old usage {
+    usage[node].size == row.size
+      and every r, was in row { usage[node][r] == was + times * work.charge(node, r) }
+  }
+
+  for done, above in work.lineage.nodes {
+    invariant usage.size == old usage.size
+    invariant every node, row in old usage {
+      is_done = work.lineage.nodes[..done].any(each => each == node)
+      usage[node].size == row.size and every r, was in row {
+        usage[node][r] == if is_done { was + times * amount_of(work.demand, r) } else { was }
+      }
+    }
+
+    amounts.add(edit usage[above], work.demand, times)
+  }
+}
