@@ -129,9 +129,10 @@ pub fn Scheduler.schedule(edit self) -> List<Event<Request>> {
   requests = @waiting.keys()
   works = @waiting.values()
   var queue = Queue.new(@tree, works, @ledger.held)
-  while queue.next() is some(at) {
+  while queue.next(@ledger.held) is some(turn) {
+    at = turn.at
     if @ledger.grant(requests[at], works[at], @tree.capacity()) {
-      queue.serve(at, @ledger.held)
+      queue.serve(turn, @ledger.held)
       @waiting.swap_remove(requests[at])
       events.push(:granted(requests[at]))
     }
