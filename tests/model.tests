@@ -1,0 +1,70 @@
+// The rules of the spec, written slowly and plainly. It calls none of the package's code.
+
+// Tenants and resources are numbered from 0, and a tenant is only ever under an earlier one.
+pub data Tenant { parent: Int?, weight: Int, minimum: List<Int> }
+
+pub data Job { id: Int, tenant: Int, demand: List<Int> }
+
+pub data Model {
+  capacity: List<Int>,
+  tenants: List<Tenant> = [],
+  // Oldest first.
+  waiting: List<Job> = [],
+  granted: List<Job> = [],
+}
+
+pub fn Model.resources(self) -> List<Int> { List.filled_by(@capacity.size, r => r) }
+
+pub fn Model.members(self, group: Int?) -> List<Int> {
+  List.filled_by(@tenants.size, t => t).filter(t => @tenants[t].parent == group)
+}
+
+// The tenant, and then each group above it.
+pub fn Model.upward(self, tenant: Int) -> List<Int> {
+  var path: List<Int> = [tenant]
+  while @tenants[path[path.size - 1]].parent is some(parent) { path.push(parent) }
+  path
+}
+
+pub fn Model.held(self, tenant: Int, r: Int) -> Int {
+  @granted.filter(job => @upward(job.tenant).has(tenant)).sum(job => job.demand[r])
+}
+
+pub fn Model.free(self, r: Int) -> Int { @capacity[r] - @granted.sum(job => job.demand[r]) }
+
+pub fn Model.fits(self, job: Job) -> Bool { @resources().all(r => job.demand[r] <= @free(r)) }
+
+pub fn Model.is_within_minimum(self, job: Job, tenant: Int) -> Bool {
+  @resources().all(r => {
+    job.demand[r] == 0 or @held(tenant, r) + job.demand[r] <= @tenants[tenant].minimum[r]
+  })
+}
+
+// Whether the job is within the minimum of anyone below `group`.
+pub fn Model.is_claim_below(self, job: Job, group: Int?) -> Bool {
+  path = @upward(job.tenant)
+  below = if group is some(top) { path.find(top) else 0 } else { path.size }
+  path[..below].any(tenant => @is_within_minimum(job, tenant))
+}
+
+// The weighted dominant share, over a denominator that all the tenants have in common.
+fn Model.share(self, tenant: Int) -> Int {
+  var whole = 60  // Every weight up to 5 divides this.
+  for amount in @capacity { whole *= max(amount, 1) }
+  shares = @resources().map(r => @held(tenant, r) * whole / max(@capacity[r], 1))
+  (shares.max() else 0) / @tenants[tenant].weight
+}
+
+pub fn Model.next_grant(self) -> Job? { @choose(none, @waiting.filter(job => @fits(job))) }
+
+fn Model.choose(self, group: Int?, fitting: [Job]) -> Job? {
+  members = @members(group)
+  if members.is_empty() { return fitting.first_where(job => job.tenant == group) }
+  has_claims = @waiting.any(job => @is_claim_below(job, group))
+  eligible = fitting.filter(job => not has_claims or @is_claim_below(job, group))
+  for member in members.sorted_by(member => @share(member)) {
+    if @choose(member, eligible) is some(job) { return job }
+  }
+
+  none
+}
