@@ -1,10 +1,16 @@
 // The record of what has been granted. Whatever the policy proposes, only this module can hand out
 // capacity or take it back.
 import ./amounts { Amount }
-import ./tree { root }
+import ./tree { Tree, root }
 import ./usage { Usage, Work }
 
-pub data Grant { work: Work }
+pub data Grant { work: Work, noticed_at: Moment? = none }
+
+// Whether the grant has had its full notice. This subtracts, since a Moment plus a Duration stops
+// at the end of time, and would come early.
+pub fn Grant.is_due(self, now: Moment, notice: Duration) -> Bool {
+  @noticed_at is some(start) and now - start >= notice
+}
 
 pub type Ledger<Id: Key + Copy + Owned> {
   pub readonly grants: Map<Id, Grant>,
@@ -14,7 +20,8 @@ pub type Ledger<Id: Key + Copy + Owned> {
   claim every _, grant in @grants {
     every node in grant.work.lineage.nodes { node < @held.size }
   }
-  // What a tenant is said to hold is exactly the total of its grants and its members' grants.
+  // What a tenant is said to hold is exactly the total of its grants and its members' grants,
+  // whether or not they're under notice.
   claim every node, row in @held {
     every r, amount in row {
       amount == @grants.values().sum(grant => grant.work.charge(node, r))
@@ -53,4 +60,31 @@ pub fn Ledger.release(edit self, id: Id) -> Bool {
   grant = @grants.swap_remove(id) else return false
   usage.subtract(edit @held, grant.work)
   true
+}
+
+pub fn Ledger.give_notice(edit self, id: Id, now: Moment) { @grants[id].noticed_at = now }
+
+pub fn Ledger.cancel_notice(edit self, id: Id) { @grants[id].noticed_at = none }
+
+// Takes a grant back if it has had its full notice, and returns whether it did.
+pub fn Ledger.revoke_if_due(edit self, id: Id, now: Moment, notice: Duration, tree: Tree) -> Bool {
+  if not @grants[id].is_due(now, notice) { return false }
+  if cuts_into_minimum(@grants[id].work, @held, tree) {
+    panic("a preemption would cut into a minimum")
+  }
+
+  @release(id)
+}
+
+// Whether losing this work would leave its tenant, or a group above, under its minimum in any
+// resource that the work uses.
+pub fn cuts_into_minimum(work: Work, held: Usage, tree: Tree) -> Bool {
+  for node in work.lineage.nodes {
+    if node == root { continue }
+    for r, amount in work.demand {
+      if amount > 0 and held[node][r] - amount < tree.nodes[node].minimum[r] { return true }
+    }
+  }
+
+  false
 }

@@ -26,3 +26,37 @@ test "work has to fit in every resource" {
   expect not ledger.grant("b", work_of(3, [1, 2]), [9, 18])
   expect ledger.grant("b", work_of(3, [8, 1]), [9, 18])
 }
+
+fn tree_with(group_minimum: List<Amount>, member_minimum: List<Amount>) -> Tree {
+  var tree = Tree.new([9, 18])
+  group = tree.add(root, 1, group_minimum)
+  _ = tree.add(group, 1, member_minimum)
+  _ = tree.add(group, 1, [0, 0])
+  tree
+}
+
+test "a grant is held until it has had its full notice" {
+  var ledger = group_with_two_members()
+  tree = tree_with([0, 0], [0, 0])
+  start = Moment.epoch()
+  expect ledger.grant("a", work_of(2, [1, 4]), [9, 18])
+  expect not ledger.revoke_if_due("a", start + 1h, 30s, tree)
+  ledger.give_notice("a", start)
+  expect not ledger.revoke_if_due("a", start + 30s - 1us, 30s, tree)
+  expect ledger.held[root] == [1, 4]
+  expect ledger.revoke_if_due("a", start + 30s, 30s, tree)
+  expect ledger.held[root] == [0, 0]
+}
+
+test "a notice isn't cut short by the end of time" {
+  last = Moment.epoch() + Duration.from_seconds(Int.max_value())
+  expect not Grant { work: work_of(2, [1, 1]), noticed_at: last - 1s }.is_due(last, 30s)
+}
+
+test "a minimum is protected at every level, in each resource that the work uses" {
+  held: Usage = [[4, 1], [4, 1], [4, 1], [0, 0]]
+  expect not cuts_into_minimum(work_of(2, [2, 0]), held, tree_with([2, 5], [2, 5]))
+  expect cuts_into_minimum(work_of(2, [3, 0]), held, tree_with([2, 5], [2, 5]))
+  expect cuts_into_minimum(work_of(2, [2, 1]), held, tree_with([2, 5], [2, 5]))
+  expect cuts_into_minimum(work_of(2, [2, 0]), held, tree_with([3, 0], [0, 0]))
+}
