@@ -5,6 +5,7 @@ pub module
 import ./core/amounts
 import ./core/ledger { Ledger }
 import ./core/queue { Queue }
+import ./core/reclaim
 import ./core/share
 import ./core/tree { Overpromised, Tree, root }
 import ./core/usage { Work }
@@ -15,6 +16,9 @@ pub type Amount = amounts.Amount
 // A tenant with twice its sibling's weight is entitled to twice the dominant share. It's at
 // least 1.
 pub type Weight = share.Weight
+
+// How long a tenant is warned before a grant is taken back.
+pub type Notice = Duration where it >= 0s
 
 // Why a call was refused. A call that's refused changes nothing.
 pub type Refusal<Resource: Key + Copy + Owned> =
@@ -45,9 +49,27 @@ pub Refusal<Resource: Key + Copy + Owned + Shown> is Shown {
   }
 }
 
-pub type Event<Request: Key + Copy + Owned> = | granted(Request)
+pub type Event<Request: Key + Copy + Owned> =
+  | granted(Request)
+  // The grant will be revoked at this deadline, unless it's released or spared first.
+  | noticed(Request, Moment)
+  // The notice is canceled, and the grant goes on.
+  | spared(Request)
+  // The grant is over, and later events may hand its capacity to others. It isn't queued again.
+  | revoked(Request)
 
-pub type Status = waiting | granted
+// What one call of `schedule` did.
+pub data Outcome<Request: Key + Copy + Owned> {
+  // Act on these in order.
+  events: List<Event<Request>>,
+  // When to call `schedule` again, if nothing else changes first.
+  next_deadline: Moment?,
+  // Claims that no room was found for without cutting into a minimum. They shut others out until
+  // enough is released, or they're withdrawn.
+  blocked: List<Request>,
+}
+
+pub type Status = waiting | granted | under_notice(Moment)
 
 // Tenants, resources and requests can be named by any type that can be a Map's key.
 pub type Scheduler<Tenant: Key + Copy + Owned, Resource: Key + Copy + Owned, Request: Key + Copy + Owned> {
@@ -58,12 +80,17 @@ pub type Scheduler<Tenant: Key + Copy + Owned, Resource: Key + Copy + Owned, Req
   ledger: Ledger<Request>,
   waiting: Map<Request, Work> = Map(),
   submitted: Size = 0,
+  notice: Notice,
+  // The grants that were under notice after the last `schedule`, in the order they were chosen.
+  victims: List<Request> = [],
 }
   // No resource is ever overcommitted.
   claim @ledger.is_within(@tree.capacity())
 
-pub fn Scheduler.new(capacity: [(Resource, Amount)]) -> Scheduler<Tenant, Resource, Request>
-    fails Refusal<Resource> {
+pub fn Scheduler.new(
+  capacity: [(Resource, Amount)],
+  notice: Notice,
+) -> Scheduler<Tenant, Resource, Request> fails Refusal<Resource> {
   var resources = Map<Resource, Size>()
   for at, (resource, _) in capacity {
     if resources.put(resource, at) is not none { fail :repeated_resource(resource) }
@@ -73,6 +100,7 @@ pub fn Scheduler.new(capacity: [(Resource, Amount)]) -> Scheduler<Tenant, Resour
     resources,
     tree: Tree.new(capacity.map(((_, amount)) => amount)),
     ledger: Ledger.new(capacity.size),
+    notice,
   }
 }
 
@@ -120,36 +148,26 @@ pub fn Scheduler.withdraw(edit self, request: Request) -> Bool {
   @waiting.swap_remove(request) is not none
 }
 
-// Gives a grant back. Returns false if it isn't held.
+// Gives a grant back. Returns false if it isn't held, as when it has been revoked.
 pub fn Scheduler.release(edit self, request: Request) -> Bool { @ledger.release(request) }
 
-// Grants all that can be granted, and returns what happened, in order.
-pub fn Scheduler.schedule(edit self) -> List<Event<Request>> {
+// Revokes the grants whose deadlines have come, grants all that can be granted, and gives notice to
+// make room for the claims that are left. Call it after any change, and at each deadline.
+pub fn Scheduler.schedule(edit self, now: Moment) -> Outcome<Request> {
   var events = List<Event<Request>>()
-  requests = @waiting.keys()
-  works = @waiting.values()
-  var queue = Queue.new(@tree, works, @ledger.held)
-  while queue.next(@ledger.held) is some(turn) {
-    at = turn.at
-    if @ledger.grant(requests[at], works[at], @tree.capacity()) {
-      queue.serve(turn, @ledger.held)
-      @waiting.swap_remove(requests[at])
-      events.push(:granted(requests[at]))
-    }
-  }
-
-  events
+  @settle_due_notices(now, edit events)
+  @grant_waiting(edit events)
+  plan = @plan()
+  @update_notices(plan.victims, now, edit events)
+  next_deadline = @victims.filter_map(request => @deadline_of(request)).min()
+  Outcome { events, next_deadline, blocked: plan.blocked }
 }
 
 // Returns none for a request that was never made, or is over.
 pub fn Scheduler.status(self, request: Request) -> Status? {
-  if @ledger.grants.has(request) {
-    :granted
-  } else if @waiting.has(request) {
-    :waiting
-  } else {
-    none
-  }
+  if @waiting.has(request) { return :waiting }
+  if @deadline_of(request) is some(deadline) { return :under_notice(deadline) }
+  if @ledger.grants.has(request) { :granted } else { none }
 }
 
 // How much a tenant holds, together with its members.
@@ -161,6 +179,71 @@ pub fn Scheduler.held(self, tenant: Tenant, resource: Resource) -> Amount fails 
 pub fn Scheduler.free(self, resource: Resource) -> Amount fails Refusal<Resource> {
   r = @position_of(resource)
   @tree.capacity()[r] - @ledger.held[root][r]
+}
+
+fn Scheduler.settle_due_notices(edit self, now: Moment, edit events: List<Event<Request>>) {
+  due = @victims.filter(request => {
+    @ledger.grants.get(request) is some(grant) and grant.is_due(now, @notice)
+  })
+
+  if due.is_empty() { return }
+
+  // Much may have changed since the notices were given, so only those in a fresh plan are enforced.
+  for victim in @plan().victims {
+    if @ledger.revoke_if_due(victim, now, @notice, @tree) { events.push(:revoked(victim)) }
+  }
+
+  for request in due { @spare(request, edit events) }
+}
+
+fn Scheduler.grant_waiting(edit self, edit events: List<Event<Request>>) {
+  requests = @waiting.keys()
+  works = @waiting.values()
+  var queue = Queue.new(@tree, works, @ledger.held)
+  while queue.next(@ledger.held) is some(turn) {
+    request = requests[turn.at]
+    if @ledger.grant(request, works[turn.at], @tree.capacity()) {
+      queue.serve(turn, @ledger.held)
+      @waiting.swap_remove(request)
+      events.push(:granted(request))
+    }
+  }
+}
+
+// Leaves exactly these grants under notice. Those that were already keep their deadlines.
+fn Scheduler.update_notices(
+  edit self,
+  victims: [Request],
+  now: Moment,
+  edit events: List<Event<Request>>,
+) {
+  is_victim = Set.of(victims)
+  for request in replace(edit @victims, copy victims) {
+    if not is_victim.has(request) { @spare(request, edit events) }
+  }
+
+  for request in victims {
+    if @deadline_of(request) is none {
+      @ledger.give_notice(request, now)
+      events.push(:noticed(request, now + @notice))
+    }
+  }
+}
+
+// Cancels a request's notice, if it still has one.
+fn Scheduler.spare(edit self, request: Request, edit events: List<Event<Request>>) {
+  if @deadline_of(request) is none { return }
+  @ledger.cancel_notice(request)
+  events.push(:spared(request))
+}
+
+fn Scheduler.plan(self) -> reclaim.Plan<Request> {
+  reclaim.plan(@tree, @ledger, @waiting, @victims)
+}
+
+fn Scheduler.deadline_of(self, request: Request) -> Moment? {
+  grant = try @ledger.grants.get(request)
+  grant.noticed_at.map(start => start + @notice)
 }
 
 fn Scheduler.has_own_work(self, node: Size) -> Bool {

@@ -5,8 +5,9 @@
 // members have none then offers just the work that's within its own minimum. With no claims at all,
 // that node is the root, whose minimum is the capacity.
 //
-// A Queue lasts for one pass over a list of work, during which usage only grows. So work that
-// doesn't fit, or isn't a claim of some node, stays that way until the pass is over.
+// A Queue lasts for one pass over a list of work. Granting only adds to usage, so it never looks
+// back for work that has come to fit or become a claim. If usage does fall, as it does in a plan to
+// preempt, that work is left for the next pass.
 import ./amounts
 import ./share { Share }
 import ./tree { Tree, root }
@@ -57,6 +58,8 @@ pub fn Queue.new(tree: Tree, works: [Work], held: Usage) -> Queue {
   queue.line_up(root, held)
   queue
 }
+
+pub fn Queue.has_claims(self) -> Bool { @lines[root].claiming_members > 0 }
 
 // Offers the work whose turn it is. If the caller doesn't `serve` it, the turn passes on, but a
 // claim still shuts others out.

@@ -2,7 +2,7 @@ import ./helpers { Cluster, both, cpu, run, submit_many }
 
 // From "Dominant Resource Fairness" by Ghodsi and others, 2011, table 1.
 test "the example of the original paper" {
-  var cluster = Cluster.new(both(9, 18))
+  var cluster = Cluster.new(both(9, 18), 30s)
   cluster.add_tenant("b")
   cluster.add_tenant("a")
   submit_many(edit cluster, "a", 9, both(1, 4))
@@ -13,26 +13,26 @@ test "the example of the original paper" {
 }
 
 test "capacity is shared in proportion to weight" {
-  var cluster = Cluster.new(cpu(12))
+  var cluster = Cluster.new(cpu(12), 30s)
   cluster.add_tenant("a", weight: 3)
   cluster.add_tenant("b")
   for tenant in ["a", "b"] { submit_many(edit cluster, tenant, 12, cpu(1)) }
-  _ = cluster.schedule()
+  _ = run(edit cluster)
   expect cluster.held("a", "cpu") == 9 and cluster.held("b", "cpu") == 3
 }
 
 test "a group gains nothing by having more members" {
-  var cluster = Cluster.new(cpu(12))
+  var cluster = Cluster.new(cpu(12), 30s)
   cluster.add_tenant("group")
   for member in ["a", "b", "c"] { cluster.add_tenant(member, parent: "group") }
   cluster.add_tenant("d")
   for tenant in ["a", "b", "c", "d"] { submit_many(edit cluster, tenant, 12, cpu(1)) }
-  _ = cluster.schedule()
+  _ = run(edit cluster)
   expect ["group", "a", "b", "c", "d"].map(tenant => cluster.held(tenant, "cpu")) == [6, 2, 2, 2, 6]
 }
 
 test "a request that doesn't fit holds up nobody, and is granted once it does" {
-  var cluster = Cluster.new(cpu(10))
+  var cluster = Cluster.new(cpu(10), 30s)
   cluster.add_tenant("a")
   cluster.add_tenant("b")
   cluster.submit("first", "b", cpu(6))
@@ -47,7 +47,7 @@ test "a request that doesn't fit holds up nobody, and is granted once it does" {
 }
 
 test "only a waiting request can be withdrawn, and only a grant released" {
-  var cluster = Cluster.new(cpu(1))
+  var cluster = Cluster.new(cpu(1), 30s)
   cluster.add_tenant("a")
   submit_many(edit cluster, "a", 4, cpu(1))
   expect run(edit cluster) == "+a1"
@@ -60,7 +60,7 @@ test "only a waiting request can be withdrawn, and only a grant released" {
 }
 
 test "a request that could never be granted or told apart is refused" {
-  var cluster = Cluster.new(cpu(4))
+  var cluster = Cluster.new(cpu(4), 30s)
   cluster.add_tenant("group")
   cluster.add_tenant("a", parent: "group")
   expect cluster.submit("job", "nobody", cpu(1)) fails :unknown_tenant
@@ -70,6 +70,6 @@ test "a request that could never be granted or told apart is refused" {
   for _ in ["while it waits", "once it's granted"] {
     expect cluster.submit("job", "a", cpu(1)) fails :request_exists
     expect cluster.add_tenant("b", parent: "a") fails :tenant_has_requests
-    _ = cluster.schedule()
+    _ = run(edit cluster)
   }
 }

@@ -13,11 +13,18 @@ pub fn submit_many(edit cluster: Cluster, tenant: Text, count: Size, demand: [(T
   for n in 1..=count { cluster.submit("{tenant}{n}", tenant, demand) }
 }
 
-// Schedules, and describes what happened, as in "+a1 +b1" for two grants.
-pub fn run(edit cluster: Cluster) -> Text {
-  words = cluster.schedule().map(event => match event {
+pub fn at(seconds: Int) -> Moment { Moment.from_seconds(seconds) }
+
+// Schedules, and describes what happened: +a1 is a grant, !a1@30 a notice and its deadline, ~a1 a
+// grant that's spared, -a1 one that's revoked, and ?a1 a claim that's blocked.
+pub fn run(edit cluster: Cluster, seconds: Int = 0) -> Text {
+  outcome = cluster.schedule(at(seconds))
+  words = outcome.events.map(event => match event {
     :granted(request) => "+{request}"
+    :noticed(request, deadline) => "!{request}@{deadline.seconds()}"
+    :spared(request) => "~{request}"
+    :revoked(request) => "-{request}"
   })
 
-  words.join(" ")
+  (words + outcome.blocked.map(request => "?{request}")).join(" ")
 }

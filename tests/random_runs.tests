@@ -12,7 +12,7 @@ fn named(amounts: [Int]) -> List<(Int, Amount)> {
 fn Run.new(seed: u64) -> Run {
   var rng = random.new(seed)
   capacity = List.filled_by(1 + rng.below(3), _ => rng.below(25))
-  Run { rng, scheduler: Scheduler.new(named(capacity)), model: Model { capacity } }
+  Run { rng, scheduler: Scheduler.new(named(capacity), 30s), model: Model { capacity } }
 }
 
 fn Run.add_tenant(edit self) {
@@ -59,9 +59,11 @@ fn Run.finish(edit self) {
 }
 
 fn Run.schedule(edit self) {
-  for event in @scheduler.schedule() {
+  for event in @scheduler.schedule(Moment.epoch()).events {
     match event {
       :granted(id) => @check_grant(id)
+      :noticed(_, _) | :spared(_) => {}
+      :revoked(id) => panic("request {id} was revoked, though no time has passed")
     }
   }
 

@@ -1,7 +1,7 @@
 import ./helpers { Cluster, both }
 
 test "top-level minimums may use all of the capacity, but no more" {
-  var cluster = Cluster.new(both(10, 20))
+  var cluster = Cluster.new(both(10, 20), 30s)
   cluster.add_tenant("a", minimum: [("cpu", 6), ("memory", 15)])
   expect cluster.add_tenant("b", minimum: [
     ("cpu", 4),
@@ -12,7 +12,7 @@ test "top-level minimums may use all of the capacity, but no more" {
 }
 
 test "a member's minimum is carved out of its group's" {
-  var cluster = Cluster.new(both(10, 20))
+  var cluster = Cluster.new(both(10, 20), 30s)
   cluster.add_tenant("group", minimum: [("cpu", 6)])
   cluster.add_tenant("a", parent: "group", minimum: [("cpu", 4)])
   expect cluster.add_tenant("b", parent: "group", minimum: [
@@ -25,14 +25,14 @@ test "a member's minimum is carved out of its group's" {
 
 test "minimums whose total would overflow are refused" {
   most = Int.max_value()
-  var cluster = Cluster.new([("bytes", most)])
+  var cluster = Cluster.new([("bytes", most)], 30s)
   cluster.add_tenant("a", minimum: [("bytes", most)])
   expect cluster.add_tenant("b", minimum: [("bytes", most)]) fails :minimums_cannot_be_met("bytes")
 }
 
 test "unknown and repeated names are refused" {
-  expect Cluster.new([("cpu", 1), ("cpu", 2)]) fails :repeated_resource("cpu")
-  var cluster = Cluster.new(both(10, 20))
+  expect Cluster.new([("cpu", 1), ("cpu", 2)], 30s) fails :repeated_resource("cpu")
+  var cluster = Cluster.new(both(10, 20), 30s)
   cluster.add_tenant("a")
   expect cluster.add_tenant("a") fails :tenant_exists
   expect cluster.add_tenant("b", parent: "b") fails :unknown_tenant

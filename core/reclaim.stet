@@ -1,0 +1,145 @@
+// Chooses which grants to take back, so that the claims that are waiting can be served.
+//
+// The plan is made afresh each time, so a notice lasts only while it's needed and safe. Grants that
+// are under notice are tried first, in the order that they were chosen. So if nothing has changed,
+// the same ones are chosen again, and their deadlines stand.
+import ./amounts { Amount }
+import ./ledger { Ledger, cuts_into_minimum }
+import ./queue { Queue }
+import ./tree { Tree, root }
+import ./usage { Usage, Work }
+
+pub data Plan<Id: Key + Copy + Owned> {
+  victims: List<Id> = [],
+  // The claims that no room could be made for.
+  blocked: List<Id> = [],
+}
+
+// `earlier` is the victims of the last plan.
+pub fn plan<Id: Key + Copy + Owned>(
+  tree: Tree,
+  ledger: Ledger<Id>,
+  waiting: Map<Id, Work>,
+  earlier: [Id],
+) -> Plan<Id> {
+  requests = waiting.values()
+  var claims = Queue.new(tree, requests, ledger.held)
+  if not claims.has_claims() { return Plan {} }
+
+  grants = ledger.grants.map((_, grant) => grant.work)
+  noticed = earlier
+    .filter_map(id => ledger.grants.position(id).map(at => Size(at)))
+    .filter(at => ledger.grants.value_at(at).noticed_at is not none)
+
+  candidates = candidates_in_order(tree, grants, noticed)
+  var planner = Planner { tree, grants, candidates, kept: ledger.held, planned: ledger.held }
+  var blocked = List<Id>()
+
+  // Claims are planned in the order that they'd be granted. That leaves out those that earlier ones
+  // would push beyond the minimum, and those that a blocked one shuts out.
+  while claims.next(planner.planned) is some(turn) and turn.guarantor != root {
+    if planner.make_room(requests[turn.at].demand) {
+      usage.add(edit planner.planned, requests[turn.at])
+      claims.serve(turn, planner.planned)
+    } else {
+      blocked.push(waiting.key_at(turn.at))
+    }
+  }
+
+  Plan { victims: planner.victims.map(at => ledger.grants.key_at(at)), blocked }
+}
+
+// Returns the positions of the grants, with the first to be tried at the end. Apart from those
+// under notice, that's the order in which an empty scheduler would grant them, so the least fair go
+// first.
+fn candidates_in_order(tree: Tree, grants: [Work], noticed: [Size]) -> List<Size> {
+  is_noticed = Set.of(noticed)
+  var order = List<Size>()
+  var held = usage.empty(tree.nodes.size, tree.resource_count)
+  var queue = Queue.new(tree, grants, held)
+  while queue.next(held) is some(turn) {
+    usage.add(edit held, grants[turn.at])
+    queue.serve(turn, held)
+    if not is_noticed.has(turn.at) { order.push(turn.at) }
+  }
+
+  order + noticed.reversed()
+}
+
+type Planner {
+  tree: read Tree,
+  grants: [Work],
+  // The positions of the grants that haven't been chosen, with the first to be tried at the end.
+  candidates: List<Size>,
+  victims: List<Size> = [],
+  // What's held once the victims are gone.
+  kept: Usage,
+  // The same, once the claims that have been planned so far are granted too.
+  planned: Usage,
+}
+
+// Chooses victims until the demand fits. If it can't be made to fit, it chooses none.
+fn Planner.make_room(edit self, demand: [Amount]) -> Bool {
+  var taken = List<Size>(), untried = @candidates.size
+  while not @fits(demand) {
+    if untried == 0 {
+      for at in taken { @give_back(at) }
+      return false
+    }
+
+    untried -= 1
+    if @is_worth_taking(untried, demand) {
+      @take_away(untried)
+      taken.push(untried)
+    }
+  }
+
+  @choose_needed(taken, demand)
+  true
+}
+
+fn Planner.is_worth_taking(self, candidate: Size, demand: [Amount]) -> Bool {
+  grant = @grants[@candidates[candidate]]
+  for r, amount in demand {
+    if grant.demand[r] > 0 and amount > @tree.capacity()[r] - @planned[root][r] {
+      return not cuts_into_minimum(grant, @kept, @tree)
+    }
+  }
+
+  false
+}
+
+// Turns the candidates that were taken into victims, apart from any that later ones made needless.
+fn Planner.choose_needed(edit self, taken: [Size], demand: [Amount]) {
+  var needed = List<Size>()
+  for candidate in reverse taken {
+    if @fits_beside(@grants[@candidates[candidate]], demand) {
+      @give_back(candidate)
+    } else {
+      needed.push(candidate)
+    }
+  }
+
+  for candidate in reverse needed { @victims.push(@candidates.remove(candidate)) }
+}
+
+fn Planner.fits(self, demand: [Amount]) -> Bool {
+  amounts.shortage(demand, @planned[root], @tree.capacity()) is none
+}
+
+// Whether there's room for both.
+fn Planner.fits_beside(self, grant: Work, demand: [Amount]) -> Bool {
+  every r, whole in @tree.capacity() { grant.demand[r] <= whole - @planned[root][r] - demand[r] }
+}
+
+fn Planner.take_away(edit self, candidate: Size) {
+  grant = @grants[@candidates[candidate]]
+  usage.subtract(edit @kept, grant)
+  usage.subtract(edit @planned, grant)
+}
+
+fn Planner.give_back(edit self, candidate: Size) {
+  grant = @grants[@candidates[candidate]]
+  usage.add(edit @kept, grant)
+  usage.add(edit @planned, grant)
+}

@@ -1,0 +1,84 @@
+import ./helpers { Cluster, at, both, cpu, run, submit_many }
+
+// b, whose minimum is 4, has borrowed all 10 processors as five grants, and a is owed 6.
+fn lent_out() -> Cluster {
+  var cluster = Cluster.new(cpu(10), 30s)
+  cluster.add_tenant("a", minimum: cpu(6))
+  cluster.add_tenant("b", minimum: cpu(4))
+  submit_many(edit cluster, "b", 5, cpu(2))
+  _ = run(edit cluster)
+  cluster
+}
+
+test "capacity under notice is held until its deadline, and then goes to the claim" {
+  var cluster = lent_out()
+  cluster.submit("claim", "a", cpu(3))
+  expect run(edit cluster, 10) == "!b5@40 !b4@40"
+  early = cluster.schedule(at(40) - 1us)
+  expect early.events.is_empty() and early.next_deadline == at(40)
+  expect cluster.held("b", "cpu") == 10 and cluster.status("b5") == :under_notice(at(40))
+  expect run(edit cluster, 40) == "-b5 -b4 +claim"
+  expect cluster.status("b5") is none and cluster.schedule(at(40)).next_deadline is none
+}
+
+test "capacity that's released early is kept for the claim" {
+  var cluster = lent_out()
+  cluster.submit("claim", "a", cpu(4))
+  expect run(edit cluster) == "!b5@30 !b4@30"
+  expect cluster.release("b5")
+  cluster.submit("b5", "b", cpu(2))
+  expect run(edit cluster, 5) == ""
+  expect cluster.release("b4")
+  expect run(edit cluster, 6) == "+claim"
+}
+
+test "room is made only for as many claims as fit within the minimum together" {
+  var cluster = lent_out()
+  submit_many(edit cluster, "a", 5, cpu(4))
+  expect run(edit cluster) == "!b5@30 !b4@30"
+}
+
+test "a notice that's no longer needed is canceled, even at its deadline" {
+  var cluster = lent_out()
+  cluster.submit("claim", "a", cpu(2))
+  expect run(edit cluster) == "!b5@30"
+  expect cluster.withdraw("claim")
+  expect run(edit cluster, each(5, 30)) == "~b5"
+  expect cluster.status("b5") == :granted
+}
+
+test "a notice is canceled if its grant has come to be within the minimum" {
+  var cluster = Cluster.new(cpu(10), 30s)
+  cluster.add_tenant("a", minimum: cpu(6))
+  cluster.add_tenant("b", minimum: cpu(2))
+  cluster.submit("small", "b", cpu(2))
+  cluster.submit("large", "b", cpu(8))
+  expect run(edit cluster) == "+small +large"
+  cluster.submit("claim", "a", cpu(6))
+  expect run(edit cluster) == "!large@30"
+  expect cluster.release("small")
+  expect run(edit cluster, 30) == "~large ?claim"
+}
+
+test "the largest borrower gives back first, and only what helps" {
+  var cluster = Cluster.new(both(10, 10), 30s)
+  cluster.add_tenant("a", minimum: cpu(4))
+  for tenant in ["b", "c", "d"] { cluster.add_tenant(tenant) }
+  submit_many(edit cluster, "b", 4, cpu(1))
+  submit_many(edit cluster, "c", 6, cpu(1))
+  submit_many(edit cluster, "d", 10, both(0, 1))
+  _ = run(edit cluster)
+  cluster.submit("claim", "a", cpu(4))
+  expect run(edit cluster) == "!c6@30 !c5@30 !c4@30 !b4@30"
+}
+
+test "a small grant is left alone if a larger one has to go anyway" {
+  var cluster = Cluster.new(cpu(10), 30s)
+  cluster.add_tenant("a", minimum: cpu(5))
+  cluster.add_tenant("b")
+  cluster.submit("large", "b", cpu(9))
+  cluster.submit("small", "b", cpu(1))
+  _ = run(edit cluster)
+  cluster.submit("claim", "a", cpu(5))
+  expect run(edit cluster) == "!large@30"
+}
