@@ -33,7 +33,9 @@ pub fn plan<Id: Key + Copy + Owned>(
 
   candidates = candidates_in_order(tree, grants, noticed)
   var planner = Planner { tree, grants, candidates, kept: ledger.held, planned: ledger.held }
-  var blocked = List<Id>()
+
+  // A claim can come up again, for a group above its first guarantor.
+  var blocked = Set<Id>()
 
   // Claims are planned in the order that they'd be granted. That leaves out those that earlier ones
   // would push beyond the minimum, and those that a blocked one shuts out.
@@ -41,12 +43,13 @@ pub fn plan<Id: Key + Copy + Owned>(
     if planner.make_room(requests[turn.at].demand) {
       usage.add(edit planner.planned, requests[turn.at])
       claims.serve(turn, planner.planned)
+      blocked.swap_remove(waiting.key_at(turn.at))
     } else {
-      blocked.push(waiting.key_at(turn.at))
+      blocked.add(waiting.key_at(turn.at))
     }
   }
 
-  Plan { victims: planner.victims.map(at => ledger.grants.key_at(at)), blocked }
+  Plan { victims: planner.victims.map(at => ledger.grants.key_at(at)), blocked: blocked.keys() }
 }
 
 // Returns the positions of the grants, with the first to be tried at the end. Apart from those

@@ -3,7 +3,7 @@
 // Tenants and resources are numbered from 0, and a tenant is only ever under an earlier one.
 pub data Tenant { parent: Int?, weight: Int, minimum: List<Int> }
 
-pub data Job { id: Int, tenant: Int, demand: List<Int> }
+pub data Job { id: Int, tenant: Int, demand: List<Int>, deadline: Moment? = none }
 
 pub data Model {
   capacity: List<Int>,
@@ -67,4 +67,22 @@ fn Model.choose(self, group: Int?, fitting: [Job]) -> Job? {
   }
 
   none
+}
+
+pub fn Model.claims(self) -> List<Job> { @waiting.filter(job => @is_claim_below(job, none)) }
+
+pub fn Model.without(self, victims: [Job]) -> Model {
+  Model { ..self, granted: @granted.filter(job => not victims.any(victim => victim.id == job.id)) }
+}
+
+// The tenants that would lose anything within their minimums, if these grants were taken.
+pub fn Model.cut_by(self, victims: [Job]) -> List<Int> {
+  after = @without(victims)
+  List.filled_by(@tenants.size, t => t).filter(t => {
+    @resources().any(r => after.held(t, r) < min(@held(t, r), @tenants[t].minimum[r]))
+  })
+}
+
+pub fn Model.may_preempt(self, victims: [Job]) -> Bool {
+  victims.is_empty() or (not @claims().is_empty() and @cut_by(victims).is_empty())
 }

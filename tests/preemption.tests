@@ -82,3 +82,16 @@ test "a small grant is left alone if a larger one has to go anyway" {
   cluster.submit("claim", "a", cpu(5))
   expect run(edit cluster) == "!large@30"
 }
+
+test "a claim on both its own minimum and its group's is reported as blocked only once" {
+  var cluster = Cluster.new(cpu(10), 30s)
+  cluster.add_tenant("group", minimum: cpu(8))
+  cluster.add_tenant("a", parent: "group", minimum: cpu(5))
+  cluster.add_tenant("b", minimum: cpu(2))
+  cluster.submit("b1", "b", cpu(7))
+  cluster.submit("b2", "b", cpu(3))
+  _ = run(edit cluster)
+  cluster.submit("large", "a", cpu(5))
+  cluster.submit("small", "a", cpu(1))
+  expect run(edit cluster) == "!b2@30 ?large"
+}

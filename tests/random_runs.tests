@@ -1,9 +1,17 @@
 // Drives a scheduler with random tenants and work, and checks all that it does against the model.
-import fairshare { Amount, Scheduler, Weight }
+import fairshare { Amount, Outcome, Scheduler, Weight }
 import random
 import ./model { Job, Model, Tenant }
 
-type Run { rng: random.Rng, scheduler: Scheduler<Int, Int, Int>, model: Model, next_id: Int = 0 }
+const notice = 30s
+
+type Run {
+  rng: random.Rng,
+  scheduler: Scheduler<Int, Int, Int>,
+  model: Model,
+  next_id: Int = 0,
+  now: Moment = Moment.epoch(),
+}
 
 fn named(amounts: [Int]) -> List<(Int, Amount)> {
   List.filled_by(amounts.size, r => (r, Amount(amounts[r])))
@@ -12,7 +20,7 @@ fn named(amounts: [Int]) -> List<(Int, Amount)> {
 fn Run.new(seed: u64) -> Run {
   var rng = random.new(seed)
   capacity = List.filled_by(1 + rng.below(3), _ => rng.below(25))
-  Run { rng, scheduler: Scheduler.new(named(capacity), 30s), model: Model { capacity } }
+  Run { rng, scheduler: Scheduler.new(named(capacity), notice), model: Model { capacity } }
 }
 
 fn Run.add_tenant(edit self) {
@@ -58,23 +66,66 @@ fn Run.finish(edit self) {
   @model.waiting.retain(job => job.id != id)
 }
 
-fn Run.schedule(edit self) {
-  for event in @scheduler.schedule(Moment.epoch()).events {
+fn Run.schedule(edit self) -> Outcome<Int> {
+  before = copy @model
+  var revoked = List<Job>()
+  outcome = @scheduler.schedule(@now)
+  for event in outcome.events {
     match event {
       :granted(id) => @check_grant(id)
-      :noticed(_, _) | :spared(_) => {}
-      :revoked(id) => panic("request {id} was revoked, though no time has passed")
+      :noticed(id, deadline) => {
+        expect @grant(id).deadline is none and deadline == @now + notice
+        @grant(id).deadline = deadline
+      }
+      :spared(id) => {
+        expect @grant(id).deadline is not none
+        @grant(id).deadline = none
+      }
+      :revoked(id) => {
+        expect @is_due(@grant(id))
+        revoked.push(@grant(id))
+        @model.granted.retain(job => job.id != id)
+      }
     }
   }
 
-  expect @model.next_grant() is none
+  expect before.may_preempt(revoked)
+  expect @model.may_preempt(@model.granted.filter(job => job.deadline is not none))
+  expect @model.next_grant() is none and not @model.granted.any(job => @is_due(job))
+  expect outcome.next_deadline == @model.granted.filter_map(job => job.deadline).min()
+  expect outcome.blocked.all(id => @model.claims().any(job => job.id == id))
+  expect Set.of(outcome.blocked).size == outcome.blocked.size
+  outcome
 }
 
 fn Run.check_grant(edit self, id: Int) {
+  expect not @model.granted.any(job => @is_due(job))
   job = @model.next_grant() else panic("request {id} was granted when nothing was eligible")
   expect id == job.id
   @model.waiting.retain(other => other.id != id)
   @model.granted.push(job)
+}
+
+fn Run.grant(self, id: Int) -> edit Job {
+  @model.granted.first_where(job => job.id == id) else panic("request {id} isn't granted")
+}
+
+fn Run.is_due(self, job: Job) -> Bool { job.deadline is some(deadline) and deadline <= @now }
+
+// Leaves the scheduler alone until it has no deadlines. Each claim is then served, or said to be
+// blocked, or is behind one that is.
+fn Run.settle(edit self) {
+  for _ in 0..10 {
+    outcome = @schedule()
+    if outcome.next_deadline is some(deadline) {
+      @now = deadline
+    } else {
+      expect @model.claims().is_empty() == outcome.blocked.is_empty()
+      return
+    }
+  }
+
+  panic("the notices never end")
 }
 
 fn Run.check_totals(self) {
@@ -88,16 +139,23 @@ fn Run.check_totals(self) {
 
 test "the scheduler keeps the rules of the model" (seed: u64) {
   set_time_limit(120s)
+  check_run(seed)
+}
+
+fn check_run(seed: u64) {
   var run = Run.new(seed)
   for _ in 0..2 + run.rng.below(8) { run.add_tenant() }
-  for _ in 0..60 {
+  for _ in 0..80 {
     match run.rng.below(20) {
       0 => run.add_tenant()
       1..=6 => run.submit()
       7..=12 => run.finish()
-      else => run.schedule()
+      // Now and then, the clock goes back.
+      13..=15 => run.now += (run.rng.below(6) - 1) * 10s
+      else => _ = run.schedule()
     }
   }
 
+  run.settle()
   run.check_totals()
 }
