@@ -81,15 +81,19 @@ pub type Scheduler<Tenant: Key + Copy + Owned, Resource: Key + Copy + Owned, Req
   waiting: Map<Request, Work> = Map(),
   submitted: Size = 0,
   notice: Notice,
+  search_limit: Size,
   // The grants that were under notice after the last `schedule`, in the order they were chosen.
   victims: List<Request> = [],
 }
   // No resource is ever overcommitted.
   claim @ledger.is_within(@tree.capacity())
 
+// If the first choice of grants to preempt doesn't make room for a claim, other combinations are
+// tried. `search_limit` is how many more looks at a grant that may take, for all claims together.
 pub fn Scheduler.new(
   capacity: [(Resource, Amount)],
   notice: Notice,
+  search_limit: Size = 100_000,
 ) -> Scheduler<Tenant, Resource, Request> fails Refusal<Resource> {
   var resources = Map<Resource, Size>()
   for at, (resource, _) in capacity {
@@ -101,6 +105,7 @@ pub fn Scheduler.new(
     tree: Tree.new(capacity.map(((_, amount)) => amount)),
     ledger: Ledger.new(capacity.size),
     notice,
+    search_limit,
   }
 }
 
@@ -238,7 +243,7 @@ fn Scheduler.spare(edit self, request: Request, edit events: List<Event<Request>
 }
 
 fn Scheduler.plan(self) -> reclaim.Plan<Request> {
-  reclaim.plan(@tree, @ledger, @waiting, @victims)
+  reclaim.plan(@tree, @ledger, @waiting, @victims, @search_limit)
 }
 
 fn Scheduler.deadline_of(self, request: Request) -> Moment? {

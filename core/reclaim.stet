@@ -21,6 +21,7 @@ pub fn plan<Id: Key + Copy + Owned>(
   ledger: Ledger<Id>,
   waiting: Map<Id, Work>,
   earlier: [Id],
+  retries: Size,
 ) -> Plan<Id> {
   requests = waiting.values()
   var claims = Queue.new(tree, requests, ledger.held)
@@ -32,7 +33,14 @@ pub fn plan<Id: Key + Copy + Owned>(
     .filter(at => ledger.grants.value_at(at).noticed_at is not none)
 
   candidates = candidates_in_order(tree, grants, noticed)
-  var planner = Planner { tree, grants, candidates, kept: ledger.held, planned: ledger.held }
+  var planner = Planner {
+    tree,
+    grants,
+    candidates,
+    kept: ledger.held,
+    planned: ledger.held,
+    retries,
+  }
 
   // A claim can come up again, for a group above its first guarantor.
   var blocked = Set<Id>()
@@ -79,21 +87,30 @@ type Planner {
   kept: Usage,
   // The same, once the claims that have been planned so far are granted too.
   planned: Usage,
+  // How many more candidates may be looked at again.
+  retries: Size,
 }
 
 // Chooses victims until the demand fits. If it can't be made to fit, it chooses none.
+//
+// Taking a small grant can put a tenant's larger one out of reach, so this backtracks. The problem
+// is as hard as subset sum, and once `retries` has run out, only the first attempt is made.
 fn Planner.make_room(edit self, demand: [Amount]) -> Bool {
   var taken = List<Size>(), untried = @candidates.size
   while not @fits(demand) {
-    if untried == 0 {
-      for at in taken { @give_back(at) }
-      return false
-    }
-
-    untried -= 1
-    if @is_worth_taking(untried, demand) {
-      @take_away(untried)
-      taken.push(untried)
+    if untried > 0 {
+      untried -= 1
+      if @is_worth_taking(untried, demand) {
+        @take_away(untried)
+        taken.push(untried)
+      }
+    } else {
+      last = taken.pop() else return false
+      @give_back(last)
+      if last <= @retries {
+        @retries -= last
+        untried = last
+      }
     }
   }
 

@@ -86,3 +86,11 @@ pub fn Model.cut_by(self, victims: [Job]) -> List<Int> {
 pub fn Model.may_preempt(self, victims: [Job]) -> Bool {
   victims.is_empty() or (not @claims().is_empty() and @cut_by(victims).is_empty())
 }
+
+// Whether preempting `chosen`, and any of `others` too, would make room for the claim.
+pub fn Model.can_make_room(self, job: Job, chosen: [Job], others: [Job]) -> Bool {
+  if not @may_preempt(chosen) or not @without(chosen).without(others).fits(job) { return false }
+  if @without(chosen).fits(job) { return true }
+  next = others.first() else return false
+  @can_make_room(job, copy chosen + [next], others[1..]) or @can_make_room(job, chosen, others[1..])
+}

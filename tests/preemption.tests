@@ -88,10 +88,25 @@ test "a claim on both its own minimum and its group's is reported as blocked onl
   cluster.add_tenant("group", minimum: cpu(8))
   cluster.add_tenant("a", parent: "group", minimum: cpu(5))
   cluster.add_tenant("b", minimum: cpu(2))
-  cluster.submit("b1", "b", cpu(7))
-  cluster.submit("b2", "b", cpu(3))
+  cluster.submit("b1", "b", cpu(9))
+  cluster.submit("b2", "b", cpu(1))
   _ = run(edit cluster)
   cluster.submit("large", "a", cpu(5))
   cluster.submit("small", "a", cpu(1))
   expect run(edit cluster) == "!b2@30 ?large"
+}
+
+test "another combination is tried if the first choice leaves too little to take" {
+  search_limit = each(0, 100)
+  var cluster = Cluster.new(cpu(10), 30s, Size(search_limit))
+  cluster.add_tenant("a", minimum: cpu(6))
+  cluster.add_tenant("b", minimum: cpu(3))
+  cluster.submit("kept", "b", cpu(2))
+  cluster.submit("large", "b", cpu(6))
+  cluster.submit("small", "b", cpu(2))
+  _ = run(edit cluster)
+
+  // Once "small" is gone, taking "large" would leave b with 2.
+  cluster.submit("claim", "a", cpu(6))
+  expect run(edit cluster) == if search_limit == 0 { "?claim" } else { "!large@30" }
 }

@@ -95,6 +95,9 @@ fn Run.schedule(edit self) -> Outcome<Int> {
   expect outcome.next_deadline == @model.granted.filter_map(job => job.deadline).min()
   expect outcome.blocked.all(id => @model.claims().any(job => job.id == id))
   expect Set.of(outcome.blocked).size == outcome.blocked.size
+
+  // Asking again changes nothing, or a caller who polls could put a claim off for ever.
+  expect @scheduler.schedule(@now).events == []
   outcome
 }
 
@@ -121,6 +124,12 @@ fn Run.settle(edit self) {
       @now = deadline
     } else {
       expect @model.claims().is_empty() == outcome.blocked.is_empty()
+      for job in @model.waiting.filter(job => outcome.blocked.has(job.id)) {
+        short = @model.resources().filter(r => job.demand[r] > @model.free(r))
+        useful = @model.granted.filter(grant => short.any(r => grant.demand[r] > 0))
+        expect not @model.can_make_room(job, [], useful)
+      }
+
       return
     }
   }
