@@ -163,7 +163,7 @@ pub fn Scheduler.schedule(edit self, now: Moment) -> Outcome<Request> {
   @settle_due_notices(now, edit events)
   @grant_waiting(edit events)
   plan = @plan()
-  @update_notices(plan.victims, now, edit events)
+  @update_notices(plan.victims.map(victim => victim.grant), now, edit events)
   next_deadline = @victims.filter_map(request => @deadline_of(request)).min()
   Outcome { events, next_deadline, blocked: plan.blocked }
 }
@@ -195,7 +195,9 @@ fn Scheduler.settle_due_notices(edit self, now: Moment, edit events: List<Event<
 
   // Much may have changed since the notices were given, so only those in a fresh plan are enforced.
   for victim in @plan().victims {
-    if @ledger.revoke_if_due(victim, now, @notice, @tree) { events.push(:revoked(victim)) }
+    if @ledger.revoke_if_due(victim.grant, victim.group, now, @notice, @tree) {
+      events.push(:revoked(victim.grant))
+    }
   }
 
   for request in due { @spare(request, edit events) }

@@ -66,10 +66,18 @@ pub fn Ledger.give_notice(edit self, id: Id, now: Moment) { @grants[id].noticed_
 
 pub fn Ledger.cancel_notice(edit self, id: Id) { @grants[id].noticed_at = none }
 
-// Takes a grant back if it has had its full notice, and returns whether it did.
-pub fn Ledger.revoke_if_due(edit self, id: Id, now: Moment, notice: Duration, tree: Tree) -> Bool {
+// Takes a grant back for a claim from inside `group`, if it has had its full notice. Returns
+// whether it did.
+pub fn Ledger.revoke_if_due(
+  edit self,
+  id: Id,
+  group: Size,
+  now: Moment,
+  notice: Duration,
+  tree: Tree,
+) -> Bool {
   if not @grants[id].is_due(now, notice) { return false }
-  if cuts_into_minimum(@grants[id].work, @held, tree) {
+  if cuts_into_minimum(@grants[id].work, group, @held, tree) {
     panic("a preemption would cut into a minimum")
   }
 
@@ -77,10 +85,11 @@ pub fn Ledger.revoke_if_due(edit self, id: Id, now: Moment, notice: Duration, tr
 }
 
 // Whether losing this work would leave its tenant, or a group above, under its minimum in any
-// resource that the work uses.
-pub fn cuts_into_minimum(work: Work, held: Usage, tree: Tree) -> Bool {
+// resource that the work uses. The claim that it's taken for is from inside `group`, so the
+// minimums of that group and those above it aren't another tenant's, and don't count.
+pub fn cuts_into_minimum(work: Work, group: Size, held: Usage, tree: Tree) -> Bool {
   for node in work.lineage.nodes {
-    if node == root { continue }
+    if tree.nodes[group].lineage.nodes.has(node) { continue }
     for r, amount in work.demand {
       if amount > 0 and held[node][r] - amount < tree.nodes[node].minimum[r] { return true }
     }

@@ -10,10 +10,13 @@ import ./tree { Tree, root }
 import ./usage { Usage, Work }
 
 pub data Plan<Id: Key + Copy + Owned> {
-  victims: List<Id> = [],
+  victims: List<Victim<Id>> = [],
   // The claims that no room could be made for.
   blocked: List<Id> = [],
 }
+
+// A grant that's to be taken for a claim from inside `group`.
+pub data Victim<Id: Key + Copy + Owned> { grant: Id, group: Size }
 
 // `earlier` is the victims of the last plan.
 pub fn plan<Id: Key + Copy + Owned>(
@@ -39,6 +42,7 @@ pub fn plan<Id: Key + Copy + Owned>(
     candidates,
     kept: ledger.held,
     planned: ledger.held,
+    blocked_below: List.filled(tree.nodes.size, 0),
     retries,
   }
 
@@ -48,8 +52,15 @@ pub fn plan<Id: Key + Copy + Owned>(
   // Claims are planned in the order that they'd be granted. That leaves out those that earlier ones
   // would push beyond the minimum, and those that a blocked one shuts out.
   while claims.next(planner.planned) is some(turn) and turn.guarantor != root {
-    if planner.make_room(requests[turn.at].demand) {
-      usage.add(edit planner.planned, requests[turn.at])
+    request = requests[turn.at]
+
+    // The plan may leave a group under its minimum, but that's no claim until it has happened.
+    minimum = tree.nodes[turn.guarantor].minimum
+    if amounts.shortage(request.demand, ledger.held[turn.guarantor], minimum) is not none {
+      continue
+    }
+
+    if planner.place(request, turn.guarantor) {
       claims.serve(turn, planner.planned)
       blocked.swap_remove(waiting.key_at(turn.at))
     } else {
@@ -57,7 +68,12 @@ pub fn plan<Id: Key + Copy + Owned>(
     }
   }
 
-  Plan { victims: planner.victims.map(at => ledger.grants.key_at(at)), blocked: blocked.keys() }
+  victims = planner.victims.map(victim => Victim<Id> {
+    grant: ledger.grants.key_at(victim.grant),
+    group: victim.group,
+  })
+
+  Plan { victims, blocked: blocked.keys() }
 }
 
 // Returns the positions of the grants, with the first to be tried at the end. Apart from those
@@ -82,25 +98,44 @@ type Planner {
   grants: [Work],
   // The positions of the grants that haven't been chosen, with the first to be tried at the end.
   candidates: List<Size>,
-  victims: List<Size> = [],
+  victims: List<Victim<Size>> = [],
   // What's held once the victims are gone.
   kept: Usage,
   // The same, once the claims that have been planned so far are granted too.
   planned: Usage,
+  // For each node, how many claims at or below it were blocked.
+  blocked_below: List<Int>,
   // How many more candidates may be looked at again.
   retries: Size,
+}
+
+// Finds room for a claim, and returns whether it could. It first leaves every minimum whole. Then
+// it lets the groups above the guarantor, from the top down, move capacity between their own
+// members.
+fn Planner.place(edit self, request: Work, guarantor: Size) -> Bool {
+  for group in request.lineage.nodes {
+    // An outsider's blocked claim is ahead in line, and could take what the group gave up.
+    if group == guarantor or @blocked_below[group] < @blocked_below[root] { break }
+    if @make_room(request.demand, group) {
+      usage.add(edit @planned, request)
+      return true
+    }
+  }
+
+  for node in request.lineage.nodes { @blocked_below[node] += 1 }
+  false
 }
 
 // Chooses victims until the demand fits. If it can't be made to fit, it chooses none.
 //
 // Taking a small grant can put a tenant's larger one out of reach, so this backtracks. The problem
 // is as hard as subset sum, and once `retries` has run out, only the first attempt is made.
-fn Planner.make_room(edit self, demand: [Amount]) -> Bool {
+fn Planner.make_room(edit self, demand: [Amount], group: Size) -> Bool {
   var taken = List<Size>(), untried = @candidates.size
   while not @fits(demand) {
     if untried > 0 {
       untried -= 1
-      if @is_worth_taking(untried, demand) {
+      if @is_worth_taking(untried, demand, group) {
         @take_away(untried)
         taken.push(untried)
       }
@@ -114,15 +149,15 @@ fn Planner.make_room(edit self, demand: [Amount]) -> Bool {
     }
   }
 
-  @choose_needed(taken, demand)
+  @choose_needed(taken, demand, group)
   true
 }
 
-fn Planner.is_worth_taking(self, candidate: Size, demand: [Amount]) -> Bool {
+fn Planner.is_worth_taking(self, candidate: Size, demand: [Amount], group: Size) -> Bool {
   grant = @grants[@candidates[candidate]]
   for r, amount in demand {
     if grant.demand[r] > 0 and amount > @tree.capacity()[r] - @planned[root][r] {
-      return not cuts_into_minimum(grant, @kept, @tree)
+      return not cuts_into_minimum(grant, group, @kept, @tree)
     }
   }
 
@@ -130,7 +165,7 @@ fn Planner.is_worth_taking(self, candidate: Size, demand: [Amount]) -> Bool {
 }
 
 // Turns the candidates that were taken into victims, apart from any that later ones made needless.
-fn Planner.choose_needed(edit self, taken: [Size], demand: [Amount]) {
+fn Planner.choose_needed(edit self, taken: [Size], demand: [Amount], group: Size) {
   var needed = List<Size>()
   for candidate in reverse taken {
     if @fits_beside(@grants[@candidates[candidate]], demand) {
@@ -140,7 +175,9 @@ fn Planner.choose_needed(edit self, taken: [Size], demand: [Amount]) {
     }
   }
 
-  for candidate in reverse needed { @victims.push(@candidates.remove(candidate)) }
+  for candidate in reverse needed {
+    @victims.push(Victim { grant: @candidates.remove(candidate), group })
+  }
 }
 
 fn Planner.fits(self, demand: [Amount]) -> Bool {

@@ -83,14 +83,26 @@ pub fn Model.cut_by(self, victims: [Job]) -> List<Int> {
   })
 }
 
+// A group may only go under its minimum for a claim from inside it.
 pub fn Model.may_preempt(self, victims: [Job]) -> Bool {
-  victims.is_empty() or (not @claims().is_empty() and @cut_by(victims).is_empty())
+  if victims.is_empty() { return true }
+  claims = @claims()
+  not claims.is_empty()
+    and @cut_by(victims).all(group => claims.any(job => @is_claim_below(job, group)))
 }
 
-// Whether preempting `chosen`, and any of `others` too, would make room for the claim.
-pub fn Model.can_make_room(self, job: Job, chosen: [Job], others: [Job]) -> Bool {
-  if not @may_preempt(chosen) or not @without(chosen).without(others).fits(job) { return false }
+// Whether preempting `chosen`, and any of `others` too, would make room for the job while leaving
+// every minimum whole but those of `own_groups`.
+pub fn Model.can_make_room(
+  self,
+  job: Job,
+  own_groups: [Int],
+  chosen: [Job],
+  others: [Job],
+) -> Bool {
+  if not @cut_by(chosen).all(group => own_groups.has(group)) { return false }
+  if not @without(chosen).without(others).fits(job) { return false }
   if @without(chosen).fits(job) { return true }
-  next = others.first() else return false
-  @can_make_room(job, copy chosen + [next], others[1..]) or @can_make_room(job, chosen, others[1..])
+  @can_make_room(job, own_groups, copy chosen + [others[0]], others[1..])
+    or @can_make_room(job, own_groups, chosen, others[1..])
 }

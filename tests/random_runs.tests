@@ -124,17 +124,27 @@ fn Run.settle(edit self) {
       @now = deadline
     } else {
       expect @model.claims().is_empty() == outcome.blocked.is_empty()
-      for job in @model.waiting.filter(job => outcome.blocked.has(job.id)) {
-        short = @model.resources().filter(r => job.demand[r] > @model.free(r))
-        useful = @model.granted.filter(grant => short.any(r => grant.demand[r] > 0))
-        expect not @model.can_make_room(job, [], useful)
-      }
-
+      @check_blocked(outcome.blocked)
       return
     }
   }
 
   panic("the notices never end")
+}
+
+// A claim is blocked only if no choice of grants would make room for it.
+fn Run.check_blocked(self, ids: [Int]) {
+  blocked = @model.waiting.filter(job => ids.has(job.id))
+  for job in blocked {
+    own_groups = @model.upward(job.tenant).filter(group => {
+      @model.is_claim_below(job, group)
+        and blocked.all(other => @model.upward(other.tenant).has(group))
+    })
+
+    short = @model.resources().filter(r => job.demand[r] > @model.free(r))
+    useful = @model.granted.filter(grant => short.any(r => grant.demand[r] > 0))
+    expect not @model.can_make_room(job, own_groups, [], useful)
+  }
 }
 
 fn Run.check_totals(self) {
