@@ -32,6 +32,7 @@ pub type Refusal<Resource: Key + Copy + Owned> =
   | tenant_has_requests
   | request_exists
   | larger_than_capacity(Resource)
+  | capacity_in_use(Resource)
 
 pub Refusal<Resource: Key + Copy + Owned + Shown> is Shown {
   fn text(self) -> Text {
@@ -45,6 +46,7 @@ pub Refusal<Resource: Key + Copy + Owned + Shown> is Shown {
       :tenant_has_requests => "a tenant with requests or grants can't be given members"
       :request_exists => "that request is already waiting or granted"
       :larger_than_capacity(resource) => "the request needs more {resource} than there is"
+      :capacity_in_use(resource) => "more {resource} than that is held by grants"
     }
   }
 }
@@ -85,6 +87,7 @@ pub type Scheduler<Tenant: Key + Copy + Owned, Resource: Key + Copy + Owned, Req
   // The grants that were under notice after the last `schedule`, in the order they were chosen.
   victims: List<Request> = [],
 }
+  claim every _, node in @tenants { node != root }
   // No resource is ever overcommitted.
   claim @ledger.is_within(@tree.capacity())
 
@@ -127,6 +130,29 @@ pub fn Scheduler.add_tenant(
 
   @tenants.put(tenant, node)
   @ledger.add_node()
+}
+
+// Affects the order of later grants. Nothing is preempted for it.
+pub fn Scheduler.set_weight(edit self, tenant: Tenant, weight: Weight) fails Refusal<Resource> {
+  @tree.set_weight(@node_of(tenant), weight)
+}
+
+// Replaces a tenant's whole minimum. It has to cover its members' and fit beside its siblings'.
+pub fn Scheduler.set_minimum(edit self, tenant: Tenant, minimum: [(Resource, Amount)])
+    fails Refusal<Resource> {
+  @tree.set_minimum(@node_of(tenant), @amounts_of(minimum)) catch Overpromised { resource } {
+    fail :minimums_cannot_be_met(@resources.key_at(resource))
+  }
+}
+
+// Changes the capacity of one resource. It has to cover the minimums, and all that's held.
+pub fn Scheduler.set_capacity(edit self, resource: Resource, amount: Amount)
+    fails Refusal<Resource> {
+  r = @position_of(resource)
+  if amount < @ledger.held[root][r] { fail :capacity_in_use(resource) }
+  var capacity = copy @tree.capacity()
+  capacity[r] = amount
+  @tree.set_minimum(root, capacity) catch _ { fail :minimums_cannot_be_met(resource) }
 }
 
 // Queues a request, which is granted whole or not at all, by a later call of `schedule`.

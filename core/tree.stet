@@ -90,3 +90,38 @@ pub fn Tree.add(edit self, parent: Size, weight: Weight, take minimum: List<Amou
   @nodes.push(Node { parent, lineage, weight, minimum, reserved: amounts.zeros(@resource_count) })
   added
 }
+
+pub fn Tree.set_weight(edit self, node: Size, weight: Weight) { @nodes[node].weight = weight }
+
+// For the root, this sets the capacity.
+pub fn Tree.set_minimum(edit self, node: Size, take minimum: List<Amount>) {
+  require node < @nodes.size and minimum.size == @resource_count
+
+  // It's refused only if it's less than the members are promised, or more than the parent has left.
+  spec was = old @nodes
+  claim fails == any r, amount in old minimum {
+    amount < promised(was, node, r)
+      or (was[node].parent is some(parent)
+        and promised(was, parent, r) - was[node].minimum[r] + amount > was[parent].minimum[r])
+  }
+
+  claim if fails { identical(self, old self) } else { @nodes[node].minimum == old minimum }
+
+  nothing = amounts.zeros(@resource_count)
+  if amounts.shortage(@nodes[node].reserved, nothing, minimum) is some(resource) {
+    fail Overpromised { resource }
+  }
+
+  if @nodes[node].parent is some(parent) {
+    var reserved = copy @nodes[parent].reserved
+    amounts.add(edit reserved, @nodes[node].minimum, -1)
+    if amounts.shortage(minimum, reserved, @nodes[parent].minimum) is some(resource) {
+      fail Overpromised { resource }
+    }
+
+    amounts.add(edit reserved, minimum)
+    @nodes[parent].reserved = reserved
+  }
+
+  @nodes[node].minimum = minimum
+}

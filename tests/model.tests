@@ -106,3 +106,14 @@ pub fn Model.can_make_room(
   @can_make_room(job, own_groups, copy chosen + [others[0]], others[1..])
     or @can_make_room(job, own_groups, chosen, others[1..])
 }
+
+pub fn Model.can_meet_minimums(self) -> Bool {
+  @resources().all(r => {
+    @promised(none, r) <= @capacity[r]
+      and every t, tenant in @tenants { @promised(t, r) <= tenant.minimum[r] }
+  })
+}
+
+fn Model.promised(self, group: Int?, r: Int) -> Int {
+  @members(group).sum(member => @tenants[member].minimum[r])
+}

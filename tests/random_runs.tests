@@ -23,24 +23,56 @@ fn Run.new(seed: u64) -> Run {
   Run { rng, scheduler: Scheduler.new(named(capacity), notice), model: Model { capacity } }
 }
 
+fn Run.random_minimum(edit self, parent: Int?) -> List<Int> {
+  whole = if parent is some(group) { @model.tenants[group].minimum } else { @model.capacity }
+  has_minimum = @rng.below(4) > 0
+  whole.map(amount => if has_minimum { @rng.below(amount * 2 / 3 + 1) } else { 0 })
+}
+
 fn Run.add_tenant(edit self) {
   id = @model.tenants.size
   parent: Int? = if id > 0 and @rng.below(2) == 0 { @rng.below(id) } else { none }
-  whole = if parent is some(group) { @model.tenants[group].minimum } else { @model.capacity }
-  has_minimum = @rng.below(4) > 0
-  minimum = whole.map(amount => if has_minimum { @rng.below(amount * 2 / 3 + 1) } else { 0 })
-  weight = 1 + @rng.below(5)
-  siblings = @model.members(parent).map(member => @model.tenants[member])
-  can_be_met = @model.resources().all(r => siblings.sum(t => t.minimum[r]) + minimum[r] <= whole[r])
+  tenant = Tenant { parent, weight: 1 + @rng.below(5), minimum: @random_minimum(parent) }
+  changed = Model { ..@model, tenants: @model.tenants + [tenant] }
   has_work = (@model.waiting + @model.granted).any(job => job.tenant == parent)
 
-  @scheduler.add_tenant(id, parent, Weight(weight), named(minimum)) catch refusal {
-    expect if has_work { refusal is :tenant_has_requests } else { not can_be_met }
+  @scheduler.add_tenant(id, parent, Weight(tenant.weight), named(tenant.minimum)) catch refusal {
+    expect if has_work { refusal is :tenant_has_requests } else { not changed.can_meet_minimums() }
     return
   }
 
-  expect can_be_met and not has_work
-  @model.tenants.push(Tenant { parent, weight, minimum })
+  expect changed.can_meet_minimums() and not has_work
+  @model = changed
+}
+
+fn Run.change_tenant(edit self) {
+  id = @rng.below(@model.tenants.size)
+  @model.tenants[id].weight = 1 + @rng.below(5)
+  @scheduler.set_weight(id, Weight(@model.tenants[id].weight))
+
+  var changed = copy @model
+  changed.tenants[id].minimum = @random_minimum(changed.tenants[id].parent)
+  @scheduler.set_minimum(id, named(changed.tenants[id].minimum)) catch _ {
+    expect not changed.can_meet_minimums()
+    return
+  }
+
+  expect changed.can_meet_minimums()
+  @model = changed
+}
+
+fn Run.change_capacity(edit self) {
+  r = @rng.below(@model.capacity.size)
+  var changed = copy @model
+  changed.capacity[r] = @rng.below(25)
+  is_allowed = changed.can_meet_minimums() and changed.free(r) >= 0
+  @scheduler.set_capacity(r, Amount(changed.capacity[r])) catch _ {
+    expect not is_allowed
+    return
+  }
+
+  expect is_allowed
+  @model = changed
 }
 
 fn Run.submit(edit self) {
@@ -165,12 +197,14 @@ fn check_run(seed: u64) {
   var run = Run.new(seed)
   for _ in 0..2 + run.rng.below(8) { run.add_tenant() }
   for _ in 0..80 {
-    match run.rng.below(20) {
+    match run.rng.below(22) {
       0 => run.add_tenant()
       1..=6 => run.submit()
       7..=12 => run.finish()
       // Now and then, the clock goes back.
       13..=15 => run.now += (run.rng.below(6) - 1) * 10s
+      16 => run.change_tenant()
+      17 => run.change_capacity()
       else => _ = run.schedule()
     }
   }

@@ -1,4 +1,4 @@
-import ./helpers { Cluster, both }
+import ./helpers { Cluster, both, cpu, run }
 
 test "top-level minimums may use all of the capacity, but no more" {
   var cluster = Cluster.new(both(10, 20), 30s)
@@ -38,4 +38,25 @@ test "unknown and repeated names are refused" {
   expect cluster.add_tenant("b", parent: "b") fails :unknown_tenant
   expect cluster.add_tenant("b", minimum: [("gpu", 1)]) fails :unknown_resource("gpu")
   expect cluster.add_tenant("b", minimum: [("cpu", 0), ("cpu", 1)]) fails :repeated_resource("cpu")
+}
+
+test "a changed minimum has to cover its members' and fit beside its siblings'" {
+  var cluster = Cluster.new(cpu(10), 30s)
+  cluster.add_tenant("group", minimum: cpu(6))
+  cluster.add_tenant("a", parent: "group", minimum: cpu(4))
+  cluster.add_tenant("b", minimum: cpu(3))
+  expect cluster.set_minimum("group", cpu(each(3, 8))) fails :minimums_cannot_be_met("cpu")
+  expect cluster.set_minimum("group", cpu(4)) succeeds
+  expect cluster.set_minimum("b", cpu(6)) succeeds
+}
+
+test "capacity can't shrink under the minimums or what's held" {
+  var cluster = Cluster.new(cpu(10), 30s)
+  cluster.add_tenant("a", minimum: cpu(4))
+  expect cluster.set_capacity("cpu", 3) fails :minimums_cannot_be_met("cpu")
+  cluster.submit("job", "a", cpu(6))
+  expect run(edit cluster) == "+job"
+  expect cluster.set_capacity("cpu", 5) fails :capacity_in_use("cpu")
+  cluster.set_capacity("cpu", 6)
+  expect cluster.free("cpu") == 0
 }
