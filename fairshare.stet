@@ -3,7 +3,7 @@
 pub module
 
 import ./core/amounts
-import ./core/ledger { Ledger }
+import ./core/ledger { Grant, Ledger }
 import ./core/queue { Queue }
 import ./core/reclaim
 import ./core/share
@@ -90,6 +90,11 @@ pub type Scheduler<Tenant: Key + Copy + Owned, Resource: Key + Copy + Owned, Req
   claim every _, node in @tenants { node != root }
   // No resource is ever overcommitted.
   claim @ledger.is_within(@tree.capacity())
+  // Grants and notices change only in these two calls.
+  claim every pub method except [schedule, release] {
+    identical(@ledger.grants, old @ledger.grants)
+  }
+  claim every pub method { @notice == old @notice }
 
 // If the first choice of grants to preempt doesn't make room for a claim, other combinations are
 // tried. `search_limit` is how many more looks at a grant that may take, for all claims together.
@@ -180,11 +185,22 @@ pub fn Scheduler.withdraw(edit self, request: Request) -> Bool {
 }
 
 // Gives a grant back. Returns false if it isn't held, as when it has been revoked.
-pub fn Scheduler.release(edit self, request: Request) -> Bool { @ledger.release(request) }
+pub fn Scheduler.release(edit self, request: Request) -> Bool {
+  claim result == (old @ledger.grants).has(request) and not @ledger.grants.has(request)
+  claim every other: Request {
+    other == request or @ledger.grants.get(other) == (old @ledger.grants).get(other)
+  }
+
+  @ledger.release(request)
+}
 
 // Revokes the grants whose deadlines have come, grants all that can be granted, and gives notice to
 // make room for the claims that are left. Call it after any change, and at each deadline.
 pub fn Scheduler.schedule(edit self, now: Moment) -> Outcome<Request> {
+  claim only_due_are_gone(old @ledger.grants, @ledger.grants, now, @notice)
+  claim only_due_are_revoked(old @ledger.grants, result.events, now, @notice)
+  claim new_notices_are_announced(old @ledger.grants, @ledger.grants, result.events, now, @notice)
+
   var events = List<Event<Request>>()
   @settle_due_notices(now, edit events)
   @grant_waiting(edit events)
@@ -213,6 +229,11 @@ pub fn Scheduler.free(self, resource: Resource) -> Amount fails Refusal<Resource
 }
 
 fn Scheduler.settle_due_notices(edit self, now: Moment, edit events: List<Event<Request>>) {
+  spec before = old @ledger.grants
+  claim only_due_are_gone(before, @ledger.grants, now, @notice)
+    and no_new_notices(before, @ledger.grants)
+  claim if (old events).is_empty() { only_due_are_revoked(before, events, now, @notice) }
+
   due = @victims.filter(request => {
     @ledger.grants.get(request) is some(grant) and grant.is_due(now, @notice)
   })
@@ -221,15 +242,29 @@ fn Scheduler.settle_due_notices(edit self, now: Moment, edit events: List<Event<
 
   // Much may have changed since the notices were given, so only those in a fresh plan are enforced.
   for victim in @plan().victims {
+    invariant only_due_are_gone(before, @ledger.grants, now, @notice)
+      and no_new_notices(before, @ledger.grants)
+    invariant if (old events).is_empty() { only_due_are_revoked(before, events, now, @notice) }
+
     if @ledger.revoke_if_due(victim.grant, victim.group, now, @notice, @tree) {
       events.push(:revoked(victim.grant))
     }
   }
 
-  for request in due { @spare(request, edit events) }
+  for request in due {
+    invariant only_due_are_gone(before, @ledger.grants, now, @notice)
+      and no_new_notices(before, @ledger.grants)
+    invariant if (old events).is_empty() { only_due_are_revoked(before, events, now, @notice) }
+
+    @spare(request, edit events)
+  }
 }
 
 fn Scheduler.grant_waiting(edit self, edit events: List<Event<Request>>) {
+  claim every id, _ in old @ledger.grants { @ledger.grants.has(id) }
+  claim no_new_notices(old @ledger.grants, @ledger.grants)
+  claim every event in events { event is not :revoked(_) or (old events).has(event) }
+
   requests = @waiting.keys()
   works = @waiting.values()
   var queue = Queue.new(@tree, works, @ledger.held)
@@ -250,6 +285,10 @@ fn Scheduler.update_notices(
   now: Moment,
   edit events: List<Event<Request>>,
 ) {
+  claim every id, _ in old @ledger.grants { @ledger.grants.has(id) }
+  claim new_notices_are_announced(old @ledger.grants, @ledger.grants, events, now, @notice)
+  claim every event in events { event is not :revoked(_) or (old events).has(event) }
+
   is_victim = Set.of(victims)
   for request in replace(edit @victims, copy victims) {
     if not is_victim.has(request) { @spare(request, edit events) }
@@ -303,4 +342,50 @@ fn Scheduler.amounts_of(self, listed: [(Resource, Amount)]) -> List<Amount>
   }
 
   found.map(amount => amount else 0)
+}
+
+// The claims on `schedule` are written in terms of these definitions.
+
+spec fn only_due_are_gone<Id: Key + Copy + Owned>(
+  before: Map<Id, Grant>,
+  after: Map<Id, Grant>,
+  now: Moment,
+  notice: Duration,
+) -> Bool {
+  every id, grant in before { after.has(id) or grant.is_due(now, notice) }
+}
+
+spec fn only_due_are_revoked<Id: Key + Copy + Owned>(
+  before: Map<Id, Grant>,
+  events: [Event<Id>],
+  now: Moment,
+  notice: Duration,
+) -> Bool {
+  every event in events {
+    if event is :revoked(id) { before.get(id) is some(grant) and grant.is_due(now, notice) }
+  }
+}
+
+spec fn new_notices_are_announced<Id: Key + Copy + Owned>(
+  before: Map<Id, Grant>,
+  after: Map<Id, Grant>,
+  events: [Event<Id>],
+  now: Moment,
+  notice: Duration,
+) -> Bool {
+  every id, grant in after {
+    if grant.noticed_at is some(start) {
+      (before.get(id) is some(was) and was.noticed_at == start)
+        or (start == now and events.has(:noticed(id, now + notice)))
+    }
+  }
+}
+
+spec fn no_new_notices<Id: Key + Copy + Owned>(
+  before: Map<Id, Grant>,
+  after: Map<Id, Grant>,
+) -> Bool {
+  every id, grant in after {
+    grant.noticed_at is none or (before.get(id) is some(was) and was.noticed_at == grant.noticed_at)
+  }
 }

@@ -9,6 +9,8 @@ pub data Grant { work: Work, noticed_at: Moment? = none }
 // Whether the grant has had its full notice. This subtracts, since a Moment plus a Duration stops
 // at the end of time, and would come early.
 pub fn Grant.is_due(self, now: Moment, notice: Duration) -> Bool {
+  claim result == (@noticed_at is some(start) and now.micros() >= start.micros() + notice.micros())
+
   @noticed_at is some(start) and now - start >= notice
 }
 
@@ -56,15 +58,34 @@ pub fn Ledger.grant(edit self, id: Id, work: Work, capacity: [Amount]) -> Bool {
 // Returns false if there's no such grant.
 pub fn Ledger.release(edit self, id: Id) -> Bool {
   claim result == (old @grants).has(id) and not @grants.has(id)
+  claim same_apart_from(id, old @grants, @grants)
+
+  claim @held.size == old @held.size
+  claim if (old @grants).get(id) is some(gone) {
+    every node, row in old @held {
+      @held[node].size == row.size
+        and every r, was in row { @held[node][r] == was - gone.work.charge(node, r) }
+    }
+  }
 
   grant = @grants.swap_remove(id) else return false
   usage.subtract(edit @held, grant.work)
   true
 }
 
-pub fn Ledger.give_notice(edit self, id: Id, now: Moment) { @grants[id].noticed_at = now }
+pub fn Ledger.give_notice(edit self, id: Id, now: Moment) {
+  claim @grants.get(id) is some(grant) and grant.noticed_at == now
+  claim same_apart_from(id, old @grants, @grants)
 
-pub fn Ledger.cancel_notice(edit self, id: Id) { @grants[id].noticed_at = none }
+  @grants[id].noticed_at = now
+}
+
+pub fn Ledger.cancel_notice(edit self, id: Id) {
+  claim @grants.get(id) is some(grant) and grant.noticed_at is none
+  claim same_apart_from(id, old @grants, @grants)
+
+  @grants[id].noticed_at = none
+}
 
 // Takes a grant back for a claim from inside `group`, if it has had its full notice. Returns
 // whether it did.
@@ -76,6 +97,20 @@ pub fn Ledger.revoke_if_due(
   notice: Duration,
   tree: Tree,
 ) -> Bool {
+  require @grants.has(id)
+  claim result == (old @grants)[id].is_due(now, notice) and result != @grants.has(id)
+  claim if not result { identical(@grants, old @grants) }
+  claim same_apart_from(id, old @grants, @grants)
+
+  // Only the claim's own groups can lose anything within a minimum. That rests on the check below.
+  claim every node, row in old @held {
+    every r, was in row {
+      @held[node][r] == was
+        or tree.is_at_or_above(node, group)
+        or @held[node][r] >= tree.minimum_of(node, r)
+    }
+  }
+
   if not @grants[id].is_due(now, notice) { return false }
   if cuts_into_minimum(@grants[id].work, group, @held, tree) {
     panic("a preemption would cut into a minimum")
@@ -88,6 +123,12 @@ pub fn Ledger.revoke_if_due(
 // resource that the work uses. The claim that it's taken for is from inside `group`, so the
 // minimums of that group and those above it aren't another tenant's, and don't count.
 pub fn cuts_into_minimum(work: Work, group: Size, held: Usage, tree: Tree) -> Bool {
+  claim if not result {
+    every node in work.lineage.nodes {
+      tree.is_at_or_above(node, group) or can_spare(work, node, held, tree)
+    }
+  }
+
   for node in work.lineage.nodes {
     if tree.nodes[group].lineage.nodes.has(node) { continue }
     for r, amount in work.demand {
@@ -96,4 +137,21 @@ pub fn cuts_into_minimum(work: Work, group: Size, held: Usage, tree: Tree) -> Bo
   }
 
   false
+}
+
+pub spec fn same_apart_from<Id: Key + Copy + Owned>(
+  id: Id,
+  before: Map<Id, Grant>,
+  after: Map<Id, Grant>,
+) -> Bool {
+  (every other, grant in before { other == id or identical(after.get(other), some(grant)) })
+    and every other, grant in after { other == id or identical(before.get(other), some(grant)) }
+}
+
+spec fn can_spare(work: Work, node: Int, held: Usage, tree: Tree) -> Bool {
+  every r, amount in work.demand {
+    amount == 0
+      or (held.get(node) is some(row)
+        and amounts.amount_of(row, r) - amount >= tree.minimum_of(node, r))
+  }
 }

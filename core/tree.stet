@@ -125,3 +125,11 @@ pub fn Tree.set_minimum(edit self, node: Size, take minimum: List<Amount>) {
 
   @nodes[node].minimum = minimum
 }
+
+pub spec fn Tree.minimum_of(self, node: Int, r: Int) -> Int {
+  if @nodes.get(node) is some(found) { amount_of(found.minimum, r) } else { 0 }
+}
+
+pub spec fn Tree.is_at_or_above(self, node: Int, other: Int) -> Bool {
+  @nodes.get(other) is some(found) and found.lineage.nodes.any(above => above == node)
+}
