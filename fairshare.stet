@@ -2,6 +2,8 @@
 
 pub module
 
+part steps
+
 import ./core/amounts
 import ./core/ledger { Grant, Ledger }
 import ./core/queue { Queue }
@@ -228,91 +230,6 @@ pub fn Scheduler.free(self, resource: Resource) -> Amount fails Refusal<Resource
   @tree.capacity()[r] - @ledger.held[root][r]
 }
 
-fn Scheduler.settle_due_notices(edit self, now: Moment, edit events: List<Event<Request>>) {
-  spec before = old @ledger.grants
-  claim only_due_are_gone(before, @ledger.grants, now, @notice)
-    and no_new_notices(before, @ledger.grants)
-  claim if (old events).is_empty() { only_due_are_revoked(before, events, now, @notice) }
-
-  due = @victims.filter(request => {
-    @ledger.grants.get(request) is some(grant) and grant.is_due(now, @notice)
-  })
-
-  if due.is_empty() { return }
-
-  // Much may have changed since the notices were given, so only those in a fresh plan are enforced.
-  for victim in @plan().victims {
-    invariant only_due_are_gone(before, @ledger.grants, now, @notice)
-      and no_new_notices(before, @ledger.grants)
-    invariant if (old events).is_empty() { only_due_are_revoked(before, events, now, @notice) }
-
-    if @ledger.revoke_if_due(victim.grant, victim.group, now, @notice, @tree) {
-      events.push(:revoked(victim.grant))
-    }
-  }
-
-  for request in due {
-    invariant only_due_are_gone(before, @ledger.grants, now, @notice)
-      and no_new_notices(before, @ledger.grants)
-    invariant if (old events).is_empty() { only_due_are_revoked(before, events, now, @notice) }
-
-    @spare(request, edit events)
-  }
-}
-
-fn Scheduler.grant_waiting(edit self, edit events: List<Event<Request>>) {
-  claim every id, _ in old @ledger.grants { @ledger.grants.has(id) }
-  claim no_new_notices(old @ledger.grants, @ledger.grants)
-  claim every event in events { event is not :revoked(_) or (old events).has(event) }
-
-  requests = @waiting.keys()
-  works = @waiting.values()
-  var queue = Queue.new(@tree, works, @ledger.held)
-  while queue.next(@ledger.held) is some(turn) {
-    request = requests[turn.at]
-    if @ledger.grant(request, works[turn.at], @tree.capacity()) {
-      queue.serve(turn, @ledger.held)
-      @waiting.swap_remove(request)
-      events.push(:granted(request))
-    }
-  }
-}
-
-// Leaves exactly these grants under notice. Those that were already keep their deadlines.
-fn Scheduler.update_notices(
-  edit self,
-  victims: [Request],
-  now: Moment,
-  edit events: List<Event<Request>>,
-) {
-  claim every id, _ in old @ledger.grants { @ledger.grants.has(id) }
-  claim new_notices_are_announced(old @ledger.grants, @ledger.grants, events, now, @notice)
-  claim every event in events { event is not :revoked(_) or (old events).has(event) }
-
-  is_victim = Set.of(victims)
-  for request in replace(edit @victims, copy victims) {
-    if not is_victim.has(request) { @spare(request, edit events) }
-  }
-
-  for request in victims {
-    if @deadline_of(request) is none {
-      @ledger.give_notice(request, now)
-      events.push(:noticed(request, now + @notice))
-    }
-  }
-}
-
-// Cancels a request's notice, if it still has one.
-fn Scheduler.spare(edit self, request: Request, edit events: List<Event<Request>>) {
-  if @deadline_of(request) is none { return }
-  @ledger.cancel_notice(request)
-  events.push(:spared(request))
-}
-
-fn Scheduler.plan(self) -> reclaim.Plan<Request> {
-  reclaim.plan(@tree, @ledger, @waiting, @victims, @search_limit)
-}
-
 fn Scheduler.deadline_of(self, request: Request) -> Moment? {
   grant = try @ledger.grants.get(request)
   grant.noticed_at.map(start => start + @notice)
@@ -346,6 +263,7 @@ fn Scheduler.amounts_of(self, listed: [(Resource, Amount)]) -> List<Amount>
 
 // The claims on `schedule` are written in terms of these definitions.
 
+// No grant is lost before it has had its full notice.
 spec fn only_due_are_gone<Id: Key + Copy + Owned>(
   before: Map<Id, Grant>,
   after: Map<Id, Grant>,
@@ -355,6 +273,7 @@ spec fn only_due_are_gone<Id: Key + Copy + Owned>(
   every id, grant in before { after.has(id) or grant.is_due(now, notice) }
 }
 
+// Nor does an event say that one is.
 spec fn only_due_are_revoked<Id: Key + Copy + Owned>(
   before: Map<Id, Grant>,
   events: [Event<Id>],
@@ -366,6 +285,7 @@ spec fn only_due_are_revoked<Id: Key + Copy + Owned>(
   }
 }
 
+// A notice is never backdated, and never starts without an event that gives its deadline.
 spec fn new_notices_are_announced<Id: Key + Copy + Owned>(
   before: Map<Id, Grant>,
   after: Map<Id, Grant>,
@@ -378,14 +298,5 @@ spec fn new_notices_are_announced<Id: Key + Copy + Owned>(
       (before.get(id) is some(was) and was.noticed_at == start)
         or (start == now and events.has(:noticed(id, now + notice)))
     }
-  }
-}
-
-spec fn no_new_notices<Id: Key + Copy + Owned>(
-  before: Map<Id, Grant>,
-  after: Map<Id, Grant>,
-) -> Bool {
-  every id, grant in after {
-    grant.noticed_at is none or (before.get(id) is some(was) and was.noticed_at == grant.noticed_at)
   }
 }

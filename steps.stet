@@ -1,0 +1,97 @@
+// The steps of `Scheduler.schedule`.
+
+part of fairshare
+
+fn Scheduler.settle_due_notices(edit self, now: Moment, edit events: List<Event<Request>>) {
+  spec before = old @ledger.grants
+  claim only_due_are_gone(before, @ledger.grants, now, @notice)
+    and no_new_notices(before, @ledger.grants)
+  claim if (old events).is_empty() { only_due_are_revoked(before, events, now, @notice) }
+
+  due = @victims.filter(request => {
+    @ledger.grants.get(request) is some(grant) and grant.is_due(now, @notice)
+  })
+
+  if due.is_empty() { return }
+
+  // Much may have changed since the notices were given, so only those in a fresh plan are enforced.
+  for victim in @plan().victims {
+    invariant only_due_are_gone(before, @ledger.grants, now, @notice)
+      and no_new_notices(before, @ledger.grants)
+    invariant if (old events).is_empty() { only_due_are_revoked(before, events, now, @notice) }
+
+    if @ledger.revoke_if_due(victim.grant, victim.group, now, @notice, @tree) {
+      events.push(:revoked(victim.grant))
+    }
+  }
+
+  for request in due {
+    invariant only_due_are_gone(before, @ledger.grants, now, @notice)
+      and no_new_notices(before, @ledger.grants)
+    invariant if (old events).is_empty() { only_due_are_revoked(before, events, now, @notice) }
+
+    @spare(request, edit events)
+  }
+}
+
+fn Scheduler.grant_waiting(edit self, edit events: List<Event<Request>>) {
+  claim every id, _ in old @ledger.grants { @ledger.grants.has(id) }
+  claim no_new_notices(old @ledger.grants, @ledger.grants)
+  claim every event in events { event is not :revoked(_) or (old events).has(event) }
+
+  requests = @waiting.keys()
+  works = @waiting.values()
+  var queue = Queue.new(@tree, works, @ledger.held)
+  while queue.next(@ledger.held) is some(turn) {
+    request = requests[turn.at]
+    if @ledger.grant(request, works[turn.at], @tree.capacity()) {
+      queue.serve(turn, @ledger.held)
+      @waiting.swap_remove(request)
+      events.push(:granted(request))
+    }
+  }
+}
+
+// Leaves exactly these grants under notice. Those that were already keep their deadlines.
+fn Scheduler.update_notices(
+  edit self,
+  victims: [Request],
+  now: Moment,
+  edit events: List<Event<Request>>,
+) {
+  claim every id, _ in old @ledger.grants { @ledger.grants.has(id) }
+  claim new_notices_are_announced(old @ledger.grants, @ledger.grants, events, now, @notice)
+  claim every event in events { event is not :revoked(_) or (old events).has(event) }
+
+  is_victim = Set.of(victims)
+  for request in replace(edit @victims, copy victims) {
+    if not is_victim.has(request) { @spare(request, edit events) }
+  }
+
+  for request in victims {
+    if @deadline_of(request) is none {
+      @ledger.give_notice(request, now)
+      events.push(:noticed(request, now + @notice))
+    }
+  }
+}
+
+// Cancels a request's notice, if it still has one.
+fn Scheduler.spare(edit self, request: Request, edit events: List<Event<Request>>) {
+  if @deadline_of(request) is none { return }
+  @ledger.cancel_notice(request)
+  events.push(:spared(request))
+}
+
+fn Scheduler.plan(self) -> reclaim.Plan<Request> {
+  reclaim.plan(@tree, @ledger, @waiting, @victims, @search_limit)
+}
+
+spec fn no_new_notices<Id: Key + Copy + Owned>(
+  before: Map<Id, Grant>,
+  after: Map<Id, Grant>,
+) -> Bool {
+  every id, grant in after {
+    grant.noticed_at is none or (before.get(id) is some(was) and was.noticed_at == grant.noticed_at)
+  }
+}
