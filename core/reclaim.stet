@@ -39,6 +39,10 @@ pub fn plan<Id: Key + Copy + Owned>(
   var planner = Planner {
     tree,
     grants,
+    is_chosen: List.filled(candidates.size, false),
+    searches: List.filled(tree.nodes.size, Searches {
+      ends: List.filled(tree.resource_count, candidates.size),
+    }),
     candidates,
     kept: ledger.held,
     planned: ledger.held,
@@ -96,8 +100,9 @@ fn candidates_in_order(tree: Tree, grants: [Work], noticed: [Size]) -> List<Size
 type Planner {
   tree: read Tree,
   grants: [Work],
-  // The positions of the grants that haven't been chosen, with the first to be tried at the end.
+  // Positions in `grants`, with the first to be tried at the end.
   candidates: List<Size>,
+  is_chosen: List<Bool>,
   victims: List<Victim<Size>> = [],
   // What's held once the victims are gone.
   kept: Usage,
@@ -105,8 +110,18 @@ type Planner {
   planned: Usage,
   // For each node, how many claims at or below it were blocked.
   blocked_below: List<Int>,
+  searches: List<Searches>,
   // How many more candidates may be looked at again.
   retries: Size,
+}
+
+// What earlier searches for one group's claims have ruled out. Without it, each of many claims
+// would look through all the grants again.
+type Searches {
+  // For each resource, no candidate from this position on can give any up.
+  ends: List<Size>,
+  // No room could be made for these demands, so larger ones aren't tried.
+  failed: List<List<Amount>> = [],
 }
 
 // Finds room for a claim, and returns whether it could. It first leaves every minimum whole. Then
@@ -131,7 +146,12 @@ fn Planner.place(edit self, request: Work, guarantor: Size) -> Bool {
 // Taking a small grant can put a tenant's larger one out of reach, so this backtracks. The problem
 // is as hard as subset sum, and once `retries` has run out, only the first attempt is made.
 fn Planner.make_room(edit self, demand: [Amount], group: Size) -> Bool {
-  var taken = List<Size>(), untried = @candidates.size
+  if @fits(demand) { return true }
+  if @searches[group].failed.any(smaller => every r, amount in smaller { amount <= demand[r] }) {
+    return false
+  }
+
+  var taken = List<Size>(), untried = @useful_end(demand, group)
   while not @fits(demand) {
     if untried > 0 {
       untried -= 1
@@ -140,7 +160,11 @@ fn Planner.make_room(edit self, demand: [Amount], group: Size) -> Bool {
         taken.push(untried)
       }
     } else {
-      last = taken.pop() else return false
+      last = taken.pop() else {
+        @searches[group].failed.push(copy demand)
+        return false
+      }
+
       @give_back(last)
       if last <= @retries {
         @retries -= last
@@ -153,15 +177,34 @@ fn Planner.make_room(edit self, demand: [Amount], group: Size) -> Bool {
   true
 }
 
-fn Planner.is_worth_taking(self, candidate: Size, demand: [Amount], group: Size) -> Bool {
-  grant = @grants[@candidates[candidate]]
-  for r, amount in demand {
-    if grant.demand[r] > 0 and amount > @tree.capacity()[r] - @planned[root][r] {
-      return not cuts_into_minimum(grant, group, @kept, @tree)
+// Returns a position from which no candidate is worth taking for this demand.
+fn Planner.useful_end(edit self, demand: [Amount], group: Size) -> Size {
+  var end: Size = 0
+  for r in 0..demand.size {
+    if not @is_short(demand, r) { continue }
+    while @searches[group].ends[r] > 0 and not @can_give(@searches[group].ends[r] - 1, r, group) {
+      @searches[group].ends[r] -= 1
     }
+
+    end = max(end, @searches[group].ends[r])
   }
 
-  false
+  end
+}
+
+fn Planner.is_worth_taking(self, candidate: Size, demand: [Amount], group: Size) -> Bool {
+  any r in 0..demand.size { @is_short(demand, r) and @can_give(candidate, r, group) }
+}
+
+fn Planner.is_short(self, demand: [Amount], r: Size) -> Bool {
+  demand[r] > @tree.capacity()[r] - @planned[root][r]
+}
+
+fn Planner.can_give(self, candidate: Size, r: Size, group: Size) -> Bool {
+  grant = @grants[@candidates[candidate]]
+  not @is_chosen[candidate]
+    and grant.demand[r] > 0
+    and not cuts_into_minimum(grant, group, @kept, @tree)
 }
 
 // Turns the candidates that were taken into victims, apart from any that later ones made needless.
@@ -176,7 +219,8 @@ fn Planner.choose_needed(edit self, taken: [Size], demand: [Amount], group: Size
   }
 
   for candidate in reverse needed {
-    @victims.push(Victim { grant: @candidates.remove(candidate), group })
+    @is_chosen[candidate] = true
+    @victims.push(Victim { grant: @candidates[candidate], group })
   }
 }
 

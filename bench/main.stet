@@ -1,0 +1,83 @@
+// Times the scheduler on a large cluster. Its argument is the number of requests in each wave.
+import fairshare { Amount, Scheduler, Weight }
+import random
+
+type Cluster = Scheduler<Int, Text, Int>
+
+const departments = 40
+const teams_each = 25
+
+// Departments are numbered below 0, and teams from 0. The minimums add up to the whole capacity.
+fn build(size: Amount) -> Cluster {
+  var cluster = Cluster.new(of_each(size), 30s)
+  for department in 0..departments {
+    parent = -1 - department
+    cluster.add_tenant(parent, minimum: of_each(Amount(size / departments)))
+    for n in 0..teams_each {
+      minimum = of_each(Amount(size / departments / teams_each / 2))
+      cluster.add_tenant(department * teams_each + n, parent, Weight(1 + n % 3), minimum)
+    }
+  }
+
+  cluster
+}
+
+fn of_each(amount: Amount) -> List<(Text, Amount)> {
+  [("cpu", amount), ("memory", amount), ("disk", amount)]
+}
+
+// Submits `count` requests for the teams in a range, each of up to `largest` of every resource.
+fn submit_wave(edit cluster: Cluster, first: Int, count: Int, teams: (Int, Int), largest: Int) {
+  var rng = random.new(1)
+  for request in first..first + count {
+    demand = ["cpu", "memory", "disk"].map(name => (copy name, Amount(1 + rng.below(largest))))
+    cluster.submit(request, teams.0 + rng.below(teams.1 - teams.0), demand)
+  }
+}
+
+fn time(edit cluster: Cluster, label: Str, seconds: Int) {
+  start = Clock.monotonic()
+  outcome = cluster.schedule(Moment.from_seconds(seconds))
+  took = Clock.monotonic() - start
+  Console.print(
+    "{label}: {outcome.events.size} events, {outcome.blocked.size} blocked, {took.ms()} ms"
+  )
+}
+
+fn main() {
+  count = Env.args().first()?.to_int() else 100_000
+  half = departments * teams_each / 2
+  var cluster = build(Amount(count * 4))
+  submit_wave(edit cluster, 0, count, (0, half), 8)
+  time(edit cluster, "half of the teams borrow everything", 0)
+  time(edit cluster, "nothing has changed", 1)
+  submit_wave(edit cluster, count, count, (half, 2 * half), 8)
+  time(edit cluster, "the others claim their minimums", 2)
+  time(edit cluster, "the notices stand", 3)
+  time(edit cluster, "the deadline comes", 32)
+  time(edit cluster, "the next deadline comes", 62)
+
+  // Every department is at its minimum, all of which one of its teams holds.
+  cluster = build(Amount(count))
+  for request in 0..count {
+    cluster.submit(request, request % departments * teams_each, of_each(1))
+  }
+
+  _ = cluster.schedule(Moment.epoch())
+  submit_wave(edit cluster, count, count, (0, 2 * half), 1)
+  time(edit cluster, "teams claim from their siblings", 1)
+  time(edit cluster, "their deadline comes", 31)
+
+  // One tenant borrows processors with grants that also use memory within its minimum.
+  cluster = Cluster.new(of_each(Amount(count)), 30s)
+  cluster.add_tenant(-1, minimum: [("memory", Amount(count))])
+  cluster.add_tenant(0, -1)
+  for team in 1..=half {
+    cluster.add_tenant(team, minimum: [("cpu", Amount(count / half))])
+  }
+
+  for request in 0..count { cluster.submit(request, 0, of_each(1)) }
+  _ = cluster.schedule(Moment.epoch())
+  for n in 0..count { cluster.submit(count + n, 1 + n % half, [("cpu", 1)]) }
+  time(edit cluster, "every claim is blocked", 1)
+}
