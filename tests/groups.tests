@@ -42,3 +42,18 @@ test "a group doesn't give up what an outsider's blocked claim would take" {
   cluster.submit("from a", "a", cpu(2))
   expect run(edit cluster) == "?from c ?from a"
 }
+
+test "a request isn't a claim just because its group is about to lose a grant" {
+  var cluster = Cluster.new(cpu(10), 30s)
+  cluster.add_tenant("group", minimum: cpu(6))
+  cluster.add_tenant("a", parent: "group", minimum: cpu(2))
+  cluster.add_tenant("b", parent: "group")
+  cluster.add_tenant("outsider", minimum: cpu(1))
+  cluster.submit("b1", "b", cpu(4))
+  cluster.submit("outside", "outsider", cpu(6))
+  _ = run(edit cluster)
+  cluster.submit("claim", "a", cpu(2))
+  cluster.submit("b2", "b", cpu(4))
+  expect run(edit cluster) == "!b1@30"
+  expect run(edit cluster, 30) == "-b1 +claim ?b2"
+}
