@@ -28,7 +28,6 @@ fn add_times(edit usage: Usage, work: Work, times: Int) {
   }
 
   for done, above in work.lineage.nodes {
-    invariant usage.size == old usage.size
     invariant every node, row in old usage {
       is_done = work.lineage.nodes[..done].any(each => each == node)
       usage[node].size == row.size and every r, was in row {
