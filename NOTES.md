@@ -5,9 +5,12 @@
    indivisible. A tenant with a minimum of 4 processors may hold one grant of 10, or it may have
    borrowed processors with grants that also use memory inside its minimum. The spec says that
    preemption *never* cuts into a minimum, so such grants stay, in every resource that they use. The
-   claim waits, and shuts others out, until someone releases.
+   claim waits, and shuts others out, until someone releases. It's reported as blocked. The other
+   reading, that only grants wholly within a minimum are safe, would serve every claim after one
+   notice. `cuts_into_minimum` in core/ledger.stet is the rule to change for that.
 2. **Does a group's minimum shield its members from each other?** I took it not to. Otherwise a team
    could never get its own minimum back from a sibling while their department is at its minimum.
+   What's freed is granted in the usual order, so an outsider's claim may still get it first.
 3. **May a tenant have a larger minimum than its parent?** I took a minimum to be carved out of the
    parent's, so this is refused even if capacity is spare.
 
@@ -19,3 +22,20 @@
 4. While I wait for something within my minimum, nobody gets ahead of me without such a claim.
 5. I never lose a grant before I've had the full notice.
 6. Preemption never takes me below my minimum for another tenant's sake.
+
+## Other rules
+- A revoked request isn't queued again. Its name can be used again, as can that of one that's over.
+- A request larger than the capacity is refused. One that's waiting when the capacity shrinks stays.
+- A request for nothing is granted. A resource with no capacity doesn't count toward a share.
+- A tenant with requests or grants can't be given members.
+- Capacity can't shrink under what's held or under the minimums.
+- Time passes only in `schedule`: a grant past its deadline counts as held until the next call.
+- The time may go back, which only delays deadlines. Even with a notice of 0, a grant is revoked in a
+  later call than the one that gave notice.
+- Room is made only for as many of a tenant's claims as fit within the minimum together.
+- Grants that are already under notice are chosen first, and keep their deadlines. One that's spared
+  and chosen again gets a full new notice.
+- No grant is taken for a claim that could do without it, though one taken for a later claim may turn
+  out to free enough for both.
+- A claim takes from within its own group's minimum only as a last resort, and not while a claim from
+  outside the group is blocked ahead of it.
