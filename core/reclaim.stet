@@ -2,7 +2,8 @@
 //
 // The plan is made afresh each time, so a notice lasts only while it's needed and safe. Grants that
 // are under notice are tried first, in the order that they were chosen. So if nothing has changed,
-// the same ones are chosen again, and their deadlines stand.
+// the same ones are chosen again, and their deadlines stand. The exception is a search that ran out
+// of retries, which may do better in that order, and so change the plan for the claims behind it.
 import ./amounts { Amount }
 import ./ledger { Ledger, cuts_into_minimum }
 import ./queue { Queue }

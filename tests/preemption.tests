@@ -110,3 +110,18 @@ test "another combination is tried if the first choice leaves too little to take
   cluster.submit("claim", "a", cpu(6))
   expect run(edit cluster) == if search_limit == 0 { "?claim" } else { "!large@30" }
 }
+
+test "a search that was cut short may find room next time, among the grants under notice" {
+  var cluster = Cluster.new(both(10, 4), 30s, search_limit: 0)
+  cluster.add_tenant("a", minimum: both(6, 4))
+  cluster.add_tenant("b", minimum: cpu(3))
+  cluster.submit("kept", "b", cpu(2))
+  cluster.submit("large", "b", both(6, 4))
+  cluster.submit("small", "b", cpu(2))
+  _ = run(edit cluster)
+  cluster.submit("first", "a", cpu(6))
+  cluster.submit("second", "a", both(0, 4))
+  expect run(edit cluster) == "!large@30 ?first"
+  expect run(edit cluster, 10) == ""
+  expect run(edit cluster, 30) == "-large +first +second"
+}

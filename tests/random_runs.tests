@@ -1,15 +1,23 @@
 // Drives a scheduler with random tenants and work, and checks all that it does against the model.
-import fairshare { Amount, Outcome, Scheduler, Weight }
+import fairshare { Amount, Notice, Outcome, Scheduler, Status, Weight }
 import random
 import ./model { Job, Model, Tenant }
 
-const notice = 30s
+data Setup {
+  notice: Notice = 30s,
+  // With none, the default is used, which is enough for any search in a run of this size.
+  search_limit: Size? = none,
+  // Whether each revoked request is submitted again at once, under the same name.
+  resubmits: Bool = false,
+}
 
 type Run {
+  setup: Setup,
   rng: random.Rng,
   scheduler: Scheduler<Int, Int, Int>,
   model: Model,
   next_id: Int = 0,
+  to_resubmit: List<Job> = [],
   now: Moment = Moment.epoch(),
 }
 
@@ -17,10 +25,15 @@ fn named(amounts: [Int]) -> List<(Int, Amount)> {
   List.filled_by(amounts.size, r => (r, Amount(amounts[r])))
 }
 
-fn Run.new(seed: u64) -> Run {
+fn Run.new(seed: u64, setup: Setup) -> Run {
   var rng = random.new(seed)
   capacity = List.filled_by(1 + rng.below(3), _ => rng.below(25))
-  Run { rng, scheduler: Scheduler.new(named(capacity), notice), model: Model { capacity } }
+  scheduler = match setup.search_limit {
+    some(limit) => Scheduler<Int, Int, Int>.new(named(capacity), setup.notice, limit)
+    none => Scheduler<Int, Int, Int>.new(named(capacity), setup.notice)
+  }
+
+  Run { setup, rng, scheduler, model: Model { capacity } }
 }
 
 fn Run.random_minimum(edit self, parent: Int?) -> List<Int> {
@@ -83,10 +96,19 @@ fn Run.submit(edit self) {
   divisor = 1 + @rng.below(8)
   for _ in 0..=@rng.below(4) {
     demand = @model.capacity.map(whole => @rng.below(whole.ceil_div(divisor) + 1))
-    @scheduler.submit(@next_id, tenant, named(demand))
-    @model.waiting.push(Job { id: @next_id, tenant, demand })
+    @queue(Job { id: @next_id, tenant, demand })
     @next_id += 1
   }
+}
+
+fn Run.queue(edit self, job: Job) {
+  @scheduler.submit(job.id, job.tenant, named(job.demand))
+  @model.waiting.push(Job { ..job, deadline: none })
+}
+
+fn Run.submit_name_in_use(edit self) {
+  job = @rng.choice(@model.waiting + @model.granted) else return
+  expect @scheduler.submit(job.id, job.tenant, []) fails :request_exists
 }
 
 // Releases or withdraws a recent request, which may be over already.
@@ -98,15 +120,39 @@ fn Run.finish(edit self) {
   @model.waiting.retain(job => job.id != id)
 }
 
+// Asking again changes nothing, or a caller who polls could put a claim off for ever. A search that
+// was cut short may do better from where it got to, but that has to come to an end.
 fn Run.schedule(edit self) -> Outcome<Int> {
+  var outcome = @schedule_once()
+  for _ in 0..5 {
+    // With no notice period the deadlines are now, so this asks as of just before them.
+    if @setup.notice == 0s { @now -= 1us }
+    again = @schedule_once()
+    if @setup.search_limit is none {
+      expect again.events == [] and again.blocked == outcome.blocked
+    }
+
+    if again.events == [] { return again }
+    outcome = again
+  }
+
+  panic("the notices keep changing")
+}
+
+fn Run.resubmit(edit self) {
+  for job in replace(edit @to_resubmit, []) { @queue(job) }
+}
+
+fn Run.schedule_once(edit self) -> Outcome<Int> {
   before = copy @model
-  var revoked = List<Job>()
+  var revoked = List<Job>(), noticed = List<Int>()
   outcome = @scheduler.schedule(@now)
   for event in outcome.events {
     match event {
       :granted(id) => @check_grant(id)
       :noticed(id, deadline) => {
-        expect @grant(id).deadline is none and deadline == @now + notice
+        expect @grant(id).deadline is none and deadline == @now + @setup.notice
+        noticed.push(id)
         @grant(id).deadline = deadline
       }
       :spared(id) => {
@@ -114,7 +160,7 @@ fn Run.schedule(edit self) -> Outcome<Int> {
         @grant(id).deadline = none
       }
       :revoked(id) => {
-        expect @is_due(@grant(id))
+        expect @is_due(@grant(id)) and not noticed.has(id)
         revoked.push(@grant(id))
         @model.granted.retain(job => job.id != id)
       }
@@ -123,13 +169,13 @@ fn Run.schedule(edit self) -> Outcome<Int> {
 
   expect before.may_preempt(revoked)
   expect @model.may_preempt(@model.granted.filter(job => job.deadline is not none))
-  expect @model.next_grant() is none and not @model.granted.any(job => @is_due(job))
+  expect @model.next_grant() is none
+  expect @model.granted.all(job => not @is_due(job) or noticed.has(job.id))
   expect outcome.next_deadline == @model.granted.filter_map(job => job.deadline).min()
   expect outcome.blocked.all(id => @model.claims().any(job => job.id == id))
   expect Set.of(outcome.blocked).size == outcome.blocked.size
-
-  // Asking again changes nothing, or a caller who polls could put a claim off for ever.
-  expect @scheduler.schedule(@now).events == []
+  @check_statuses()
+  if @setup.resubmits { @to_resubmit.extend(revoked) }
   outcome
 }
 
@@ -147,12 +193,14 @@ fn Run.grant(self, id: Int) -> edit Job {
 
 fn Run.is_due(self, job: Job) -> Bool { job.deadline is some(deadline) and deadline <= @now }
 
-// Leaves the scheduler alone until it has no deadlines. Each claim is then served, or said to be
-// blocked, or is behind one that is.
+// Leaves the scheduler alone until it has no deadlines and nothing is submitted again. Each claim
+// is then served, or said to be blocked, or is behind one that is.
 fn Run.settle(edit self) {
   for _ in 0..10 {
     outcome = @schedule()
-    if outcome.next_deadline is some(deadline) {
+    if not @to_resubmit.is_empty() {
+      @resubmit()
+    } else if outcome.next_deadline is some(deadline) {
       @now = deadline
     } else {
       expect @model.claims().is_empty() == outcome.blocked.is_empty()
@@ -164,10 +212,12 @@ fn Run.settle(edit self) {
   panic("the notices never end")
 }
 
-// A claim is blocked only if no choice of grants would make room for it.
+// A claim is blocked only if no choice of grants would make room for it, or the search is limited.
 fn Run.check_blocked(self, ids: [Int]) {
   blocked = @model.waiting.filter(job => ids.has(job.id))
   for job in blocked {
+    expect not @model.fits(job)
+    if @setup.search_limit is not none { continue }
     own_groups = @model.upward(job.tenant).filter(group => {
       @model.is_claim_below(job, group)
         and blocked.all(other => @model.upward(other.tenant).has(group))
@@ -177,6 +227,20 @@ fn Run.check_blocked(self, ids: [Int]) {
     useful = @model.granted.filter(grant => short.any(r => grant.demand[r] > 0))
     expect not @model.can_make_room(job, own_groups, [], useful)
   }
+}
+
+// A caller who follows the events knows where every request stands.
+fn Run.check_statuses(self) {
+  for job in @model.waiting { expect @scheduler.status(job.id) == :waiting }
+  for job in @model.granted {
+    expect @scheduler.status(job.id) == match job.deadline {
+      some(deadline) => Status.under_notice(deadline)
+      none => Status.granted
+    }
+  }
+
+  known = List.filled_by(@next_id, id => id).count(id => @scheduler.status(id) is not none)
+  expect known == @model.waiting.size + @model.granted.size
 }
 
 fn Run.check_totals(self) {
@@ -190,14 +254,28 @@ fn Run.check_totals(self) {
 
 test "the scheduler keeps the rules of the model" (seed: u64) {
   set_time_limit(120s)
-  check_run(seed)
+  check_run(seed, Setup {})
 }
 
-fn check_run(seed: u64) {
-  var run = Run.new(seed)
+test "it keeps them with any notice and search limit, and if revoked work comes back" (seed: u64) {
+  set_time_limit(120s)
+  var rng = random.new(~seed)
+  notices: List<Notice> = [0s, 1us, 15s, 2m]
+  limits: List<Size?> = [none, 0, 3, 20]
+  setup = Setup {
+    notice: notices[rng.below(notices.size)],
+    search_limit: limits[rng.below(limits.size)],
+    resubmits: rng.below(4) > 0,
+  }
+
+  check_run(seed, setup)
+}
+
+fn check_run(seed: u64, setup: Setup) {
+  var run = Run.new(seed, setup)
   for _ in 0..2 + run.rng.below(8) { run.add_tenant() }
   for _ in 0..80 {
-    match run.rng.below(22) {
+    match run.rng.below(23) {
       0 => run.add_tenant()
       1..=6 => run.submit()
       7..=12 => run.finish()
@@ -205,7 +283,11 @@ fn check_run(seed: u64) {
       13..=15 => run.now += (run.rng.below(6) - 1) * 10s
       16 => run.change_tenant()
       17 => run.change_capacity()
-      else => _ = run.schedule()
+      18 => run.submit_name_in_use()
+      else => {
+        _ = run.schedule()
+        run.resubmit()
+      }
     }
   }
 
