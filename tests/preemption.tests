@@ -1,3 +1,4 @@
+import fairshare { Amount }
 import ./helpers { Cluster, at, both, cpu, run, submit_many }
 
 // b, whose minimum is 4, has borrowed all 10 processors as five grants, and a is owed 6.
@@ -30,6 +31,18 @@ test "capacity that's released early is kept for the claim" {
   expect run(edit cluster, 5) == ""
   expect cluster.release("b4")
   expect run(edit cluster, 6) == "+claim"
+}
+
+test "the name of a grant under notice can't be used until it's revoked" {
+  var cluster = lent_out()
+  cluster.submit("claim", "a", cpu(2))
+  expect run(edit cluster) == "!b5@30"
+  expect cluster.submit("b5", "b", cpu(2)) fails :request_exists
+  expect run(edit cluster, 30) == "-b5 +claim"
+  cluster.submit("b5", "b", cpu(2))
+  expect run(edit cluster, 30) == ""
+  expect cluster.release("claim")
+  expect run(edit cluster, 40) == "+b5"
 }
 
 test "room is made only for as many claims as fit within the minimum together" {
@@ -72,12 +85,13 @@ test "the largest borrower gives back first, and only what helps" {
   expect run(edit cluster) == "!c6@30 !c5@30 !c4@30 !b4@30"
 }
 
-test "a small grant is left alone if a larger one has to go anyway" {
+test "small grants are left alone if a larger one has to go anyway" {
+  small = Size(each(1..=4))
   var cluster = Cluster.new(cpu(10), 30s)
   cluster.add_tenant("a", minimum: cpu(5))
   cluster.add_tenant("b")
-  cluster.submit("large", "b", cpu(9))
-  cluster.submit("small", "b", cpu(1))
+  cluster.submit("large", "b", cpu(Amount(10 - small)))
+  submit_many(edit cluster, "b", small, cpu(1))
   _ = run(edit cluster)
   cluster.submit("claim", "a", cpu(5))
   expect run(edit cluster) == "!large@30"
@@ -124,4 +138,60 @@ test "a search that was cut short may find room next time, among the grants unde
   expect run(edit cluster) == "!large@30 ?first"
   expect run(edit cluster, 10) == ""
   expect run(edit cluster, 30) == "-large +first +second"
+}
+
+test "a claim that was blocked isn't reported once it has found room as its group's" {
+  var cluster = Cluster.new(both(11, 4), 30s, search_limit: 0)
+  cluster.add_tenant("group", minimum: both(7, 4))
+  cluster.add_tenant("a", parent: "group", minimum: both(6, 4))
+  cluster.add_tenant("b", minimum: cpu(3))
+  cluster.submit("kept", "b", cpu(2))
+  cluster.submit("large", "b", both(6, 4))
+  cluster.submit("small", "b", cpu(2))
+  _ = run(edit cluster)
+
+  // No room is found for "first" at first. What's taken for "second" is enough for both.
+  cluster.submit("first", "a", cpu(6))
+  cluster.submit("second", "a", both(1, 4))
+  expect run(edit cluster) == "!large@30"
+  expect run(edit cluster, 30) == "-large +first +second"
+}
+
+// For each resource, a claim needs one large grant to go. The small ones are tried first, and
+// taking any of them puts the large one out of reach.
+fn behind_small_grants(resources: [Text], small: Size, search_limit: Size) -> Cluster {
+  large = Amount(2 * small)
+  var capacity = resources.map(r => (copy r, Amount(large + small)))
+  capacity.push(("disk", 1000))
+  var cluster = Cluster.new(capacity, 30s, search_limit)
+  cluster.add_tenant("a", minimum: resources.map(r => (copy r, large)))
+  for r in resources {
+    cluster.add_tenant(r, minimum: [(r, small)])
+    cluster.submit("large-{r}", r, [(r, large)])
+    submit_many(edit cluster, r, small, [(r, 1), ("disk", 1)])
+  }
+
+  _ = run(edit cluster)
+  for r in resources { cluster.submit("claim-{r}", "a", [(r, large)]) }
+  cluster
+}
+
+test "the search limit is on all of a claim's retries together" {
+  // Going back over n small grants takes 2^(n + 1) - n - 2 looks, but no more than n at a time.
+  var cluster = behind_small_grants(["cpu"], 4, 26)
+  expect run(edit cluster) == "!large-cpu@30"
+  cluster = behind_small_grants(["cpu"], 4, 25)
+  expect run(edit cluster) == "?claim-cpu"
+}
+
+test "claims share the search limit" {
+  var cluster = behind_small_grants(["cpu", "gpu"], 1, 5)
+  expect run(edit cluster) == "!large-cpu@30 !large-gpu@30"
+  cluster = behind_small_grants(["cpu", "gpu"], 1, 4)
+  expect run(edit cluster) == "!large-cpu@30 ?claim-gpu"
+}
+
+test "a search through more combinations than could ever be tried stops at the limit" {
+  var cluster = behind_small_grants(["cpu"], 64, 100_000)
+  expect run(edit cluster) == "?claim-cpu"
 }

@@ -174,6 +174,7 @@ fn Run.schedule_once(edit self) -> Outcome<Int> {
   expect outcome.next_deadline == @model.granted.filter_map(job => job.deadline).min()
   expect outcome.blocked.all(id => @model.claims().any(job => job.id == id))
   expect Set.of(outcome.blocked).size == outcome.blocked.size
+  if @model.claims() is [job] { @check_room(job, outcome.blocked) }
   @check_statuses()
   if @setup.resubmits { @to_resubmit.extend(revoked) }
   outcome
@@ -185,6 +186,16 @@ fn Run.check_grant(edit self, id: Int) {
   expect id == job.id
   @model.waiting.retain(other => other.id != id)
   @model.granted.push(job)
+}
+
+// A lone claim is either blocked, or has just the grants that it needs under notice.
+fn Run.check_room(self, job: Job, blocked: [Int]) {
+  victims = @model.granted.filter(grant => grant.deadline is not none)
+  expect @model.without(victims).fits(job) == blocked.is_empty()
+  expect victims.is_empty() or blocked.is_empty()
+  for spared in victims {
+    expect not @model.without(victims.filter(victim => victim.id != spared.id)).fits(job)
+  }
 }
 
 fn Run.grant(self, id: Int) -> edit Job {
