@@ -96,7 +96,15 @@ pub type Scheduler<Tenant: Key + Copy + Owned, Resource: Key + Copy + Owned, Req
   claim every pub method except [schedule, release] {
     identical(@ledger.grants, old @ledger.grants)
   }
+  // What's waiting changes only in these three.
+  claim every pub method except [submit, withdraw, schedule] { identical(@waiting, old @waiting) }
   claim every pub method { @notice == old @notice }
+  // A refused call changes nothing.
+  claim every pub method {
+    if fails { identical(self, old self) }
+  }
+  // A name stands for one request at a time.
+  claim every request, _ in @waiting { not @ledger.grants.has(request) }
 
 // If the first choice of grants to preempt doesn't make room for a claim, other combinations are
 // tried. `search_limit` is how many more looks at a grant that may take, for all claims together.
@@ -169,6 +177,12 @@ pub fn Scheduler.submit(
   tenant: Tenant,
   demand: [(Resource, Amount)],
 ) fails Refusal<Resource> {
+  claim (fails :request_exists) == ((old self).status(old request) is not none)
+  claim if succeeds { @status(old request) == :waiting }
+  claim every other: Request {
+    other == old request or @status(other) == (old self).status(other)
+  }
+
   if @status(request) is not none { fail :request_exists }
   node = @tree.nodes[@node_of(tenant)]
   if not node.children.is_empty() { fail :tenant_has_members }
@@ -183,6 +197,12 @@ pub fn Scheduler.submit(
 
 // Drops a request that's waiting. Returns false if it isn't waiting, as when it has been granted.
 pub fn Scheduler.withdraw(edit self, request: Request) -> Bool {
+  claim result == ((old self).status(request) == :waiting)
+  claim if result { @status(request) is none } else { identical(self, old self) }
+  claim every other: Request {
+    other == request or @status(other) == (old self).status(other)
+  }
+
   @waiting.swap_remove(request) is not none
 }
 
