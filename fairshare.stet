@@ -2,7 +2,7 @@
 
 pub module
 
-part steps
+part rules, steps
 
 import ./core/amounts
 import ./core/ledger { Grant, Ledger }
@@ -219,6 +219,11 @@ pub fn Scheduler.release(edit self, request: Request) -> Bool {
 // Revokes the grants whose deadlines have come, grants all that can be granted, and gives notice to
 // make room for the claims that are left. Call it after any change, and at each deadline.
 pub fn Scheduler.schedule(edit self, now: Moment) -> Outcome<Request> {
+  // The events tell each request's whole story, in order.
+  claim every request: Request {
+    follow((old self).status(request), result.events, request) == :knows(@status(request))
+  }
+
   claim only_due_are_gone(old @ledger.grants, @ledger.grants, now, @notice)
   claim only_due_are_revoked(old @ledger.grants, result.events, now, @notice)
   claim new_notices_are_announced(old @ledger.grants, @ledger.grants, result.events, now, @notice)
@@ -279,44 +284,4 @@ fn Scheduler.amounts_of(self, listed: [(Resource, Amount)]) -> List<Amount>
   }
 
   found.map(amount => amount else 0)
-}
-
-// The claims on `schedule` are written in terms of these definitions.
-
-// No grant is lost before it has had its full notice.
-spec fn only_due_are_gone<Id: Key + Copy + Owned>(
-  before: Map<Id, Grant>,
-  after: Map<Id, Grant>,
-  now: Moment,
-  notice: Duration,
-) -> Bool {
-  every id, grant in before { after.has(id) or grant.is_due(now, notice) }
-}
-
-// Nor does an event say that one is.
-spec fn only_due_are_revoked<Id: Key + Copy + Owned>(
-  before: Map<Id, Grant>,
-  events: [Event<Id>],
-  now: Moment,
-  notice: Duration,
-) -> Bool {
-  every event in events {
-    if event is :revoked(id) { before.get(id) is some(grant) and grant.is_due(now, notice) }
-  }
-}
-
-// A notice is never backdated, and never starts without an event that gives its deadline.
-spec fn new_notices_are_announced<Id: Key + Copy + Owned>(
-  before: Map<Id, Grant>,
-  after: Map<Id, Grant>,
-  events: [Event<Id>],
-  now: Moment,
-  notice: Duration,
-) -> Bool {
-  every id, grant in after {
-    if grant.noticed_at is some(start) {
-      (before.get(id) is some(was) and was.noticed_at == start)
-        or (start == now and events.has(:noticed(id, now + notice)))
-    }
-  }
 }

@@ -7,6 +7,7 @@ fn Scheduler.settle_due_notices(edit self, now: Moment, edit events: List<Event<
   claim only_due_are_gone(before, @ledger.grants, now, @notice)
     and no_new_notices(before, @ledger.grants)
   claim if (old events).is_empty() { only_due_are_revoked(before, events, now, @notice) }
+  claim @is_told_by(events, old self, old events)
 
   due = @victims.filter(request => {
     @ledger.grants.get(request) is some(grant) and grant.is_due(now, @notice)
@@ -38,18 +39,33 @@ fn Scheduler.grant_waiting(edit self, edit events: List<Event<Request>>) {
   claim every id, _ in old @ledger.grants { @ledger.grants.has(id) }
   claim no_new_notices(old @ledger.grants, @ledger.grants)
   claim every event in events { event is not :revoked(_) or (old events).has(event) }
+  claim @is_told_by(events, old self, old events)
 
   requests = @waiting.keys()
   works = @waiting.values()
-  var queue = Queue.new(@tree, works, @ledger.held)
+  tree = copy @tree
+  var queue = Queue.new(tree, works, @ledger.held)
   while queue.next(@ledger.held) is some(turn) {
-    request = requests[turn.at]
-    if @ledger.grant(request, works[turn.at], @tree.capacity()) {
-      queue.serve(turn, @ledger.held)
-      @waiting.swap_remove(request)
-      events.push(:granted(request))
-    }
+    invariant @is_told_by(events, old self, old events)
+
+    if @grant(requests[turn.at], works[turn.at], edit events) { queue.serve(turn, @ledger.held) }
   }
+}
+
+// Grants a waiting request if it fits, and returns whether it did.
+fn Scheduler.grant(
+  edit self,
+  request: Request,
+  work: Work,
+  edit events: List<Event<Request>>,
+) -> Bool {
+  require @waiting.has(request)
+  claim @is_told_by(events, old self, old events)
+
+  if not @ledger.grant(request, work, @tree.capacity()) { return false }
+  @waiting.swap_remove(request)
+  events.push(:granted(request))
+  true
 }
 
 // Leaves exactly these grants under notice. Those that were already keep their deadlines.
@@ -62,6 +78,7 @@ fn Scheduler.update_notices(
   claim every id, _ in old @ledger.grants { @ledger.grants.has(id) }
   claim new_notices_are_announced(old @ledger.grants, @ledger.grants, events, now, @notice)
   claim every event in events { event is not :revoked(_) or (old events).has(event) }
+  claim @is_told_by(events, old self, old events)
 
   is_victim = Set.of(victims)
   for request in replace(edit @victims, copy victims) {
@@ -78,6 +95,8 @@ fn Scheduler.update_notices(
 
 // Cancels a request's notice, if it still has one.
 fn Scheduler.spare(edit self, request: Request, edit events: List<Event<Request>>) {
+  claim @is_told_by(events, old self, old events)
+
   if @deadline_of(request) is none { return }
   @ledger.cancel_notice(request)
   events.push(:spared(request))
@@ -93,5 +112,21 @@ spec fn no_new_notices<Id: Key + Copy + Owned>(
 ) -> Bool {
   every id, grant in after {
     grant.noticed_at is none or (before.get(id) is some(was) and was.noticed_at == grant.noticed_at)
+  }
+}
+
+// A caller who had kept up as far as `earlier`, when the scheduler was `before`, still has.
+spec fn Scheduler.is_told_by(
+  self,
+  events: [Event<Request>],
+  before: Scheduler<Tenant, Resource, Request>,
+  earlier: [Event<Request>],
+) -> Bool {
+  every request: Request {
+    every start: Status? {
+      if follow(start, earlier, request) == :knows(before.status(request)) {
+        follow(start, events, request) == :knows(@status(request))
+      }
+    }
   }
 }
