@@ -103,6 +103,8 @@ pub type Scheduler<Tenant: Key + Copy + Owned, Resource: Key + Copy + Owned, Req
   claim every pub method {
     if fails { identical(self, old self) }
   }
+  // No deadline is forgotten.
+  claim every request, grant in @ledger.grants { grant.noticed_at is none or @victims.has(request) }
   // A name stands for one request at a time.
   claim every request, _ in @waiting { not @ledger.grants.has(request) }
 
@@ -222,6 +224,17 @@ pub fn Scheduler.schedule(edit self, now: Moment) -> Outcome<Request> {
   // The events tell each request's whole story, in order.
   claim every request: Request {
     follow((old self).status(request), result.events, request) == :knows(@status(request))
+  }
+
+  // `next_deadline` is the earliest deadline that stands.
+  claim every request: Request {
+    if @status(request) is some(:under_notice(deadline)) {
+      result.next_deadline is some(next) and next <= deadline
+    }
+  }
+
+  claim if result.next_deadline is some(next) {
+    any request in @victims { @status(request) == :under_notice(next) }
   }
 
   claim only_due_are_gone(old @ledger.grants, @ledger.grants, now, @notice)

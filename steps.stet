@@ -81,16 +81,39 @@ fn Scheduler.update_notices(
   claim @is_told_by(events, old self, old events)
 
   is_victim = Set.of(victims)
-  for request in replace(edit @victims, copy victims) {
+  earlier = copy @victims
+  for done, request in earlier {
+    invariant @is_told_by(events, old self, old events)
+    invariant no_new_notices(old @ledger.grants, @ledger.grants)
+    invariant every id, grant in @ledger.grants {
+      grant.noticed_at is none or is_victim.has(id) or earlier[done..].has(id)
+    }
+
     if not is_victim.has(request) { @spare(request, edit events) }
   }
 
+  @victims = victims
   for request in victims {
-    if @deadline_of(request) is none {
-      @ledger.give_notice(request, now)
-      events.push(:noticed(request, now + @notice))
-    }
+    invariant @is_told_by(events, old self, old events)
+    invariant new_notices_are_announced(old @ledger.grants, @ledger.grants, events, now, @notice)
+
+    @give_notice(request, now, edit events)
   }
+}
+
+// Starts a victim's notice, unless it has one.
+fn Scheduler.give_notice(
+  edit self,
+  request: Request,
+  now: Moment,
+  edit events: List<Event<Request>>,
+) {
+  proved require @victims.has(request)
+  claim @is_told_by(events, old self, old events)
+
+  if @deadline_of(request) is not none { return }
+  @ledger.give_notice(request, now)
+  events.push(:noticed(request, now + @notice))
 }
 
 // Cancels a request's notice, if it still has one.
