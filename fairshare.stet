@@ -90,6 +90,10 @@ pub type Scheduler<Tenant: Key + Copy + Owned, Resource: Key + Copy + Owned, Req
   victims: List<Request> = [],
 }
   claim every _, node in @tenants { node != root }
+  claim @resources.size == @tree.resource_count and usage.covers(@ledger.held, @tree)
+  // Only tenants with no members have work.
+  claim every _, work in @waiting { work.is_in(@tree) }
+  claim every _, grant in @ledger.grants { grant.work.is_in(@tree) }
   // No resource is ever overcommitted.
   claim @ledger.is_within(@tree.capacity())
   // Grants and notices change only in these two calls.

@@ -60,6 +60,7 @@ fn Scheduler.grant(
   edit events: List<Event<Request>>,
 ) -> Bool {
   require @waiting.has(request)
+  proved require work.is_in(@tree)
   claim @is_told_by(events, old self, old events)
 
   if not @ledger.grant(request, work, @tree.capacity()) { return false }

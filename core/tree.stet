@@ -41,6 +41,19 @@ pub type Tree { pub readonly resource_count: Size, pub readonly nodes: List<Node
   claim every at, node in @nodes {
     if node.parent is some(parent) { parent < at } else { at == root }
   }
+  // The children and the lineages agree with the parents.
+  claim every at, node in @nodes {
+    node.lineage.nodes
+      == if node.parent is some(parent) { @nodes[parent].lineage.nodes + [at] } else { [root] }
+  }
+  claim every at, node in @nodes {
+    if node.parent is some(parent) { @nodes[parent].children.has(at) }
+  }
+  claim every at, node in @nodes {
+    every j, child in node.children {
+      @parent_of(child) == at and every i in 0..j { node.children[i] < child }
+    }
+  }
   // All minimums can be met at once.
   claim every at, node in @nodes {
     every r in 0..@resource_count {
@@ -76,6 +89,11 @@ pub fn Tree.add(edit self, parent: Size, weight: Weight, take minimum: List<Amou
   claim if fails { identical(self, old self) }
   claim if succeeds {
     @nodes[result].parent == parent and @nodes[result].minimum == old minimum
+  }
+
+  claim if succeeds { result == old @nodes.size and @nodes.size == result + 1 }
+  claim every at, was in old @nodes {
+    @nodes[at].lineage == was.lineage and (at == parent or @nodes[at].children == was.children)
   }
 
   added = @nodes.size
@@ -125,6 +143,8 @@ pub fn Tree.set_minimum(edit self, node: Size, take minimum: List<Amount>) {
 
   @nodes[node].minimum = minimum
 }
+
+pub spec fn Tree.parent_of(self, node: Int) -> Size? { @nodes.get(node)?.parent }
 
 pub spec fn Tree.minimum_of(self, node: Int, r: Int) -> Int {
   if @nodes.get(node) is some(found) { amount_of(found.minimum, r) } else { 0 }

@@ -1,6 +1,6 @@
 // Totals of work for each tenant. A group's total includes its members', and the root's everyone's.
 import ./amounts { Amount, amount_of }
-import ./tree { Lineage }
+import ./tree { Lineage, Tree, root }
 
 // What a tenant has asked for or been granted. Older work has a lower serial number.
 pub data Work { serial: Size, lineage: Lineage, demand: List<Amount> }
@@ -10,8 +10,21 @@ pub spec fn Work.charge(self, node: Int, r: Int) -> Int {
   if @lineage.nodes.any(above => above == node) { amount_of(@demand, r) } else { 0 }
 }
 
+// The work belongs to one of this tree's tenants, which has no members.
+pub spec fn Work.is_in(self, tree: Tree) -> Bool {
+  leaf = @lineage.last()
+  root < leaf < tree.nodes.size
+    and tree.nodes[leaf].lineage.nodes == @lineage.nodes
+    and tree.nodes[leaf].children.is_empty()
+    and @demand.size == tree.resource_count
+}
+
 // For each node, an amount of each resource.
 pub type Usage = List<List<Amount>>
+
+pub spec fn covers(usage: Usage, tree: Tree) -> Bool {
+  usage.size == tree.nodes.size and every row in usage { row.size == tree.resource_count }
+}
 
 pub fn empty(node_count: Size, resource_count: Size) -> Usage {
   List.filled(node_count, amounts.zeros(resource_count))
