@@ -5,6 +5,7 @@ pub module
 part rules, steps
 
 import ./core/amounts
+import ./core/claims
 import ./core/ledger { Grant, Ledger }
 import ./core/queue { Queue }
 import ./core/reclaim
@@ -230,6 +231,23 @@ pub fn Scheduler.schedule(edit self, now: Moment) -> Outcome<Request> {
     follow((old self).status(request), result.events, request) == :knows(@status(request))
   }
 
+  // Revocations leave every minimum whole, apart from a group's that has a claim waiting inside it.
+  claim (old self).minimums_survive(result.events)
+
+  // So whatever others want, a tenant with no members never loses anything within its minimum.
+  claim every node, row in old @ledger.held {
+    every r, was in row {
+      if @tree.nodes[node].children.is_empty() {
+        was - revoked_from(node, r, old @ledger.grants, result.events)
+          >= min(was, @tree.minimum_of(node, r))
+      }
+    }
+  }
+
+  // Nothing is revoked or left under notice unless a claim is waiting.
+  claim (old self).has_claim_below(root) or revocations(result.events).is_empty()
+  claim @has_claim_below(root) or result.next_deadline is none
+
   // `next_deadline` is the earliest deadline that stands.
   claim every request: Request {
     if @status(request) is some(:under_notice(deadline)) {
@@ -245,10 +263,16 @@ pub fn Scheduler.schedule(edit self, now: Moment) -> Outcome<Request> {
   claim only_due_are_revoked(old @ledger.grants, result.events, now, @notice)
   claim new_notices_are_announced(old @ledger.grants, @ledger.grants, result.events, now, @notice)
 
+  proof claims.only_groups_have_claims_below(@waiting.values(), @ledger.held, @tree)
   var events = List<Event<Request>>()
   @settle_due_notices(now, edit events)
   @grant_waiting(edit events)
+  prove no_new_notices(old @ledger.grants, @ledger.grants)
   plan = @plan()
+  proof if plan.victims.first() is some(victim) {
+    claims.claims_reach_upward(@waiting.values(), victim.group, @ledger.held, @tree)
+  }
+
   @update_notices(plan.victims.map(victim => victim.grant), now, edit events)
   next_deadline = @victims.filter_map(request => @deadline_of(request)).min()
   Outcome { events, next_deadline, blocked: plan.blocked }

@@ -30,6 +30,10 @@ spec fn follow<Id: Key + Copy + Owned>(start: Status?, events: [Event<Id>], id: 
   }
 }
 
+spec fn revocations<Id: Key + Copy + Owned>(events: [Event<Id>]) -> [Event<Id>] {
+  events.filter(event => event is :revoked(_))
+}
+
 // No grant is lost before it has had its full notice.
 spec fn only_due_are_gone<Id: Key + Copy + Owned>(
   before: Map<Id, Grant>,
@@ -47,7 +51,7 @@ spec fn only_due_are_revoked<Id: Key + Copy + Owned>(
   now: Moment,
   notice: Duration,
 ) -> Bool {
-  every event in events {
+  every event in revocations(events) {
     if event is :revoked(id) { before.get(id) is some(grant) and grant.is_due(now, notice) }
   }
 }
@@ -64,6 +68,36 @@ spec fn new_notices_are_announced<Id: Key + Copy + Owned>(
     if grant.noticed_at is some(start) {
       (before.get(id) is some(was) and was.noticed_at == start)
         or (start == now and events.has(:noticed(id, now + notice)))
+    }
+  }
+}
+
+spec fn Scheduler.has_claim_below(self, group: Int) -> Bool {
+  claims.has_claim_below(@waiting.values(), group, @ledger.held, @tree)
+}
+
+// How much of resource r these events take from a tenant or a group. Later grants don't make up for
+// it.
+spec fn revoked_from<Id: Key + Copy + Owned>(
+  node: Int,
+  r: Int,
+  before: Map<Id, Grant>,
+  events: [Event<Id>],
+) -> Int {
+  revocations(events).sum(event => {
+    if event is :revoked(id) and before.get(id) is some(grant) {
+      grant.work.charge(node, r)
+    } else {
+      0
+    }
+  })
+}
+
+spec fn Scheduler.minimums_survive(self, events: [Event<Request>]) -> Bool {
+  every node, row in @ledger.held {
+    every r, was in row {
+      was - revoked_from(node, r, @ledger.grants, events) >= min(was, @tree.minimum_of(node, r))
+        or @has_claim_below(node)
     }
   }
 }

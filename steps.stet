@@ -4,41 +4,88 @@ part of fairshare
 
 fn Scheduler.settle_due_notices(edit self, now: Moment, edit events: List<Event<Request>>) {
   spec before = old @ledger.grants
+  proved require events.is_empty()
   claim only_due_are_gone(before, @ledger.grants, now, @notice)
     and no_new_notices(before, @ledger.grants)
-  claim if (old events).is_empty() { only_due_are_revoked(before, events, now, @notice) }
+  claim only_due_are_revoked(before, events, now, @notice)
   claim @is_told_by(events, old self, old events)
+  claim (old self).minimums_survive(events)
+  claim (old self).has_claim_below(root) or revocations(events).is_empty()
 
   due = @victims.filter(request => {
     @ledger.grants.get(request) is some(grant) and grant.is_due(now, @notice)
   })
 
   if due.is_empty() { return }
-
-  // Much may have changed since the notices were given, so only those in a fresh plan are enforced.
-  for victim in @plan().victims {
-    invariant only_due_are_gone(before, @ledger.grants, now, @notice)
-      and no_new_notices(before, @ledger.grants)
-    invariant if (old events).is_empty() { only_due_are_revoked(before, events, now, @notice) }
-
-    if @ledger.revoke_if_due(victim.grant, victim.group, now, @notice, @tree) {
-      events.push(:revoked(victim.grant))
-    }
-  }
-
+  @revoke_planned(now, edit events)
+  spec revoked = revocations(events)
   for request in due {
     invariant only_due_are_gone(before, @ledger.grants, now, @notice)
       and no_new_notices(before, @ledger.grants)
-    invariant if (old events).is_empty() { only_due_are_revoked(before, events, now, @notice) }
+    invariant only_due_are_revoked(before, events, now, @notice)
+    invariant @is_told_by(events, old self, old events) and revocations(events) == revoked
 
     @spare(request, edit events)
+  }
+}
+
+// Much may have changed since the notices were given, so only those in a fresh plan are enforced.
+fn Scheduler.revoke_planned(edit self, now: Moment, edit events: List<Event<Request>>) {
+  spec before = old @ledger.grants
+  proved require events.is_empty()
+  claim only_due_are_gone(before, @ledger.grants, now, @notice)
+    and no_new_notices(before, @ledger.grants)
+  claim only_due_are_revoked(before, events, now, @notice)
+  claim @is_told_by(events, old self, old events)
+  claim (old self).minimums_survive(events)
+  claim (old self).has_claim_below(root) or events.is_empty()
+
+  for victim in @plan().victims {
+    invariant only_due_are_gone(before, @ledger.grants, now, @notice)
+    invariant every id, grant in @ledger.grants { identical(before.get(id), some(grant)) }
+    invariant only_due_are_revoked(before, events, now, @notice)
+    invariant @is_told_by(events, old self, old events)
+    invariant (old self).has_claim_below(root) or events.is_empty()
+    invariant (old self).accounts_for(@ledger.held, events)
+    invariant every node, row in old @ledger.held {
+      every r, was in row {
+        @ledger.held[node][r] >= min(was, @tree.minimum_of(node, r))
+          or (old self).has_claim_below(node)
+      }
+    }
+
+    proof claims.claims_reach_upward((old @waiting).values(), victim.group, old @ledger.held, @tree)
+    @revoke_if_due(victim, now, edit events)
+  }
+}
+
+fn Scheduler.revoke_if_due(
+  edit self,
+  victim: reclaim.Victim<Request>,
+  now: Moment,
+  edit events: List<Event<Request>>,
+) {
+  claim @is_told_by(events, old self, old events)
+  claim every before: Map<Request, Grant> {
+    if identical(before.get(victim.grant), (old @ledger.grants).get(victim.grant)) {
+      every node, row in old @ledger.held {
+        every r, was in row {
+          @ledger.held[node][r] + revoked_from(node, r, before, events)
+            == was + revoked_from(node, r, before, old events)
+        }
+      }
+    }
+  }
+
+  if @ledger.revoke_if_due(victim.grant, victim.group, now, @notice, @tree) {
+    events.push(:revoked(victim.grant))
   }
 }
 
 fn Scheduler.grant_waiting(edit self, edit events: List<Event<Request>>) {
   claim every id, _ in old @ledger.grants { @ledger.grants.has(id) }
   claim no_new_notices(old @ledger.grants, @ledger.grants)
-  claim every event in events { event is not :revoked(_) or (old events).has(event) }
+  claim revocations(events) == revocations(old events)
   claim @is_told_by(events, old self, old events)
 
   requests = @waiting.keys()
@@ -78,8 +125,9 @@ fn Scheduler.update_notices(
 ) {
   claim every id, _ in old @ledger.grants { @ledger.grants.has(id) }
   claim new_notices_are_announced(old @ledger.grants, @ledger.grants, events, now, @notice)
-  claim every event in events { event is not :revoked(_) or (old events).has(event) }
+  claim revocations(events) == revocations(old events)
   claim @is_told_by(events, old self, old events)
+  claim @victims == victims and identical(@ledger.held, old @ledger.held)
 
   is_victim = Set.of(victims)
   earlier = copy @victims
@@ -127,6 +175,8 @@ fn Scheduler.spare(edit self, request: Request, edit events: List<Event<Request>
 }
 
 fn Scheduler.plan(self) -> reclaim.Plan<Request> {
+  claim every victim in result.victims { @has_claim_below(victim.group) }
+
   reclaim.plan(@tree, @ledger, @waiting, @victims, @search_limit)
 }
 
@@ -151,6 +201,15 @@ spec fn Scheduler.is_told_by(
       if follow(start, earlier, request) == :knows(before.status(request)) {
         follow(start, events, request) == :knows(@status(request))
       }
+    }
+  }
+}
+
+// `held` is what this scheduler holds, less what the events revoke.
+spec fn Scheduler.accounts_for(self, held: usage.Usage, events: [Event<Request>]) -> Bool {
+  every node, row in @ledger.held {
+    every r, was in row {
+      usage.held_by(held, node, r) == was - revoked_from(node, r, @ledger.grants, events)
     }
   }
 }

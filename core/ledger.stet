@@ -101,6 +101,11 @@ pub fn Ledger.revoke_if_due(
   claim result == (old @grants)[id].is_due(now, notice) and result != @grants.has(id)
   claim if not result { identical(@grants, old @grants) }
   claim same_apart_from(id, old @grants, @grants)
+  claim every node, row in old @held {
+    every r, was in row {
+      @held[node][r] == was - if result { (old @grants)[id].work.charge(node, r) } else { 0 }
+    }
+  }
 
   // Only the claim's own groups can lose anything within a minimum. That rests on the check below.
   claim every node, row in old @held {

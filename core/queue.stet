@@ -64,6 +64,8 @@ pub fn Queue.has_claims(self) -> Bool { @lines[root].claiming_members > 0 }
 // Offers the work whose turn it is. If the caller doesn't `serve` it, the turn passes on, but a
 // claim still shuts others out.
 pub fn Queue.next(edit self, held: Usage) -> Turn? {
+  claim if result is some(turn) { @works[turn.at].is_under(turn.guarantor) }
+
   loop {
     at = try @next_in_line()
     if @is_served[at] { continue }

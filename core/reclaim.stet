@@ -5,6 +5,7 @@
 // the same ones are chosen again, and their deadlines stand. The exception is a search that ran out
 // of retries, which may do better in that order, and so change the plan for the claims behind it.
 import ./amounts { Amount }
+import ./claims { has_claim_below }
 import ./ledger { Ledger, cuts_into_minimum }
 import ./queue { Queue }
 import ./tree { Tree, root }
@@ -27,9 +28,16 @@ pub fn plan<Id: Key + Copy + Owned>(
   earlier: [Id],
   retries: Size,
 ) -> Plan<Id> {
+  proved require every _, work in waiting { work.is_in(tree) }
+
+  // A victim's group, whose minimum doesn't shield it, really has a claim waiting inside it.
+  claim every victim in result.victims {
+    has_claim_below(waiting.values(), victim.group, ledger.held, tree)
+  }
+
   requests = waiting.values()
-  var claims = Queue.new(tree, requests, ledger.held)
-  if not claims.has_claims() { return Plan {} }
+  var queue = Queue.new(tree, requests, ledger.held)
+  if not queue.has_claims() { return Plan {} }
 
   grants = ledger.grants.map((_, grant) => grant.work)
   noticed = earlier
@@ -56,7 +64,11 @@ pub fn plan<Id: Key + Copy + Owned>(
 
   // Claims are planned in the order that they'd be granted. That leaves out those that earlier ones
   // would push beyond the minimum, and those that a blocked one shuts out.
-  while claims.next(planner.planned) is some(turn) and turn.guarantor != root {
+  while queue.next(planner.planned) is some(turn) and turn.guarantor != root {
+    invariant every victim in planner.victims {
+      has_claim_below(requests, victim.group, ledger.held, tree)
+    }
+
     request = requests[turn.at]
 
     // The plan may leave a group under its minimum, but that's no claim until it has happened.
@@ -66,7 +78,7 @@ pub fn plan<Id: Key + Copy + Owned>(
     }
 
     if planner.place(request, turn.guarantor) {
-      claims.serve(turn, planner.planned)
+      queue.serve(turn, planner.planned)
       blocked.swap_remove(waiting.key_at(turn.at))
     } else {
       blocked.add(waiting.key_at(turn.at))
@@ -129,6 +141,11 @@ type Searches {
 // it lets the groups above the guarantor, from the top down, move capacity between their own
 // members.
 fn Planner.place(edit self, request: Work, guarantor: Size) -> Bool {
+  proved require request.is_under(guarantor)
+  claim every victim in @victims {
+    (old @victims).has(victim) or (request.is_under(victim.group) and victim.group < guarantor)
+  }
+
   for group in request.lineage.nodes {
     // An outsider's blocked claim is ahead in line, and could take what the group gave up.
     if group == guarantor or @blocked_below[group] < @blocked_below[root] { break }
@@ -147,6 +164,8 @@ fn Planner.place(edit self, request: Work, guarantor: Size) -> Bool {
 // Taking a small grant can put a tenant's larger one out of reach, so this backtracks. The problem
 // is as hard as subset sum, and once `retries` has run out, only the first attempt is made.
 fn Planner.make_room(edit self, demand: [Amount], group: Size) -> Bool {
+  claim every victim in @victims { (old @victims).has(victim) or victim.group == group }
+
   if @fits(demand) { return true }
   if @searches[group].failed.any(smaller => every r, amount in smaller { amount <= demand[r] }) {
     return false

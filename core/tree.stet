@@ -150,6 +150,31 @@ pub spec fn Tree.minimum_of(self, node: Int, r: Int) -> Int {
   if @nodes.get(node) is some(found) { amount_of(found.minimum, r) } else { 0 }
 }
 
+// The groups above one of a node's groups are the node's groups too, and come before it.
+pub proof fn lineages_nest(tree: Tree, node: Size, group: Size) {
+  require tree.is_at_or_above(group, node)
+  claim group <= node
+  claim every above: Int {
+    tree.is_at_or_above(above, group) == (tree.is_at_or_above(above, node) and above <= group)
+  }
+
+  decreases node
+
+  if group != node and tree.nodes[node].parent is some(parent) {
+    lineages_nest(tree, parent, group)
+  }
+}
+
+pub proof fn leaves_end_lineages(tree: Tree, node: Size, above: Size) {
+  require tree.is_at_or_above(above, node)
+  claim above == node or not tree.nodes[above].children.is_empty()
+  decreases node
+
+  if above != node and tree.nodes[node].parent is some(parent) {
+    leaves_end_lineages(tree, parent, above)
+  }
+}
+
 pub spec fn Tree.is_at_or_above(self, node: Int, other: Int) -> Bool {
   @nodes.get(other) is some(found) and found.lineage.nodes.any(above => above == node)
 }

@@ -5,9 +5,12 @@ import ./tree { Lineage, Tree, root }
 // What a tenant has asked for or been granted. Older work has a lower serial number.
 pub data Work { serial: Size, lineage: Lineage, demand: List<Amount> }
 
+// Whether the node is this work's tenant, or a group above it.
+pub spec fn Work.is_under(self, node: Int) -> Bool { @lineage.nodes.any(above => above == node) }
+
 // How much of resource r this work adds to a node's total.
 pub spec fn Work.charge(self, node: Int, r: Int) -> Int {
-  if @lineage.nodes.any(above => above == node) { amount_of(@demand, r) } else { 0 }
+  if @is_under(node) { amount_of(@demand, r) } else { 0 }
 }
 
 // The work belongs to one of this tree's tenants, which has no members.
@@ -21,6 +24,10 @@ pub spec fn Work.is_in(self, tree: Tree) -> Bool {
 
 // For each node, an amount of each resource.
 pub type Usage = List<List<Amount>>
+
+pub spec fn held_by(usage: Usage, node: Int, r: Int) -> Int {
+  if usage.get(node) is some(row) { amount_of(row, r) } else { 0 }
+}
 
 pub spec fn covers(usage: Usage, tree: Tree) -> Bool {
   usage.size == tree.nodes.size and every row in usage { row.size == tree.resource_count }
