@@ -5,6 +5,7 @@ pub module
 part rules, steps
 
 import ./core/amounts
+import ./core/backlog { Backlog }
 import ./core/claims
 import ./core/ledger { Grant, Ledger }
 import ./core/queue { Queue }
@@ -226,6 +227,9 @@ pub fn Scheduler.release(edit self, request: Request) -> Bool {
 // Revokes the grants whose deadlines have come, grants all that can be granted, and gives notice to
 // make room for the claims that are left. Call it after any change, and at each deadline.
 pub fn Scheduler.schedule(edit self, now: Moment) -> Outcome<Request> {
+  // Every grant goes through `Scheduler.grant`, which requires that it's that request's turn.
+  claim never uses Ledger.grant except [Scheduler.grant]
+
   // The events tell each request's whole story, in order.
   claim every request: Request {
     follow((old self).status(request), result.events, request) == :knows(@status(request))

@@ -76,6 +76,13 @@ spec fn Scheduler.has_claim_below(self, group: Int) -> Bool {
   claims.has_claim_below(@waiting.values(), group, @ledger.held, @tree)
 }
 
+// In each of the work's groups where anyone is waiting with a claim, the work is a claim too.
+spec fn Scheduler.lets_in(self, work: Work) -> Bool {
+  every group in work.lineage.nodes {
+    claims.is_claim_below(work, group, @ledger.held, @tree) or not @has_claim_below(group)
+  }
+}
+
 // How much of resource r these events take from a tenant or a group. Later grants don't make up for
 // it.
 spec fn revoked_from<Id: Key + Copy + Owned>(
@@ -98,6 +105,16 @@ spec fn Scheduler.minimums_survive(self, events: [Event<Request>]) -> Bool {
     every r, was in row {
       was - revoked_from(node, r, @ledger.grants, events) >= min(was, @tree.minimum_of(node, r))
         or @has_claim_below(node)
+    }
+  }
+}
+
+// In each group where a claim is waiting, every request that has left the queue was a claim too.
+spec fn Scheduler.only_claims_overtook(self, before: Scheduler<Tenant, Resource, Request>) -> Bool {
+  every request, work in before.waiting {
+    @waiting.has(request) or every group in work.lineage.nodes {
+      claims.is_claim_below(work, group, before.ledger.held, before.tree)
+        or not @has_claim_below(group)
     }
   }
 }

@@ -88,14 +88,27 @@ fn Scheduler.grant_waiting(edit self, edit events: List<Event<Request>>) {
   claim revocations(events) == revocations(old events)
   claim @is_told_by(events, old self, old events)
 
+  // If my claim is still waiting afterward, all that got ahead of it in my groups were claims too.
+  claim @only_claims_overtook(old self)
+
   requests = @waiting.keys()
   works = @waiting.values()
   tree = copy @tree
   var queue = Queue.new(tree, works, @ledger.held)
   while queue.next(@ledger.held) is some(turn) {
     invariant @is_told_by(events, old self, old events)
+    invariant every id, _ in old @ledger.grants { @ledger.grants.has(id) }
+    invariant @has_only_granted_since(old self) and @only_claims_overtook(old self)
+    invariant queue.backlog.is_current() and @is_mirrored_by(queue.backlog, requests)
 
-    if @grant(requests[turn.at], works[turn.at], edit events) { queue.serve(turn, @ledger.held) }
+    proof same_claims(self, queue.backlog, requests)
+    spec before = self
+    if @grant(requests[turn.at], works[turn.at], edit events) {
+      queue.serve(turn, @ledger.held)
+      prove @has_only_granted_since(before)
+      proof grants_make_no_claims(old self, before)
+      proof grants_make_no_claims(before, self)
+    }
   }
 }
 
@@ -106,8 +119,10 @@ fn Scheduler.grant(
   work: Work,
   edit events: List<Event<Request>>,
 ) -> Bool {
-  require @waiting.has(request)
-  proved require work.is_in(@tree)
+  proved require @waiting.get(request) == work
+
+  // Nobody gets ahead of a claim without one.
+  proved require @lets_in(work)
   claim @is_told_by(events, old self, old events)
 
   if not @ledger.grant(request, work, @tree.capacity()) { return false }
@@ -211,5 +226,59 @@ spec fn Scheduler.accounts_for(self, held: usage.Usage, events: [Event<Request>]
     every r, was in row {
       usage.held_by(held, node, r) == was - revoked_from(node, r, @ledger.grants, events)
     }
+  }
+}
+
+// The backlog has this scheduler's usage, and what's left in it is just what's waiting here.
+spec fn Scheduler.is_mirrored_by(self, backlog: Backlog, requests: [Request]) -> Bool {
+  identical(backlog.tree, @tree)
+    and backlog.held == @ledger.held
+    and requests.size == backlog.works.size
+    and requests.all_distinct(request => request)
+    and (every request, _ in @waiting { requests.has(request) })
+    and every at, request in requests {
+      if backlog.is_served[at] {
+        not @waiting.has(request)
+      } else {
+        @waiting.get(request) == backlog.works[at]
+      }
+    }
+}
+
+proof fn same_claims<Tenant: Key + Copy + Owned, Resource: Key + Copy + Owned, Request: Key + Copy + Owned>(
+  scheduler: Scheduler<Tenant, Resource, Request>,
+  backlog: Backlog,
+  requests: [Request],
+) {
+  require scheduler.is_mirrored_by(backlog, requests)
+  claim every group: Int {
+    scheduler.has_claim_below(group) == backlog.has_claim_below(group)
+  }
+}
+
+spec fn Scheduler.has_only_granted_since(
+  self,
+  before: Scheduler<Tenant, Resource, Request>,
+) -> Bool {
+  identical(@tree, before.tree)
+    and (every request, work in @waiting { before.waiting.get(request) == work })
+    and usage.has_grown(before.ledger.held, @ledger.held)
+}
+
+proof fn grants_make_no_claims<Tenant: Key + Copy + Owned, Resource: Key + Copy + Owned, Request: Key + Copy + Owned>(
+  before: Scheduler<Tenant, Resource, Request>,
+  after: Scheduler<Tenant, Resource, Request>,
+) {
+  require after.has_only_granted_since(before)
+  claim every _, work in after.waiting {
+    every group: Int {
+      if claims.is_claim_below(work, group, after.ledger.held, after.tree) {
+        claims.is_claim_below(work, group, before.ledger.held, before.tree)
+      }
+    }
+  }
+
+  claim every group: Int {
+    if after.has_claim_below(group) { before.has_claim_below(group) }
   }
 }

@@ -49,6 +49,8 @@ pub fn Ledger.grant(edit self, id: Id, work: Work, capacity: [Amount]) -> Bool {
     amount == 0 or (old @held)[root][r] + amount <= capacity[r]
   }
 
+  claim if result { usage.is_charged(old @held, @held, work) } else { identical(self, old self) }
+
   if amounts.shortage(work.demand, @held[root], capacity) is not none { return false }
   usage.add(edit @held, work)
   @grants.put(id, Grant { work })

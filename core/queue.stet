@@ -22,6 +22,12 @@ pub type Queue {
 pub data Turn { at: Size, guarantor: Size }
 
 pub fn Queue.new(tree: Tree, works: [Work], held: Usage) -> Queue {
+  proved require every work in works { work.is_in(tree) }
+  claim identical(result.backlog.tree, tree) and identical(result.backlog.works, works)
+  claim result.backlog.held == held
+    and every is_served in result.backlog.is_served { not is_served }
+  claim if usage.covers(held, tree) { result.backlog.is_current() }
+
   var queue = Queue {
     backlog: Backlog.new(tree, works, held),
     rankings: List.filled(tree.nodes.size, Ranking.empty()),
@@ -38,6 +44,10 @@ pub fn Queue.has_claims(self) -> Bool { @backlog.is_contested(root) }
 // claim still shuts others out.
 pub fn Queue.next(edit self, held: Usage) -> Turn? {
   claim if result is some(turn) { @backlog.works[turn.at].is_under(turn.guarantor) }
+  claim identical(@backlog, old @backlog)
+  claim if @backlog.is_current() and @backlog.held == held and result is some(turn) {
+    @backlog.is_let_in(turn.at)
+  }
 
   loop {
     at = try @next_in_line()
@@ -48,6 +58,14 @@ pub fn Queue.next(edit self, held: Usage) -> Turn? {
 
 // Records that the work which was just offered has been taken. `held` has to include it.
 pub fn Queue.serve(edit self, turn: Turn, held: Usage) {
+  spec was = old @backlog
+  claim @backlog.is_served == was.is_served.with_item_at(turn.at, true) and @backlog.held == held
+  claim if was.is_current()
+      and was.is_let_in(turn.at)
+      and usage.is_charged(was.held, held, was.works[turn.at]) {
+    @backlog.is_current()
+  }
+
   reopened = @backlog.serve(turn.at, held)
   for node in @backlog.works[turn.at].lineage.nodes {
     // The node is first among its parent's members, since the turn came through it.

@@ -29,6 +29,7 @@ pub fn plan<Id: Key + Copy + Owned>(
   retries: Size,
 ) -> Plan<Id> {
   proved require every _, work in waiting { work.is_in(tree) }
+  proved require every _, grant in ledger.grants { grant.work.is_in(tree) }
 
   // A victim's group, whose minimum doesn't shield it, really has a claim waiting inside it.
   claim every victim in result.victims {
@@ -97,6 +98,8 @@ pub fn plan<Id: Key + Copy + Owned>(
 // under notice, that's the order in which an empty scheduler would grant them, so the least fair go
 // first.
 fn candidates_in_order(tree: Tree, grants: [Work], noticed: [Size]) -> List<Size> {
+  proved require every grant in grants { grant.is_in(tree) }
+
   is_noticed = Set.of(noticed)
   var order = List<Size>()
   var held = usage.empty(tree.nodes.size, tree.resource_count)

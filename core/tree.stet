@@ -54,6 +54,10 @@ pub type Tree { pub readonly resource_count: Size, pub readonly nodes: List<Node
       @parent_of(child) == at and every i in 0..j { node.children[i] < child }
     }
   }
+  claim every node in @nodes {
+    path = node.lineage.nodes
+    every i in 1..path.size { @parent_of(path[i]) == path[i - 1] }
+  }
   // All minimums can be met at once.
   claim every at, node in @nodes {
     every r in 0..@resource_count {

@@ -29,6 +29,20 @@ pub spec fn held_by(usage: Usage, node: Int, r: Int) -> Int {
   if usage.get(node) is some(row) { amount_of(row, r) } else { 0 }
 }
 
+// `after` is `before` with this work added.
+pub spec fn is_charged(before: Usage, after: Usage, work: Work) -> Bool {
+  after.size == before.size and every node, row in before {
+    after[node].size == row.size
+      and every r, was in row { after[node][r] == was + work.charge(node, r) }
+  }
+}
+
+pub spec fn has_grown(before: Usage, after: Usage) -> Bool {
+  every node, row in before {
+    every r, was in row { held_by(after, node, r) >= was }
+  }
+}
+
 pub spec fn covers(usage: Usage, tree: Tree) -> Bool {
   usage.size == tree.nodes.size and every row in usage { row.size == tree.resource_count }
 }
