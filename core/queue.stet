@@ -79,7 +79,7 @@ pub fn Queue.serve(edit self, turn: Turn, held: Usage) {
 
 fn Queue.rank_again(edit self, first: Size, group: Size, held: Usage) {
   if @backlog.has_turn(first, group) {
-    @rankings[group].replace_first(@member(first, held))
+    @rankings[group].rank_first_by(@member(first, held).share)
   } else {
     @rankings[group].remove_first()
   }

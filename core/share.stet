@@ -38,11 +38,32 @@ pub fn Share.is_below(self, other: Share) -> Bool {
 
 const base: i128 = 1 << 63
 
-// Returns a * b * c as two digits in `base`, since it can be too large for an i128.
+// Returns a * b * c as two digits in `base`, since it can be too large for an i128. With shifts and
+// masks it needs no overflow guard, and a Heap's order is only proved for a comparison that has
+// none.
 fn product(a: Amount, b: Amount, c: Amount) -> (i128, i128) {
   claim result.0 * base + result.1 == a * b * c and 0 <= result.1 < base
 
   first = i128(a) * b
-  low = first % base * c
-  (first / base * c + low / base, low % base)
+  low = (first & (base - 1)) * c
+  ((first >> 63) * c + (low >> 63), low & (base - 1))
+}
+
+// a / b <= c / d <= e / f, without dividing.
+proof fn fractions_chain(a: Int, b: Int, c: Int, d: Int, e: Int, f: Int) {
+  require b > 0 and d > 0 and f > 0
+  claim if a * d <= c * b and c * f <= e * d { a * f <= e * b }
+}
+
+pub proof fn shares_are_ordered(x: Share, y: Share, z: Share) {
+  claim if x.is_below(z) { x.is_below(y) or y.is_below(z) }
+
+  fractions_chain(
+    z.held,
+    z.capacity * z.weight,
+    y.held,
+    y.capacity * y.weight,
+    x.held,
+    x.capacity * x.weight,
+  )
 }

@@ -150,6 +150,8 @@ pub fn Tree.set_minimum(edit self, node: Size, take minimum: List<Amount>) {
 
 pub spec fn Tree.parent_of(self, node: Int) -> Size? { @nodes.get(node)?.parent }
 
+pub spec fn Tree.weight_of(self, node: Int) -> Weight { @nodes.get(node)?.weight else 1 }
+
 pub spec fn Tree.minimum_of(self, node: Int, r: Int) -> Int {
   if @nodes.get(node) is some(found) { amount_of(found.minimum, r) } else { 0 }
 }
