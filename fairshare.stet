@@ -2,12 +2,13 @@
 
 pub module
 
-part rules, steps
+part rules, steps, proofs/steps
 
 import ./core/amounts
 import ./core/backlog { Backlog }
 import ./core/claims
 import ./core/ledger { Grant, Ledger }
+import ./core/order
 import ./core/queue { Queue }
 import ./core/reclaim
 import ./core/share
@@ -109,6 +110,8 @@ pub type Scheduler<Tenant: Key + Copy + Owned, Resource: Key + Copy + Owned, Req
   claim every pub method {
     if fails { identical(self, old self) }
   }
+  // Serial numbers are given out in order, so they say which work is older.
+  claim every _, work in @waiting { work.serial < @submitted }
   // No deadline is forgotten.
   claim every request, grant in @ledger.grants { grant.noticed_at is none or @victims.has(request) }
   // A name stands for one request at a time.
@@ -187,6 +190,7 @@ pub fn Scheduler.submit(
 ) fails Refusal<Resource> {
   claim (fails :request_exists) == ((old self).status(old request) is not none)
   claim if succeeds { @status(old request) == :waiting }
+  claim if succeeds { @waiting[old request].serial == old @submitted }
   claim every other: Request {
     other == old request or @status(other) == (old self).status(other)
   }
@@ -229,6 +233,9 @@ pub fn Scheduler.release(edit self, request: Request) -> Bool {
 pub fn Scheduler.schedule(edit self, now: Moment) -> Outcome<Request> {
   // Every grant goes through `Scheduler.grant`, which requires that it's that request's turn.
   claim never uses Ledger.grant except [Scheduler.grant]
+
+  // A request is left waiting only if it doesn't fit, or a claim shuts it out.
+  claim @has_nothing_eligible()
 
   // The events tell each request's whole story, in order.
   claim every request: Request {

@@ -83,6 +83,15 @@ spec fn Scheduler.lets_in(self, work: Work) -> Bool {
   }
 }
 
+// It fits in what's free, and no claim shuts it out.
+spec fn Scheduler.is_eligible(self, work: Work) -> Bool {
+  claims.is_within(work, root, @ledger.held, @tree) and @lets_in(work)
+}
+
+spec fn Scheduler.has_nothing_eligible(self) -> Bool {
+  every _, work in @waiting { not @is_eligible(work) }
+}
+
 // How much of resource r these events take from a tenant or a group. Later grants don't make up for
 // it.
 spec fn revoked_from<Id: Key + Copy + Owned>(
@@ -111,6 +120,7 @@ spec fn Scheduler.minimums_survive(self, events: [Event<Request>]) -> Bool {
 
 // In each group where a claim is waiting, every request that has left the queue was a claim too.
 spec fn Scheduler.only_claims_overtook(self, before: Scheduler<Tenant, Resource, Request>) -> Bool {
+  opaque
   every request, work in before.waiting {
     @waiting.has(request) or every group in work.lineage.nodes {
       claims.is_claim_below(work, group, before.ledger.held, before.tree)

@@ -87,6 +87,7 @@ fn Scheduler.grant_waiting(edit self, edit events: List<Event<Request>>) {
   claim no_new_notices(old @ledger.grants, @ledger.grants)
   claim revocations(events) == revocations(old events)
   claim @is_told_by(events, old self, old events)
+  claim @has_nothing_eligible()
 
   // If my claim is still waiting afterward, all that got ahead of it in my groups were claims too.
   claim @only_claims_overtook(old self)
@@ -95,24 +96,26 @@ fn Scheduler.grant_waiting(edit self, edit events: List<Event<Request>>) {
   works = @waiting.values()
   tree = copy @tree
   var queue = Queue.new(tree, works, @ledger.held)
-  while queue.next(@ledger.held) is some(turn) {
+  loop {
     invariant @is_told_by(events, old self, old events)
+    invariant revocations(events) == revocations(old events)
     invariant every id, _ in old @ledger.grants { @ledger.grants.has(id) }
+    invariant no_new_notices(old @ledger.grants, @ledger.grants)
     invariant @has_only_granted_since(old self) and @only_claims_overtook(old self)
-    invariant queue.backlog.is_current() and @is_mirrored_by(queue.backlog, requests)
+    invariant queue.is_ready(@ledger.held) and @is_mirrored_by(queue.backlog, requests)
+    invariant identical(queue.backlog.works, works)
 
-    proof same_claims(self, queue.backlog, requests)
+    proof same_work_is_eligible(self, queue.backlog, requests)
+    turn = queue.next(@ledger.held) else return
     spec before = self
     if @grant(requests[turn.at], works[turn.at], edit events) {
       queue.serve(turn, @ledger.held)
-      prove @has_only_granted_since(before)
-      proof grants_make_no_claims(old self, before)
-      proof grants_make_no_claims(before, self)
+      proof one_more_grant(old self, before, self, requests[turn.at])
     }
   }
 }
 
-// Grants a waiting request if it fits, and returns whether it did.
+// Grants a waiting request if it fits, and returns whether it did. No other function grants.
 fn Scheduler.grant(
   edit self,
   request: Request,
@@ -123,6 +126,17 @@ fn Scheduler.grant(
 
   // Nobody gets ahead of a claim without one.
   proved require @lets_in(work)
+
+  // At each level, no eligible tenant has a smaller weighted dominant share.
+  proved require every _, other in @waiting {
+    if @is_eligible(other) { order.goes_first(work, other, @ledger.held, @tree) }
+  }
+
+  claim result == claims.is_within(work, root, old @ledger.held, @tree)
+  claim if result { @has_granted(request, old self) } else { identical(self, old self) }
+  claim every id, _ in old @ledger.grants { @ledger.grants.has(id) }
+  claim no_new_notices(old @ledger.grants, @ledger.grants)
+  claim revocations(events) == revocations(old events) and @notice == old @notice
   claim @is_told_by(events, old self, old events)
 
   if not @ledger.grant(request, work, @tree.capacity()) { return false }
@@ -193,92 +207,4 @@ fn Scheduler.plan(self) -> reclaim.Plan<Request> {
   claim every victim in result.victims { @has_claim_below(victim.group) }
 
   reclaim.plan(@tree, @ledger, @waiting, @victims, @search_limit)
-}
-
-spec fn no_new_notices<Id: Key + Copy + Owned>(
-  before: Map<Id, Grant>,
-  after: Map<Id, Grant>,
-) -> Bool {
-  every id, grant in after {
-    grant.noticed_at is none or (before.get(id) is some(was) and was.noticed_at == grant.noticed_at)
-  }
-}
-
-// A caller who had kept up as far as `earlier`, when the scheduler was `before`, still has.
-spec fn Scheduler.is_told_by(
-  self,
-  events: [Event<Request>],
-  before: Scheduler<Tenant, Resource, Request>,
-  earlier: [Event<Request>],
-) -> Bool {
-  every request: Request {
-    every start: Status? {
-      if follow(start, earlier, request) == :knows(before.status(request)) {
-        follow(start, events, request) == :knows(@status(request))
-      }
-    }
-  }
-}
-
-// `held` is what this scheduler holds, less what the events revoke.
-spec fn Scheduler.accounts_for(self, held: usage.Usage, events: [Event<Request>]) -> Bool {
-  every node, row in @ledger.held {
-    every r, was in row {
-      usage.held_by(held, node, r) == was - revoked_from(node, r, @ledger.grants, events)
-    }
-  }
-}
-
-// The backlog has this scheduler's usage, and what's left in it is just what's waiting here.
-spec fn Scheduler.is_mirrored_by(self, backlog: Backlog, requests: [Request]) -> Bool {
-  identical(backlog.tree, @tree)
-    and backlog.held == @ledger.held
-    and requests.size == backlog.works.size
-    and requests.all_distinct(request => request)
-    and (every request, _ in @waiting { requests.has(request) })
-    and every at, request in requests {
-      if backlog.is_served[at] {
-        not @waiting.has(request)
-      } else {
-        @waiting.get(request) == backlog.works[at]
-      }
-    }
-}
-
-proof fn same_claims<Tenant: Key + Copy + Owned, Resource: Key + Copy + Owned, Request: Key + Copy + Owned>(
-  scheduler: Scheduler<Tenant, Resource, Request>,
-  backlog: Backlog,
-  requests: [Request],
-) {
-  require scheduler.is_mirrored_by(backlog, requests)
-  claim every group: Int {
-    scheduler.has_claim_below(group) == backlog.has_claim_below(group)
-  }
-}
-
-spec fn Scheduler.has_only_granted_since(
-  self,
-  before: Scheduler<Tenant, Resource, Request>,
-) -> Bool {
-  identical(@tree, before.tree)
-    and (every request, work in @waiting { before.waiting.get(request) == work })
-    and usage.has_grown(before.ledger.held, @ledger.held)
-}
-
-proof fn grants_make_no_claims<Tenant: Key + Copy + Owned, Resource: Key + Copy + Owned, Request: Key + Copy + Owned>(
-  before: Scheduler<Tenant, Resource, Request>,
-  after: Scheduler<Tenant, Resource, Request>,
-) {
-  require after.has_only_granted_since(before)
-  claim every _, work in after.waiting {
-    every group: Int {
-      if claims.is_claim_below(work, group, after.ledger.held, after.tree) {
-        claims.is_claim_below(work, group, before.ledger.held, before.tree)
-      }
-    }
-  }
-
-  claim every group: Int {
-    if after.has_claim_below(group) { before.has_claim_below(group) }
-  }
 }

@@ -63,6 +63,10 @@ pub spec fn Backlog.is_let_in(self, at: Int) -> Bool {
   }
 }
 
+pub spec fn Backlog.is_eligible(self, at: Int) -> Bool {
+  @is_let_in(at) and is_within(@works[at], root, @held, @tree)
+}
+
 // The cursors and the counts are right. That stays so as long as usage only grows by what's served.
 pub spec fn Backlog.is_current(self) -> Bool {
   opaque
@@ -139,6 +143,8 @@ pub fn Backlog.is_contested(self, group: Size) -> Bool { @claiming_members[group
 
 // Whether this member of the group has work, and no sibling's claim shuts it out.
 pub fn Backlog.has_turn(self, member: Size, group: Size) -> Bool {
+  require member < @items.size and group < @items.size
+
   if @is_contested(group) { @is_claiming(member) } else { not @items[member].is_empty() }
 }
 
@@ -164,6 +170,24 @@ pub fn Backlog.guarantor(self, at: Size, held: Usage) -> Size? {
   if node == root or @is_claim(at, node, held) { node } else { none }
 }
 
+// This is `before` once the work at `at` is served. The only groups that have stopped being
+// contested are that work's, from `reopened` down, and none has started.
+pub spec fn Backlog.follows(self, before: Backlog, at: Size, reopened: Size?) -> Bool {
+  work = before.works.get(at) else return false
+  identical(@tree, before.tree)
+    and identical(@works, before.works)
+    and @items == before.items
+    and @is_served == before.is_served.with_item_at(at, true)
+    and (if reopened is some(top) { work.is_under(top) and not @is_contested(top) })
+    and every group in 0..@items.size {
+      @is_contested(group) == before.is_contested(group)
+        or (reopened is some(top)
+          and top <= group
+          and work.is_under(group)
+          and not @is_contested(group))
+    }
+}
+
 // Records that work which wasn't shut out has been taken. `held` has to include it. Returns the
 // highest group whose last claim has gone with that.
 pub fn Backlog.serve(edit self, at: Size, held: Usage) -> Size? {
@@ -171,16 +195,8 @@ pub fn Backlog.serve(edit self, at: Size, held: Usage) -> Size? {
   spec is_fair =
     (old self).is_current() and (old self).is_let_in(at) and usage.is_charged(old @held, held, work)
   require at < @works.size
-  claim @is_served == (old @is_served).with_item_at(at, true) and @held == held
+  claim @follows(old self, at, result) and @held == held
   claim if is_fair { @is_current() }
-  claim if result is some(top) { work.is_under(top) and not @is_contested(top) }
-  claim every group in 0..@items.size {
-    @is_contested(group) == (old self).is_contested(group)
-      or (result is some(top)
-        and top <= group
-        and work.is_under(group)
-        and not @is_contested(group))
-  }
 
   proof if is_fair { let_in_is_counted(self, at) }
   @is_served[at] = true

@@ -107,3 +107,22 @@ proof fn larger_share_is_larger(a: Member, b: Member, held: Usage, tree: Tree) {
     shares_are_ordered(b.share, fraction(b.node, r, held, tree), a.share)
   }
 }
+
+pub proof fn others_keep_their_shares(
+  member: Member,
+  before: Usage,
+  after: Usage,
+  work: Work,
+  tree: Tree,
+) {
+  require is_up_to_date(member, before, tree)
+  require usage.is_charged(before, after, work) and not work.is_under(member.node)
+  claim is_up_to_date(member, after, tree)
+
+  prove every r in 0..tree.resource_count {
+    held_by(after, member.node, r) == held_by(before, member.node, r)
+  }
+
+  unfold is_up_to_date(member, before, tree)
+  unfold is_up_to_date(member, after, tree)
+}

@@ -184,3 +184,25 @@ proof fn charging_makes_no_claims(before: Backlog, after: Backlog, at: Size) {
     }
   }
 }
+
+// Work becomes eligible only when one of its groups stops being contested.
+pub proof fn was_eligible(before: Backlog, after: Backlog, at: Size, other: Size) {
+  require before.is_current() and after.is_current() and after.is_eligible(other)
+  require at < before.works.size and usage.is_charged(before.held, after.held, before.works[at])
+  require identical(after.tree, before.tree) and identical(after.works, before.works)
+  require after.is_served == before.is_served.with_item_at(at, true)
+  require every group in after.works[other].lineage.nodes {
+    after.is_contested(group) == before.is_contested(group)
+  }
+
+  claim before.is_eligible(other) and other != at
+
+  contested_means_claimed(before)
+  contested_means_claimed(after)
+  work = after.works[other]
+  prove every node in work.lineage.nodes {
+    if is_within(work, node, after.held, after.tree) {
+      is_within(work, node, before.held, before.tree)
+    }
+  }
+}

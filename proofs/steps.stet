@@ -1,0 +1,135 @@
+// What the steps of `Scheduler.schedule` pass on to each other, and the lemmas that they use.
+
+part of fairshare
+
+spec fn no_new_notices<Id: Key + Copy + Owned>(
+  before: Map<Id, Grant>,
+  after: Map<Id, Grant>,
+) -> Bool {
+  every id, grant in after {
+    grant.noticed_at is none or (before.get(id) is some(was) and was.noticed_at == grant.noticed_at)
+  }
+}
+
+// A caller who had kept up as far as `earlier`, when the scheduler was `before`, still has.
+spec fn Scheduler.is_told_by(
+  self,
+  events: [Event<Request>],
+  before: Scheduler<Tenant, Resource, Request>,
+  earlier: [Event<Request>],
+) -> Bool {
+  every request: Request {
+    every start: Status? {
+      if follow(start, earlier, request) == :knows(before.status(request)) {
+        follow(start, events, request) == :knows(@status(request))
+      }
+    }
+  }
+}
+
+// `held` is what this scheduler holds, less what the events revoke.
+spec fn Scheduler.accounts_for(self, held: usage.Usage, events: [Event<Request>]) -> Bool {
+  every node, row in @ledger.held {
+    every r, was in row {
+      usage.held_by(held, node, r) == was - revoked_from(node, r, @ledger.grants, events)
+    }
+  }
+}
+
+// The backlog has this scheduler's usage, and what's left in it is just what's waiting here.
+spec fn Scheduler.is_mirrored_by(self, backlog: Backlog, requests: [Request]) -> Bool {
+  opaque
+  identical(backlog.tree, @tree)
+    and backlog.held == @ledger.held
+    and requests.size == backlog.works.size
+    and requests.all_distinct(request => request)
+    and (every request, _ in @waiting { requests.has(request) })
+    and every at, request in requests {
+      if backlog.is_served[at] {
+        not @waiting.has(request)
+      } else {
+        @waiting.get(request) == backlog.works[at]
+      }
+    }
+}
+
+proof fn same_work_is_eligible<Tenant: Key + Copy + Owned, Resource: Key + Copy + Owned, Request: Key + Copy + Owned>(
+  scheduler: Scheduler<Tenant, Resource, Request>,
+  backlog: Backlog,
+  requests: [Request],
+) {
+  require scheduler.is_mirrored_by(backlog, requests)
+  claim every at, work in backlog.works {
+    if backlog.is_let_in(at) { scheduler.lets_in(work) }
+  }
+
+  claim every _, work in scheduler.waiting {
+    if scheduler.is_eligible(work) {
+      any at, same in backlog.works { same == work and backlog.is_eligible(at) }
+    }
+  }
+
+  prove every group: Int {
+    scheduler.has_claim_below(group) == backlog.has_claim_below(group)
+  }
+}
+
+// This is `before` once the request has left the queue, and been charged to its tenant.
+spec fn Scheduler.has_granted(
+  self,
+  request: Request,
+  before: Scheduler<Tenant, Resource, Request>,
+) -> Bool {
+  work = before.waiting.get(request) else return false
+  identical(@tree, before.tree)
+    and usage.is_charged(before.ledger.held, @ledger.held, work)
+    and not @waiting.has(request)
+    and every other: Request {
+      other == request or @waiting.get(other) == before.waiting.get(other)
+    }
+}
+
+spec fn Scheduler.has_only_granted_since(
+  self,
+  before: Scheduler<Tenant, Resource, Request>,
+) -> Bool {
+  opaque
+  identical(@tree, before.tree)
+    and (every request, work in @waiting { before.waiting.get(request) == work })
+    and usage.has_grown(before.ledger.held, @ledger.held)
+}
+
+proof fn grants_make_no_claims<Tenant: Key + Copy + Owned, Resource: Key + Copy + Owned, Request: Key + Copy + Owned>(
+  before: Scheduler<Tenant, Resource, Request>,
+  after: Scheduler<Tenant, Resource, Request>,
+) {
+  require after.has_only_granted_since(before)
+  claim every _, work in after.waiting {
+    every group: Int {
+      if claims.is_claim_below(work, group, after.ledger.held, after.tree) {
+        claims.is_claim_below(work, group, before.ledger.held, before.tree)
+      }
+    }
+  }
+
+  claim every group: Int {
+    if after.has_claim_below(group) { before.has_claim_below(group) }
+  }
+}
+
+proof fn one_more_grant<Tenant: Key + Copy + Owned, Resource: Key + Copy + Owned, Request: Key + Copy + Owned>(
+  start: Scheduler<Tenant, Resource, Request>,
+  before: Scheduler<Tenant, Resource, Request>,
+  after: Scheduler<Tenant, Resource, Request>,
+  request: Request,
+) {
+  require before.has_only_granted_since(start) and before.only_claims_overtook(start)
+  require after.has_granted(request, before) and before.lets_in(before.waiting[request])
+  claim after.has_only_granted_since(start) and after.only_claims_overtook(start)
+
+  prove usage.has_grown(before.ledger.held, after.ledger.held)
+  prove usage.has_grown(start.ledger.held, after.ledger.held)
+
+  grants_make_no_claims(start, before)
+  grants_make_no_claims(before, after)
+}
