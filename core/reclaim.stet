@@ -4,7 +4,7 @@
 // are under notice are tried first, in the order that they were chosen. So if nothing has changed,
 // the same ones are chosen again, and their deadlines stand. The exception is a search that ran out
 // of retries, which may do better in that order, and so change the plan for the claims behind it.
-import ./amounts { Amount }
+import ./amounts { Amount, amount_of }
 import ./claims { has_claim_below }
 import ./ledger { Ledger, cuts_into_minimum }
 import ./queue { Queue }
@@ -167,7 +167,10 @@ fn Planner.place(edit self, request: Work, guarantor: Size) -> Bool {
 // Taking a small grant can put a tenant's larger one out of reach, so this backtracks. The problem
 // is as hard as subset sum, and once `retries` has run out, only the first attempt is made.
 fn Planner.make_room(edit self, demand: [Amount], group: Size) -> Bool {
-  claim every victim in @victims { (old @victims).has(victim) or victim.group == group }
+  claim if result { @has_room(demand) } else { @victims == old @victims }
+  claim every victim in @victims {
+    (old @victims).has(victim) or (victim.group == group and @is_needed(victim.grant, demand))
+  }
 
   if @fits(demand) { return true }
   if @searches[group].failed.any(smaller => every r, amount in smaller { amount <= demand[r] }) {
@@ -232,8 +235,18 @@ fn Planner.can_give(self, candidate: Size, r: Size, group: Size) -> Bool {
 
 // Turns the candidates that were taken into victims, apart from any that later ones made needless.
 fn Planner.choose_needed(edit self, taken: [Size], demand: [Amount], group: Size) {
+  claim if (old self).has_room(demand) { @has_room(demand) }
+  claim every victim in @victims {
+    (old @victims).has(victim) or (victim.group == group and @is_needed(victim.grant, demand))
+  }
+
   var needed = List<Size>()
   for candidate in reverse taken {
+    invariant if (old self).has_room(demand) { @has_room(demand) }
+    invariant every each in needed {
+      each < @candidates.size and @is_needed(@candidates[each], demand)
+    }
+
     if @fits_beside(@grants[@candidates[candidate]], demand) {
       @give_back(candidate)
     } else {
@@ -244,6 +257,19 @@ fn Planner.choose_needed(edit self, taken: [Size], demand: [Amount], group: Size
   for candidate in reverse needed {
     @is_chosen[candidate] = true
     @victims.push(Victim { grant: @candidates[candidate], group })
+  }
+}
+
+spec fn Planner.has_room(self, demand: [Amount]) -> Bool {
+  every r, amount in demand {
+    amount == 0 or usage.held_by(@planned, root, r) + amount <= @tree.minimum_of(root, r)
+  }
+}
+
+// If this grant were spared, something would be overcommitted once the demand is granted.
+spec fn Planner.is_needed(self, grant: Size, demand: [Amount]) -> Bool {
+  @grants.get(grant) is some(work) and any r, whole in @tree.capacity() {
+    usage.held_by(@planned, root, r) + amount_of(work.demand, r) + amount_of(demand, r) > whole
   }
 }
 
