@@ -94,6 +94,10 @@ pub type Scheduler<Tenant: Key + Copy + Owned, Resource: Key + Copy + Owned, Req
 }
   claim every _, node in @tenants { node != root }
   claim @resources.size == @tree.resource_count and usage.covers(@ledger.held, @tree)
+  // No two names share a position.
+  claim every at, entry in @resources.entry_list() { entry.value == at }
+  claim @tenants.size == @tree.nodes.size - 1
+    and every at, entry in @tenants.entry_list() { entry.value == at + 1 }
   // Only tenants with no members have work.
   claim every _, work in @waiting { work.is_in(@tree) }
   claim every _, grant in @ledger.grants { grant.work.is_in(@tree) }
@@ -124,8 +128,18 @@ pub fn Scheduler.new(
   notice: Notice,
   search_limit: Size = 100_000,
 ) -> Scheduler<Tenant, Resource, Request> fails Refusal<Resource> {
+  claim if succeeds {
+    result.notice == notice and result.search_limit == search_limit
+  }
+
+  claim if succeeds { result.lists(capacity, result.tree.capacity()) }
+
   var resources = Map<Resource, Size>()
   for at, (resource, _) in capacity {
+    invariant resources.size == at and every i, entry in resources.entry_list() {
+      entry.key == capacity[i].0 and entry.value == i
+    }
+
     if resources.put(resource, at) is not none { fail :repeated_resource(resource) }
   }
 
@@ -147,6 +161,13 @@ pub fn Scheduler.add_tenant(
   weight: Weight = 1,
   minimum: [(Resource, Amount)] = [],
 ) fails Refusal<Resource> {
+  claim if succeeds {
+    node = @tree.nodes[@tenants[old tenant]]
+    node.parent == (if parent is some(group) { (old @tenants)[group] } else { root })
+      and node.weight == weight
+      and @lists(minimum, node.minimum)
+  }
+
   if @tenants.has(tenant) { fail :tenant_exists }
   above = if parent is some(group) { @node_of(group) } else { root }
   if @has_own_work(above) { fail :tenant_has_requests }
@@ -160,12 +181,20 @@ pub fn Scheduler.add_tenant(
 
 // Affects the order of later grants. Nothing is preempted for it.
 pub fn Scheduler.set_weight(edit self, tenant: Tenant, weight: Weight) fails Refusal<Resource> {
+  claim if @tenants.get(tenant) is some(node) {
+    succeeds and @tree.nodes[node].weight == weight
+  } else {
+    fails
+  }
+
   @tree.set_weight(@node_of(tenant), weight)
 }
 
 // Replaces a tenant's whole minimum. It has to cover its members' and fit beside its siblings'.
 pub fn Scheduler.set_minimum(edit self, tenant: Tenant, minimum: [(Resource, Amount)])
     fails Refusal<Resource> {
+  claim if succeeds { @lists(minimum, @tree.nodes[@tenants[tenant]].minimum) }
+
   @tree.set_minimum(@node_of(tenant), @amounts_of(minimum)) catch Overpromised { resource } {
     fail :minimums_cannot_be_met(@resources.key_at(resource))
   }
@@ -174,6 +203,10 @@ pub fn Scheduler.set_minimum(edit self, tenant: Tenant, minimum: [(Resource, Amo
 // Changes the capacity of one resource. It has to cover the minimums, and all that's held.
 pub fn Scheduler.set_capacity(edit self, resource: Resource, amount: Amount)
     fails Refusal<Resource> {
+  claim if succeeds {
+    @tree.capacity() == (old @tree).capacity().with_item_at(@resources[resource], amount)
+  }
+
   r = @position_of(resource)
   if amount < @ledger.held[root][r] { fail :capacity_in_use(resource) }
   var capacity = copy @tree.capacity()
@@ -190,7 +223,13 @@ pub fn Scheduler.submit(
 ) fails Refusal<Resource> {
   claim (fails :request_exists) == ((old self).status(old request) is not none)
   claim if succeeds { @status(old request) == :waiting }
-  claim if succeeds { @waiting[old request].serial == old @submitted }
+  claim if succeeds {
+    work = @waiting[old request]
+    work.serial == old @submitted
+      and work.lineage.last() == @tenants[tenant]
+      and @lists(demand, work.demand)
+  }
+
   claim every other: Request {
     other == old request or @status(other) == (old self).status(other)
   }
@@ -328,8 +367,18 @@ fn Scheduler.position_of(self, resource: Resource) -> Size fails Refusal<Resourc
 
 fn Scheduler.amounts_of(self, listed: [(Resource, Amount)]) -> List<Amount>
     fails Refusal<Resource> {
+  claim if succeeds { @lists(listed, result) }
+
   var found = List<Amount?>.filled(@resources.size, none)
-  for (resource, amount) in listed {
+  for done, (resource, amount) in listed {
+    invariant every (name, given) in listed[..done] {
+      @resources.get(name) is some(r) and found[r] == given
+    }
+
+    invariant every r, slot in found {
+      slot is none or any (name, _) in listed[..done] { @resources.get(name) == r }
+    }
+
     edit slot = found[@position_of(resource)]
     if slot is not none { fail :repeated_resource(resource) }
     slot = amount

@@ -1,6 +1,17 @@
-// The claims on `Scheduler.schedule` are written in terms of these definitions.
+// The claims on `Scheduler` are written in terms of these definitions.
 
 part of fairshare
+
+// `by_position` has each listed amount at its resource's position, and 0 everywhere else.
+spec fn Scheduler.lists(self, listed: [(Resource, Amount)], by_position: [Amount]) -> Bool {
+  by_position.size == @resources.size
+    and (every (name, amount) in listed {
+      @resources.get(name) is some(r) and by_position.get(r) == amount
+    })
+    and every r, amount in by_position {
+      amount == 0 or any (name, _) in listed { @resources.get(name) == r }
+    }
+}
 
 // What a caller who acts on the events alone takes a request's status to be. It's confused by an
 // event that can't follow from that, such as a second grant, or a revocation without a notice.

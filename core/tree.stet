@@ -92,7 +92,9 @@ pub fn Tree.add(edit self, parent: Size, weight: Weight, take minimum: List<Amou
 
   claim if fails { identical(self, old self) }
   claim if succeeds {
-    @nodes[result].parent == parent and @nodes[result].minimum == old minimum
+    @nodes[result].parent == parent
+      and @nodes[result].minimum == old minimum
+      and @nodes[result].weight == weight
   }
 
   claim if succeeds { result == old @nodes.size and @nodes.size == result + 1 }
