@@ -159,11 +159,16 @@ test "a claim that was blocked isn't reported once it has found room as its grou
 
 // For each resource, a claim needs one large grant to go. The small ones are tried first, and
 // taking any of them puts the large one out of reach.
-fn behind_small_grants(resources: [Text], small: Size, search_limit: Size) -> Cluster {
+fn behind_small_grants(resources: [Text], small: Size, search_limit: Size? = none) -> Cluster {
   large = Amount(2 * small)
   var capacity = resources.map(r => (copy r, Amount(large + small)))
   capacity.push(("disk", 1000))
-  var cluster = Cluster.new(capacity, 30s, search_limit)
+  var cluster = if search_limit is some(limit) {
+    Cluster.new(capacity, 30s, limit)
+  } else {
+    Cluster.new(capacity, 30s)
+  }
+
   cluster.add_tenant("a", minimum: resources.map(r => (copy r, large)))
   for r in resources {
     cluster.add_tenant(r, minimum: [(r, small)])
@@ -193,5 +198,12 @@ test "claims share the search limit" {
 
 test "a search through more combinations than could ever be tried stops at the limit" {
   var cluster = behind_small_grants(["cpu"], 64, 100_000)
+  expect run(edit cluster) == "?claim-cpu"
+}
+
+test "the default search limit is enough for 15 small grants, but not for 16" {
+  var cluster = behind_small_grants(["cpu"], 15)
+  expect run(edit cluster) == "!large-cpu@30"
+  cluster = behind_small_grants(["cpu"], 16)
   expect run(edit cluster) == "?claim-cpu"
 }

@@ -60,3 +60,26 @@ test "capacity can't shrink under the minimums or what's held" {
   cluster.set_capacity("cpu", 6)
   expect cluster.free("cpu") == 0
 }
+
+test "a refusal names the resource that's at fault" {
+  var cluster = Cluster.new(both(10, 20), 30s)
+  cluster.add_tenant("a")
+  expect cluster.submit("job", "a", both(10, 21)) fails :larger_than_capacity("memory")
+  expect cluster.set_minimum("a", both(10, 21)) fails :minimums_cannot_be_met("memory")
+  expect cluster.set_capacity("gpu", 1) fails :unknown_resource("gpu")
+  expect cluster.held("a", "gpu") fails :unknown_resource("gpu")
+  expect cluster.submit("job", "a", both(10, 20)) succeeds
+}
+
+test "a tenant whose only grant is under notice can't be given members" {
+  var cluster = Cluster.new(cpu(1), 30s)
+  cluster.add_tenant("a", minimum: cpu(1))
+  cluster.add_tenant("b")
+  cluster.submit("loan", "b", cpu(1))
+  _ = run(edit cluster)
+  cluster.submit("claim", "a", cpu(1))
+  expect run(edit cluster) == "!loan@30"
+  expect cluster.add_tenant("member", parent: "b") fails :tenant_has_requests
+  expect run(edit cluster, 30) == "-loan +claim"
+  expect cluster.add_tenant("member", parent: "b") succeeds
+}
