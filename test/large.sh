@@ -1,0 +1,20 @@
+#!/bin/sh
+# Runs the benchmark at its full size, where it takes a few seconds. If a search started to look
+# through every grant again for each claim, it would take many minutes.
+set -eu
+folder=$(mktemp -d)
+trap 'rm -rf "$folder"' EXIT
+stet build bench/main.stet -o "$folder/bench"
+timeout 40 "$folder/bench" 100000 > "$folder/printed"
+sed 's/, [0-9]* ms$//' "$folder/printed" > "$folder/counts"
+diff - "$folder/counts" <<'END'
+half of the teams borrow everything: 88626 events, 0 blocked
+nothing has changed: 0 events, 0 blocked
+the others claim their minimums: 43880 events, 56100 blocked
+the notices stand: 0 events, 56100 blocked
+the deadline comes: 87780 events, 56100 blocked
+the next deadline comes: 0 events, 56100 blocked
+teams claim from their siblings: 48000 events, 0 blocked
+their deadline comes: 96000 events, 0 blocked
+every claim is blocked: 0 events, 100000 blocked
+END
