@@ -281,6 +281,9 @@ pub fn Scheduler.schedule(edit self, now: Moment) -> Outcome<Request> {
     follow((old self).status(request), result.events, request) == :knows(@status(request))
   }
 
+  // A caller who acts on them in order never starts work in room that isn't free yet.
+  claim revocations_come_first(result.events)
+
   // Revocations leave every minimum whole, apart from a group's that has a claim waiting inside it.
   claim (old self).minimums_survive(result.events)
 

@@ -45,6 +45,12 @@ spec fn revocations<Id: Key + Copy + Owned>(events: [Event<Id>]) -> [Event<Id>] 
   events.filter(event => event is :revoked(_))
 }
 
+spec fn revocations_come_first<Id: Key + Copy + Owned>(events: [Event<Id>]) -> Bool {
+  every j, later in events {
+    every i in 0..j { later is not :revoked(_) or events[i] is :revoked(_) }
+  }
+}
+
 // No grant is lost before it has had its full notice.
 spec fn only_due_are_gone<Id: Key + Copy + Owned>(
   before: Map<Id, Grant>,

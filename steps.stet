@@ -11,6 +11,7 @@ fn Scheduler.settle_due_notices(edit self, now: Moment, edit events: List<Event<
   claim @is_told_by(events, old self, old events)
   claim (old self).minimums_survive(events)
   claim (old self).has_claim_below(root) or revocations(events).is_empty()
+  claim revocations_come_first(events)
 
   due = @victims.filter(request => {
     @ledger.grants.get(request) is some(grant) and grant.is_due(now, @notice)
@@ -24,6 +25,7 @@ fn Scheduler.settle_due_notices(edit self, now: Moment, edit events: List<Event<
       and no_new_notices(before, @ledger.grants)
     invariant only_due_are_revoked(before, events, now, @notice)
     invariant @is_told_by(events, old self, old events) and revocations(events) == revoked
+    invariant revocations_come_first(events)
 
     @spare(request, edit events)
   }
@@ -39,6 +41,7 @@ fn Scheduler.revoke_planned(edit self, now: Moment, edit events: List<Event<Requ
   claim @is_told_by(events, old self, old events)
   claim (old self).minimums_survive(events)
   claim (old self).has_claim_below(root) or events.is_empty()
+  claim every event in events { event is :revoked(_) }
 
   for victim in @plan().victims {
     invariant only_due_are_gone(before, @ledger.grants, now, @notice)
@@ -46,6 +49,7 @@ fn Scheduler.revoke_planned(edit self, now: Moment, edit events: List<Event<Requ
     invariant only_due_are_revoked(before, events, now, @notice)
     invariant @is_told_by(events, old self, old events)
     invariant (old self).has_claim_below(root) or events.is_empty()
+    invariant every event in events { event is :revoked(_) }
     invariant (old self).accounts_for(@ledger.held, events)
     invariant every node, row in old @ledger.held {
       every r, was in row {
@@ -86,6 +90,7 @@ fn Scheduler.grant_waiting(edit self, edit events: List<Event<Request>>) {
   claim every id, _ in old @ledger.grants { @ledger.grants.has(id) }
   claim no_new_notices(old @ledger.grants, @ledger.grants)
   claim revocations(events) == revocations(old events)
+  claim if revocations_come_first(old events) { revocations_come_first(events) }
   claim @is_told_by(events, old self, old events)
   claim @has_nothing_eligible()
 
@@ -99,6 +104,7 @@ fn Scheduler.grant_waiting(edit self, edit events: List<Event<Request>>) {
   loop {
     invariant @is_told_by(events, old self, old events)
     invariant revocations(events) == revocations(old events)
+    invariant if revocations_come_first(old events) { revocations_come_first(events) }
     invariant every id, _ in old @ledger.grants { @ledger.grants.has(id) }
     invariant no_new_notices(old @ledger.grants, @ledger.grants)
     invariant @has_only_granted_since(old self) and @only_claims_overtook(old self)
@@ -155,6 +161,7 @@ fn Scheduler.update_notices(
   claim every id, _ in old @ledger.grants { @ledger.grants.has(id) }
   claim new_notices_are_announced(old @ledger.grants, @ledger.grants, events, now, @notice)
   claim revocations(events) == revocations(old events)
+  claim if revocations_come_first(old events) { revocations_come_first(events) }
   claim @is_told_by(events, old self, old events)
   claim @victims == victims and identical(@ledger.held, old @ledger.held)
 
