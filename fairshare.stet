@@ -110,6 +110,10 @@ pub type Scheduler<Tenant: Key + Copy + Owned, Resource: Key + Copy + Owned, Req
   // What's waiting changes only in these three.
   claim every pub method except [submit, withdraw, schedule] { identical(@waiting, old @waiting) }
   claim every pub method { @notice == old @notice }
+  // Weights, minimums and capacities change only when the caller sets them.
+  claim every pub method except [add_tenant, set_weight, set_minimum, set_capacity] {
+    identical(@tree, old @tree)
+  }
   // A refused call changes nothing.
   claim every pub method {
     if fails { identical(self, old self) }
@@ -168,6 +172,8 @@ pub fn Scheduler.add_tenant(
       and @lists(minimum, node.minimum)
   }
 
+  claim @has_same_terms_as(old self, apart_from: none)
+
   if @tenants.has(tenant) { fail :tenant_exists }
   above = if parent is some(group) { @node_of(group) } else { root }
   if @has_own_work(above) { fail :tenant_has_requests }
@@ -187,6 +193,8 @@ pub fn Scheduler.set_weight(edit self, tenant: Tenant, weight: Weight) fails Ref
     fails
   }
 
+  claim @has_same_terms_as(old self, apart_from: @tenants.get(tenant))
+
   @tree.set_weight(@node_of(tenant), weight)
 }
 
@@ -194,6 +202,7 @@ pub fn Scheduler.set_weight(edit self, tenant: Tenant, weight: Weight) fails Ref
 pub fn Scheduler.set_minimum(edit self, tenant: Tenant, minimum: [(Resource, Amount)])
     fails Refusal<Resource> {
   claim if succeeds { @lists(minimum, @tree.nodes[@tenants[tenant]].minimum) }
+  claim @has_same_terms_as(old self, apart_from: @tenants.get(tenant))
 
   @tree.set_minimum(@node_of(tenant), @amounts_of(minimum)) catch Overpromised { resource } {
     fail :minimums_cannot_be_met(@resources.key_at(resource))
@@ -206,6 +215,8 @@ pub fn Scheduler.set_capacity(edit self, resource: Resource, amount: Amount)
   claim if succeeds {
     @tree.capacity() == (old @tree).capacity().with_item_at(@resources[resource], amount)
   }
+
+  claim @has_same_terms_as(old self, apart_from: root)
 
   r = @position_of(resource)
   if amount < @ledger.held[root][r] { fail :capacity_in_use(resource) }
@@ -340,11 +351,23 @@ pub fn Scheduler.status(self, request: Request) -> Status? {
 
 // How much a tenant holds, together with its members.
 pub fn Scheduler.held(self, tenant: Tenant, resource: Resource) -> Amount fails Refusal<Resource> {
+  claim if @tenants.get(tenant) is some(node) and @resources.get(resource) is some(r) {
+    succeeds and result == @granted_under(node, r)
+  } else {
+    fails
+  }
+
   @ledger.held[@node_of(tenant)][@position_of(resource)]
 }
 
 // How much nobody holds.
 pub fn Scheduler.free(self, resource: Resource) -> Amount fails Refusal<Resource> {
+  claim if @resources.get(resource) is some(r) {
+    succeeds and result == @tree.minimum_of(root, r) - @granted_under(root, r)
+  } else {
+    fails
+  }
+
   r = @position_of(resource)
   @tree.capacity()[r] - @ledger.held[root][r]
 }

@@ -13,6 +13,25 @@ spec fn Scheduler.lists(self, listed: [(Resource, Amount)], by_position: [Amount
     }
 }
 
+// Every tenant from before has kept its group, its weight and its minimum, apart from this one. The
+// root's minimum is the capacity.
+spec fn Scheduler.has_same_terms_as(
+  self,
+  before: Scheduler<Tenant, Resource, Request>,
+  apart_from: Size?,
+) -> Bool {
+  every at, was in before.tree.nodes {
+    @tree.nodes.get(at) is some(node)
+      and node.parent == was.parent
+      and (apart_from == at or (node.weight == was.weight and node.minimum == was.minimum))
+  }
+}
+
+// The total of resource r in the grants at or below a node.
+spec fn Scheduler.granted_under(self, node: Int, r: Int) -> Int {
+  @ledger.grants.values().sum(grant => grant.work.charge(node, r))
+}
+
 // What a caller who acts on the events alone takes a request's status to be. It's confused by an
 // event that can't follow from that, such as a second grant, or a revocation without a notice.
 spec type Belief = knows(Status?) | confused
