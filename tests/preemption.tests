@@ -51,6 +51,13 @@ test "room is made only for as many claims as fit within the minimum together" {
   expect run(edit cluster) == "!b5@30 !b4@30"
 }
 
+test "several claims each get room of their own, and are all served after one notice" {
+  var cluster = lent_out()
+  submit_many(edit cluster, "a", 3, cpu(2))
+  expect run(edit cluster) == "!b5@30 !b4@30 !b3@30"
+  expect run(edit cluster, 30) == "-b5 -b4 -b3 +a1 +a2 +a3"
+}
+
 test "a notice that's no longer needed is canceled, even at its deadline" {
   var cluster = lent_out()
   cluster.submit("claim", "a", cpu(2))
