@@ -53,11 +53,8 @@ pub proof fn shares_decide(a: Member, b: Member, held: Usage, tree: Tree) {
   require is_up_to_date(a, held, tree) and is_up_to_date(b, held, tree) and a.node != b.node
   claim goes_before(a, b) == ranks_before(a.node, b.node, held, tree)
 
-  unfold ranks_before(a.node, b.node, held, tree)
   smaller_share_is_smaller(a, b, held, tree)
-  smaller_share_is_smaller(b, a, held, tree)
   larger_share_is_larger(a, b, held, tree)
-  larger_share_is_larger(b, a, held, tree)
 }
 
 // No fraction that a member holds is above its share.
@@ -66,8 +63,6 @@ proof fn share_is_largest(member: Member, r: Size, held: Usage, tree: Tree) {
     and r < tree.resource_count
     and tree.minimum_of(root, r) > 0
   claim not member.share.is_below(fraction(member.node, r, held, tree))
-
-  unfold is_up_to_date(member, held, tree)
 }
 
 spec fn fraction(node: Size, r: Size, held: Usage, tree: Tree) -> Share {
@@ -84,7 +79,6 @@ proof fn smaller_share_is_smaller(a: Member, b: Member, held: Usage, tree: Tree)
   require is_up_to_date(a, held, tree) and is_up_to_date(b, held, tree)
   claim if not b.share.is_below(a.share) { has_no_larger_share(a.node, b.node, held, tree) }
 
-  unfold is_up_to_date(b, held, tree)
   prove every q, whole in tree.nodes[root].minimum {
     if whole > 0 and not b.share.is_below(a.share) {
       not b.share.is_below(fraction(a.node, q, held, tree))
@@ -103,7 +97,6 @@ proof fn larger_share_is_larger(a: Member, b: Member, held: Usage, tree: Tree) {
   prove every r, whole in tree.nodes[root].minimum {
     if whole > 0 and b.share.is_below(a.share) { fraction(b.node, r, held, tree).is_below(a.share) }
   } by {
-    share_is_largest(b, r, held, tree)
     shares_are_ordered(b.share, fraction(b.node, r, held, tree), a.share)
   }
 }
@@ -118,11 +111,4 @@ pub proof fn others_keep_their_shares(
   require is_up_to_date(member, before, tree)
   require usage.is_charged(before, after, work) and not work.is_under(member.node)
   claim is_up_to_date(member, after, tree)
-
-  prove every r in 0..tree.resource_count {
-    held_by(after, member.node, r) == held_by(before, member.node, r)
-  }
-
-  unfold is_up_to_date(member, before, tree)
-  unfold is_up_to_date(member, after, tree)
 }

@@ -183,7 +183,6 @@ fn Queue.line_up(edit self, top: Size, held: Usage) {
 
   var nodes: List<Size> = [top]
   while nodes.pop() is some(node) {
-    invariant identical(@backlog, old @backlog)
     invariant every each in nodes { top <= each < @rankings.size }
     invariant every each in 0..@rankings.size { @is_fresh(each) or @is_as_in(old self, each) }
     invariant every work in @backlog.works {

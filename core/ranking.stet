@@ -44,7 +44,6 @@ pub fn Ranking.remove_first(edit self) {
 
   proof members_are_ordered(@members())
   spec before = @heap.items()
-  prove is_strict_weak_order(before, goes_before) and is_heap(before, goes_before)
   @heap.pop(goes_before)
   proof if not before.is_empty() {
     permutation_distinct(@heap.items() + [before[0]], before, member => member.node)
@@ -63,7 +62,6 @@ pub fn Ranking.rank_first_by(edit self, share: Share) {
   member = Member { node: @first() else panic("only a member that's ranked gets a turn"), share }
   spec replaced = @heap.items().with_item_at(0, member)
   proof members_are_ordered(replaced)
-  prove is_strict_weak_order(replaced, goes_before) and is_heap(@heap.items(), goes_before)
   @heap.replace_first(member, goes_before)
   proof permutation_distinct(@heap.items(), replaced, each => each.node)
 }
@@ -78,6 +76,7 @@ pub proof fn first_goes_first(ranking: Ranking) {
     member.node == ranking.members()[0].node or goes_before(ranking.members()[0], member)
   }
 
+  // Shares are ordered consistently, so nothing in the heap goes before its top.
   members_are_ordered(ranking.members())
   heap_root_is_minimum(ranking.members(), goes_before)
 }
@@ -93,10 +92,5 @@ proof fn members_are_ordered(members: [Member]) {
     }
   } by {
     shares_are_ordered(a.share, b.share, c.share)
-    shares_are_ordered(b.share, c.share, a.share)
-    shares_are_ordered(c.share, a.share, b.share)
-    shares_are_ordered(c.share, b.share, a.share)
-    shares_are_ordered(b.share, a.share, c.share)
-    shares_are_ordered(a.share, c.share, b.share)
   }
 }

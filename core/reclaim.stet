@@ -242,7 +242,6 @@ fn Planner.choose_needed(edit self, taken: [Size], demand: [Amount], group: Size
 
   var needed = List<Size>()
   for candidate in reverse taken {
-    invariant if (old self).has_room(demand) { @has_room(demand) }
     invariant every each in needed {
       each < @candidates.size and @is_needed(@candidates[each], demand)
     }

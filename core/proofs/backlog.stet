@@ -70,13 +70,10 @@ proof fn claims_are_noticed(backlog: Backlog, at: Size, node: Size) {
 
   unfold backlog.is_current()
   prove backlog.is_settled(node)
-  prove backlog.items[node].has(at)
   claims_rise(backlog, node)
   tree.lineages_nest(backlog.tree, backlog.works[at].lineage.last(), node)
   prove every above in backlog.works[at].lineage.nodes {
     if above < node { backlog.tree.is_at_or_above(above, node) }
-  } by {
-    prove backlog.tree.is_at_or_above(above, backlog.works[at].lineage.last())
   }
 }
 
@@ -85,18 +82,16 @@ proof fn contests_have_claims(backlog: Backlog, group: Size) {
   claim backlog.has_claim_below(group)
   decreases backlog.items.size - group
 
-  unfold backlog.is_current()
   member = backlog.claimants[group].keys()[0]
-  prove backlog.tree.parent_of(member) == group and backlog.is_settled(member)
   prove every work in backlog.works {
     if work.is_under(member) { work.is_under(group) }
   }
 
+  // Follow the claiming members down, to one whose cursor stands on a claim of its own.
   if backlog.is_contested(member) {
     contests_have_claims(backlog, member)
   } else {
     at = backlog.items[member][backlog.first_claim[member]]
-    prove backlog.works[at].is_under(member)
     prove is_claim_below(backlog.works[at], group, backlog.held, backlog.tree)
   }
 }
@@ -143,7 +138,6 @@ pub proof fn uncontested_below(backlog: Backlog, at: Size, top: Size) {
     }
   } by {
     tree.lineages_nest(backlog.tree, backlog.works[at].lineage.last(), node)
-    if backlog.is_waiting_claim(at, node) { claims_are_noticed(backlog, at, node) }
     if backlog.is_claiming(node) { claims_rise(backlog, node) }
   }
 }

@@ -104,17 +104,8 @@ proof fn head_comes_first(queue: Queue, at: Size) {
       goes_first(queue.backlog.works[at], work, queue.backlog.held, queue.backlog.tree)
     }
   } by {
-    if other != at {
-      head_goes_before(queue, at, other)
-    } else {
-      goes_first_itself(work, queue.backlog.held, queue.backlog.tree)
-    }
+    if other != at { head_goes_before(queue, at, other) }
   }
-}
-
-proof fn goes_first_itself(work: Work, held: Usage, tree: Tree) {
-  require work.is_in(tree)
-  claim goes_first(work, work, held, tree)
 }
 
 proof fn head_goes_before(queue: Queue, at: Size, other: Size) {
@@ -151,10 +142,6 @@ proof fn goes_through_member(work: Work, tree: Tree, node: Size) {
   claim any member in work.lineage.nodes {
     tree.parent_of(member) == node
       and every each in work.lineage.nodes { each <= node or each >= member }
-  }
-
-  if work.lineage.nodes.find(node) is some(i) {
-    prove tree.parent_of(work.lineage.nodes[i + 1]) == node
   }
 }
 
@@ -213,7 +200,6 @@ proof fn ready_at_first(empty: Queue, queue: Queue) {
   } by {
     fresh_nodes_offer(queue, at)
     prove queue.has_turns_below(queue.backlog.works[at], root)
-    prove every node in queue.backlog.works[at].lineage.nodes { queue.is_fresh(node) }
   }
 }
 
