@@ -98,6 +98,11 @@ pub type Scheduler<Tenant: Key + Copy + Owned, Resource: Key + Copy + Owned, Req
   claim every at, entry in @resources.entry_list() { entry.value == at }
   claim @tenants.size == @tree.nodes.size - 1
     and every at, entry in @tenants.entry_list() { entry.value == at + 1 }
+  // A name keeps its position for good.
+  claim every pub method {
+    identical(@resources, old @resources)
+      and every name, node in old @tenants { @tenants.get(name) == node }
+  }
   // Only tenants with no members have work.
   claim every _, work in @waiting { work.is_in(@tree) }
   claim every _, grant in @ledger.grants { grant.work.is_in(@tree) }
