@@ -22,6 +22,8 @@
 4. While I wait for something within my minimum, nobody gets ahead of me without such a claim.
 5. I never lose a grant before I've had the full notice.
 6. Preemption never takes me below my minimum for another tenant's sake.
+7. If I act on the events alone, in order, I know where each request stands and never overcommit.
+8. A call that's refused changes nothing.
 
 ## Other rules
 - A revoked request isn't queued again. Its name can be used again, as can that of one that's over.

@@ -77,21 +77,45 @@ for a batch of changes. In bench/main.stet, with 1,000 teams and waves of 100,00
 slowest call takes about 0.6 s. With waves of 10,000 it takes 0.05 s.
 
 ## What's proved
-- The grants on record, with those under notice, never add up to more than any capacity, and what a
-  tenant is said to hold is exactly the total of the grants at or below it.
-- The minimums under a parent never add up to more than the parent's, or at the top, the capacity.
-  The check on a new or changed minimum refuses it only if it would break that.
-- A grant ends only if you release it, or its full notice has run by the times that you pass in. No
-  `revoked` event comes sooner. A notice is never backdated, and starts with an event that gives its
-  deadline.
-- Dominant shares are found and compared exactly, for any amounts and weights.
+- **Capacity.** The grants on record, with those under notice, never add up to more than any
+  capacity. `held` and `free` are exactly the totals of those grants.
+- **Minimums can be met.** Those under a parent never add up to more than the parent's, or at the
+  top, the capacity. The check on a new or changed minimum refuses it only if it would break that.
+- **Order.** When a request is granted, no eligible tenant at any level has a smaller weighted
+  dominant share, or an equal one and was added earlier, and its tenant has no older request that's
+  eligible. Shares are compared exactly, for any amounts and weights. `schedule` leaves nothing
+  waiting that's eligible.
+- **Claims.** While a claim is waiting inside a group, or anywhere at all for the top level, nothing
+  there is granted unless it's a claim too.
+- **Notice.** A grant ends only if you release it, or its full notice has run by the times that you
+  pass in. A notice is never backdated. Nothing is revoked or left under notice unless some claim is
+  waiting. `next_deadline` is the earliest deadline that stands.
+- **Events.** If you follow the events of `schedule`, you know every request's `status`. Nothing is
+  granted, given notice, spared or revoked without its event, and no event is made up. Revocations
+  come first in the list, so room is freed before it's granted again.
+- **Your calls.** A refused call changes nothing. A request's name is refused as in use exactly when
+  it's waiting or granted, with or without a notice. Parents, weights, minimums, capacities and
+  demands are recorded as you gave them, and no call changes another tenant's weight or minimum.
 
-The proofs are checked for the identifier types that this project uses.
+The proofs are about calls that return, so they don't rule out a panic or an endless loop. They're
+checked for the identifier types that this project uses. The claims are on `Scheduler` in
+fairshare.stet and on `Scheduler.grant` in steps.stet. Their terms are defined in rules.stet,
+core/claims.stet and core/order.stet.
 
-**Checked on every revocation:** that it cuts into no minimum but those of the groups that the plan
-names as the claim's own. The check is proved sound, and `schedule` would panic if it failed.
+**Checked on every revocation:** that it cuts into no other tenant's minimum. `schedule` would panic
+if the check failed, and that it never does is only tested. It's proved that no revocation gets
+around the check, and that it lets off only a group with a claim waiting inside it. So a call that
+returns has taken nothing within the minimum of a tenant that has no members. That the group's
+capacity was taken for that claim, and not for an outsider's, is only tested.
 
-**Only tested,** by examples and by random runs against a plain model: the order of grants, claims
-shutting others out, the choice of grants to preempt and of the claim's own groups, that claims are
-served in the end unless they're blocked, that the other events match the record, and the lookup of
-your names.
+**Only tested,** by examples and by random runs against a plain model:
+- Which grants are put under notice, that they could all go without cutting into a minimum, and that
+  they keep their deadlines when you ask again. By the planner's own running totals, the grants
+  chosen for a claim are proved to make room for it, and each to be needed. Those totals aren't proved.
+- That claims are served in the end unless they're blocked, and what's listed in `blocked`.
+- That `search_limit` bounds the search.
+- That `granted` events are listed in the order that the grants were made.
+- That valid setups and requests are accepted, and which refusal the others get.
+
+The random runs vary the notice and `search_limit`, turn the clock back, and submit revoked requests
+again. test/large.sh runs the benchmark at its full size, with a time limit.
