@@ -85,8 +85,8 @@ slowest call takes about 0.6 s. With waves of 10,000 it takes 0.05 s.
   dominant share, or an equal one and was added earlier, and its tenant has no older request that's
   eligible. Shares are compared exactly, for any amounts and weights. `schedule` leaves nothing
   waiting that's eligible.
-- **Claims.** While a claim is waiting inside a group, or anywhere at all for the top level, nothing
-  there is granted unless it's a claim too.
+- **Claims.** While any claim is waiting, only claims are granted. While one rests on the minimum of a
+  group's member, at any depth, only such claims are granted in that group.
 - **Notice.** A grant ends only if you release it, or its full notice has run by the times that you
   pass in. A notice is never backdated. Nothing is revoked or left under notice unless some claim is
   waiting. `next_deadline` is the earliest deadline that stands.
