@@ -57,3 +57,66 @@ test "a request isn't a claim just because its group is about to lose a grant" {
   expect run(edit cluster) == "!b1@30"
   expect run(edit cluster, 30) == "-b1 +claim ?b2"
 }
+
+// Of the group's minimum of 8, a is owed 4, but b holds all 8. Outside it, d holds what c is owed.
+fn group_and_a_borrower(size: Amount) -> Cluster {
+  var cluster = Cluster.new(cpu(12), 30s)
+  cluster.add_tenant("group", minimum: cpu(8))
+  cluster.add_tenant("a", parent: "group", minimum: cpu(4))
+  cluster.add_tenant("b", parent: "group")
+  for tenant in ["c", "d"] { cluster.add_tenant(tenant, minimum: cpu(2)) }
+  submit_many(edit cluster, "b", Size(8 / size), cpu(size))
+  submit_many(edit cluster, "d", 2, cpu(2))
+  _ = run(edit cluster)
+  cluster
+}
+
+test "an outsider's later claim doesn't get what a group was to give its own member" {
+  var cluster = group_and_a_borrower(4)
+  cluster.submit("from a", "a", cpu(4))
+  expect run(edit cluster) == "!b2@30"
+  cluster.submit("from c", "c", cpu(2))
+  expect run(edit cluster, 20) == "!d2@50"
+
+  // c has the smaller share, so it would be granted the room.
+  expect run(edit cluster, 30) == "~b2 !b2@60"
+  expect run(edit cluster, 50) == "-d2 +from c"
+  expect run(edit cluster, 60) == "-b2 +from a"
+}
+
+test "a group gives up nothing within its minimum until its member's claim can be granted" {
+  var cluster = group_and_a_borrower(2)
+  cluster.submit("from a", "a", cpu(4))
+  expect run(edit cluster) == "!d2@30 !b4@30"
+  cluster.set_minimum("c", [])
+  cluster.set_minimum("d", cpu(4))
+  expect run(edit cluster, 20) == "~d2 !b3@50"
+
+  // On its own, b4's room would lie free, for the next claim from outside to take.
+  expect run(edit cluster, 30) == "~b4 ~b3 !b4@60 !b3@60"
+  expect run(edit cluster, 60) == "-b4 -b3 +from a"
+}
+
+test "a group doesn't give up what another group would claim once its own grant is revoked" {
+  var cluster = Cluster.new(cpu(12), 30s)
+  cluster.add_tenant("group", minimum: cpu(4))
+  cluster.add_tenant("a", parent: "group", minimum: cpu(2))
+  cluster.add_tenant("b", parent: "group")
+  cluster.add_tenant("other", weight: 5, minimum: cpu(7))
+  cluster.add_tenant("c", parent: "other", minimum: cpu(2))
+  cluster.add_tenant("d", parent: "other")
+  cluster.add_tenant("outsider", minimum: cpu(1))
+  submit_many(edit cluster, "b", 2, cpu(2))
+  cluster.submit("d1", "d", cpu(2))
+  cluster.submit("d2", "d", cpu(3))
+  cluster.submit("outside", "outsider", cpu(3))
+  _ = run(edit cluster)
+  cluster.submit("from a", "a", cpu(2))
+  cluster.submit("from c", "c", cpu(2))
+
+  // Without d2, this is within the other group's minimum, and goes before a's claim.
+  cluster.submit("d3", "d", cpu(3))
+  expect run(edit cluster) == "!d2@30 ?from a"
+  expect run(edit cluster, 30) == "-d2 +from c ?d3 ?from a"
+  expect cluster.held("group", "cpu") == 4
+}
