@@ -303,6 +303,9 @@ pub fn Scheduler.schedule(edit self, now: Moment) -> Outcome<Request> {
   // Revocations leave every minimum whole, apart from a group's that has a claim waiting inside it.
   claim (old self).minimums_survive(result.events)
 
+  // Even that group loses nothing within its minimum unless one of those claims is granted.
+  claim (old self).groups_lose_only_to_members(result.events, @waiting)
+
   // So whatever others want, a tenant with no members never loses anything within its minimum.
   claim every node, row in old @ledger.held {
     every r, was in row {

@@ -154,6 +154,24 @@ spec fn Scheduler.minimums_survive(self, events: [Event<Request>]) -> Bool {
   }
 }
 
+// `left` is what's still waiting after the events. The root's minimum is just the capacity.
+spec fn Scheduler.groups_lose_only_to_members(
+  self,
+  events: [Event<Request>],
+  left: Map<Request, Work>,
+) -> Bool {
+  every node, row in @ledger.held {
+    every r, was in row {
+      node == root
+        or was - revoked_from(node, r, @ledger.grants, events)
+          >= min(was, @tree.minimum_of(node, r))
+        or any request, work in @waiting {
+          claims.is_claim_below(work, node, @ledger.held, @tree) and not left.has(request)
+        }
+    }
+  }
+}
+
 // In each group where a claim is waiting, every request that has left the queue was a claim too.
 spec fn Scheduler.only_claims_overtook(self, before: Scheduler<Tenant, Resource, Request>) -> Bool {
   opaque

@@ -114,6 +114,6 @@ pub fn Model.can_meet_minimums(self) -> Bool {
   })
 }
 
-fn Model.promised(self, group: Int?, r: Int) -> Int {
+pub fn Model.promised(self, group: Int?, r: Int) -> Int {
   @members(group).sum(member => @tenants[member].minimum[r])
 }

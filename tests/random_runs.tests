@@ -45,7 +45,20 @@ fn Run.random_minimum(edit self, parent: Int?) -> List<Int> {
 fn Run.add_tenant(edit self) {
   id = @model.tenants.size
   parent: Int? = if id > 0 and @rng.below(2) == 0 { @rng.below(id) } else { none }
-  tenant = Tenant { parent, weight: 1 + @rng.below(5), minimum: @random_minimum(parent) }
+  @add(Tenant { parent, weight: 1 + @rng.below(5), minimum: @random_minimum(parent) })
+}
+
+// Adds a tenant whose minimum is a large part of what its parent has left to promise.
+fn Run.add_crowding_tenant(edit self, parent: Int?) {
+  whole = if parent is some(group) { @model.tenants[group].minimum } else { @model.capacity }
+  quarters = 1 + @rng.below(4)
+  minimum = @model.resources().map(r => (whole[r] - @model.promised(parent, r)) * quarters / 4)
+  @add(Tenant { parent, weight: 1 + @rng.below(5), minimum })
+}
+
+fn Run.add(edit self, tenant: Tenant) {
+  id = @model.tenants.size
+  parent = tenant.parent
   changed = Model { ..@model, tenants: @model.tenants + [tenant] }
   has_work = (@model.waiting + @model.granted).any(job => job.tenant == parent)
 
@@ -168,6 +181,13 @@ fn Run.schedule_once(edit self) -> Outcome<Int> {
   }
 
   expect before.may_preempt(revoked)
+
+  // If a group has lost anything within its minimum, one of its own claims has been granted.
+  served = before.waiting.filter(job => outcome.events.has(:granted(job.id)))
+  for group in before.cut_by(revoked) {
+    expect served.any(job => before.is_claim_below(job, group))
+  }
+
   expect @model.may_preempt(@model.granted.filter(job => job.deadline is not none))
   expect @model.next_grant() is none
   expect @model.granted.all(job => not @is_due(job) or noticed.has(job.id))
@@ -270,16 +290,39 @@ test "the scheduler keeps the rules of the model" (seed: u64) {
 
 test "it keeps them with any notice and search limit, and if revoked work comes back" (seed: u64) {
   set_time_limit(120s)
+  check_run(seed, random_setup(seed))
+}
+
+// Members often have to claim from their siblings here, and claims come while notices are running.
+test "it keeps them when groups are promised nearly everything" (seed: u64) {
+  set_time_limit(120s)
+  var run = Run.new(seed, random_setup(seed))
+  for _ in 0..3 { run.add_crowding_tenant(none) }
+  for _ in 0..4 + run.rng.below(4) {
+    run.add_crowding_tenant(run.rng.below(min(run.model.tenants.size, 4)))
+  }
+
+  for _ in 0..20 {
+    run.submit()
+    if run.rng.below(3) == 0 { run.finish() }
+    run.now += run.rng.below(3) * 10s
+    _ = run.schedule()
+    run.resubmit()
+  }
+
+  run.settle()
+  run.check_totals()
+}
+
+fn random_setup(seed: u64) -> Setup {
   var rng = random.new(~seed)
   notices: List<Notice> = [0s, 1us, 15s, 2m]
   limits: List<Size?> = [none, 0, 3, 20]
-  setup = Setup {
+  Setup {
     notice: notices[rng.below(notices.size)],
     search_limit: limits[rng.below(limits.size)],
     resubmits: rng.below(4) > 0,
   }
-
-  check_run(seed, setup)
 }
 
 fn check_run(seed: u64, setup: Setup) {
