@@ -10,7 +10,11 @@
    notice. `cuts_into_minimum` in core/ledger.stet is the rule to change for that.
 2. **Does a group's minimum shield its members from each other?** I took it not to. Otherwise a team
    could never get its own minimum back from a sibling while their department is at its minimum.
-   What's freed is granted in the usual order, so an outsider's claim may still get it first.
+   What's freed is granted in the usual order, so such a grant is revoked only in a call that grants
+   the member's claim. Until then the member waits, which can be for long if claims with smaller
+   shares keep coming, or one is blocked. The alternative is to set the room aside for the member,
+   which would be an exception to rule 3. If the grant is larger than the claim, anyone may get the
+   rest.
 3. **May a tenant have a larger minimum than its parent?** I took a minimum to be carved out of the
    parent's, so this is refused even if capacity is spare.
 
@@ -21,7 +25,8 @@
 3. At each level, the next grant goes to the eligible tenant with the smallest weighted dominant share.
 4. While I wait for something within my minimum, nobody gets ahead of me without such a claim.
 5. I never lose a grant before I've had the full notice.
-6. Preemption never takes me below my minimum for another tenant's sake.
+6. Preemption never takes me below my minimum for another tenant's sake. A group goes below its
+   minimum only in a call that grants a claim from inside it.
 7. If I act on the events alone, in order, I know where each request stands and never overcommit.
 8. A call that's refused changes nothing.
 
@@ -42,4 +47,7 @@
 - No grant is taken for a claim that could do without it, though one taken for a later claim may turn
   out to free enough for both.
 - A claim takes from within its own group's minimum only as a last resort, and not while a claim from
-  outside the group is blocked ahead of it.
+  outside the group is blocked ahead of it. It's blocked too if something else would get the room
+  first, and claims behind it may then not take from within their groups' minimums either.
+- If the grants for such a claim come due when it wouldn't be granted, they're spared and get a full
+  new notice. So do those of such claims behind it, and any notice that's dated after the time given.

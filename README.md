@@ -65,10 +65,11 @@ weights any from 1, so check numbers from outside with `Amount.of` and `Weight.o
 - **Preemption.** It happens only for claims, and never just to even out shares. Grants go in the
   reverse of the order that fair sharing would hand them out. A notice that's no longer needed, or
   would now cut into a minimum, is canceled.
-- **Blocked claims.** A grant isn't taken if that would leave its tenant, or a group above, under its
-  minimum in *any* resource that the grant uses. The exception is a group that the claim itself comes
-  from. If that leaves too little, the claim is listed in `blocked`, and goes on shutting others out
-  until enough is released or you withdraw it. That's likeliest when minimums add up to nearly all the
+- **Blocked claims.** A grant isn't taken if that would leave its tenant, or a group above, under
+  its minimum in *any* resource that the grant uses. The exception is a group that the claim itself
+  comes from, and only in a call that grants the claim: if it has to wait, the notices start again.
+  If that leaves too little, the claim is listed in `blocked`, and goes on shutting others out until
+  enough is released or you withdraw it. That's likeliest when minimums add up to nearly all the
   capacity, or grants are large beside them. A claim is also blocked if `search_limit` runs out
   before a workable combination of grants is found.
 
@@ -102,11 +103,12 @@ checked for the identifier types that this project uses. The claims are on `Sche
 fairshare.stet and on `Scheduler.grant` in steps.stet. Their terms are defined in rules.stet,
 core/claims.stet and core/order.stet.
 
-**Checked on every revocation:** that it cuts into no other tenant's minimum. `schedule` would panic
-if the check failed, and that it never does is only tested. It's proved that no revocation gets
-around the check, and that it lets off only a group with a claim waiting inside it. So a call that
-returns has taken nothing within the minimum of a tenant that has no members. That the group's
-capacity was taken for that claim, and not for an outsider's, is only tested.
+**Checked on every revocation:** that it cuts into no other tenant's minimum, and that if it cuts
+into a group's, the claim that it's for is granted. `schedule` would panic if a check failed, and
+that it never does is only tested. It's proved that no revocation gets around the checks. So a call
+that returns has taken nothing within the minimum of a tenant that has no members, nor within a
+group's unless it granted a claim from inside that group. That the group lost no more than its claims
+needed is only tested.
 
 **Only tested,** by examples and by random runs against a plain model:
 - Which grants are put under notice, that they could all go without cutting into a minimum, and that

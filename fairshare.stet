@@ -10,8 +10,9 @@ import ./core/claims
 import ./core/ledger { Grant, Ledger }
 import ./core/order
 import ./core/queue { Queue }
-import ./core/reclaim
+import ./core/reclaim { Victim }
 import ./core/share
+import ./core/transfers
 import ./core/tree { Overpromised, Tree, root }
 import ./core/usage { Work }
 
@@ -300,11 +301,9 @@ pub fn Scheduler.schedule(edit self, now: Moment) -> Outcome<Request> {
   // A caller who acts on them in order never starts work in room that isn't free yet.
   claim revocations_come_first(result.events)
 
-  // Revocations leave every minimum whole, apart from a group's that has a claim waiting inside it.
-  claim (old self).minimums_survive(result.events)
-
-  // Even that group loses nothing within its minimum unless one of those claims is granted.
-  claim (old self).groups_lose_only_to_members(result.events, @waiting)
+  // Revocations leave every minimum whole, apart from a group's that has a claim from inside it
+  // granted in this same call.
+  claim (old self).minimums_survive(result.events, @waiting)
 
   // So whatever others want, a tenant with no members never loses anything within its minimum.
   claim every node, row in old @ledger.held {
@@ -337,14 +336,17 @@ pub fn Scheduler.schedule(edit self, now: Moment) -> Outcome<Request> {
 
   proof claims.only_groups_have_claims_below(@waiting.values(), @ledger.held, @tree)
   var events = List<Event<Request>>()
-  @settle_due_notices(now, edit events)
+  settlement = @settle_due_notices(now, edit events)
   @grant_waiting(edit events)
-  prove no_new_notices(old @ledger.grants, @ledger.grants)
-  plan = @plan()
-  proof if plan.victims.first() is some(victim) {
-    claims.claims_reach_upward(@waiting.values(), victim.group, @ledger.held, @tree)
+  if settlement.to_revoke.any(victim => victim.is_transfer() and @waiting.has(victim.request)) {
+    panic("a group gave up part of its minimum for a claim that wasn't granted")
   }
 
+  proof victims_have_claims(old self, settlement.to_revoke)
+  prove (old self).minimums_survive(events, @waiting)
+  prove no_new_notices(old @ledger.grants, @ledger.grants)
+  plan = @plan(settlement.put_off)
+  proof victims_have_claims(self, plan.victims)
   @update_notices(plan.victims.map(victim => victim.grant), now, edit events)
   next_deadline = @victims.filter_map(request => @deadline_of(request)).min()
   Outcome { events, next_deadline, blocked: plan.blocked }

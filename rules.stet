@@ -145,17 +145,8 @@ spec fn revoked_from<Id: Key + Copy + Owned>(
   })
 }
 
-spec fn Scheduler.minimums_survive(self, events: [Event<Request>]) -> Bool {
-  every node, row in @ledger.held {
-    every r, was in row {
-      was - revoked_from(node, r, @ledger.grants, events) >= min(was, @tree.minimum_of(node, r))
-        or @has_claim_below(node)
-    }
-  }
-}
-
 // `left` is what's still waiting after the events. The root's minimum is just the capacity.
-spec fn Scheduler.groups_lose_only_to_members(
+spec fn Scheduler.minimums_survive(
   self,
   events: [Event<Request>],
   left: Map<Request, Work>,

@@ -2,25 +2,44 @@
 
 part of fairshare
 
-fn Scheduler.settle_due_notices(edit self, now: Moment, edit events: List<Event<Request>>) {
+fn Scheduler.settle_due_notices(
+  edit self,
+  now: Moment,
+  edit events: List<Event<Request>>,
+) -> transfers.Settlement<Request> {
   spec before = old @ledger.grants
   proved require events.is_empty()
   claim only_due_are_gone(before, @ledger.grants, now, @notice)
     and no_new_notices(before, @ledger.grants)
   claim only_due_are_revoked(before, events, now, @notice)
   claim @is_told_by(events, old self, old events)
-  claim (old self).minimums_survive(events)
+  claim (old self).cuts_only_groups_of(result.to_revoke, events)
   claim (old self).has_claim_below(root) or revocations(events).is_empty()
   claim revocations_come_first(events)
+  claim every victim in result.to_revoke {
+    victim.is_for_a_claim(@waiting, old @ledger.held, @tree)
+  }
 
   due = @victims.filter(request => {
     @ledger.grants.get(request) is some(grant) and grant.is_due(now, @notice)
   })
 
-  if due.is_empty() { return }
-  @revoke_planned(now, edit events)
+  if due.is_empty() { return transfers.Settlement {} }
+
+  // Much may have changed since the notices were given, so only those in a fresh plan are enforced.
+  var settlement = transfers.settle(@tree, @ledger, @waiting, @plan().victims, Set.of(due))
+
+  // If the clock has gone back, what's put off would keep coming due before these.
+  if not settlement.put_off.is_empty() {
+    settlement.put_off += @victims.filter(request => {
+      @deadline_of(request) is some(deadline) and deadline > now + @notice
+    })
+  }
+
+  proof victims_have_claims(self, settlement.to_revoke)
+  @revoke_planned(settlement.to_revoke, now, edit events)
   spec revoked = revocations(events)
-  for request in due {
+  for request in due + settlement.put_off {
     invariant only_due_are_gone(before, @ledger.grants, now, @notice)
       and no_new_notices(before, @ledger.grants)
     invariant only_due_are_revoked(before, events, now, @notice)
@@ -29,43 +48,48 @@ fn Scheduler.settle_due_notices(edit self, now: Moment, edit events: List<Event<
 
     @spare(request, edit events)
   }
+
+  settlement
 }
 
-// Much may have changed since the notices were given, so only those in a fresh plan are enforced.
-fn Scheduler.revoke_planned(edit self, now: Moment, edit events: List<Event<Request>>) {
+fn Scheduler.revoke_planned(
+  edit self,
+  victims: [Victim<Request>],
+  now: Moment,
+  edit events: List<Event<Request>>,
+) {
   spec before = old @ledger.grants
   proved require events.is_empty()
   claim only_due_are_gone(before, @ledger.grants, now, @notice)
     and no_new_notices(before, @ledger.grants)
   claim only_due_are_revoked(before, events, now, @notice)
   claim @is_told_by(events, old self, old events)
-  claim (old self).minimums_survive(events)
-  claim (old self).has_claim_below(root) or events.is_empty()
+  claim (old self).cuts_only_groups_of(victims, events)
+  claim if victims.is_empty() { events.is_empty() }
   claim every event in events { event is :revoked(_) }
 
-  for victim in @plan().victims {
+  for victim in victims {
     invariant only_due_are_gone(before, @ledger.grants, now, @notice)
     invariant every id, grant in @ledger.grants { identical(before.get(id), some(grant)) }
     invariant only_due_are_revoked(before, events, now, @notice)
     invariant @is_told_by(events, old self, old events)
-    invariant (old self).has_claim_below(root) or events.is_empty()
+    invariant if victims.is_empty() { events.is_empty() }
     invariant every event in events { event is :revoked(_) }
     invariant (old self).accounts_for(@ledger.held, events)
     invariant every node, row in old @ledger.held {
       every r, was in row {
         @ledger.held[node][r] >= min(was, @tree.minimum_of(node, r))
-          or (old self).has_claim_below(node)
+          or any each in victims { @tree.is_at_or_above(node, each.group) }
       }
     }
 
-    proof claims.claims_reach_upward((old @waiting).values(), victim.group, old @ledger.held, @tree)
     @revoke_if_due(victim, now, edit events)
   }
 }
 
 fn Scheduler.revoke_if_due(
   edit self,
-  victim: reclaim.Victim<Request>,
+  victim: Victim<Request>,
   now: Moment,
   edit events: List<Event<Request>>,
 ) {
@@ -210,8 +234,11 @@ fn Scheduler.spare(edit self, request: Request, edit events: List<Event<Request>
   events.push(:spared(request))
 }
 
-fn Scheduler.plan(self) -> reclaim.Plan<Request> {
-  claim every victim in result.victims { @has_claim_below(victim.group) }
+// Victims that were just put off keep their places, so that the same ones are chosen again.
+fn Scheduler.plan(self, put_off: [Request] = []) -> reclaim.Plan<Request> {
+  claim every victim in result.victims { victim.is_for_a_claim(@waiting, @ledger.held, @tree) }
 
-  reclaim.plan(@tree, @ledger, @waiting, @victims, @search_limit)
+  is_put_off = Set.of(put_off)
+  earlier = @victims.filter(request => @deadline_of(request) is not none or is_put_off.has(request))
+  transfers.plan(@tree, @ledger, @waiting, earlier, @search_limit)
 }

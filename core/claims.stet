@@ -21,17 +21,14 @@ pub spec fn has_claim_below(waiting: [Work], group: Int, held: Usage, tree: Tree
 }
 
 // A claim from inside a group is from inside each group above it.
-pub proof fn claims_reach_upward(waiting: [Work], group: Size, held: Usage, tree: Tree) {
-  require every work in waiting { work.is_in(tree) }
-  require has_claim_below(waiting, group, held, tree)
-  claim has_claim_below(waiting, root, held, tree)
+pub proof fn claims_reach_upward(work: Work, group: Size, held: Usage, tree: Tree) {
+  require work.is_in(tree) and is_claim_below(work, group, held, tree)
+  claim is_claim_below(work, root, held, tree)
   claim every above: Int {
-    if tree.is_at_or_above(above, group) { has_claim_below(waiting, above, held, tree) }
+    if tree.is_at_or_above(above, group) { is_claim_below(work, above, held, tree) }
   }
 
-  if waiting.first_where(work => is_claim_below(work, group, held, tree)) is some(work) {
-    lineages_nest(tree, work.lineage.last(), group)
-  }
+  lineages_nest(tree, work.lineage.last(), group)
 }
 
 pub proof fn only_groups_have_claims_below(waiting: [Work], held: Usage, tree: Tree) {

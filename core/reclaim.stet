@@ -5,9 +5,9 @@
 // the same ones are chosen again, and their deadlines stand. The exception is a search that ran out
 // of retries, which may do better in that order, and so change the plan for the claims behind it.
 import ./amounts { Amount, amount_of }
-import ./claims { has_claim_below }
+import ./claims { is_claim_below }
 import ./ledger { Ledger, cuts_into_minimum }
-import ./queue { Queue }
+import ./queue { Queue, Turn }
 import ./tree { Tree, root }
 import ./usage { Usage, Work }
 
@@ -17,34 +17,37 @@ pub data Plan<Id: Key + Copy + Owned> {
   blocked: List<Id> = [],
 }
 
-// A grant that's to be taken for a claim from inside `group`.
-pub data Victim<Id: Key + Copy + Owned> { grant: Id, group: Size }
+// A grant that's to be taken for `request`, which is a claim from inside `group`.
+pub data Victim<Id: Key + Copy + Owned> { grant: Id, request: Id, group: Size }
 
-// `earlier` is the victims of the last plan.
+// Whether it was chosen without regard to some group's minimum.
+pub fn Victim.is_transfer(self) -> Bool { @group != root }
+
+// Its group, whose minimum doesn't shield it, really has that claim waiting inside it.
+pub spec fn Victim.is_for_a_claim(self, waiting: Map<Id, Work>, held: Usage, tree: Tree) -> Bool {
+  waiting.get(@request) is some(work) and is_claim_below(work, @group, held, tree)
+}
+
+// `earlier` is the victims of the last plan that still stand. Once `transfers_end` victims have
+// been chosen, no further claim may take from within a group's minimum.
 pub fn plan<Id: Key + Copy + Owned>(
   tree: Tree,
   ledger: Ledger<Id>,
   waiting: Map<Id, Work>,
   earlier: [Id],
   retries: Size,
+  transfers_end: Int,
 ) -> Plan<Id> {
   proved require every _, work in waiting { work.is_in(tree) }
   proved require every _, grant in ledger.grants { grant.work.is_in(tree) }
-
-  // A victim's group, whose minimum doesn't shield it, really has a claim waiting inside it.
-  claim every victim in result.victims {
-    has_claim_below(waiting.values(), victim.group, ledger.held, tree)
-  }
+  claim every victim in result.victims { victim.is_for_a_claim(waiting, ledger.held, tree) }
 
   requests = waiting.values()
   var queue = Queue.new(tree, requests, ledger.held)
   if not queue.has_claims() { return Plan {} }
 
   grants = ledger.grants.map((_, grant) => grant.work)
-  noticed = earlier
-    .filter_map(id => ledger.grants.position(id).map(at => Size(at)))
-    .filter(at => ledger.grants.value_at(at).noticed_at is not none)
-
+  noticed = earlier.filter_map(id => ledger.grants.position(id).map(at => Size(at)))
   candidates = candidates_in_order(tree, grants, noticed)
   var planner = Planner {
     tree,
@@ -58,6 +61,7 @@ pub fn plan<Id: Key + Copy + Owned>(
     planned: ledger.held,
     blocked_below: List.filled(tree.nodes.size, 0),
     retries,
+    transfers_end,
   }
 
   // A claim can come up again, for a group above its first guarantor.
@@ -67,7 +71,8 @@ pub fn plan<Id: Key + Copy + Owned>(
   // would push beyond the minimum, and those that a blocked one shuts out.
   while queue.next(planner.planned) is some(turn) and turn.guarantor != root {
     invariant every victim in planner.victims {
-      has_claim_below(requests, victim.group, ledger.held, tree)
+      requests.get(victim.request) is some(work)
+        and is_claim_below(work, victim.group, ledger.held, tree)
     }
 
     request = requests[turn.at]
@@ -78,7 +83,7 @@ pub fn plan<Id: Key + Copy + Owned>(
       continue
     }
 
-    if planner.place(request, turn.guarantor) {
+    if planner.place(request, turn) {
       queue.serve(turn, planner.planned)
       blocked.swap_remove(waiting.key_at(turn.at))
     } else {
@@ -88,6 +93,7 @@ pub fn plan<Id: Key + Copy + Owned>(
 
   victims = planner.victims.map(victim => Victim<Id> {
     grant: ledger.grants.key_at(victim.grant),
+    request: waiting.key_at(victim.request),
     group: victim.group,
   })
 
@@ -129,6 +135,7 @@ type Planner {
   searches: List<Searches>,
   // How many more candidates may be looked at again.
   retries: Size,
+  transfers_end: Int,
 }
 
 // What earlier searches for one group's claims have ruled out. Without it, each of many claims
@@ -143,16 +150,22 @@ type Searches {
 // Finds room for a claim, and returns whether it could. It first leaves every minimum whole. Then
 // it lets the groups above the guarantor, from the top down, move capacity between their own
 // members.
-fn Planner.place(edit self, request: Work, guarantor: Size) -> Bool {
-  proved require request.is_under(guarantor)
+fn Planner.place(edit self, request: Work, turn: Turn) -> Bool {
+  proved require request.is_under(turn.guarantor)
   claim every victim in @victims {
-    (old @victims).has(victim) or (request.is_under(victim.group) and victim.group < guarantor)
+    (old @victims).has(victim)
+      or (victim.request == turn.at
+        and request.is_under(victim.group)
+        and victim.group < turn.guarantor)
   }
 
   for group in request.lineage.nodes {
+    if group == turn.guarantor or (group != root and @victims.size >= @transfers_end) { break }
+
     // An outsider's blocked claim is ahead in line, and could take what the group gave up.
-    if group == guarantor or @blocked_below[group] < @blocked_below[root] { break }
-    if @make_room(request.demand, group) {
+    if @blocked_below[group] < @blocked_below[root] { break }
+    if @make_room(request.demand, group) is some(grants) {
+      for grant in grants { @victims.push(Victim { grant, request: turn.at, group }) }
       usage.add(edit @planned, request)
       return true
     }
@@ -162,19 +175,19 @@ fn Planner.place(edit self, request: Work, guarantor: Size) -> Bool {
   false
 }
 
-// Chooses victims until the demand fits. If it can't be made to fit, it chooses none.
+// Chooses grants until the demand fits, and returns them. If it can't be made to fit, it chooses
+// none.
 //
 // Taking a small grant can put a tenant's larger one out of reach, so this backtracks. The problem
 // is as hard as subset sum, and once `retries` has run out, only the first attempt is made.
-fn Planner.make_room(edit self, demand: [Amount], group: Size) -> Bool {
-  claim if result { @has_room(demand) } else { @victims == old @victims }
-  claim every victim in @victims {
-    (old @victims).has(victim) or (victim.group == group and @is_needed(victim.grant, demand))
+fn Planner.make_room(edit self, demand: [Amount], group: Size) -> List<Size>? {
+  claim if result is some(grants) {
+    @has_room(demand) and every grant in grants { @is_needed(grant, demand) }
   }
 
-  if @fits(demand) { return true }
+  if @fits(demand) { return List<Size>() }
   if @searches[group].failed.any(smaller => every r, amount in smaller { amount <= demand[r] }) {
-    return false
+    return none
   }
 
   var taken = List<Size>(), untried = @useful_end(demand, group)
@@ -188,7 +201,7 @@ fn Planner.make_room(edit self, demand: [Amount], group: Size) -> Bool {
     } else {
       last = taken.pop() else {
         @searches[group].failed.push(copy demand)
-        return false
+        return none
       }
 
       @give_back(last)
@@ -199,8 +212,7 @@ fn Planner.make_room(edit self, demand: [Amount], group: Size) -> Bool {
     }
   }
 
-  @choose_needed(taken, demand, group)
-  true
+  @choose_needed(taken, demand)
 }
 
 // Returns a position from which no candidate is worth taking for this demand.
@@ -233,12 +245,11 @@ fn Planner.can_give(self, candidate: Size, r: Size, group: Size) -> Bool {
     and not cuts_into_minimum(grant, group, @kept, @tree)
 }
 
-// Turns the candidates that were taken into victims, apart from any that later ones made needless.
-fn Planner.choose_needed(edit self, taken: [Size], demand: [Amount], group: Size) {
+// Returns the grants of the candidates that were taken, apart from any that later ones made
+// needless.
+fn Planner.choose_needed(edit self, taken: [Size], demand: [Amount]) -> List<Size> {
   claim if (old self).has_room(demand) { @has_room(demand) }
-  claim every victim in @victims {
-    (old @victims).has(victim) or (victim.group == group and @is_needed(victim.grant, demand))
-  }
+  claim every grant in result { @is_needed(grant, demand) }
 
   var needed = List<Size>()
   for candidate in reverse taken {
@@ -253,10 +264,8 @@ fn Planner.choose_needed(edit self, taken: [Size], demand: [Amount], group: Size
     }
   }
 
-  for candidate in reverse needed {
-    @is_chosen[candidate] = true
-    @victims.push(Victim { grant: @candidates[candidate], group })
-  }
+  for candidate in needed { @is_chosen[candidate] = true }
+  needed.reversed().map(candidate => @candidates[candidate])
 }
 
 spec fn Planner.has_room(self, demand: [Amount]) -> Bool {

@@ -36,6 +36,47 @@ spec fn Scheduler.accounts_for(self, held: usage.Usage, events: [Event<Request>]
   }
 }
 
+// The events leave every minimum whole, apart from those that these victims aren't shielded by.
+spec fn Scheduler.cuts_only_groups_of(
+  self,
+  victims: [Victim<Request>],
+  events: [Event<Request>],
+) -> Bool {
+  every node, row in @ledger.held {
+    every r, was in row {
+      was - revoked_from(node, r, @ledger.grants, events) >= min(was, @tree.minimum_of(node, r))
+        or any victim in victims { @tree.is_at_or_above(node, victim.group) }
+    }
+  }
+}
+
+// A victim's claim is from inside every group whose minimum doesn't shield the victim.
+proof fn victims_have_claims<Tenant: Key + Copy + Owned, Resource: Key + Copy + Owned, Request: Key + Copy + Owned>(
+  scheduler: Scheduler<Tenant, Resource, Request>,
+  victims: [Victim<Request>],
+) {
+  spec held = scheduler.ledger.held
+  spec tree = scheduler.tree
+
+  require every victim in victims { victim.is_for_a_claim(scheduler.waiting, held, tree) }
+
+  claim victims.is_empty() or scheduler.has_claim_below(root)
+  claim every victim in victims {
+    every node: Int {
+      if tree.is_at_or_above(node, victim.group) {
+        (node == root or victim.group != root)
+          and claims.is_claim_below(scheduler.waiting[victim.request], node, held, tree)
+      }
+    }
+  } by {
+    claims.claims_reach_upward(scheduler.waiting[victim.request], victim.group, held, tree)
+  }
+
+  if victims.first() is some(victim) {
+    claims.claims_reach_upward(scheduler.waiting[victim.request], victim.group, held, tree)
+  }
+}
+
 // The backlog has this scheduler's usage, and what's left in it is just what's waiting here.
 spec fn Scheduler.is_mirrored_by(self, backlog: Backlog, requests: [Request]) -> Bool {
   opaque

@@ -296,6 +296,18 @@ test "it keeps them with any notice and search limit, and if revoked work comes 
 // Members often have to claim from their siblings here, and claims come while notices are running.
 test "it keeps them when groups are promised nearly everything" (seed: u64) {
   set_time_limit(120s)
+  check_crowded_run(seed)
+}
+
+test "grants whose notices start again stay with the same claim, and so come due together" {
+  check_crowded_run(1106368)
+}
+
+test "notices that start again come due with the rest, even if the clock has gone back" {
+  check_crowded_run(34359738376)
+}
+
+fn check_crowded_run(seed: u64) {
   var run = Run.new(seed, random_setup(seed))
   for _ in 0..3 { run.add_crowding_tenant(none) }
   for _ in 0..4 + run.rng.below(4) {

@@ -1,0 +1,99 @@
+// Sees to it that what's taken from within a group's minimum goes to the group's own claim.
+//
+// A *transfer* is a victim that only a claim from inside its group may take. Room can't be set
+// aside for that claim, since grants go in order of share. So a transfer is rehearsed, and goes
+// ahead only if its claim would be granted in the same call. If one wouldn't, it waits, and so do
+// those behind it. They're cut back in steps that double, so that a long line takes few rehearsals.
+import ./amounts
+import ./ledger { Ledger }
+import ./queue { Queue }
+import ./reclaim { Plan, Victim }
+import ./tree { Tree, root }
+import ./usage { Work }
+
+// Returns a plan whose transfers would all reach their claims, if its victims went together.
+pub fn plan<Id: Key + Copy + Owned>(
+  tree: Tree,
+  ledger: Ledger<Id>,
+  waiting: Map<Id, Work>,
+  earlier: [Id],
+  retries: Size,
+) -> Plan<Id> {
+  proved require every _, work in waiting { work.is_in(tree) }
+  proved require every _, grant in ledger.grants { grant.work.is_in(tree) }
+  claim every victim in result.victims { victim.is_for_a_claim(waiting, ledger.held, tree) }
+
+  var end: Int = ledger.grants.size, step = 1
+  loop {
+    proposed = reclaim.plan(tree, ledger, waiting, earlier, retries, transfers_end: end)
+    missed = first_missed_claim(tree, ledger, waiting, proposed.victims) else return proposed
+    end = min(end - step, first_taken_for(missed, proposed.victims))
+    step *= 2
+  }
+}
+
+// What becomes of a plan's victims at a deadline.
+pub data Settlement<Id: Key + Copy + Owned> {
+  to_revoke: List<Victim<Id>> = [],
+  // The transfers that have to wait. Their notices are to start again together, or they might go on
+  // coming due one at a time for ever.
+  put_off: List<Id> = [],
+}
+
+pub fn settle<Id: Key + Copy + Owned>(
+  tree: Tree,
+  ledger: Ledger<Id>,
+  waiting: Map<Id, Work>,
+  victims: [Victim<Id>],
+  due: Set<Id>,
+) -> Settlement<Id> {
+  proved require every _, work in waiting { work.is_in(tree) }
+  claim every victim in result.to_revoke { victims.has(victim) }
+
+  var end: Int = victims.size, step = 1
+  loop {
+    put_off = victims[max(end, 0)..].filter_map(victim => {
+      if victim.is_transfer() { victim.grant } else { none }
+    })
+
+    is_put_off = Set.of(put_off)
+    to_revoke = victims.filter(victim => due.has(victim.grant) and not is_put_off.has(victim.grant))
+    missed = first_missed_claim(tree, ledger, waiting, to_revoke)
+      else return Settlement { to_revoke, put_off }
+
+    end = min(end - step, first_taken_for(missed, victims))
+    step *= 2
+  }
+}
+
+// Returns the first claim that one of these victims is a transfer for, and that would be left
+// waiting if they were revoked and all that's eligible were then granted.
+fn first_missed_claim<Id: Key + Copy + Owned>(
+  tree: Tree,
+  ledger: Ledger<Id>,
+  waiting: Map<Id, Work>,
+  victims: [Victim<Id>],
+) -> Id? {
+  proved require every _, work in waiting { work.is_in(tree) }
+
+  if not victims.any(victim => victim.is_transfer()) { return none }
+  var held = copy ledger.held
+  for victim in victims { usage.subtract(edit held, ledger.grants[victim.grant].work) }
+
+  requests = waiting.values()
+  var queue = Queue.new(tree, requests, held), granted = Set<Id>()
+  while queue.next(held) is some(turn) {
+    if amounts.shortage(requests[turn.at].demand, held[root], tree.capacity()) is none {
+      usage.add(edit held, requests[turn.at])
+      queue.serve(turn, held)
+      granted.add(waiting.key_at(turn.at))
+    }
+  }
+
+  victims.first_where(victim => victim.is_transfer() and not granted.has(victim.request))?.request
+}
+
+fn first_taken_for<Id: Key + Copy + Owned>(request: Id, victims: [Victim<Id>]) -> Int {
+  victims.find_where(victim => victim.request == request)
+    else panic("a claim that's missed has victims")
+}
