@@ -214,3 +214,15 @@ test "the default search limit is enough for 15 small grants, but not for 16" {
   cluster = behind_small_grants(["cpu"], 16)
   expect run(edit cluster) == "?claim-cpu"
 }
+
+test "a claim isn't blocked by small grants that put a larger one out of reach" {
+  var cluster = Cluster.new(cpu(152), 30s)
+  cluster.add_tenant("a", minimum: cpu(90))
+  cluster.add_tenant("b", minimum: cpu(41))
+  cluster.submit("large", "b", cpu(64))
+  submit_many(edit cluster, "b", 44, cpu(2))
+  _ = run(edit cluster)
+  cluster.submit("claim", "a", cpu(90))
+  expect run(edit cluster) == "!large@30 " + List.filled_by(13, n => "!b{44 - n}@30").join(" ")
+  expect run(edit cluster, 30).ends_with("-b32 +claim")
+}
