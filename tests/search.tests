@@ -1,0 +1,39 @@
+// The search for grants to preempt, among more of them than every combination could be tried for.
+import fairshare { Amount }
+import random
+import ./helpers { Cluster, at, cpu, run }
+
+// The largest total of some of these sizes that's no more than `limit`.
+fn most_within(sizes: [Int], limit: Int) -> Int {
+  var totals = Set.of([0])
+  for size in sizes {
+    totals.extend(totals.keys().map(total => total + size).filter(total => total <= limit))
+  }
+
+  totals.keys().max() else 0
+}
+
+test "with one resource in powers of two, a claim is served whenever it can be" (seed: u64) {
+  var rng = random.new(seed)
+  holdings = List.filled_by(1 + rng.below(3), _ => {
+    List.filled_by(1 + rng.below(60), _ => if rng.below(5) == 0 { 1 << rng.below(7) } else { 1 })
+  })
+
+  var cluster = Cluster.new(cpu(Amount(holdings.sum(sizes => sizes.sum()))), 30s)
+  var borrowed = 0, reachable = 0
+  for b, sizes in holdings {
+    surplus = 1 + rng.below(sizes.sum())
+    cluster.add_tenant("b{b}", minimum: cpu(Amount(sizes.sum() - surplus)))
+    for n, size in sizes { cluster.submit("b{b}.{n}", "b{b}", cpu(Amount(size))) }
+    borrowed += surplus
+    reachable += most_within(sizes, surplus)
+  }
+
+  _ = run(edit cluster)
+  cluster.add_tenant("a", minimum: cpu(Amount(borrowed)))
+  demand = (reachable + 1 - rng.below(4)).clamp(1, borrowed)
+  cluster.submit("claim", "a", cpu(Amount(demand)))
+  expect cluster.schedule(at(0)).blocked.is_empty() == (demand <= reachable)
+  _ = run(edit cluster, 30)
+  expect (cluster.status("claim") == :granted) == (demand <= reachable)
+}
