@@ -63,8 +63,8 @@ weights any from 1, so check numbers from outside with `Amount.of` and `Weight.o
   waiting claim shuts out every request that isn't one, and a member's claim shuts out those that
   rest only on its group's minimum.
 - **Preemption.** It happens only for claims, and never just to even out shares. Grants go in the
-  reverse of the order that fair sharing would hand them out. A notice that's no longer needed, or
-  would now cut into a minimum, is canceled.
+  reverse of the order that fair sharing would hand them out, or if no room is found that way, the
+  largest go first. A notice that's no longer needed, or would now cut into a minimum, is canceled.
 - **Blocked claims.** A grant isn't taken if that would leave its tenant, or a group above, under
   its minimum in *any* resource that the grant uses. The exception is a group that the claim itself
   comes from, and only in a call that grants the claim: if it has to wait, the notices start again.

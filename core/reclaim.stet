@@ -8,6 +8,7 @@ import ./amounts { Amount, amount_of }
 import ./claims { is_claim_below }
 import ./ledger { Ledger, cuts_into_minimum }
 import ./queue { Queue, Turn }
+import ./share { Share }
 import ./tree { Tree, root }
 import ./usage { Usage, Work }
 
@@ -177,9 +178,6 @@ fn Planner.place(edit self, request: Work, turn: Turn) -> Bool {
 
 // Chooses grants until the demand fits, and returns them. If it can't be made to fit, it chooses
 // none.
-//
-// Taking a small grant can put a tenant's larger one out of reach, so this backtracks. The problem
-// is as hard as subset sum, and once `retries` has run out, only the first attempt is made.
 fn Planner.make_room(edit self, demand: [Amount], group: Size) -> List<Size>? {
   claim if result is some(grants) {
     @has_room(demand) and every grant in grants { @is_needed(grant, demand) }
@@ -190,6 +188,19 @@ fn Planner.make_room(edit self, demand: [Amount], group: Size) -> List<Size>? {
     return none
   }
 
+  if @take_in_order(demand, group) is some(taken) { return @choose_needed(taken, demand) }
+  if @take_largest_first(demand, group) is some(taken) { return @choose_needed(taken, demand) }
+  @searches[group].failed.push(copy demand)
+  none
+}
+
+// Takes candidates until the demand fits, and returns them. If it never does, it gives them back.
+//
+// Taking a small grant can put a tenant's larger one out of reach, so this backtracks. The problem
+// is as hard as subset sum, and once `retries` has run out, only the first attempt is made.
+fn Planner.take_in_order(edit self, demand: [Amount], group: Size) -> List<Size>? {
+  claim if result is not none { @has_room(demand) }
+
   var taken = List<Size>(), untried = @useful_end(demand, group)
   while not @fits(demand) {
     if untried > 0 {
@@ -199,11 +210,7 @@ fn Planner.make_room(edit self, demand: [Amount], group: Size) -> List<Size>? {
         taken.push(untried)
       }
     } else {
-      last = taken.pop() else {
-        @searches[group].failed.push(copy demand)
-        return none
-      }
-
+      last = try taken.pop()
       @give_back(last)
       if last <= @retries {
         @retries -= last
@@ -212,7 +219,36 @@ fn Planner.make_room(edit self, demand: [Amount], group: Size) -> List<Size>? {
     }
   }
 
-  @choose_needed(taken, demand)
+  taken
+}
+
+// The same, in one attempt that starts with the grants that make up most of some shortage. That's
+// less fair, but finds what backtracking over many small grants would never get to.
+fn Planner.take_largest_first(edit self, demand: [Amount], group: Size) -> List<Size>? {
+  claim if result is not none { @has_room(demand) }
+
+  missing = List.filled_by(demand.size, r => {
+    Amount(max(demand[r] - (@tree.capacity()[r] - @planned[root][r]), 0))
+  })
+
+  var useful = List<(Size, Share)>()
+  for candidate in reverse 0..@useful_end(demand, group) {
+    if @is_worth_taking(candidate, demand, group) {
+      useful.push((candidate, share.dominant(@grants[@candidates[candidate]].demand, missing, 1)))
+    }
+  }
+
+  useful.sort_with((a, b) => b.1.is_below(a.1))
+  var taken = List<Size>()
+  for (candidate, _) in useful {
+    if not @is_worth_taking(candidate, demand, group) { continue }
+    @take_away(candidate)
+    taken.push(candidate)
+    if @fits(demand) { return taken }
+  }
+
+  for candidate in taken { @give_back(candidate) }
+  none
 }
 
 // Returns a position from which no candidate is worth taking for this demand.

@@ -117,9 +117,8 @@ test "a claim on both its own minimum and its group's is reported as blocked onl
   expect run(edit cluster) == "!b2@30 ?large"
 }
 
-test "another combination is tried if the first choice leaves too little to take" {
-  search_limit = each(0, 100)
-  var cluster = Cluster.new(cpu(10), 30s, Size(search_limit))
+test "the largest grant is tried if the first choice leaves too little to take" {
+  var cluster = Cluster.new(cpu(10), 30s, Size(each(0, 100)))
   cluster.add_tenant("a", minimum: cpu(6))
   cluster.add_tenant("b", minimum: cpu(3))
   cluster.submit("kept", "b", cpu(2))
@@ -129,46 +128,58 @@ test "another combination is tried if the first choice leaves too little to take
 
   // Once "small" is gone, taking "large" would leave b with 2.
   cluster.submit("claim", "a", cpu(6))
-  expect run(edit cluster) == if search_limit == 0 { "?claim" } else { "!large@30" }
+  expect run(edit cluster) == "!large@30"
+}
+
+// Only b1 and b2 together can free 8 processors. The decoy is both the newest grant and the
+// largest, and once it's gone, taking either of them would leave b under its minimum.
+fn borrow_behind_a_decoy(edit cluster: Cluster) {
+  cluster.add_tenant("b", minimum: cpu(5))
+  submit_many(edit cluster, "b", 2, both(4, 2))
+  cluster.submit("decoy", "b", cpu(6))
+  _ = run(edit cluster)
+}
+
+test "another combination is tried if the largest leaves too little to take too" {
+  search_limit = each(0, 100)
+  var cluster = Cluster.new(both(14, 4), 30s, Size(search_limit))
+  cluster.add_tenant("a", minimum: cpu(8))
+  borrow_behind_a_decoy(edit cluster)
+  cluster.submit("claim", "a", cpu(8))
+  expect run(edit cluster) == if search_limit == 0 { "?claim" } else { "!b2@30 !b1@30" }
 }
 
 test "a search that was cut short may find room next time, among the grants under notice" {
-  var cluster = Cluster.new(both(10, 4), 30s, search_limit: 0)
-  cluster.add_tenant("a", minimum: both(6, 4))
-  cluster.add_tenant("b", minimum: cpu(3))
-  cluster.submit("kept", "b", cpu(2))
-  cluster.submit("large", "b", both(6, 4))
-  cluster.submit("small", "b", cpu(2))
-  _ = run(edit cluster)
-  cluster.submit("first", "a", cpu(6))
+  var cluster = Cluster.new(both(14, 4), 30s, search_limit: 0)
+  cluster.add_tenant("a", minimum: both(8, 4))
+  borrow_behind_a_decoy(edit cluster)
+  cluster.submit("first", "a", cpu(8))
   cluster.submit("second", "a", both(0, 4))
-  expect run(edit cluster) == "!large@30 ?first"
+  expect run(edit cluster) == "!b2@30 !b1@30 ?first"
   expect run(edit cluster, 10) == ""
-  expect run(edit cluster, 30) == "-large +first +second"
+  expect run(edit cluster, 30) == "-b2 -b1 +first +second"
 }
 
 test "a claim that was blocked isn't reported once it has found room as its group's" {
-  var cluster = Cluster.new(both(11, 4), 30s, search_limit: 0)
-  cluster.add_tenant("group", minimum: both(7, 4))
-  cluster.add_tenant("a", parent: "group", minimum: both(6, 4))
-  cluster.add_tenant("b", minimum: cpu(3))
-  cluster.submit("kept", "b", cpu(2))
-  cluster.submit("large", "b", both(6, 4))
-  cluster.submit("small", "b", cpu(2))
-  _ = run(edit cluster)
+  var cluster = Cluster.new(both(15, 4), 30s, search_limit: 0)
+  cluster.add_tenant("group", minimum: both(9, 4))
+  cluster.add_tenant("a", parent: "group", minimum: both(8, 4))
+  borrow_behind_a_decoy(edit cluster)
 
   // No room is found for "first" at first. What's taken for "second" is enough for both.
-  cluster.submit("first", "a", cpu(6))
+  cluster.submit("first", "a", cpu(8))
   cluster.submit("second", "a", both(1, 4))
-  expect run(edit cluster) == "!large@30"
-  expect run(edit cluster, 30) == "-large +first +second"
+  expect run(edit cluster) == "!b2@30 !b1@30"
+  expect run(edit cluster, 30) == "-b2 -b1 +first +second"
 }
 
-// For each resource, a claim needs one large grant to go. The small ones are tried first, and
-// taking any of them puts the large one out of reach.
+// For each resource, a claim needs two large grants to go. The small ones are tried first, and
+// taking any of them, or the decoy that's larger still, puts one of the two out of reach.
 fn behind_small_grants(resources: [Text], small: Size, search_limit: Size? = none) -> Cluster {
-  large = Amount(2 * small)
-  var capacity = resources.map(r => (copy r, Amount(large + small)))
+  large = Amount(3 * small)
+  needed = Amount(2 * large)
+  decoy = Amount(large + 1)
+  var capacity = resources.map(r => (copy r, Amount(needed + decoy + small)))
   capacity.push(("disk", 1000))
   var cluster = if search_limit is some(limit) {
     Cluster.new(capacity, 30s, limit)
@@ -176,31 +187,32 @@ fn behind_small_grants(resources: [Text], small: Size, search_limit: Size? = non
     Cluster.new(capacity, 30s)
   }
 
-  cluster.add_tenant("a", minimum: resources.map(r => (copy r, large)))
+  cluster.add_tenant("a", minimum: resources.map(r => (copy r, needed)))
   for r in resources {
-    cluster.add_tenant(r, minimum: [(r, small)])
-    cluster.submit("large-{r}", r, [(r, large)])
+    cluster.add_tenant(r, minimum: [(r, Amount(decoy + small))])
+    cluster.submit("decoy-{r}", r, [(r, decoy)])
+    for name in ["older", "newer"] { cluster.submit("{name}-{r}", r, [(r, large)]) }
     submit_many(edit cluster, r, small, [(r, 1), ("disk", 1)])
   }
 
   _ = run(edit cluster)
-  for r in resources { cluster.submit("claim-{r}", "a", [(r, large)]) }
+  for r in resources { cluster.submit("claim-{r}", "a", [(r, needed)]) }
   cluster
 }
 
 test "the search limit is on all of a claim's retries together" {
-  // Going back over n small grants takes 2^(n + 1) - n - 2 looks, but no more than n at a time.
-  var cluster = behind_small_grants(["cpu"], 4, 26)
-  expect run(edit cluster) == "!large-cpu@30"
-  cluster = behind_small_grants(["cpu"], 4, 25)
+  // Going back over these takes 101 looks, but no more than 6 at a time.
+  var cluster = behind_small_grants(["cpu"], 4, 101)
+  expect run(edit cluster) == "!newer-cpu@30 !older-cpu@30"
+  cluster = behind_small_grants(["cpu"], 4, 100)
   expect run(edit cluster) == "?claim-cpu"
 }
 
 test "claims share the search limit" {
-  var cluster = behind_small_grants(["cpu", "gpu"], 1, 5)
-  expect run(edit cluster) == "!large-cpu@30 !large-gpu@30"
-  cluster = behind_small_grants(["cpu", "gpu"], 1, 4)
-  expect run(edit cluster) == "!large-cpu@30 ?claim-gpu"
+  var cluster = behind_small_grants(["cpu", "gpu"], 1, 28)
+  expect run(edit cluster) == "!newer-cpu@30 !older-cpu@30 !newer-gpu@30 !older-gpu@30"
+  cluster = behind_small_grants(["cpu", "gpu"], 1, 27)
+  expect run(edit cluster) == "!newer-cpu@30 !older-cpu@30 ?claim-gpu"
 }
 
 test "a search through more combinations than could ever be tried stops at the limit" {
@@ -208,10 +220,10 @@ test "a search through more combinations than could ever be tried stops at the l
   expect run(edit cluster) == "?claim-cpu"
 }
 
-test "the default search limit is enough for 15 small grants, but not for 16" {
-  var cluster = behind_small_grants(["cpu"], 15)
-  expect run(edit cluster) == "!large-cpu@30"
-  cluster = behind_small_grants(["cpu"], 16)
+test "the default search limit is enough for 13 small grants, but not for 14" {
+  var cluster = behind_small_grants(["cpu"], 13)
+  expect run(edit cluster) == "!newer-cpu@30 !older-cpu@30"
+  cluster = behind_small_grants(["cpu"], 14)
   expect run(edit cluster) == "?claim-cpu"
 }
 
