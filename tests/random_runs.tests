@@ -227,7 +227,9 @@ fn Run.is_due(self, job: Job) -> Bool { job.deadline is some(deadline) and deadl
 // Leaves the scheduler alone until it has no deadlines and nothing is submitted again. Each claim
 // is then served, or said to be blocked, or is behind one that is.
 fn Run.settle(edit self) {
-  for _ in 0..10 {
+  // Each deadline that stands may take a round, and another for what it revokes to come back.
+  deadlines = Set.of(@model.granted.filter_map(job => job.deadline.map(time => time.micros())))
+  for _ in 0..10 + 2 * deadlines.size {
     outcome = @schedule()
     if not @to_resubmit.is_empty() {
       @resubmit()
@@ -305,6 +307,10 @@ test "grants whose notices start again stay with the same claim, and so come due
 
 test "notices that start again come due with the rest, even if the clock has gone back" {
   check_crowded_run(34359738376)
+}
+
+test "a long series of deadlines ends with every claim served" {
+  check_crowded_run(8268686485216410702)
 }
 
 fn check_crowded_run(seed: u64) {
