@@ -17,6 +17,10 @@
    rest.
 3. **May a tenant have a larger minimum than its parent?** I took a minimum to be carved out of the
    parent's, so this is refused even if capacity is spare.
+4. **Should a time that's earlier than the last one be believed?** It is now. So if one call passes a
+   stale time, a notice given in that call is dated then, and can end at the very next call. The
+   alternative is to date notices from the latest time seen, but then one time that's wrongly far
+   ahead would hold off all preemption.
 
 ## Rules that must always hold
 1. Nothing is handed out twice: grants, with those under notice, never add up to more than the
@@ -37,8 +41,8 @@
 - A tenant with requests or grants can't be given members.
 - Capacity can't shrink under what's held or under the minimums.
 - Time passes only in `schedule`: a grant past its deadline counts as held until the next call.
-- The time may go back, which only delays deadlines. Even with a notice of 0, a grant is revoked in a
-  later call than the one that gave notice.
+- The time may go back. Deadlines that stand are kept, and a new notice runs from the time given.
+- Even with a notice of 0, a grant is revoked in a later call than the one that gave notice.
 - Room is made only for as many of a tenant's claims as fit within the minimum together.
 - Grants that are already under notice are chosen first, and keep their deadlines. One that's spared
   and chosen again gets a full new notice.
@@ -50,4 +54,4 @@
   outside the group is blocked ahead of it. It's blocked too if something else would get the room
   first, and claims behind it may then not take from within their groups' minimums either.
 - If the grants for such a claim come due when it wouldn't be granted, they're spared and get a full
-  new notice. So do those of such claims behind it, and any notice that's dated after the time given.
+  new notice. So do those of such claims behind it, and any notice dated after the time given.

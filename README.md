@@ -71,11 +71,15 @@ weights any from 1, so check numbers from outside with `Amount.of` and `Weight.o
   If that leaves too little, the claim is listed in `blocked`, and goes on shutting others out until
   enough is released or you withdraw it. That's likeliest when minimums add up to nearly all the
   capacity, or grants are large beside them. A claim is also blocked if `search_limit` runs out
-  before a workable combination of grants is found.
+  before a workable combination of grants is found. So is one that has to take from within its
+  group's minimum, if an outsider's claim is blocked ahead of it or would get the room.
 
 `schedule` looks at all that's waiting, and while a claim waits, at every grant too, so call it once
 for a batch of changes. In bench/main.stet, with 1,000 teams and waves of 100,000 requests, the
-slowest call takes about 0.6 s. With waves of 10,000 it takes 0.05 s.
+slowest call takes about 0.6 s. With waves of 10,000 it takes 0.05 s. But each claim may look at
+every grant, so some mixes of sizes are far slower. 10,000 claims against 10,000 grants take 0.4 s if
+each passes over one small grant, and over 5 s if each has to try thousands, and twice as many take
+four times as long. `search_limit` doesn't bound that.
 
 ## What's proved
 - **Capacity.** The grants on record, with those under notice, never add up to more than any
@@ -89,8 +93,8 @@ slowest call takes about 0.6 s. With waves of 10,000 it takes 0.05 s.
 - **Claims.** While any claim is waiting, only claims are granted. While one rests on the minimum of a
   group's member, at any depth, only such claims are granted in that group.
 - **Notice.** A grant ends only if you release it, or its full notice has run by the times that you
-  pass in. A notice is never backdated. Nothing is revoked or left under notice unless some claim is
-  waiting. `next_deadline` is the earliest deadline that stands.
+  pass in. A notice runs from the time of the call that gives it. Nothing is revoked or left under
+  notice unless some claim is waiting. `next_deadline` is the earliest deadline that stands.
 - **Events.** If you follow the events of `schedule`, you know every request's `status`. Nothing is
   granted, given notice, spared or revoked without its event, and no event is made up. Revocations
   come first in the list, so room is freed before it's granted again.
@@ -115,9 +119,11 @@ needed is only tested.
   they keep their deadlines when you ask again. By the planner's own running totals, the grants
   chosen for a claim are proved to make room for it, and each to be needed. Those totals aren't proved.
 - That claims are served in the end unless they're blocked, and what's listed in `blocked`.
-- That `search_limit` bounds the search.
+- That `search_limit` bounds the backtracking, and that with one resource in powers of two, a lone
+  claim among tenants without groups finds room whenever there is any.
 - That `granted` events are listed in the order that the grants were made.
 - That valid setups and requests are accepted, and which refusal the others get.
 
-The random runs vary the notice and `search_limit`, turn the clock back, and submit revoked requests
-again. test/large.sh runs the benchmark at its full size, with a time limit.
+The random runs vary the notice and `search_limit`, turn the clock back, submit revoked requests
+again, and promise groups nearly everything. test/large.sh runs the benchmark at its full size, with
+a time limit.
