@@ -71,10 +71,6 @@ proof fn victims_have_claims<Tenant: Key + Copy + Owned, Resource: Key + Copy + 
   } by {
     claims.claims_reach_upward(scheduler.waiting[victim.request], victim.group, held, tree)
   }
-
-  if victims.first() is some(victim) {
-    claims.claims_reach_upward(scheduler.waiting[victim.request], victim.group, held, tree)
-  }
 }
 
 // The backlog has this scheduler's usage, and what's left in it is just what's waiting here.
