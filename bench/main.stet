@@ -80,4 +80,14 @@ fn main() {
   _ = cluster.schedule(Moment.epoch())
   for n in 0..count { cluster.submit(count + n, 1 + n % half, [("cpu", 1)]) }
   time(edit cluster, "every claim is blocked", 1)
+
+  // The grant that's tried first is too small to help, so every claim passes over it.
+  cluster = Cluster.new(of_each(Amount(8 * count + 1)), 30s)
+  cluster.add_tenant(0)
+  cluster.add_tenant(1, minimum: of_each(Amount(8 * count)))
+  for request in 0..2 * count { cluster.submit(request, 0, of_each(4)) }
+  cluster.submit(-1, 0, of_each(1))
+  _ = cluster.schedule(Moment.epoch())
+  for n in 0..2 * count { cluster.submit(2 * count + n, 1, of_each(4)) }
+  time(edit cluster, "one small grant is in the way", 1)
 }

@@ -17,4 +17,5 @@ the next deadline comes: 0 events, 56100 blocked
 teams claim from their siblings: 48000 events, 0 blocked
 their deadline comes: 96000 events, 0 blocked
 every claim is blocked: 0 events, 100000 blocked
+one small grant is in the way: 200000 events, 0 blocked
 END
