@@ -90,4 +90,14 @@ fn main() {
   _ = cluster.schedule(Moment.epoch())
   for n in 0..2 * count { cluster.submit(2 * count + n, 1, of_each(4)) }
   time(edit cluster, "one small grant is in the way", 1)
+
+  // Each claim needs two resources, and all the grants of one are tried before any of the other.
+  cluster = Cluster.new(of_each(Amount(count)), 30s)
+  cluster.add_tenant(0)
+  cluster.add_tenant(1, minimum: of_each(Amount(count)))
+  for n in 0..count { cluster.submit(n, 0, [("disk", 1)]) }
+  for n in 0..count { cluster.submit(count + n, 0, [("cpu", 1)]) }
+  _ = cluster.schedule(Moment.epoch())
+  for n in 0..count { cluster.submit(2 * count + n, 1, [("cpu", 1), ("disk", 1)]) }
+  time(edit cluster, "grants of another resource are in the way", 1)
 }

@@ -18,4 +18,5 @@ teams claim from their siblings: 48000 events, 0 blocked
 their deadline comes: 96000 events, 0 blocked
 every claim is blocked: 0 events, 100000 blocked
 one small grant is in the way: 200000 events, 0 blocked
+grants of another resource are in the way: 200000 events, 0 blocked
 END
