@@ -76,10 +76,9 @@ weights any from 1, so check numbers from outside with `Amount.of` and `Weight.o
 
 `schedule` looks at all that's waiting, and while a claim waits, at every grant too, so call it once
 for a batch of changes. In bench/main.stet, with 1,000 teams and waves of 100,000 requests, the
-slowest call takes about 0.6 s. With waves of 10,000 it takes 0.05 s. But each claim may look at
-every grant, so some mixes of sizes are far slower. 10,000 claims against 10,000 grants take 0.4 s if
-each passes over one small grant, and over 5 s if each has to try thousands, and twice as many take
-four times as long. `search_limit` doesn't bound that.
+slowest call takes about 0.6 s. With waves of 10,000 it takes 0.05 s. But a claim looks at each
+grant that could help it until it has room. If 10,000 claims each have to try 10,000 grants that are
+far smaller, that takes over 5 s, and `search_limit` doesn't bound it.
 
 ## What's proved
 - **Capacity.** The grants on record, with those under notice, never add up to more than any

@@ -6,6 +6,7 @@
 // of retries, which may do better in that order, and so change the plan for the claims behind it.
 import ./amounts { Amount, amount_of }
 import ./claims { is_claim_below }
+import ./givers { Givers }
 import ./ledger { Ledger, cuts_into_minimum }
 import ./queue { Queue, Turn }
 import ./share { Share }
@@ -55,7 +56,7 @@ pub fn plan<Id: Key + Copy + Owned>(
     grants,
     is_chosen: List.filled(candidates.size, false),
     searches: List.filled(tree.nodes.size, Searches {
-      ends: List.filled(tree.resource_count, candidates.size),
+      givers: List.filled(tree.resource_count, Givers.new(candidates.size)),
     }),
     candidates,
     kept: ledger.held,
@@ -142,8 +143,8 @@ type Planner {
 // What earlier searches for one group's claims have ruled out. Without it, each of many claims
 // would look through all the grants again.
 type Searches {
-  // For each resource, no candidate from this position on can give any up.
-  ends: List<Size>,
+  // One for each resource.
+  givers: List<Givers>,
   // No room could be made for these demands, so larger ones aren't tried.
   failed: List<List<Amount>> = [],
 }
@@ -201,7 +202,7 @@ fn Planner.make_room(edit self, demand: [Amount], group: Size) -> List<Size>? {
 fn Planner.take_in_order(edit self, demand: [Amount], group: Size) -> List<Size>? {
   claim if result is not none { @has_room(demand) }
 
-  var taken = List<Size>(), untried = @useful_end(demand, group)
+  var taken = @take_first_choices(demand, group), untried: Size = 0
   while not @fits(demand) {
     if untried > 0 {
       untried -= 1
@@ -231,8 +232,10 @@ fn Planner.take_largest_first(edit self, demand: [Amount], group: Size) -> List<
     Amount(max(demand[r] - (@tree.capacity()[r] - @planned[root][r]), 0))
   })
 
+  @rewind(group)
+  (first, _) = try @next_giver(demand, group)
   var useful = List<(Size, Share)>()
-  for candidate in reverse 0..@useful_end(demand, group) {
+  for candidate in reverse 0..=first {
     if @is_worth_taking(candidate, demand, group) {
       useful.push((candidate, share.dominant(@grants[@candidates[candidate]].demand, missing, 1)))
     }
@@ -251,19 +254,43 @@ fn Planner.take_largest_first(edit self, demand: [Amount], group: Size) -> List<
   none
 }
 
-// Returns a position from which no candidate is worth taking for this demand.
-fn Planner.useful_end(edit self, demand: [Amount], group: Size) -> Size {
-  var end: Size = 0
-  for r in 0..demand.size {
-    if not @is_short(demand, r) { continue }
-    while @searches[group].ends[r] > 0 and not @can_give(@searches[group].ends[r] - 1, r, group) {
-      @searches[group].ends[r] -= 1
-    }
+// Takes each candidate that helps, in order, until the demand fits or none is left.
+fn Planner.take_first_choices(edit self, demand: [Amount], group: Size) -> List<Size> {
+  @rewind(group)
+  var taken = List<Size>()
+  while @next_giver(demand, group) is some((candidate, r)) {
+    @searches[group].givers[r].advance()
 
-    end = max(end, @searches[group].ends[r])
+    // A candidate can come up once for each resource.
+    if taken.last() != candidate and @can_give(candidate, r, group) {
+      @take_away(candidate)
+      taken.push(candidate)
+    }
   }
 
-  end
+  taken
+}
+
+// Starts again from the first candidate, and forgets those that have nothing left to give.
+fn Planner.rewind(edit self, group: Size) {
+  for r in 0..@tree.resource_count {
+    for candidate in @searches[group].givers[r].recall() {
+      if @can_give(candidate, r, group) { @searches[group].givers[r].put_back(candidate) }
+    }
+  }
+}
+
+// Returns the next candidate for any resource that's short, and that resource.
+fn Planner.next_giver(self, demand: [Amount], group: Size) -> (Size, Size)? {
+  var next: (Size, Size)? = none
+  for r, givers in @searches[group].givers {
+    if @is_short(demand, r) and givers.peek() is some(candidate) {
+      if next is some((best, _)) and best >= candidate { continue }
+      next = (candidate, Size(r))
+    }
+  }
+
+  next
 }
 
 fn Planner.is_worth_taking(self, candidate: Size, demand: [Amount], group: Size) -> Bool {
