@@ -1,7 +1,7 @@
 // The search for grants to preempt, among more of them than every combination could be tried for.
 import fairshare { Amount }
 import random
-import ./helpers { Cluster, at, cpu, run }
+import ./helpers { Cluster, at, cpu, run, submit_many }
 
 // The largest total of some of these sizes that's no more than `limit`.
 fn most_within(sizes: [Int], limit: Int) -> Int {
@@ -36,4 +36,18 @@ test "with one resource in powers of two, a claim is served whenever it can be" 
   expect cluster.schedule(at(0)).blocked.is_empty() == (demand <= reachable)
   _ = run(edit cluster, 30)
   expect (cluster.status("claim") == :granted) == (demand <= reachable)
+}
+
+// Only b's two oldest grants can make room for a claim of 12, and ten later ones are tried first.
+test "jobs that use nothing that a claim is short of don't block it" {
+  var cluster = Cluster.new([("cpu", 92), ("disk", 1_000_000)], 30s)
+  cluster.add_tenant("a", minimum: cpu(12))
+  cluster.add_tenant("b", minimum: cpu(80))
+  cluster.add_tenant("c", minimum: [("disk", 1_000_000)])
+  for name in ["older", "newer"] { cluster.submit(name, "b", cpu(6)) }
+  submit_many(edit cluster, "b", 10, cpu(8))
+  submit_many(edit cluster, "c", 10_000, [("disk", 1)])
+  _ = run(edit cluster)
+  cluster.submit("claim", "a", cpu(12))
+  expect run(edit cluster) == "!newer@30 !older@30"
 }
