@@ -51,3 +51,28 @@ test "jobs that use nothing that a claim is short of don't block it" {
   cluster.submit("claim", "a", cpu(12))
   expect run(edit cluster) == "!newer@30 !older@30"
 }
+
+// b holds jobs of these sizes, and a claims all that b has borrowed, so room is hard to find.
+fn claim_beside_disk_jobs(sizes: [Amount], borrowed: Amount, limit: Size, disk_jobs: Size) -> Text {
+  whole = Amount(sizes.sum())
+  var cluster = Cluster.new([("cpu", whole), ("disk", 400)], 30s, limit)
+  cluster.add_tenant("a", minimum: [("cpu", borrowed), ("disk", 1)])
+  cluster.add_tenant("b", minimum: cpu(Amount(whole - borrowed)))
+  cluster.add_tenant("c")
+  for n, size in sizes { cluster.submit("b{n}", "b", cpu(size)) }
+  submit_many(edit cluster, "c", disk_jobs, [("disk", 1)])
+  _ = run(edit cluster)
+  cluster.submit("claim", "a", [("cpu", borrowed), ("disk", 1)])
+  run(edit cluster)
+}
+
+test "at any search limit, grants of a resource that isn't short change nothing" (seed: u64) {
+  var rng = random.new(seed)
+  sizes = List.filled_by(4 + rng.below(6), _ => Amount(2 + rng.below(9)))
+  borrowed = Amount(1 + rng.below(sizes.sum()))
+  disk_jobs = Size(1 + rng.below(399))
+  for limit in [0, 10, 30, 100, 1000] {
+    expect claim_beside_disk_jobs(sizes, borrowed, Size(limit), disk_jobs)
+      == claim_beside_disk_jobs(sizes, borrowed, Size(limit), 0)
+  }
+}
