@@ -46,6 +46,7 @@
 - Room is made only for as many of a tenant's claims as fit within the minimum together.
 - Grants that are already under notice are chosen first, and keep their deadlines. One that's spared
   and chosen again gets a full new notice.
+- Grants that use nothing a claim is short of don't use up `search_limit`.
 - If `search_limit` cut a search short, calling `schedule` again with nothing changed may find room
   for that claim, and so move the notices that were given for the claims behind it.
 - No grant is taken for a claim that could do without it, though one taken for a later claim may turn

@@ -9,7 +9,7 @@ import ./claims { is_claim_below }
 import ./givers { Givers }
 import ./ledger { Ledger, cuts_into_minimum }
 import ./queue { Queue, Turn }
-import ./share { Share }
+import ./share
 import ./tree { Tree, root }
 import ./usage { Usage, Work }
 
@@ -189,30 +189,49 @@ fn Planner.make_room(edit self, demand: [Amount], group: Size) -> List<Size>? {
     return none
   }
 
-  if @take_in_order(demand, group) is some(taken) { return @choose_needed(taken, demand) }
-  if @take_largest_first(demand, group) is some(taken) { return @choose_needed(taken, demand) }
+  first_choices = @take_first_choices(demand, group)
+  if @fits(demand) { return @choose_needed(first_choices, demand) }
+  for candidate in first_choices { @give_back(candidate) }
+
+  useful = @useful_candidates(demand, group)
+  if @take_any_of(useful, demand, group) is some(taken) { return @choose_needed(taken, demand) }
+  if @take_largest_of(useful, demand, group) is some(taken) { return @choose_needed(taken, demand) }
   @searches[group].failed.push(copy demand)
   none
+}
+
+// Returns the candidates that could give something that's short, with the first to be tried at the
+// end. No others count toward `retries`.
+fn Planner.useful_candidates(edit self, demand: [Amount], group: Size) -> List<Size> {
+  @rewind(group)
+  var useful = List<Size>()
+  while @next_giver(demand, group) is some((candidate, r)) {
+    @searches[group].givers[r].advance()
+    if useful.last() != candidate and @can_give(candidate, r, group) { useful.push(candidate) }
+  }
+
+  useful.reversed()
 }
 
 // Takes candidates until the demand fits, and returns them. If it never does, it gives them back.
 //
 // Taking a small grant can put a tenant's larger one out of reach, so this backtracks. The problem
-// is as hard as subset sum, and once `retries` has run out, only the first attempt is made.
-fn Planner.take_in_order(edit self, demand: [Amount], group: Size) -> List<Size>? {
+// is as hard as subset sum, so it gives up once `retries` has run out.
+fn Planner.take_any_of(edit self, useful: [Size], demand: [Amount], group: Size) -> List<Size>? {
   claim if result is not none { @has_room(demand) }
 
-  var taken = @take_first_choices(demand, group), untried: Size = 0
+  // These are positions in `useful`.
+  var taken = List<Size>(), untried: Size = useful.size
   while not @fits(demand) {
     if untried > 0 {
       untried -= 1
-      if @is_worth_taking(untried, demand, group) {
-        @take_away(untried)
+      if @is_worth_taking(useful[untried], demand, group) {
+        @take_away(useful[untried])
         taken.push(untried)
       }
     } else {
       last = try taken.pop()
-      @give_back(last)
+      @give_back(useful[last])
       if last <= @retries {
         @retries -= last
         untried = last
@@ -220,30 +239,30 @@ fn Planner.take_in_order(edit self, demand: [Amount], group: Size) -> List<Size>
     }
   }
 
-  taken
+  taken.map(at => useful[at])
 }
 
 // The same, in one attempt that starts with the grants that make up most of some shortage. That's
 // less fair, but finds what backtracking over many small grants would never get to.
-fn Planner.take_largest_first(edit self, demand: [Amount], group: Size) -> List<Size>? {
+fn Planner.take_largest_of(
+  edit self,
+  useful: [Size],
+  demand: [Amount],
+  group: Size,
+) -> List<Size>? {
   claim if result is not none { @has_room(demand) }
 
   missing = List.filled_by(demand.size, r => {
     Amount(max(demand[r] - (@tree.capacity()[r] - @planned[root][r]), 0))
   })
 
-  @rewind(group)
-  (first, _) = try @next_giver(demand, group)
-  var useful = List<(Size, Share)>()
-  for candidate in reverse 0..=first {
-    if @is_worth_taking(candidate, demand, group) {
-      useful.push((candidate, share.dominant(@grants[@candidates[candidate]].demand, missing, 1)))
-    }
-  }
+  var by_size = useful.reversed().map(candidate => {
+    (candidate, share.dominant(@grants[@candidates[candidate]].demand, missing, 1))
+  })
 
-  useful.sort_with((a, b) => b.1.is_below(a.1))
+  by_size.sort_with((a, b) => b.1.is_below(a.1))
   var taken = List<Size>()
-  for (candidate, _) in useful {
+  for (candidate, _) in by_size {
     if not @is_worth_taking(candidate, demand, group) { continue }
     @take_away(candidate)
     taken.push(candidate)

@@ -209,9 +209,10 @@ test "the search limit is on all of a claim's retries together" {
 }
 
 test "claims share the search limit" {
-  var cluster = behind_small_grants(["cpu", "gpu"], 1, 28)
+  // Each takes 6 looks, and none of them is at the other resource's grants.
+  var cluster = behind_small_grants(["cpu", "gpu"], 1, 12)
   expect run(edit cluster) == "!newer-cpu@30 !older-cpu@30 !newer-gpu@30 !older-gpu@30"
-  cluster = behind_small_grants(["cpu", "gpu"], 1, 27)
+  cluster = behind_small_grants(["cpu", "gpu"], 1, 11)
   expect run(edit cluster) == "!newer-cpu@30 !older-cpu@30 ?claim-gpu"
 }
 
