@@ -107,6 +107,36 @@ pub fn Model.can_make_room(
     or @can_make_room(job, own_groups, chosen, others[1..])
 }
 
+// Whether the grant uses resource r, and its holder and each group above would have their whole
+// minimum of that without it. The minimums of `own_groups` don't count.
+pub fn Model.can_spare(self, grant: Job, r: Int, own_groups: [Int]) -> Bool {
+  grant.demand[r] > 0 and @upward(grant.tenant).all(t => {
+    own_groups.has(t) or @held(t, r) - grant.demand[r] >= @tenants[t].minimum[r]
+  })
+}
+
+// Whether some of these grants would make room for the job, if they were taken one at a time in
+// some order, each for the sake of a resource that the job is still short of.
+pub fn Model.can_make_room_by_resource(self, job: Job, own_groups: [Int], grants: [Job]) -> Bool {
+  var to_try: List<List<Job>> = [[]], seen = Set<List<Int>>()
+  while to_try.pop() is some(gone) {
+    after = @without(gone)
+    short = @resources().filter(r => job.demand[r] > after.free(r))
+    if short.is_empty() { return true }
+    next = grants.filter(grant => {
+      not gone.has(grant) and short.any(r => after.can_spare(grant, r, own_groups))
+    })
+
+    if not after.without(next).fits(job) { continue }
+    for grant in next {
+      more = gone + [grant]
+      if seen.add(more.map(each => each.id).sorted()) { to_try.push(more) }
+    }
+  }
+
+  false
+}
+
 pub fn Model.can_meet_minimums(self) -> Bool {
   @resources().all(r => {
     @promised(none, r) <= @capacity[r]

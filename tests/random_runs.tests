@@ -259,6 +259,7 @@ fn Run.check_blocked(self, ids: [Int]) {
     short = @model.resources().filter(r => job.demand[r] > @model.free(r))
     useful = @model.granted.filter(grant => short.any(r => grant.demand[r] > 0))
     expect not @model.can_make_room(job, own_groups, [], useful)
+    expect not @model.can_make_room_by_resource(job, own_groups, useful)
   }
 }
 
