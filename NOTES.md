@@ -1,13 +1,6 @@
 # Notes
 
 ## Open questions about the spec
-1. **What gives way when a minimum can only be met by cutting into another?** Grants are
-   indivisible. A tenant with a minimum of 4 processors may hold one grant of 10, or it may have
-   borrowed processors with grants that also use memory inside its minimum. The spec says that
-   preemption *never* cuts into a minimum, so such grants stay, in every resource that they use. The
-   claim waits, and shuts others out, until someone releases. It's reported as blocked. The other
-   reading, that only grants wholly within a minimum are safe, would serve every claim after one
-   notice. `cuts_into_minimum` in core/ledger.stet is the rule to change for that.
 2. **Does a group's minimum shield its members from each other?** I took it not to. Otherwise a team
    could never get its own minimum back from a sibling while their department is at its minimum.
    What's freed is granted in the usual order, so such a grant is revoked only in a call that grants
@@ -29,8 +22,9 @@
 3. At each level, the next grant goes to the eligible tenant with the smallest weighted dominant share.
 4. While I wait for something within my minimum, nobody gets ahead of me without such a claim.
 5. I never lose a grant before I've had the full notice.
-6. Preemption never takes me below my minimum for another tenant's sake. A group goes below its
-   minimum only in a call that grants a claim from inside it.
+6. Preemption leaves me my whole minimum of the resource that my grant was taken for, and a grant is
+   never taken while I'm within my minimum in every resource that it uses. The only exception is a
+   group, in a call that grants a claim from inside it.
 7. If I act on the events alone, in order, I know where each request stands and never overcommit.
 8. A call that's refused changes nothing.
 
@@ -51,6 +45,10 @@
   for that claim, and so move the notices that were given for the claims behind it.
 - No grant is taken for a claim that could do without it, though one taken for a later claim may turn
   out to free enough for both.
+- Grants are judged one at a time, with the earlier ones gone: a resource has to be short still, and
+  a later grant that's taken for another resource may leave its holder under its minimum of this one.
+- A claim in nested groups takes from within their minimums from the top down, and tries both other
+  steps at each level before it goes deeper.
 - A claim takes from within its own group's minimum only as a last resort, and not while a claim from
   outside the group is blocked ahead of it. It's blocked too if something else would get the room
   first, and claims behind it may then not take from within their groups' minimums either.

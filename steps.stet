@@ -105,7 +105,7 @@ fn Scheduler.revoke_if_due(
     }
   }
 
-  if @ledger.revoke_if_due(victim.grant, victim.group, now, @notice, @tree) {
+  if @ledger.revoke_if_due(victim.grant, victim.group, victim.resource, now, @notice, @tree) {
     events.push(:revoked(victim.grant))
   }
 }

@@ -79,6 +79,21 @@ fn main() {
   for request in 0..count { cluster.submit(request, 0, of_each(1)) }
   _ = cluster.schedule(Moment.epoch())
   for n in 0..count { cluster.submit(count + n, 1 + n % half, [("cpu", 1)]) }
+  time(edit cluster, "a borrower is within its minimum of memory", 1)
+
+  // All the disk is in one grant that can't be taken. Each claim asks for different amounts, and
+  // could get its processors from thousands of grants.
+  cluster = Cluster.new(of_each(Amount(count)), 30s)
+  cluster.add_tenant(-1, minimum: [("disk", 1)])
+  cluster.add_tenant(0, minimum: [("memory", Amount(count))])
+  cluster.add_tenant(1, minimum: [("cpu", Amount(count)), ("disk", Amount(count - 1))])
+  cluster.submit(-1, -1, [("disk", Amount(count))])
+  for request in 0..count { cluster.submit(request, 0, [("cpu", 1), ("memory", 1)]) }
+  _ = cluster.schedule(Moment.epoch())
+  for n in 0..count {
+    cluster.submit(count + n, 1, [("cpu", Amount(count - n)), ("disk", 1)])
+  }
+
   time(edit cluster, "every claim is blocked", 1)
 
   // The grant that's tried first is too small to help, so every claim passes over it.

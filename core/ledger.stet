@@ -1,6 +1,6 @@
 // The record of what has been granted. Whatever the policy proposes, only this module can hand out
 // capacity or take it back.
-import ./amounts { Amount }
+import ./amounts { Amount, amount_of }
 import ./tree { Tree, root }
 import ./usage { Usage, Work }
 
@@ -90,11 +90,12 @@ pub fn Ledger.cancel_notice(edit self, id: Id) {
 }
 
 // Takes a grant back for a claim from inside `group`, if it has had its full notice. Returns
-// whether it did.
+// whether it did. `resource` is the one that it's taken for, if others don't shield it.
 pub fn Ledger.revoke_if_due(
   edit self,
   id: Id,
   group: Size,
+  resource: Size?,
   now: Moment,
   notice: Duration,
   tree: Tree,
@@ -109,41 +110,50 @@ pub fn Ledger.revoke_if_due(
     }
   }
 
-  // Only the claim's own groups can lose anything within a minimum. That rests on the check below.
-  claim every node, row in old @held {
-    every r, was in row {
-      @held[node][r] == was
-        or tree.is_at_or_above(node, group)
-        or @held[node][r] >= tree.minimum_of(node, r)
+  // Only the claim's own groups can lose anything within a minimum that counts. That rests on the
+  // check below.
+  spec work = (old @grants)[id].work
+  claim if result {
+    (any r, _ in work.demand { shields(work, resource, r) }) and every r, _ in work.demand {
+      if shields(work, resource, r) { can_spare(work, r, group, old @held, tree) }
     }
   }
 
   if not @grants[id].is_due(now, notice) { return false }
-  if cuts_into_minimum(@grants[id].work, group, @held, tree) {
+  if not may_take(@grants[id].work, group, resource, @held, tree) {
     panic("a preemption would cut into a minimum")
   }
 
   @release(id)
 }
 
-// Whether losing this work would leave its tenant, or a group above, under its minimum in any
-// resource that the work uses. The claim that it's taken for is from inside `group`, so the
-// minimums of that group and those above it aren't another tenant's, and don't count.
-pub fn cuts_into_minimum(work: Work, group: Size, held: Usage, tree: Tree) -> Bool {
-  claim if not result {
-    every node in work.lineage.nodes {
-      tree.is_at_or_above(node, group) or can_spare(work, node, held, tree)
+// Whether this work uses `resource`, and its tenant and each group above would still hold their
+// minimums of that without it. With no resource, that goes for all that it uses, which has to be
+// something. The claim that it's taken for is from inside `group`, so the minimums of that group
+// and those above it aren't another tenant's, and don't count.
+pub fn may_take(work: Work, group: Size, resource: Size?, held: Usage, tree: Tree) -> Bool {
+  claim if result {
+    (any r, _ in work.demand { shields(work, resource, r) }) and every r, _ in work.demand {
+      if shields(work, resource, r) { can_spare(work, r, group, held, tree) }
     }
   }
 
-  for node in work.lineage.nodes {
-    if tree.nodes[group].lineage.nodes.has(node) { continue }
-    for r, amount in work.demand {
-      if amount > 0 and held[node][r] - amount < tree.nodes[node].minimum[r] { return true }
-    }
+  if resource is some(r) {
+    return work.demand[r] > 0 and not cuts_into_minimum(work, r, group, held, tree)
   }
 
-  false
+  work.demand.any(amount => amount > 0) and every r, amount in work.demand {
+    amount == 0 or not cuts_into_minimum(work, Size(r), group, held, tree)
+  }
+}
+
+fn cuts_into_minimum(work: Work, r: Size, group: Size, held: Usage, tree: Tree) -> Bool {
+  claim if not result { can_spare(work, r, group, held, tree) }
+
+  work.lineage.nodes.any(node => {
+    held[node][r] - work.demand[r] < tree.nodes[node].minimum[r]
+      and not tree.nodes[group].lineage.nodes.has(node)
+  })
 }
 
 pub spec fn same_apart_from<Id: Key + Copy + Owned>(
@@ -155,10 +165,14 @@ pub spec fn same_apart_from<Id: Key + Copy + Owned>(
     and every other, grant in after { other == id or identical(before.get(other), some(grant)) }
 }
 
-spec fn can_spare(work: Work, node: Int, held: Usage, tree: Tree) -> Bool {
-  every r, amount in work.demand {
-    amount == 0
-      or (held.get(node) is some(row)
-        and amounts.amount_of(row, r) - amount >= tree.minimum_of(node, r))
+// Whether minimums of resource r count, when this work is taken for `resource`.
+pub spec fn shields(work: Work, resource: Size?, r: Int) -> Bool {
+  amount_of(work.demand, r) > 0 and (resource is none or resource == r)
+}
+
+pub spec fn can_spare(work: Work, r: Int, group: Size, held: Usage, tree: Tree) -> Bool {
+  every node in work.lineage.nodes {
+    tree.is_at_or_above(node, group)
+      or usage.held_by(held, node, r) - amount_of(work.demand, r) >= tree.minimum_of(node, r)
   }
 }

@@ -40,11 +40,11 @@ test "a grant is held until it has had its full notice" {
   tree = tree_with([0, 0], [0, 0])
   start = Moment.epoch()
   expect ledger.grant("a", work_of(2, [1, 4]), [9, 18])
-  expect not ledger.revoke_if_due("a", root, start + 1h, 30s, tree)
+  expect not ledger.revoke_if_due("a", root, none, start + 1h, 30s, tree)
   ledger.give_notice("a", start)
-  expect not ledger.revoke_if_due("a", root, start + 30s - 1us, 30s, tree)
+  expect not ledger.revoke_if_due("a", root, none, start + 30s - 1us, 30s, tree)
   expect ledger.held[root] == [1, 4]
-  expect ledger.revoke_if_due("a", root, start + 30s, 30s, tree)
+  expect ledger.revoke_if_due("a", root, none, start + 30s, 30s, tree)
   expect ledger.held[root] == [0, 0]
 }
 
@@ -55,14 +55,22 @@ test "a notice isn't cut short by the end of time" {
 
 test "a minimum is protected at every level, in each resource that the work uses" {
   held: Usage = [[4, 1], [4, 1], [4, 1], [0, 0]]
-  expect not cuts_into_minimum(work_of(2, [2, 0]), root, held, tree_with([2, 5], [2, 5]))
-  expect cuts_into_minimum(work_of(2, [3, 0]), root, held, tree_with([2, 5], [2, 5]))
-  expect cuts_into_minimum(work_of(2, [2, 1]), root, held, tree_with([2, 5], [2, 5]))
-  expect cuts_into_minimum(work_of(2, [2, 0]), root, held, tree_with([3, 0], [0, 0]))
+  expect may_take(work_of(2, [2, 0]), root, none, held, tree_with([2, 5], [2, 5]))
+  expect not may_take(work_of(2, [3, 0]), root, none, held, tree_with([2, 5], [2, 5]))
+  expect not may_take(work_of(2, [2, 1]), root, none, held, tree_with([2, 5], [2, 5]))
+  expect not may_take(work_of(2, [2, 0]), root, none, held, tree_with([3, 0], [0, 0]))
 }
 
 test "a group's minimum doesn't count against a claim from inside it, but a member's does" {
   held: Usage = [[4, 1], [4, 1], [4, 1], [0, 0]]
-  expect not cuts_into_minimum(work_of(2, [2, 0]), 1, held, tree_with([4, 0], [2, 0]))
-  expect cuts_into_minimum(work_of(2, [3, 0]), 1, held, tree_with([4, 0], [2, 0]))
+  expect may_take(work_of(2, [2, 0]), 1, none, held, tree_with([4, 0], [2, 0]))
+  expect not may_take(work_of(2, [3, 0]), 1, none, held, tree_with([4, 0], [2, 0]))
+}
+
+test "work that's taken for one resource has to use it, and is shielded only by that one" {
+  held: Usage = [[4, 1], [4, 1], [4, 1], [0, 0]]
+  expect may_take(work_of(2, [2, 1]), root, 0, held, tree_with([2, 5], [2, 5]))
+  expect not may_take(work_of(2, [2, 1]), root, 1, held, tree_with([2, 5], [2, 5]))
+  expect not may_take(work_of(2, [2, 1]), root, 0, held, tree_with([3, 0], [0, 0]))
+  expect not may_take(work_of(2, [2, 0]), root, 1, held, tree_with([0, 0], [0, 0]))
 }

@@ -7,7 +7,7 @@
 import ./amounts { Amount, amount_of }
 import ./claims { is_claim_below }
 import ./givers { Givers }
-import ./ledger { Ledger, cuts_into_minimum }
+import ./ledger { Ledger, may_take }
 import ./queue { Queue, Turn }
 import ./share
 import ./tree { Tree, root }
@@ -20,7 +20,13 @@ pub data Plan<Id: Key + Copy + Owned> {
 }
 
 // A grant that's to be taken for `request`, which is a claim from inside `group`.
-pub data Victim<Id: Key + Copy + Owned> { grant: Id, request: Id, group: Size }
+pub data Victim<Id: Key + Copy + Owned> {
+  grant: Id,
+  request: Id,
+  group: Size,
+  // The one resource that it's taken for, or none if it leaves minimums whole in all that it uses.
+  resource: Size?,
+}
 
 // Whether it was chosen without regard to some group's minimum.
 pub fn Victim.is_transfer(self) -> Bool { @group != root }
@@ -55,7 +61,7 @@ pub fn plan<Id: Key + Copy + Owned>(
     tree,
     grants,
     is_chosen: List.filled(candidates.size, false),
-    searches: List.filled(tree.nodes.size, Searches {
+    searches: List.filled(2 * tree.nodes.size, Searches {
       givers: List.filled(tree.resource_count, Givers.new(candidates.size)),
     }),
     candidates,
@@ -64,6 +70,7 @@ pub fn plan<Id: Key + Copy + Owned>(
     blocked_below: List.filled(tree.nodes.size, 0),
     retries,
     transfers_end,
+    has_mixed_grants: grants.any(grant => grant.demand.count(amount => amount > 0) > 1),
   }
 
   // A claim can come up again, for a group above its first guarantor.
@@ -97,6 +104,7 @@ pub fn plan<Id: Key + Copy + Owned>(
     grant: ledger.grants.key_at(victim.grant),
     request: waiting.key_at(victim.request),
     group: victim.group,
+    resource: victim.resource,
   })
 
   Plan { victims, blocked: blocked.keys() }
@@ -134,24 +142,35 @@ type Planner {
   planned: Usage,
   // For each node, how many claims at or below it were blocked.
   blocked_below: List<Int>,
+  // One for each step.
   searches: List<Searches>,
   // How many more candidates may be looked at again.
   retries: Size,
   transfers_end: Int,
+  // Whether any grant uses more than one resource.
+  has_mixed_grants: Bool,
 }
 
-// What earlier searches for one group's claims have ruled out. Without it, each of many claims
-// would look through all the grants again.
+// Which minimums shield a grant from a search. Those of `group` and the groups above it never do.
+// With `by_resource`, only those of the one resource that the grant is taken for do.
+data Step { group: Size, by_resource: Bool }
+
+fn Step.position(self) -> Size {
+  2 * @group + if @by_resource { 1 } else { 0 }
+}
+
+// What earlier searches at one step have ruled out. Without it, each of many claims would look
+// through all the grants again.
 type Searches {
   // One for each resource.
   givers: List<Givers>,
-  // No room could be made for these demands, so larger ones aren't tried.
+  // No way was found to free these amounts.
   failed: List<List<Amount>> = [],
 }
 
-// Finds room for a claim, and returns whether it could. It first leaves every minimum whole. Then
-// it lets the groups above the guarantor, from the top down, move capacity between their own
-// members.
+// Finds room for a claim, and returns whether it could. It first leaves every group's minimum in
+// force. Then it lets the groups above the guarantor, from the top down, move capacity between
+// their own members.
 fn Planner.place(edit self, request: Work, turn: Turn) -> Bool {
   proved require request.is_under(turn.guarantor)
   claim every victim in @victims {
@@ -166,8 +185,12 @@ fn Planner.place(edit self, request: Work, turn: Turn) -> Bool {
 
     // An outsider's blocked claim is ahead in line, and could take what the group gave up.
     if @blocked_below[group] < @blocked_below[root] { break }
-    if @make_room(request.demand, group) is some(grants) {
-      for grant in grants { @victims.push(Victim { grant, request: turn.at, group }) }
+    if @choose(request.demand, group) is some(chosen) {
+      for (candidate, resource) in chosen {
+        @is_chosen[candidate] = true
+        @victims.push(Victim { grant: @candidates[candidate], request: turn.at, group, resource })
+      }
+
       usage.add(edit @planned, request)
       return true
     }
@@ -177,37 +200,78 @@ fn Planner.place(edit self, request: Work, turn: Turn) -> Bool {
   false
 }
 
-// Chooses grants until the demand fits, and returns them. If it can't be made to fit, it chooses
+// Takes candidates that make room for the demand and leave minimums whole in every resource.
+// Failing that, it takes each for the sake of one resource, which it returns too.
+fn Planner.choose(edit self, demand: [Amount], group: Size) -> List<(Size, Size?)>? {
+  if @make_room(demand, Step { group, by_resource: false }) is some(taken) {
+    return taken.map(candidate => (candidate, none))
+  }
+
+  // Otherwise the same search would be paid for twice.
+  if not @has_mixed_grants { return none }
+  step = Step { group, by_resource: true }
+  taken = try @make_room(demand, step)
+  @order_of_taking(taken, demand, step) else panic("the search only takes what it may")
+}
+
+// Takes candidates until the demand fits, and returns them. If it can't be made to fit, it takes
 // none.
-fn Planner.make_room(edit self, demand: [Amount], group: Size) -> List<Size>? {
-  claim if result is some(grants) {
-    @has_room(demand) and every grant in grants { @is_needed(grant, demand) }
+fn Planner.make_room(edit self, demand: [Amount], step: Step) -> List<Size>? {
+  claim if result is some(taken) {
+    @has_room(demand) and every candidate in taken { @is_needed(candidate, demand) }
   }
 
   if @fits(demand) { return List<Size>() }
-  if @searches[group].failed.any(smaller => every r, amount in smaller { amount <= demand[r] }) {
-    return none
-  }
 
-  first_choices = @take_first_choices(demand, group)
-  if @fits(demand) { return @choose_needed(first_choices, demand) }
+  // If less couldn't be freed, nor can this. The exception is that a larger shortage of one
+  // resource lets more grants be taken for that one, and they may free another too.
+  is_retry = @searches[step.position()].failed.any(less => {
+    every r, amount in less { amount <= @missing(demand, Size(r)) }
+  })
+
+  if is_retry and not (@depends_on_order(demand, step) and @retries > 0) { return none }
+  first_choices = @take_first_choices(demand, step)
+  if @fits(demand) { return @keep_needed(first_choices, demand) }
   for candidate in first_choices { @give_back(candidate) }
 
-  useful = @useful_candidates(demand, group)
-  if @take_any_of(useful, demand, group) is some(taken) { return @choose_needed(taken, demand) }
-  if @take_largest_of(useful, demand, group) is some(taken) { return @choose_needed(taken, demand) }
-  @searches[group].failed.push(copy demand)
+  useful = @useful_candidates(demand, step)
+  if is_retry { @retries -= min(1 + useful.size, @retries) }
+  missing = List.filled_by(demand.size, r => @missing(demand, r))
+  out_of_reach = @out_of_reach(useful, missing)
+  if out_of_reach is none {
+    if @take_any_of(useful, demand, step) is some(taken) { return @keep_needed(taken, demand) }
+    if @take_largest_of(useful, demand, missing, step) is some(taken) {
+      return @keep_needed(taken, demand)
+    }
+  }
+
+  if not is_retry {
+    @searches[step.position()].failed.push(out_of_reach else missing)
+  }
+
+  none
+}
+
+// If all these candidates together have too little of a resource, returns just more than they have.
+fn Planner.out_of_reach(self, useful: [Size], missing: [Amount]) -> List<Amount>? {
+  for r, amount in missing {
+    total = useful.sum(candidate => @grant(candidate).demand[r])
+    if total < amount {
+      return List.filled_by(missing.size, each => Amount(if each == r { total + 1 } else { 0 }))
+    }
+  }
+
   none
 }
 
 // Returns the candidates that could give something that's short, with the first to be tried at the
 // end. No others count toward `retries`.
-fn Planner.useful_candidates(edit self, demand: [Amount], group: Size) -> List<Size> {
-  @rewind(group)
+fn Planner.useful_candidates(edit self, demand: [Amount], step: Step) -> List<Size> {
+  @rewind(step)
   var useful = List<Size>()
-  while @next_giver(demand, group) is some((candidate, r)) {
-    @searches[group].givers[r].advance()
-    if useful.last() != candidate and @can_give(candidate, r, group) { useful.push(candidate) }
+  while @next_giver(demand, step) is some((candidate, r)) {
+    @searches[step.position()].givers[r].advance()
+    if useful.last() != candidate and @can_give(candidate, r, step) { useful.push(candidate) }
   }
 
   useful.reversed()
@@ -217,21 +281,24 @@ fn Planner.useful_candidates(edit self, demand: [Amount], group: Size) -> List<S
 //
 // Taking a small grant can put a tenant's larger one out of reach, so this backtracks. The problem
 // is as hard as subset sum, so it gives up once `retries` has run out.
-fn Planner.take_any_of(edit self, useful: [Size], demand: [Amount], group: Size) -> List<Size>? {
+fn Planner.take_any_of(edit self, useful: [Size], demand: [Amount], step: Step) -> List<Size>? {
   claim if result is not none { @has_room(demand) }
 
-  // These are positions in `useful`.
-  var taken = List<Size>(), untried: Size = useful.size
+  may_reorder = @depends_on_order(demand, step)
+  var taken = List<Size>(), positions = List<Size>(), untried: Size = useful.size
   while not @fits(demand) {
     if untried > 0 {
       untried -= 1
-      if @is_worth_taking(useful[untried], demand, group) {
-        @take_away(useful[untried])
-        taken.push(untried)
+      candidate = useful[untried]
+      if @reason_to_take(candidate, demand, step) is not none
+          or (may_reorder and @could_go_earlier(candidate, taken, demand, step)) {
+        @take_away(candidate)
+        taken.push(candidate)
+        positions.push(untried)
       }
     } else {
-      last = try taken.pop()
-      @give_back(useful[last])
+      @give_back(try taken.pop())
+      last = positions.pop() else panic("each candidate that's taken has a position")
       if last <= @retries {
         @retries -= last
         untried = last
@@ -239,31 +306,74 @@ fn Planner.take_any_of(edit self, useful: [Size], demand: [Amount], group: Size)
     }
   }
 
-  taken.map(at => useful[at])
+  taken
 }
 
-// The same, in one attempt that starts with the grants that make up most of some shortage. That's
-// less fair, but finds what backtracking over many small grants would never get to.
+// Whether a candidate that can't follow those that are taken would help, and could go before some.
+fn Planner.could_go_earlier(
+  edit self,
+  candidate: Size,
+  taken: [Size],
+  demand: [Amount],
+  step: Step,
+) -> Bool {
+  helps = any r, amount in @grant(candidate).demand { amount > 0 and @missing(demand, Size(r)) > 0 }
+  if not helps or taken.size > @retries { return false }
+  @retries -= taken.size
+  @take_away(candidate)
+  order = @order_of_taking(copy taken + [candidate], demand, step)
+  @give_back(candidate)
+  order is not none
+}
+
+// Returns an order in which these candidates could have been taken one at a time, with the resource
+// that each is taken for. It works backward, since giving one back never stops another being last.
+fn Planner.order_of_taking(
+  edit self,
+  taken: [Size],
+  demand: [Amount],
+  step: Step,
+) -> List<(Size, Size?)>? {
+  var left = taken.reversed(), order = List<(Size, Size?)>()
+  loop {
+    var earlier = List<Size>()
+    for candidate in left {
+      @give_back(candidate)
+      if @reason_to_take(candidate, demand, step) is some(r) {
+        order.push((candidate, r))
+      } else {
+        @take_away(candidate)
+        earlier.push(candidate)
+      }
+    }
+
+    if earlier.size == left.size { break }
+    left = earlier
+  }
+
+  for (candidate, _) in order { @take_away(candidate) }
+  if left.is_empty() { order.reversed() } else { none }
+}
+
+// Makes one attempt that starts with the grants that make up most of what's missing. That's less
+// fair, but finds what backtracking over many small grants would never get to.
 fn Planner.take_largest_of(
   edit self,
   useful: [Size],
   demand: [Amount],
-  group: Size,
+  missing: [Amount],
+  step: Step,
 ) -> List<Size>? {
   claim if result is not none { @has_room(demand) }
 
-  missing = List.filled_by(demand.size, r => {
-    Amount(max(demand[r] - (@tree.capacity()[r] - @planned[root][r]), 0))
-  })
-
   var by_size = useful.reversed().map(candidate => {
-    (candidate, share.dominant(@grants[@candidates[candidate]].demand, missing, 1))
+    (candidate, share.dominant(@grant(candidate).demand, missing, 1))
   })
 
   by_size.sort_with((a, b) => b.1.is_below(a.1))
   var taken = List<Size>()
   for (candidate, _) in by_size {
-    if not @is_worth_taking(candidate, demand, group) { continue }
+    if @reason_to_take(candidate, demand, step) is none { continue }
     @take_away(candidate)
     taken.push(candidate)
     if @fits(demand) { return taken }
@@ -274,14 +384,14 @@ fn Planner.take_largest_of(
 }
 
 // Takes each candidate that helps, in order, until the demand fits or none is left.
-fn Planner.take_first_choices(edit self, demand: [Amount], group: Size) -> List<Size> {
-  @rewind(group)
+fn Planner.take_first_choices(edit self, demand: [Amount], step: Step) -> List<Size> {
+  @rewind(step)
   var taken = List<Size>()
-  while @next_giver(demand, group) is some((candidate, r)) {
-    @searches[group].givers[r].advance()
+  while @next_giver(demand, step) is some((candidate, r)) {
+    @searches[step.position()].givers[r].advance()
 
     // A candidate can come up once for each resource.
-    if taken.last() != candidate and @can_give(candidate, r, group) {
+    if taken.last() != candidate and @can_give(candidate, r, step) {
       @take_away(candidate)
       taken.push(candidate)
     }
@@ -291,19 +401,20 @@ fn Planner.take_first_choices(edit self, demand: [Amount], group: Size) -> List<
 }
 
 // Starts again from the first candidate, and forgets those that have nothing left to give.
-fn Planner.rewind(edit self, group: Size) {
+fn Planner.rewind(edit self, step: Step) {
+  at = step.position()
   for r in 0..@tree.resource_count {
-    for candidate in @searches[group].givers[r].recall() {
-      if @can_give(candidate, r, group) { @searches[group].givers[r].put_back(candidate) }
+    for candidate in @searches[at].givers[r].recall() {
+      if @can_give(candidate, r, step) { @searches[at].givers[r].put_back(candidate) }
     }
   }
 }
 
 // Returns the next candidate for any resource that's short, and that resource.
-fn Planner.next_giver(self, demand: [Amount], group: Size) -> (Size, Size)? {
+fn Planner.next_giver(self, demand: [Amount], step: Step) -> (Size, Size)? {
   var next: (Size, Size)? = none
-  for r, givers in @searches[group].givers {
-    if @is_short(demand, r) and givers.peek() is some(candidate) {
+  for r, givers in @searches[step.position()].givers {
+    if @missing(demand, r) > 0 and givers.peek() is some(candidate) {
       if next is some((best, _)) and best >= candidate { continue }
       next = (candidate, Size(r))
     }
@@ -312,42 +423,55 @@ fn Planner.next_giver(self, demand: [Amount], group: Size) -> (Size, Size)? {
   next
 }
 
-fn Planner.is_worth_taking(self, candidate: Size, demand: [Amount], group: Size) -> Bool {
-  any r in 0..demand.size { @is_short(demand, r) and @can_give(candidate, r, group) }
+// Returns a resource that's short, and that the candidate can give.
+fn Planner.reason_to_take(self, candidate: Size, demand: [Amount], step: Step) -> Size? {
+  for r in 0..demand.size {
+    if @missing(demand, r) > 0 and @can_give(candidate, r, step) { return r }
+  }
+
+  none
 }
 
-fn Planner.is_short(self, demand: [Amount], r: Size) -> Bool {
-  demand[r] > @tree.capacity()[r] - @planned[root][r]
+// Whether the same grants might be allowed to go in one order, and not in another.
+fn Planner.depends_on_order(self, demand: [Amount], step: Step) -> Bool {
+  var short = 0
+  for r in 0..demand.size {
+    if @missing(demand, r) > 0 { short += 1 }
+  }
+
+  step.by_resource and short > 1
 }
 
-fn Planner.can_give(self, candidate: Size, r: Size, group: Size) -> Bool {
-  grant = @grants[@candidates[candidate]]
+fn Planner.missing(self, demand: [Amount], r: Size) -> Amount {
+  Amount(max(demand[r] - (@tree.capacity()[r] - @planned[root][r]), 0))
+}
+
+fn Planner.can_give(self, candidate: Size, r: Size, step: Step) -> Bool {
+  grant = @grant(candidate)
   not @is_chosen[candidate]
     and grant.demand[r] > 0
-    and not cuts_into_minimum(grant, group, @kept, @tree)
+    and may_take(grant, step.group, if step.by_resource { r } else { none }, @kept, @tree)
 }
 
-// Returns the grants of the candidates that were taken, apart from any that later ones made
-// needless.
-fn Planner.choose_needed(edit self, taken: [Size], demand: [Amount]) -> List<Size> {
+fn Planner.grant(self, candidate: Size) -> read Work { @grants[@candidates[candidate]] }
+
+// Gives back the candidates that later ones made needless, and returns the rest.
+fn Planner.keep_needed(edit self, taken: [Size], demand: [Amount]) -> List<Size> {
   claim if (old self).has_room(demand) { @has_room(demand) }
-  claim every grant in result { @is_needed(grant, demand) }
+  claim every candidate in result { @is_needed(candidate, demand) }
 
   var needed = List<Size>()
   for candidate in reverse taken {
-    invariant every each in needed {
-      each < @candidates.size and @is_needed(@candidates[each], demand)
-    }
+    invariant every each in needed { @is_needed(each, demand) }
 
-    if @fits_beside(@grants[@candidates[candidate]], demand) {
+    if @fits_beside(@grant(candidate), demand) {
       @give_back(candidate)
     } else {
       needed.push(candidate)
     }
   }
 
-  for candidate in needed { @is_chosen[candidate] = true }
-  needed.reversed().map(candidate => @candidates[candidate])
+  needed.reversed()
 }
 
 spec fn Planner.has_room(self, demand: [Amount]) -> Bool {
@@ -357,7 +481,8 @@ spec fn Planner.has_room(self, demand: [Amount]) -> Bool {
 }
 
 // If this grant were spared, something would be overcommitted once the demand is granted.
-spec fn Planner.is_needed(self, grant: Size, demand: [Amount]) -> Bool {
+spec fn Planner.is_needed(self, candidate: Size, demand: [Amount]) -> Bool {
+  grant = @candidates.get(candidate) else return false
   @grants.get(grant) is some(work) and any r, whole in @tree.capacity() {
     usage.held_by(@planned, root, r) + amount_of(work.demand, r) + amount_of(demand, r) > whole
   }

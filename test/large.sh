@@ -10,12 +10,13 @@ sed 's/, [0-9]* ms$//' "$folder/printed" > "$folder/counts"
 diff - "$folder/counts" <<'END'
 half of the teams borrow everything: 88626 events, 0 blocked
 nothing has changed: 0 events, 0 blocked
-the others claim their minimums: 43880 events, 56100 blocked
-the notices stand: 0 events, 56100 blocked
-the deadline comes: 87780 events, 56100 blocked
-the next deadline comes: 0 events, 56100 blocked
+the others claim their minimums: 44065 events, 0 blocked
+the notices stand: 0 events, 0 blocked
+the deadline comes: 88152 events, 0 blocked
+the next deadline comes: 0 events, 0 blocked
 teams claim from their siblings: 48000 events, 0 blocked
 their deadline comes: 96000 events, 0 blocked
+a borrower is within its minimum of memory: 100000 events, 0 blocked
 every claim is blocked: 0 events, 100000 blocked
 one small grant is in the way: 200000 events, 0 blocked
 grants of another resource are in the way: 200000 events, 0 blocked

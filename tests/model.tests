@@ -83,12 +83,36 @@ pub fn Model.cut_by(self, victims: [Job]) -> List<Int> {
   })
 }
 
-// A group may only go under its minimum for a claim from inside it.
-pub fn Model.may_preempt(self, victims: [Job]) -> Bool {
-  if victims.is_empty() { return true }
+// The groups that the job is a claim from inside, from the top down.
+pub fn Model.own_groups(self, job: Job) -> List<Int> {
+  @upward(job.tenant).filter(group => @is_claim_below(job, group)).reversed()
+}
+
+// Whether the grant may be taken, now that things stand as in `after`. A group may only go under
+// its minimum for one of the claims in `served`.
+pub fn Model.may_take(self, grant: Job, after: Model, served: [Job]) -> Bool {
   claims = @claims()
-  not claims.is_empty()
-    and @cut_by(victims).all(group => claims.any(job => @is_claim_below(job, group)))
+  used = @resources().filter(r => grant.demand[r] > 0)
+  short = used.filter(r => claims.sum(job => job.demand[r]) > @free(r))
+  claims.any(job => {
+    own_groups = if served.has(job) { @own_groups(job) } else { [] }
+    used.all(r => after.can_spare(grant, r, own_groups))
+      or short.any(r => job.demand[r] > 0 and after.can_spare(grant, r, own_groups))
+  })
+}
+
+// Whether all of these may be taken, one at a time in some order.
+pub fn Model.may_preempt(self, victims: [Job]) -> Bool {
+  victims.is_empty()
+    or victims.first_where(last => {
+      @may_take(last, @without(victims.filter(other => other != last)), @waiting)
+    }) is some(last) and @may_preempt(victims.filter(other => other != last))
+}
+
+// The grants that use something that the job is short of.
+pub fn Model.useful_to(self, job: Job) -> List<Job> {
+  short = @resources().filter(r => job.demand[r] > @free(r))
+  @granted.filter(grant => short.any(r => grant.demand[r] > 0))
 }
 
 // Whether preempting `chosen`, and any of `others` too, would make room for the job while leaving

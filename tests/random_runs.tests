@@ -180,12 +180,9 @@ fn Run.schedule_once(edit self) -> Outcome<Int> {
     }
   }
 
-  expect before.may_preempt(revoked)
-
-  // If a group has lost anything within its minimum, one of its own claims has been granted.
   served = before.waiting.filter(job => outcome.events.has(:granted(job.id)))
-  for group in before.cut_by(revoked) {
-    expect served.any(job => before.is_claim_below(job, group))
+  for n, grant in revoked {
+    expect before.may_take(grant, before.without(revoked[..n]), served)
   }
 
   expect @model.may_preempt(@model.granted.filter(job => job.deadline is not none))
@@ -216,6 +213,22 @@ fn Run.check_room(self, job: Job, blocked: [Int]) {
   for spared in victims {
     expect not @model.without(victims.filter(victim => victim.id != spared.id)).fits(job)
   }
+
+  if not victims.is_empty() { @check_steps(job, victims) }
+}
+
+// The victims are allowed at some step, and no earlier one had room, unless the search is limited.
+fn Run.check_steps(self, job: Job, victims: [Job]) {
+  useful = if @setup.search_limit is none { @model.useful_to(job) } else { [] }
+  groups = @model.own_groups(job)
+  for depth in 0..=groups.size {
+    if @model.can_make_room(job, groups[..depth], victims, []) { return }
+    expect not @model.can_make_room(job, groups[..depth], [], useful)
+    if @model.can_make_room_by_resource(job, groups[..depth], victims) { return }
+    expect not @model.can_make_room_by_resource(job, groups[..depth], useful)
+  }
+
+  panic("no step allows these victims")
 }
 
 fn Run.grant(self, id: Int) -> edit Job {
@@ -251,13 +264,10 @@ fn Run.check_blocked(self, ids: [Int]) {
   for job in blocked {
     expect not @model.fits(job)
     if @setup.search_limit is not none { continue }
-    own_groups = @model.upward(job.tenant).filter(group => {
-      @model.is_claim_below(job, group)
-        and blocked.all(other => @model.upward(other.tenant).has(group))
-    })
+    own_groups = @model.own_groups(job)
+      .filter(group => { blocked.all(other => @model.upward(other.tenant).has(group)) })
 
-    short = @model.resources().filter(r => job.demand[r] > @model.free(r))
-    useful = @model.granted.filter(grant => short.any(r => grant.demand[r] > 0))
+    useful = @model.useful_to(job)
     expect not @model.can_make_room(job, own_groups, [], useful)
     expect not @model.can_make_room_by_resource(job, own_groups, useful)
   }
