@@ -1,4 +1,5 @@
 // Grants that are beyond a minimum in one resource, and within it in another.
+import fairshare { Amount }
 import ./helpers { Cluster, both, cpu, run, submit_many }
 
 test "a borrower that uses little memory gives back the processors that it borrowed" {
@@ -74,4 +75,66 @@ test "different grants may be taken for different resources" {
   cluster.submit("claim", "c", both(2, 8))
   expect run(edit cluster) == "!a6@30 !b2@30"
   expect run(edit cluster, 30) == "-a6 -b2 +claim"
+}
+
+test "grants are tried in another order, if one can only go while its resource is still short" {
+  var cluster = Cluster.new(both(3, 6), 30s)
+  cluster.add_tenant("a", minimum: both(0, 2))
+  cluster.add_tenant("b", minimum: both(1, 0))
+  cluster.add_tenant("c", minimum: both(2, 3))
+  cluster.add_tenant("d", minimum: both(0, 1))
+  submit_many(edit cluster, "a", 2, both(1, 1))
+  cluster.submit("b1", "b", both(1, 1))
+  cluster.submit("large", "d", both(0, 3))
+  _ = run(edit cluster)
+
+  // b1 is tried before a1, but then no more processors would be needed.
+  cluster.submit("claim", "c", both(2, 3))
+  expect run(edit cluster) == "!a1@30 !a2@30 !b1@30"
+  expect run(edit cluster, 30) == "-a1 -a2 -b1 +claim"
+}
+
+test "once enough of a resource is freed, no more grants are taken for it" {
+  var cluster = Cluster.new(both(8, 32), 30s)
+  cluster.add_tenant("a", minimum: both(4, 16))
+  cluster.add_tenant("b", minimum: both(4, 8))
+  cluster.add_tenant("c", minimum: both(0, 8))
+  submit_many(edit cluster, "a", 8, both(1, 1))
+  cluster.submit("large", "c", both(0, 24))
+  _ = run(edit cluster)
+  cluster.submit("claim", "b", both(1, 2))
+  expect run(edit cluster) == "?claim"
+}
+
+test "a sibling gives back one resource before a smaller group gives up any of its minimum" {
+  var cluster = Cluster.new(both(4, 16), 30s)
+  cluster.add_tenant("department", minimum: both(4, 16))
+  for team in ["s", "t"] {
+    cluster.add_tenant(team, parent: "department", minimum: both(2, 8))
+  }
+
+  cluster.add_tenant("x", parent: "t")
+  cluster.add_tenant("y", parent: "t", minimum: both(1, 4))
+  submit_many(edit cluster, "s", 3, both(1, 1))
+  cluster.submit("x1", "x", both(1, 1))
+  _ = run(edit cluster)
+  cluster.submit("claim", "y", both(1, 1))
+  expect run(edit cluster) == "!s3@30"
+  expect run(edit cluster, 30) == "-s3 +claim"
+}
+
+test "what one claim leaves over may let the next leave every minimum whole" {
+  var cluster = Cluster.new(both(7, 8), 30s)
+  cluster.add_tenant("a", minimum: cpu(6))
+  cluster.add_tenant("b", minimum: both(0, 8))
+  cluster.add_tenant("c")
+  cluster.submit("plain", "c", cpu(1))
+  for (name, cpus) in [("older", 2), ("newer", 4)] {
+    cluster.submit(name, "b", both(Amount(cpus), 1))
+  }
+
+  _ = run(edit cluster)
+  cluster.submit("first", "a", cpu(2))
+  cluster.submit("second", "a", cpu(3))
+  expect run(edit cluster) == "!newer@30 !plain@30"
 }
