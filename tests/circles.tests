@@ -1,0 +1,65 @@
+// Stopped work that's submitted again, and could go on stopping other work for ever.
+import fairshare { Amount }
+import ./helpers { Cluster, run }
+
+fn one_each(resources: [Text]) -> List<(Text, Amount)> { resources.map(r => (copy r, Amount(1))) }
+
+// Each tenant's job is within its minimum, and its loan uses what the other's job needs.
+fn submit_both(edit cluster: Cluster, tenant: Text) {
+  (own, other) = if tenant == "a" { ("gpu", "tape") } else { ("tape", "gpu") }
+  cluster.submit("{tenant}-loan", tenant, one_each(["cpu", other]))
+  cluster.submit("{tenant}-job", tenant, one_each(["cpu", own, "disk"]))
+}
+
+// A job can be taken for its processor, and then the loan for what it borrowed. That leaves their
+// tenant with nothing, so its job is a claim again. This goes round once, back to where it began.
+fn after_one_circle() -> Cluster {
+  var cluster = Cluster.new([("cpu", 2), ("gpu", 1), ("tape", 1), ("disk", 3)], 30s)
+  cluster.add_tenant("a", minimum: one_each(["cpu", "gpu", "disk"]))
+  cluster.add_tenant("b", minimum: one_each(["cpu", "tape", "disk"]))
+  cluster.add_tenant("c", minimum: one_each(["disk"]))
+  cluster.submit("large", "c", [("disk", 2)])
+  cluster.submit("idle", "c", [])
+  submit_both(edit cluster, "a")
+  _ = run(edit cluster)
+  submit_both(edit cluster, "b")
+  expect run(edit cluster) == "!a-job@30 !a-loan@30"
+  expect run(edit cluster, 30) == "-a-job -a-loan +b-job +b-loan"
+  submit_both(edit cluster, "a")
+  expect run(edit cluster, 30) == "!b-job@60 !b-loan@60"
+  expect run(edit cluster, 60) == "-b-job -b-loan +a-job +a-loan"
+  submit_both(edit cluster, "b")
+  cluster
+}
+
+test "two tenants don't stop each other's work for ever, even while others come and go" {
+  var cluster = after_one_circle()
+  expect run(edit cluster, 60) == "?b-job"
+  expect cluster.release("idle")
+  expect run(edit cluster, 90) == "?b-job"
+}
+
+test "a tenant may take the same again once it has given something up, or the terms have changed" {
+  var cluster = after_one_circle()
+  match each(0..3) {
+    0 => expect cluster.withdraw("b-loan")
+    1 => cluster.set_minimum("c", one_each(["disk"]))
+    else => cluster.set_capacity("disk", 3)
+  }
+
+  expect run(edit cluster, 60) == "!a-job@90 !a-loan@90"
+}
+
+test "a borrower gives back the same each time that new work claims it" {
+  var cluster = Cluster.new([("cpu", 1), ("memory", 1)], 0s)
+  cluster.add_tenant("a", minimum: one_each(["memory"]))
+  cluster.add_tenant("b", minimum: one_each(["cpu"]))
+  for _ in 0..3 {
+    cluster.submit("loan", "a", one_each(["cpu", "memory"]))
+    expect run(edit cluster) == "+loan"
+    cluster.submit("claim", "b", one_each(["cpu"]))
+    expect run(edit cluster) == "!loan@0"
+    expect run(edit cluster) == "-loan +claim"
+    expect cluster.release("claim")
+  }
+}
