@@ -27,6 +27,7 @@
    group, in a call that grants a claim from inside it.
 7. If I act on the events alone, in order, I know where each request stands and never overcommit.
 8. A call that's refused changes nothing.
+9. Submitting stopped work again never leads to endless preemption.
 
 ## Other rules
 - A revoked request isn't queued again. Its name can be used again, as can that of one that's over.
@@ -47,6 +48,9 @@
   out to free enough for both.
 - Grants are judged one at a time, with the earlier ones gone: a resource has to be short still, and
   a later grant that's taken for another resource may leave its holder under its minimum of this one.
+- To keep rule 9, nothing is taken for one resource for a tenant that has had a grant taken that way
+  before, while both it and the loser hold just what they held then. That's forgotten once anyone in
+  its top-level group releases or withdraws something, or a minimum or a capacity is set.
 - A claim in nested groups takes from within their minimums from the top down, and tries both other
   steps at each level before it goes deeper.
 - A claim takes from within its own group's minimum only as a last resort, and not while a claim from

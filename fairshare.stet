@@ -7,6 +7,7 @@ part rules, steps, proofs/steps
 import ./core/amounts
 import ./core/backlog { Backlog }
 import ./core/claims
+import ./core/history { History }
 import ./core/ledger { Grant, Ledger }
 import ./core/order
 import ./core/queue { Queue }
@@ -92,6 +93,7 @@ pub type Scheduler<Tenant: Key + Copy + Owned, Resource: Key + Copy + Owned, Req
   search_limit: Size,
   // The grants that were under notice after the last `schedule`, in the order they were chosen.
   victims: List<Request> = [],
+  history: History = History.empty(),
 }
   claim every _, node in @tenants { node != root }
   claim @resources.size == @tree.resource_count and usage.covers(@ledger.held, @tree)
@@ -215,6 +217,8 @@ pub fn Scheduler.set_minimum(edit self, tenant: Tenant, minimum: [(Resource, Amo
   @tree.set_minimum(@node_of(tenant), @amounts_of(minimum)) catch Overpromised { resource } {
     fail :minimums_cannot_be_met(@resources.key_at(resource))
   }
+
+  @history = History.empty()
 }
 
 // Changes the capacity of one resource. It has to cover the minimums, and all that's held.
@@ -231,6 +235,7 @@ pub fn Scheduler.set_capacity(edit self, resource: Resource, amount: Amount)
   var capacity = copy @tree.capacity()
   capacity[r] = amount
   @tree.set_minimum(root, capacity) catch _ { fail :minimums_cannot_be_met(resource) }
+  @history = History.empty()
 }
 
 // Queues a request, which is granted whole or not at all, by a later call of `schedule`.
@@ -273,7 +278,9 @@ pub fn Scheduler.withdraw(edit self, request: Request) -> Bool {
     other == request or @status(other) == (old self).status(other)
   }
 
-  @waiting.swap_remove(request) is not none
+  work = @waiting.swap_remove(request) else return false
+  @history.forget(work)
+  true
 }
 
 // Gives a grant back. Returns false if it isn't held, as when it has been revoked.
@@ -283,6 +290,7 @@ pub fn Scheduler.release(edit self, request: Request) -> Bool {
     other == request or @ledger.grants.get(other) == (old @ledger.grants).get(other)
   }
 
+  if @ledger.grants.get(request) is some(grant) { @history.forget(grant.work) }
   @ledger.release(request)
 }
 

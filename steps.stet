@@ -36,6 +36,11 @@ fn Scheduler.settle_due_notices(
     })
   }
 
+  for victim in settlement.to_revoke {
+    if victim.resource is none { continue }
+    @history.record(@waiting[victim.request], @ledger.grants[victim.grant].work, @ledger.held)
+  }
+
   proof victims_have_claims(self, settlement.to_revoke)
   @revoke_planned(settlement.to_revoke, now, edit events)
   spec revoked = revocations(events)
@@ -240,5 +245,11 @@ fn Scheduler.plan(self, put_off: [Request] = []) -> reclaim.Plan<Request> {
 
   is_put_off = Set.of(put_off)
   earlier = @victims.filter(request => @deadline_of(request) is not none or is_put_off.has(request))
-  transfers.plan(@tree, @ledger, @waiting, earlier, @search_limit)
+  brief = reclaim.Brief {
+    earlier,
+    retries: @search_limit,
+    repeaters: @history.repeaters(@ledger.held),
+  }
+
+  transfers.plan(@tree, @ledger, @waiting, brief)
 }

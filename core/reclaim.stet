@@ -36,14 +36,23 @@ pub spec fn Victim.is_for_a_claim(self, waiting: Map<Id, Work>, held: Usage, tre
   waiting.get(@request) is some(work) and is_claim_below(work, @group, held, tree)
 }
 
-// `earlier` is the victims of the last plan that still stand. Once `transfers_end` victims have
-// been chosen, no further claim may take from within a group's minimum.
+// What a plan goes by, apart from the tenants and their work.
+pub data Brief<Id: Key + Copy + Owned> {
+  // The victims of the last plan that still stand.
+  earlier: List<Id>,
+  retries: Size,
+  // The tenants that may not take a grant for one resource, since they'd be going round in a
+  // circle.
+  repeaters: Set<Size>,
+}
+
+// Once `transfers_end` victims have been chosen, no further claim may take from within a group's
+// minimum.
 pub fn plan<Id: Key + Copy + Owned>(
   tree: Tree,
   ledger: Ledger<Id>,
   waiting: Map<Id, Work>,
-  earlier: [Id],
-  retries: Size,
+  brief: Brief<Id>,
   transfers_end: Int,
 ) -> Plan<Id> {
   proved require every _, work in waiting { work.is_in(tree) }
@@ -55,7 +64,7 @@ pub fn plan<Id: Key + Copy + Owned>(
   if not queue.has_claims() { return Plan {} }
 
   grants = ledger.grants.map((_, grant) => grant.work)
-  noticed = earlier.filter_map(id => ledger.grants.position(id).map(at => Size(at)))
+  noticed = brief.earlier.filter_map(id => ledger.grants.position(id).map(at => Size(at)))
   candidates = candidates_in_order(tree, grants, noticed)
   var planner = Planner {
     tree,
@@ -68,7 +77,8 @@ pub fn plan<Id: Key + Copy + Owned>(
     kept: ledger.held,
     planned: ledger.held,
     blocked_below: List.filled(tree.nodes.size, 0),
-    retries,
+    retries: brief.retries,
+    repeaters: brief.repeaters,
     transfers_end,
     has_mixed_grants: grants.any(grant => grant.demand.count(amount => amount > 0) > 1),
   }
@@ -146,6 +156,7 @@ type Planner {
   searches: List<Searches>,
   // How many more candidates may be looked at again.
   retries: Size,
+  repeaters: read Set<Size>,
   transfers_end: Int,
   // Whether any grant uses more than one resource.
   has_mixed_grants: Bool,
@@ -185,7 +196,7 @@ fn Planner.place(edit self, request: Work, turn: Turn) -> Bool {
 
     // An outsider's blocked claim is ahead in line, and could take what the group gave up.
     if @blocked_below[group] < @blocked_below[root] { break }
-    if @choose(request.demand, group) is some(chosen) {
+    if @choose(request, group) is some(chosen) {
       for (candidate, resource) in chosen {
         @is_chosen[candidate] = true
         @victims.push(Victim { grant: @candidates[candidate], request: turn.at, group, resource })
@@ -202,13 +213,14 @@ fn Planner.place(edit self, request: Work, turn: Turn) -> Bool {
 
 // Takes candidates that make room for the demand and leave minimums whole in every resource.
 // Failing that, it takes each for the sake of one resource, which it returns too.
-fn Planner.choose(edit self, demand: [Amount], group: Size) -> List<(Size, Size?)>? {
+fn Planner.choose(edit self, request: Work, group: Size) -> List<(Size, Size?)>? {
+  demand = request.demand
   if @make_room(demand, Step { group, by_resource: false }) is some(taken) {
     return taken.map(candidate => (candidate, none))
   }
 
-  // Otherwise the same search would be paid for twice.
-  if not @has_mixed_grants { return none }
+  // With no mixed grants, this would only pay for the same search again.
+  if not @has_mixed_grants or @repeaters.has(request.lineage.last()) { return none }
   step = Step { group, by_resource: true }
   taken = try @make_room(demand, step)
   @order_of_taking(taken, demand, step) else panic("the search only takes what it may")

@@ -7,7 +7,7 @@
 import ./amounts
 import ./ledger { Ledger }
 import ./queue { Queue }
-import ./reclaim { Plan, Victim }
+import ./reclaim { Brief, Plan, Victim }
 import ./tree { Tree, root }
 import ./usage { Work }
 
@@ -16,8 +16,7 @@ pub fn plan<Id: Key + Copy + Owned>(
   tree: Tree,
   ledger: Ledger<Id>,
   waiting: Map<Id, Work>,
-  earlier: [Id],
-  retries: Size,
+  brief: Brief<Id>,
 ) -> Plan<Id> {
   proved require every _, work in waiting { work.is_in(tree) }
   proved require every _, grant in ledger.grants { grant.work.is_in(tree) }
@@ -25,7 +24,7 @@ pub fn plan<Id: Key + Copy + Owned>(
 
   var end: Int = ledger.grants.size, step = 1
   loop {
-    proposed = reclaim.plan(tree, ledger, waiting, earlier, retries, transfers_end: end)
+    proposed = reclaim.plan(tree, ledger, waiting, brief, transfers_end: end)
     missed = first_missed_claim(tree, ledger, waiting, proposed.victims) else return proposed
     end = min(end - step, first_taken_for(missed, proposed.victims))
     step *= 2
