@@ -71,6 +71,8 @@ fn Model.choose(self, group: Int?, fitting: [Job]) -> Job? {
 
 pub fn Model.claims(self) -> List<Job> { @waiting.filter(job => @is_claim_below(job, none)) }
 
+pub fn Model.under_notice(self) -> List<Job> { @granted.filter(job => job.deadline is not none) }
+
 pub fn Model.without(self, victims: [Job]) -> Model {
   Model { ..self, granted: @granted.filter(job => not victims.any(victim => victim.id == job.id)) }
 }
@@ -159,6 +161,29 @@ pub fn Model.can_make_room_by_resource(self, job: Job, own_groups: [Int], grants
   }
 
   false
+}
+
+// When each claim would start, if these grants went at their deadlines and nothing else changed.
+pub fn Model.start_times(self, victims: [Job]) -> Map<Int, Moment> {
+  var model = Model { ..self, waiting: @claims() }, starts = Map<Int, Moment>()
+  for time in victims.filter_map(victim => victim.deadline).sorted() {
+    model = model.without(victims.filter(victim => victim.deadline == time))
+    while model.next_grant() is some(job) {
+      model.waiting.retain(other => other.id != job.id)
+      model.granted.push(job)
+      starts.put(job.id, time)
+    }
+  }
+
+  starts
+}
+
+// Whether any claim would start sooner for losing this grant as well as the others.
+pub fn Model.is_worth_stopping(self, grant: Job, others: [Job]) -> Bool {
+  otherwise = @start_times(others)
+  @start_times(copy others + [grant]).any((id, time) => {
+    if otherwise.get(id) is some(later) { time < later } else { true }
+  })
 }
 
 pub fn Model.can_meet_minimums(self) -> Bool {

@@ -185,13 +185,14 @@ fn Run.schedule_once(edit self) -> Outcome<Int> {
     expect before.may_take(grant, before.without(revoked[..n]), served)
   }
 
-  expect @model.may_preempt(@model.granted.filter(job => job.deadline is not none))
+  expect @model.may_preempt(@model.under_notice())
   expect @model.next_grant() is none
   expect @model.granted.all(job => not @is_due(job) or noticed.has(job.id))
   expect outcome.next_deadline == @model.granted.filter_map(job => job.deadline).min()
   expect outcome.blocked.all(id => @model.claims().any(job => job.id == id))
   expect Set.of(outcome.blocked).size == outcome.blocked.size
   if @model.claims() is [job] { @check_room(job, outcome.blocked) }
+  @check_none_is_needless()
   @check_statuses()
   if @setup.resubmits { @to_resubmit.extend(revoked) }
   outcome
@@ -207,7 +208,7 @@ fn Run.check_grant(edit self, id: Int) {
 
 // A lone claim is either blocked, or has just the grants that it needs under notice.
 fn Run.check_room(self, job: Job, blocked: [Int]) {
-  victims = @model.granted.filter(grant => grant.deadline is not none)
+  victims = @model.under_notice()
   expect @model.without(victims).fits(job) == blocked.is_empty()
   expect victims.is_empty() or blocked.is_empty()
   for spared in victims {
@@ -229,6 +230,17 @@ fn Run.check_steps(self, job: Job, victims: [Job]) {
   }
 
   panic("no step allows these victims")
+}
+
+// The grants that would go last can't be spared and still leave room for all the claims.
+fn Run.check_none_is_needless(self) {
+  victims = @model.under_notice()
+  last = victims.filter_map(victim => victim.deadline).max()
+  claims = @model.claims()
+  for spared in victims.filter(victim => victim.deadline == last) {
+    after = @model.without(victims.filter(victim => victim != spared))
+    expect @model.resources().any(r => claims.sum(job => job.demand[r]) > after.free(r))
+  }
 }
 
 fn Run.grant(self, id: Int) -> edit Job {
@@ -312,6 +324,11 @@ test "it keeps them when groups are promised nearly everything" (seed: u64) {
   check_crowded_run(seed)
 }
 
+// One tenant holds everything, and claims that can all be served come a few at a time.
+test "a notice stands just if it lets some claim start sooner" (seed: u64) {
+  check_staggered_run(seed)
+}
+
 test "grants whose notices start again stay with the same claim, and so come due together" {
   check_crowded_run(1106368)
 }
@@ -341,6 +358,38 @@ fn check_crowded_run(seed: u64) {
 
   run.settle()
   run.check_totals()
+}
+
+fn check_staggered_run(seed: u64) {
+  var run = Run.new(seed, Setup {})
+  nothing = run.model.capacity.map(_ => 0)
+  run.add(Tenant { parent: none, weight: 1, minimum: nothing })
+  for _ in 0..5 { run.submit() }
+  _ = run.schedule()
+  for _ in 0..3 { run.add_crowding_tenant(none) }
+  var unclaimed = run.model.tenants.map(tenant => copy tenant.minimum)
+  for _ in 0..8 {
+    tenant = 1 + run.rng.below(3)
+    demand = unclaimed[tenant].map(amount => run.rng.below(amount / 2 + 1))
+    for r, amount in demand { unclaimed[tenant][r] -= amount }
+    run.queue(Job { id: run.next_id, tenant, demand })
+    run.next_id += 1
+    if run.rng.below(3) == 0 { continue }
+
+    run.now += run.rng.below(3) * 7s
+    earlier = run.model.under_notice()
+    expect run.schedule().blocked == []
+    victims = run.model.under_notice()
+    for victim in victims {
+      expect run.model.is_worth_stopping(victim, victims.filter(other => other != victim))
+    }
+
+    for spared in earlier.filter(job => run.scheduler.status(job.id) == :granted) {
+      expect run.is_due(spared) or not run.model.is_worth_stopping(spared, victims)
+    }
+  }
+
+  run.settle()
 }
 
 fn random_setup(seed: u64) -> Setup {
