@@ -44,8 +44,11 @@
 - Grants that use nothing a claim is short of don't use up `search_limit`.
 - If `search_limit` cut a search short, calling `schedule` again with nothing changed may find room
   for that claim, and so move the notices that were given for the claims behind it.
-- No grant is taken for a claim that could do without it, though one taken for a later claim may turn
-  out to free enough for both.
+- Among grants that are given notice together, or revoked together, any that the others make needless
+  are left out. Those within a group's minimum are spared first, then those taken for one resource.
+- A notice with an earlier deadline stands if it lets a claim start sooner. If no claim picks it
+  afresh, it has to leave every minimum whole in each resource that's short, and may be within one in
+  another resource only if some other grant has to be. No notice is given just to hurry a claim.
 - Grants are judged one at a time, with the earlier ones gone: a resource has to be short still, and
   a later grant that's taken for another resource may leave its holder under its minimum of this one.
 - To keep rule 9, nothing is taken for one resource for a tenant that has had a grant taken that way
@@ -55,6 +58,7 @@
   steps at each level before it goes deeper.
 - A claim takes from within its own group's minimum only as a last resort, and not while a claim from
   outside the group is blocked ahead of it. It's blocked too if something else would get the room
-  first, and claims behind it may then not take from within their groups' minimums either.
+  first, and claims behind it may then not take from within their groups' minimums either. If that's
+  because of a grant that a later claim would take for one resource, the later claim is blocked instead.
 - If the grants for such a claim come due when it wouldn't be granted, they're spared and get a full
   new notice. So do those of such claims behind it, and any notice dated after the time given.

@@ -93,6 +93,8 @@ pub type Scheduler<Tenant: Key + Copy + Owned, Resource: Key + Copy + Owned, Req
   search_limit: Size,
   // The grants that were under notice after the last `schedule`, in the order they were chosen.
   victims: List<Request> = [],
+  // The same, with the grants that were chosen and then left out as needless.
+  choices: List<Request> = [],
   history: History = History.empty(),
 }
   claim every _, node in @tenants { node != root }
@@ -355,9 +357,10 @@ pub fn Scheduler.schedule(edit self, now: Moment) -> Outcome<Request> {
   proof victims_have_claims(old self, settlement.to_revoke)
   prove (old self).minimums_survive(events, @waiting)
   prove no_new_notices(old @ledger.grants, @ledger.grants)
-  plan = @plan(settlement.put_off)
+  plan = @plan(now, settlement.put_off)
   proof victims_have_claims(self, plan.victims)
   @update_notices(plan.victims.map(victim => victim.grant), now, edit events)
+  @choices = plan.choices
   next_deadline = @victims.filter_map(request => @deadline_of(request)).min()
   Outcome { events, next_deadline, blocked: plan.blocked }
 }

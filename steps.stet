@@ -27,7 +27,7 @@ fn Scheduler.settle_due_notices(
   if due.is_empty() { return transfers.Settlement {} }
 
   // Much may have changed since the notices were given, so only those in a fresh plan are enforced.
-  var settlement = transfers.settle(@tree, @ledger, @waiting, @plan().victims, Set.of(due))
+  var settlement = transfers.settle(@tree, @ledger, @waiting, @plan(now).victims, Set.of(due))
 
   // If the clock has gone back, what's put off would keep coming due before these.
   if not settlement.put_off.is_empty() {
@@ -240,15 +240,25 @@ fn Scheduler.spare(edit self, request: Request, edit events: List<Event<Request>
 }
 
 // Victims that were just put off keep their places, so that the same ones are chosen again.
-fn Scheduler.plan(self, put_off: [Request] = []) -> reclaim.Plan<Request> {
+fn Scheduler.plan(self, now: Moment, put_off: [Request] = []) -> reclaim.Plan<Request> {
   claim every victim in result.victims { victim.is_for_a_claim(@waiting, @ledger.held, @tree) }
 
   is_put_off = Set.of(put_off)
   earlier = @victims.filter(request => @deadline_of(request) is not none or is_put_off.has(request))
   brief = reclaim.Brief {
     earlier,
+    now,
+    notice: @notice,
     retries: @search_limit,
     repeaters: @history.repeaters(@ledger.held),
+  }
+
+  // Without the grants that it left out, the last plan might not come out the same. But it's only
+  // worth following again if it calls for no new notice.
+  if @choices.size > @victims.size {
+    again = transfers.plan(@tree, @ledger, @waiting, reclaim.Brief { ..brief, earlier: @choices })
+    is_earlier = Set.of(brief.earlier)
+    if again.victims.all(victim => is_earlier.has(victim.grant)) { return again }
   }
 
   transfers.plan(@tree, @ledger, @waiting, brief)

@@ -243,6 +243,9 @@ pub fn Backlog.serve(edit self, at: Size, held: Usage) -> Size? {
   reopened
 }
 
+// Takes on another usage without looking for new claims, so it may no longer be current.
+pub fn Backlog.forget_usage(edit self, held: Usage) { @held = proof_only(held) }
+
 fn Backlog.is_claiming(self, node: Size) -> Bool {
   @is_contested(node) or @first_claim[node] < @items[node].size
 }

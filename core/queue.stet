@@ -111,6 +111,12 @@ pub fn Queue.serve(edit self, turn: Turn, held: Usage) {
   }
 }
 
+// Gives the work that's left a new turn, for a rehearsal in which usage has fallen.
+pub fn Queue.start_again(edit self, held: Usage) {
+  @backlog.forget_usage(held)
+  @line_up(root, held)
+}
+
 // Gives new places to the nodes that this work's turn came through, as far down as `last`.
 fn Queue.rank_again(edit self, at: Size, last: Size, held: Usage) {
   spec work = (old @backlog.works)[at]

@@ -8,6 +8,8 @@ import ./amounts { Amount, amount_of }
 import ./claims { is_claim_below }
 import ./givers { Givers }
 import ./ledger { Ledger, may_take }
+import ./limits { Limits }
+import ./needless { Stop }
 import ./queue { Queue, Turn }
 import ./share
 import ./tree { Tree, root }
@@ -15,8 +17,16 @@ import ./usage { Usage, Work }
 
 pub data Plan<Id: Key + Copy + Owned> {
   victims: List<Victim<Id>> = [],
+  // The grants that were chosen, with those that turned out to be needless. If they're tried first
+  // and nothing has changed, the same plan is made again.
+  choices: List<Id> = [],
   // The claims that no room could be made for.
   blocked: List<Id> = [],
+}
+
+// How many grants had been chosen before the victim at this position.
+pub fn Plan.when_chosen(self, at: Int) -> Int {
+  @choices.find(@victims[at].grant) else panic("each victim was chosen")
 }
 
 // A grant that's to be taken for `request`, which is a claim from inside `group`.
@@ -38,22 +48,22 @@ pub spec fn Victim.is_for_a_claim(self, waiting: Map<Id, Work>, held: Usage, tre
 
 // What a plan goes by, apart from the tenants and their work.
 pub data Brief<Id: Key + Copy + Owned> {
-  // The victims of the last plan that still stand.
+  // The grants to try first.
   earlier: List<Id>,
+  now: Moment,
+  notice: Duration,
   retries: Size,
   // The tenants that may not take a grant for one resource, since they'd be going round in a
   // circle.
   repeaters: Set<Size>,
 }
 
-// Once `transfers_end` victims have been chosen, no further claim may take from within a group's
-// minimum.
 pub fn plan<Id: Key + Copy + Owned>(
   tree: Tree,
   ledger: Ledger<Id>,
   waiting: Map<Id, Work>,
   brief: Brief<Id>,
-  transfers_end: Int,
+  limits: Limits,
 ) -> Plan<Id> {
   proved require every _, work in waiting { work.is_in(tree) }
   proved require every _, grant in ledger.grants { grant.work.is_in(tree) }
@@ -79,12 +89,12 @@ pub fn plan<Id: Key + Copy + Owned>(
     blocked_below: List.filled(tree.nodes.size, 0),
     retries: brief.retries,
     repeaters: brief.repeaters,
-    transfers_end,
+    limits,
     has_mixed_grants: grants.any(grant => grant.demand.count(amount => amount > 0) > 1),
   }
 
   // A claim can come up again, for a group above its first guarantor.
-  var blocked = Set<Id>()
+  var blocked = Set<Id>(), placed = List<Size>()
 
   // Claims are planned in the order that they'd be granted. That leaves out those that earlier ones
   // would push beyond the minimum, and those that a blocked one shuts out.
@@ -104,20 +114,46 @@ pub fn plan<Id: Key + Copy + Owned>(
 
     if planner.place(request, turn) {
       queue.serve(turn, planner.planned)
+      placed.push(turn.at)
       blocked.swap_remove(waiting.key_at(turn.at))
     } else {
       blocked.add(waiting.key_at(turn.at))
     }
   }
 
-  victims = planner.victims.map(victim => Victim<Id> {
-    grant: ledger.grants.key_at(victim.grant),
-    request: waiting.key_at(victim.request),
-    group: victim.group,
-    resource: victim.resource,
-  })
+  planner.add_standing_notices(noticed.size, ledger)
+  stops = planner.victims.map(victim => stop_of(victim, ledger, brief))
+  surplus = usage.free(planner.planned, tree)
+  var is_needless = List.filled(stops.size, false)
+  for at in needless.find(stops, requests, placed, surplus, ledger.held, tree) {
+    is_needless[at] = true
+  }
 
-  Plan { victims, blocked: blocked.keys() }
+  var victims = List<Victim<Id>>(), choices = List<Id>()
+  for at, victim in planner.victims {
+    grant = ledger.grants.key_at(victim.grant)
+    choices.push(grant)
+    if is_needless[at] { continue }
+    request = waiting.key_at(victim.request)
+    victims.push(Victim { grant, request, group: victim.group, resource: victim.resource })
+  }
+
+  Plan { victims, choices, blocked: blocked.keys() }
+}
+
+// Those that are overdue all go now.
+fn stop_of<Id: Key + Copy + Owned>(
+  victim: Victim<Size>,
+  ledger: Ledger<Id>,
+  brief: Brief<Id>,
+) -> Stop {
+  grant = ledger.grants.value_at(victim.grant)
+  Stop {
+    work: grant.work,
+    deadline: max((grant.noticed_at else brief.now) + brief.notice, brief.now),
+    is_noticed: grant.noticed_at is not none,
+    harm: Step { group: victim.group, by_resource: victim.resource is not none }.position(),
+  }
 }
 
 // Returns the positions of the grants, with the first to be tried at the end. Apart from those
@@ -157,7 +193,7 @@ type Planner {
   // How many more candidates may be looked at again.
   retries: Size,
   repeaters: read Set<Size>,
-  transfers_end: Int,
+  limits: Limits,
   // Whether any grant uses more than one resource.
   has_mixed_grants: Bool,
 }
@@ -192,7 +228,7 @@ fn Planner.place(edit self, request: Work, turn: Turn) -> Bool {
   }
 
   for group in request.lineage.nodes {
-    if group == turn.guarantor or (group != root and @victims.size >= @transfers_end) { break }
+    if group == turn.guarantor or not @limits.allow(group != root, false, @victims.size) { break }
 
     // An outsider's blocked claim is ahead in line, and could take what the group gave up.
     if @blocked_below[group] < @blocked_below[root] { break }
@@ -211,6 +247,43 @@ fn Planner.place(edit self, request: Work, turn: Turn) -> Bool {
   false
 }
 
+// A notice that no claim has asked for this time may still let one start sooner. This adds those of
+// the first `count` candidates that could go on the same terms as some victim, and that leave
+// minimums whole in each resource that the claims are short of.
+fn Planner.add_standing_notices<Id: Key + Copy + Owned>(
+  edit self,
+  count: Size,
+  ledger: Ledger<Id>,
+) {
+  free = usage.free(ledger.held, @tree)
+  var precedents = List<Victim<Size>>()
+  for victim in @victims {
+    if victim.is_transfer() or precedents.any(each => each.resource == victim.resource) { continue }
+    precedents.push(victim)
+  }
+
+  precedents.sort_by(each => each.resource is not none)
+  for candidate in reverse Size(@candidates.size - count)..@candidates.size {
+    if @is_chosen[candidate] or ledger.grants.value_at(@candidates[candidate]).noticed_at is none {
+      continue
+    }
+
+    grant = @grant(candidate)
+    precedent = precedents.first_where(each => may_take(grant, root, each.resource, @kept, @tree))
+      else continue
+
+    is_harmless = every r, amount in grant.demand {
+      amount == 0
+        or @planned[root][r] - @kept[root][r] <= free[r]
+        or may_take(grant, root, Size(r), @kept, @tree)
+    }
+
+    if not is_harmless { continue }
+    @take_away(candidate)
+    @victims.push(Victim { ..precedent, grant: @candidates[candidate] })
+  }
+}
+
 // Takes candidates that make room for the demand and leave minimums whole in every resource.
 // Failing that, it takes each for the sake of one resource, which it returns too.
 fn Planner.choose(edit self, request: Work, group: Size) -> List<(Size, Size?)>? {
@@ -221,6 +294,7 @@ fn Planner.choose(edit self, request: Work, group: Size) -> List<(Size, Size?)>?
 
   // With no mixed grants, this would only pay for the same search again.
   if not @has_mixed_grants or @repeaters.has(request.lineage.last()) { return none }
+  if not @limits.allow(group != root, true, @victims.size) { return none }
   step = Step { group, by_resource: true }
   taken = try @make_room(demand, step)
   @order_of_taking(taken, demand, step) else panic("the search only takes what it may")

@@ -3,8 +3,9 @@
 // A *transfer* is a victim that only a claim from inside its group may take. Room can't be set
 // aside for that claim, since grants go in order of share. So a transfer is rehearsed, and goes
 // ahead only if its claim would be granted in the same call. If one wouldn't, it waits, and so do
-// those behind it. They're cut back in steps that double, so that a long line takes few rehearsals.
+// those behind it.
 import ./amounts
+import ./limits { Cutback, Limits }
 import ./ledger { Ledger }
 import ./queue { Queue }
 import ./reclaim { Brief, Plan, Victim }
@@ -22,12 +23,26 @@ pub fn plan<Id: Key + Copy + Owned>(
   proved require every _, grant in ledger.grants { grant.work.is_in(tree) }
   claim every victim in result.victims { victim.is_for_a_claim(waiting, ledger.held, tree) }
 
-  var end: Int = ledger.grants.size, step = 1
+  cutback = Cutback { end: ledger.grants.size }
+  var ends = Limits { transfers: cutback, by_resource: cutback, transfers_by_resource: cutback }
   loop {
-    proposed = reclaim.plan(tree, ledger, waiting, brief, transfers_end: end)
-    missed = first_missed_claim(tree, ledger, waiting, proposed.victims) else return proposed
-    end = min(end - step, first_taken_for(missed, proposed.victims))
-    step *= 2
+    proposed = reclaim.plan(tree, ledger, waiting, brief, ends)
+    victims = proposed.victims
+    missed = first_missed_claim(tree, ledger, waiting, victims) else return proposed
+    first = first_taken_for(missed, victims)
+
+    // A grant that's taken for one resource may give its holder a claim that gets the room first.
+    // Then it's that grant that has to wait, and other kinds of transfer needn't.
+    later =
+      victims[first..].find_where(each => each.request != missed and each.resource is not none)
+    if later is some(n)
+        and first_missed_claim(tree, ledger, waiting, victims[..first + n]) != missed {
+      ends.by_resource.cut_to(proposed.when_chosen(first + n))
+    } else if victims[first].resource is not none {
+      ends.transfers_by_resource.cut_to(proposed.when_chosen(first))
+    } else {
+      ends.transfers.cut_to(proposed.when_chosen(first))
+    }
   }
 }
 
@@ -49,9 +64,9 @@ pub fn settle<Id: Key + Copy + Owned>(
   proved require every _, work in waiting { work.is_in(tree) }
   claim every victim in result.to_revoke { victims.has(victim) }
 
-  var end: Int = victims.size, step = 1
+  var cutback = Cutback { end: victims.size }
   loop {
-    put_off = victims[max(end, 0)..].filter_map(victim => {
+    put_off = victims[max(cutback.end, 0)..].filter_map(victim => {
       if victim.is_transfer() { victim.grant } else { none }
     })
 
@@ -60,8 +75,7 @@ pub fn settle<Id: Key + Copy + Owned>(
     missed = first_missed_claim(tree, ledger, waiting, to_revoke)
       else return Settlement { to_revoke, put_off }
 
-    end = min(end - step, first_taken_for(missed, victims))
-    step *= 2
+    cutback.cut_to(first_taken_for(missed, victims))
   }
 }
 

@@ -51,6 +51,11 @@ pub fn empty(node_count: Size, resource_count: Size) -> Usage {
   List.filled(node_count, amounts.zeros(resource_count))
 }
 
+// How much of each resource nobody holds.
+pub fn free(usage: Usage, tree: Tree) -> List<Amount> {
+  List.filled_by(tree.resource_count, r => Amount(tree.capacity()[r] - usage[root][r]))
+}
+
 pub fn add(edit usage: Usage, work: Work) { add_times(edit usage, work, 1) }
 pub fn subtract(edit usage: Usage, work: Work) { add_times(edit usage, work, -1) }
 

@@ -10,9 +10,9 @@ sed 's/, [0-9]* ms$//' "$folder/printed" > "$folder/counts"
 diff - "$folder/counts" <<'END'
 half of the teams borrow everything: 88626 events, 0 blocked
 nothing has changed: 0 events, 0 blocked
-the others claim their minimums: 44065 events, 0 blocked
+the others claim their minimums: 44063 events, 0 blocked
 the notices stand: 0 events, 0 blocked
-the deadline comes: 88152 events, 0 blocked
+the deadline comes: 88148 events, 0 blocked
 the next deadline comes: 0 events, 0 blocked
 teams claim from their siblings: 48000 events, 0 blocked
 their deadline comes: 96000 events, 0 blocked

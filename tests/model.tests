@@ -141,14 +141,14 @@ pub fn Model.can_spare(self, grant: Job, r: Int, own_groups: [Int]) -> Bool {
   })
 }
 
-// Whether some of these grants would make room for the job, if they were taken one at a time in
-// some order, each for the sake of a resource that the job is still short of.
-pub fn Model.can_make_room_by_resource(self, job: Job, own_groups: [Int], grants: [Job]) -> Bool {
-  var to_try: List<List<Job>> = [[]], seen = Set<List<Int>>()
+// The ways that some of these grants would make room for the job, if they were taken one at a time,
+// each for the sake of a resource that the job is still short of.
+pub fn Model.ways_by_resource(self, job: Job, own_groups: [Int], grants: [Job]) -> List<List<Job>> {
+  var ways = List<List<Job>>(), to_try: List<List<Job>> = [[]], seen = Set<List<Int>>()
   while to_try.pop() is some(gone) {
     after = @without(gone)
     short = @resources().filter(r => job.demand[r] > after.free(r))
-    if short.is_empty() { return true }
+    if short.is_empty() { ways.push(gone) }
     next = grants.filter(grant => {
       not gone.has(grant) and short.any(r => after.can_spare(grant, r, own_groups))
     })
@@ -160,7 +160,19 @@ pub fn Model.can_make_room_by_resource(self, job: Job, own_groups: [Int], grants
     }
   }
 
-  false
+  ways
+}
+
+// Grants all that can be granted, and returns it.
+pub fn Model.grant_all(edit self) -> List<Job> {
+  var started = List<Job>()
+  while @next_grant() is some(job) {
+    @waiting.retain(other => other.id != job.id)
+    @granted.push(job)
+    started.push(job)
+  }
+
+  started
 }
 
 // When each claim would start, if these grants went at their deadlines and nothing else changed.
@@ -168,11 +180,7 @@ pub fn Model.start_times(self, victims: [Job]) -> Map<Int, Moment> {
   var model = Model { ..self, waiting: @claims() }, starts = Map<Int, Moment>()
   for time in victims.filter_map(victim => victim.deadline).sorted() {
     model = model.without(victims.filter(victim => victim.deadline == time))
-    while model.next_grant() is some(job) {
-      model.waiting.retain(other => other.id != job.id)
-      model.granted.push(job)
-      starts.put(job.id, time)
-    }
+    for job in model.grant_all() { starts.put(job.id, time) }
   }
 
   starts

@@ -225,8 +225,8 @@ fn Run.check_steps(self, job: Job, victims: [Job]) {
   for depth in 0..=groups.size {
     if @model.can_make_room(job, groups[..depth], victims, []) { return }
     expect not @model.can_make_room(job, groups[..depth], [], useful)
-    if @model.can_make_room_by_resource(job, groups[..depth], victims) { return }
-    expect not @model.can_make_room_by_resource(job, groups[..depth], useful)
+    if @model.ways_by_resource(job, groups[..depth], victims) != [] { return }
+    expect @model.ways_by_resource(job, groups[..depth], useful) == []
   }
 
   panic("no step allows these victims")
@@ -273,6 +273,7 @@ fn Run.settle(edit self) {
 // A claim is blocked only if no choice of grants would make room for it, or the search is limited.
 fn Run.check_blocked(self, ids: [Int]) {
   blocked = @model.waiting.filter(job => ids.has(job.id))
+  var is_any_left = false, is_any_overtaken = false
   for job in blocked {
     expect not @model.fits(job)
     if @setup.search_limit is not none { continue }
@@ -281,8 +282,17 @@ fn Run.check_blocked(self, ids: [Int]) {
 
     useful = @model.useful_to(job)
     expect not @model.can_make_room(job, own_groups, [], useful)
-    expect not @model.can_make_room_by_resource(job, own_groups, useful)
+    expect @model.ways_by_resource(job, [], useful) == []
+    for gone in @model.ways_by_resource(job, own_groups, useful) {
+      is_any_left = true
+      var after = @model.without(gone)
+      if not after.grant_all().has(job) { is_any_overtaken = true }
+    }
   }
+
+  // A group gives up nothing if the loser's own work would then be a claim, and get the room. That
+  // holds up the claims behind it too.
+  expect is_any_overtaken or not is_any_left
 }
 
 // A caller who follows the events knows where every request stands.
@@ -339,6 +349,22 @@ test "notices that start again come due with the rest, even if the clock has gon
 
 test "a long series of deadlines ends with every claim served" {
   check_crowded_run(8268686485216410702)
+}
+
+test "a claim on a sibling is blocked if the sibling would claim the room back first" {
+  check_crowded_run(34218)
+}
+
+test "that doesn't hold up a claim on a sibling that leaves its minimums whole" {
+  check_crowded_run(56714)
+}
+
+test "a claim on a sibling isn't blocked by what a later claim would take for one resource" {
+  check_crowded_run(93991)
+}
+
+test "notices are judged by the order that claims really start in" {
+  check_staggered_run(each(2507, 20889))
 }
 
 fn check_crowded_run(seed: u64) {

@@ -1,0 +1,106 @@
+// Finds the victims of a plan that the others make needless.
+//
+// Victims are chosen a claim at a time, so a large one for a later claim may free enough for an
+// earlier claim too. A notice that's running is still worth keeping if a claim starts sooner for
+// it.
+import ./amounts { Amount }
+import ./queue { Queue }
+import ./tree { Tree, root }
+import ./usage { Usage, Work }
+
+// A victim, and when it would go. Of those that go together, the highest `harm` is spared first.
+pub data Stop { work: read Work, deadline: Moment, is_noticed: Bool, harm: Size }
+
+// Returns the positions of the stops that can be left out without delaying any of the claims, which
+// are positions in `requests`. `surplus` is what's free once all the stops and claims have
+// happened.
+pub fn find(
+  stops: [Stop],
+  requests: [Work],
+  claims: [Size],
+  surplus: [Amount],
+  held: Usage,
+  tree: Tree,
+) -> List<Size> {
+  proved require every work in requests { work.is_in(tree) }
+
+  var room = copy surplus, needless = List<Size>(), suspects = List<Size>()
+  for at, stop in reverse stops {
+    if fits(stop.work.demand, room) { suspects.push(at) }
+  }
+
+  // No notice is given just to hurry a claim, so those that haven't had one are left out first.
+  suspects.sort_by(at => -stops[at].harm)
+  for at in suspects {
+    if not stops[at].is_noticed and take_from(edit room, stops[at].work.demand) {
+      needless.push(at)
+    }
+  }
+
+  suspects.retain(at => stops[at].is_noticed and fits(stops[at].work.demand, room))
+  if suspects.is_empty() { return needless }
+
+  // A grant that's spared goes on using its room, so that has to be free at each later deadline
+  // too.
+  is_needless = Set.of(needless)
+  left = List.filled_by(stops.size, at => Size(at)).filter(at => not is_needless.has(at))
+  var timeline =
+    rehearse(left.map(at => stops[at]), claims.map(at => copy requests[at]), held, tree)
+  suspects.sort_with((a, b) => stops[a].deadline > stops[b].deadline)
+  for at in suspects {
+    while timeline.last() is some((deadline, free)) and deadline >= stops[at].deadline {
+      for r, amount in free { room[r] = min(room[r], amount) }
+      _ = timeline.pop()
+    }
+
+    if take_from(edit room, stops[at].work.demand) { needless.push(at) }
+  }
+
+  needless
+}
+
+// Returns each deadline but the last, in order, with what's free after the claims that start then.
+fn rehearse(
+  stops: [Stop],
+  claims: [Work],
+  take held: Usage,
+  tree: Tree,
+) -> List<(Moment, List<Amount>)> {
+  proved require every work in claims { work.is_in(tree) }
+
+  least = List.filled_by(
+    tree.resource_count,
+    r => Amount(claims.map(work => work.demand[r]).min() else 0),
+  )
+  var queue = Queue.new(tree, claims, held), timeline = List<(Moment, List<Amount>)>()
+  in_order = stops.sorted_by(stop => stop.deadline)
+  for at, stop in in_order {
+    usage.subtract(edit held, stop.work)
+    next = in_order.get(at + 1) else break
+    if next.deadline == stop.deadline { continue }
+
+    var free = usage.free(held, tree)
+    queue.start_again(held)
+    while fits(least, free) and queue.next(held) is some(turn) {
+      if take_from(edit free, claims[turn.at].demand) {
+        usage.add(edit held, claims[turn.at])
+        queue.serve(turn, held)
+      }
+    }
+
+    timeline.push((stop.deadline, free))
+  }
+
+  timeline
+}
+
+fn fits(demand: [Amount], room: [Amount]) -> Bool {
+  every r, amount in demand { amount <= room[r] }
+}
+
+// Takes the demand out of the room if it fits, and returns whether it did.
+fn take_from(edit room: [Amount], demand: [Amount]) -> Bool {
+  if not fits(demand, room) { return false }
+  amounts.add(edit room, demand, -1)
+  true
+}
