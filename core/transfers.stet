@@ -5,8 +5,8 @@
 // ahead only if its claim would be granted in the same call. If one wouldn't, it waits, and so do
 // those behind it.
 import ./amounts
-import ./limits { Cutback, Limits }
 import ./ledger { Ledger }
+import ./limits { Cutback, Limits }
 import ./queue { Queue }
 import ./reclaim { Brief, Plan, Victim }
 import ./tree { Tree, root }
@@ -23,8 +23,8 @@ pub fn plan<Id: Key + Copy + Owned>(
   proved require every _, grant in ledger.grants { grant.work.is_in(tree) }
   claim every victim in result.victims { victim.is_for_a_claim(waiting, ledger.held, tree) }
 
-  cutback = Cutback { end: ledger.grants.size }
-  var ends = Limits { transfers: cutback, by_resource: cutback, transfers_by_resource: cutback }
+  uncut = Cutback { end: ledger.grants.size }
+  var ends = Limits { transfers: uncut, by_resource: uncut, transfers_by_resource: uncut }
   loop {
     proposed = reclaim.plan(tree, ledger, waiting, brief, ends)
     victims = proposed.victims
@@ -32,16 +32,20 @@ pub fn plan<Id: Key + Copy + Owned>(
     first = first_taken_for(missed, victims)
 
     // A grant that's taken for one resource may give its holder a claim that gets the room first.
-    // Then it's that grant that has to wait, and other kinds of transfer needn't.
-    later =
-      victims[first..].find_where(each => each.request != missed and each.resource is not none)
-    if later is some(n)
-        and first_missed_claim(tree, ledger, waiting, victims[..first + n]) != missed {
+    // So this first tries without later claims' grants of that kind, and puts them back if that's
+    // no help.
+    if victims[first..].find_where(each => each.request != missed and each.resource is not none)
+        is some(n) {
       ends.by_resource.cut_to(proposed.when_chosen(first + n))
-    } else if victims[first].resource is not none {
-      ends.transfers_by_resource.cut_to(proposed.when_chosen(first))
     } else {
-      ends.transfers.cut_to(proposed.when_chosen(first))
+      ends.by_resource = uncut
+      edit kind = if victims[first].resource is none {
+        ends.transfers
+      } else {
+        ends.transfers_by_resource
+      }
+
+      kind.cut_to(proposed.when_chosen(first))
     }
   }
 }

@@ -360,7 +360,7 @@ test "that doesn't hold up a claim on a sibling that leaves its minimums whole" 
 }
 
 test "a claim on a sibling isn't blocked by what a later claim would take for one resource" {
-  check_crowded_run(93991)
+  check_crowded_run(each(93991, 191792))
 }
 
 test "notices are judged by the order that claims really start in" {
