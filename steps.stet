@@ -254,11 +254,13 @@ fn Scheduler.plan(self, now: Moment, put_off: [Request] = []) -> reclaim.Plan<Re
   }
 
   // Without the grants that it left out, the last plan might not come out the same. But it's only
-  // worth following again if it calls for no new notice.
+  // followed again if it still makes the same choices, and calls for no new notice.
   if @choices.size > @victims.size {
     again = transfers.plan(@tree, @ledger, @waiting, reclaim.Brief { ..brief, earlier: @choices })
     is_earlier = Set.of(brief.earlier)
-    if again.victims.all(victim => is_earlier.has(victim.grant)) { return again }
+    if again.choices == @choices and again.victims.all(victim => is_earlier.has(victim.grant)) {
+      return again
+    }
   }
 
   transfers.plan(@tree, @ledger, @waiting, brief)

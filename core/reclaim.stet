@@ -121,6 +121,7 @@ pub fn plan<Id: Key + Copy + Owned>(
     }
   }
 
+  chosen_count = planner.victims.size
   planner.add_standing_notices(noticed.size, ledger)
   stops = planner.victims.map(victim => stop_of(victim, ledger, brief))
   surplus = usage.free(planner.planned, tree)
@@ -132,7 +133,7 @@ pub fn plan<Id: Key + Copy + Owned>(
   var victims = List<Victim<Id>>(), choices = List<Id>()
   for at, victim in planner.victims {
     grant = ledger.grants.key_at(victim.grant)
-    choices.push(grant)
+    if at < chosen_count or not is_needless[at] { choices.push(grant) }
     if is_needless[at] { continue }
     request = waiting.key_at(victim.request)
     victims.push(Victim { grant, request, group: victim.group, resource: victim.resource })

@@ -363,6 +363,10 @@ test "a claim on a sibling isn't blocked by what a later claim would take for on
   check_crowded_run(each(93991, 191792))
 }
 
+test "grants that were left out of an old plan don't hide room from the next" {
+  check_crowded_run(220755)
+}
+
 test "notices are judged by the order that claims really start in" {
   check_staggered_run(each(2507, 20889))
 }
