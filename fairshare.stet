@@ -313,19 +313,27 @@ pub fn Scheduler.schedule(edit self, now: Moment) -> Outcome<Request> {
   // A caller who acts on them in order never starts work in room that isn't free yet.
   claim revocations_come_first(result.events)
 
-  // Revocations leave every minimum whole, apart from a group's that has a claim from inside it
-  // granted in this same call.
+  // A revocation leaves minimums whole in the resource that it's for, apart from a group's that has
+  // a claim from inside it granted in this same call.
+  claim (old self).takes_only_what_was_borrowed(revocations(result.events), @waiting)
+
+  // With that same exception, the only way to go under a minimum is to lose a grant that uses
+  // another resource too.
   claim (old self).minimums_survive(result.events, @waiting)
 
-  // So whatever others want, a tenant with no members never loses anything within its minimum.
+  // So whatever others want, a tenant with no members loses nothing else within its minimum.
   claim every node, row in old @ledger.held {
     every r, was in row {
-      if @tree.nodes[node].children.is_empty() {
+      if @tree.nodes[node].children.is_empty()
+          and not (old self).loses_mixed_grant(node, r, revocations(result.events)) {
         was - revoked_from(node, r, old @ledger.grants, result.events)
           >= min(was, @tree.minimum_of(node, r))
       }
     }
   }
+
+  // Nor does it lose a grant while it's within its minimum in all that the grant uses.
+  claim (old self).takes_only_beyond_minimums(revocations(result.events))
 
   // Nothing is revoked or left under notice unless a claim is waiting.
   claim (old self).has_claim_below(root) or revocations(result.events).is_empty()
@@ -356,6 +364,7 @@ pub fn Scheduler.schedule(edit self, now: Moment) -> Outcome<Request> {
 
   proof victims_have_claims(old self, settlement.to_revoke)
   prove (old self).minimums_survive(events, @waiting)
+  proof planned_means_borrowed(old self, settlement.to_revoke, revocations(events), @waiting)
   prove no_new_notices(old @ledger.grants, @ledger.grants)
   plan = @plan(now, settlement.put_off)
   proof victims_have_claims(self, plan.victims)

@@ -136,13 +136,111 @@ spec fn revoked_from<Id: Key + Copy + Owned>(
   before: Map<Id, Grant>,
   events: [Event<Id>],
 ) -> Int {
-  revocations(events).sum(event => {
+  total_of(revocations(events), node, r, before)
+}
+
+spec fn total_of<Id: Key + Copy + Owned>(
+  revoked: [Event<Id>],
+  node: Int,
+  r: Int,
+  before: Map<Id, Grant>,
+) -> Int {
+  revoked.sum(event => {
     if event is :revoked(id) and before.get(id) is some(grant) {
       grant.work.charge(node, r)
     } else {
       0
     }
   })
+}
+
+// One of this node's grants is revoked that uses both resource r and another.
+spec fn Scheduler.loses_mixed_grant(self, node: Int, r: Int, revoked: [Event<Request>]) -> Bool {
+  opaque
+  any event in revoked {
+    event is :revoked(id)
+      and @ledger.grants.get(id) is some(grant)
+      and grant.work.charge(node, r) > 0
+      and any other, amount in grant.work.demand { other != r and amount > 0 }
+  }
+}
+
+// One of the claims from inside this group is no longer among those that are `left` waiting.
+spec fn Scheduler.serves_claim_below(self, group: Int, left: Map<Request, Work>) -> Bool {
+  any request, work in @waiting {
+    claims.is_claim_below(work, group, @ledger.held, @tree) and not left.has(request)
+  }
+}
+
+// Once these grants are gone, the work's tenant and each group above hold their minimums of
+// resource r, apart from a group that has a claim served.
+spec fn Scheduler.keeps_minimums(
+  self,
+  work: Work,
+  r: Int,
+  revoked: [Event<Request>],
+  left: Map<Request, Work>,
+) -> Bool {
+  every node in work.lineage.nodes {
+    node == root or @still_has_minimum(node, r, revoked) or @serves_claim_below(node, left)
+  }
+}
+
+spec fn Scheduler.still_has_minimum(self, node: Int, r: Int, revoked: [Event<Request>]) -> Bool {
+  usage.held_by(@ledger.held, node, r) - total_of(revoked, node, r, @ledger.grants)
+    >= @tree.minimum_of(node, r)
+}
+
+spec fn Scheduler.is_claimed(self, r: Int) -> Bool {
+  any _, work in @waiting {
+    amounts.amount_of(work.demand, r) > 0 and claims.is_claim_below(work, root, @ledger.held, @tree)
+  }
+}
+
+// Losing this work, as the last of `revoked`, leaves minimums whole in all that it uses, or else in
+// one resource that it uses and that a claim asks for.
+spec fn Scheduler.was_borrowed(
+  self,
+  work: Work,
+  revoked: [Event<Request>],
+  left: Map<Request, Work>,
+) -> Bool {
+  opaque
+  (every r, amount in work.demand { amount == 0 or @keeps_minimums(work, r, revoked, left) })
+    or any r, amount in work.demand {
+      amount > 0 and @is_claimed(r) and @keeps_minimums(work, r, revoked, left)
+    }
+}
+
+spec fn Scheduler.takes_only_what_was_borrowed(
+  self,
+  revoked: [Event<Request>],
+  left: Map<Request, Work>,
+) -> Bool {
+  opaque
+  every at, event in revoked {
+    event is :revoked(id)
+      and @ledger.grants.get(id) is some(grant)
+      and @was_borrowed(grant.work, revoked[..at + 1], left)
+  }
+}
+
+// Its tenant holds more than its minimum of something that this work uses, by all that it uses.
+spec fn Scheduler.is_beyond_minimum(self, work: Work) -> Bool {
+  opaque
+  tenant = work.lineage.last()
+  any r, amount in work.demand {
+    amount > 0 and usage.held_by(@ledger.held, tenant, r) - amount >= @tree.minimum_of(tenant, r)
+  }
+}
+
+spec fn Scheduler.takes_only_beyond_minimums(self, revoked: [Event<Request>]) -> Bool {
+  opaque
+  every event in revoked {
+    event is :revoked(id)
+      and @ledger.grants.get(id) is some(grant)
+      and @is_beyond_minimum(grant.work)
+  }
 }
 
 // `left` is what's still waiting after the events. The root's minimum is just the capacity.
@@ -156,9 +254,8 @@ spec fn Scheduler.minimums_survive(
       node == root
         or was - revoked_from(node, r, @ledger.grants, events)
           >= min(was, @tree.minimum_of(node, r))
-        or any request, work in @waiting {
-          claims.is_claim_below(work, node, @ledger.held, @tree) and not left.has(request)
-        }
+        or @loses_mixed_grant(node, r, revocations(events))
+        or @serves_claim_below(node, left)
     }
   }
 }

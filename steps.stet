@@ -14,6 +14,7 @@ fn Scheduler.settle_due_notices(
   claim only_due_are_revoked(before, events, now, @notice)
   claim @is_told_by(events, old self, old events)
   claim (old self).cuts_only_groups_of(result.to_revoke, events)
+  claim (old self).revokes_as_planned(result.to_revoke, revocations(events))
   claim (old self).has_claim_below(root) or revocations(events).is_empty()
   claim revocations_come_first(events)
   claim every victim in result.to_revoke {
@@ -70,6 +71,7 @@ fn Scheduler.revoke_planned(
   claim only_due_are_revoked(before, events, now, @notice)
   claim @is_told_by(events, old self, old events)
   claim (old self).cuts_only_groups_of(victims, events)
+  claim (old self).revokes_as_planned(victims, revocations(events))
   claim if victims.is_empty() { events.is_empty() }
   claim every event in events { event is :revoked(_) }
 
@@ -81,14 +83,23 @@ fn Scheduler.revoke_planned(
     invariant if victims.is_empty() { events.is_empty() }
     invariant every event in events { event is :revoked(_) }
     invariant (old self).accounts_for(@ledger.held, events)
+    invariant (old self).revokes_as_planned(victims, revocations(events))
     invariant every node, row in old @ledger.held {
       every r, was in row {
         @ledger.held[node][r] >= min(was, @tree.minimum_of(node, r))
+          or (old self).loses_mixed_grant(node, r, revocations(events))
           or any each in victims { @tree.is_at_or_above(node, each.group) }
       }
     }
 
+    spec earlier = revocations(events)
     @revoke_if_due(victim, now, edit events)
+    proof if revocations(events) != earlier {
+      prove revocations(events) == earlier + [Event<Request>.revoked(victim.grant)]
+      prove (old self).accounts_for(@ledger.held, events)
+      prove (old self).allows(victim, revocations(events))
+      one_more_revocation(old self, victims, victim, earlier)
+    }
   }
 }
 

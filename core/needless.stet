@@ -3,7 +3,7 @@
 // Victims are chosen a claim at a time, so a large one for a later claim may free enough for an
 // earlier claim too. A notice that's running is still worth keeping if a claim starts sooner for
 // it.
-import ./amounts { Amount }
+import ./amounts { Amount, amount_of }
 import ./queue { Queue }
 import ./tree { Tree, root }
 import ./usage { Usage, Work }
@@ -24,19 +24,36 @@ pub fn find(
 ) -> List<Size> {
   proved require every work in requests { work.is_in(tree) }
 
-  var room = copy surplus, needless = List<Size>(), suspects = List<Size>()
+  // All the claims still fit.
+  claim every r, amount in surplus { total_of(result, stops, r) <= amount }
+
+  // No grant is given a new notice if there'd be room to leave it out too.
+  claim every at, stop in stops { stop.is_noticed or is_settled(at, result, stops, surplus) }
+
+  var room = copy surplus, suspects = List<Size>()
   for at, stop in reverse stops {
+    invariant every each in at..stops.size {
+      suspects.has(Size(each)) or is_larger(stops[each].work.demand, room)
+    }
+
     if fits(stop.work.demand, room) { suspects.push(at) }
   }
 
   // No notice is given just to hurry a claim, so those that haven't had one are left out first.
   suspects.sort_by(at => -stops[at].harm)
-  for at in suspects {
+  var needless = List<Size>()
+  for done, at in suspects {
+    invariant every r, amount in surplus { total_of(needless, stops, r) + room[r] == amount }
+    invariant every each in suspects[..done] {
+      stops[each].is_noticed or needless.has(each) or is_larger(stops[each].work.demand, room)
+    }
+
     if not stops[at].is_noticed and take_from(edit room, stops[at].work.demand) {
       needless.push(at)
     }
   }
 
+  prove every at, stop in stops { stop.is_noticed or is_settled(at, needless, stops, surplus) }
   suspects.retain(at => stops[at].is_noticed and fits(stops[at].work.demand, room))
   if suspects.is_empty() { return needless }
 
@@ -48,6 +65,11 @@ pub fn find(
     rehearse(left.map(at => stops[at]), claims.map(at => copy requests[at]), held, tree)
   suspects.sort_with((a, b) => stops[a].deadline > stops[b].deadline)
   for at in suspects {
+    invariant every r, amount in surplus { total_of(needless, stops, r) + room[r] <= amount }
+    invariant every each, stop in stops {
+      stop.is_noticed or is_settled(each, needless, stops, surplus)
+    }
+
     while timeline.last() is some((deadline, free)) and deadline >= stops[at].deadline {
       for r, amount in free { room[r] = min(room[r], amount) }
       _ = timeline.pop()
@@ -57,6 +79,18 @@ pub fn find(
   }
 
   needless
+}
+
+spec fn total_of(positions: [Size], stops: [Stop], r: Int) -> Int {
+  positions.sum(at => if stops.get(at) is some(stop) { amount_of(stop.work.demand, r) } else { 0 })
+}
+
+// The stop is left out, or there's no room to leave it out as well.
+spec fn is_settled(at: Size, needless: [Size], stops: [Stop], surplus: [Amount]) -> Bool {
+  needless.has(at)
+    or stops.get(at) is some(stop) and any r, amount in stop.work.demand {
+      total_of(needless, stops, r) + amount > amount_of(surplus, r)
+    }
 }
 
 // Returns each deadline but the last, in order, with what's free after the claims that start then.
@@ -94,12 +128,23 @@ fn rehearse(
   timeline
 }
 
+spec fn is_larger(demand: [Amount], room: [Amount]) -> Bool {
+  any r, amount in demand { amount > amount_of(room, r) }
+}
+
 fn fits(demand: [Amount], room: [Amount]) -> Bool {
+  claim result != is_larger(demand, room)
+
   every r, amount in demand { amount <= room[r] }
 }
 
 // Takes the demand out of the room if it fits, and returns whether it did.
 fn take_from(edit room: [Amount], demand: [Amount]) -> Bool {
+  claim result != is_larger(demand, old room) and room.size == old room.size
+  claim every r, was in old room {
+    room[r] == was - if result { amount_of(demand, r) } else { 0 }
+  }
+
   if not fits(demand, room) { return false }
   amounts.add(edit room, demand, -1)
   true

@@ -41,9 +41,20 @@ pub data Victim<Id: Key + Copy + Owned> {
 // Whether it was chosen without regard to some group's minimum.
 pub fn Victim.is_transfer(self) -> Bool { @group != root }
 
-// Its group, whose minimum doesn't shield it, really has that claim waiting inside it.
+// Its group, whose minimum doesn't shield it, really has that claim waiting inside it, and the
+// claim asks for the resource that it's taken for.
 pub spec fn Victim.is_for_a_claim(self, waiting: Map<Id, Work>, held: Usage, tree: Tree) -> Bool {
-  waiting.get(@request) is some(work) and is_claim_below(work, @group, held, tree)
+  waiting.get(@request) is some(work)
+    and is_claim_below(work, @group, held, tree)
+    and asks_for(work.demand, @resource)
+}
+
+spec fn Victim.has_terms_of(self, other: Victim<Id>) -> Bool {
+  @request == other.request and @group == other.group and @resource == other.resource
+}
+
+spec fn asks_for(demand: [Amount], resource: Size?) -> Bool {
+  if resource is some(r) { amount_of(demand, r) > 0 } else { true }
 }
 
 // What a plan goes by, apart from the tenants and their work.
@@ -102,6 +113,7 @@ pub fn plan<Id: Key + Copy + Owned>(
     invariant every victim in planner.victims {
       requests.get(victim.request) is some(work)
         and is_claim_below(work, victim.group, ledger.held, tree)
+        and asks_for(work.demand, victim.resource)
     }
 
     request = requests[turn.at]
@@ -225,7 +237,8 @@ fn Planner.place(edit self, request: Work, turn: Turn) -> Bool {
     (old @victims).has(victim)
       or (victim.request == turn.at
         and request.is_under(victim.group)
-        and victim.group < turn.guarantor)
+        and victim.group < turn.guarantor
+        and asks_for(request.demand, victim.resource))
   }
 
   for group in request.lineage.nodes {
@@ -256,15 +269,25 @@ fn Planner.add_standing_notices<Id: Key + Copy + Owned>(
   count: Size,
   ledger: Ledger<Id>,
 ) {
+  claim every victim in @victims {
+    any was in old @victims { victim.has_terms_of(was) }
+  }
+
   free = usage.free(ledger.held, @tree)
   var precedents = List<Victim<Size>>()
   for victim in @victims {
+    invariant every each in precedents { @victims.has(each) }
+
     if victim.is_transfer() or precedents.any(each => each.resource == victim.resource) { continue }
     precedents.push(victim)
   }
 
   precedents.sort_by(each => each.resource is not none)
   for candidate in reverse Size(@candidates.size - count)..@candidates.size {
+    invariant every victim in @victims {
+      any was in old @victims { victim.has_terms_of(was) }
+    }
+
     if @is_chosen[candidate] or ledger.grants.value_at(@candidates[candidate]).noticed_at is none {
       continue
     }
@@ -288,6 +311,10 @@ fn Planner.add_standing_notices<Id: Key + Copy + Owned>(
 // Takes candidates that make room for the demand and leave minimums whole in every resource.
 // Failing that, it takes each for the sake of one resource, which it returns too.
 fn Planner.choose(edit self, request: Work, group: Size) -> List<(Size, Size?)>? {
+  claim if result is some(chosen) {
+    every (_, resource) in chosen { asks_for(request.demand, resource) }
+  }
+
   demand = request.demand
   if @make_room(demand, Step { group, by_resource: false }) is some(taken) {
     return taken.map(candidate => (candidate, none))
@@ -421,6 +448,10 @@ fn Planner.order_of_taking(
   demand: [Amount],
   step: Step,
 ) -> List<(Size, Size?)>? {
+  claim if result is some(found) {
+    every (_, resource) in found { asks_for(demand, resource) }
+  }
+
   var left = taken.reversed(), order = List<(Size, Size?)>()
   loop {
     var earlier = List<Size>()
@@ -512,6 +543,8 @@ fn Planner.next_giver(self, demand: [Amount], step: Step) -> (Size, Size)? {
 
 // Returns a resource that's short, and that the candidate can give.
 fn Planner.reason_to_take(self, candidate: Size, demand: [Amount], step: Step) -> Size? {
+  claim asks_for(demand, result)
+
   for r in 0..demand.size {
     if @missing(demand, r) > 0 and @can_give(candidate, r, step) { return r }
   }
@@ -530,7 +563,8 @@ fn Planner.depends_on_order(self, demand: [Amount], step: Step) -> Bool {
 }
 
 fn Planner.missing(self, demand: [Amount], r: Size) -> Amount {
-  Amount(max(demand[r] - (@tree.capacity()[r] - @planned[root][r]), 0))
+  free = Amount(@tree.capacity()[r] - @planned[root][r])
+  Amount(max(demand[r] - free, 0))
 }
 
 fn Planner.can_give(self, candidate: Size, r: Size, step: Step) -> Bool {

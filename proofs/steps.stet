@@ -45,8 +45,125 @@ spec fn Scheduler.cuts_only_groups_of(
   every node, row in @ledger.held {
     every r, was in row {
       was - revoked_from(node, r, @ledger.grants, events) >= min(was, @tree.minimum_of(node, r))
+        or @loses_mixed_grant(node, r, revocations(events))
         or any victim in victims { @tree.is_at_or_above(node, victim.group) }
     }
+  }
+}
+
+// Each revocation is of one of these victims, and was allowed on the terms that it was chosen on.
+spec fn Scheduler.revokes_as_planned(
+  self,
+  victims: [Victim<Request>],
+  revoked: [Event<Request>],
+) -> Bool {
+  opaque
+  every at, event in revoked {
+    any victim in victims {
+      event == :revoked(victim.grant) and @allows(victim, revoked[..at + 1])
+    }
+  }
+}
+
+spec fn Scheduler.allows(self, victim: Victim<Request>, revoked: [Event<Request>]) -> Bool {
+  opaque
+  grant = @ledger.grants.get(victim.grant) else return false
+  (any r, _ in grant.work.demand { ledger.shields(grant.work, victim.resource, r) })
+    and every r, _ in grant.work.demand {
+      every node in grant.work.lineage.nodes {
+        not ledger.shields(grant.work, victim.resource, r)
+          or @tree.is_at_or_above(node, victim.group)
+          or @still_has_minimum(node, r, revoked)
+      }
+    }
+}
+
+proof fn one_more_revocation<Tenant: Key + Copy + Owned, Resource: Key + Copy + Owned, Request: Key + Copy + Owned>(
+  start: Scheduler<Tenant, Resource, Request>,
+  victims: [Victim<Request>],
+  victim: Victim<Request>,
+  earlier: [Event<Request>],
+) {
+  spec revoked = earlier + [Event<Request>.revoked(victim.grant)]
+
+  require victims.has(victim) and start.revokes_as_planned(victims, earlier)
+  require start.allows(victim, revoked)
+
+  claim start.revokes_as_planned(victims, revoked)
+  claim every node: Int {
+    every r: Int {
+      if start.loses_mixed_grant(node, r, earlier) { start.loses_mixed_grant(node, r, revoked) }
+    }
+  }
+
+  claim every node: Int {
+    every r: Int {
+      start.ledger.grants[victim.grant].work.charge(node, r) == 0
+        or start.tree.is_at_or_above(node, victim.group)
+        or start.still_has_minimum(node, r, revoked)
+        or start.loses_mixed_grant(node, r, revoked)
+    }
+  }
+
+  prove every at in 0..earlier.size { revoked[..at + 1] == earlier[..at + 1] }
+  prove revoked[..revoked.size] == revoked
+}
+
+proof fn planned_means_borrowed<Tenant: Key + Copy + Owned, Resource: Key + Copy + Owned, Request: Key + Copy + Owned>(
+  start: Scheduler<Tenant, Resource, Request>,
+  victims: [Victim<Request>],
+  revoked: [Event<Request>],
+  left: Map<Request, Work>,
+) {
+  require start.revokes_as_planned(victims, revoked)
+  require every victim in victims {
+    victim.is_for_a_claim(start.waiting, start.ledger.held, start.tree)
+      and (victim.group == root or not left.has(victim.request))
+  }
+
+  claim start.takes_only_what_was_borrowed(revoked, left)
+  claim start.takes_only_beyond_minimums(revoked)
+
+  prove every at, event in revoked {
+    every victim in victims {
+      if event == :revoked(victim.grant) and start.allows(victim, revoked[..at + 1]) {
+        start.ledger.grants.get(victim.grant) is some(grant)
+          and start.was_borrowed(grant.work, revoked[..at + 1], left)
+          and start.is_beyond_minimum(grant.work)
+      }
+    }
+  } by {
+    allowed_means_borrowed(start, victim, revoked[..at + 1], left)
+  }
+}
+
+proof fn allowed_means_borrowed<Tenant: Key + Copy + Owned, Resource: Key + Copy + Owned, Request: Key + Copy + Owned>(
+  start: Scheduler<Tenant, Resource, Request>,
+  victim: Victim<Request>,
+  revoked: [Event<Request>],
+  left: Map<Request, Work>,
+) {
+  spec held = start.ledger.held
+
+  require start.allows(victim, revoked) and revoked.last() == :revoked(victim.grant)
+  require victim.is_for_a_claim(start.waiting, held, start.tree)
+  require victim.group == root or not left.has(victim.request)
+
+  claim start.ledger.grants.get(victim.grant) is some(grant)
+    and start.was_borrowed(grant.work, revoked, left)
+    and start.is_beyond_minimum(grant.work)
+
+  victims_have_claims(start, [victim])
+  claims.claims_reach_upward(start.waiting[victim.request], victim.group, held, start.tree)
+  claims.only_groups_have_claims_below(start.waiting.values(), held, start.tree)
+  spec work = start.ledger.grants[victim.grant].work
+  prove not start.tree.is_at_or_above(work.lineage.last(), victim.group)
+  prove every r, _ in work.demand {
+    if ledger.shields(work, victim.resource, r) { start.keeps_minimums(work, r, revoked, left) }
+  }
+
+  prove every r, amount in work.demand {
+    total_of(revoked, work.lineage.last(), r, start.ledger.grants) >= amount
   }
 }
 
