@@ -76,3 +76,22 @@ test "at any search limit, grants of a resource that isn't short change nothing"
       == claim_beside_disk_jobs(sizes, borrowed, Size(limit), 0)
   }
 }
+
+// The same sizes, behind claims that can never have their tape, however much disk c gives back.
+test "nor do they block it by way of other claims that are plainly out of reach" {
+  var cluster = Cluster.new([("cpu", 92), ("disk", 10_000), ("memory", 10_000), ("tape", 2)], 30s)
+  cluster.add_tenant("d", minimum: [("disk", 100), ("tape", 1)])
+  cluster.add_tenant("a", minimum: cpu(12))
+  cluster.add_tenant("b", minimum: cpu(80))
+  cluster.add_tenant("c", minimum: [("memory", 10_000), ("tape", 1)])
+  for name in ["older", "newer"] { cluster.submit(name, "b", cpu(6)) }
+  submit_many(edit cluster, "b", 10, cpu(8))
+  submit_many(edit cluster, "c", 10_000, [("disk", 1), ("memory", 1)])
+  cluster.submit("backup", "c", [("tape", 2)])
+  _ = run(edit cluster)
+  submit_many(edit cluster, "d", 12, [("disk", 1), ("tape", 1)])
+  cluster.submit("claim", "a", cpu(12))
+  outcome = cluster.schedule(at(0))
+  expect outcome.events == [:noticed("newer", at(30)), :noticed("older", at(30))]
+  expect outcome.blocked == List.filled_by(12, n => "d{n + 1}")
+}
