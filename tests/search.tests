@@ -95,3 +95,32 @@ test "nor do they block it by way of other claims that are plainly out of reach"
   expect outcome.events == [:noticed("newer", at(30)), :noticed("older", at(30))]
   expect outcome.blocked == List.filled_by(12, n => "d{n + 1}")
 }
+
+// As in `claim_beside_disk_jobs`, but d's claims go first. Each asks for one of these amounts of
+// disk, which c has borrowed, and for tape that can't be had. Returns the events.
+fn claim_behind_others(sizes: [Amount], borrowed: Amount, limit: Size, disks: [Amount]) -> Text {
+  whole = Amount(sizes.sum())
+  var cluster = Cluster.new([("cpu", whole), ("disk", 20), ("memory", 20), ("tape", 2)], 30s, limit)
+  cluster.add_tenant("d", minimum: [("disk", 20), ("tape", 1)])
+  cluster.add_tenant("a", minimum: cpu(borrowed))
+  cluster.add_tenant("b", minimum: cpu(Amount(whole - borrowed)))
+  cluster.add_tenant("c", minimum: [("memory", 10), ("tape", 1)])
+  for n, size in sizes { cluster.submit("b{n}", "b", cpu(size)) }
+  submit_many(edit cluster, "c", 20, [("disk", 1), ("memory", 1)])
+  cluster.submit("backup", "c", [("tape", 2)])
+  _ = run(edit cluster)
+  for n, disk in disks { cluster.submit("d{n}", "d", [("disk", disk), ("tape", 1)]) }
+  cluster.submit("claim", "a", cpu(borrowed))
+  "{cluster.schedule(at(0)).events}"
+}
+
+test "at any search limit, claims that are plainly out of reach change nothing" (seed: u64) {
+  var rng = random.new(seed)
+  sizes = List.filled_by(4 + rng.below(6), _ => Amount(2 + rng.below(9)))
+  borrowed = Amount(1 + rng.below(sizes.sum()))
+  disks = List.filled_by(1 + rng.below(30), _ => Amount(1 + rng.below(20)))
+  for limit in [0, 10, 30, 100, 1000] {
+    expect claim_behind_others(sizes, borrowed, Size(limit), disks)
+      == claim_behind_others(sizes, borrowed, Size(limit), [])
+  }
+}
