@@ -224,9 +224,12 @@ fn Step.position(self) -> Size {
 type Searches {
   // One for each resource.
   givers: List<Givers>,
-  // No way was found to free these amounts.
-  failed: List<List<Amount>> = [],
+  failures: List<Failure> = [],
 }
+
+// No way was found to free `amounts`. If that's because all the candidates together had too little,
+// `is_exhausted` says which resources they were counted for.
+data Failure { amounts: List<Amount>, is_exhausted: List<Bool> }
 
 // Finds room for a claim, and returns whether it could. It first leaves every group's minimum in
 // force. Then it lets the groups above the guarantor, from the top down, move capacity between
@@ -339,17 +342,28 @@ fn Planner.make_room(edit self, demand: [Amount], step: Step) -> List<Size>? {
 
   // If less couldn't be freed, nor can this. The exception is that a larger shortage of one
   // resource lets more grants be taken for that one, and they may free another too.
-  is_retry = @searches[step.position()].failed.any(less => {
-    every r, amount in less { amount <= @missing(demand, Size(r)) }
-  })
+  var is_retry = false
+  for failure in @searches[step.position()].failures {
+    if any r, amount in failure.amounts { amount > @missing(demand, Size(r)) } { continue }
+    if every r, is_exhausted in failure.is_exhausted {
+      is_exhausted or @missing(demand, Size(r)) == 0
+    } {
+      return none
+    }
 
-  if is_retry and not (@depends_on_order(demand, step) and @retries > 0) { return none }
+    if @retries == 0 or not @depends_on_order(demand, step) { return none }
+    is_retry = true
+  }
+
   first_choices = @take_first_choices(demand, step)
   if @fits(demand) { return @keep_needed(first_choices, demand) }
   for candidate in first_choices { @give_back(candidate) }
 
   useful = @useful_candidates(demand, step)
-  if is_retry { @retries -= min(1 + useful.size, @retries) }
+  if is_retry {
+    @retries -= min(@searches[step.position()].failures.size + useful.size, @retries)
+  }
+
   missing = List.filled_by(demand.size, r => @missing(demand, r))
   out_of_reach = @out_of_reach(useful, missing)
   if out_of_reach is none {
@@ -359,8 +373,12 @@ fn Planner.make_room(edit self, demand: [Amount], step: Step) -> List<Size>? {
     }
   }
 
-  if not is_retry {
-    @searches[step.position()].failed.push(out_of_reach else missing)
+  if not is_retry or out_of_reach is not none {
+    is_exhausted = missing.map(amount => amount > 0 and out_of_reach is not none)
+    @searches[step.position()].failures.push(Failure {
+      amounts: out_of_reach else missing,
+      is_exhausted,
+    })
   }
 
   none
