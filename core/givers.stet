@@ -18,7 +18,7 @@ pub fn Givers.advance(edit self) {
   if @returned.pop() is none { @fresh -= 1 }
 }
 
-// Returns those that were offered since the last call, in the order to put them back.
-pub fn Givers.recall(edit self) -> List<Size> { replace(edit @offered, []).reversed() }
+// Returns each candidate that has been offered, one at a time, in the order to put them back.
+pub fn Givers.recall(edit self) -> Size? { @offered.pop() }
 
 pub fn Givers.put_back(edit self, candidate: Size) { @returned.push(candidate) }

@@ -151,7 +151,8 @@ fn cuts_into_minimum(work: Work, r: Size, group: Size, held: Usage, tree: Tree) 
   claim if not result { can_spare(work, r, group, held, tree) }
 
   work.lineage.nodes.any(node => {
-    held[node][r] - work.demand[r] < tree.nodes[node].minimum[r]
+    node != root
+      and held[node][r] - work.demand[r] < tree.nodes[node].minimum[r]
       and not tree.nodes[group].lineage.nodes.has(node)
   })
 }

@@ -105,7 +105,7 @@ pub fn plan<Id: Key + Copy + Owned>(
   }
 
   // A claim can come up again, for a group above its first guarantor.
-  var blocked = Set<Id>(), placed = List<Size>()
+  var blocked = Set<Size>(), placed = List<Size>()
 
   // Claims are planned in the order that they'd be granted. That leaves out those that earlier ones
   // would push beyond the minimum, and those that a blocked one shuts out.
@@ -127,9 +127,9 @@ pub fn plan<Id: Key + Copy + Owned>(
     if planner.place(request, turn) {
       queue.serve(turn, planner.planned)
       placed.push(turn.at)
-      blocked.swap_remove(waiting.key_at(turn.at))
+      blocked.swap_remove(turn.at)
     } else {
-      blocked.add(waiting.key_at(turn.at))
+      blocked.add(turn.at)
     }
   }
 
@@ -151,7 +151,7 @@ pub fn plan<Id: Key + Copy + Owned>(
     victims.push(Victim { grant, request, group: victim.group, resource: victim.resource })
   }
 
-  Plan { victims, choices, blocked: blocked.keys() }
+  Plan { victims, choices, blocked: blocked.map(at => waiting.key_at(at)) }
 }
 
 // Those that are overdue all go now.
@@ -175,14 +175,16 @@ fn stop_of<Id: Key + Copy + Owned>(
 fn candidates_in_order(tree: Tree, grants: [Work], noticed: [Size]) -> List<Size> {
   proved require every grant in grants { grant.is_in(tree) }
 
-  is_noticed = Set.of(noticed)
+  var is_noticed = List.filled(grants.size, false)
+  for at in noticed { is_noticed[at] = true }
+
   var order = List<Size>()
   var held = usage.empty(tree.nodes.size, tree.resource_count)
   var queue = Queue.new(tree, grants, held)
   while queue.next(held) is some(turn) {
     usage.add(edit held, grants[turn.at])
     queue.serve(turn, held)
-    if not is_noticed.has(turn.at) { order.push(turn.at) }
+    if not is_noticed[turn.at] { order.push(turn.at) }
   }
 
   order + noticed.reversed()
@@ -345,13 +347,11 @@ fn Planner.make_room(edit self, demand: [Amount], step: Step) -> List<Size>? {
   var is_retry = false
   for failure in @searches[step.position()].failures {
     if any r, amount in failure.amounts { amount > @missing(demand, Size(r)) } { continue }
-    if every r, is_exhausted in failure.is_exhausted {
-      is_exhausted or @missing(demand, Size(r)) == 0
-    } {
-      return none
+    has_hope = any r, is_exhausted in failure.is_exhausted {
+      not is_exhausted and @is_short(demand, Size(r))
     }
 
-    if @retries == 0 or not @depends_on_order(demand, step) { return none }
+    if not has_hope or @retries == 0 or not @depends_on_order(demand, step) { return none }
     is_retry = true
   }
 
@@ -401,9 +401,8 @@ fn Planner.out_of_reach(self, useful: [Size], missing: [Amount]) -> List<Amount>
 fn Planner.useful_candidates(edit self, demand: [Amount], step: Step) -> List<Size> {
   @rewind(step)
   var useful = List<Size>()
-  while @next_giver(demand, step) is some((candidate, r)) {
-    @searches[step.position()].givers[r].advance()
-    if useful.last() != candidate and @can_give(candidate, r, step) { useful.push(candidate) }
+  while @next_giver(demand, step) is some(candidate) {
+    if @reason_to_take(candidate, demand, step) is not none { useful.push(candidate) }
   }
 
   useful.reversed()
@@ -449,7 +448,7 @@ fn Planner.could_go_earlier(
   demand: [Amount],
   step: Step,
 ) -> Bool {
-  helps = any r, amount in @grant(candidate).demand { amount > 0 and @missing(demand, Size(r)) > 0 }
+  helps = any r, amount in @grant(candidate).demand { amount > 0 and @is_short(demand, Size(r)) }
   if not helps or taken.size > @retries { return false }
   @retries -= taken.size
   @take_away(candidate)
@@ -523,11 +522,8 @@ fn Planner.take_largest_of(
 fn Planner.take_first_choices(edit self, demand: [Amount], step: Step) -> List<Size> {
   @rewind(step)
   var taken = List<Size>()
-  while @next_giver(demand, step) is some((candidate, r)) {
-    @searches[step.position()].givers[r].advance()
-
-    // A candidate can come up once for each resource.
-    if taken.last() != candidate and @can_give(candidate, r, step) {
+  while @next_giver(demand, step) is some(candidate) {
+    if @reason_to_take(candidate, demand, step) is not none {
       @take_away(candidate)
       taken.push(candidate)
     }
@@ -540,23 +536,28 @@ fn Planner.take_first_choices(edit self, demand: [Amount], step: Step) -> List<S
 fn Planner.rewind(edit self, step: Step) {
   at = step.position()
   for r in 0..@tree.resource_count {
-    for candidate in @searches[at].givers[r].recall() {
+    while @searches[at].givers[r].recall() is some(candidate) {
       if @can_give(candidate, r, step) { @searches[at].givers[r].put_back(candidate) }
     }
   }
 }
 
-// Returns the next candidate for any resource that's short, and that resource.
-fn Planner.next_giver(self, demand: [Amount], step: Step) -> (Size, Size)? {
-  var next: (Size, Size)? = none
-  for r, givers in @searches[step.position()].givers {
-    if @missing(demand, r) > 0 and givers.peek() is some(candidate) {
-      if next is some((best, _)) and best >= candidate { continue }
-      next = (candidate, Size(r))
-    }
+// Returns the next candidate for any resource that's short, and moves past it.
+fn Planner.next_giver(edit self, demand: [Amount], step: Step) -> Size? {
+  at = step.position()
+  var next: Size? = none
+  for r, givers in @searches[at].givers {
+    candidate = givers.peek() else continue
+    if next is some(best) and best >= candidate { continue }
+    if @is_short(demand, r) { next = candidate }
   }
 
-  next
+  found = try next
+  for edit givers in @searches[at].givers {
+    if givers.peek() == found { givers.advance() }
+  }
+
+  found
 }
 
 // Returns a resource that's short, and that the candidate can give.
@@ -564,7 +565,7 @@ fn Planner.reason_to_take(self, candidate: Size, demand: [Amount], step: Step) -
   claim asks_for(demand, result)
 
   for r in 0..demand.size {
-    if @missing(demand, r) > 0 and @can_give(candidate, r, step) { return r }
+    if @is_short(demand, r) and @can_give(candidate, r, step) { return r }
   }
 
   none
@@ -574,10 +575,14 @@ fn Planner.reason_to_take(self, candidate: Size, demand: [Amount], step: Step) -
 fn Planner.depends_on_order(self, demand: [Amount], step: Step) -> Bool {
   var short = 0
   for r in 0..demand.size {
-    if @missing(demand, r) > 0 { short += 1 }
+    if @is_short(demand, r) { short += 1 }
   }
 
   step.by_resource and short > 1
+}
+
+fn Planner.is_short(self, demand: [Amount], r: Size) -> Bool {
+  demand[r] > Amount(@tree.capacity()[r] - @planned[root][r])
 }
 
 fn Planner.missing(self, demand: [Amount], r: Size) -> Amount {
@@ -610,7 +615,8 @@ fn Planner.keep_needed(edit self, taken: [Size], demand: [Amount]) -> List<Size>
     }
   }
 
-  needed.reversed()
+  needed.reverse()
+  needed
 }
 
 spec fn Planner.has_room(self, demand: [Amount]) -> Bool {

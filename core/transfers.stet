@@ -98,16 +98,20 @@ fn first_missed_claim<Id: Key + Copy + Owned>(
   for victim in victims { usage.subtract(edit held, ledger.grants[victim.grant].work) }
 
   requests = waiting.values()
-  var queue = Queue.new(tree, requests, held), granted = Set<Id>()
+  var queue = Queue.new(tree, requests, held)
   while queue.next(held) is some(turn) {
     if amounts.shortage(requests[turn.at].demand, held[root], tree.capacity()) is none {
       usage.add(edit held, requests[turn.at])
       queue.serve(turn, held)
-      granted.add(waiting.key_at(turn.at))
     }
   }
 
-  victims.first_where(victim => victim.is_transfer() and not granted.has(victim.request))?.request
+  for victim in victims {
+    at = waiting.position(victim.request) else panic("each victim is for a claim that's waiting")
+    if victim.is_transfer() and not queue.backlog.is_served[at] { return victim.request }
+  }
+
+  none
 }
 
 fn first_taken_for<Id: Key + Copy + Owned>(request: Id, victims: [Victim<Id>]) -> Int {
