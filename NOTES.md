@@ -1,19 +1,7 @@
 # Notes
 
 ## Open questions about the spec
-2. **Does a group's minimum shield its members from each other?** I took it not to. Otherwise a team
-   could never get its own minimum back from a sibling while their department is at its minimum.
-   What's freed is granted in the usual order, so such a grant is revoked only in a call that grants
-   the member's claim. Until then the member waits, which can be for long if claims with smaller
-   shares keep coming, or one is blocked. The alternative is to set the room aside for the member,
-   which would be an exception to rule 3. If the grant is larger than the claim, anyone may get the
-   rest.
-3. **May a tenant have a larger minimum than its parent?** I took a minimum to be carved out of the
-   parent's, so this is refused even if capacity is spare.
-4. **Should a time that's earlier than the last one be believed?** It is now. So if one call passes a
-   stale time, a notice given in that call is dated then, and can end at the very next call. The
-   alternative is to date notices from the latest time seen, but then one time that's wrongly far
-   ahead would hold off all preemption.
+None.
 
 ## Rules that must always hold
 1. Nothing is handed out twice: grants, with those under notice, never add up to more than the
@@ -34,14 +22,15 @@
 - A request larger than the capacity is refused. One that's waiting when the capacity shrinks stays.
 - A request for nothing is granted. A resource with no capacity doesn't count toward a share.
 - A tenant with requests or grants can't be given members.
+- A minimum is carved out of the parent's, so a larger one is refused even if capacity is spare.
 - Capacity can't shrink under what's held or under the minimums.
 - Time passes only in `schedule`: a grant past its deadline counts as held until the next call.
-- The time may go back. Deadlines that stand are kept, and a new notice runs from the time given.
 - Even with a notice of 0, a grant is revoked in a later call than the one that gave notice.
 - Room is made only for as many of a tenant's claims as fit within the minimum together.
 - Grants that are already under notice are chosen first, and keep their deadlines. One that's spared
   and chosen again gets a full new notice.
-- Grants that use nothing a claim is short of don't use up `search_limit`.
+- Grants that use nothing a claim is short of don't use up `search_limit`. All claims share the limit,
+  so one claim's hard search can leave none for the next.
 - If `search_limit` cut a search short, calling `schedule` again with nothing changed may find room
   for that claim, and so move the notices that were given for the claims behind it.
 - Among grants that are given notice together, or revoked together, any that the others make needless
@@ -60,5 +49,7 @@
   outside the group is blocked ahead of it. It's blocked too if something else would get the room
   first, and claims behind it may then not take from within their groups' minimums either. If that's
   because of a grant that a later claim would take for one resource, the later claim is blocked instead.
+- Room isn't set aside for such a claim, so it waits while claims with smaller shares keep coming. If
+  the grant that's taken is larger than the claim, anyone may get the rest.
 - If the grants for such a claim come due when it wouldn't be granted, they're spared and get a full
   new notice. So do those of such claims behind it, and any notice dated after the time given.

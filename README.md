@@ -62,21 +62,30 @@ weights any from 1, so check numbers from outside with `Amount.of` and `Weight.o
   in every resource that it asks for. So give a minimum for each resource that the work needs. A
   waiting claim shuts out every request that isn't one, and a member's claim shuts out those that
   rest only on its group's minimum.
-- **Preemption.** It happens only for claims, and never just to even out shares. Grants go in the
-  reverse of the order that fair sharing would hand them out, or if no room is found that way, the
-  largest go first. A notice that's no longer needed, or would now cut into a minimum, is canceled.
-- **Blocked claims.** A grant isn't taken if that would leave its tenant, or a group above, under
-  its minimum in *any* resource that the grant uses. The exception is a group that the claim itself
-  comes from, and only in a call that grants the claim: if it has to wait, the notices start again.
-  If that leaves too little, the claim is listed in `blocked`, and goes on shutting others out until
-  enough is released or you withdraw it. That's likeliest when minimums add up to nearly all the
-  capacity, or grants are large beside them. A claim is also blocked if `search_limit` runs out
-  before a workable combination of grants is found. So is one that has to take from within its
-  group's minimum, if an outsider's claim is blocked ahead of it or would get the room.
+- **Preemption.** It happens only for claims, and never just to even out shares. Room is sought in
+  three steps:
+  1. From grants whose tenant, and each group above, would keep its minimum of all that they use.
+  2. Also from grants that are each taken for one resource. The claim has to be short of it, and the
+     tenant and each group above keep their minimums of it. They may go under in other resources.
+  3. From within the minimums of the claim's own groups, by the same two steps. Such a grant is
+     revoked only in a call that grants the claim: if that has to wait, the notices start again.
+- **Which grants go.** They go in the reverse of the order that fair sharing would hand them out, or
+  if no room is found that way, the largest go first. Any that the others make needless are left out,
+  but a notice with an earlier deadline stands if it lets a claim start sooner. A notice that's no
+  longer needed or allowed is canceled.
+- **Blocked claims.** If no step finds room, the claim is listed in `blocked`, and goes on shutting
+  others out until enough is released or you withdraw it. That's likeliest when grants are large
+  beside the minimums: a lone grant of 10 processors on a minimum of 4 stays. A claim is also blocked
+  if `search_limit` runs out before a workable combination of grants is found, or if step 2 would go
+  round in a circle, with two tenants stopping each other's work. So is one that needs step 3, if an
+  outsider's claim is blocked ahead of it, or another claim would get the room.
+- **Time.** The time that you pass in is believed, even if it's earlier than the last. Deadlines that
+  stand are kept. But a notice that's given in a call with a stale time is dated then, so it's cut
+  short, and its grant can be revoked at the very next call that has the right time.
 
 `schedule` looks at all that's waiting, and while a claim waits, at every grant too, so call it once
 for a batch of changes. In bench/main.stet, with 1,000 teams and waves of 100,000 requests, the
-slowest call takes about 0.6 s. With waves of 10,000 it takes 0.05 s. But a claim looks at each
+slowest call takes about 0.3 s. With waves of 10,000 it takes 0.03 s. But a claim looks at each
 grant that could help it until it has room. If 10,000 claims each have to try 10,000 grants that are
 far smaller, that takes over 5 s, and `search_limit` doesn't bound it.
 
@@ -106,20 +115,31 @@ checked for the identifier types that this project uses. The claims are on `Sche
 fairshare.stet and on `Scheduler.grant` in steps.stet. Their terms are defined in rules.stet,
 core/claims.stet and core/order.stet.
 
-**Checked on every revocation:** that it cuts into no other tenant's minimum, and that if it cuts
-into a group's, the claim that it's for is granted. `schedule` would panic if a check failed, and
-that it never does is only tested. It's proved that no revocation gets around the checks. So a call
-that returns has taken nothing within the minimum of a tenant that has no members, nor within a
-group's unless it granted a claim from inside that group. That the group lost no more than its claims
-needed is only tested.
+**Checked on every revocation:** that it leaves the tenant and each group above their minimums of
+the resource that it's taken for, or in step 1 of all that it uses, and that if it's from within the
+minimum of the claim's own group, that claim is granted. `schedule` would panic if a check failed, and
+that it never does is only tested. It's proved that no revocation gets around the checks. So in a
+call that returns:
+- Each revocation, with the earlier ones gone, leaves those minimums whole in all that the grant uses,
+  or in one resource that it uses and that a waiting claim asks for. The exception is a group, if the
+  call granted a claim from inside it.
+- A tenant with no members never loses a grant while it's within its minimum in all that the grant
+  uses. It goes under its minimum of a resource only by losing a grant that uses another too.
 
 **Only tested,** by examples and by random runs against a plain model:
-- Which grants are put under notice, that they could all go without cutting into a minimum, and that
-  they keep their deadlines when you ask again. By the planner's own running totals, the grants
-  chosen for a claim are proved to make room for it, and each to be needed. Those totals aren't proved.
+- That the resource that a grant is taken for is really short, that the steps are tried in order, and
+  that a group loses no more than its claims need.
+- Which grants are put under notice, that the steps allow them all to go, and that they keep their
+  deadlines when you ask again. By the planner's own running totals, the grants chosen for a claim are
+  proved to make room for it, and each to be needed. Those totals aren't proved.
+- That no grant is given notice or revoked needlessly. Given what a plan leaves over, it's proved that
+  the grants found to be needless fit in that, and that no other that's yet to have notice would fit
+  too. Working out what's left over, and which running notices let a claim start sooner, isn't proved.
+- That submitting stopped work again never leads to endless preemption.
 - That claims are served in the end unless they're blocked, and what's listed in `blocked`.
-- That `search_limit` bounds the backtracking, and that with one resource in powers of two, a lone
-  claim among tenants without groups finds room whenever there is any.
+- That `search_limit` bounds the backtracking, that grants which use nothing a claim is short of don't
+  use it up, and that with one resource in powers of two, a lone claim among tenants without groups
+  finds room whenever there is any.
 - That `granted` events are listed in the order that the grants were made.
 - That valid setups and requests are accepted, and which refusal the others get.
 

@@ -73,8 +73,8 @@ pub data Outcome<Request: Key + Copy + Owned> {
   events: List<Event<Request>>,
   // When to call `schedule` again, if nothing else changes first.
   next_deadline: Moment?,
-  // Claims that no room was found for without cutting into a minimum. They shut others out until
-  // enough is released, or they're withdrawn.
+  // Claims that no room was found for among the grants that may be taken. They shut others out
+  // until enough is released, or they're withdrawn.
   blocked: List<Request>,
 }
 
@@ -298,6 +298,7 @@ pub fn Scheduler.release(edit self, request: Request) -> Bool {
 
 // Revokes the grants whose deadlines have come, grants all that can be granted, and gives notice to
 // make room for the claims that are left. Call it after any change, and at each deadline.
+// `now` is believed, so a notice that's given with a stale time ends that much sooner.
 pub fn Scheduler.schedule(edit self, now: Moment) -> Outcome<Request> {
   // Every grant goes through `Scheduler.grant`, which requires that it's that request's turn.
   claim never uses Ledger.grant except [Scheduler.grant]
