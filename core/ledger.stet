@@ -150,10 +150,11 @@ pub fn may_take(work: Work, group: Size, resource: Size?, held: Usage, tree: Tre
 fn cuts_into_minimum(work: Work, r: Size, group: Size, held: Usage, tree: Tree) -> Bool {
   claim if not result { can_spare(work, r, group, held, tree) }
 
+  own_groups = tree.nodes[group].lineage.nodes
   work.lineage.nodes.any(node => {
     node != root
       and held[node][r] - work.demand[r] < tree.nodes[node].minimum[r]
-      and not tree.nodes[group].lineage.nodes.has(node)
+      and not own_groups.has(node)
   })
 }
 
