@@ -35,6 +35,8 @@ None.
   for that claim, and so move the notices that were given for the claims behind it.
 - Among grants that are given notice together, or revoked together, any that the others make needless
   are left out. Those within a group's minimum are spared first, then those taken for one resource.
+- What a revocation frees is granted in the usual order. So another claim may get it first, even one
+  that was blocked or that the revocation made a claim, and some of it may then turn out to be spare.
 - A notice with an earlier deadline stands if it lets a claim start sooner. If no claim picks it
   afresh, it has to leave every minimum whole in each resource that's short, and may be within one in
   another resource only if some other grant has to be. No notice is given just to hurry a claim.

@@ -163,6 +163,13 @@ pub fn Model.ways_by_resource(self, job: Job, own_groups: [Int], grants: [Job]) 
   ways
 }
 
+// Whether the rest of these victims would make room for all the claims, without this one.
+pub fn Model.is_needless(self, spared: Job, victims: [Job]) -> Bool {
+  after = @without(victims.filter(victim => victim != spared))
+  claims = @claims()
+  @resources().all(r => claims.sum(job => job.demand[r]) <= after.free(r))
+}
+
 // Grants all that can be granted, and returns it.
 pub fn Model.grant_all(edit self) -> List<Job> {
   var started = List<Job>()

@@ -183,6 +183,7 @@ fn Run.schedule_once(edit self) -> Outcome<Int> {
   served = before.waiting.filter(job => outcome.events.has(:granted(job.id)))
   for n, grant in revoked {
     expect before.may_take(grant, before.without(revoked[..n]), served)
+    expect not before.is_needless(grant, revoked)
   }
 
   expect @model.may_preempt(@model.under_notice())
@@ -236,10 +237,8 @@ fn Run.check_steps(self, job: Job, victims: [Job]) {
 fn Run.check_none_is_needless(self) {
   victims = @model.under_notice()
   last = victims.filter_map(victim => victim.deadline).max()
-  claims = @model.claims()
   for spared in victims.filter(victim => victim.deadline == last) {
-    after = @model.without(victims.filter(victim => victim != spared))
-    expect @model.resources().any(r => claims.sum(job => job.demand[r]) > after.free(r))
+    expect not @model.is_needless(spared, victims)
   }
 }
 
