@@ -371,8 +371,7 @@ pub fn Scheduler.schedule(edit self, now: Moment) -> Outcome<Request> {
   proof victims_have_claims(self, plan.victims)
   @update_notices(plan.victims.map(victim => victim.grant), now, edit events)
   @choices = plan.choices
-  next_deadline = @victims.filter_map(request => @deadline_of(request)).min()
-  Outcome { events, next_deadline, blocked: plan.blocked }
+  Outcome { events, next_deadline: @next_deadline(), blocked: plan.blocked }
 }
 
 // Returns none for a request that was never made, or is over.
@@ -408,6 +407,22 @@ pub fn Scheduler.free(self, resource: Resource) -> Amount fails Refusal<Resource
 fn Scheduler.deadline_of(self, request: Request) -> Moment? {
   grant = try @ledger.grants.get(request)
   grant.noticed_at.map(start => start + @notice)
+}
+
+// Going through the grants in order is quicker than looking up each victim.
+fn Scheduler.next_deadline(self) -> Moment? {
+  claim if result is some(next) {
+    any request, grant in @ledger.grants {
+      @victims.has(request) and grant.noticed_at is some(start) and next == start + @notice
+    }
+  }
+
+  claim every _, grant in @ledger.grants {
+    if grant.noticed_at is some(start) { result is some(next) and next <= start + @notice }
+  }
+
+  if @victims.is_empty() { return none }
+  @ledger.grants.filter_map((_, grant) => grant.noticed_at.map(start => start + @notice)).min()
 }
 
 fn Scheduler.has_own_work(self, node: Size) -> Bool {

@@ -205,16 +205,18 @@ fn Scheduler.update_notices(
   claim @is_told_by(events, old self, old events)
   claim @victims == victims and identical(@ledger.held, old @ledger.held)
 
-  is_victim = Set.of(victims)
-  earlier = copy @victims
-  for done, request in earlier {
-    invariant @is_told_by(events, old self, old events)
-    invariant no_new_notices(old @ledger.grants, @ledger.grants)
-    invariant every id, grant in @ledger.grants {
-      grant.noticed_at is none or is_victim.has(id) or earlier[done..].has(id)
-    }
+  if not @victims.is_empty() {
+    is_victim = Set.of(victims)
+    earlier = copy @victims
+    for done, request in earlier {
+      invariant @is_told_by(events, old self, old events)
+      invariant no_new_notices(old @ledger.grants, @ledger.grants)
+      invariant every id, grant in @ledger.grants {
+        grant.noticed_at is none or is_victim.has(id) or earlier[done..].has(id)
+      }
 
-    if not is_victim.has(request) { @spare(request, edit events) }
+      if not is_victim.has(request) { @spare(request, edit events) }
+    }
   }
 
   @victims = victims

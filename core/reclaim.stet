@@ -553,8 +553,10 @@ fn Planner.next_giver(edit self, demand: [Amount], step: Step) -> Size? {
   }
 
   found = try next
-  for edit givers in @searches[at].givers {
-    if givers.peek() == found { givers.advance() }
+  for r in 0..demand.size {
+    if @is_short(demand, r) and @searches[at].givers[r].peek() == found {
+      @searches[at].givers[r].advance()
+    }
   }
 
   found
