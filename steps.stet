@@ -48,9 +48,7 @@ fn Scheduler.settle_due_notices(
   for request in due + settlement.put_off {
     invariant only_due_are_gone(before, @ledger.grants, now, @notice)
       and no_new_notices(before, @ledger.grants)
-    invariant only_due_are_revoked(before, events, now, @notice)
     invariant @is_told_by(events, old self, old events) and revocations(events) == revoked
-    invariant revocations_come_first(events)
 
     @spare(request, edit events)
   }

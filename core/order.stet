@@ -94,6 +94,8 @@ proof fn larger_share_is_larger(a: Member, b: Member, held: Usage, tree: Tree) {
   claim if b.share.is_below(a.share) { not has_no_larger_share(a.node, b.node, held, tree) }
 
   unfold is_up_to_date(a, held, tree)
+
+  // None of b's fractions is above its share, so they're all below a's.
   prove every r, whole in tree.nodes[root].minimum {
     if whole > 0 and b.share.is_below(a.share) { fraction(b.node, r, held, tree).is_below(a.share) }
   } by {

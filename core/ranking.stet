@@ -76,8 +76,10 @@ pub proof fn first_goes_first(ranking: Ranking) {
     member.node == ranking.members()[0].node or goes_before(ranking.members()[0], member)
   }
 
-  // Shares are ordered consistently, so nothing in the heap goes before its top.
+  // Shares are ordered consistently.
   members_are_ordered(ranking.members())
+
+  // So nothing in the heap goes before its top.
   heap_root_is_minimum(ranking.members(), goes_before)
 }
 

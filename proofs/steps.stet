@@ -104,9 +104,6 @@ proof fn one_more_revocation<Tenant: Key + Copy + Owned, Resource: Key + Copy + 
         or start.loses_mixed_grant(node, r, revoked)
     }
   }
-
-  prove every at in 0..earlier.size { revoked[..at + 1] == earlier[..at + 1] }
-  prove revoked[..revoked.size] == revoked
 }
 
 proof fn planned_means_borrowed<Tenant: Key + Copy + Owned, Resource: Key + Copy + Owned, Request: Key + Copy + Owned>(
@@ -153,7 +150,6 @@ proof fn allowed_means_borrowed<Tenant: Key + Copy + Owned, Resource: Key + Copy
     and start.was_borrowed(grant.work, revoked, left)
     and start.is_beyond_minimum(grant.work)
 
-  victims_have_claims(start, [victim])
   claims.claims_reach_upward(start.waiting[victim.request], victim.group, held, start.tree)
   claims.only_groups_have_claims_below(start.waiting.values(), held, start.tree)
   spec work = start.ledger.grants[victim.grant].work
