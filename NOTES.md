@@ -8,6 +8,8 @@ None.
    capacity of any resource.
 2. I'm never promised a minimum that can't be met together with everyone else's.
 3. At each level, the next grant goes to the eligible tenant with the smallest weighted dominant share.
+   While a reservation stands, any other request that isn't a claim is eligible only if it would leave
+   the reserved request's whole demand free, in each resource that it asks for.
 4. While I wait for something within my minimum, nobody gets ahead of me without such a claim.
 5. I never lose a grant before I've had the full notice.
 6. Preemption leaves me my whole minimum of the resource that my grant was taken for, and a grant is
@@ -16,6 +18,10 @@ None.
 7. If I act on the events alone, in order, I know where each request stands and never overcommit.
 8. A call that's refused changes nothing.
 9. Submitting stopped work again never leads to endless preemption.
+10. While room is reserved for me, only a claim can take any of it.
+11. Reserved room never keeps a claim waiting, and nothing is preempted to fill it.
+12. A reservation keeps nobody out beyond its term, and requests that never fit can't take turns to
+    keep the others out for ever.
 
 ## Other rules
 - A revoked request isn't queued again. Its name can be used again, as can that of one that's over.
@@ -25,6 +31,11 @@ None.
 - A minimum is carved out of the parent's, so a larger one is refused even if capacity is spare.
 - Capacity can't shrink under what's held or under the minimums.
 - Time passes only in `schedule`: a grant past its deadline counts as held until the next call.
+- Likewise a reservation stands until a call lapses it, even if its end has passed or the capacity has
+  shrunk. If the capacity is put back before that call, it doesn't lapse.
+- A reservation that has reached its end lapses even if its request fits by then. The request may
+  still be granted in that call, in its usual turn.
+- A patience belongs to one submission. A name that's submitted again starts a new wait, or has none.
 - Even with a notice of 0, a grant is revoked in a later call than the one that gave notice.
 - Room is made only for as many of a tenant's claims as fit within the minimum together.
 - Grants that are already under notice are chosen first, and keep their deadlines. One that's spared
