@@ -12,6 +12,7 @@ import ./core/ledger { Grant, Ledger }
 import ./core/order
 import ./core/queue { Queue }
 import ./core/reclaim { Victim }
+import ./core/reservations { Reservation, Wait }
 import ./core/share
 import ./core/transfers
 import ./core/tree { Overpromised, Tree, root }
@@ -26,6 +27,16 @@ pub type Weight = share.Weight
 
 // How long a tenant is warned before a grant is taken back.
 pub type Notice = Duration where it >= 0s
+
+// Asks for room to be gathered for a request that keeps being passed over, as in
+// `Reserve { patience: 1m, term: 10m }`.
+pub type Reserve = reservations.Reserve
+
+// How long a request waits before room may be reserved for it. It can't be negative.
+pub type Patience = reservations.Patience
+
+// How long a reservation stands, if its request isn't granted. It's above 0.
+pub type Term = reservations.Term
 
 // Why a call was refused. A call that's refused changes nothing.
 pub type Refusal<Resource: Key + Copy + Owned> =
@@ -66,6 +77,8 @@ pub type Event<Request: Key + Copy + Owned> =
   | spared(Request)
   // The grant is over, and later events may hand its capacity to others. It isn't queued again.
   | revoked(Request)
+  // Room is gathered for this waiting request until then, unless it's granted or withdrawn first.
+  | reserved(Request, Moment)
 
 // What one call of `schedule` did.
 pub data Outcome<Request: Key + Copy + Owned> {
@@ -78,7 +91,8 @@ pub data Outcome<Request: Key + Copy + Owned> {
   blocked: List<Request>,
 }
 
-pub type Status = waiting | granted | under_notice(Moment)
+// A request that's `reserved` is still waiting, with a reservation until that time.
+pub type Status = waiting | granted | under_notice(Moment) | reserved(Moment)
 
 // Tenants, resources and requests can be named by any type that can be a Map's key.
 pub type Scheduler<Tenant: Key + Copy + Owned, Resource: Key + Copy + Owned, Request: Key + Copy + Owned> {
@@ -88,6 +102,9 @@ pub type Scheduler<Tenant: Key + Copy + Owned, Resource: Key + Copy + Owned, Req
   tree: Tree,
   ledger: Ledger<Request>,
   waiting: Map<Request, Work> = Map(),
+  // Just the waiting requests that have a patience.
+  waits: Map<Request, Wait> = Map(),
+  reservation: Reservation<Request>? = none,
   submitted: Size = 0,
   notice: Notice,
   search_limit: Size,
@@ -240,12 +257,14 @@ pub fn Scheduler.set_capacity(edit self, resource: Resource, amount: Amount)
   @history = History.empty()
 }
 
-// Queues a request, which is granted whole or not at all, by a later call of `schedule`.
+// Queues a request, which is granted whole or not at all, by a later call of `schedule`. Without
+// `reserve`, one that isn't a claim may be passed over for ever.
 pub fn Scheduler.submit(
   edit self,
   take request: Request,
   tenant: Tenant,
   demand: [(Resource, Amount)],
+  reserve: Reserve? = none,
 ) fails Refusal<Resource> {
   claim (fails :request_exists) == ((old self).status(old request) is not none)
   claim if succeeds { @status(old request) == :waiting }
@@ -268,18 +287,21 @@ pub fn Scheduler.submit(
     if amount > @tree.capacity()[r] { fail :larger_than_capacity(@resources.key_at(r)) }
   }
 
+  if reserve is some(asked) { @waits.put(request, Wait { reserve: asked }) }
   @waiting.put(request, work)
   @submitted += 1
 }
 
-// Drops a request that's waiting. Returns false if it isn't waiting, as when it has been granted.
+// Drops a request that's waiting, and any reservation that it has. Returns false if it isn't
+// waiting, as when it has been granted.
 pub fn Scheduler.withdraw(edit self, request: Request) -> Bool {
-  claim result == ((old self).status(request) == :waiting)
+  claim result == ((old self).status(request) is some(:waiting | :reserved(_)))
   claim if result { @status(request) is none } else { identical(self, old self) }
   claim every other: Request {
     other == request or @status(other) == (old self).status(other)
   }
 
+  @end_wait(request)
   work = @waiting.swap_remove(request) else return false
   @history.forget(work)
   true
@@ -357,8 +379,9 @@ pub fn Scheduler.schedule(edit self, now: Moment) -> Outcome<Request> {
 
   proof claims.only_groups_have_claims_below(@waiting.values(), @ledger.held, @tree)
   var events = List<Event<Request>>()
+  @start_waits(now)
   settlement = @settle_due_notices(now, edit events)
-  @grant_waiting(edit events)
+  @grant_waiting(now, edit events)
   if settlement.to_revoke.any(victim => victim.is_transfer() and @waiting.has(victim.request)) {
     panic("a group gave up part of its minimum for a claim that wasn't granted")
   }
@@ -376,6 +399,10 @@ pub fn Scheduler.schedule(edit self, now: Moment) -> Outcome<Request> {
 
 // Returns none for a request that was never made, or is over.
 pub fn Scheduler.status(self, request: Request) -> Status? {
+  if @reservation is some(standing) and standing.request == request {
+    return :reserved(standing.until)
+  }
+
   if @waiting.has(request) { return :waiting }
   if @deadline_of(request) is some(deadline) { return :under_notice(deadline) }
   if @ledger.grants.has(request) { :granted } else { none }
@@ -423,6 +450,13 @@ fn Scheduler.next_deadline(self) -> Moment? {
 
   if @victims.is_empty() { return none }
   @ledger.grants.filter_map((_, grant) => grant.noticed_at.map(start => start + @notice)).min()
+}
+
+// Forgets a request's patience, and ends its reservation if it has one.
+fn Scheduler.end_wait(edit self, request: Request) {
+  if @waits.is_empty() { return }
+  if @reservation is some(standing) and standing.request == request { @reservation = none }
+  @waits.swap_remove(request)
 }
 
 fn Scheduler.has_own_work(self, node: Size) -> Bool {

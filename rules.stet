@@ -40,7 +40,11 @@ spec fn follow<Id: Key + Copy + Owned>(start: Status?, events: [Event<Id>], id: 
   last = events.last() else return :knows(start)
   :knows(status) = follow(start, events[..events.size - 1], id) else return :confused
   match last {
-    :granted(about) if about == id => if status == :waiting { :knows(:granted) } else { :confused }
+    :granted(about) if about == id => if status is some(:waiting | :reserved(_)) {
+      :knows(:granted)
+    } else {
+      :confused
+    }
     :noticed(about, deadline) if about == id => if status == :granted {
       :knows(:under_notice(deadline))
     } else {
@@ -53,6 +57,11 @@ spec fn follow<Id: Key + Copy + Owned>(start: Status?, events: [Event<Id>], id: 
     }
     :revoked(about) if about == id => if status is some(:under_notice(_)) {
       :knows(none)
+    } else {
+      :confused
+    }
+    :reserved(about, until) if about == id => if status == :waiting {
+      :knows(:reserved(until))
     } else {
       :confused
     }

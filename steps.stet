@@ -2,6 +2,12 @@
 
 part of fairshare
 
+fn Scheduler.start_waits(edit self, now: Moment) {
+  for _, edit wait in @waits {
+    if wait.since is none { wait.since = now }
+  }
+}
+
 fn Scheduler.settle_due_notices(
   edit self,
   now: Moment,
@@ -124,7 +130,7 @@ fn Scheduler.revoke_if_due(
   }
 }
 
-fn Scheduler.grant_waiting(edit self, edit events: List<Event<Request>>) {
+fn Scheduler.grant_waiting(edit self, now: Moment, edit events: List<Event<Request>>) {
   claim every id, _ in old @ledger.grants { @ledger.grants.has(id) }
   claim no_new_notices(old @ledger.grants, @ledger.grants)
   claim revocations(events) == revocations(old events)
@@ -139,6 +145,13 @@ fn Scheduler.grant_waiting(edit self, edit events: List<Event<Request>>) {
   works = @waiting.values()
   tree = copy @tree
   var queue = Queue.new(tree, works, @ledger.held)
+  if @reservation is some(standing) {
+    at = @waiting.position(standing.request) else panic("a reserved request is waiting")
+    queue.reserve(Size(at), @ledger.held)
+  }
+
+  // The first overdue request whose turn came when it didn't fit.
+  var passed_over: Size? = none
   loop {
     invariant @is_told_by(events, old self, old events)
     invariant revocations(events) == revocations(old events)
@@ -151,12 +164,44 @@ fn Scheduler.grant_waiting(edit self, edit events: List<Event<Request>>) {
 
     proof same_work_is_eligible(self, queue.backlog, requests)
     turn = queue.next(@ledger.held) else return
+    if turn.guarantor == root and @reservation is none and not @waits.is_empty() {
+      if not @fits(works[turn.at]) {
+        if passed_over is none and @may_reserve(requests[turn.at], now) { passed_over = turn.at }
+      } else if passed_over.take() is some(at) {
+        @reserve(requests[at], now, edit events)
+        queue.reserve(at, @ledger.held)
+        continue
+      }
+    }
+
     spec before = self
     if @grant(requests[turn.at], works[turn.at], edit events) {
       queue.serve(turn, @ledger.held)
       proof one_more_grant(old self, before, self, requests[turn.at])
+      if queue.backlog.reserved == turn.at { queue.reserve(none, @ledger.held) }
     }
   }
+}
+
+fn Scheduler.fits(self, work: Work) -> Bool {
+  amounts.shortage(work.demand, @ledger.held[root], @tree.capacity()) is none
+}
+
+fn Scheduler.is_larger_than_capacity(self, request: Request) -> Bool {
+  any r, amount in @waiting[request].demand { amount > @tree.capacity()[r] }
+}
+
+fn Scheduler.may_reserve(self, request: Request, now: Moment) -> Bool {
+  @waits.get(request) is some(wait)
+    and wait.is_overdue(now)
+    and not @is_larger_than_capacity(request)
+}
+
+// Begins a reservation. No other function does.
+fn Scheduler.reserve(edit self, request: Request, now: Moment, edit events: List<Event<Request>>) {
+  until = now + @waits[request].reserve.term
+  @reservation = Reservation { request, until }
+  events.push(:reserved(request, until))
 }
 
 // Grants a waiting request if it fits, and returns whether it did. No other function grants.
@@ -184,6 +229,7 @@ fn Scheduler.grant(
   claim @is_told_by(events, old self, old events)
 
   if not @ledger.grant(request, work, @tree.capacity()) { return false }
+  @end_wait(request)
   @waiting.swap_remove(request)
   events.push(:granted(request))
   true

@@ -26,6 +26,8 @@ pub type Backlog {
   claimants: ProofOnly<List<SpecSet<Size>>>,
   // The usage that the claims were last worked out for.
   pub readonly held: ProofOnly<Usage>,
+  // The work that room is reserved for.
+  pub readonly reserved: Size? = none,
 }
   claim @is_served.size == @works.size and every work in @works { work.is_in(@tree) }
   claim are_items_of(@items, @tree, @works)
@@ -168,6 +170,16 @@ pub fn Backlog.guarantor(self, at: Size, held: Usage) -> Size? {
   }
 
   if node == root or @is_claim(at, node, held) { node } else { none }
+}
+
+pub fn Backlog.reserve(edit self, at: Size?) { @reserved = at }
+
+// Whether this work would take some of the room that's reserved for other work.
+pub fn Backlog.takes_reserved_room(self, at: Size, held: Usage) -> Bool {
+  reserved = @reserved else return false
+  at != reserved and any r, amount in @works[at].demand {
+    amount > 0 and amount > @tree.capacity()[r] - held[root][r] - @works[reserved].demand[r]
+  }
 }
 
 // This is `before` once the work at `at` is served. The only groups that have stopped being

@@ -77,6 +77,7 @@ pub fn Queue.next(edit self, held: Usage) -> Turn? {
     at = try @next_in_line()
     if @backlog.is_served[at] { continue }
     if @backlog.guarantor(at, held) is some(guarantor) {
+      if guarantor == root and @backlog.takes_reserved_room(at, held) { continue }
       proof if was_ready { head_comes_first(self, at) }
       return Turn { at, guarantor }
     }
@@ -109,6 +110,13 @@ pub fn Queue.serve(edit self, turn: Turn, held: Usage) {
     shares_stay_up_to_date(old self, ranked, self, turn.at, reopened)
     eligible_work_stays_in_line(old self, ranked, self, turn.at, reopened)
   }
+}
+
+// Reserves room for this work, or for none. From then on, other work that isn't a claim is offered
+// only if it leaves that room free. All the work that's left gets a new turn.
+pub fn Queue.reserve(edit self, at: Size?, held: Usage) {
+  @backlog.reserve(at)
+  @line_up(root, held)
 }
 
 // Gives the work that's left a new turn, for a rehearsal in which usage has fallen.

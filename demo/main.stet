@@ -18,6 +18,7 @@ fn book(edit ship: Ship, now: Moment) -> Moment? {
       :noticed(booking, deadline) => "  {booking} will be bumped at {deadline}"
       :spared(booking) => "  {booking} can stay after all"
       :revoked(booking) => "  {booking} is bumped"
+      :reserved(booking, until) => "  room is kept for {booking} until {until}"
     })
   }
 

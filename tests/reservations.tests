@@ -1,0 +1,132 @@
+// Room that's gathered for a request that keeps being passed over.
+import fairshare { Amount, Reserve }
+import ./helpers { Cluster, at, cpu, run, submit_many }
+
+const usual = Reserve { patience: 60s, term: 600s }
+
+fn three_tenants(capacity: [(Text, Amount)] = cpu(8)) -> Cluster {
+  var cluster = Cluster.new(capacity, 30s)
+  for tenant in ["a", "b", "c"] { cluster.add_tenant(tenant) }
+  cluster
+}
+
+// b takes all that's free with jobs of 1 cpu, and always has more waiting.
+fn fill_with_b(edit cluster: Cluster) {
+  submit_many(edit cluster, "b", 30, cpu(1))
+  _ = run(edit cluster)
+}
+
+fn release(edit cluster: Cluster, requests: [Text]) {
+  for request in requests { expect cluster.release(request) }
+}
+
+fn pass_over_until_reserved(edit cluster: Cluster) {
+  expect run(edit cluster, 0) == ""
+  release(edit cluster, ["b1"])
+  expect run(edit cluster, 59) == "+b9"
+  release(edit cluster, ["b2"])
+  expect run(edit cluster, 60) == "[L@660"
+}
+
+fn usual_start(size: Amount = 4) -> Cluster {
+  var cluster = three_tenants()
+  fill_with_b(edit cluster)
+  cluster.submit("L", "a", cpu(size), usual)
+  pass_over_until_reserved(edit cluster)
+  cluster
+}
+
+test "room is gathered for an overdue request until it fits" {
+  var cluster = usual_start()
+  expect cluster.free("cpu") == 1 and cluster.held("a", "cpu") == 0
+  expect cluster.status("L") == :reserved(at(660))
+  release(edit cluster, ["b3", "b4"])
+  expect run(edit cluster, 70) == ""
+  release(edit cluster, ["b5", "b6"])
+  expect run(edit cluster, 80) == "+L +b10"
+  expect cluster.status("L") == :granted
+}
+
+test "a reservation begins only when it's the request's turn, and something would pass it" {
+  var cluster = three_tenants()
+  cluster.submit("a1", "a", cpu(4))
+  fill_with_b(edit cluster)
+  cluster.submit("L", "a", cpu(4), usual)
+  expect run(edit cluster, 0) == ""
+  release(edit cluster, ["b1"])
+  expect run(edit cluster, 60) == "+b5"
+  cluster.set_weight("a", 2)
+  expect run(edit cluster, 65) == ""
+  release(edit cluster, ["b2"])
+  expect run(edit cluster, 70) == "[L@670"
+
+  // A change of weights doesn't move it.
+  cluster.set_weight("a", 1)
+  expect run(edit cluster, 75) == "" and cluster.status("L") == :reserved(at(670))
+}
+
+test "it has to be the request's turn at every level" {
+  var cluster = three_tenants()
+  cluster.add_tenant("d")
+  for member in ["x", "y"] { cluster.add_tenant(member, parent: "d") }
+  submit_many(edit cluster, "x", 5, cpu(1))
+  _ = run(edit cluster)
+  fill_with_b(edit cluster)
+  cluster.submit("L", "y", cpu(4), usual)
+  expect run(edit cluster, 0) == ""
+  release(edit cluster, ["b1"])
+  expect run(edit cluster, 60) == "+b4"
+  release(edit cluster, ["x1", "x2", "x3"])
+  expect run(edit cluster, 70) == "[L@670"
+}
+
+test "others are granted if they leave the reserved room free in all that they ask for" {
+  var cluster = three_tenants([("cpu", 8), ("gpu", 2)])
+  cluster.submit("b1", "b", [("cpu", 1), ("gpu", 1)])
+  _ = run(edit cluster)
+  cluster.submit("L", "a", [("cpu", 4), ("gpu", 2)], usual)
+  expect run(edit cluster, 0) == ""
+  cluster.submit("mixed", "c", [("cpu", 1), ("gpu", 1)])
+  submit_many(edit cluster, "c", 5, cpu(1))
+  expect run(edit cluster, 60) == "[L@660 +c1 +c2 +c3"
+  release(edit cluster, ["b1"])
+  expect run(edit cluster, 70) == "+L +c4"
+}
+
+test "claims take reserved room, and notice is given only for what they'd lack anyway" {
+  var cluster = usual_start()
+  cluster.set_minimum("c", cpu(3))
+  cluster.submit("c1", "c", cpu(1))
+  expect run(edit cluster, 70) == "+c1"
+  release(edit cluster, ["b3"])
+  expect run(edit cluster, 80) == ""
+  cluster.submit("c2", "c", cpu(2))
+  expect run(edit cluster, 90) == "!b9@120"
+  expect run(edit cluster, 120) == "-b9 +c2"
+  expect cluster.status("L") == :reserved(at(660))
+}
+
+test "a reserved request can become a claim" {
+  var cluster = usual_start(2)
+  cluster.set_minimum("a", cpu(2))
+  expect run(edit cluster, 70) == "!b9@100"
+  expect run(edit cluster, 100) == "-b9 +L"
+}
+
+test "a reservation can begin in the call that ends another, for a request that has had its turn" {
+  var cluster = usual_start(2)
+  cluster.submit("M", "c", cpu(4), Reserve { patience: 0s, term: 5s })
+  cluster.set_minimum("a", cpu(1))
+  cluster.submit("a1", "a", cpu(1))
+  release(edit cluster, ["b3", "b4", "b5"])
+  expect run(edit cluster, 70) == "+a1 +L [M@75"
+}
+
+test "a name that's used again has neither its old reservation nor its old patience" {
+  var cluster = usual_start()
+  expect cluster.submit("L", "a", cpu(4)) fails :request_exists
+  expect not cluster.release("L") and cluster.withdraw("L") and cluster.status("L") is none
+  cluster.submit("L", "a", cpu(4), each(none, some(usual)))
+  expect cluster.status("L") == :waiting
+  expect run(edit cluster, 70) == "+b10"
+}
