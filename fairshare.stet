@@ -79,6 +79,8 @@ pub type Event<Request: Key + Copy + Owned> =
   | revoked(Request)
   // Room is gathered for this waiting request until then, unless it's granted or withdrawn first.
   | reserved(Request, Moment)
+  // The reservation is over. The request keeps its place in the queue, and its wait starts again.
+  | lapsed(Request)
 
 // What one call of `schedule` did.
 pub data Outcome<Request: Key + Copy + Owned> {
@@ -318,8 +320,9 @@ pub fn Scheduler.release(edit self, request: Request) -> Bool {
   @ledger.release(request)
 }
 
-// Revokes the grants whose deadlines have come, grants all that can be granted, and gives notice to
-// make room for the claims that are left. Call it after any change, and at each deadline.
+// Revokes the grants whose deadlines have come, lapses a reservation that's over, grants all that
+// can be granted, and gives notice to make room for the claims that are left. Call it after any
+// change, and at each deadline.
 // `now` is believed, so a notice that's given with a stale time ends that much sooner.
 pub fn Scheduler.schedule(edit self, now: Moment) -> Outcome<Request> {
   // Every grant goes through `Scheduler.grant`, which requires that it's that request's turn.
@@ -381,7 +384,8 @@ pub fn Scheduler.schedule(edit self, now: Moment) -> Outcome<Request> {
   var events = List<Event<Request>>()
   @start_waits(now)
   settlement = @settle_due_notices(now, edit events)
-  @grant_waiting(now, edit events)
+  has_lapsed = @lapse_if_due(now, edit events)
+  @grant_waiting(now, may_reserve: not has_lapsed, edit events)
   if settlement.to_revoke.any(victim => victim.is_transfer() and @waiting.has(victim.request)) {
     panic("a group gave up part of its minimum for a claim that wasn't granted")
   }
@@ -436,8 +440,13 @@ fn Scheduler.deadline_of(self, request: Request) -> Moment? {
   grant.noticed_at.map(start => start + @notice)
 }
 
-// Going through the grants in order is quicker than looking up each victim.
 fn Scheduler.next_deadline(self) -> Moment? {
+  until = @reservation?.until else return @next_revocation()
+  if @next_revocation() is some(deadline) { min(deadline, until) } else { until }
+}
+
+// Going through the grants in order is quicker than looking up each victim.
+fn Scheduler.next_revocation(self) -> Moment? {
   claim if result is some(next) {
     any request, grant in @ledger.grants {
       @victims.has(request) and grant.noticed_at is some(start) and next == start + @notice

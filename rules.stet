@@ -65,6 +65,11 @@ spec fn follow<Id: Key + Copy + Owned>(start: Status?, events: [Event<Id>], id: 
     } else {
       :confused
     }
+    :lapsed(about) if about == id => if status is some(:reserved(_)) {
+      :knows(:waiting)
+    } else {
+      :confused
+    }
     else => :knows(status)
   }
 }

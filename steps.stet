@@ -130,7 +130,22 @@ fn Scheduler.revoke_if_due(
   }
 }
 
-fn Scheduler.grant_waiting(edit self, now: Moment, edit events: List<Event<Request>>) {
+// Returns whether a reservation lapsed.
+fn Scheduler.lapse_if_due(edit self, now: Moment, edit events: List<Event<Request>>) -> Bool {
+  standing = @reservation else return false
+  if now < standing.until and not @is_larger_than_capacity(standing.request) { return false }
+  @waits[standing.request].since = now
+  @reservation = none
+  events.push(:lapsed(standing.request))
+  true
+}
+
+fn Scheduler.grant_waiting(
+  edit self,
+  now: Moment,
+  may_reserve: Bool,
+  edit events: List<Event<Request>>,
+) {
   claim every id, _ in old @ledger.grants { @ledger.grants.has(id) }
   claim no_new_notices(old @ledger.grants, @ledger.grants)
   claim revocations(events) == revocations(old events)
@@ -164,9 +179,9 @@ fn Scheduler.grant_waiting(edit self, now: Moment, edit events: List<Event<Reque
 
     proof same_work_is_eligible(self, queue.backlog, requests)
     turn = queue.next(@ledger.held) else return
-    if turn.guarantor == root and @reservation is none and not @waits.is_empty() {
+    if may_reserve and not @waits.is_empty() and @reservation is none and turn.guarantor == root {
       if not @fits(works[turn.at]) {
-        if passed_over is none and @may_reserve(requests[turn.at], now) { passed_over = turn.at }
+        if passed_over is none and @is_overdue(requests[turn.at], now) { passed_over = turn.at }
       } else if passed_over.take() is some(at) {
         @reserve(requests[at], now, edit events)
         queue.reserve(at, @ledger.held)
@@ -191,7 +206,8 @@ fn Scheduler.is_larger_than_capacity(self, request: Request) -> Bool {
   any r, amount in @waiting[request].demand { amount > @tree.capacity()[r] }
 }
 
-fn Scheduler.may_reserve(self, request: Request, now: Moment) -> Bool {
+// One that's larger than the capacity doesn't count.
+fn Scheduler.is_overdue(self, request: Request, now: Moment) -> Bool {
   @waits.get(request) is some(wait)
     and wait.is_overdue(now)
     and not @is_larger_than_capacity(request)

@@ -19,6 +19,7 @@ fn book(edit ship: Ship, now: Moment) -> Moment? {
       :spared(booking) => "  {booking} can stay after all"
       :revoked(booking) => "  {booking} is bumped"
       :reserved(booking, until) => "  room is kept for {booking} until {until}"
+      :lapsed(booking) => "  room is no longer kept for {booking}"
     })
   }
 

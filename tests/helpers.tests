@@ -16,8 +16,8 @@ pub fn submit_many(edit cluster: Cluster, tenant: Text, count: Size, demand: [(T
 pub fn at(seconds: Int) -> Moment { Moment.from_seconds(seconds) }
 
 // Schedules, and describes what happened: +a1 is a grant, !a1@30 a notice and its deadline, ~a1 a
-// grant that's spared, -a1 one that's revoked, [a1@60 a reservation and its end, and ?a1 a claim
-// that's blocked.
+// grant that's spared, -a1 one that's revoked, [a1@60 a reservation and its end, ]a1 one that
+// lapses, and ?a1 a claim that's blocked.
 pub fn run(edit cluster: Cluster, seconds: Int = 0) -> Text {
   outcome = cluster.schedule(at(seconds))
   words = outcome.events.map(event => match event {
@@ -26,6 +26,7 @@ pub fn run(edit cluster: Cluster, seconds: Int = 0) -> Text {
     :spared(request) => "~{request}"
     :revoked(request) => "-{request}"
     :reserved(request, until) => "[{request}@{until.seconds()}"
+    :lapsed(request) => "]{request}"
   })
 
   (words + outcome.blocked.map(request => "?{request}")).join(" ")

@@ -177,7 +177,7 @@ fn Run.schedule_once(edit self) -> Outcome<Int> {
         revoked.push(@grant(id))
         @model.granted.retain(job => job.id != id)
       }
-      :reserved(id, _) => panic("request {id} has no patience")
+      :reserved(id, _) | :lapsed(id) => panic("request {id} has no patience")
     }
   }
 

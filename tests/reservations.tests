@@ -1,5 +1,5 @@
 // Room that's gathered for a request that keeps being passed over.
-import fairshare { Amount, Reserve }
+import fairshare { Amount, Patience, Reserve, Term }
 import ./helpers { Cluster, at, cpu, run, submit_many }
 
 const usual = Reserve { patience: 60s, term: 600s }
@@ -18,6 +18,13 @@ fn fill_with_b(edit cluster: Cluster) {
 
 fn release(edit cluster: Cluster, requests: [Text]) {
   for request in requests { expect cluster.release(request) }
+}
+
+// For a time that has just been scheduled, so that nothing more happens.
+fn next_deadline(edit cluster: Cluster, seconds: Int) -> Moment? {
+  outcome = cluster.schedule(at(seconds))
+  expect outcome.events == []
+  outcome.next_deadline
 }
 
 fn pass_over_until_reserved(edit cluster: Cluster) {
@@ -39,12 +46,12 @@ fn usual_start(size: Amount = 4) -> Cluster {
 test "room is gathered for an overdue request until it fits" {
   var cluster = usual_start()
   expect cluster.free("cpu") == 1 and cluster.held("a", "cpu") == 0
-  expect cluster.status("L") == :reserved(at(660))
+  expect cluster.status("L") == :reserved(at(660)) and next_deadline(edit cluster, 60) == at(660)
   release(edit cluster, ["b3", "b4"])
   expect run(edit cluster, 70) == ""
   release(edit cluster, ["b5", "b6"])
   expect run(edit cluster, 80) == "+L +b10"
-  expect cluster.status("L") == :granted
+  expect cluster.status("L") == :granted and next_deadline(edit cluster, 80) is none
 }
 
 test "a reservation begins only when it's the request's turn, and something would pass it" {
@@ -101,9 +108,9 @@ test "claims take reserved room, and notice is given only for what they'd lack a
   release(edit cluster, ["b3"])
   expect run(edit cluster, 80) == ""
   cluster.submit("c2", "c", cpu(2))
-  expect run(edit cluster, 90) == "!b9@120"
+  expect run(edit cluster, 90) == "!b9@120" and next_deadline(edit cluster, 90) == at(120)
   expect run(edit cluster, 120) == "-b9 +c2"
-  expect cluster.status("L") == :reserved(at(660))
+  expect cluster.status("L") == :reserved(at(660)) and next_deadline(edit cluster, 120) == at(660)
 }
 
 test "a reserved request can become a claim" {
@@ -129,4 +136,84 @@ test "a name that's used again has neither its old reservation nor its old patie
   cluster.submit("L", "a", cpu(4), each(none, some(usual)))
   expect cluster.status("L") == :waiting
   expect run(edit cluster, 70) == "+b10"
+}
+
+test "when a reservation lapses, the others get the room before another can begin" {
+  var cluster = three_tenants()
+  fill_with_b(edit cluster)
+  cluster.submit("L", "a", cpu(4), usual)
+  cluster.submit("M", "c", cpu(4), usual)
+  pass_over_until_reserved(edit cluster)
+  expect run(edit cluster, 659) == ""
+  expect run(edit cluster, 660) == "]L +b10" and cluster.status("L") == :waiting
+  release(edit cluster, ["b3"])
+  expect run(edit cluster, 661) == "[M@1261"
+  expect cluster.withdraw("M")
+  expect run(edit cluster, 719) == "+b11"
+  release(edit cluster, ["b4"])
+  expect run(edit cluster, 720) == "[L@1320"
+}
+
+test "a reservation lapses if the capacity shrinks under its request" {
+  var cluster = usual_start(8)
+  release(edit cluster, ["b3"])
+  expect run(edit cluster, 70) == ""
+  cluster.set_capacity("cpu", 7)
+  expect run(edit cluster, 80) == "]L +b10"
+  release(edit cluster, ["b4"])
+  expect run(edit cluster, 200) == "+b11"
+  expect cluster.status("L") == :waiting and next_deadline(edit cluster, 200) is none
+}
+
+test "it stands if the capacity is put back before the next call" {
+  var cluster = usual_start(8)
+  cluster.set_capacity("cpu", 7)
+  cluster.set_capacity("cpu", 8)
+  expect run(edit cluster, 70) == "" and cluster.status("L") == :reserved(at(660))
+}
+
+test "a wait starts at the first call that sees the request, and a stale time ends nothing" {
+  var cluster = three_tenants()
+  fill_with_b(edit cluster)
+  cluster.submit("L", "a", cpu(4), usual)
+  expect run(edit cluster, 100) == ""
+  release(edit cluster, ["b1"])
+  expect run(edit cluster, 159) == "+b9"
+  release(edit cluster, ["b2"])
+  expect run(edit cluster, 160) == "[L@760"
+  expect next_deadline(edit cluster, 0) == at(760)
+}
+
+test "a reservation lapses after a call's revocations, and before its grants" {
+  var cluster = usual_start()
+  cluster.set_minimum("c", cpu(2))
+  cluster.submit("c1", "c", cpu(2))
+  expect run(edit cluster, 640) == "!b9@670" and next_deadline(edit cluster, 640) == at(660)
+  expect run(edit cluster, 670) == "-b9 ]L +c1"
+}
+
+test "a request that fits only when its reservation ends is still granted in its turn" {
+  var cluster = usual_start(2)
+  release(edit cluster, ["b3"])
+  expect run(edit cluster, 660) == "]L +L"
+}
+
+test "the longest patience and term, and the largest amounts, don't overflow" {
+  longest = Duration.from_seconds(Int.max_value())
+  end_of_time = at(0) + longest
+  var cluster = three_tenants(cpu(Amount(Int.max_value())))
+  cluster.submit("b1", "b", cpu(Amount(Int.max_value() - 2)))
+  _ = run(edit cluster)
+  all = cpu(Amount(Int.max_value()))
+  cluster.submit("never", "a", all, Reserve { patience: Patience(longest), term: 1s })
+  cluster.submit("L", "a", all, Reserve { patience: 0s, term: Term(longest) })
+  submit_many(edit cluster, "c", 2, cpu(1))
+  expect cluster.schedule(at(5)).events == [:reserved("L", end_of_time)]
+  expect cluster.withdraw("L")
+  expect cluster.schedule(end_of_time).events == [:granted("c1"), :granted("c2")]
+}
+
+test "a patience can't be negative, and a term has to be above zero" {
+  expect Patience.of(0s) is not none and Patience.of(-1us) is none
+  expect Term.of(1us) is not none and Term.of(0s) is none
 }
