@@ -3,7 +3,17 @@
 // Tenants and resources are numbered from 0, and a tenant is only ever under an earlier one.
 pub data Tenant { parent: Int?, weight: Int, minimum: List<Int> }
 
-pub data Job { id: Int, tenant: Int, demand: List<Int>, deadline: Moment? = none }
+pub data Job {
+  id: Int,
+  tenant: Int,
+  demand: List<Int>,
+  deadline: Moment? = none,
+  wait: Wait? = none,
+}
+
+pub data Wait { patience: Duration, term: Duration, start: Moment? = none }
+
+pub data Reservation { id: Int, demand: List<Int>, end: Moment }
 
 pub data Model {
   capacity: List<Int>,
@@ -11,6 +21,7 @@ pub data Model {
   // Oldest first.
   waiting: List<Job> = [],
   granted: List<Job> = [],
+  reservation: Reservation? = none,
 }
 
 pub fn Model.resources(self) -> List<Int> { List.filled_by(@capacity.size, r => r) }
@@ -55,7 +66,42 @@ fn Model.share(self, tenant: Int) -> Int {
   (shares.max() else 0) / @tenants[tenant].weight
 }
 
-pub fn Model.next_grant(self) -> Job? { @choose(none, @waiting.filter(job => @fits(job))) }
+pub fn Model.next_grant(self) -> Job? {
+  @choose(none, @waiting.filter(job => @fits(job) and not @is_kept_out(job)))
+}
+
+fn Model.is_kept_out(self, job: Job) -> Bool {
+  reserved = @reservation else return false
+  job.id != reserved.id
+    and not @is_claim_below(job, none)
+    and @resources().any(r => job.demand[r] > 0 and @free(r) - job.demand[r] < reserved.demand[r])
+}
+
+fn Model.is_too_large(self, demand: [Int]) -> Bool {
+  @resources().any(r => demand[r] > @capacity[r])
+}
+
+// The job that gets a reservation before the next grant, unless one has lapsed in this call.
+pub fn Model.next_reserved(self, now: Moment) -> Job? {
+  if @reservation is not none or @is_claim_below(try @next_grant(), none) { return none }
+  job = try @choose(none, @waiting.filter(job => {
+    is_overdue =
+      job.wait is some(wait) and wait.start is some(start) and now >= start + wait.patience
+    @fits(job) or (is_overdue and not @is_too_large(job.demand))
+  }))
+
+  if @fits(job) { none } else { job }
+}
+
+pub fn Model.must_lapse(self, now: Moment) -> Bool {
+  @reservation is some(reserved) and (now >= reserved.end or @is_too_large(reserved.demand))
+}
+
+// The job is granted or withdrawn.
+pub fn Model.stop_waiting(edit self, id: Int) {
+  @waiting.retain(job => job.id != id)
+  if @reservation?.id == id { @reservation = none }
+}
 
 fn Model.choose(self, group: Int?, fitting: [Job]) -> Job? {
   members = @members(group)
@@ -174,7 +220,7 @@ pub fn Model.is_needless(self, spared: Job, victims: [Job]) -> Bool {
 pub fn Model.grant_all(edit self) -> List<Job> {
   var started = List<Job>()
   while @next_grant() is some(job) {
-    @waiting.retain(other => other.id != job.id)
+    @stop_waiting(job.id)
     @granted.push(job)
     started.push(job)
   }

@@ -1,7 +1,7 @@
 // Drives a scheduler with random tenants and work, and checks all that it does against the model.
-import fairshare { Amount, Notice, Outcome, Scheduler, Status, Weight }
+import fairshare { Amount, Notice, Outcome, Patience, Reserve, Scheduler, Status, Term, Weight }
 import random
-import ./model { Job, Model, Tenant }
+import ./model { Job, Model, Reservation, Tenant, Wait }
 
 data Setup {
   notice: Notice = 30s,
@@ -9,6 +9,8 @@ data Setup {
   search_limit: Size? = none,
   // Whether each revoked request is submitted again at once, under the same name.
   resubmits: Bool = false,
+  // Whether most requests have a patience.
+  reserves: Bool = false,
 }
 
 type Run {
@@ -109,14 +111,25 @@ fn Run.submit(edit self) {
   divisor = 1 + @rng.below(8)
   for _ in 0..=@rng.below(4) {
     demand = @model.capacity.map(whole => @rng.below(whole.ceil_div(divisor) + 1))
-    @queue(Job { id: @next_id, tenant, demand })
+    @queue(Job { id: @next_id, tenant, demand, wait: @random_wait() })
     @next_id += 1
   }
 }
 
+fn Run.random_wait(edit self) -> Wait? {
+  if not @setup.reserves or @rng.below(3) == 0 { return none }
+  Wait { patience: @rng.below(3) * 10s, term: (1 + @rng.below(8)) * 10s }
+}
+
 fn Run.queue(edit self, job: Job) {
-  @scheduler.submit(job.id, job.tenant, named(job.demand))
-  @model.waiting.push(Job { ..job, deadline: none })
+  reserve =
+    job.wait.map(wait => Reserve { patience: Patience(wait.patience), term: Term(wait.term) })
+  @scheduler.submit(job.id, job.tenant, named(job.demand), reserve)
+  @model.waiting.push(Job {
+    ..job,
+    deadline: none,
+    wait: job.wait.map(wait => Wait { ..wait, start: none }),
+  })
 }
 
 fn Run.submit_name_in_use(edit self) {
@@ -130,7 +143,7 @@ fn Run.finish(edit self) {
   expect @scheduler.release(id) == @model.granted.any(job => job.id == id)
   expect @scheduler.withdraw(id) == @model.waiting.any(job => job.id == id)
   @model.granted.retain(job => job.id != id)
-  @model.waiting.retain(job => job.id != id)
+  @model.stop_waiting(id)
 }
 
 // Asking again changes nothing, or a caller who polls could put a claim off for ever. A search that
@@ -157,12 +170,19 @@ fn Run.resubmit(edit self) {
 }
 
 fn Run.schedule_once(edit self) -> Outcome<Int> {
+  for edit job in @model.waiting {
+    if edit job.wait is some(wait) and wait.start is none { wait.start = @now }
+  }
+
   before = copy @model
-  var revoked = List<Job>(), noticed = List<Int>()
+  var revoked = List<Job>(), noticed = List<Int>(), has_lapsed = false
   outcome = @scheduler.schedule(@now)
   for event in outcome.events {
     match event {
-      :granted(id) => @check_grant(id)
+      :granted(id) => {
+        expect has_lapsed or @model.next_reserved(@now) is none
+        @check_grant(id)
+      }
       :noticed(id, deadline) => {
         expect @grant(id).deadline is none and deadline == @now + @setup.notice
         noticed.push(id)
@@ -173,11 +193,23 @@ fn Run.schedule_once(edit self) -> Outcome<Int> {
         @grant(id).deadline = none
       }
       :revoked(id) => {
-        expect @is_due(@grant(id)) and not noticed.has(id)
+        expect @is_due(@grant(id)) and not noticed.has(id) and not has_lapsed
         revoked.push(@grant(id))
         @model.granted.retain(job => job.id != id)
       }
-      :reserved(id, _) | :lapsed(id) => panic("request {id} has no patience")
+      :reserved(id, end) => {
+        job = @model.next_reserved(@now) else panic("request {id} was reserved for no reason")
+        expect id == job.id and job.wait?.term == end - @now and not has_lapsed
+        @model.reservation = Reservation { id, demand: job.demand, end }
+      }
+      :lapsed(id) => {
+        expect @model.must_lapse(@now) and @model.reservation?.id == id
+        has_lapsed = true
+        @model.reservation = none
+        for edit job in @model.waiting {
+          if job.id == id and edit job.wait is some(wait) { wait.start = @now }
+        }
+      }
     }
   }
 
@@ -190,7 +222,10 @@ fn Run.schedule_once(edit self) -> Outcome<Int> {
   expect @model.may_preempt(@model.under_notice())
   expect @model.next_grant() is none
   expect @model.granted.all(job => not @is_due(job) or noticed.has(job.id))
-  expect outcome.next_deadline == @model.granted.filter_map(job => job.deadline).min()
+  expect has_lapsed == before.must_lapse(@now)
+  var deadlines = @model.granted.filter_map(job => job.deadline)
+  if @model.reservation is some(reserved) { deadlines.push(reserved.end) }
+  expect outcome.next_deadline == deadlines.min()
   expect outcome.blocked.all(id => @model.claims().any(job => job.id == id))
   expect Set.of(outcome.blocked).size == outcome.blocked.size
   if @model.claims() is [job] { @check_room(job, outcome.blocked) }
@@ -201,10 +236,10 @@ fn Run.schedule_once(edit self) -> Outcome<Int> {
 }
 
 fn Run.check_grant(edit self, id: Int) {
-  expect not @model.granted.any(job => @is_due(job))
+  expect not @model.granted.any(job => @is_due(job)) and not @model.must_lapse(@now)
   job = @model.next_grant() else panic("request {id} was granted when nothing was eligible")
   expect id == job.id
-  @model.waiting.retain(other => other.id != id)
+  @model.stop_waiting(id)
   @model.granted.push(job)
 }
 
@@ -297,7 +332,13 @@ fn Run.check_blocked(self, ids: [Int]) {
 
 // A caller who follows the events knows where every request stands.
 fn Run.check_statuses(self) {
-  for job in @model.waiting { expect @scheduler.status(job.id) == :waiting }
+  for job in @model.waiting {
+    expect @scheduler.status(job.id) == match @model.reservation {
+      some(reserved) if reserved.id == job.id => Status.reserved(reserved.end)
+      else => Status.waiting
+    }
+  }
+
   for job in @model.granted {
     expect @scheduler.status(job.id) == match job.deadline {
       some(deadline) => Status.under_notice(deadline)
@@ -332,6 +373,16 @@ test "it keeps them with any notice and search limit, and if revoked work comes 
 test "it keeps them when groups are promised nearly everything" (seed: u64) {
   set_time_limit(120s)
   check_crowded_run(seed)
+}
+
+test "it keeps them when requests have a patience" (seed: u64) {
+  set_time_limit(120s)
+  check_run(seed, Setup { ..random_setup(seed), reserves: true })
+}
+
+test "it keeps them with a patience, when groups are promised nearly everything" (seed: u64) {
+  set_time_limit(120s)
+  check_crowded_run(seed, reserves: true)
 }
 
 // One tenant holds everything, and claims that can all be served come a few at a time.
@@ -371,8 +422,8 @@ test "notices are judged by the order that claims really start in" {
   check_staggered_run(each(2507, 20889))
 }
 
-fn check_crowded_run(seed: u64) {
-  var run = Run.new(seed, random_setup(seed))
+fn check_crowded_run(seed: u64, reserves: Bool = false) {
+  var run = Run.new(seed, Setup { ..random_setup(seed), reserves })
   for _ in 0..3 { run.add_crowding_tenant(none) }
   for _ in 0..4 + run.rng.below(4) {
     run.add_crowding_tenant(run.rng.below(min(run.model.tenants.size, 4)))

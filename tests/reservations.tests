@@ -217,3 +217,18 @@ test "a patience can't be negative, and a term has to be above zero" {
   expect Patience.of(0s) is not none and Patience.of(-1us) is none
   expect Term.of(1us) is not none and Term.of(0s) is none
 }
+
+test "requests that never fit can't take turns to keep the others out" {
+  var cluster = three_tenants()
+  cluster.submit("endless", "b", cpu(1))
+  _ = run(edit cluster)
+  for name in ["L", "M"] {
+    cluster.submit(name, "a", cpu(8), Reserve { patience: 0s, term: 10s })
+  }
+
+  for n in 1..=5 {
+    cluster.submit("b{n}", "b", cpu(1))
+    expect run(edit cluster, 10 * n) == "[L@{10 * n + 10}"
+    expect run(edit cluster, 10 * n + 10) == "]L +b{n}"
+  }
+}
