@@ -1,7 +1,13 @@
 # Notes
 
 ## Open questions about the spec
-None.
+- Rules 6, 10 and 11 can pull apart. A group gives up part of its minimum for a claim, other claims go
+  first and use up the minimum that it rested on, and it's then ordinary work that a reservation may
+  keep out. That's rare: a few in a million small random runs. The grant is still taken on time if a
+  claim that was waiting inside the group is granted in that call. If only claims that the
+  revocations themselves made would be, rule 6 wins: while a reservation stands or a request is
+  overdue, the claim is blocked, as if something else would get the room. Should it be let into the
+  reserved room instead?
 
 ## Rules that must always hold
 1. Nothing is handed out twice: grants, with those under notice, never add up to more than the

@@ -386,7 +386,7 @@ pub fn Scheduler.schedule(edit self, now: Moment) -> Outcome<Request> {
   settlement = @settle_due_notices(now, edit events)
   has_lapsed = @lapse_if_due(now, edit events)
   @grant_waiting(now, may_reserve: not has_lapsed, edit events)
-  if settlement.to_revoke.any(victim => victim.is_transfer() and @waiting.has(victim.request)) {
+  if not settlement.is_honored(@waiting) {
     panic("a group gave up part of its minimum for a claim that wasn't granted")
   }
 

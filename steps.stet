@@ -34,7 +34,9 @@ fn Scheduler.settle_due_notices(
   if due.is_empty() { return transfers.Settlement {} }
 
   // Much may have changed since the notices were given, so only those in a fresh plan are enforced.
-  var settlement = transfers.settle(@tree, @ledger, @waiting, @plan(now).victims, Set.of(due))
+  victims = @plan(now).victims
+  var settlement =
+    transfers.settle(@tree, @ledger, @waiting, victims, Set.of(due), @may_keep_out(now))
 
   // If the clock has gone back, what's put off would keep coming due before these.
   if not settlement.put_off.is_empty() {
@@ -213,6 +215,12 @@ fn Scheduler.is_overdue(self, request: Request, now: Moment) -> Bool {
     and not @is_larger_than_capacity(request)
 }
 
+// Whether a reservation stands, or could begin at this time.
+fn Scheduler.may_keep_out(self, now: Moment) -> Bool {
+  @reservation is not none
+    or @waits.any((request, wait) => wait.is_overdue(now) and not @is_larger_than_capacity(request))
+}
+
 // Begins a reservation. No other function does.
 fn Scheduler.reserve(edit self, request: Request, now: Moment, edit events: List<Event<Request>>) {
   until = now + @waits[request].reserve.term
@@ -324,6 +332,7 @@ fn Scheduler.plan(self, now: Moment, put_off: [Request] = []) -> reclaim.Plan<Re
     notice: @notice,
     retries: @search_limit,
     repeaters: @history.repeaters(@ledger.held),
+    may_keep_out: @may_keep_out(now),
   }
 
   // Without the grants that it left out, the last plan might not come out the same. But it's only

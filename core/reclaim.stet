@@ -67,6 +67,8 @@ pub data Brief<Id: Key + Copy + Owned> {
   // The tenants that may not take a grant for one resource, since they'd be going round in a
   // circle.
   repeaters: Set<Size>,
+  // Whether a reservation stands or could begin.
+  may_keep_out: Bool,
 }
 
 pub fn plan<Id: Key + Copy + Owned>(

@@ -4,13 +4,18 @@
 // aside for that claim, since grants go in order of share. So a transfer is rehearsed, and goes
 // ahead only if its claim would be granted in the same call. If one wouldn't, it waits, and so do
 // those behind it.
+//
+// Rarely, the claims that go first use up the minimum that a claim rested on, and it's then granted
+// as ordinary work. A reservation could keep that out. So if there may be one, the transfer also
+// needs a *stand-in*: a claim from inside the same group that is granted while it's still a claim.
 import ./amounts
+import ./claims { is_claim_below }
 import ./ledger { Ledger }
 import ./limits { Cutback, Limits }
 import ./queue { Queue }
 import ./reclaim { Brief, Plan, Victim }
 import ./tree { Tree, root }
-import ./usage { Work }
+import ./usage { Usage, Work }
 
 // Returns a plan whose transfers would all reach their claims, if its victims went together.
 pub fn plan<Id: Key + Copy + Owned>(
@@ -28,7 +33,8 @@ pub fn plan<Id: Key + Copy + Owned>(
   loop {
     proposed = reclaim.plan(tree, ledger, waiting, brief, ends)
     victims = proposed.victims
-    missed = first_missed_claim(tree, ledger, waiting, victims) else return proposed
+    missed =
+      rehearse(tree, ledger, waiting, victims, brief.may_keep_out).missed else return proposed
     first = first_taken_for(missed, victims)
 
     // A grant that's taken for one resource may give its holder a claim that gets the room first.
@@ -56,6 +62,17 @@ pub data Settlement<Id: Key + Copy + Owned> {
   // The transfers that have to wait. Their notices are to start again together, or they might go on
   // coming due one at a time for ever.
   put_off: List<Id> = [],
+  // By group. It's empty unless a reservation could keep a request out.
+  stand_ins: Map<Size, Id> = Map(),
+}
+
+// Whether each transfer's claim, or a stand-in for it, has been granted. `left` is what's waiting.
+pub fn Settlement.is_honored(self, left: Map<Id, Work>) -> Bool {
+  @to_revoke.all(victim => {
+    not victim.is_transfer()
+      or not left.has(victim.request)
+      or (@stand_ins.get(victim.group) is some(other) and not left.has(other))
+  })
 }
 
 pub fn settle<Id: Key + Copy + Owned>(
@@ -64,6 +81,7 @@ pub fn settle<Id: Key + Copy + Owned>(
   waiting: Map<Id, Work>,
   victims: [Victim<Id>],
   due: Set<Id>,
+  may_keep_out: Bool,
 ) -> Settlement<Id> {
   proved require every _, work in waiting { work.is_in(tree) }
   claim every victim in result.to_revoke { victims.has(victim) }
@@ -76,42 +94,65 @@ pub fn settle<Id: Key + Copy + Owned>(
 
     is_put_off = Set.of(put_off)
     to_revoke = victims.filter(victim => due.has(victim.grant) and not is_put_off.has(victim.grant))
-    missed = first_missed_claim(tree, ledger, waiting, to_revoke)
-      else return Settlement { to_revoke, put_off }
+    rehearsal = rehearse(tree, ledger, waiting, to_revoke, may_keep_out)
+    missed = rehearsal.missed
+      else return Settlement { to_revoke, put_off, stand_ins: rehearsal.stand_ins }
 
     cutback.cut_to(first_taken_for(missed, victims))
   }
 }
 
-// Returns the first claim that one of these victims is a transfer for, and that would be left
-// waiting if they were revoked and all that's eligible were then granted.
-fn first_missed_claim<Id: Key + Copy + Owned>(
+// `missed` is the first claim that a victim is a transfer for, and that would be left waiting or
+// lacks the stand-in that it needs.
+data Rehearsal<Id: Key + Copy + Owned> { missed: Id? = none, stand_ins: Map<Size, Id> = Map() }
+
+// Sees what would happen if these victims were revoked, and all that's eligible were then granted
+// with no room reserved.
+fn rehearse<Id: Key + Copy + Owned>(
   tree: Tree,
   ledger: Ledger<Id>,
   waiting: Map<Id, Work>,
   victims: [Victim<Id>],
-) -> Id? {
+  may_keep_out: Bool,
+) -> Rehearsal<Id> {
   proved require every _, work in waiting { work.is_in(tree) }
 
-  if not victims.any(victim => victim.is_transfer()) { return none }
+  if not victims.any(victim => victim.is_transfer()) { return Rehearsal {} }
   var held = copy ledger.held
   for victim in victims { usage.subtract(edit held, ledger.grants[victim.grant].work) }
 
   requests = waiting.values()
-  var queue = Queue.new(tree, requests, held)
+  var queue = Queue.new(tree, requests, held), stand_ins = Map<Size, Id>()
   while queue.next(held) is some(turn) {
     if amounts.shortage(requests[turn.at].demand, held[root], tree.capacity()) is none {
       usage.add(edit held, requests[turn.at])
       queue.serve(turn, held)
+      if not may_keep_out or turn.guarantor == root { continue }
+      for group in groups_claimed_in(requests[turn.at], ledger.held, tree) {
+        stand_ins.put(group, waiting.key_at(turn.at))
+      }
     }
   }
 
   for victim in victims {
     at = waiting.position(victim.request) else panic("each victim is for a claim that's waiting")
-    if victim.is_transfer() and not queue.backlog.is_served[at] { return victim.request }
+    is_served = queue.backlog.is_served[at] and (not may_keep_out or stand_ins.has(victim.group))
+    if victim.is_transfer() and not is_served { return Rehearsal { missed: victim.request } }
   }
 
-  none
+  Rehearsal { stand_ins }
+}
+
+// The groups that this work is a claim from inside.
+fn groups_claimed_in(work: Work, held: Usage, tree: Tree) -> [Size] {
+  claim every group in result { is_claim_below(work, group, held, tree) }
+
+  nodes = work.lineage.nodes
+  deepest = nodes.find_last_where(node => {
+    amounts.shortage(work.demand, held[node], tree.nodes[node].minimum) is none
+  })
+
+  nodes[..deepest else 0]
 }
 
 fn first_taken_for<Id: Key + Copy + Owned>(request: Id, victims: [Victim<Id>]) -> Int {

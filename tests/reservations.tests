@@ -1,6 +1,6 @@
 // Room that's gathered for a request that keeps being passed over.
 import fairshare { Amount, Patience, Reserve, Term }
-import ./helpers { Cluster, at, cpu, run, submit_many }
+import ./helpers { Cluster, at, both, cpu, run, submit_many }
 
 const usual = Reserve { patience: 60s, term: 600s }
 
@@ -231,4 +231,63 @@ test "requests that never fit can't take turns to keep the others out" {
     expect run(edit cluster, 10 * n) == "[L@{10 * n + 10}"
     expect run(edit cluster, 10 * n + 10) == "]L +b{n}"
   }
+}
+
+// b's grant can only be taken for a2, which is short of memory. But a1 is older and gets the room
+// first, which leaves a2 beyond every minimum.
+test "a group's claim is served on time, even if the one behind it is then kept out" {
+  var cluster = Cluster.new(both(12, 5), 30s)
+  cluster.add_tenant("group", minimum: both(9, 3))
+  cluster.add_tenant("a", parent: "group", minimum: both(5, 2))
+  cluster.add_tenant("b", parent: "group", minimum: cpu(1))
+  cluster.add_tenant("c", parent: "group", minimum: cpu(2))
+  cluster.add_tenant("outsider")
+  cluster.submit("b1", "b", both(9, 3))
+  cluster.submit("c1", "c", both(3, 0))
+  cluster.submit("c2", "c", both(0, 1))
+  _ = run(edit cluster)
+  reserve = each(none, some(Reserve { patience: 0s, term: 600s }))
+  cluster.submit("L", "outsider", cpu(12), reserve)
+  cluster.submit("a1", "a", both(3, 1))
+  cluster.submit("a2", "a", both(2, 2))
+  expect run(edit cluster) == "!b1@30 ?a1"
+  expect run(edit cluster, 30) == if reserve is none { "-b1 +a1 +a2" } else { "-b1 +a1 [L@630" }
+}
+
+// a2 is the group's only claim. But losing `mixed` makes a1 a claim, which leaves a2 beyond every
+// minimum.
+fn with_a_claim_that_is_displaced(reserve: Reserve?) -> Cluster {
+  var cluster = Cluster.new(both(8, 1), 30s)
+  cluster.add_tenant("group", minimum: cpu(4))
+  cluster.add_tenant("a", parent: "group", minimum: cpu(4))
+  cluster.add_tenant("b", parent: "group")
+  cluster.add_tenant("c", minimum: both(0, 1))
+  cluster.add_tenant("outsider")
+  cluster.submit("mixed", "a", both(1, 1))
+  cluster.submit("b1", "b", cpu(7))
+  _ = run(edit cluster)
+  cluster.submit("L", "outsider", cpu(8), reserve)
+  cluster.submit("a1", "a", cpu(4))
+  cluster.submit("a2", "a", cpu(3))
+  cluster.submit("c1", "c", both(0, 1))
+  cluster
+}
+
+test "a group gives up nothing in a call in which all its claims might be kept out" {
+  var cluster = with_a_claim_that_is_displaced(Reserve { patience: 0s, term: 600s })
+  expect run(edit cluster) == "!mixed@30 ?a2"
+  expect run(edit cluster, 30) == "-mixed +c1 !b1@60"
+  expect run(edit cluster, 60) == "-b1 +a1 [L@660"
+}
+
+test "it does give it up for such a claim if no request is overdue" {
+  var cluster = with_a_claim_that_is_displaced(each(none, some(usual)))
+  expect run(edit cluster) == "!mixed@30 !b1@30"
+  expect run(edit cluster, 30) == "-mixed -b1 +a1 +c1 +a2"
+}
+
+test "the group's grant is spared if a request has become overdue by the deadline" {
+  var cluster = with_a_claim_that_is_displaced(Reserve { patience: 30s, term: 600s })
+  expect run(edit cluster) == "!mixed@30 !b1@30"
+  expect run(edit cluster, 30) == "-mixed ~b1 +c1 !b1@60"
 }
