@@ -1,5 +1,5 @@
 // Times the scheduler on a large cluster. Its argument is the number of requests in each wave.
-import fairshare { Amount, Scheduler, Weight }
+import fairshare { Amount, Reserve, Scheduler, Weight }
 import random
 
 type Cluster = Scheduler<Int, Text, Int>
@@ -27,11 +27,18 @@ fn of_each(amount: Amount) -> List<(Text, Amount)> {
 }
 
 // Submits `count` requests for the teams in a range, each of up to `largest` of every resource.
-fn submit_wave(edit cluster: Cluster, first: Int, count: Int, teams: (Int, Int), largest: Int) {
+fn submit_wave(
+  edit cluster: Cluster,
+  first: Int,
+  count: Int,
+  teams: (Int, Int),
+  largest: Int,
+  reserve: Reserve? = none,
+) {
   var rng = random.new(1)
   for request in first..first + count {
     demand = ["cpu", "memory", "disk"].map(name => (copy name, Amount(1 + rng.below(largest))))
-    cluster.submit(request, teams.0 + rng.below(teams.1 - teams.0), demand)
+    cluster.submit(request, teams.0 + rng.below(teams.1 - teams.0), demand, reserve)
   }
 }
 
@@ -115,4 +122,27 @@ fn main() {
   _ = cluster.schedule(Moment.epoch())
   for n in 0..count { cluster.submit(2 * count + n, 1, [("cpu", 1), ("disk", 1)]) }
   time(edit cluster, "grants of another resource are in the way", 1)
+
+  time_large_requests(count, "no patience", none)
+  time_large_requests(count, "with a patience", Reserve { patience: 10s, term: 10s })
+}
+
+// Half of the teams wait with requests that are too large for the room that's left, and the others
+// have small ones that fit.
+fn time_large_requests(count: Int, label: Str, reserve: Reserve?) {
+  teams = departments * teams_each
+  var cluster = Cluster.new(of_each(Amount(count)), 30s)
+  for team in 0..teams { cluster.add_tenant(team) }
+  cluster.submit(-1, teams - 1, of_each(Amount(count / 4)))
+  _ = cluster.schedule(Moment.epoch())
+  for n in 0..count {
+    cluster.submit(n, n % (teams / 2), of_each(Amount(count * 4 / 5)), reserve)
+  }
+
+  time(edit cluster, "{label}, nothing fits", 1)
+  submit_wave(edit cluster, count, count / 2, (teams / 2, teams), 1, reserve)
+  time(edit cluster, "{label}, small requests come", 2)
+  submit_wave(edit cluster, 2 * count, count / 2, (teams / 2, teams), 1, reserve)
+  time(edit cluster, "{label}, more come 10 s later", 12)
+  time(edit cluster, "{label}, another 10 s pass", 22)
 }

@@ -20,4 +20,12 @@ a borrower is within its minimum of memory: 100000 events, 0 blocked
 every claim is blocked: 0 events, 100000 blocked
 one small grant is in the way: 200000 events, 0 blocked
 grants of another resource are in the way: 200000 events, 0 blocked
+no patience, nothing fits: 0 events, 0 blocked
+no patience, small requests come: 50000 events, 0 blocked
+no patience, more come 10 s later: 25000 events, 0 blocked
+no patience, another 10 s pass: 0 events, 0 blocked
+with a patience, nothing fits: 0 events, 0 blocked
+with a patience, small requests come: 50000 events, 0 blocked
+with a patience, more come 10 s later: 1 events, 0 blocked
+with a patience, another 10 s pass: 25001 events, 0 blocked
 END
