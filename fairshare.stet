@@ -12,7 +12,7 @@ import ./core/ledger { Grant, Ledger }
 import ./core/order
 import ./core/queue { Queue }
 import ./core/reclaim { Victim }
-import ./core/reservations { Reservation, Wait }
+import ./core/reservations { Reservations }
 import ./core/share
 import ./core/transfers
 import ./core/tree { Overpromised, Tree, root }
@@ -104,9 +104,7 @@ pub type Scheduler<Tenant: Key + Copy + Owned, Resource: Key + Copy + Owned, Req
   tree: Tree,
   ledger: Ledger<Request>,
   waiting: Map<Request, Work> = Map(),
-  // Just the waiting requests that have a patience.
-  waits: Map<Request, Wait> = Map(),
-  reservation: Reservation<Request>? = none,
+  reservations: Reservations<Request> = Reservations.empty(),
   submitted: Size = 0,
   notice: Notice,
   search_limit: Size,
@@ -289,7 +287,7 @@ pub fn Scheduler.submit(
     if amount > @tree.capacity()[r] { fail :larger_than_capacity(@resources.key_at(r)) }
   }
 
-  if reserve is some(asked) { @waits.put(request, Wait { reserve: asked }) }
+  if reserve is some(asked) { @reservations.add(request, asked) }
   @waiting.put(request, work)
   @submitted += 1
 }
@@ -303,8 +301,8 @@ pub fn Scheduler.withdraw(edit self, request: Request) -> Bool {
     other == request or @status(other) == (old self).status(other)
   }
 
-  @end_wait(request)
   work = @waiting.swap_remove(request) else return false
+  @reservations.remove(request)
   @history.forget(work)
   true
 }
@@ -382,7 +380,7 @@ pub fn Scheduler.schedule(edit self, now: Moment) -> Outcome<Request> {
 
   proof claims.only_groups_have_claims_below(@waiting.values(), @ledger.held, @tree)
   var events = List<Event<Request>>()
-  @start_waits(now)
+  @reservations.start_waits(now)
   settlement = @settle_due_notices(now, edit events)
   has_lapsed = @lapse_if_due(now, edit events)
   @grant_waiting(now, may_reserve: not has_lapsed, edit events)
@@ -403,7 +401,7 @@ pub fn Scheduler.schedule(edit self, now: Moment) -> Outcome<Request> {
 
 // Returns none for a request that was never made, or is over.
 pub fn Scheduler.status(self, request: Request) -> Status? {
-  if @reservation is some(standing) and standing.request == request {
+  if @reservations.standing is some(standing) and standing.request == request {
     return :reserved(standing.until)
   }
 
@@ -441,7 +439,7 @@ fn Scheduler.deadline_of(self, request: Request) -> Moment? {
 }
 
 fn Scheduler.next_deadline(self) -> Moment? {
-  until = @reservation?.until else return @next_revocation()
+  until = @reservations.standing?.until else return @next_revocation()
   if @next_revocation() is some(deadline) { min(deadline, until) } else { until }
 }
 
@@ -459,13 +457,6 @@ fn Scheduler.next_revocation(self) -> Moment? {
 
   if @victims.is_empty() { return none }
   @ledger.grants.filter_map((_, grant) => grant.noticed_at.map(start => start + @notice)).min()
-}
-
-// Forgets a request's patience, and ends its reservation if it has one.
-fn Scheduler.end_wait(edit self, request: Request) {
-  if @waits.is_empty() { return }
-  if @reservation is some(standing) and standing.request == request { @reservation = none }
-  @waits.swap_remove(request)
 }
 
 fn Scheduler.has_own_work(self, node: Size) -> Bool {

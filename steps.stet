@@ -2,12 +2,6 @@
 
 part of fairshare
 
-fn Scheduler.start_waits(edit self, now: Moment) {
-  for _, edit wait in @waits {
-    if wait.since is none { wait.since = now }
-  }
-}
-
 fn Scheduler.settle_due_notices(
   edit self,
   now: Moment,
@@ -134,10 +128,9 @@ fn Scheduler.revoke_if_due(
 
 // Returns whether a reservation lapsed.
 fn Scheduler.lapse_if_due(edit self, now: Moment, edit events: List<Event<Request>>) -> Bool {
-  standing = @reservation else return false
+  standing = @reservations.standing else return false
   if now < standing.until and not @is_larger_than_capacity(standing.request) { return false }
-  @waits[standing.request].since = now
-  @reservation = none
+  @reservations.lapse(now)
   events.push(:lapsed(standing.request))
   true
 }
@@ -162,13 +155,14 @@ fn Scheduler.grant_waiting(
   works = @waiting.values()
   tree = copy @tree
   var queue = Queue.new(tree, works, @ledger.held)
-  if @reservation is some(standing) {
+  if @reservations.standing is some(standing) {
     at = @waiting.position(standing.request) else panic("a reserved request is waiting")
     queue.reserve(Size(at), @ledger.held)
   }
 
   // The first overdue request whose turn came when it didn't fit.
   var passed_over: Size? = none
+  is_watching = may_reserve and not @reservations.waits.is_empty()
   loop {
     invariant @is_told_by(events, old self, old events)
     invariant revocations(events) == revocations(old events)
@@ -181,7 +175,7 @@ fn Scheduler.grant_waiting(
 
     proof same_work_is_eligible(self, queue.backlog, requests)
     turn = queue.next(@ledger.held) else return
-    if may_reserve and not @waits.is_empty() and @reservation is none and turn.guarantor == root {
+    if is_watching and @reservations.standing is none and turn.guarantor == root {
       if not @fits(works[turn.at]) {
         if passed_over is none and @is_overdue(requests[turn.at], now) { passed_over = turn.at }
       } else if passed_over.take() is some(at) {
@@ -210,21 +204,22 @@ fn Scheduler.is_larger_than_capacity(self, request: Request) -> Bool {
 
 // One that's larger than the capacity doesn't count.
 fn Scheduler.is_overdue(self, request: Request, now: Moment) -> Bool {
-  @waits.get(request) is some(wait)
+  @reservations.waits.get(request) is some(wait)
     and wait.is_overdue(now)
     and not @is_larger_than_capacity(request)
 }
 
 // Whether a reservation stands, or could begin at this time.
 fn Scheduler.may_keep_out(self, now: Moment) -> Bool {
-  @reservation is not none
-    or @waits.any((request, wait) => wait.is_overdue(now) and not @is_larger_than_capacity(request))
+  @reservations.standing is not none
+    or @reservations.waits.any(
+      (request, wait) => wait.is_overdue(now) and not @is_larger_than_capacity(request)
+    )
 }
 
 // Begins a reservation. No other function does.
 fn Scheduler.reserve(edit self, request: Request, now: Moment, edit events: List<Event<Request>>) {
-  until = now + @waits[request].reserve.term
-  @reservation = Reservation { request, until }
+  until = @reservations.begin(request, now)
   events.push(:reserved(request, until))
 }
 
@@ -253,7 +248,7 @@ fn Scheduler.grant(
   claim @is_told_by(events, old self, old events)
 
   if not @ledger.grant(request, work, @tree.capacity()) { return false }
-  @end_wait(request)
+  @reservations.remove(request)
   @waiting.swap_remove(request)
   events.push(:granted(request))
   true

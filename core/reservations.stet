@@ -1,4 +1,4 @@
-// When a request that keeps being passed over may have room reserved for it.
+// How long requests with a patience have waited, and which of them has room reserved for it.
 
 // How long a request waits before it's overdue.
 pub type Patience = Duration where it >= 0s
@@ -20,3 +20,40 @@ pub fn Wait.is_overdue(self, now: Moment) -> Bool {
 }
 
 pub data Reservation<Id: Key + Copy + Owned> { request: Id, until: Moment }
+
+pub type Reservations<Id: Key + Copy + Owned> {
+  // Just the waiting requests that have a patience.
+  pub readonly waits: Map<Id, Wait> = Map(),
+  pub readonly standing: Reservation<Id>? = none,
+}
+  claim if @standing is some(reservation) { @waits.has(reservation.request) }
+
+pub fn Reservations.empty() -> Reservations<Id> { Reservations {} }
+
+pub fn Reservations.add(edit self, request: Id, reserve: Reserve) {
+  @waits.put(request, Wait { reserve })
+}
+
+// Forgets a request that's no longer waiting, and ends its reservation if it has one.
+pub fn Reservations.remove(edit self, request: Id) {
+  if @waits.is_empty() { return }
+  if @standing?.request == request { @standing = none }
+  @waits.swap_remove(request)
+}
+
+pub fn Reservations.start_waits(edit self, now: Moment) {
+  for _, edit wait in @waits {
+    if wait.since is none { wait.since = now }
+  }
+}
+
+// Returns when the reservation ends.
+pub fn Reservations.begin(edit self, request: Id, now: Moment) -> Moment {
+  until = now + @waits[request].reserve.term
+  @standing = Reservation { request, until }
+  until
+}
+
+pub fn Reservations.lapse(edit self, now: Moment) {
+  if @standing.take() is some(reservation) { @waits[reservation.request].since = now }
+}
