@@ -151,6 +151,8 @@ pub type Scheduler<Tenant: Key + Copy + Owned, Resource: Key + Copy + Owned, Req
   claim every request, grant in @ledger.grants { grant.noticed_at is none or @victims.has(request) }
   // A name stands for one request at a time.
   claim every request, _ in @waiting { not @ledger.grants.has(request) }
+  // A patience or a reservation never outlasts its request's time in the queue.
+  claim every request, _ in @reservations.waits { @waiting.has(request) }
 
 // If the first choice of grants to preempt doesn't make room for a claim, other combinations are
 // tried. `search_limit` is how many more looks at a grant that may take, for all claims together.
@@ -326,7 +328,8 @@ pub fn Scheduler.schedule(edit self, now: Moment) -> Outcome<Request> {
   // Every grant goes through `Scheduler.grant`, which requires that it's that request's turn.
   claim never uses Ledger.grant except [Scheduler.grant]
 
-  // A request is left waiting only if it doesn't fit, or a claim shuts it out.
+  // A request is left waiting only if it doesn't fit, a claim shuts it out, or it isn't a claim and
+  // would take reserved room.
   claim @has_nothing_eligible()
 
   // The events tell each request's whole story, in order.
@@ -361,17 +364,19 @@ pub fn Scheduler.schedule(edit self, now: Moment) -> Outcome<Request> {
 
   // Nothing is revoked or left under notice unless a claim is waiting.
   claim (old self).has_claim_below(root) or revocations(result.events).is_empty()
-  claim @has_claim_below(root) or result.next_deadline is none
+  claim @has_claim_below(root)
+    or every request: Request { @status(request) is not some(:under_notice(_)) }
 
-  // `next_deadline` is the earliest deadline that stands.
+  // `next_deadline` is the earliest of the notices' deadlines and the reservation's end.
   claim every request: Request {
-    if @status(request) is some(:under_notice(deadline)) {
+    if @status(request) is some(:under_notice(deadline) | :reserved(deadline)) {
       result.next_deadline is some(next) and next <= deadline
     }
   }
 
   claim if result.next_deadline is some(next) {
-    any request in @victims { @status(request) == :under_notice(next) }
+    (@reservations.standing is some(standing) and @status(standing.request) == :reserved(next))
+      or any request in @victims { @status(request) == :under_notice(next) }
   }
 
   claim only_due_are_gone(old @ledger.grants, @ledger.grants, now, @notice)
@@ -389,6 +394,7 @@ pub fn Scheduler.schedule(edit self, now: Moment) -> Outcome<Request> {
   }
 
   proof victims_have_claims(old self, settlement.to_revoke)
+  proof honored_means_served(old self, settlement, @waiting)
   prove (old self).minimums_survive(events, @waiting)
   proof planned_means_borrowed(old self, settlement.to_revoke, revocations(events), @waiting)
   prove no_new_notices(old @ledger.grants, @ledger.grants)
@@ -439,6 +445,17 @@ fn Scheduler.deadline_of(self, request: Request) -> Moment? {
 }
 
 fn Scheduler.next_deadline(self) -> Moment? {
+  claim if result is some(next) {
+    (@reservations.standing is some(standing) and @status(standing.request) == :reserved(next))
+      or any request in @victims { @status(request) == :under_notice(next) }
+  }
+
+  claim every request: Request {
+    if @status(request) is some(:under_notice(deadline) | :reserved(deadline)) {
+      result is some(next) and next <= deadline
+    }
+  }
+
   until = @reservations.standing?.until else return @next_revocation()
   if @next_revocation() is some(deadline) { min(deadline, until) } else { until }
 }

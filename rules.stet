@@ -133,13 +133,36 @@ spec fn Scheduler.lets_in(self, work: Work) -> Bool {
   }
 }
 
-// It fits in what's free, and no claim shuts it out.
-spec fn Scheduler.is_eligible(self, work: Work) -> Bool {
-  claims.is_within(work, root, @ledger.held, @tree) and @lets_in(work)
+// It isn't a claim, and would take room that's reserved for another request.
+spec fn Scheduler.keeps_out(self, request: Request, work: Work) -> Bool {
+  @reservations.standing is some(standing)
+    and standing.request != request
+    and @waiting.get(standing.request) is some(reserved)
+    and not claims.may_pass(work, reserved, @ledger.held, @tree)
+}
+
+// It fits in what's free, no claim shuts it out, and no reservation keeps it out.
+spec fn Scheduler.is_eligible(self, request: Request, work: Work) -> Bool {
+  claims.is_within(work, root, @ledger.held, @tree)
+    and @lets_in(work)
+    and not @keeps_out(request, work)
+}
+
+spec fn Scheduler.exceeds_capacity(self, work: Work) -> Bool {
+  any r, amount in work.demand { amount > @tree.minimum_of(root, r) }
+}
+
+// It has waited for its whole patience and doesn't fit, but it isn't larger than the capacity.
+spec fn Scheduler.needs_room(self, request: Request, now: Moment) -> Bool {
+  @waiting.get(request) is some(work)
+    and @reservations.waits.get(request) is some(wait)
+    and wait.is_overdue(now)
+    and not claims.is_within(work, root, @ledger.held, @tree)
+    and not @exceeds_capacity(work)
 }
 
 spec fn Scheduler.has_nothing_eligible(self) -> Bool {
-  every _, work in @waiting { not @is_eligible(work) }
+  every request, work in @waiting { not @is_eligible(request, work) }
 }
 
 // How much of resource r these events take from a tenant or a group. Later grants don't make up for

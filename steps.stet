@@ -21,6 +21,8 @@ fn Scheduler.settle_due_notices(
     victim.is_for_a_claim(@waiting, old @ledger.held, @tree)
   }
 
+  claim transfers.are_claims(result.stand_ins, @waiting, old @ledger.held, @tree)
+
   due = @victims.filter(request => {
     @ledger.grants.get(request) is some(grant) and grant.is_due(now, @notice)
   })
@@ -128,6 +130,10 @@ fn Scheduler.revoke_if_due(
 
 // Returns whether a reservation lapsed.
 fn Scheduler.lapse_if_due(edit self, now: Moment, edit events: List<Event<Request>>) -> Bool {
+  claim @is_told_by(events, old self, old events)
+  claim revocations(events) == revocations(old events)
+  claim if revocations_come_first(old events) { revocations_come_first(events) }
+
   standing = @reservations.standing else return false
   if now < standing.until and not @is_larger_than_capacity(standing.request) { return false }
   @reservations.lapse(now)
@@ -172,33 +178,52 @@ fn Scheduler.grant_waiting(
     invariant @has_only_granted_since(old self) and @only_claims_overtook(old self)
     invariant queue.is_ready(@ledger.held) and @is_mirrored_by(queue.backlog, requests)
     invariant identical(queue.backlog.works, works)
+    invariant @is_reserved_for(queue.backlog.reserved, requests)
+    invariant if passed_over is some(at) {
+      is_watching
+        and @reservations.standing is none
+        and not @has_claim_below(root)
+        and requests.get(at) is some(request)
+        and @needs_room(request, now)
+    }
 
     proof same_work_is_eligible(self, queue.backlog, requests)
     turn = queue.next(@ledger.held) else return
+    spec before = self
+    spec offered = queue.backlog
     if is_watching and @reservations.standing is none and turn.guarantor == root {
       if not @fits(works[turn.at]) {
         if passed_over is none and @is_overdue(requests[turn.at], now) { passed_over = turn.at }
       } else if passed_over.take() is some(at) {
         @reserve(requests[at], now, edit events)
         queue.reserve(at, @ledger.held)
+        proof reserving_keeps_mirror(before, self, offered, queue.backlog, requests)
         continue
       }
     }
 
-    spec before = self
     if @grant(requests[turn.at], works[turn.at], edit events) {
       queue.serve(turn, @ledger.held)
       proof one_more_grant(old self, before, self, requests[turn.at])
-      if queue.backlog.reserved == turn.at { queue.reserve(none, @ledger.held) }
+      spec served = queue.backlog
+      proof granting_keeps_mirror(before, self, offered, served, requests, turn.at)
+      if queue.backlog.reserved == turn.at {
+        queue.reserve(none, @ledger.held)
+        proof reserving_keeps_mirror(self, self, served, queue.backlog, requests)
+      }
     }
   }
 }
 
 fn Scheduler.fits(self, work: Work) -> Bool {
+  claim result == claims.is_within(work, root, @ledger.held, @tree)
+
   amounts.shortage(work.demand, @ledger.held[root], @tree.capacity()) is none
 }
 
 fn Scheduler.is_larger_than_capacity(self, request: Request) -> Bool {
+  claim @waiting.get(request) is some(work) and result == @exceeds_capacity(work)
+
   any r, amount in @waiting[request].demand { amount > @tree.capacity()[r] }
 }
 
@@ -219,6 +244,17 @@ fn Scheduler.may_keep_out(self, now: Moment) -> Bool {
 
 // Begins a reservation. No other function does.
 fn Scheduler.reserve(edit self, request: Request, now: Moment, edit events: List<Event<Request>>) {
+  proved require @reservations.standing is none and @needs_room(request, now)
+
+  // Something that isn't a claim was about to pass the request.
+  proved require not @has_claim_below(root) and not @has_nothing_eligible()
+
+  claim @has_same_work_as(old self) and identical(@reservations.waits, old @reservations.waits)
+  claim @status(request) == :reserved(now + @reservations.waits[request].reserve.term)
+  claim @is_told_by(events, old self, old events)
+  claim revocations(events) == revocations(old events)
+  claim if revocations_come_first(old events) { revocations_come_first(events) }
+
   until = @reservations.begin(request, now)
   events.push(:reserved(request, until))
 }
@@ -235,13 +271,23 @@ fn Scheduler.grant(
   // Nobody gets ahead of a claim without one.
   proved require @lets_in(work)
 
+  // Only a claim takes room that's reserved for another request.
+  proved require not @keeps_out(request, work)
+
   // At each level, no eligible tenant has a smaller weighted dominant share.
-  proved require every _, other in @waiting {
-    if @is_eligible(other) { order.goes_first(work, other, @ledger.held, @tree) }
+  proved require every id, other in @waiting {
+    if @is_eligible(id, other) { order.goes_first(work, other, @ledger.held, @tree) }
   }
 
   claim result == claims.is_within(work, root, old @ledger.held, @tree)
   claim if result { @has_granted(request, old self) } else { identical(self, old self) }
+  claim @reservations.standing
+    == if result and (old @reservations.standing)?.request == request {
+      none
+    } else {
+      old @reservations.standing
+    }
+
   claim every id, _ in old @ledger.grants { @ledger.grants.has(id) }
   claim no_new_notices(old @ledger.grants, @ledger.grants)
   claim revocations(events) == revocations(old events) and @notice == old @notice

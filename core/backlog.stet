@@ -9,7 +9,7 @@
 part proofs/backlog
 
 import ./amounts
-import ./claims { is_claim_below, is_within }
+import ./claims { is_claim_below, is_within, may_pass }
 import ./tree { Tree, root }
 import ./usage { Usage, Work }
 
@@ -31,6 +31,7 @@ pub type Backlog {
 }
   claim @is_served.size == @works.size and every work in @works { work.is_in(@tree) }
   claim are_items_of(@items, @tree, @works)
+  claim if @reserved is some(at) { at < @works.size }
   claim @first_claim.size == @items.size
     and @claiming_members.size == @items.size
     and @claimants.size == @items.size
@@ -65,8 +66,15 @@ pub spec fn Backlog.is_let_in(self, at: Int) -> Bool {
   }
 }
 
+pub spec fn Backlog.is_kept_out(self, at: Int) -> Bool {
+  @reserved is some(reserved)
+    and reserved != at
+    and @works.get(at) is some(work)
+    and not may_pass(work, @works[reserved], @held, @tree)
+}
+
 pub spec fn Backlog.is_eligible(self, at: Int) -> Bool {
-  @is_let_in(at) and is_within(@works[at], root, @held, @tree)
+  @is_let_in(at) and is_within(@works[at], root, @held, @tree) and not @is_kept_out(at)
 }
 
 // The cursors and the counts are right. That stays so as long as usage only grows by what's served.
@@ -80,7 +88,7 @@ pub spec fn Backlog.is_current(self) -> Bool {
 pub fn Backlog.new(tree: Tree, works: [Work], held: Usage) -> Backlog {
   proved require every work in works { work.is_in(tree) }
   claim identical(result.tree, tree) and identical(result.works, works) and result.held == held
-  claim every is_served in result.is_served { not is_served }
+  claim result.reserved is none and every is_served in result.is_served { not is_served }
   claim if usage.covers(held, tree) { result.is_current() }
 
   var backlog = Backlog {
@@ -155,7 +163,7 @@ pub fn Backlog.has_turn(self, member: Size, group: Size) -> Bool {
 pub fn Backlog.guarantor(self, at: Size, held: Usage) -> Size? {
   claim if result is some(node) { @works[at].is_under(node) }
   claim if @is_current() and @held == held and not @is_served[at] {
-    (result is not none) == @is_let_in(at)
+    (result is not none) == @is_let_in(at) and (result == root) != @has_claim_below(root)
   }
 
   proof if @is_current() { contested_means_claimed(self) }
@@ -172,10 +180,22 @@ pub fn Backlog.guarantor(self, at: Size, held: Usage) -> Size? {
   if node == root or @is_claim(at, node, held) { node } else { none }
 }
 
-pub fn Backlog.reserve(edit self, at: Size?) { @reserved = at }
+pub fn Backlog.reserve(edit self, at: Size?) {
+  require if at is some(position) { position < @works.size }
+  claim if (old self).is_current() { @is_current() }
+
+  @reserved = at
+}
 
 // Whether this work would take some of the room that's reserved for other work.
 pub fn Backlog.takes_reserved_room(self, at: Size, held: Usage) -> Bool {
+  proved require at < @works.size
+  claim if @held == held
+      and usage.covers(held, @tree)
+      and not is_claim_below(@works[at], root, held, @tree) {
+    result == @is_kept_out(at)
+  }
+
   reserved = @reserved else return false
   at != reserved and any r, amount in @works[at].demand {
     amount > 0 and amount > @tree.capacity()[r] - held[root][r] - @works[reserved].demand[r]
@@ -189,6 +209,7 @@ pub spec fn Backlog.follows(self, before: Backlog, at: Size, reopened: Size?) ->
   identical(@tree, before.tree)
     and identical(@works, before.works)
     and @items == before.items
+    and @reserved == before.reserved
     and @is_served == before.is_served.with_item_at(at, true)
     and (if reopened is some(top) { work.is_under(top) and not @is_contested(top) })
     and every group in 0..@items.size {

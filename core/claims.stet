@@ -1,4 +1,5 @@
 // What makes work a claim. Only proofs use these definitions, and they call none of the code.
+import ./amounts { amount_of }
 import ./tree { Tree, leaves_end_lineages, lineages_nest, root }
 import ./usage { Usage, Work, held_by }
 
@@ -14,6 +15,15 @@ pub spec fn is_within(work: Work, node: Int, held: Usage, tree: Tree) -> Bool {
 pub spec fn is_claim_below(work: Work, group: Int, held: Usage, tree: Tree) -> Bool {
   work.is_under(group)
     and any node in work.lineage.nodes { node > group and is_within(work, node, held, tree) }
+}
+
+// The work is a claim, or in each resource that it asks for, it would leave all of the reserved
+// work's demand free.
+pub spec fn may_pass(work: Work, reserved: Work, held: Usage, tree: Tree) -> Bool {
+  is_claim_below(work, root, held, tree) or every r, amount in work.demand {
+    amount == 0
+      or held_by(held, root, r) + amount + amount_of(reserved.demand, r) <= tree.minimum_of(root, r)
+  }
 }
 
 pub spec fn has_claim_below(waiting: [Work], group: Int, held: Usage, tree: Tree) -> Bool {

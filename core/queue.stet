@@ -43,6 +43,7 @@ pub fn Queue.new(tree: Tree, works: [Work], held: Usage) -> Queue {
   proved require every work in works { work.is_in(tree) }
   claim identical(result.backlog.tree, tree) and identical(result.backlog.works, works)
   claim result.backlog.held == held
+    and result.backlog.reserved is none
     and every is_served in result.backlog.is_served { not is_served }
   claim if usage.covers(held, tree) { result.is_ready(held) }
 
@@ -67,6 +68,10 @@ pub fn Queue.next(edit self, held: Usage) -> Turn? {
   claim identical(@backlog, old @backlog)
   claim if result is some(turn) { @backlog.works[turn.at].is_under(turn.guarantor) }
   claim if was_ready and result is some(turn) { @is_offering(turn.at) and @comes_first(turn.at) }
+  claim if was_ready and result is some(turn) {
+    not @backlog.is_kept_out(turn.at) and (turn.guarantor == root) != @backlog.has_claim_below(root)
+  }
+
   claim if was_ready and result is none {
     every at in 0..@backlog.works.size { not @backlog.is_eligible(at) }
   }
@@ -100,6 +105,7 @@ pub fn Queue.serve(edit self, turn: Turn, held: Usage) {
     (old self).is_offering(turn.at) and usage.is_charged(was.held, held, was.works[turn.at])
   claim @backlog.is_served == was.is_served.with_item_at(turn.at, true) and @backlog.held == held
   claim identical(@backlog.tree, was.tree) and identical(@backlog.works, was.works)
+  claim @backlog.reserved == was.reserved
   claim if is_fair { @is_ready(held) }
 
   reopened = @backlog.serve(turn.at, held)
@@ -115,8 +121,16 @@ pub fn Queue.serve(edit self, turn: Turn, held: Usage) {
 // Reserves room for this work, or for none. From then on, other work that isn't a claim is offered
 // only if it leaves that room free. All the work that's left gets a new turn.
 pub fn Queue.reserve(edit self, at: Size?, held: Usage) {
+  spec was = old @backlog
+  proved require @backlog.held == held
+  claim @backlog.reserved == at and @backlog.is_served == was.is_served and @backlog.held == held
+  claim identical(@backlog.tree, was.tree) and identical(@backlog.works, was.works)
+  claim if (old self).is_sound() { @is_ready(held) }
+
   @backlog.reserve(at)
+  spec before = self
   @line_up(root, held)
+  proof if (old self).is_sound() { ready_at_first(before, self) }
 }
 
 // Gives the work that's left a new turn, for a rehearsal in which usage has fallen.

@@ -66,6 +66,18 @@ pub data Settlement<Id: Key + Copy + Owned> {
   stand_ins: Map<Size, Id> = Map(),
 }
 
+// Each of these is waiting, and is a claim from inside the group that it's listed under.
+pub spec fn are_claims<Id: Key + Copy + Owned>(
+  stand_ins: Map<Size, Id>,
+  waiting: Map<Id, Work>,
+  held: Usage,
+  tree: Tree,
+) -> Bool {
+  every group, request in stand_ins {
+    waiting.get(request) is some(work) and is_claim_below(work, group, held, tree)
+  }
+}
+
 // Whether each transfer's claim, or a stand-in for it, has been granted. `left` is what's waiting.
 pub fn Settlement.is_honored(self, left: Map<Id, Work>) -> Bool {
   @to_revoke.all(victim => {
@@ -85,6 +97,7 @@ pub fn settle<Id: Key + Copy + Owned>(
 ) -> Settlement<Id> {
   proved require every _, work in waiting { work.is_in(tree) }
   claim every victim in result.to_revoke { victims.has(victim) }
+  claim are_claims(result.stand_ins, waiting, ledger.held, tree)
 
   var cutback = Cutback { end: victims.size }
   loop {
@@ -116,6 +129,7 @@ fn rehearse<Id: Key + Copy + Owned>(
   may_keep_out: Bool,
 ) -> Rehearsal<Id> {
   proved require every _, work in waiting { work.is_in(tree) }
+  claim are_claims(result.stand_ins, waiting, ledger.held, tree)
 
   if not victims.any(victim => victim.is_transfer()) { return Rehearsal {} }
   var held = copy ledger.held
@@ -124,11 +138,15 @@ fn rehearse<Id: Key + Copy + Owned>(
   requests = waiting.values()
   var queue = Queue.new(tree, requests, held), stand_ins = Map<Size, Id>()
   while queue.next(held) is some(turn) {
+    invariant are_claims(stand_ins, waiting, ledger.held, tree)
+
     if amounts.shortage(requests[turn.at].demand, held[root], tree.capacity()) is none {
       usage.add(edit held, requests[turn.at])
       queue.serve(turn, held)
       if not may_keep_out or turn.guarantor == root { continue }
       for group in groups_claimed_in(requests[turn.at], ledger.held, tree) {
+        invariant are_claims(stand_ins, waiting, ledger.held, tree)
+
         stand_ins.put(group, waiting.key_at(turn.at))
       }
     }

@@ -115,7 +115,7 @@ proof fn planned_means_borrowed<Tenant: Key + Copy + Owned, Resource: Key + Copy
   require start.revokes_as_planned(victims, revoked)
   require every victim in victims {
     victim.is_for_a_claim(start.waiting, start.ledger.held, start.tree)
-      and (victim.group == root or not left.has(victim.request))
+      and (victim.group == root or start.serves_claim_below(victim.group, left))
   }
 
   claim start.takes_only_what_was_borrowed(revoked, left)
@@ -144,13 +144,14 @@ proof fn allowed_means_borrowed<Tenant: Key + Copy + Owned, Resource: Key + Copy
 
   require start.allows(victim, revoked) and revoked.last() == :revoked(victim.grant)
   require victim.is_for_a_claim(start.waiting, held, start.tree)
-  require victim.group == root or not left.has(victim.request)
+  require victim.group == root or start.serves_claim_below(victim.group, left)
 
   claim start.ledger.grants.get(victim.grant) is some(grant)
     and start.was_borrowed(grant.work, revoked, left)
     and start.is_beyond_minimum(grant.work)
 
   claims.claims_reach_upward(start.waiting[victim.request], victim.group, held, start.tree)
+  if victim.group != root { served_claims_reach_upward(start, victim.group, left) }
   claims.only_groups_have_claims_below(start.waiting.values(), held, start.tree)
   spec work = start.ledger.grants[victim.grant].work
   prove not start.tree.is_at_or_above(work.lineage.last(), victim.group)
@@ -160,6 +161,55 @@ proof fn allowed_means_borrowed<Tenant: Key + Copy + Owned, Resource: Key + Copy
 
   prove every r, amount in work.demand {
     total_of(revoked, work.lineage.last(), r, start.ledger.grants) >= amount
+  }
+}
+
+proof fn served_claims_reach_upward<Tenant: Key + Copy + Owned, Resource: Key + Copy + Owned, Request: Key + Copy + Owned>(
+  start: Scheduler<Tenant, Resource, Request>,
+  group: Size,
+  left: Map<Request, Work>,
+) {
+  require start.serves_claim_below(group, left)
+  claim every node: Int {
+    if start.tree.is_at_or_above(node, group) { start.serves_claim_below(node, left) }
+  }
+
+  prove every _, work in start.waiting {
+    every node: Int {
+      if claims.is_claim_below(work, group, start.ledger.held, start.tree)
+          and start.tree.is_at_or_above(node, group) {
+        claims.is_claim_below(work, node, start.ledger.held, start.tree)
+      }
+    }
+  } by {
+    claims.claims_reach_upward(work, group, start.ledger.held, start.tree)
+  }
+}
+
+// Each group whose minimum doesn't shield a victim has had a claim from inside it granted.
+proof fn honored_means_served<Tenant: Key + Copy + Owned, Resource: Key + Copy + Owned, Request: Key + Copy + Owned>(
+  start: Scheduler<Tenant, Resource, Request>,
+  settlement: transfers.Settlement<Request>,
+  left: Map<Request, Work>,
+) {
+  require settlement.is_honored(left)
+  require transfers.are_claims(settlement.stand_ins, start.waiting, start.ledger.held, start.tree)
+  require every victim in settlement.to_revoke {
+    victim.is_for_a_claim(start.waiting, start.ledger.held, start.tree)
+  }
+
+  claim every victim in settlement.to_revoke {
+    victim.group == root or start.serves_claim_below(victim.group, left)
+  }
+
+  claim every victim in settlement.to_revoke {
+    every node: Int {
+      if start.tree.is_at_or_above(node, victim.group) {
+        node == root or start.serves_claim_below(node, left)
+      }
+    }
+  } by {
+    if victim.group != root { served_claims_reach_upward(start, victim.group, left) }
   }
 }
 
@@ -203,18 +253,70 @@ spec fn Scheduler.is_mirrored_by(self, backlog: Backlog, requests: [Request]) ->
     }
 }
 
+// The request at this position has the reservation. With none, no request has.
+spec fn Scheduler.is_reserved_for(self, reserved: Size?, requests: [Request]) -> Bool {
+  if @reservations.standing is some(standing) {
+    reserved is some(at) and requests.get(at) == standing.request
+  } else {
+    reserved is none
+  }
+}
+
+// The backlog still mirrors the scheduler, if they've changed only in what's reserved.
+proof fn reserving_keeps_mirror<Tenant: Key + Copy + Owned, Resource: Key + Copy + Owned, Request: Key + Copy + Owned>(
+  before: Scheduler<Tenant, Resource, Request>,
+  after: Scheduler<Tenant, Resource, Request>,
+  was: Backlog,
+  backlog: Backlog,
+  requests: [Request],
+) {
+  require before.is_mirrored_by(was, requests) and after.has_same_work_as(before)
+  require identical(backlog.tree, was.tree) and identical(backlog.works, was.works)
+  require backlog.held == was.held and backlog.is_served == was.is_served
+  claim after.is_mirrored_by(backlog, requests)
+}
+
+proof fn granting_keeps_mirror<Tenant: Key + Copy + Owned, Resource: Key + Copy + Owned, Request: Key + Copy + Owned>(
+  before: Scheduler<Tenant, Resource, Request>,
+  after: Scheduler<Tenant, Resource, Request>,
+  was: Backlog,
+  backlog: Backlog,
+  requests: [Request],
+  at: Size,
+) {
+  require at < requests.size and at < was.is_served.size
+  require before.is_mirrored_by(was, requests) and after.has_granted(requests[at], before)
+  require identical(backlog.tree, was.tree) and identical(backlog.works, was.works)
+  require backlog.held == after.ledger.held
+    and backlog.is_served == was.is_served.with_item_at(at, true)
+  claim after.is_mirrored_by(backlog, requests)
+}
+
+spec fn Scheduler.has_same_work_as(self, before: Scheduler<Tenant, Resource, Request>) -> Bool {
+  identical(@tree, before.tree)
+    and identical(@ledger, before.ledger)
+    and identical(@waiting, before.waiting)
+}
+
 proof fn same_work_is_eligible<Tenant: Key + Copy + Owned, Resource: Key + Copy + Owned, Request: Key + Copy + Owned>(
   scheduler: Scheduler<Tenant, Resource, Request>,
   backlog: Backlog,
   requests: [Request],
 ) {
   require scheduler.is_mirrored_by(backlog, requests)
+  require scheduler.is_reserved_for(backlog.reserved, requests)
+  claim requests.all_distinct(request => request)
   claim every at, work in backlog.works {
     if backlog.is_let_in(at) { scheduler.lets_in(work) }
   }
 
-  claim every _, work in scheduler.waiting {
-    if scheduler.is_eligible(work) {
+  claim every at, work in backlog.works {
+    scheduler.keeps_out(requests[at], work) == backlog.is_kept_out(at)
+  }
+
+  claim scheduler.has_claim_below(root) == backlog.has_claim_below(root)
+  claim every request, work in scheduler.waiting {
+    if scheduler.is_eligible(request, work) {
       any at, same in backlog.works { same == work and backlog.is_eligible(at) }
     }
   }

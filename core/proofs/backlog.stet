@@ -185,6 +185,7 @@ pub proof fn was_eligible(before: Backlog, after: Backlog, at: Size, other: Size
   require at < before.works.size and usage.is_charged(before.held, after.held, before.works[at])
   require identical(after.tree, before.tree) and identical(after.works, before.works)
   require after.is_served == before.is_served.with_item_at(at, true)
+  require after.reserved == before.reserved
   require every group in after.works[other].lineage.nodes {
     after.is_contested(group) == before.is_contested(group)
   }

@@ -190,9 +190,9 @@ proof fn fresh_nodes_offer(queue: Queue, at: Size) {
   let_in_has_turns(queue.backlog, at)
 }
 
-proof fn ready_at_first(empty: Queue, queue: Queue) {
-  require queue.is_lined_up(empty, root) and queue.backlog.is_current()
-  require every ranking in empty.rankings { ranking.members().is_empty() }
+proof fn ready_at_first(before: Queue, queue: Queue) {
+  require queue.is_lined_up(before, root) and queue.backlog.is_current()
+  require before.has_true_shares()
   claim queue.has_true_shares() and queue.lines_up_all_but(none)
 
   prove every at in 0..queue.backlog.works.size {
