@@ -12,7 +12,7 @@ import ./core/ledger { Grant, Ledger }
 import ./core/order
 import ./core/queue { Queue }
 import ./core/reclaim { Victim }
-import ./core/reservations { Reservations }
+import ./core/reservations { Reservations, Wait }
 import ./core/share
 import ./core/transfers
 import ./core/tree { Overpromised, Tree, root }
@@ -136,6 +136,9 @@ pub type Scheduler<Tenant: Key + Copy + Owned, Resource: Key + Copy + Owned, Req
   }
   // What's waiting changes only in these three.
   claim every pub method except [submit, withdraw, schedule] { identical(@waiting, old @waiting) }
+  claim every pub method except [submit, withdraw, schedule] {
+    identical(@reservations, old @reservations)
+  }
   claim every pub method { @notice == old @notice }
   // Weights, minimums and capacities change only when the caller sets them.
   claim every pub method except [add_tenant, set_weight, set_minimum, set_capacity] {
@@ -277,6 +280,11 @@ pub fn Scheduler.submit(
       and @lists(demand, work.demand)
   }
 
+  claim if succeeds {
+    @reservations.waits.get(old request) == reserve.map(asked => Wait { reserve: asked })
+  }
+
+  claim @has_same_waits_as(old self, apart_from: old request)
   claim every other: Request {
     other == old request or @status(other) == (old self).status(other)
   }
@@ -299,6 +307,7 @@ pub fn Scheduler.submit(
 pub fn Scheduler.withdraw(edit self, request: Request) -> Bool {
   claim result == ((old self).status(request) is some(:waiting | :reserved(_)))
   claim if result { @status(request) is none } else { identical(self, old self) }
+  claim @has_same_waits_as(old self, apart_from: request)
   claim every other: Request {
     other == request or @status(other) == (old self).status(other)
   }
@@ -331,6 +340,30 @@ pub fn Scheduler.schedule(edit self, now: Moment) -> Outcome<Request> {
   // A request is left waiting only if it doesn't fit, a claim shuts it out, or it isn't a claim and
   // would take reserved room.
   claim @has_nothing_eligible()
+
+  // So reserved room never keeps a claim waiting.
+  claim every _, work in @waiting {
+    if claims.is_claim_below(work, root, @ledger.held, @tree) and @lets_in(work) {
+      not claims.is_within(work, root, @ledger.held, @tree)
+    }
+  }
+
+  // Every reservation goes through `Scheduler.reserve`, which requires that it's called for.
+  claim never uses Reservations.begin except [Scheduler.reserve]
+  claim @reserves_only_overdue(old self, now)
+  claim every request, _ in @waiting {
+    @reservations.waits.get(request) == (old self).wait_after_call(request, now)
+  }
+
+  // A reservation lapses just when it has to, and then none is left to keep anyone out.
+  claim if (old self).must_lapse(now) {
+    @reservations.standing is none
+  } else {
+    @keeps_reservation_of(old self)
+  }
+
+  // Until then, room that has been gathered is lost only if a claim is waiting.
+  claim (old self).must_lapse(now) or (old self).has_claim_below(root) or @keeps_room_of(old self)
 
   // The events tell each request's whole story, in order.
   claim every request: Request {
@@ -383,12 +416,16 @@ pub fn Scheduler.schedule(edit self, now: Moment) -> Outcome<Request> {
   claim only_due_are_revoked(old @ledger.grants, result.events, now, @notice)
   claim new_notices_are_announced(old @ledger.grants, @ledger.grants, result.events, now, @notice)
 
-  proof claims.only_groups_have_claims_below(@waiting.values(), @ledger.held, @tree)
   var events = List<Event<Request>>()
   @reservations.start_waits(now)
   settlement = @settle_due_notices(now, edit events)
   has_lapsed = @lapse_if_due(now, edit events)
+  prove every request: Request {
+    @reservations.waits.get(request) == (old self).wait_after_call(request, now)
+  }
+
   @grant_waiting(now, may_reserve: not has_lapsed, edit events)
+  prove (old self).must_lapse(now) or (old self).has_claim_below(root) or @keeps_room_of(old self)
   if not settlement.is_honored(@waiting) {
     panic("a group gave up part of its minimum for a claim that wasn't granted")
   }
@@ -402,6 +439,8 @@ pub fn Scheduler.schedule(edit self, now: Moment) -> Outcome<Request> {
   proof victims_have_claims(self, plan.victims)
   @update_notices(plan.victims.map(victim => victim.grant), now, edit events)
   @choices = plan.choices
+  prove @has_claim_below(root) or @victims.is_empty()
+  proof leaves_keep_minimums(old self, events, @waiting)
   Outcome { events, next_deadline: @next_deadline(), blocked: plan.blocked }
 }
 

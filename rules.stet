@@ -27,6 +27,17 @@ spec fn Scheduler.has_same_terms_as(
   }
 }
 
+// Every other request has the patience that it had, and has waited since the same time.
+spec fn Scheduler.has_same_waits_as(
+  self,
+  before: Scheduler<Tenant, Resource, Request>,
+  apart_from: Request,
+) -> Bool {
+  every other: Request {
+    other == apart_from or @reservations.waits.get(other) == before.reservations.waits.get(other)
+  }
+}
+
 // The total of resource r in the grants at or below a node.
 spec fn Scheduler.granted_under(self, node: Int, r: Int) -> Int {
   @ledger.grants.values().sum(grant => grant.work.charge(node, r))
@@ -159,6 +170,54 @@ spec fn Scheduler.needs_room(self, request: Request, now: Moment) -> Bool {
     and wait.is_overdue(now)
     and not claims.is_within(work, root, @ledger.held, @tree)
     and not @exceeds_capacity(work)
+}
+
+// The reservation has reached its end, or its request is larger than the capacity.
+spec fn Scheduler.must_lapse(self, now: Moment) -> Bool {
+  @reservations.standing is some(standing)
+    and (now >= standing.until
+      or (@waiting.get(standing.request) is some(work) and @exceeds_capacity(work)))
+}
+
+// The request that had the reservation before still has it, unless it's no longer waiting.
+spec fn Scheduler.keeps_reservation_of(self, before: Scheduler<Tenant, Resource, Request>) -> Bool {
+  if before.reservations.standing is some(standing) and @waiting.has(standing.request) {
+    @reservations.standing == standing
+  }
+}
+
+// If that request is still waiting, none of the room that had been gathered for it is gone.
+spec fn Scheduler.keeps_room_of(self, before: Scheduler<Tenant, Resource, Request>) -> Bool {
+  opaque
+  if before.reservations.standing is some(standing)
+      and @waiting.get(standing.request) is some(work) {
+    every r, amount in work.demand { @room(r) >= min(amount, before.room(r)) }
+  }
+}
+
+spec fn Scheduler.room(self, r: Int) -> Int {
+  @tree.minimum_of(root, r) - usage.held_by(@ledger.held, root, r)
+}
+
+// Any reservation is the one from before, or runs for an overdue request's term from now.
+spec fn Scheduler.reserves_only_overdue(
+  self,
+  before: Scheduler<Tenant, Resource, Request>,
+  now: Moment,
+) -> Bool {
+  if @reservations.standing is some(standing) and before.reservations.standing != standing {
+    @reservations.waits.get(standing.request) is some(wait)
+      and wait.is_overdue(now)
+      and standing.until == now + wait.reserve.term
+  }
+}
+
+// A wait starts in the first call that sees it, and again when its reservation lapses.
+spec fn Scheduler.wait_after_call(self, request: Request, now: Moment) -> Wait? {
+  wait = @reservations.waits.get(request) else return none
+  has_lapsed =
+    @must_lapse(now) and @reservations.standing is some(standing) and standing.request == request
+  if wait.since is none or has_lapsed { Wait { reserve: wait.reserve, since: now } } else { wait }
 }
 
 spec fn Scheduler.has_nothing_eligible(self) -> Bool {

@@ -16,6 +16,7 @@ fn Scheduler.settle_due_notices(
   claim (old self).cuts_only_groups_of(result.to_revoke, events)
   claim (old self).revokes_as_planned(result.to_revoke, revocations(events))
   claim (old self).has_claim_below(root) or revocations(events).is_empty()
+  claim (old self).has_claim_below(root) or @ledger.held == old @ledger.held
   claim revocations_come_first(events)
   claim every victim in result.to_revoke {
     victim.is_for_a_claim(@waiting, old @ledger.held, @tree)
@@ -74,7 +75,7 @@ fn Scheduler.revoke_planned(
   claim @is_told_by(events, old self, old events)
   claim (old self).cuts_only_groups_of(victims, events)
   claim (old self).revokes_as_planned(victims, revocations(events))
-  claim if victims.is_empty() { events.is_empty() }
+  claim if victims.is_empty() { events.is_empty() and @ledger.held == old @ledger.held }
   claim every event in events { event is :revoked(_) }
 
   for victim in victims {
@@ -82,7 +83,7 @@ fn Scheduler.revoke_planned(
     invariant every id, grant in @ledger.grants { identical(before.get(id), some(grant)) }
     invariant only_due_are_revoked(before, events, now, @notice)
     invariant @is_told_by(events, old self, old events)
-    invariant if victims.is_empty() { events.is_empty() }
+    invariant if victims.is_empty() { events.is_empty() and @ledger.held == old @ledger.held }
     invariant every event in events { event is :revoked(_) }
     invariant (old self).accounts_for(@ledger.held, events)
     invariant (old self).revokes_as_planned(victims, revocations(events))
@@ -133,6 +134,8 @@ fn Scheduler.lapse_if_due(edit self, now: Moment, edit events: List<Event<Reques
   claim @is_told_by(events, old self, old events)
   claim revocations(events) == revocations(old events)
   claim if revocations_come_first(old events) { revocations_come_first(events) }
+  claim result == (old self).must_lapse(now)
+  claim if result { @reservations.standing is none } else { identical(self, old self) }
 
   standing = @reservations.standing else return false
   if now < standing.until and not @is_larger_than_capacity(standing.request) { return false }
@@ -157,6 +160,11 @@ fn Scheduler.grant_waiting(
   // If my claim is still waiting afterward, all that got ahead of it in my groups were claims too.
   claim @only_claims_overtook(old self)
 
+  claim @keeps_reservation_of(old self) and @reserves_only_overdue(old self, now)
+  claim (old self).has_claim_below(root) or @keeps_room_of(old self)
+  claim may_reserve or old @reservations.standing is not none or @reservations.standing is none
+  claim @keeps_waits_of(old self)
+
   requests = @waiting.keys()
   works = @waiting.values()
   tree = copy @tree
@@ -178,6 +186,12 @@ fn Scheduler.grant_waiting(
     invariant @has_only_granted_since(old self) and @only_claims_overtook(old self)
     invariant queue.is_ready(@ledger.held) and @is_mirrored_by(queue.backlog, requests)
     invariant identical(queue.backlog.works, works)
+    invariant @keeps_reservation_of(old self) and @reserves_only_overdue(old self, now)
+    invariant (old self).has_claim_below(root) or @keeps_room_of(old self)
+    invariant may_reserve
+      or old @reservations.standing is not none
+      or @reservations.standing is none
+    invariant @keeps_waits_of(old self)
     invariant @is_reserved_for(queue.backlog.reserved, requests)
     invariant if passed_over is some(at) {
       is_watching
@@ -205,6 +219,10 @@ fn Scheduler.grant_waiting(
     if @grant(requests[turn.at], works[turn.at], edit events) {
       queue.serve(turn, @ledger.held)
       proof one_more_grant(old self, before, self, requests[turn.at])
+      proof if not (old self).has_claim_below(root) {
+        one_more_grant_keeps_room(old self, before, self, requests[turn.at])
+      }
+
       spec served = queue.backlog
       proof granting_keeps_mirror(before, self, offered, served, requests, turn.at)
       if queue.backlog.reserved == turn.at {
@@ -281,6 +299,7 @@ fn Scheduler.grant(
 
   claim result == claims.is_within(work, root, old @ledger.held, @tree)
   claim if result { @has_granted(request, old self) } else { identical(self, old self) }
+  claim @has_same_waits_as(old self, apart_from: request)
   claim @reservations.standing
     == if result and (old @reservations.standing)?.request == request {
       none

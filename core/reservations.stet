@@ -42,6 +42,12 @@ pub fn Reservations.remove(edit self, request: Id) {
 }
 
 pub fn Reservations.start_waits(edit self, now: Moment) {
+  claim @standing == old @standing
+  claim every request: Id {
+    @waits.get(request)
+      == (old @waits).get(request).map(was => Wait { ..was, since: was.since else now })
+  }
+
   for _, edit wait in @waits {
     if wait.since is none { wait.since = now }
   }

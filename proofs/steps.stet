@@ -213,6 +213,27 @@ proof fn honored_means_served<Tenant: Key + Copy + Owned, Resource: Key + Copy +
   }
 }
 
+// No claim is from inside a tenant with no members, so the exception for groups can't apply to one.
+proof fn leaves_keep_minimums<Tenant: Key + Copy + Owned, Resource: Key + Copy + Owned, Request: Key + Copy + Owned>(
+  start: Scheduler<Tenant, Resource, Request>,
+  events: [Event<Request>],
+  left: Map<Request, Work>,
+) {
+  require start.minimums_survive(events, left)
+  require start.has_claim_below(root) or revocations(events).is_empty()
+  claim every node, row in start.ledger.held {
+    every r, was in row {
+      if start.tree.nodes[node].children.is_empty()
+          and not start.loses_mixed_grant(node, r, revocations(events)) {
+        was - revoked_from(node, r, start.ledger.grants, events)
+          >= min(was, start.tree.minimum_of(node, r))
+      }
+    }
+  }
+
+  claims.only_groups_have_claims_below(start.waiting.values(), start.ledger.held, start.tree)
+}
+
 // A victim's claim is from inside every group whose minimum doesn't shield the victim.
 proof fn victims_have_claims<Tenant: Key + Copy + Owned, Resource: Key + Copy + Owned, Request: Key + Copy + Owned>(
   scheduler: Scheduler<Tenant, Resource, Request>,
@@ -384,4 +405,26 @@ proof fn one_more_grant<Tenant: Key + Copy + Owned, Resource: Key + Copy + Owned
 
   grants_make_no_claims(start, before)
   grants_make_no_claims(before, after)
+}
+
+spec fn Scheduler.keeps_waits_of(self, before: Scheduler<Tenant, Resource, Request>) -> Bool {
+  every request, _ in @waiting {
+    @reservations.waits.get(request) == before.reservations.waits.get(request)
+  }
+}
+
+proof fn one_more_grant_keeps_room<Tenant: Key + Copy + Owned, Resource: Key + Copy + Owned, Request: Key + Copy + Owned>(
+  start: Scheduler<Tenant, Resource, Request>,
+  before: Scheduler<Tenant, Resource, Request>,
+  after: Scheduler<Tenant, Resource, Request>,
+  request: Request,
+) {
+  require before.has_only_granted_since(start) and not start.has_claim_below(root)
+  require before.keeps_reservation_of(start) and before.keeps_room_of(start)
+  require after.has_granted(request, before)
+    and not before.keeps_out(request, before.waiting[request])
+  claim after.keeps_room_of(start)
+
+  grants_make_no_claims(start, before)
+  prove not claims.is_claim_below(before.waiting[request], root, before.ledger.held, before.tree)
 }
