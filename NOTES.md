@@ -41,6 +41,8 @@
   shrunk. If the capacity is put back before that call, it doesn't lapse.
 - A reservation that has reached its end lapses even if its request fits by then. The request may
   still be granted in that call, in its usual turn.
+- A claim that stops being one, because other claims used up the minimum, is kept out by a reservation
+  like any other request. What was freed for it then counts toward the reserved room.
 - A patience belongs to one submission. A name that's submitted again starts a new wait, or has none.
 - Even with a notice of 0, a grant is revoked in a later call than the one that gave notice.
 - Room is made only for as many of a tenant's claims as fit within the minimum together.

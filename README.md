@@ -1,8 +1,9 @@
 # fairshare
 A scheduler that shares several kinds of capacity among a tree of weighted tenants, by dominant
 resource fairness. It measures each tenant by the largest fraction that it holds of any resource.
-Unused minimums are lent out, and taken back after a timed notice. It has no clock and does no I/O:
-you tell it what's wanted and what time it is, and it tells you what to start and stop.
+Unused minimums are lent out, and taken back after a timed notice. Room can be reserved for a large
+request that keeps being passed over. It has no clock and does no I/O: you tell it what's wanted and
+what time it is, and it tells you what to start and stop.
 
 Add this folder to your project with `stet add DIR local/fairshare`.
 
@@ -30,6 +31,8 @@ fn main() {
         :noticed(job, deadline) => Console.print("{job} has {deadline - time} to finish")
         :spared(job) => Console.print("{job} can carry on")
         :revoked(job) => Console.print("stop {job}")
+        :reserved(job, until) => Console.print("room is kept for {job} for {until - time}")
+        :lapsed(job) => Console.print("room is no longer kept for {job}")
       }
     }
 
@@ -45,19 +48,31 @@ and volume.
 |-|-|
 | `Scheduler.new(capacity, notice, search_limit)` | Starts with no tenants. `search_limit` is optional. |
 | `add_tenant(tenant, parent, weight, minimum)` | Adds a tenant. All but its name are optional. |
-| `submit(request, tenant, demand)` | Queues a request for a tenant that has no members. |
+| `submit(request, tenant, demand, reserve)` | Queues a request for a tenant that has no members. `reserve` is optional, as in `Reserve { patience: 1m, term: 10m }`. |
 | `withdraw(request)`, `release(request)` | Drop a waiting request, or give a grant back. |
-| `schedule(now)` | Revokes, grants and gives notice. Call it after changes, and at `next_deadline`. |
+| `schedule(now)` | Revokes, grants, reserves and gives notice. Call it after changes, and at `next_deadline`. |
 | `set_weight`, `set_minimum`, `set_capacity` | Change the setup. Tenants and resources can't be removed. |
 | `status(request)`, `held(tenant, resource)`, `free(resource)` | Say how things stand. |
 
 A call that's refused fails with a `Refusal`, and changes nothing. Amounts are any Int from 0 and
-weights any from 1, so check numbers from outside with `Amount.of` and `Weight.of`.
+weights any from 1, so check numbers from outside with `Amount.of` and `Weight.of`. A patience is
+any Duration from 0 and a term any above 0, which `Patience.of` and `Term.of` check.
 
 ## How it decides
 - **Grants.** At each level, the next grant goes to the eligible tenant with the smallest dominant
   share divided by weight, or in a tie to the one added first. It gets its oldest eligible request.
-  A request that doesn't fit is passed over, so a large one beyond any minimum can wait for ever.
+  A request that doesn't fit is passed over, so a large one beyond any minimum can wait for ever,
+  unless it has a patience.
+- **Reservations.** A request is overdue once its patience has passed since the first `schedule` that
+  saw it. When a request that isn't a claim is about to be granted, and the turn would be an overdue
+  one's if that fit, the overdue one is `reserved` for its term. It's still waiting, and at most one
+  is reserved at a time. Other requests are then eligible only if they'd leave its whole demand free,
+  in each resource that they ask for. Claims ignore that, and nothing is preempted for it. Reserved
+  room counts as free, and toward nobody's share.
+- **Lapses.** A reservation ends when its request is granted or withdrawn, with no event of its own.
+  Otherwise it has `lapsed` in the first call that reaches its end, or finds the request larger than
+  the capacity. That comes after the call's revocations and before its grants, and no reservation
+  begins in that call. The request keeps its place in the queue, and its wait starts again.
 - **Claims.** A request is a claim if it would leave its tenant, or a group above, within its minimum
   in every resource that it asks for. So give a minimum for each resource that the work needs. A
   waiting claim shuts out every request that isn't one, and a member's claim shuts out those that
@@ -69,6 +84,8 @@ weights any from 1, so check numbers from outside with `Amount.of` and `Weight.o
      tenant and each group above keep their minimums of it. They may go under in other resources.
   3. From within the minimums of the claim's own groups, by the same two steps. Such a grant is
      revoked only in a call that grants the claim: if that has to wait, the notices start again.
+     If claims that go first leave it no claim, and a reservation then keeps it out, another claim
+     from inside that group has to be granted instead.
 - **Which grants go.** They go in the reverse of the order that fair sharing would hand them out, or
   if no room is found that way, the largest go first. Any that the others make needless are left out,
   but a notice with an earlier deadline stands if it lets a claim start sooner. A notice that's no
@@ -81,13 +98,15 @@ weights any from 1, so check numbers from outside with `Amount.of` and `Weight.o
   outsider's claim is blocked ahead of it, or another claim would get the room.
 - **Time.** The time that you pass in is believed, even if it's earlier than the last. Deadlines that
   stand are kept. But a notice that's given in a call with a stale time is dated then, so it's cut
-  short, and its grant can be revoked at the very next call that has the right time.
+  short, and its grant can be revoked at the very next call that has the right time. The same goes
+  for a wait or a reservation that starts in such a call.
 
 `schedule` looks at all that's waiting, and while a claim waits, at every grant too, so call it once
 for a batch of changes. In bench/main.stet, with 1,000 teams and waves of 100,000 requests, the
 slowest call takes about 0.3 s. With waves of 10,000 it takes 0.03 s. But a claim looks at each
 grant that could help it until it has room. If 10,000 claims each have to try 10,000 grants that are
-far smaller, that takes over 5 s, and `search_limit` doesn't bound it.
+far smaller, that takes over 5 s, and `search_limit` doesn't bound it. Giving a patience to each of
+100,000 waiting requests adds about a quarter to a call, or 5 to 10 ms.
 
 ## What's proved
 - **Capacity.** The grants on record, with those under notice, never add up to more than any
@@ -97,29 +116,42 @@ far smaller, that takes over 5 s, and `search_limit` doesn't bound it.
 - **Order.** When a request is granted, no eligible tenant at any level has a smaller weighted
   dominant share, or an equal one and was added earlier, and its tenant has no older request that's
   eligible. Shares are compared exactly, for any amounts and weights. `schedule` leaves nothing
-  waiting that's eligible.
+  waiting that's eligible. A request is eligible if it fits, no claim shuts it out, and no
+  reservation keeps it out.
 - **Claims.** While any claim is waiting, only claims are granted. While one rests on the minimum of a
   group's member, at any depth, only such claims are granted in that group.
 - **Notice.** A grant ends only if you release it, or its full notice has run by the times that you
   pass in. A notice runs from the time of the call that gives it. Nothing is revoked or left under
-  notice unless some claim is waiting. `next_deadline` is the earliest deadline that stands.
+  notice unless some claim is waiting. `next_deadline` is the earliest of the notices' deadlines and
+  the reservation's end.
+- **Reserved room.** While a reservation stands, any other request that's granted is a claim, or
+  leaves the whole reserved demand free in all that it asks for. So in a call with no claim waiting,
+  a request that stays reserved loses none of the room that was gathered for it. No claim is left
+  waiting that fits, unless another claim shuts it out.
+- **Reservations begin and end.** One begins only for an overdue request that doesn't fit and isn't
+  larger than the capacity, when no claim is waiting and something else is eligible. It runs for the
+  term from that call. A wait starts in the first call that sees it, and again at a lapse. After a
+  call that reaches a reservation's end, or finds its request larger than the capacity, no
+  reservation stands. Until then it stays as it is, unless its request is granted or withdrawn.
 - **Events.** If you follow the events of `schedule`, you know every request's `status`. Nothing is
-  granted, given notice, spared or revoked without its event, and no event is made up. Revocations
-  come first in the list, so room is freed before it's granted again.
+  granted, given notice, spared, revoked, reserved or lapsed without its event, and no event is made
+  up. Revocations come first in the list, so room is freed before it's granted again.
 - **Your calls.** A refused call changes nothing. A request's name is refused as in use exactly when
-  it's waiting or granted, with or without a notice. Parents, weights, minimums, capacities and
-  demands are recorded as you gave them, and no call changes another tenant's weight or minimum.
+  it's waiting or granted, with or without a notice or a reservation. Parents, weights, minimums,
+  capacities, demands, patiences and terms are recorded as you gave them, and no call changes another
+  tenant's weight or minimum.
 
 The proofs are about calls that return, so they don't rule out a panic or an endless loop. They're
 checked for the identifier types that this project uses. The claims are on `Scheduler` in
-fairshare.stet and on `Scheduler.grant` in steps.stet. Their terms are defined in rules.stet,
-core/claims.stet and core/order.stet.
+fairshare.stet and on `Scheduler.grant` and `Scheduler.reserve` in steps.stet. Their terms are defined
+in rules.stet, core/claims.stet and core/order.stet.
 
 **Checked on every revocation:** that it leaves the tenant and each group above their minimums of
 the resource that it's taken for, or in step 1 of all that it uses, and that if it's from within the
-minimum of the claim's own group, that claim is granted. `schedule` would panic if a check failed, and
-that it never does is only tested. It's proved that no revocation gets around the checks. So in a
-call that returns:
+minimum of the claim's own group, that claim is granted. If a reservation stands or could begin,
+another claim from inside that group will do. `schedule` would panic if a check failed, and that it
+never does is only tested. It's proved that no revocation gets around the checks. So in a call that
+returns:
 - Each revocation, with the earlier ones gone, leaves those minimums whole in all that the grant uses,
   or in one resource that it uses and that a waiting claim asks for. The exception is a group, if the
   call granted a claim from inside it.
@@ -140,9 +172,12 @@ call that returns:
 - That `search_limit` bounds the backtracking, that grants which use nothing a claim is short of don't
   use it up, and that with one resource in powers of two, a lone claim among tenants without groups
   finds room whenever there is any.
-- That `granted` events are listed in the order that the grants were made.
+- That a reservation begins whenever it should, and goes to the request whose turn it would be.
+- That a reservation adds nothing to what's preempted for a claim, and doesn't delay it. NOTES.md has
+  the one rare case in which it can.
+- That `granted`, `reserved` and `lapsed` events are listed in the order that things happened.
 - That valid setups and requests are accepted, and which refusal the others get.
 
 The random runs vary the notice and `search_limit`, turn the clock back, submit revoked requests
-again, and promise groups nearly everything. test/large.sh runs the benchmark at its full size, with
-a time limit.
+again, give requests a patience, and promise groups nearly everything. test/large.sh runs the
+benchmark at its full size, with a time limit.
