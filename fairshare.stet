@@ -425,21 +425,17 @@ pub fn Scheduler.schedule(edit self, now: Moment) -> Outcome<Request> {
   }
 
   @grant_waiting(now, may_reserve: not has_lapsed, edit events)
-  prove (old self).must_lapse(now) or (old self).has_claim_below(root) or @keeps_room_of(old self)
   if not settlement.is_honored(@waiting) {
     panic("a group gave up part of its minimum for a claim that wasn't granted")
   }
 
-  proof victims_have_claims(old self, settlement.to_revoke)
   proof honored_means_served(old self, settlement, @waiting)
-  prove (old self).minimums_survive(events, @waiting)
   proof planned_means_borrowed(old self, settlement.to_revoke, revocations(events), @waiting)
   prove no_new_notices(old @ledger.grants, @ledger.grants)
   plan = @plan(now, settlement.put_off)
   proof victims_have_claims(self, plan.victims)
   @update_notices(plan.victims.map(victim => victim.grant), now, edit events)
   @choices = plan.choices
-  prove @has_claim_below(root) or @victims.is_empty()
   proof leaves_keep_minimums(old self, events, @waiting)
   Outcome { events, next_deadline: @next_deadline(), blocked: plan.blocked }
 }

@@ -178,20 +178,15 @@ fn Scheduler.grant_waiting(
   var passed_over: Size? = none
   is_watching = may_reserve and not @reservations.waits.is_empty()
   loop {
-    invariant @is_told_by(events, old self, old events)
-    invariant revocations(events) == revocations(old events)
     invariant if revocations_come_first(old events) { revocations_come_first(events) }
-    invariant every id, _ in old @ledger.grants { @ledger.grants.has(id) }
     invariant no_new_notices(old @ledger.grants, @ledger.grants)
     invariant @has_only_granted_since(old self) and @only_claims_overtook(old self)
     invariant queue.is_ready(@ledger.held) and @is_mirrored_by(queue.backlog, requests)
-    invariant identical(queue.backlog.works, works)
     invariant @keeps_reservation_of(old self) and @reserves_only_overdue(old self, now)
     invariant (old self).has_claim_below(root) or @keeps_room_of(old self)
-    invariant may_reserve
-      or old @reservations.standing is not none
-      or @reservations.standing is none
     invariant @keeps_waits_of(old self)
+
+    // The queue keeps out just the work that the scheduler's reservation does.
     invariant @is_reserved_for(queue.backlog.reserved, requests)
     invariant if passed_over is some(at) {
       is_watching

@@ -68,8 +68,6 @@ proof fn claims_are_noticed(backlog: Backlog, at: Size, node: Size) {
     above >= node or backlog.is_contested(above)
   }
 
-  unfold backlog.is_current()
-  prove backlog.is_settled(node)
   claims_rise(backlog, node)
   tree.lineages_nest(backlog.tree, backlog.works[at].lineage.last(), node)
   prove every above in backlog.works[at].lineage.nodes {

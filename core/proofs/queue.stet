@@ -199,7 +199,6 @@ proof fn ready_at_first(before: Queue, queue: Queue) {
     if queue.backlog.is_eligible(at) { queue.is_in_line(at) }
   } by {
     fresh_nodes_offer(queue, at)
-    prove queue.has_turns_below(queue.backlog.works[at], root)
   }
 }
 
