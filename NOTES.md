@@ -1,13 +1,7 @@
 # Notes
 
 ## Open questions about the spec
-- Rules 6, 10 and 11 can pull apart. A group gives up part of its minimum for a claim, other claims go
-  first and use up the minimum that it rested on, and it's then ordinary work that a reservation may
-  keep out. That's rare: a few in a million small random runs. The grant is still taken on time if a
-  claim that was waiting inside the group is granted in that call. If only claims that the
-  revocations themselves made would be, rule 6 wins: while a reservation stands or a request is
-  overdue, the claim is blocked, as if something else would get the room. Should it be let into the
-  reserved room instead?
+None.
 
 ## Rules that must always hold
 1. Nothing is handed out twice: grants, with those under notice, never add up to more than the
@@ -17,7 +11,8 @@
    While a reservation stands, any other request that isn't a claim is eligible only if it would leave
    the reserved request's whole demand free, in each resource that it asks for.
 4. While I wait for something within my minimum, nobody gets ahead of me without such a claim.
-5. I never lose a grant before I've had the full notice.
+5. I never lose a grant before I've had the full notice. That's the notice that was set when mine was
+   given, so setting another never moves my deadline.
 6. Preemption leaves me my whole minimum of the resource that my grant was taken for, and a grant is
    never taken while I'm within my minimum in every resource that it uses. The only exception is a
    group, in a call that grants a claim from inside it.
@@ -25,9 +20,13 @@
 8. A call that's refused changes nothing.
 9. Submitting stopped work again never leads to endless preemption.
 10. While room is reserved for me, only a claim can take any of it.
-11. Reserved room never keeps a claim waiting, and nothing is preempted to fill it.
+11. Reserved room never keeps a claim waiting, and nothing is preempted to fill it. The only exception
+    is a claim that needs room from within its own group's minimum, and that would have stopped being
+    a claim by its turn, because the claims that go first use up the minimum that it rested on.
 12. A reservation keeps nobody out beyond its term, and requests that never fit can't take turns to
     keep the others out for ever.
+13. The notice that's given is the one that was set last.
+14. Setting the notice grants nothing and takes nothing back. Only a scheduling call does that.
 
 ## Other rules
 - A revoked request isn't queued again. Its name can be used again, as can that of one that's over.
@@ -43,11 +42,15 @@
   still be granted in that call, in its usual turn.
 - A claim that stops being one, because other claims used up the minimum, is kept out by a reservation
   like any other request. What was freed for it then counts toward the reserved room.
+- In rule 11's exception, the group's minimum and the reserved room both come first. The group's grant
+  is still taken on time if another claim that was waiting inside the group is granted in that call.
+  If none would be, the claim is blocked while a reservation stands or a request is overdue.
 - A patience belongs to one submission. A name that's submitted again starts a new wait, or has none.
 - Even with a notice of 0, a grant is revoked in a later call than the one that gave notice.
 - Room is made only for as many of a tenant's claims as fit within the minimum together.
 - Grants that are already under notice are chosen first, and keep their deadlines. One that's spared
-  and chosen again gets a full new notice.
+  and chosen again gets a full new notice, of the length that's set by then.
+- So shortening the notice doesn't hurry a claim whose grants are under notice already.
 - Grants that use nothing a claim is short of don't use up `search_limit`. All claims share the limit,
   so one claim's hard search can leave none for the next.
 - If `search_limit` cut a search short, calling `schedule` again with nothing changed may find room
@@ -74,3 +77,7 @@
   the grant that's taken is larger than the claim, anyone may get the rest.
 - If the grants for such a claim come due when it wouldn't be granted, they're spared and get a full
   new notice. So do those of such claims behind it, and any notice dated after the time given.
+- But a notice isn't started again if it's longer than the one that's set now, and would then end
+  sooner. It runs on. Grants that were spared, and would only be spared again while it runs, get their
+  new notice in the first call from which it would end no sooner than that one. So their claim may
+  start up to one new notice after the long one ends, and meanwhile it isn't listed as blocked.
