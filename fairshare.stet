@@ -8,7 +8,7 @@ import ./core/amounts
 import ./core/backlog { Backlog }
 import ./core/claims
 import ./core/history { History }
-import ./core/ledger { Grant, Ledger }
+import ./core/ledger { Grant, Ledger, Warning }
 import ./core/order
 import ./core/queue { Queue }
 import ./core/reclaim { Victim }
@@ -151,7 +151,7 @@ pub type Scheduler<Tenant: Key + Copy + Owned, Resource: Key + Copy + Owned, Req
   // Serial numbers are given out in order, so they say which work is older.
   claim every _, work in @waiting { work.serial < @submitted }
   // No deadline is forgotten.
-  claim every request, grant in @ledger.grants { grant.noticed_at is none or @victims.has(request) }
+  claim every request, grant in @ledger.grants { grant.warning is none or @victims.has(request) }
   // A name stands for one request at a time.
   claim every request, _ in @waiting { not @ledger.grants.has(request) }
   // A patience or a reservation never outlasts its request's time in the queue.
@@ -412,8 +412,8 @@ pub fn Scheduler.schedule(edit self, now: Moment) -> Outcome<Request> {
       or any request in @victims { @status(request) == :under_notice(next) }
   }
 
-  claim only_due_are_gone(old @ledger.grants, @ledger.grants, now, @notice)
-  claim only_due_are_revoked(old @ledger.grants, result.events, now, @notice)
+  claim only_due_are_gone(old @ledger.grants, @ledger.grants, now)
+  claim only_due_are_revoked(old @ledger.grants, result.events, now)
   claim new_notices_are_announced(old @ledger.grants, @ledger.grants, result.events, now, @notice)
 
   var events = List<Event<Request>>()
@@ -476,7 +476,7 @@ pub fn Scheduler.free(self, resource: Resource) -> Amount fails Refusal<Resource
 
 fn Scheduler.deadline_of(self, request: Request) -> Moment? {
   grant = try @ledger.grants.get(request)
-  grant.noticed_at.map(start => start + @notice)
+  grant.warning?.deadline()
 }
 
 fn Scheduler.next_deadline(self) -> Moment? {
@@ -499,16 +499,16 @@ fn Scheduler.next_deadline(self) -> Moment? {
 fn Scheduler.next_revocation(self) -> Moment? {
   claim if result is some(next) {
     any request, grant in @ledger.grants {
-      @victims.has(request) and grant.noticed_at is some(start) and next == start + @notice
+      @victims.has(request) and grant.warning is some(given) and next == given.deadline()
     }
   }
 
   claim every _, grant in @ledger.grants {
-    if grant.noticed_at is some(start) { result is some(next) and next <= start + @notice }
+    if grant.warning is some(given) { result is some(next) and next <= given.deadline() }
   }
 
   if @victims.is_empty() { return none }
-  @ledger.grants.filter_map((_, grant) => grant.noticed_at.map(start => start + @notice)).min()
+  @ledger.grants.filter_map((_, grant) => grant.warning?.deadline()).min()
 }
 
 fn Scheduler.has_own_work(self, node: Size) -> Bool {

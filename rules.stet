@@ -100,9 +100,8 @@ spec fn only_due_are_gone<Id: Key + Copy + Owned>(
   before: Map<Id, Grant>,
   after: Map<Id, Grant>,
   now: Moment,
-  notice: Duration,
 ) -> Bool {
-  every id, grant in before { after.has(id) or grant.is_due(now, notice) }
+  every id, grant in before { after.has(id) or grant.is_due(now) }
 }
 
 // Nor does an event say that one is.
@@ -110,10 +109,9 @@ spec fn only_due_are_revoked<Id: Key + Copy + Owned>(
   before: Map<Id, Grant>,
   events: [Event<Id>],
   now: Moment,
-  notice: Duration,
 ) -> Bool {
   every event in revocations(events) {
-    if event is :revoked(id) { before.get(id) is some(grant) and grant.is_due(now, notice) }
+    if event is :revoked(id) { before.get(id) is some(grant) and grant.is_due(now) }
   }
 }
 
@@ -126,9 +124,11 @@ spec fn new_notices_are_announced<Id: Key + Copy + Owned>(
   notice: Duration,
 ) -> Bool {
   every id, grant in after {
-    if grant.noticed_at is some(start) {
-      (before.get(id) is some(was) and was.noticed_at == start)
-        or (start == now and events.has(:noticed(id, now + notice)))
+    if grant.warning is some(given) {
+      (before.get(id) is some(was) and was.warning == given)
+        or (given.start == now
+          and given.length == notice
+          and events.has(:noticed(id, now + notice)))
     }
   }
 }

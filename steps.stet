@@ -9,9 +9,8 @@ fn Scheduler.settle_due_notices(
 ) -> transfers.Settlement<Request> {
   spec before = old @ledger.grants
   proved require events.is_empty()
-  claim only_due_are_gone(before, @ledger.grants, now, @notice)
-    and no_new_notices(before, @ledger.grants)
-  claim only_due_are_revoked(before, events, now, @notice)
+  claim only_due_are_gone(before, @ledger.grants, now) and no_new_notices(before, @ledger.grants)
+  claim only_due_are_revoked(before, events, now)
   claim @is_told_by(events, old self, old events)
   claim (old self).cuts_only_groups_of(result.to_revoke, events)
   claim (old self).revokes_as_planned(result.to_revoke, revocations(events))
@@ -25,7 +24,7 @@ fn Scheduler.settle_due_notices(
   claim transfers.are_claims(result.stand_ins, @waiting, old @ledger.held, @tree)
 
   due = @victims.filter(request => {
-    @ledger.grants.get(request) is some(grant) and grant.is_due(now, @notice)
+    @ledger.grants.get(request) is some(grant) and grant.is_due(now)
   })
 
   if due.is_empty() { return transfers.Settlement {} }
@@ -51,7 +50,7 @@ fn Scheduler.settle_due_notices(
   @revoke_planned(settlement.to_revoke, now, edit events)
   spec revoked = revocations(events)
   for request in due + settlement.put_off {
-    invariant only_due_are_gone(before, @ledger.grants, now, @notice)
+    invariant only_due_are_gone(before, @ledger.grants, now)
       and no_new_notices(before, @ledger.grants)
     invariant @is_told_by(events, old self, old events) and revocations(events) == revoked
 
@@ -69,9 +68,8 @@ fn Scheduler.revoke_planned(
 ) {
   spec before = old @ledger.grants
   proved require events.is_empty()
-  claim only_due_are_gone(before, @ledger.grants, now, @notice)
-    and no_new_notices(before, @ledger.grants)
-  claim only_due_are_revoked(before, events, now, @notice)
+  claim only_due_are_gone(before, @ledger.grants, now) and no_new_notices(before, @ledger.grants)
+  claim only_due_are_revoked(before, events, now)
   claim @is_told_by(events, old self, old events)
   claim (old self).cuts_only_groups_of(victims, events)
   claim (old self).revokes_as_planned(victims, revocations(events))
@@ -79,9 +77,9 @@ fn Scheduler.revoke_planned(
   claim every event in events { event is :revoked(_) }
 
   for victim in victims {
-    invariant only_due_are_gone(before, @ledger.grants, now, @notice)
+    invariant only_due_are_gone(before, @ledger.grants, now)
     invariant every id, grant in @ledger.grants { identical(before.get(id), some(grant)) }
-    invariant only_due_are_revoked(before, events, now, @notice)
+    invariant only_due_are_revoked(before, events, now)
     invariant @is_told_by(events, old self, old events)
     invariant if victims.is_empty() { events.is_empty() and @ledger.held == old @ledger.held }
     invariant every event in events { event is :revoked(_) }
@@ -124,7 +122,7 @@ fn Scheduler.revoke_if_due(
     }
   }
 
-  if @ledger.revoke_if_due(victim.grant, victim.group, victim.resource, now, @notice, @tree) {
+  if @ledger.revoke_if_due(victim.grant, victim.group, victim.resource, now, @tree) {
     events.push(:revoked(victim.grant))
   }
 }
@@ -335,7 +333,7 @@ fn Scheduler.update_notices(
       invariant @is_told_by(events, old self, old events)
       invariant no_new_notices(old @ledger.grants, @ledger.grants)
       invariant every id, grant in @ledger.grants {
-        grant.noticed_at is none or is_victim.has(id) or earlier[done..].has(id)
+        grant.warning is none or is_victim.has(id) or earlier[done..].has(id)
       }
 
       if not is_victim.has(request) { @spare(request, edit events) }
@@ -362,7 +360,7 @@ fn Scheduler.give_notice(
   claim @is_told_by(events, old self, old events)
 
   if @deadline_of(request) is not none { return }
-  @ledger.give_notice(request, now)
+  @ledger.give_notice(request, Warning { start: now, length: @notice })
   events.push(:noticed(request, now + @notice))
 }
 

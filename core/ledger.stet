@@ -4,14 +4,20 @@ import ./amounts { Amount, amount_of }
 import ./tree { Tree, root }
 import ./usage { Usage, Work }
 
-pub data Grant { work: Work, noticed_at: Moment? = none }
+// A notice that has been given.
+pub data Warning { start: Moment, length: Duration }
+
+pub fn Warning.deadline(self) -> Moment { @start + @length }
+
+pub data Grant { work: Work, warning: Warning? = none }
 
 // Whether the grant has had its full notice. This subtracts, since a Moment plus a Duration stops
 // at the end of time, and would come early.
-pub fn Grant.is_due(self, now: Moment, notice: Duration) -> Bool {
-  claim result == (@noticed_at is some(start) and now.micros() >= start.micros() + notice.micros())
+pub fn Grant.is_due(self, now: Moment) -> Bool {
+  claim result
+    == (@warning is some(given) and now.micros() >= given.start.micros() + given.length.micros())
 
-  @noticed_at is some(start) and now - start >= notice
+  @warning is some(given) and now - given.start >= given.length
 }
 
 pub type Ledger<Id: Key + Copy + Owned> {
@@ -75,18 +81,18 @@ pub fn Ledger.release(edit self, id: Id) -> Bool {
   true
 }
 
-pub fn Ledger.give_notice(edit self, id: Id, now: Moment) {
-  claim @grants.get(id) is some(grant) and grant.noticed_at == now
+pub fn Ledger.give_notice(edit self, id: Id, warning: Warning) {
+  claim @grants.get(id) is some(grant) and grant.warning == warning
   claim same_apart_from(id, old @grants, @grants)
 
-  @grants[id].noticed_at = now
+  @grants[id].warning = warning
 }
 
 pub fn Ledger.cancel_notice(edit self, id: Id) {
-  claim @grants.get(id) is some(grant) and grant.noticed_at is none
+  claim @grants.get(id) is some(grant) and grant.warning is none
   claim same_apart_from(id, old @grants, @grants)
 
-  @grants[id].noticed_at = none
+  @grants[id].warning = none
 }
 
 // Takes a grant back for a claim from inside `group`, if it has had its full notice. Returns
@@ -97,11 +103,10 @@ pub fn Ledger.revoke_if_due(
   group: Size,
   resource: Size?,
   now: Moment,
-  notice: Duration,
   tree: Tree,
 ) -> Bool {
   require @grants.has(id)
-  claim result == (old @grants)[id].is_due(now, notice) and result != @grants.has(id)
+  claim result == (old @grants)[id].is_due(now) and result != @grants.has(id)
   claim if not result { identical(@grants, old @grants) }
   claim same_apart_from(id, old @grants, @grants)
   claim every node, row in old @held {
@@ -119,7 +124,7 @@ pub fn Ledger.revoke_if_due(
     }
   }
 
-  if not @grants[id].is_due(now, notice) { return false }
+  if not @grants[id].is_due(now) { return false }
   if not may_take(@grants[id].work, group, resource, @held, tree) {
     panic("a preemption would cut into a minimum")
   }

@@ -40,17 +40,18 @@ test "a grant is held until it has had its full notice" {
   tree = tree_with([0, 0], [0, 0])
   start = Moment.epoch()
   expect ledger.grant("a", work_of(2, [1, 4]), [9, 18])
-  expect not ledger.revoke_if_due("a", root, none, start + 1h, 30s, tree)
-  ledger.give_notice("a", start)
-  expect not ledger.revoke_if_due("a", root, none, start + 30s - 1us, 30s, tree)
+  expect not ledger.revoke_if_due("a", root, none, start + 1h, tree)
+  ledger.give_notice("a", Warning { start, length: 30s })
+  expect not ledger.revoke_if_due("a", root, none, start + 30s - 1us, tree)
   expect ledger.held[root] == [1, 4]
-  expect ledger.revoke_if_due("a", root, none, start + 30s, 30s, tree)
+  expect ledger.revoke_if_due("a", root, none, start + 30s, tree)
   expect ledger.held[root] == [0, 0]
 }
 
 test "a notice isn't cut short by the end of time" {
   last = Moment.epoch() + Duration.from_seconds(Int.max_value())
-  expect not Grant { work: work_of(2, [1, 1]), noticed_at: last - 1s }.is_due(last, 30s)
+  warning = Warning { start: last - 1s, length: 30s }
+  expect not Grant { work: work_of(2, [1, 1]), warning }.is_due(last)
 }
 
 test "a minimum is protected at every level, in each resource that the work uses" {

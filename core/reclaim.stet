@@ -165,8 +165,8 @@ fn stop_of<Id: Key + Copy + Owned>(
   grant = ledger.grants.value_at(victim.grant)
   Stop {
     work: grant.work,
-    deadline: max((grant.noticed_at else brief.now) + brief.notice, brief.now),
-    is_noticed: grant.noticed_at is not none,
+    deadline: max(grant.warning?.deadline() else (brief.now + brief.notice), brief.now),
+    is_noticed: grant.warning is not none,
     harm: Step { group: victim.group, by_resource: victim.resource is not none }.position(),
   }
 }
@@ -295,7 +295,7 @@ fn Planner.add_standing_notices<Id: Key + Copy + Owned>(
       any was in old @victims { victim.has_terms_of(was) }
     }
 
-    if @is_chosen[candidate] or ledger.grants.value_at(@candidates[candidate]).noticed_at is none {
+    if @is_chosen[candidate] or ledger.grants.value_at(@candidates[candidate]).warning is none {
       continue
     }
 

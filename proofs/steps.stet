@@ -7,7 +7,7 @@ spec fn no_new_notices<Id: Key + Copy + Owned>(
   after: Map<Id, Grant>,
 ) -> Bool {
   every id, grant in after {
-    grant.noticed_at is none or (before.get(id) is some(was) and was.noticed_at == grant.noticed_at)
+    grant.warning is none or (before.get(id) is some(was) and was.warning == grant.warning)
   }
 }
 
