@@ -106,6 +106,7 @@ pub type Scheduler<Tenant: Key + Copy + Owned, Resource: Key + Copy + Owned, Req
   waiting: Map<Request, Work> = Map(),
   reservations: Reservations<Request> = Reservations.empty(),
   submitted: Size = 0,
+  // The length of the next notice. Those that are running have their own.
   notice: Notice,
   search_limit: Size,
   // The grants that were under notice after the last `schedule`, in the order they were chosen.
@@ -139,7 +140,7 @@ pub type Scheduler<Tenant: Key + Copy + Owned, Resource: Key + Copy + Owned, Req
   claim every pub method except [submit, withdraw, schedule] {
     identical(@reservations, old @reservations)
   }
-  claim every pub method { @notice == old @notice }
+  claim every pub method except [set_notice] { @notice == old @notice }
   // Weights, minimums and capacities change only when the caller sets them.
   claim every pub method except [add_tenant, set_weight, set_minimum, set_capacity] {
     identical(@tree, old @tree)
@@ -260,6 +261,15 @@ pub fn Scheduler.set_capacity(edit self, resource: Resource, amount: Amount)
   capacity[r] = amount
   @tree.set_minimum(root, capacity) catch _ { fail :minimums_cannot_be_met(resource) }
   @history = History.empty()
+}
+
+// Sets the notice that's given from now on. Those that are running keep their deadlines.
+pub fn Scheduler.set_notice(edit self, notice: Notice) {
+  claim @notice() == notice
+  claim identical(self, Scheduler { ..old self, notice })
+  claim every request: Request { @status(request) == (old self).status(request) }
+
+  @notice = notice
 }
 
 // Queues a request, which is granted whole or not at all, by a later call of `schedule`. Without
@@ -473,6 +483,9 @@ pub fn Scheduler.free(self, resource: Resource) -> Amount fails Refusal<Resource
   r = @position_of(resource)
   @tree.capacity()[r] - @ledger.held[root][r]
 }
+
+// The notice that was set last, or else the one that the scheduler was made with.
+pub fn Scheduler.notice(self) -> Notice { @notice }
 
 fn Scheduler.deadline_of(self, request: Request) -> Moment? {
   grant = try @ledger.grants.get(request)

@@ -31,3 +31,10 @@ pub fn run(edit cluster: Cluster, seconds: Int = 0) -> Text {
 
   (words + outcome.blocked.map(request => "?{request}")).join(" ")
 }
+
+// Schedules at a time when nothing should happen.
+pub fn next_deadline(edit cluster: Cluster, seconds: Int) -> Moment? {
+  outcome = cluster.schedule(at(seconds))
+  expect outcome.events == []
+  outcome.next_deadline
+}

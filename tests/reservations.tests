@@ -1,6 +1,6 @@
 // Room that's gathered for a request that keeps being passed over.
 import fairshare { Amount, Patience, Reserve, Term }
-import ./helpers { Cluster, at, both, cpu, run, submit_many }
+import ./helpers { Cluster, at, both, cpu, next_deadline, run, submit_many }
 
 const usual = Reserve { patience: 60s, term: 600s }
 
@@ -18,13 +18,6 @@ fn fill_with_b(edit cluster: Cluster) {
 
 fn release(edit cluster: Cluster, requests: [Text]) {
   for request in requests { expect cluster.release(request) }
-}
-
-// For a time that has just been scheduled, so that nothing more happens.
-fn next_deadline(edit cluster: Cluster, seconds: Int) -> Moment? {
-  outcome = cluster.schedule(at(seconds))
-  expect outcome.events == []
-  outcome.next_deadline
 }
 
 fn pass_over_until_reserved(edit cluster: Cluster) {
