@@ -39,6 +39,8 @@ fn Scheduler.settle_due_notices(
     settlement.put_off += @victims.filter(request => {
       @deadline_of(request) is some(deadline) and deadline > now + @notice
     })
+
+    settlement.put_off.retain(request => not @outlasts_new_notice(request, now))
   }
 
   for victim in settlement.to_revoke {
@@ -58,6 +60,13 @@ fn Scheduler.settle_due_notices(
   }
 
   settlement
+}
+
+// Whether the request has a longer notice than is given now, and a new one would end sooner.
+fn Scheduler.outlasts_new_notice(self, request: Request, now: Moment) -> Bool {
+  @ledger.grants.get(request)?.warning is some(given)
+    and given.length > @notice
+    and given.deadline() > now + @notice
 }
 
 fn Scheduler.revoke_planned(

@@ -1,5 +1,5 @@
-import fairshare { Amount }
-import ./helpers { Cluster, cpu, run, submit_many }
+import fairshare { Amount, Notice }
+import ./helpers { Cluster, at, cpu, run, submit_many }
 
 // Of the group's minimum of 6, a is owed 2, but b holds all 6.
 fn group_at_its_minimum(outsider_minimum: Amount) -> Cluster {
@@ -119,4 +119,42 @@ test "a group doesn't give up what another group would claim once its own grant 
   expect run(edit cluster) == "!d2@30 ?from a"
   expect run(edit cluster, 30) == "-d2 +from c ?d3 ?from a"
   expect cluster.held("group", "cpu") == 4
+}
+
+// a's claim needs both b4, which has notice until 600, and b3, which has been given a shorter one.
+fn with_a_shortened_notice(notice: Notice) -> Cluster {
+  var cluster = group_and_a_borrower(2)
+  cluster.set_notice(600s)
+  cluster.submit("from a", "a", cpu(4))
+  expect run(edit cluster) == "!d2@600 !b4@600"
+  cluster.set_notice(notice)
+  cluster.set_minimum("c", [])
+  cluster.set_minimum("d", cpu(4))
+  expect run(edit cluster, 20) == "~d2 !b3@{20 + notice.seconds()}"
+  cluster
+}
+
+test "a long notice isn't cut short by starting again with a shorter one" {
+  var cluster = with_a_shortened_notice(30s)
+  _ = run(edit cluster, 50)
+  expect cluster.status("b4") == :under_notice(at(600))
+}
+
+test "nor is it cut short if the clock has gone back to before it was given" {
+  var cluster = group_and_a_borrower(2)
+  cluster.set_notice(600s)
+  cluster.submit("from a", "a", cpu(4))
+  expect run(edit cluster, 100) == "!d2@700 !b4@700"
+  cluster.set_notice(0s)
+  cluster.set_minimum("c", [])
+  cluster.set_minimum("d", cpu(4))
+  expect run(edit cluster, 99) == "~d2 !b3@99"
+  _ = run(edit cluster, 99)
+  expect cluster.status("b4") == :under_notice(at(700))
+}
+
+test "a long notice does start again if the new one ends no sooner" {
+  var cluster = with_a_shortened_notice(300s)
+  expect run(edit cluster, 320) == "~b3 ~b4 !b4@620 !b3@620"
+  expect run(edit cluster, 620) == "-b4 -b3 +from a"
 }
