@@ -109,10 +109,12 @@ pub type Scheduler<Tenant: Key + Copy + Owned, Resource: Key + Copy + Owned, Req
   // The length of the next notice. Those that are running have their own.
   notice: Notice,
   search_limit: Size,
-  // The grants that were under notice after the last `schedule`, in the order they were chosen.
+  // The grants that were to be taken after the last `schedule`, in the order they were chosen.
   victims: List<Request> = [],
   // The same, with the grants that were chosen and then left out as needless.
   choices: List<Request> = [],
+  // The victims that aren't under notice, because they're waiting for a longer one to run out.
+  deferred: Set<Request> = Set(),
   history: History = History.empty(),
 }
   claim every _, node in @tenants { node != root }
@@ -336,6 +338,7 @@ pub fn Scheduler.release(edit self, request: Request) -> Bool {
   }
 
   if @ledger.grants.get(request) is some(grant) { @history.forget(grant.work) }
+  @deferred.swap_remove(request)
   @ledger.release(request)
 }
 
@@ -444,6 +447,7 @@ pub fn Scheduler.schedule(edit self, now: Moment) -> Outcome<Request> {
   prove no_new_notices(old @ledger.grants, @ledger.grants)
   plan = @plan(now, settlement.put_off)
   proof victims_have_claims(self, plan.victims)
+  @deferred = @too_soon_for_notice(plan.victims, settlement.put_off, now)
   @update_notices(plan.victims.map(victim => victim.grant), now, edit events)
   @choices = plan.choices
   proof leaves_keep_minimums(old self, events, @waiting)

@@ -40,7 +40,11 @@ fn Scheduler.settle_due_notices(
       @deadline_of(request) is some(deadline) and deadline > now + @notice
     })
 
-    settlement.put_off.retain(request => not @outlasts_new_notice(request, now))
+    // Only a running notice starts again, and not if a shorter one would bring its deadline
+    // forward.
+    settlement.put_off.retain(request => {
+      @deadline_of(request) is not none and not @outlasts_new_notice(request, now)
+    })
   }
 
   for victim in settlement.to_revoke {
@@ -321,7 +325,23 @@ fn Scheduler.grant(
   true
 }
 
-// Leaves exactly these grants under notice. Those that were already keep their deadlines.
+// Returns the victims that have been put off, and would be again if they were given notice now,
+// since a longer one would still be running. With a notice of 0, they'd come due in every call.
+fn Scheduler.too_soon_for_notice(
+  self,
+  victims: [Victim<Request>],
+  put_off: [Request],
+  now: Moment,
+) -> Set<Request> {
+  if put_off.is_empty() and @deferred.is_empty() { return Set() }
+  due = victims.map(victim => victim.grant).filter(grant => not @outlasts_new_notice(grant, now))
+  if due.size == victims.size { return Set() }
+  later = transfers.settle(@tree, @ledger, @waiting, victims, Set.of(due), @may_keep_out(now))
+  Set.of(later.put_off).intersection(Set.of(put_off).union(@deferred))
+}
+
+// Leaves exactly these grants under notice, apart from those that are deferred. Those that were
+// already keep their deadlines.
 fn Scheduler.update_notices(
   edit self,
   victims: [Request],
@@ -354,7 +374,7 @@ fn Scheduler.update_notices(
     invariant @is_told_by(events, old self, old events)
     invariant new_notices_are_announced(old @ledger.grants, @ledger.grants, events, now, @notice)
 
-    @give_notice(request, now, edit events)
+    if not @deferred.has(request) { @give_notice(request, now, edit events) }
   }
 }
 
@@ -382,11 +402,11 @@ fn Scheduler.spare(edit self, request: Request, edit events: List<Event<Request>
   events.push(:spared(request))
 }
 
-// Victims that were just put off keep their places, so that the same ones are chosen again.
+// Victims that were put off keep their places, so that the same ones are chosen again.
 fn Scheduler.plan(self, now: Moment, put_off: [Request] = []) -> reclaim.Plan<Request> {
   claim every victim in result.victims { victim.is_for_a_claim(@waiting, @ledger.held, @tree) }
 
-  is_put_off = Set.of(put_off)
+  is_put_off = Set.of(put_off + @deferred.keys())
   earlier = @victims.filter(request => @deadline_of(request) is not none or is_put_off.has(request))
   brief = reclaim.Brief {
     earlier,

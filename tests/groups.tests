@@ -1,5 +1,5 @@
 import fairshare { Amount, Notice }
-import ./helpers { Cluster, at, cpu, run, submit_many }
+import ./helpers { Cluster, at, both, cpu, next_deadline, run, submit_many }
 
 // Of the group's minimum of 6, a is owed 2, but b holds all 6.
 fn group_at_its_minimum(outsider_minimum: Amount) -> Cluster {
@@ -136,7 +136,7 @@ fn with_a_shortened_notice(notice: Notice) -> Cluster {
 
 test "a long notice isn't cut short by starting again with a shorter one" {
   var cluster = with_a_shortened_notice(30s)
-  _ = run(edit cluster, 50)
+  expect run(edit cluster, 50) == "~b3"
   expect cluster.status("b4") == :under_notice(at(600))
 }
 
@@ -149,7 +149,7 @@ test "nor is it cut short if the clock has gone back to before it was given" {
   cluster.set_minimum("c", [])
   cluster.set_minimum("d", cpu(4))
   expect run(edit cluster, 99) == "~d2 !b3@99"
-  _ = run(edit cluster, 99)
+  expect run(edit cluster, 99) == "~b3"
   expect cluster.status("b4") == :under_notice(at(700))
 }
 
@@ -157,4 +157,70 @@ test "a long notice does start again if the new one ends no sooner" {
   var cluster = with_a_shortened_notice(300s)
   expect run(edit cluster, 320) == "~b3 ~b4 !b4@620 !b3@620"
   expect run(edit cluster, 620) == "-b4 -b3 +from a"
+}
+
+test "a grant that has to wait for a long notice isn't given short ones again and again" {
+  seconds = each(0, 1, 30)
+  var cluster = with_a_shortened_notice(Notice(seconds * 1s))
+  expect run(edit cluster, 20 + seconds) == "~b3"
+  for time in [20 + seconds, 100, 599 - seconds] {
+    expect next_deadline(edit cluster, time) == at(600) and cluster.status("b3") == :granted
+  }
+
+  expect run(edit cluster, 600) == "~b4 !b4@{600 + seconds} !b3@{600 + seconds}"
+  expect run(edit cluster, 600 + seconds) == "-b4 -b3 +from a"
+}
+
+test "it's given notice in a call from which the two would end together" {
+  var cluster = with_a_shortened_notice(30s)
+  expect run(edit cluster, 50) == "~b3"
+  expect run(edit cluster, 570) == "!b3@600"
+  expect run(edit cluster, 600) == "-b4 -b3 +from a"
+}
+
+test "it's given notice at once if the grant with the long one is released" {
+  var cluster = with_a_shortened_notice(30s)
+  expect run(edit cluster, 50) == "~b3"
+  expect cluster.release("b4")
+  expect run(edit cluster, 60) == "!b3@90"
+  expect run(edit cluster, 90) == "-b3 +from a"
+}
+
+test "a later claim on a sibling waits for the long notice that was given for an earlier one" {
+  var cluster = group_and_a_borrower(2)
+  cluster.set_minimum("c", [])
+  cluster.set_minimum("d", cpu(4))
+  cluster.set_notice(600s)
+  cluster.submit("a1", "a", cpu(2))
+  expect run(edit cluster) == "!b4@600"
+  cluster.set_notice(30s)
+  cluster.submit("a2", "a", cpu(2))
+  expect run(edit cluster, 20) == "!b3@50"
+
+  // b3 is taken for a2, but a1 would get its room.
+  expect run(edit cluster, 50) == "~b3"
+  expect run(edit cluster, 600) == "-b4 +a1 !b3@630"
+  expect run(edit cluster, 630) == "-b3 +a2"
+}
+
+test "a long notice doesn't hold up grants that start again, if they don't need its room" {
+  var cluster = Cluster.new(both(8, 1), 600s)
+  cluster.add_tenant("group", minimum: cpu(8))
+  cluster.add_tenant("a", parent: "group", minimum: cpu(4))
+  cluster.add_tenant("b", parent: "group")
+  cluster.add_tenant("c", minimum: both(0, 1))
+  cluster.add_tenant("d")
+  submit_many(edit cluster, "b", 4, cpu(2))
+  cluster.submit("d1", "d", both(0, 1))
+  _ = run(edit cluster)
+  cluster.submit("from c", "c", both(0, 1))
+  expect run(edit cluster) == "!d1@600"
+  cluster.set_notice(30s)
+  cluster.submit("small", "a", cpu(2))
+  expect run(edit cluster, 10) == "!b4@40"
+  expect cluster.withdraw("small")
+  cluster.submit("large", "a", cpu(4))
+  expect run(edit cluster, 20) == "!b3@50"
+  expect run(edit cluster, 40) == "~b4 ~b3 !b4@70 !b3@70"
+  expect run(edit cluster, 70) == "-b4 -b3 +large"
 }
