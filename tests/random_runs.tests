@@ -11,6 +11,8 @@ data Setup {
   resubmits: Bool = false,
   // Whether most requests have a patience.
   reserves: Bool = false,
+  // Whether the notice is often set between calls.
+  sets_notice: Bool = false,
 }
 
 type Run {
@@ -21,7 +23,13 @@ type Run {
   next_id: Int = 0,
   to_resubmit: List<Job> = [],
   now: Moment = Moment.epoch(),
+  // When each grant was last given notice.
+  noticed_at: Map<Int, Moment> = Map(),
+  // The grants that have been spared since a long notice has been running, and have no new one.
+  spared: Set<Int> = Set(),
 }
+
+const notices: List<Notice> = [0s, 1us, 15s, 2m]
 
 fn named(amounts: [Int]) -> List<(Int, Amount)> {
   List.filled_by(amounts.size, r => (r, Amount(amounts[r])))
@@ -103,6 +111,14 @@ fn Run.change_capacity(edit self) {
   @model = changed
 }
 
+fn Run.change_notice(edit self) {
+  @setup.notice = notices[@rng.below(notices.size)]
+  @scheduler.set_notice(@setup.notice)
+  expect @scheduler.notice() == @setup.notice
+  @check_statuses()
+  @check_totals()
+}
+
 fn Run.submit(edit self) {
   leaves = List.filled_by(@model.tenants.size, t => t).filter(t => @model.members(t).is_empty())
   tenant = @rng.choice(leaves) else return
@@ -149,6 +165,7 @@ fn Run.finish(edit self) {
 // Asking again changes nothing, or a caller who polls could put a claim off for ever. A search that
 // was cut short may do better from where it got to, but that has to come to an end.
 fn Run.schedule(edit self) -> Outcome<Int> {
+  if @setup.sets_notice and @rng.below(2) == 0 { @change_notice() }
   var outcome = @schedule_once()
   for _ in 0..5 {
     // With no notice period the deadlines are now, so this asks as of just before them.
@@ -185,12 +202,16 @@ fn Run.schedule_once(edit self) -> Outcome<Int> {
       }
       :noticed(id, deadline) => {
         expect @grant(id).deadline is none and deadline == @now + @setup.notice
+        @check_not_brought_forward(before, id, deadline)
         noticed.push(id)
+        @noticed_at[id] = @now
+        @spared.swap_remove(id)
         @grant(id).deadline = deadline
       }
       :spared(id) => {
         expect @grant(id).deadline is not none
         @grant(id).deadline = none
+        @spared.add(id)
       }
       :revoked(id) => {
         expect @is_due(@grant(id)) and not noticed.has(id) and not has_lapsed
@@ -228,6 +249,7 @@ fn Run.schedule_once(edit self) -> Outcome<Int> {
   expect outcome.next_deadline == deadlines.min()
   expect outcome.blocked.all(id => @model.claims().any(job => job.id == id))
   expect Set.of(outcome.blocked).size == outcome.blocked.size
+  if not @has_long_notice() { @spared = Set() }
   if @model.claims() is [job] { @check_room(job, outcome.blocked) }
   @check_none_is_needless()
   @check_statuses()
@@ -243,9 +265,30 @@ fn Run.check_grant(edit self, id: Int) {
   @model.granted.push(job)
 }
 
-// A lone claim is either blocked, or has just the grants that it needs under notice.
+// A notice that starts again ends no sooner, unless the clock has gone back to before it was given.
+// Even then, it's no shorter.
+fn Run.check_not_brought_forward(self, before: Model, id: Int, deadline: Moment) {
+  promised = before.granted.first_where(job => job.id == id)?.deadline else return
+  expect deadline >= promised or deadline - @now >= promised - @noticed_at[id]
+}
+
+// Whether a notice is running that's longer than a new one would be, and ends later.
+fn Run.has_long_notice(self) -> Bool {
+  @model.granted.any(job => {
+    job.deadline is some(deadline) and deadline - max(@now, @noticed_at[job.id]) > @setup.notice
+  })
+}
+
+// A lone claim is either blocked, or has just the grants that it needs under notice. While a long
+// notice runs, one from inside a group may also be waiting for grants that were spared.
 fn Run.check_room(self, job: Job, blocked: [Int]) {
   victims = @model.under_notice()
+  put_off = @model.granted.filter(grant => @spared.has(grant.id))
+  if put_off != [] and blocked == [] and not @model.without(victims).fits(job) {
+    expect @model.own_groups(job) != [] and @model.without(victims + put_off).fits(job)
+    return
+  }
+
   expect @model.without(victims).fits(job) == blocked.is_empty()
   expect victims.is_empty() or blocked.is_empty()
   for spared in victims {
@@ -385,9 +428,23 @@ test "it keeps them with a patience, when groups are promised nearly everything"
   check_crowded_run(seed, reserves: true)
 }
 
+test "it keeps them when the notice is set between calls" (seed: u64, reserves: Bool) {
+  set_time_limit(120s)
+  check_run(seed, Setup { ..random_setup(seed), reserves, sets_notice: true })
+}
+
+test "it keeps them when it's set, and groups are promised nearly everything" (seed: u64) {
+  set_time_limit(120s)
+  check_crowded_run(seed, reserves: seed % 2 == 0, sets_notice: true)
+}
+
 // One tenant holds everything, and claims that can all be served come a few at a time.
 test "a notice stands just if it lets some claim start sooner" (seed: u64) {
   check_staggered_run(seed)
+}
+
+test "that's so too if notices are of different lengths" (seed: u64) {
+  check_staggered_run(seed, sets_notice: true)
 }
 
 test "grants whose notices start again stay with the same claim, and so come due together" {
@@ -422,8 +479,8 @@ test "notices are judged by the order that claims really start in" {
   check_staggered_run(each(2507, 20889))
 }
 
-fn check_crowded_run(seed: u64, reserves: Bool = false) {
-  var run = Run.new(seed, Setup { ..random_setup(seed), reserves })
+fn check_crowded_run(seed: u64, reserves: Bool = false, sets_notice: Bool = false) {
+  var run = Run.new(seed, Setup { ..random_setup(seed), reserves, sets_notice })
   for _ in 0..3 { run.add_crowding_tenant(none) }
   for _ in 0..4 + run.rng.below(4) {
     run.add_crowding_tenant(run.rng.below(min(run.model.tenants.size, 4)))
@@ -441,8 +498,8 @@ fn check_crowded_run(seed: u64, reserves: Bool = false) {
   run.check_totals()
 }
 
-fn check_staggered_run(seed: u64) {
-  var run = Run.new(seed, Setup {})
+fn check_staggered_run(seed: u64, sets_notice: Bool = false) {
+  var run = Run.new(seed, Setup { sets_notice })
   nothing = run.model.capacity.map(_ => 0)
   run.add(Tenant { parent: none, weight: 1, minimum: nothing })
   for _ in 0..5 { run.submit() }
@@ -475,7 +532,6 @@ fn check_staggered_run(seed: u64) {
 
 fn random_setup(seed: u64) -> Setup {
   var rng = random.new(~seed)
-  notices: List<Notice> = [0s, 1us, 15s, 2m]
   limits: List<Size?> = [none, 0, 3, 20]
   Setup {
     notice: notices[rng.below(notices.size)],
