@@ -170,7 +170,7 @@ pub fn Scheduler.new(
   search_limit: Size = 100_000,
 ) -> Scheduler<Tenant, Resource, Request> fails Refusal<Resource> {
   claim if succeeds {
-    result.notice == notice and result.search_limit == search_limit
+    result.notice() == notice and result.search_limit == search_limit
   }
 
   claim if succeeds { result.lists(capacity, result.tree.capacity()) }
@@ -429,6 +429,9 @@ pub fn Scheduler.schedule(edit self, now: Moment) -> Outcome<Request> {
   claim only_due_are_revoked(old @ledger.grants, result.events, now)
   claim new_notices_are_announced(old @ledger.grants, @ledger.grants, result.events, now, @notice)
 
+  // However the notice has been set, no call brings forward a deadline that I've been given.
+  claim no_deadline_comes_sooner(old @ledger.grants, @ledger.grants, now)
+
   var events = List<Event<Request>>()
   @reservations.start_waits(now)
   settlement = @settle_due_notices(now, edit events)
@@ -445,6 +448,7 @@ pub fn Scheduler.schedule(edit self, now: Moment) -> Outcome<Request> {
   proof honored_means_served(old self, settlement, @waiting)
   proof planned_means_borrowed(old self, settlement.to_revoke, revocations(events), @waiting)
   prove no_new_notices(old @ledger.grants, @ledger.grants)
+  prove long_notices_stand(old @ledger.grants, @ledger.grants, now, @notice)
   plan = @plan(now, settlement.put_off)
   proof victims_have_claims(self, plan.victims)
   @deferred = @too_soon_for_notice(plan.victims, settlement.put_off, now)

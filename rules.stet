@@ -133,6 +133,20 @@ spec fn new_notices_are_announced<Id: Key + Copy + Owned>(
   }
 }
 
+// A grant that's still under notice has no earlier a deadline than before. The exception is a
+// notice that's dated after `now`, which may start again, but never as a shorter one.
+spec fn no_deadline_comes_sooner<Id: Key + Copy + Owned>(
+  before: Map<Id, Grant>,
+  after: Map<Id, Grant>,
+  now: Moment,
+) -> Bool {
+  every id, grant in after {
+    if before.get(id)?.warning is some(was) and grant.warning is some(given) {
+      given.deadline() >= was.deadline() or (was.start > now and given.length >= was.length)
+    }
+  }
+}
+
 spec fn Scheduler.has_claim_below(self, group: Int) -> Bool {
   claims.has_claim_below(@waiting.values(), group, @ledger.held, @tree)
 }

@@ -12,6 +12,7 @@ fn Scheduler.settle_due_notices(
   claim only_due_are_gone(before, @ledger.grants, now) and no_new_notices(before, @ledger.grants)
   claim only_due_are_revoked(before, events, now)
   claim @is_told_by(events, old self, old events)
+  claim long_notices_stand(before, @ledger.grants, now, @notice)
   claim (old self).cuts_only_groups_of(result.to_revoke, events)
   claim (old self).revokes_as_planned(result.to_revoke, revocations(events))
   claim (old self).has_claim_below(root) or revocations(events).is_empty()
@@ -58,6 +59,7 @@ fn Scheduler.settle_due_notices(
   for request in due + settlement.put_off {
     invariant only_due_are_gone(before, @ledger.grants, now)
       and no_new_notices(before, @ledger.grants)
+    invariant long_notices_stand(before, @ledger.grants, now, @notice)
     invariant @is_told_by(events, old self, old events) and revocations(events) == revoked
 
     @spare(request, edit events)
@@ -84,6 +86,7 @@ fn Scheduler.revoke_planned(
   claim only_due_are_gone(before, @ledger.grants, now) and no_new_notices(before, @ledger.grants)
   claim only_due_are_revoked(before, events, now)
   claim @is_told_by(events, old self, old events)
+  claim every id, grant in @ledger.grants { identical(before.get(id), some(grant)) }
   claim (old self).cuts_only_groups_of(victims, events)
   claim (old self).revokes_as_planned(victims, revocations(events))
   claim if victims.is_empty() { events.is_empty() and @ledger.held == old @ledger.held }
@@ -163,6 +166,7 @@ fn Scheduler.grant_waiting(
 ) {
   claim every id, _ in old @ledger.grants { @ledger.grants.has(id) }
   claim no_new_notices(old @ledger.grants, @ledger.grants)
+  claim every id, grant in old @ledger.grants { @ledger.grants[id].warning == grant.warning }
   claim revocations(events) == revocations(old events)
   claim if revocations_come_first(old events) { revocations_come_first(events) }
   claim @is_told_by(events, old self, old events)
@@ -191,6 +195,10 @@ fn Scheduler.grant_waiting(
   loop {
     invariant if revocations_come_first(old events) { revocations_come_first(events) }
     invariant no_new_notices(old @ledger.grants, @ledger.grants)
+    invariant every id, grant in old @ledger.grants {
+      @ledger.grants.get(id) is some(kept) and kept.warning == grant.warning
+    }
+
     invariant @has_only_granted_since(old self) and @only_claims_overtook(old self)
     invariant queue.is_ready(@ledger.held) and @is_mirrored_by(queue.backlog, requests)
     invariant @keeps_reservation_of(old self) and @reserves_only_overdue(old self, now)
@@ -315,6 +323,7 @@ fn Scheduler.grant(
 
   claim every id, _ in old @ledger.grants { @ledger.grants.has(id) }
   claim no_new_notices(old @ledger.grants, @ledger.grants)
+  claim every id, grant in old @ledger.grants { @ledger.grants[id].warning == grant.warning }
   claim revocations(events) == revocations(old events) and @notice == old @notice
   claim @is_told_by(events, old self, old events)
 
@@ -350,6 +359,7 @@ fn Scheduler.update_notices(
 ) {
   claim every id, _ in old @ledger.grants { @ledger.grants.has(id) }
   claim new_notices_are_announced(old @ledger.grants, @ledger.grants, events, now, @notice)
+  claim no_notice_is_replaced(old @ledger.grants, @ledger.grants)
   claim revocations(events) == revocations(old events)
   claim if revocations_come_first(old events) { revocations_come_first(events) }
   claim @is_told_by(events, old self, old events)
@@ -361,6 +371,12 @@ fn Scheduler.update_notices(
     for done, request in earlier {
       invariant @is_told_by(events, old self, old events)
       invariant no_new_notices(old @ledger.grants, @ledger.grants)
+      invariant every id, grant in old @ledger.grants {
+        if is_victim.has(id) {
+          @ledger.grants.get(id) is some(kept) and kept.warning == grant.warning
+        }
+      }
+
       invariant every id, grant in @ledger.grants {
         grant.warning is none or is_victim.has(id) or earlier[done..].has(id)
       }
@@ -373,6 +389,12 @@ fn Scheduler.update_notices(
   for request in victims {
     invariant @is_told_by(events, old self, old events)
     invariant new_notices_are_announced(old @ledger.grants, @ledger.grants, events, now, @notice)
+    invariant no_notice_is_replaced(old @ledger.grants, @ledger.grants)
+    invariant every id, grant in old @ledger.grants {
+      if victims.has(id) and grant.warning is some(was) {
+        @ledger.grants.get(id) is some(kept) and kept.warning == was
+      }
+    }
 
     if not @deferred.has(request) { @give_notice(request, now, edit events) }
   }

@@ -11,6 +11,30 @@ spec fn no_new_notices<Id: Key + Copy + Owned>(
   }
 }
 
+// A notice that's longer than the one that's set, and would end later than a new one, is untouched.
+spec fn long_notices_stand<Id: Key + Copy + Owned>(
+  before: Map<Id, Grant>,
+  after: Map<Id, Grant>,
+  now: Moment,
+  notice: Duration,
+) -> Bool {
+  every id, grant in before {
+    if grant.warning is some(was) and was.length > notice and was.deadline() > now + notice {
+      after.get(id) is some(kept) and kept.warning == was
+    }
+  }
+}
+
+// Each notice from before has either been canceled, or is just as it was.
+spec fn no_notice_is_replaced<Id: Key + Copy + Owned>(
+  before: Map<Id, Grant>,
+  after: Map<Id, Grant>,
+) -> Bool {
+  every id, grant in after {
+    if before.get(id)?.warning is some(was) { grant.warning is none or grant.warning == was }
+  }
+}
+
 // A caller who had kept up as far as `earlier`, when the scheduler was `before`, still has.
 spec fn Scheduler.is_told_by(
   self,
