@@ -125,6 +125,27 @@ fn main() {
 
   time_large_requests(count, "no patience", none)
   time_large_requests(count, "with a patience", Reserve { patience: 10s, term: 10s })
+  time_shortened_notice(count)
+}
+
+// A team claims from its sibling, and claims as much again once the notice has been shortened. The
+// second lot of grants can't go before the first.
+fn time_shortened_notice(count: Int) {
+  var cluster = Cluster.new(of_each(Amount(count)), 600s)
+  cluster.add_tenant(-1, minimum: of_each(Amount(count)))
+  cluster.add_tenant(0, -1)
+  cluster.add_tenant(1, -1, minimum: of_each(Amount(count)))
+  for request in 0..count { cluster.submit(request, 0, of_each(1)) }
+  _ = cluster.schedule(Moment.epoch())
+  submit_wave(edit cluster, count, count / 2, (1, 2), 1)
+  time(edit cluster, "a long notice is given", 0)
+  cluster.set_notice(30s)
+  submit_wave(edit cluster, 2 * count, count / 2, (1, 2), 1)
+  time(edit cluster, "a short notice is given", 10)
+  time(edit cluster, "the short notice ends", 40)
+  time(edit cluster, "the long notice runs on", 50)
+  time(edit cluster, "the long notice ends", 600)
+  time(edit cluster, "the short notice ends again", 630)
 }
 
 // Half of the teams wait with requests that are too large for the room that's left, and the others

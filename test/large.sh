@@ -28,4 +28,10 @@ with a patience, nothing fits: 0 events, 0 blocked
 with a patience, small requests come: 50000 events, 0 blocked
 with a patience, more come 10 s later: 1 events, 0 blocked
 with a patience, another 10 s pass: 25001 events, 0 blocked
+a long notice is given: 50000 events, 0 blocked
+a short notice is given: 50000 events, 0 blocked
+the short notice ends: 50000 events, 0 blocked
+the long notice runs on: 0 events, 0 blocked
+the long notice ends: 150000 events, 0 blocked
+the short notice ends again: 100000 events, 0 blocked
 END
