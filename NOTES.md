@@ -1,7 +1,11 @@
 # Notes
 
 ## Open questions about the spec
-None.
+- Very rarely, a claim on a sibling is listed as blocked, and calling `schedule` again with nothing
+  changed finds room for it and moves the notices, though `search_limit` cut no search short. Nobody
+  loses a grant early by it. It has nothing to do with setting the notice, and mending it would change
+  answers that have to stay as they are. The last test in tests/groups.tests has a case. Should the
+  first call give the second one's answer?
 
 ## Rules that must always hold
 1. Nothing is handed out twice: grants, with those under notice, never add up to more than the
