@@ -52,11 +52,13 @@ and volume.
 | `withdraw(request)`, `release(request)` | Drop a waiting request, or give a grant back. |
 | `schedule(now)` | Revokes, grants, reserves and gives notice. Call it after changes, and at `next_deadline`. |
 | `set_weight`, `set_minimum`, `set_capacity` | Change the setup. Tenants and resources can't be removed. |
+| `set_notice(notice)`, `notice()` | Set the notice that's given from now on, or ask what it is. |
 | `status(request)`, `held(tenant, resource)`, `free(resource)` | Say how things stand. |
 
 A call that's refused fails with a `Refusal`, and changes nothing. Amounts are any Int from 0 and
-weights any from 1, so check numbers from outside with `Amount.of` and `Weight.of`. A patience is
-any Duration from 0 and a term any above 0, which `Patience.of` and `Term.of` check.
+weights any from 1, so check numbers from outside with `Amount.of` and `Weight.of`. A notice or a
+patience is any Duration from 0 and a term any above 0, which `Notice.of`, `Patience.of` and `Term.of`
+check.
 
 ## How it decides
 - **Grants.** At each level, the next grant goes to the eligible tenant with the smallest dominant
@@ -90,6 +92,10 @@ any Duration from 0 and a term any above 0, which `Patience.of` and `Term.of` ch
   if no room is found that way, the largest go first. Any that the others make needless are left out,
   but a notice with an earlier deadline stands if it lets a claim start sooner. A notice that's no
   longer needed or allowed is canceled.
+- **Setting the notice.** A notice that's running keeps its deadline, whether the new one is longer or
+  shorter. So a claim may still have to wait for a long notice after you've shortened it. In step 3,
+  a long notice isn't started again if it would then end sooner. Grants that can't go without it are
+  spared at their deadlines, and get their new notice once it would end no sooner than the long one.
 - **Blocked claims.** If no step finds room, the claim is listed in `blocked`, and goes on shutting
   others out until enough is released or you withdraw it. That's likeliest when grants are large
   beside the minimums: a lone grant of 10 processors on a minimum of 4 stays. A claim is also blocked
@@ -121,9 +127,13 @@ far smaller, that takes over 5 s, and `search_limit` doesn't bound it. Giving a 
 - **Claims.** While any claim is waiting, only claims are granted. While one rests on the minimum of a
   group's member, at any depth, only such claims are granted in that group.
 - **Notice.** A grant ends only if you release it, or its full notice has run by the times that you
-  pass in. A notice runs from the time of the call that gives it. Nothing is revoked or left under
-  notice unless some claim is waiting. `next_deadline` is the earliest of the notices' deadlines and
-  the reservation's end.
+  pass in. A notice runs from the time of the call that gives it, for the length that was set last
+  before that call. No call leaves a grant with an earlier deadline than it had, unless its notice is
+  dated after the time that you pass in, and even then the new one is no shorter. Nothing is revoked
+  or left under notice unless some claim is waiting. `next_deadline` is the earliest of the notices'
+  deadlines and the reservation's end.
+- **Setting the notice.** `notice` returns the one that you set last, or else the one that you started
+  with. `set_notice` changes nothing else, so every request keeps its status and its deadline.
 - **Reserved room.** While a reservation stands, any other request that's granted is a claim, or
   leaves the whole reserved demand free in all that it asks for. So in a call with no claim waiting,
   a request that stays reserved loses none of the room that was gathered for it. No claim is left
@@ -162,22 +172,25 @@ returns:
 - That the resource that a grant is taken for is really short, that the steps are tried in order, and
   that a group loses no more than its claims need.
 - Which grants are put under notice, that the steps allow them all to go, and that they keep their
-  deadlines when you ask again. By the planner's own running totals, the grants chosen for a claim are
-  proved to make room for it, and each to be needed. Those totals aren't proved.
+  deadlines when you ask again, apart from the rare case at the top of NOTES.md. By the planner's own
+  running totals, the grants chosen for a claim are proved to make room for it, and each to be needed.
+  Those totals aren't proved.
 - That no grant is given notice or revoked needlessly. Given what a plan leaves over, it's proved that
   the grants found to be needless fit in that, and that no other that's yet to have notice would fit
   too. Working out what's left over, and which running notices let a claim start sooner, isn't proved.
+- That a grant which waits for a longer notice gets its own in the end, and isn't given one after
+  another meanwhile.
 - That submitting stopped work again never leads to endless preemption.
 - That claims are served in the end unless they're blocked, and what's listed in `blocked`.
 - That `search_limit` bounds the backtracking, that grants which use nothing a claim is short of don't
   use it up, and that with one resource in powers of two, a lone claim among tenants without groups
   finds room whenever there is any.
 - That a reservation begins whenever it should, and goes to the request whose turn it would be.
-- That a reservation adds nothing to what's preempted for a claim, and doesn't delay it. NOTES.md has
-  the one rare case in which it can.
+- That a reservation adds nothing to what's preempted for a claim, and doesn't delay it. Rule 11 in
+  NOTES.md has the one rare case in which it can.
 - That `granted`, `reserved` and `lapsed` events are listed in the order that things happened.
 - That valid setups and requests are accepted, and which refusal the others get.
 
-The random runs vary the notice and `search_limit`, turn the clock back, submit revoked requests
-again, give requests a patience, and promise groups nearly everything. test/large.sh runs the
-benchmark at its full size, with a time limit.
+The random runs vary the notice and `search_limit`, set the notice between calls, turn the clock back,
+submit revoked requests again, give requests a patience, and promise groups nearly everything.
+test/large.sh runs the benchmark at its full size, with a time limit.

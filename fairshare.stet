@@ -354,7 +354,7 @@ pub fn Scheduler.schedule(edit self, now: Moment) -> Outcome<Request> {
   // would take reserved room.
   claim @has_nothing_eligible()
 
-  // So reserved room never keeps a claim waiting.
+  // So reserved room never keeps out a request that's still a claim at its turn.
   claim every _, work in @waiting {
     if claims.is_claim_below(work, root, @ledger.held, @tree) and @lets_in(work) {
       not claims.is_within(work, root, @ledger.held, @tree)
