@@ -194,14 +194,19 @@ fn Scheduler.grant_waiting(
   is_watching = may_reserve and not @reservations.waits.is_empty()
   loop {
     invariant if revocations_come_first(old events) { revocations_come_first(events) }
+
+    // Granting starts no notice, and leaves those that are running as they are.
     invariant no_new_notices(old @ledger.grants, @ledger.grants)
     invariant every id, grant in old @ledger.grants {
       @ledger.grants.get(id) is some(kept) and kept.warning == grant.warning
     }
 
+    // Granting makes no new claims, so what has passed one so far was a claim from the start.
     invariant @has_only_granted_since(old self) and @only_claims_overtook(old self)
     invariant queue.is_ready(@ledger.held) and @is_mirrored_by(queue.backlog, requests)
     invariant @keeps_reservation_of(old self) and @reserves_only_overdue(old self, now)
+
+    // Only a claim takes room that was gathered.
     invariant (old self).has_claim_below(root) or @keeps_room_of(old self)
     invariant @keeps_waits_of(old self)
 
