@@ -115,10 +115,13 @@ far smaller, that takes over 5 s, and `search_limit` doesn't bound it. Giving a 
 100,000 waiting requests adds about a quarter to a call, or 5 to 10 ms.
 
 ## What's proved
+It isn't proved that you get your minimum in the end, or that stopping a job helps anyone. Those are
+only tested, and REVIEWS.md has cases in which they fail.
+
 - **Capacity.** The grants on record, with those under notice, never add up to more than any
   capacity. `held` and `free` are exactly the totals of those grants.
-- **Minimums can be met.** Those under a parent never add up to more than the parent's, or at the
-  top, the capacity. The check on a new or changed minimum refuses it only if it would break that.
+- **Minimums add up.** Those under a parent never come to more than the parent's, or at the top, the
+  capacity. The check on a new or changed minimum refuses it only if it would break that.
 - **Order.** When a request is granted, no eligible tenant at any level has a smaller weighted
   dominant share, or an equal one and was added earlier, and its tenant has no older request that's
   eligible. Shares are compared exactly, for any amounts and weights. `schedule` leaves nothing
@@ -128,10 +131,11 @@ far smaller, that takes over 5 s, and `search_limit` doesn't bound it. Giving a 
   group's member, at any depth, only such claims are granted in that group.
 - **Notice.** A grant ends only if you release it, or its full notice has run by the times that you
   pass in. A notice runs from the time of the call that gives it, for the length that was set last
-  before that call. No call leaves a grant with an earlier deadline than it had, unless its notice is
-  dated after the time that you pass in, and even then the new one is no shorter. Nothing is revoked
-  or left under notice unless some claim is waiting. `next_deadline` is the earliest of the notices'
-  deadlines and the reservation's end.
+  before that call. Nothing is revoked or left under notice unless some claim is waiting.
+- **Deadlines.** While a grant stays under notice, its deadline never comes sooner, unless you pass
+  in a time from before the notice was given. Even then, the new notice is no shorter. But a grant
+  that's spared can get a shorter notice in a later call, which may end before the old one would have.
+  `next_deadline` is the earliest of the notices' deadlines and the reservation's end.
 - **Setting the notice.** `notice` returns the one that you set last, or else the one that you started
   with. `set_notice` changes nothing else, so every request keeps its status and its deadline.
 - **Reserved room.** While a reservation stands, any other request that's granted is a claim, or
@@ -156,15 +160,14 @@ checked for the identifier types that this project uses. The claims are on `Sche
 fairshare.stet and on `Scheduler.grant` and `Scheduler.reserve` in steps.stet. Their terms are defined
 in rules.stet, core/claims.stet and core/order.stet.
 
-**Checked on every revocation:** that it leaves the tenant and each group above their minimums of
-the resource that it's taken for, or in step 1 of all that it uses, and that if it's from within the
-minimum of the claim's own group, that claim is granted. If a reservation stands or could begin,
-another claim from inside that group will do. `schedule` would panic if a check failed, and that it
-never does is only tested. It's proved that no revocation gets around the checks. So in a call that
-returns:
-- Each revocation, with the earlier ones gone, leaves those minimums whole in all that the grant uses,
-  or in one resource that it uses and that a waiting claim asks for. The exception is a group, if the
-  call granted a claim from inside it.
+**Checked on every revocation:** that it doesn't cut into a minimum. `schedule` would panic if the
+check failed, and that it never does is only tested. It's proved that no revocation gets around the
+check. So in a call that returns:
+- Each revocation leaves the tenant and each group above their whole minimums, either of all that the
+  grant uses, or of one resource that it uses and that a waiting claim asks for. Revocations are
+  judged one at a time, with the earlier ones gone.
+- The exception is a group, if the same call grants a claim from inside it. That's the claim that the
+  grant was taken for, though another will do if a reservation stands or could begin.
 - A tenant with no members never loses a grant while it's within its minimum in all that the grant
   uses. It goes under its minimum of a resource only by losing a grant that uses another too.
 
@@ -172,16 +175,15 @@ returns:
 - That the resource that a grant is taken for is really short, that the steps are tried in order, and
   that a group loses no more than its claims need.
 - Which grants are put under notice, that the steps allow them all to go, and that they keep their
-  deadlines when you ask again, apart from the rare case at the top of NOTES.md. By the planner's own
-  running totals, the grants chosen for a claim are proved to make room for it, and each to be needed.
-  Those totals aren't proved.
-- That no grant is given notice or revoked needlessly. Given what a plan leaves over, it's proved that
-  the grants found to be needless fit in that, and that no other that's yet to have notice would fit
-  too. Working out what's left over, and which running notices let a claim start sooner, isn't proved.
+  deadlines when you ask again. Rarely they don't: see the top of NOTES.md.
+- That the grants under notice make room for their claims, and that none is given notice or revoked
+  needlessly. Parts of the search are proved, but not the totals that it works from, or what happens
+  when deadlines differ. Bug 3 in REVIEWS.md is a needless revocation.
 - That a grant which waits for a longer notice gets its own in the end, and isn't given one after
   another meanwhile.
 - That submitting stopped work again never leads to endless preemption.
-- That claims are served in the end unless they're blocked, and what's listed in `blocked`.
+- That claims are served in the end unless they're blocked, and what's listed in `blocked`. Both can
+  fail when members of several groups claim from their siblings at once: see bugs 1 and 2 in REVIEWS.md.
 - That `search_limit` bounds the backtracking, that grants which use nothing a claim is short of don't
   use it up, and that with one resource in powers of two, a lone claim among tenants without groups
   finds room whenever there is any.
