@@ -284,3 +284,44 @@ test "the group's grant is spared if a request has become overdue by the deadlin
   expect run(edit cluster) == "!mixed@30 !b1@30"
   expect run(edit cluster, 30) == "-mixed ~b1 +c1 !b1@60"
 }
+
+// L can never fit, since d keeps 1 cpu. Its reservation lapses while a's second job is running.
+fn after_a_lapse_with_no_room(large: [Text]) -> Cluster {
+  var cluster = Cluster.new(cpu(4), 30s)
+  cluster.add_tenant("a", minimum: cpu(3))
+  for tenant in ["b", "c"] { cluster.add_tenant(tenant) }
+  cluster.add_tenant("d", minimum: cpu(1))
+  cluster.submit("d1", "d", cpu(1))
+  cluster.submit("a1", "a", cpu(3))
+  expect run(edit cluster) == "+a1 +d1"
+  for name in large {
+    cluster.submit(name, "b", cpu(4), Reserve { patience: 60s, term: 480s })
+  }
+
+  for name in ["S", "T"] { cluster.submit(name, "c", cpu(1)) }
+  expect run(edit cluster) == ""
+  release(edit cluster, ["a1"])
+  expect run(edit cluster, 300) == "[L@780"
+  cluster.submit("a2", "a", cpu(3))
+  expect run(edit cluster, 600) == "+a2"
+  expect run(edit cluster, 780) == "]L"
+  cluster
+}
+
+test "after a lapse, no reservation begins until other requests have had the room" {
+  large: List<Text> = if each(false, true) { ["L", "M"] } else { ["L"] }
+  var cluster = after_a_lapse_with_no_room(large)
+  release(edit cluster, ["a2"])
+  expect run(edit cluster, 900) == "+S +T"
+  cluster.submit("U", "c", cpu(1))
+  expect run(edit cluster, 910) == "[L@1390" and cluster.status("U") == :waiting
+}
+
+test "granting a claim doesn't let reservations begin again" {
+  var cluster = after_a_lapse_with_no_room(["L"])
+  release(edit cluster, ["a2"])
+  cluster.submit("a3", "a", cpu(3))
+  expect run(edit cluster, 900) == "+a3"
+  release(edit cluster, ["a3"])
+  expect run(edit cluster, 1000) == "+S +T"
+}
