@@ -22,6 +22,8 @@ pub data Model {
   waiting: List<Job> = [],
   granted: List<Job> = [],
   reservation: Reservation? = none,
+  // Whether a reservation has lapsed, and no call has granted anything but claims since.
+  is_paused: Bool = false,
 }
 
 pub fn Model.resources(self) -> List<Int> { List.filled_by(@capacity.size, r => r) }
@@ -81,8 +83,9 @@ fn Model.is_too_large(self, demand: [Int]) -> Bool {
   @resources().any(r => demand[r] > @capacity[r])
 }
 
-// The job that gets a reservation before the next grant, unless one has lapsed in this call.
+// The job that gets a reservation before the next grant.
 pub fn Model.next_reserved(self, now: Moment) -> Job? {
+  if @is_paused { return none }
   if @reservation is not none or @is_claim_below(try @next_grant(), none) { return none }
   job = try @choose(none, @waiting.filter(job => {
     is_overdue =

@@ -192,12 +192,13 @@ fn Run.schedule_once(edit self) -> Outcome<Int> {
   }
 
   before = copy @model
-  var revoked = List<Job>(), noticed = List<Int>(), has_lapsed = false
+  var revoked = List<Job>(), noticed = List<Int>(), has_lapsed = false, ends_pause = false
   outcome = @scheduler.schedule(@now)
   for event in outcome.events {
     match event {
       :granted(id) => {
-        expect has_lapsed or @model.next_reserved(@now) is none
+        expect @model.next_reserved(@now) is none
+        if not @model.claims().any(job => job.id == id) { ends_pause = true }
         @check_grant(id)
       }
       :noticed(id, deadline) => {
@@ -226,6 +227,7 @@ fn Run.schedule_once(edit self) -> Outcome<Int> {
       :lapsed(id) => {
         expect @model.must_lapse(@now) and @model.reservation?.id == id
         has_lapsed = true
+        @model.is_paused = true
         @model.reservation = none
         for edit job in @model.waiting {
           if job.id == id and edit job.wait is some(wait) { wait.start = @now }
@@ -234,6 +236,7 @@ fn Run.schedule_once(edit self) -> Outcome<Int> {
     }
   }
 
+  if ends_pause { @model.is_paused = false }
   served = before.waiting.filter(job => outcome.events.has(:granted(job.id)))
   for n, grant in revoked {
     expect before.may_take(grant, before.without(revoked[..n]), served)
