@@ -27,8 +27,9 @@
 11. Reserved room never keeps a claim waiting, and nothing is preempted to fill it. The only exception
     is a claim that needs room from within its own group's minimum, and that would have stopped being
     a claim by its turn, because the claims that go first use up the minimum that it rested on.
-12. A reservation keeps nobody out beyond its term, and requests that never fit can't take turns to
-    keep the others out for ever.
+12. A reservation keeps nobody out beyond its term. After a lapse, none begins until a call has granted
+    some request that isn't a claim, nor in that call. The call with the lapse counts. That gives the
+    others one call's grants in the usual order, and doesn't promise room to each that was kept out.
 13. The notice that's given is the one that was set last.
 14. Setting the notice grants nothing and takes nothing back. Only a scheduling call does that.
 
@@ -48,7 +49,8 @@
   like any other request. What was freed for it then counts toward the reserved room.
 - In rule 11's exception, the group's minimum and the reserved room both come first. The group's grant
   is still taken on time if another claim that was waiting inside the group is granted in that call.
-  If none would be, the claim is blocked while a reservation stands or a request is overdue.
+  If none would be, the claim is blocked while a reservation stands or could begin.
+- A request that has stopped being a claim by its turn ends the pause after a lapse, like any other.
 - A patience belongs to one submission. A name that's submitted again starts a new wait, or has none.
 - Even with a notice of 0, a grant is revoked in a later call than the one that gave notice.
 - Room is made only for as many of a tenant's claims as fit within the minimum together.

@@ -73,8 +73,12 @@ check.
   room counts as free, and toward nobody's share.
 - **Lapses.** A reservation ends when its request is granted or withdrawn, with no event of its own.
   Otherwise it has `lapsed` in the first call that reaches its end, or finds the request larger than
-  the capacity. That comes after the call's revocations and before its grants, and no reservation
-  begins in that call. The request keeps its place in the queue, and its wait starts again.
+  the capacity. That comes after the call's revocations and before its grants. The request keeps its
+  place in the queue, and its wait starts again. No reservation begins until a call has granted some
+  request that isn't a claim, nor in that call. The call with the lapse counts. So between a lapse and
+  the next reservation, one call hands out what's free in the usual order. That doesn't promise room
+  to every request that was kept out: one that doesn't fit at its turn in that call may be kept out
+  again.
 - **Claims.** A request is a claim if it would leave its tenant, or a group above, within its minimum
   in every resource that it asks for. So give a minimum for each resource that the work needs. A
   waiting claim shuts out every request that isn't one, and a member's claim shuts out those that
@@ -146,7 +150,8 @@ only tested, and REVIEWS.md has cases in which they fail.
   larger than the capacity, when no claim is waiting and something else is eligible. It runs for the
   term from that call. A wait starts in the first call that sees it, and again at a lapse. After a
   call that reaches a reservation's end, or finds its request larger than the capacity, no
-  reservation stands. Until then it stays as it is, unless its request is granted or withdrawn.
+  reservation stands. Until then it stays as it is, unless its request is granted or withdrawn. After
+  a lapse, none stands until after a call that grants something and leaves no claim waiting.
 - **Events.** If you follow the events of `schedule`, you know every request's `status`. Nothing is
   granted, given notice, spared, revoked, reserved or lapsed without its event, and no event is made
   up. Revocations come first in the list, so room is freed before it's granted again.
@@ -188,6 +193,7 @@ check. So in a call that returns:
   use it up, and that with one resource in powers of two, a lone claim among tenants without groups
   finds room whenever there is any.
 - That a reservation begins whenever it should, and goes to the request whose turn it would be.
+- That the pause after a lapse ends just when a request that isn't a claim is granted.
 - That a reservation adds nothing to what's preempted for a claim, and doesn't delay it. Rule 11 in
   NOTES.md has the one rare case in which it can.
 - That `granted`, `reserved` and `lapsed` events are listed in the order that things happened.

@@ -378,6 +378,12 @@ pub fn Scheduler.schedule(edit self, now: Moment) -> Outcome<Request> {
   // Until then, room that has been gathered is lost only if a claim is waiting.
   claim (old self).must_lapse(now) or (old self).has_claim_below(root) or @keeps_room_of(old self)
 
+  // After a lapse, none begins until a call has granted something with no claim left waiting, nor
+  // in that call.
+  claim if (old self).must_lapse(now) or old @reservations.is_paused {
+    @reservations.standing is none and (@reservations.is_paused or @has_gone_past_claims(old self))
+  }
+
   // The events tell each request's whole story, in order.
   claim every request: Request {
     follow((old self).status(request), result.events, request) == :knows(@status(request))
@@ -435,12 +441,12 @@ pub fn Scheduler.schedule(edit self, now: Moment) -> Outcome<Request> {
   var events = List<Event<Request>>()
   @reservations.start_waits(now)
   settlement = @settle_due_notices(now, edit events)
-  has_lapsed = @lapse_if_due(now, edit events)
+  @lapse_if_due(now, edit events)
   prove every request: Request {
     @reservations.waits.get(request) == (old self).wait_after_call(request, now)
   }
 
-  @grant_waiting(now, may_reserve: not has_lapsed, edit events)
+  if @grant_waiting(now, edit events) { @reservations.resume() }
   if not settlement.is_honored(@waiting) {
     panic("a group gave up part of its minimum for a claim that wasn't granted")
   }

@@ -234,6 +234,11 @@ spec fn Scheduler.wait_after_call(self, request: Request, now: Moment) -> Wait? 
   if wait.since is none or has_lapsed { Wait { reserve: wait.reserve, since: now } } else { wait }
 }
 
+// Some request has left the queue, and no claim is left in it.
+spec fn Scheduler.has_gone_past_claims(self, before: Scheduler<Tenant, Resource, Request>) -> Bool {
+  not @has_claim_below(root) and any request, _ in before.waiting { not @waiting.has(request) }
+}
+
 spec fn Scheduler.has_nothing_eligible(self) -> Bool {
   every request, work in @waiting { not @is_eligible(request, work) }
 }

@@ -143,27 +143,20 @@ fn Scheduler.revoke_if_due(
   }
 }
 
-// Returns whether a reservation lapsed.
-fn Scheduler.lapse_if_due(edit self, now: Moment, edit events: List<Event<Request>>) -> Bool {
+fn Scheduler.lapse_if_due(edit self, now: Moment, edit events: List<Event<Request>>) {
   claim @is_told_by(events, old self, old events)
   claim revocations(events) == revocations(old events)
   claim if revocations_come_first(old events) { revocations_come_first(events) }
-  claim result == (old self).must_lapse(now)
-  claim if result { @reservations.standing is none } else { identical(self, old self) }
+  claim if (old self).must_lapse(now) { @reservations.is_paused } else { identical(self, old self) }
 
-  standing = @reservations.standing else return false
-  if now < standing.until and not @is_larger_than_capacity(standing.request) { return false }
+  standing = @reservations.standing else return
+  if now < standing.until and not @is_larger_than_capacity(standing.request) { return }
   @reservations.lapse(now)
   events.push(:lapsed(standing.request))
-  true
 }
 
-fn Scheduler.grant_waiting(
-  edit self,
-  now: Moment,
-  may_reserve: Bool,
-  edit events: List<Event<Request>>,
-) {
+// Returns whether it granted any request that wasn't a claim at its turn.
+fn Scheduler.grant_waiting(edit self, now: Moment, edit events: List<Event<Request>>) -> Bool {
   claim every id, _ in old @ledger.grants { @ledger.grants.has(id) }
   claim no_new_notices(old @ledger.grants, @ledger.grants)
   claim every id, grant in old @ledger.grants { @ledger.grants[id].warning == grant.warning }
@@ -177,7 +170,8 @@ fn Scheduler.grant_waiting(
 
   claim @keeps_reservation_of(old self) and @reserves_only_overdue(old self, now)
   claim (old self).has_claim_below(root) or @keeps_room_of(old self)
-  claim may_reserve or old @reservations.standing is not none or @reservations.standing is none
+  claim @reservations.is_paused == old @reservations.is_paused
+  claim if result { @has_gone_past_claims(old self) }
   claim @keeps_waits_of(old self)
 
   requests = @waiting.keys()
@@ -191,7 +185,8 @@ fn Scheduler.grant_waiting(
 
   // The first overdue request whose turn came when it didn't fit.
   var passed_over: Size? = none
-  is_watching = may_reserve and not @reservations.waits.is_empty()
+  var is_past_claims = false
+  is_watching = not @reservations.is_paused and not @reservations.waits.is_empty()
   loop {
     invariant if revocations_come_first(old events) { revocations_come_first(events) }
 
@@ -210,6 +205,8 @@ fn Scheduler.grant_waiting(
     invariant (old self).has_claim_below(root) or @keeps_room_of(old self)
     invariant @keeps_waits_of(old self)
 
+    invariant if is_past_claims { @has_gone_past_claims(old self) }
+
     // The queue keeps out just the work that the scheduler's reservation does.
     invariant @is_reserved_for(queue.backlog.reserved, requests)
     invariant if passed_over is some(at) {
@@ -221,7 +218,7 @@ fn Scheduler.grant_waiting(
     }
 
     proof same_work_is_eligible(self, queue.backlog, requests)
-    turn = queue.next(@ledger.held) else return
+    turn = queue.next(@ledger.held) else return is_past_claims
     spec before = self
     spec offered = queue.backlog
     if is_watching and @reservations.standing is none and turn.guarantor == root {
@@ -237,7 +234,9 @@ fn Scheduler.grant_waiting(
 
     if @grant(requests[turn.at], works[turn.at], edit events) {
       queue.serve(turn, @ledger.held)
+      if turn.guarantor == root { is_past_claims = true }
       proof one_more_grant(old self, before, self, requests[turn.at])
+      proof if is_past_claims { still_past_claims(old self, before, self, requests[turn.at]) }
       proof if not (old self).has_claim_below(root) {
         one_more_grant_keeps_room(old self, before, self, requests[turn.at])
       }
@@ -273,6 +272,7 @@ fn Scheduler.is_overdue(self, request: Request, now: Moment) -> Bool {
 
 // Whether a reservation stands, or could begin at this time.
 fn Scheduler.may_keep_out(self, now: Moment) -> Bool {
+  if @reservations.is_paused { return false }
   @reservations.standing is not none
     or @reservations.waits.any(
       (request, wait) => wait.is_overdue(now) and not @is_larger_than_capacity(request)
@@ -282,6 +282,7 @@ fn Scheduler.may_keep_out(self, now: Moment) -> Bool {
 // Begins a reservation. No other function does.
 fn Scheduler.reserve(edit self, request: Request, now: Moment, edit events: List<Event<Request>>) {
   proved require @reservations.standing is none and @needs_room(request, now)
+  proved require not @reservations.is_paused
 
   // Something that isn't a claim was about to pass the request.
   proved require not @has_claim_below(root) and not @has_nothing_eligible()

@@ -25,8 +25,10 @@ pub type Reservations<Id: Key + Copy + Owned> {
   // Just the waiting requests that have a patience.
   pub readonly waits: Map<Id, Wait> = Map(),
   pub readonly standing: Reservation<Id>? = none,
+  // After a lapse, none begins until the requests that were kept out have had a chance at the room.
+  pub readonly is_paused: Bool = false,
 }
-  claim if @standing is some(reservation) { @waits.has(reservation.request) }
+  claim if @standing is some(reservation) { @waits.has(reservation.request) and not @is_paused }
 
 pub fn Reservations.empty() -> Reservations<Id> { Reservations {} }
 
@@ -55,6 +57,8 @@ pub fn Reservations.start_waits(edit self, now: Moment) {
 
 // Returns when the reservation ends.
 pub fn Reservations.begin(edit self, request: Id, now: Moment) -> Moment {
+  proved require not @is_paused
+
   until = now + @waits[request].reserve.term
   @standing = Reservation { request, until }
   until
@@ -62,4 +66,7 @@ pub fn Reservations.begin(edit self, request: Id, now: Moment) -> Moment {
 
 pub fn Reservations.lapse(edit self, now: Moment) {
   if @standing.take() is some(reservation) { @waits[reservation.request].since = now }
+  @is_paused = true
 }
+
+pub fn Reservations.resume(edit self) { @is_paused = false }

@@ -431,6 +431,21 @@ proof fn one_more_grant<Tenant: Key + Copy + Owned, Resource: Key + Copy + Owned
   grants_make_no_claims(before, after)
 }
 
+proof fn still_past_claims<Tenant: Key + Copy + Owned, Resource: Key + Copy + Owned, Request: Key + Copy + Owned>(
+  start: Scheduler<Tenant, Resource, Request>,
+  before: Scheduler<Tenant, Resource, Request>,
+  after: Scheduler<Tenant, Resource, Request>,
+  request: Request,
+) {
+  require before.has_only_granted_since(start) and not before.has_claim_below(root)
+  require after.has_granted(request, before)
+  claim after.has_gone_past_claims(start)
+
+  prove usage.has_grown(before.ledger.held, after.ledger.held)
+
+  grants_make_no_claims(before, after)
+}
+
 spec fn Scheduler.keeps_waits_of(self, before: Scheduler<Tenant, Resource, Request>) -> Bool {
   every request, _ in @waiting {
     @reservations.waits.get(request) == before.reservations.waits.get(request)

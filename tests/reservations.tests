@@ -279,6 +279,20 @@ test "it does give it up for such a claim if no request is overdue" {
   expect run(edit cluster, 30) == "-mixed -b1 +a1 +c1 +a2"
 }
 
+test "it does so too if one is overdue, but reservations are paused after a lapse" {
+  var cluster = with_a_claim_that_is_displaced(Reserve { patience: 0s, term: 600s })
+  for request in ["a1", "a2", "c1"] { expect cluster.withdraw(request) }
+  cluster.set_capacity("cpu", 9)
+  cluster.submit("small", "outsider", cpu(1))
+  expect run(edit cluster) == "[L@600" and cluster.withdraw("small")
+  cluster.set_capacity("cpu", 8)
+  cluster.submit("a1", "a", cpu(4))
+  cluster.submit("a2", "a", cpu(3))
+  cluster.submit("c1", "c", both(0, 1))
+  expect run(edit cluster, 600) == "]L !mixed@630 !b1@630"
+  expect run(edit cluster, 630) == "-mixed -b1 +a1 +c1 +a2"
+}
+
 test "the group's grant is spared if a request has become overdue by the deadline" {
   var cluster = with_a_claim_that_is_displaced(Reserve { patience: 30s, term: 600s })
   expect run(edit cluster) == "!mixed@30 !b1@30"
