@@ -1,6 +1,6 @@
 // Stopped work that's submitted again, and could go on stopping other work for ever.
 import fairshare { Amount }
-import ./helpers { Cluster, run }
+import ./helpers { Cluster, next_deadline, run }
 
 fn one_each(resources: [Text]) -> List<(Text, Amount)> { resources.map(r => (copy r, Amount(1))) }
 
@@ -12,8 +12,8 @@ fn submit_both(edit cluster: Cluster, tenant: Text) {
 }
 
 // A job can be taken for its processor, and then the loan for what it borrowed. That leaves their
-// tenant with nothing, so its job is a claim again. This goes round once, back to where it began.
-fn after_one_circle() -> Cluster {
+// tenant with nothing, so its job is a claim again.
+fn at_the_first_notices() -> Cluster {
   var cluster = Cluster.new([("cpu", 2), ("gpu", 1), ("tape", 1), ("disk", 3)], 30s)
   cluster.add_tenant("a", minimum: one_each(["cpu", "gpu", "disk"]))
   cluster.add_tenant("b", minimum: one_each(["cpu", "tape", "disk"]))
@@ -24,6 +24,12 @@ fn after_one_circle() -> Cluster {
   _ = run(edit cluster)
   submit_both(edit cluster, "b")
   expect run(edit cluster) == "!a-job@30 !a-loan@30"
+  cluster
+}
+
+// This goes round once, back to where it began.
+fn after_one_circle() -> Cluster {
+  var cluster = at_the_first_notices()
   expect run(edit cluster, 30) == "-a-job -a-loan +b-job +b-loan"
   submit_both(edit cluster, "a")
   expect run(edit cluster, 30) == "!b-job@60 !b-loan@60"
@@ -37,6 +43,18 @@ test "two tenants don't stop each other's work for ever, even while others come 
   expect run(edit cluster, 60) == "?b-job"
   expect cluster.release("idle")
   expect run(edit cluster, 90) == "?b-job"
+}
+
+test "nor do they if they obey their notices" {
+  var cluster = at_the_first_notices()
+  for job in each(["a-loan", "a-job"], ["a-job", "a-loan"]) { expect cluster.release(job) }
+  expect run(edit cluster, 10) == "+b-job +b-loan"
+  submit_both(edit cluster, "a")
+  expect run(edit cluster, 10) == "!b-job@40 !b-loan@40"
+  for job in each(["b-loan", "b-job"], ["b-job", "b-loan"]) { expect cluster.release(job) }
+  expect run(edit cluster, 20) == "+a-job +a-loan"
+  submit_both(edit cluster, "b")
+  expect run(edit cluster, 20) == "?b-job" and next_deadline(edit cluster, 20) is none
 }
 
 test "a tenant may take the same again once it has given something up, or the terms have changed" {
@@ -61,5 +79,36 @@ test "a borrower gives back the same each time that new work claims it" {
     expect run(edit cluster) == "!loan@0"
     expect run(edit cluster) == "-loan +claim"
     expect cluster.release("claim")
+  }
+}
+
+test "it does so too if it obeys its notice" {
+  var cluster = Cluster.new([("cpu", 1), ("memory", 1)], 30s)
+  cluster.add_tenant("a", minimum: one_each(["memory"]))
+  cluster.add_tenant("b", minimum: one_each(["cpu"]))
+  for start in [0, 20, 40] {
+    cluster.submit("loan", "a", one_each(["cpu", "memory"]))
+    expect run(edit cluster, start) == "+loan"
+    cluster.submit("claim", "b", one_each(["cpu"]))
+    expect run(edit cluster, start) == "!loan@{start + 30}"
+    expect cluster.release("loan") and run(edit cluster, start + 10) == "+claim"
+    expect cluster.release("claim") and run(edit cluster, start + 20) == ""
+  }
+}
+
+test "or if the claim was withdrawn just as it obeyed" {
+  var cluster = Cluster.new([("cpu", 1), ("memory", 1)], 30s)
+  cluster.add_tenant("a", minimum: one_each(["memory"]))
+  cluster.add_tenant("b", minimum: one_each(["cpu"]))
+  for _ in 0..3 {
+    cluster.submit("loan", "a", one_each(["cpu", "memory"]))
+    expect run(edit cluster) == "+loan"
+    cluster.submit("claim", "b", one_each(["cpu"]))
+    expect run(edit cluster) == "!loan@30"
+    if each(false, true) {
+      expect cluster.withdraw("claim") and cluster.release("loan")
+    } else {
+      expect cluster.release("loan") and cluster.withdraw("claim")
+    }
   }
 }
