@@ -1,23 +1,36 @@
 // Stopped work that's submitted again, and could go on stopping other work for ever.
 import fairshare { Amount }
-import ./helpers { Cluster, next_deadline, run }
+import ./helpers { Cluster, at, next_deadline, run }
 
 fn one_each(resources: [Text]) -> List<(Text, Amount)> { resources.map(r => (copy r, Amount(1))) }
 
 // Each tenant's job is within its minimum, and its loan uses what the other's job needs.
+table Job | tenant: Text | request: Text | uses: List<Text> {
+  a_loan  | "a"          | "a-loan"      | ["cpu", "tape"]
+  a_job   | "a"          | "a-job"       | ["cpu", "gpu", "disk"]
+  b_loan  | "b"          | "b-loan"      | ["cpu", "gpu"]
+  b_job   | "b"          | "b-job"       | ["cpu", "tape", "disk"]
+}
+
+fn submit(edit cluster: Cluster, job: Job) {
+  cluster.submit(job.request, job.tenant, one_each(job.uses))
+}
+
 fn submit_both(edit cluster: Cluster, tenant: Text) {
-  (own, other) = if tenant == "a" { ("gpu", "tape") } else { ("tape", "gpu") }
-  cluster.submit("{tenant}-loan", tenant, one_each(["cpu", other]))
-  cluster.submit("{tenant}-job", tenant, one_each(["cpu", own, "disk"]))
+  for job in Job.all {
+    if job.tenant == tenant { submit(edit cluster, job) }
+  }
 }
 
 // A job can be taken for its processor, and then the loan for what it borrowed. That leaves their
 // tenant with nothing, so its job is a claim again.
-fn at_the_first_notices() -> Cluster {
-  var cluster = Cluster.new([("cpu", 2), ("gpu", 1), ("tape", 1), ("disk", 3)], 30s)
-  cluster.add_tenant("a", minimum: one_each(["cpu", "gpu", "disk"]))
-  cluster.add_tenant("b", minimum: one_each(["cpu", "tape", "disk"]))
-  cluster.add_tenant("c", minimum: one_each(["disk"]))
+fn at_the_first_notices(group: Text? = none) -> Cluster {
+  capacity: List<(Text, Amount)> = [("cpu", 2), ("gpu", 1), ("tape", 1), ("disk", 3)]
+  var cluster = Cluster.new(capacity, 30s)
+  if group is some(name) { cluster.add_tenant(name, minimum: capacity) }
+  cluster.add_tenant("a", group, minimum: one_each(["cpu", "gpu", "disk"]))
+  cluster.add_tenant("b", group, minimum: one_each(["cpu", "tape", "disk"]))
+  cluster.add_tenant("c", group, minimum: one_each(["disk"]))
   cluster.submit("large", "c", [("disk", 2)])
   cluster.submit("idle", "c", [])
   submit_both(edit cluster, "a")
@@ -55,6 +68,36 @@ test "nor do they if they obey their notices" {
   expect run(edit cluster, 20) == "+a-job +a-loan"
   submit_both(edit cluster, "b")
   expect run(edit cluster, 20) == "?b-job" and next_deadline(edit cluster, 20) is none
+}
+
+// How many tens of seconds a job runs on once it has notice. From 3, it waits to be revoked.
+type Delay = Int where 0 <= it <= 3
+
+test "stopped work comes to rest, however each job answers its notice" (
+  delays: [Delay; 4],
+  is_reversed: Bool,
+  asks_after_each: Bool,
+  in_one_group: Bool,
+) {
+  var cluster = at_the_first_notices(if in_one_group { "all" } else { none })
+  jobs = if is_reversed { Job.all.reversed() } else { Job.all.map(job => job) }
+  for time in 0..600 by 10 {
+    for job in jobs {
+      some(:under_notice(deadline)) = cluster.status(job.request) else continue
+      if delays[Int(job)] == 3 or at(time + 30 - 10 * delays[Int(job)]) < deadline { continue }
+      expect cluster.release(job.request)
+      if asks_after_each { _ = run(edit cluster, time) }
+    }
+
+    _ = run(edit cluster, time)
+    for job in Job.all {
+      if cluster.status(job.request) is none { submit(edit cluster, job) }
+    }
+
+    if cluster.schedule(at(time)).next_deadline is none { return }
+  }
+
+  panic("the jobs are still stopping each other")
 }
 
 test "a tenant may take the same again once it has given something up, or the terms have changed" {

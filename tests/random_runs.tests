@@ -9,6 +9,8 @@ data Setup {
   search_limit: Size? = none,
   // Whether each revoked request is submitted again at once, under the same name.
   resubmits: Bool = false,
+  // Whether every other request is released as soon as it has notice, and submitted again.
+  obeys: Bool = false,
   // Whether most requests have a patience.
   reserves: Bool = false,
   // Whether the notice is often set between calls.
@@ -183,7 +185,17 @@ fn Run.schedule(edit self) -> Outcome<Int> {
 }
 
 fn Run.resubmit(edit self) {
+  for job in @obedient() {
+    expect @scheduler.release(job.id)
+    @model = @model.without([job])
+    @to_resubmit.push(job)
+  }
+
   for job in replace(edit @to_resubmit, []) { @queue(job) }
+}
+
+fn Run.obedient(self) -> List<Job> {
+  @model.under_notice().filter(job => @setup.obeys and job.id % 2 == 0)
 }
 
 fn Run.schedule_once(edit self) -> Outcome<Int> {
@@ -337,7 +349,7 @@ fn Run.settle(edit self) {
   deadlines = Set.of(@model.granted.filter_map(job => job.deadline.map(time => time.micros())))
   for _ in 0..10 + 2 * deadlines.size {
     outcome = @schedule()
-    if not @to_resubmit.is_empty() {
+    if not @to_resubmit.is_empty() or @obedient() != [] {
       @resubmit()
     } else if outcome.next_deadline is some(deadline) {
       @now = deadline
@@ -441,6 +453,15 @@ test "it keeps them when it's set, and groups are promised nearly everything" (s
   check_crowded_run(seed, reserves: seed % 2 == 0, sets_notice: true)
 }
 
+test "it keeps them when jobs obey their notices" (seed: u64, is_crowded: Bool) {
+  set_time_limit(120s)
+  if is_crowded {
+    check_crowded_run(seed, obeys: true)
+  } else {
+    check_run(seed, Setup { ..random_setup(seed), obeys: true })
+  }
+}
+
 // One tenant holds everything, and claims that can all be served come a few at a time.
 test "a notice stands just if it lets some claim start sooner" (seed: u64) {
   check_staggered_run(seed)
@@ -482,8 +503,13 @@ test "notices are judged by the order that claims really start in" {
   check_staggered_run(each(2507, 20889))
 }
 
-fn check_crowded_run(seed: u64, reserves: Bool = false, sets_notice: Bool = false) {
-  var run = Run.new(seed, Setup { ..random_setup(seed), reserves, sets_notice })
+fn check_crowded_run(
+  seed: u64,
+  reserves: Bool = false,
+  sets_notice: Bool = false,
+  obeys: Bool = false,
+) {
+  var run = Run.new(seed, Setup { ..random_setup(seed), reserves, sets_notice, obeys })
   for _ in 0..3 { run.add_crowding_tenant(none) }
   for _ in 0..4 + run.rng.below(4) {
     run.add_crowding_tenant(run.rng.below(min(run.model.tenants.size, 4)))
