@@ -22,7 +22,8 @@
    group, in a call that grants a claim from inside it.
 7. If I act on the events alone, in order, I know where each request stands and never overcommit.
 8. A call that's refused changes nothing.
-9. Submitting stopped work again never leads to endless preemption.
+9. Submitting stopped work again never leads to endless preemption, whether it was revoked or
+   released under notice.
 10. While room is reserved for me, only a claim can take any of it.
 11. Reserved room never keeps a claim waiting, and nothing is preempted to fill it. The only exception
     is a claim that needs room from within its own group's minimum, and that would have stopped being
@@ -71,8 +72,10 @@
 - Grants are judged one at a time, with the earlier ones gone: a resource has to be short still, and
   a later grant that's taken for another resource may leave its holder under its minimum of this one.
 - To keep rule 9, nothing is taken for one resource for a tenant that has had a grant taken that way
-  before, while both it and the loser hold just what they held then. That's forgotten once anyone in
-  its top-level group releases or withdraws something, or a minimum or a capacity is set.
+  before, while both it and the loser hold just what they held then. A grant that's released under
+  notice counts as taken, as things stood at the last call. That's forgotten once anyone in its
+  top-level group withdraws something or releases a grant that isn't under notice, or a minimum or a
+  capacity is set.
 - A claim in nested groups takes from within their minimums from the top down, and tries both other
   steps at each level before it goes deeper.
 - A claim takes from within its own group's minimum only as a last resort, and not while a claim from

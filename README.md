@@ -186,7 +186,8 @@ check. So in a call that returns:
   when deadlines differ. Bug 3 in REVIEWS.md is a needless revocation.
 - That a grant which waits for a longer notice gets its own in the end, and isn't given one after
   another meanwhile.
-- That submitting stopped work again never leads to endless preemption.
+- That submitting stopped work again never leads to endless preemption, whether it was revoked or
+  released under notice.
 - That claims are served in the end unless they're blocked, and what's listed in `blocked`. Both can
   fail when members of several groups claim from their siblings at once: see bugs 1 and 2 in REVIEWS.md.
 - That `search_limit` bounds the backtracking, that grants which use nothing a claim is short of don't
@@ -200,5 +201,5 @@ check. So in a call that returns:
 - That valid setups and requests are accepted, and which refusal the others get.
 
 The random runs vary the notice and `search_limit`, set the notice between calls, turn the clock back,
-submit revoked requests again, give requests a patience, and promise groups nearly everything.
+submit revoked requests again, obey notices, give requests a patience, and promise groups nearly everything.
 test/large.sh runs the benchmark at its full size, with a time limit.

@@ -111,11 +111,11 @@ pub type Scheduler<Tenant: Key + Copy + Owned, Resource: Key + Copy + Owned, Req
   search_limit: Size,
   // The grants that were to be taken after the last `schedule`, in the order they were chosen.
   victims: List<Request> = [],
-  // The same, with the grants that were chosen and then left out as needless.
-  choices: List<Request> = [],
+  // The plan that they come from.
+  last_plan: reclaim.Plan<Request> = reclaim.Plan {},
   // The victims that aren't under notice, because they're waiting for a longer one to run out.
   deferred: Set<Request> = Set(),
-  history: History = History.empty(),
+  history: History<Request> = History.empty(),
 }
   claim every _, node in @tenants { node != root }
   claim @resources.size == @tree.resource_count and usage.covers(@ledger.held, @tree)
@@ -330,14 +330,22 @@ pub fn Scheduler.withdraw(edit self, request: Request) -> Bool {
   true
 }
 
-// Gives a grant back. Returns false if it isn't held, as when it has been revoked.
+// Gives a grant back. Returns false if it isn't held, as when it has been revoked. A job that obeys
+// its notice can be released and submitted again, like one that's revoked.
 pub fn Scheduler.release(edit self, request: Request) -> Bool {
   claim result == (old @ledger.grants).has(request) and not @ledger.grants.has(request)
   claim every other: Request {
     other == request or @ledger.grants.get(other) == (old @ledger.grants).get(other)
   }
 
-  if @ledger.grants.get(request) is some(grant) { @history.forget(grant.work) }
+  if @ledger.grants.get(request) is some(grant) {
+    if @victims.is_empty() {
+      @history.forget(grant.work)
+    } else {
+      @history.add_release(request, grant)
+    }
+  }
+
   @deferred.swap_remove(request)
   @ledger.release(request)
 }
@@ -439,6 +447,7 @@ pub fn Scheduler.schedule(edit self, now: Moment) -> Outcome<Request> {
   claim no_deadline_comes_sooner(old @ledger.grants, @ledger.grants, now)
 
   var events = List<Event<Request>>()
+  @history.review_releases(@last_plan.victims, @waiting, @ledger.held)
   @reservations.start_waits(now)
   settlement = @settle_due_notices(now, edit events)
   @lapse_if_due(now, edit events)
@@ -459,9 +468,9 @@ pub fn Scheduler.schedule(edit self, now: Moment) -> Outcome<Request> {
   proof victims_have_claims(self, plan.victims)
   @deferred = @too_soon_for_notice(plan.victims, settlement.put_off, now)
   @update_notices(plan.victims.map(victim => victim.grant), now, edit events)
-  @choices = plan.choices
+  @last_plan = plan
   proof leaves_keep_minimums(old self, events, @waiting)
-  Outcome { events, next_deadline: @next_deadline(), blocked: plan.blocked }
+  Outcome { events, next_deadline: @next_deadline(), blocked: @last_plan.blocked }
 }
 
 // Returns none for a request that was never made, or is over.

@@ -447,10 +447,11 @@ fn Scheduler.plan(self, now: Moment, put_off: [Request] = []) -> reclaim.Plan<Re
 
   // Without the grants that it left out, the last plan might not come out the same. But it's only
   // followed again if it still makes the same choices, and calls for no new notice.
-  if @choices.size > @victims.size {
-    again = transfers.plan(@tree, @ledger, @waiting, reclaim.Brief { ..brief, earlier: @choices })
+  choices = @last_plan.choices
+  if choices.size > @victims.size {
+    again = transfers.plan(@tree, @ledger, @waiting, reclaim.Brief { ..brief, earlier: choices })
     is_earlier = Set.of(brief.earlier)
-    if again.choices == @choices and again.victims.all(victim => is_earlier.has(victim.grant)) {
+    if again.choices == choices and again.victims.all(victim => is_earlier.has(victim.grant)) {
       return again
     }
   }

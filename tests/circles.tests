@@ -155,3 +155,23 @@ test "or if the claim was withdrawn just as it obeyed" {
     }
   }
 }
+
+test "or if the claimant's own job ended just then, and it comes to hold the same again" {
+  var cluster = Cluster.new([("cpu", 2), ("memory", 1)], 30s)
+  cluster.add_tenant("a", minimum: one_each(["memory"]))
+  cluster.add_tenant("b", minimum: [("cpu", 2)])
+  cluster.submit("b0", "b", one_each(["cpu"]))
+  expect run(edit cluster) == "+b0"
+  for n in 1..=3 {
+    cluster.submit("loan", "a", one_each(["cpu", "memory"]))
+    expect run(edit cluster) == "+loan"
+    cluster.submit("b{n}", "b", one_each(["cpu"]))
+    expect run(edit cluster) == "!loan@30"
+    ended: List<Text> = ["loan", "b{n - 1}"]
+    for job in if each(false, true) { ended } else { ended.reversed() } {
+      expect cluster.release(job)
+    }
+
+    expect run(edit cluster) == "+b{n}"
+  }
+}
