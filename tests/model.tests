@@ -212,6 +212,21 @@ pub fn Model.ways_by_resource(self, job: Job, own_groups: [Int], grants: [Job]) 
   ways
 }
 
+// The ways to make room for the job at the first step that has any, with no grant to spare.
+pub fn Model.first_ways(self, job: Job, own_groups: [Int]) -> List<List<Job>> {
+  for depth in 0..=own_groups.size {
+    ways = @ways_by_resource(job, own_groups[..depth], @useful_to(job)).filter(gone => {
+      gone.all(spared => not @without(gone.filter(other => other != spared)).fits(job))
+    })
+
+    whole = ways.filter(gone => @can_make_room(job, own_groups[..depth], gone, []))
+    if whole != [] { return whole }
+    if ways != [] { return ways }
+  }
+
+  []
+}
+
 // Whether the rest of these victims would make room for all the claims, without this one.
 pub fn Model.is_needless(self, spared: Job, victims: [Job]) -> Bool {
   after = @without(victims.filter(victim => victim != spared))

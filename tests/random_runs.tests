@@ -40,6 +40,10 @@ fn named(amounts: [Int]) -> List<(Int, Amount)> {
 fn Run.new(seed: u64, setup: Setup) -> Run {
   var rng = random.new(seed)
   capacity = List.filled_by(1 + rng.below(3), _ => rng.below(25))
+  Run.with_capacity(rng, setup, capacity)
+}
+
+fn Run.with_capacity(rng: random.Rng, setup: Setup, capacity: List<Int>) -> Run {
   scheduler = match setup.search_limit {
     some(limit) => Scheduler<Int, Int, Int>.new(named(capacity), setup.notice, limit)
     none => Scheduler<Int, Int, Int>.new(named(capacity), setup.notice)
@@ -132,6 +136,13 @@ fn Run.submit(edit self) {
     @queue(Job { id: @next_id, tenant, demand, wait: @random_wait() })
     @next_id += 1
   }
+}
+
+fn Run.submit_up_to(edit self, tenant: Int, most: [Int]) -> List<Int> {
+  demand = most.map(amount => @rng.below(amount + 1))
+  @queue(Job { id: @next_id, tenant, demand })
+  @next_id += 1
+  demand
 }
 
 fn Run.random_wait(edit self) -> Wait? {
@@ -356,6 +367,7 @@ fn Run.settle(edit self) {
     } else {
       expect @model.claims().is_empty() == outcome.blocked.is_empty()
       @check_blocked(outcome.blocked)
+      @check_none_could_be_served(outcome.blocked)
       return
     }
   }
@@ -386,6 +398,22 @@ fn Run.check_blocked(self, ids: [Int]) {
   // A group gives up nothing if the loser's own work would then be a claim, and get the room. That
   // holds up the claims behind it too.
   expect is_any_overtaken or not is_any_left
+}
+
+// With nothing under notice, no claim is left that the first step with room could serve on its own.
+// The claims are listed in their order in line.
+fn Run.check_none_could_be_served(self, ids: [Int]) {
+  if @setup.search_limit is not none { return }
+  blocked = ids.filter_map(id => @model.waiting.first_where(job => job.id == id))
+  for at, job in blocked {
+    own_groups = @model.own_groups(job)
+      .filter(group => blocked[..at].all(ahead => @model.upward(ahead.tenant).has(group)))
+
+    for gone in @model.first_ways(job, own_groups) {
+      var after = @model.without(gone)
+      expect not after.grant_all().has(job)
+    }
+  }
 }
 
 // A caller who follows the events knows where every request stands.
@@ -462,6 +490,12 @@ test "it keeps them when jobs obey their notices" (seed: u64, is_crowded: Bool) 
   }
 }
 
+// Each group's minimum is held by one member and owed to the other, and they all claim at once.
+test "claims on siblings don't hold each other up for good" (seed: u64) {
+  set_time_limit(120s)
+  check_sibling_run(seed)
+}
+
 // One tenant holds everything, and claims that can all be served come a few at a time.
 test "a notice stands just if it lets some claim start sooner" (seed: u64) {
   check_staggered_run(seed)
@@ -469,6 +503,10 @@ test "a notice stands just if it lets some claim start sooner" (seed: u64) {
 
 test "that's so too if notices are of different lengths" (seed: u64) {
   check_staggered_run(seed, sets_notice: true)
+}
+
+test "a claim that could be served on its own isn't left blocked with the rest" {
+  check_sibling_run(each(128, 182, 395, 767))
 }
 
 test "grants whose notices start again stay with the same claim, and so come due together" {
@@ -525,6 +563,42 @@ fn check_crowded_run(
 
   run.settle()
   run.check_totals()
+}
+
+fn check_sibling_run(seed: u64) {
+  var rng = random.new(~seed)
+  resource_count = 1 + rng.below(2)
+  minimums =
+    List.filled_by(2 + rng.below(2), _ => { List.filled_by(resource_count, _ => 2 + rng.below(4)) })
+
+  capacity = List.filled_by(resource_count, r => minimums.sum(minimum => minimum[r]))
+  var run = Run.with_capacity(random.new(seed), Setup { resubmits: rng.below(2) == 0 }, capacity)
+  for minimum in minimums {
+    group = run.model.tenants.size
+    run.add(Tenant { parent: none, weight: 1 + rng.below(2), minimum })
+    kept = minimum.map(_ => rng.below(4) / 3)
+    run.add(Tenant { parent: group, weight: 1, minimum: kept })
+    owed = List.filled_by(resource_count, r => minimum[r] - kept[r])
+    run.add(Tenant { parent: group, weight: 1, minimum: owed })
+    var left = copy minimum
+    while left.sum() > rng.below(2) {
+      demand = run.submit_up_to(group + 1, left)
+      for r, amount in demand { left[r] -= amount }
+    }
+  }
+
+  _ = run.schedule()
+  for _ in 0..=rng.below(3) {
+    for _ in 0..3 + rng.below(5) {
+      n = rng.below(minimums.size)
+      _ = run.submit_up_to(3 * n + 1 + min(rng.below(3), 1), minimums[n])
+    }
+
+    _ = run.schedule()
+    run.now += rng.below(2) * 10s
+  }
+
+  run.settle()
 }
 
 fn check_staggered_run(seed: u64, sets_notice: Bool = false) {
