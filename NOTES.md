@@ -33,6 +33,7 @@
     others one call's grants in the usual order, and doesn't promise room to each that was kept out.
 13. The notice that's given is the one that was set last.
 14. Setting the notice grants nothing and takes nothing back. Only a scheduling call does that.
+15. Claims on siblings never hold each other up for good when the rules allow one to be served.
 
 ## Other rules
 - A revoked request isn't queued again. Its name can be used again, as can that of one that's over.
@@ -82,6 +83,9 @@
   outside the group is blocked ahead of it. It's blocked too if something else would get the room
   first, and claims behind it may then not take from within their groups' minimums either. If that's
   because of a grant that a later claim would take for one resource, the later claim is blocked instead.
+- If that leaves no such claim with room, each is tried on its own, in order, and then with other
+  choices of grants. The first that would be granted gets its notices, and the rest stay blocked for
+  now. Each try that fails uses up as much of `search_limit` as there are grants and waiting requests.
 - Room isn't set aside for such a claim, so it waits while claims with smaller shares keep coming. If
   the grant that's taken is larger than the claim, anyone may get the rest.
 - If the grants for such a claim come due when it wouldn't be granted, they're spared and get a full

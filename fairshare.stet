@@ -163,7 +163,8 @@ pub type Scheduler<Tenant: Key + Copy + Owned, Resource: Key + Copy + Owned, Req
 // If the first choice of grants to preempt doesn't make room for a claim, other combinations are
 // tried. `search_limit` is how many more looks at a grant that may take, for all claims together.
 // Only grants that could give something that the claim is short of are counted. Whatever the limit,
-// one last attempt takes the largest grants first.
+// one last attempt takes the largest grants first. It also bounds the tries for a claim on a
+// sibling whose room would go to someone else.
 pub fn Scheduler.new(
   capacity: [(Resource, Amount)],
   notice: Notice,

@@ -11,6 +11,11 @@ pub fn Cutback.cut_to(edit self, at_most: Int) {
 
 pub data Limits { transfers: Cutback, by_resource: Cutback, transfers_by_resource: Cutback }
 
+pub fn Limits.uncut(grant_count: Size) -> Limits {
+  whole = Cutback { end: grant_count }
+  Limits { transfers: whole, by_resource: whole, transfers_by_resource: whole }
+}
+
 pub fn Limits.allow(self, is_transfer: Bool, by_resource: Bool, chosen: Size) -> Bool {
   (not is_transfer or chosen < @transfers.end)
     and (not by_resource or chosen < @by_resource.end)

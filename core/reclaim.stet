@@ -4,6 +4,8 @@
 // are under notice are tried first, in the order that they were chosen. So if nothing has changed,
 // the same ones are chosen again, and their deadlines stand. The exception is a search that ran out
 // of retries, which may do better in that order, and so change the plan for the claims behind it.
+part one_transfer
+
 import ./amounts { Amount, amount_of }
 import ./claims { is_claim_below }
 import ./givers { Givers }
@@ -12,6 +14,7 @@ import ./limits { Limits }
 import ./needless { Stop }
 import ./queue { Queue, Turn }
 import ./share
+import ./transfers
 import ./tree { Tree, root }
 import ./usage { Usage, Work }
 
@@ -91,7 +94,10 @@ pub fn plan<Id: Key + Copy + Owned>(
   candidates = candidates_in_order(tree, grants, noticed)
   var planner = Planner {
     tree,
+    held: ledger.held,
+    requests,
     grants,
+    noticed_count: noticed.size,
     is_chosen: List.filled(candidates.size, false),
     searches: List.filled(2 * tree.nodes.size, Searches {
       givers: List.filled(tree.resource_count, Givers.new(candidates.size)),
@@ -106,46 +112,52 @@ pub fn plan<Id: Key + Copy + Owned>(
     has_mixed_grants: grants.any(grant => grant.demand.count(amount => amount > 0) > 1),
   }
 
-  // A claim can come up again, for a group above its first guarantor.
-  var blocked = Set<Size>(), placed = List<Size>()
-
   // Claims are planned in the order that they'd be granted. That leaves out those that earlier ones
   // would push beyond the minimum, and those that a blocked one shuts out.
+  var blocked_turns = List<Turn>()
   while queue.next(planner.planned) is some(turn) and turn.guarantor != root {
-    invariant every victim in planner.victims {
-      requests.get(victim.request) is some(work)
-        and is_claim_below(work, victim.group, ledger.held, tree)
-        and asks_for(work.demand, victim.resource)
-    }
-
-    request = requests[turn.at]
+    invariant planner.takes_only_for_claims()
 
     // The plan may leave a group under its minimum, but that's no claim until it has happened.
-    minimum = tree.nodes[turn.guarantor].minimum
-    if amounts.shortage(request.demand, ledger.held[turn.guarantor], minimum) is not none {
-      continue
-    }
-
-    if planner.place(request, turn) {
+    if not planner.is_within_minimum(turn, ledger.held) { continue }
+    if planner.place(turn) {
       queue.serve(turn, planner.planned)
-      placed.push(turn.at)
-      blocked.swap_remove(turn.at)
+      planner.blocked.swap_remove(turn.at)
     } else {
-      blocked.add(turn.at)
+      blocked_turns.push(turn)
     }
   }
 
-  chosen_count = planner.victims.size
-  planner.add_standing_notices(noticed.size, ledger)
-  stops = planner.victims.map(victim => stop_of(victim, ledger, brief))
-  surplus = usage.free(planner.planned, tree)
+  if limits != Limits.uncut(grants.size)
+      and not planner.victims.any(victim => victim.is_transfer())
+      and planner.with_one_transfer(blocked_turns, ledger, waiting, brief) is some(fuller) {
+    return fuller
+  }
+
+  planner.finish(ledger, waiting, brief)
+}
+
+// Leaves out the victims that are needless, and names the rest.
+fn Planner.finish<Id: Key + Copy + Owned>(
+  edit self,
+  ledger: Ledger<Id>,
+  waiting: Map<Id, Work>,
+  brief: Brief<Id>,
+) -> Plan<Id> {
+  proved require @is_planning(ledger, waiting) and @takes_only_for_claims()
+  claim every victim in result.victims { victim.is_for_a_claim(waiting, ledger.held, @tree) }
+
+  chosen_count = @victims.size
+  @add_standing_notices(ledger)
+  stops = @victims.map(victim => stop_of(victim, ledger, brief))
+  surplus = usage.free(@planned, @tree)
   var is_needless = List.filled(stops.size, false)
-  for at in needless.find(stops, requests, placed, surplus, ledger.held, tree) {
+  for at in needless.find(stops, @requests, @placed, surplus, ledger.held, @tree) {
     is_needless[at] = true
   }
 
   var victims = List<Victim<Id>>(), choices = List<Id>()
-  for at, victim in planner.victims {
+  for at, victim in @victims {
     grant = ledger.grants.key_at(victim.grant)
     if at < chosen_count or not is_needless[at] { choices.push(grant) }
     if is_needless[at] { continue }
@@ -153,7 +165,25 @@ pub fn plan<Id: Key + Copy + Owned>(
     victims.push(Victim { grant, request, group: victim.group, resource: victim.resource })
   }
 
-  Plan { victims, choices, blocked: blocked.map(at => waiting.key_at(at)) }
+  Plan { victims, choices, blocked: @blocked.map(at => waiting.key_at(at)) }
+}
+
+spec fn Planner.is_planning<Id: Key + Copy + Owned>(
+  self,
+  ledger: Ledger<Id>,
+  waiting: Map<Id, Work>,
+) -> Bool {
+  @held == ledger.held
+    and @requests == waiting.values()
+    and every work in @requests { work.is_in(@tree) }
+}
+
+spec fn Planner.takes_only_for_claims(self) -> Bool {
+  every victim in @victims {
+    @requests.get(victim.request) is some(work)
+      and is_claim_below(work, victim.group, @held, @tree)
+      and asks_for(work.demand, victim.resource)
+  }
 }
 
 // Those that are overdue all go now.
@@ -194,11 +224,18 @@ fn candidates_in_order(tree: Tree, grants: [Work], noticed: [Size]) -> List<Size
 
 type Planner {
   tree: read Tree,
+  held: read Usage,
+  requests: [Work],
   grants: [Work],
   // Positions in `grants`, with the first to be tried at the end.
   candidates: List<Size>,
+  // How many of them are there because they're under notice.
+  noticed_count: Size,
   is_chosen: List<Bool>,
   victims: List<Victim<Size>> = [],
+  // Positions in `requests`. A claim can come up again, for a group above its first guarantor.
+  placed: List<Size> = [],
+  blocked: Set<Size> = Set(),
   // What's held once the victims are gone.
   kept: Usage,
   // The same, once the claims that have been planned so far are granted too.
@@ -238,16 +275,11 @@ data Failure { amounts: List<Amount>, is_exhausted: List<Bool> }
 // Finds room for a claim, and returns whether it could. It first leaves every group's minimum in
 // force. Then it lets the groups above the guarantor, from the top down, move capacity between
 // their own members.
-fn Planner.place(edit self, request: Work, turn: Turn) -> Bool {
-  proved require request.is_under(turn.guarantor)
-  claim every victim in @victims {
-    (old @victims).has(victim)
-      or (victim.request == turn.at
-        and request.is_under(victim.group)
-        and victim.group < turn.guarantor
-        and asks_for(request.demand, victim.resource))
-  }
+fn Planner.place(edit self, turn: Turn) -> Bool {
+  proved require @is_claim(turn)
+  claim if (old self).takes_only_for_claims() { @takes_only_for_claims() }
 
+  request = @requests[turn.at]
   for group in request.lineage.nodes {
     if group == turn.guarantor or not @limits.allow(group != root, false, @victims.size) { break }
 
@@ -260,22 +292,35 @@ fn Planner.place(edit self, request: Work, turn: Turn) -> Bool {
       }
 
       usage.add(edit @planned, request)
+      @placed.push(turn.at)
       return true
     }
   }
 
-  for node in request.lineage.nodes { @blocked_below[node] += 1 }
+  @block(turn)
   false
 }
 
-// A notice that no claim has asked for this time may still let one start sooner. This adds those of
-// the first `count` candidates that could go on the same terms as some victim, and that leave
+fn Planner.block(edit self, turn: Turn) {
+  for node in @requests[turn.at].lineage.nodes { @blocked_below[node] += 1 }
+  @blocked.add(turn.at)
+}
+
+fn Planner.is_within_minimum(self, turn: Turn, held: Usage) -> Bool {
+  minimum = @tree.nodes[turn.guarantor].minimum
+  amounts.shortage(@requests[turn.at].demand, held[turn.guarantor], minimum) is none
+}
+
+spec fn Planner.is_claim(self, turn: Turn) -> Bool {
+  @requests.get(turn.at) is some(work)
+    and work.is_under(turn.guarantor)
+    and claims.is_within(work, turn.guarantor, @held, @tree)
+}
+
+// A notice that no claim has asked for this time may still let one start sooner. This adds those
+// that could go on the same terms as some victim, and that leave
 // minimums whole in each resource that the claims are short of.
-fn Planner.add_standing_notices<Id: Key + Copy + Owned>(
-  edit self,
-  count: Size,
-  ledger: Ledger<Id>,
-) {
+fn Planner.add_standing_notices<Id: Key + Copy + Owned>(edit self, ledger: Ledger<Id>) {
   claim every victim in @victims {
     any was in old @victims { victim.has_terms_of(was) }
   }
@@ -290,7 +335,7 @@ fn Planner.add_standing_notices<Id: Key + Copy + Owned>(
   }
 
   precedents.sort_by(each => each.resource is not none)
-  for candidate in reverse Size(@candidates.size - count)..@candidates.size {
+  for candidate in reverse Size(@candidates.size - @noticed_count)..@candidates.size {
     invariant every victim in @victims {
       any was in old @victims { victim.has_terms_of(was) }
     }

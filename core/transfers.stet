@@ -28,8 +28,8 @@ pub fn plan<Id: Key + Copy + Owned>(
   proved require every _, grant in ledger.grants { grant.work.is_in(tree) }
   claim every victim in result.victims { victim.is_for_a_claim(waiting, ledger.held, tree) }
 
-  uncut = Cutback { end: ledger.grants.size }
-  var ends = Limits { transfers: uncut, by_resource: uncut, transfers_by_resource: uncut }
+  uncut = Limits.uncut(ledger.grants.size)
+  var ends = copy uncut
   loop {
     proposed = reclaim.plan(tree, ledger, waiting, brief, ends)
     victims = proposed.victims
@@ -44,7 +44,7 @@ pub fn plan<Id: Key + Copy + Owned>(
         is some(n) {
       ends.by_resource.cut_to(proposed.when_chosen(first + n))
     } else {
-      ends.by_resource = uncut
+      ends.by_resource = uncut.by_resource
       edit kind = if victims[first].resource is none {
         ends.transfers
       } else {
@@ -54,6 +54,19 @@ pub fn plan<Id: Key + Copy + Owned>(
       kind.cut_to(proposed.when_chosen(first))
     }
   }
+}
+
+// Whether each transfer would reach its claim, if these victims went together.
+pub fn all_reach<Id: Key + Copy + Owned>(
+  tree: Tree,
+  ledger: Ledger<Id>,
+  waiting: Map<Id, Work>,
+  victims: [Victim<Id>],
+  may_keep_out: Bool,
+) -> Bool {
+  proved require every _, work in waiting { work.is_in(tree) }
+
+  rehearse(tree, ledger, waiting, victims, may_keep_out).missed is none
 }
 
 // What becomes of a plan's victims at a deadline.

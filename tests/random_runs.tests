@@ -509,6 +509,10 @@ test "a claim that could be served on its own isn't left blocked with the rest" 
   check_sibling_run(each(128, 182, 395, 767))
 }
 
+test "nor is one whose first choice of grants would go to someone else, if another wouldn't" {
+  check_sibling_run(each(5210, 27930, 47340, 58396))
+}
+
 test "grants whose notices start again stay with the same claim, and so come due together" {
   check_crowded_run(1106368)
 }

@@ -1,0 +1,74 @@
+// Cutting a plan back can leave it with no transfer at all, though some claim's would reach it if
+// it were the only one. This looks for such a claim, so that claims on siblings can't hold each
+// other up for good.
+
+part of reclaim
+
+// A try for the blocked claim at position `first`, in which the `shielded` grants can't be taken.
+// With none shielded, it goes on to the next claim that finds room.
+data Attempt { first: Size, shielded: List<Size> = [] }
+
+// Returns the plan with room for one more of the blocked claims, if that room would reach it. Each
+// attempt that misses counts as a retry of every grant and request.
+fn Planner.with_one_transfer<Id: Key + Copy + Owned>(
+  self,
+  blocked_turns: [Turn],
+  ledger: Ledger<Id>,
+  waiting: Map<Id, Work>,
+  brief: Brief<Id>,
+) -> Plan<Id>? {
+  proved require @is_planning(ledger, waiting) and @takes_only_for_claims()
+  proved require every turn in blocked_turns { @is_claim(turn) }
+  claim if result is some(found) {
+    every victim in found.victims { victim.is_for_a_claim(waiting, ledger.held, @tree) }
+  }
+
+  turns = blocked_turns.filter(turn => @blocked.has(turn.at) and @is_within_minimum(turn, @planned))
+  var attempts = Deque<Attempt>(), seen = Set<Attempt>(), retries = @retries
+  attempts.push_back(Attempt { first: 0 })
+  while attempts.pop_front() is some(attempt) {
+    var trial = Planner { ..self, retries, limits: Limits.uncut(@grants.size) }
+    if trial.place_one_of(turns, attempt) is some(n) {
+      taken = trial.victims[@victims.size..].map(victim => victim.grant)
+      proposed = trial.finish(ledger, waiting, brief)
+      if transfers.all_reach(@tree, ledger, waiting, proposed.victims, brief.may_keep_out) {
+        return proposed
+      }
+
+      // Every claim has its first choice of grants before any has its second.
+      if attempt.shielded.is_empty() { attempts.push_front(Attempt { first: n + 1 }) }
+      for grant in taken {
+        other = Attempt { first: n, shielded: (attempt.shielded + [grant]).sorted() }
+        if seen.add(other) { attempts.push_back(other) }
+      }
+    }
+
+    retries = try Size.of(trial.retries - @grants.size - @requests.size)
+  }
+
+  none
+}
+
+// Returns the position of the claim that room was found for. Those ahead of it stay blocked.
+fn Planner.place_one_of(edit self, turns: [Turn], attempt: Attempt) -> Size? {
+  proved require every turn in turns { @is_claim(turn) }
+  claim if (old self).takes_only_for_claims() { @takes_only_for_claims() }
+
+  for candidate, grant in @candidates {
+    if attempt.shielded.has(grant) { @is_chosen[candidate] = true }
+  }
+
+  @blocked_below = List.filled(@tree.nodes.size, 0)
+  for n, turn in turns {
+    if n < attempt.first {
+      @block(turn)
+    } else if @place(turn) {
+      @blocked.retain(at => at != turn.at)
+      return n
+    } else if not attempt.shielded.is_empty() {
+      break
+    }
+  }
+
+  none
+}
