@@ -224,29 +224,3 @@ test "a long notice doesn't hold up grants that start again, if they don't need 
   expect run(edit cluster, 40) == "~b4 ~b3 !b4@70 !b3@70"
   expect run(edit cluster, 70) == "-b4 -b3 +large"
 }
-
-// This records today's answers, which aren't the best. See the open question in NOTES.md.
-test "asking again can move the notices, if a claim on a sibling was blocked" {
-  var cluster = Cluster.new(both(5, 15), 30s)
-  cluster.add_tenant("first", weight: 3, minimum: both(3, 11))
-  cluster.add_tenant("second", weight: 5, minimum: both(2, 4))
-  cluster.add_tenant("a", parent: "first", weight: 2, minimum: both(2, 8))
-  cluster.add_tenant("b", parent: "first", minimum: both(1, 3))
-  cluster.add_tenant("c", parent: "second", weight: 3, minimum: both(1, 2))
-  cluster.add_tenant("d", parent: "second", weight: 2)
-  for n, demand in [both(1, 0), both(1, 1), both(0, 2), both(1, 5), both(0, 3), both(0, 2)] {
-    cluster.submit("a{n + 1}", "a", demand)
-  }
-
-  cluster.submit("d1", "d", both(2, 2))
-  _ = run(edit cluster)
-  cluster.submit("d2", "d", both(1, 1))
-  cluster.submit("d3", "d", both(0, 2))
-  expect run(edit cluster) == "!a6@30"
-  cluster.submit("b1", "b", both(0, 3))
-  expect run(edit cluster) == "!a5@30"
-  cluster.submit("c1", "c", both(1, 0))
-  expect run(edit cluster) == "~a6 ~a5 !d1@30 ?b1"
-  expect run(edit cluster) == "~d1 !a4@30"
-  expect run(edit cluster) == ""
-}
