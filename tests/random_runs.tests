@@ -15,6 +15,8 @@ data Setup {
   reserves: Bool = false,
   // Whether the notice is often set between calls.
   sets_notice: Bool = false,
+  // Whether a change that makes no difference comes before each deadline.
+  fidgets: Bool = false,
 }
 
 type Run {
@@ -364,6 +366,7 @@ fn Run.settle(edit self) {
       @resubmit()
     } else if outcome.next_deadline is some(deadline) {
       @now = deadline
+      if @setup.fidgets { @scheduler.set_weight(0, Weight(@model.tenants[0].weight)) }
     } else {
       expect @model.claims().is_empty() == outcome.blocked.is_empty()
       @check_blocked(outcome.blocked)
@@ -491,9 +494,9 @@ test "it keeps them when jobs obey their notices" (seed: u64, is_crowded: Bool) 
 }
 
 // Each group's minimum is held by one member and owed to the other, and they all claim at once.
-test "claims on siblings don't hold each other up for good" (seed: u64) {
+test "claims on siblings don't hold each other up for good" (seed: u64, fidgets: Bool) {
   set_time_limit(120s)
-  check_sibling_run(seed)
+  check_sibling_run(seed, fidgets)
 }
 
 // One tenant holds everything, and claims that can all be served come a few at a time.
@@ -511,6 +514,14 @@ test "a claim that could be served on its own isn't left blocked with the rest" 
 
 test "nor is one whose first choice of grants would go to someone else, if another wouldn't" {
   check_sibling_run(each(5210, 27930, 47340, 58396))
+}
+
+test "asking again moves no notice for a claim on a sibling" {
+  check_sibling_run(each(863, 1459, 3592, 5795, 6895))
+}
+
+test "such a notice doesn't start again for ever, even if something is changed each time" {
+  check_sibling_run(97677, fidgets: each(false, true))
 }
 
 test "grants whose notices start again stay with the same claim, and so come due together" {
@@ -569,14 +580,15 @@ fn check_crowded_run(
   run.check_totals()
 }
 
-fn check_sibling_run(seed: u64) {
+fn check_sibling_run(seed: u64, fidgets: Bool = false) {
   var rng = random.new(~seed)
   resource_count = 1 + rng.below(2)
   minimums =
     List.filled_by(2 + rng.below(2), _ => { List.filled_by(resource_count, _ => 2 + rng.below(4)) })
 
   capacity = List.filled_by(resource_count, r => minimums.sum(minimum => minimum[r]))
-  var run = Run.with_capacity(random.new(seed), Setup { resubmits: rng.below(2) == 0 }, capacity)
+  setup = Setup { resubmits: rng.below(2) == 0, fidgets }
+  var run = Run.with_capacity(random.new(seed), setup, capacity)
   for minimum in minimums {
     group = run.model.tenants.size
     run.add(Tenant { parent: none, weight: 1 + rng.below(2), minimum })
