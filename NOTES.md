@@ -1,11 +1,7 @@
 # Notes
 
 ## Open questions about the spec
-- Very rarely, a claim on a sibling is listed as blocked, and calling `schedule` again with nothing
-  changed finds room for it and moves the notices, though `search_limit` cut no search short. Nobody
-  loses a grant early by it. It has nothing to do with setting the notice, and mending it would change
-  answers that have to stay as they are. The last test in tests/groups.tests has a case. Should the
-  first call give the second one's answer?
+None.
 
 ## Rules that must always hold
 1. Nothing is handed out twice: grants, with those under notice, never add up to more than the
@@ -34,6 +30,8 @@
 13. The notice that's given is the one that was set last.
 14. Setting the notice grants nothing and takes nothing back. Only a scheduling call does that.
 15. Claims on siblings never hold each other up for good when the rules allow one to be served.
+16. Asking again at the same time, with nothing changed or due, moves no notice, unless `search_limit`
+    cut a search short.
 
 ## Other rules
 - A revoked request isn't queued again. Its name can be used again, as can that of one that's over.
@@ -86,6 +84,8 @@
 - If that leaves no such claim with room, each is tried on its own, in order, and then with other
   choices of grants. The first that would be granted gets its notices, and the rest stay blocked for
   now. Each try that fails uses up as much of `search_limit` as there are grants and waiting requests.
+- While some such claims are blocked that way, the notices for the others stand. They move only if
+  they no longer work, or if a change before their deadline lets more claims be served.
 - Room isn't set aside for such a claim, so it waits while claims with smaller shares keep coming. If
   the grant that's taken is larger than the claim, anyone may get the rest.
 - If the grants for such a claim come due when it wouldn't be granted, they're spared and get a full

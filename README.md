@@ -180,7 +180,7 @@ check. So in a call that returns:
 - That the resource that a grant is taken for is really short, that the steps are tried in order, and
   that a group loses no more than its claims need.
 - Which grants are put under notice, that the steps allow them all to go, and that they keep their
-  deadlines when you ask again. Rarely they don't: see the top of NOTES.md.
+  deadlines when you ask again.
 - That the grants under notice make room for their claims, and that none is given notice or revoked
   needlessly. Parts of the search are proved, but not the totals that it works from, or what happens
   when deadlines differ. Bug 3 in REVIEWS.md is a needless revocation.
@@ -188,8 +188,8 @@ check. So in a call that returns:
   another meanwhile.
 - That submitting stopped work again never leads to endless preemption, whether it was revoked or
   released under notice.
-- That claims are served in the end unless they're blocked, and what's listed in `blocked`. Both can
-  fail when members of several groups claim from their siblings at once: see bugs 1 and 2 in REVIEWS.md.
+- That claims are served in the end unless they're blocked, what's listed in `blocked`, and that
+  claims on siblings don't hold each other up for good.
 - That `search_limit` bounds the backtracking, that grants which use nothing a claim is short of don't
   use it up, and that with one resource in powers of two, a lone claim among tenants without groups
   finds room whenever there is any.

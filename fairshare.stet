@@ -13,6 +13,7 @@ import ./core/order
 import ./core/queue { Queue }
 import ./core/reclaim { Victim }
 import ./core/reservations { Reservations, Wait }
+import ./core/revision
 import ./core/share
 import ./core/transfers
 import ./core/tree { Overpromised, Tree, root }
@@ -113,6 +114,8 @@ pub type Scheduler<Tenant: Key + Copy + Owned, Resource: Key + Copy + Owned, Req
   victims: List<Request> = [],
   // The plan that they come from.
   last_plan: reclaim.Plan<Request> = reclaim.Plan {},
+  // Whether the tenants and their work are just as they were when it was made.
+  is_unchanged: Bool = false,
   // The victims that aren't under notice, because they're waiting for a longer one to run out.
   deferred: Set<Request> = Set(),
   history: History<Request> = History.empty(),
@@ -146,6 +149,10 @@ pub type Scheduler<Tenant: Key + Copy + Owned, Resource: Key + Copy + Owned, Req
   // Weights, minimums and capacities change only when the caller sets them.
   claim every pub method except [add_tenant, set_weight, set_minimum, set_capacity] {
     identical(@tree, old @tree)
+  }
+  // The last plan is never relied on after a change that could matter to it.
+  claim every pub method except [schedule, set_notice] {
+    if @is_unchanged { identical(self, old self) }
   }
   // A refused call changes nothing.
   claim every pub method {
@@ -221,6 +228,7 @@ pub fn Scheduler.add_tenant(
 
   @tenants.put(tenant, node)
   @ledger.add_node()
+  @is_unchanged = false
 }
 
 // Affects the order of later grants. Nothing is preempted for it.
@@ -234,6 +242,7 @@ pub fn Scheduler.set_weight(edit self, tenant: Tenant, weight: Weight) fails Ref
   claim @has_same_terms_as(old self, apart_from: @tenants.get(tenant))
 
   @tree.set_weight(@node_of(tenant), weight)
+  @is_unchanged = false
 }
 
 // Replaces a tenant's whole minimum. It has to cover its members' and fit beside its siblings'.
@@ -247,6 +256,7 @@ pub fn Scheduler.set_minimum(edit self, tenant: Tenant, minimum: [(Resource, Amo
   }
 
   @history = History.empty()
+  @is_unchanged = false
 }
 
 // Changes the capacity of one resource. It has to cover the minimums, and all that's held.
@@ -264,6 +274,7 @@ pub fn Scheduler.set_capacity(edit self, resource: Resource, amount: Amount)
   capacity[r] = amount
   @tree.set_minimum(root, capacity) catch _ { fail :minimums_cannot_be_met(resource) }
   @history = History.empty()
+  @is_unchanged = false
 }
 
 // Sets the notice that's given from now on. Those that are running keep their deadlines.
@@ -313,6 +324,7 @@ pub fn Scheduler.submit(
   if reserve is some(asked) { @reservations.add(request, asked) }
   @waiting.put(request, work)
   @submitted += 1
+  @is_unchanged = false
 }
 
 // Drops a request that's waiting, and any reservation that it has. Returns false if it isn't
@@ -328,6 +340,7 @@ pub fn Scheduler.withdraw(edit self, request: Request) -> Bool {
   work = @waiting.swap_remove(request) else return false
   @reservations.remove(request)
   @history.forget(work)
+  @is_unchanged = false
   true
 }
 
@@ -339,14 +352,14 @@ pub fn Scheduler.release(edit self, request: Request) -> Bool {
     other == request or @ledger.grants.get(other) == (old @ledger.grants).get(other)
   }
 
-  if @ledger.grants.get(request) is some(grant) {
-    if @victims.is_empty() {
-      @history.forget(grant.work)
-    } else {
-      @history.add_release(request, grant)
-    }
+  grant = @ledger.grants.get(request) else return false
+  if @victims.is_empty() {
+    @history.forget(grant.work)
+  } else {
+    @history.add_release(request, grant)
   }
 
+  @is_unchanged = false
   @deferred.swap_remove(request)
   @ledger.release(request)
 }
@@ -465,11 +478,13 @@ pub fn Scheduler.schedule(edit self, now: Moment) -> Outcome<Request> {
   proof planned_means_borrowed(old self, settlement.to_revoke, revocations(events), @waiting)
   prove no_new_notices(old @ledger.grants, @ledger.grants)
   prove long_notices_stand(old @ledger.grants, @ledger.grants, now, @notice)
-  plan = @plan(now, settlement.put_off)
+  if not events.is_empty() { @is_unchanged = false }
+  plan = @plan(now, is_due: false, put_off: settlement.put_off)
   proof victims_have_claims(self, plan.victims)
   @deferred = @too_soon_for_notice(plan.victims, settlement.put_off, now)
   @update_notices(plan.victims.map(victim => victim.grant), now, edit events)
   @last_plan = plan
+  @is_unchanged = true
   proof leaves_keep_minimums(old self, events, @waiting)
   Outcome { events, next_deadline: @next_deadline(), blocked: @last_plan.blocked }
 }

@@ -30,8 +30,9 @@ fn Scheduler.settle_due_notices(
 
   if due.is_empty() { return transfers.Settlement {} }
 
-  // Much may have changed since the notices were given, so only those in a fresh plan are enforced.
-  victims = @plan(now).victims
+  // Much may have changed since the notices were given, so only those still in the plan are
+  // enforced.
+  victims = @plan(now, is_due: true).victims
   var settlement =
     transfers.settle(@tree, @ledger, @waiting, victims, Set.of(due), @may_keep_out(now))
 
@@ -431,7 +432,12 @@ fn Scheduler.spare(edit self, request: Request, edit events: List<Event<Request>
 }
 
 // Victims that were put off keep their places, so that the same ones are chosen again.
-fn Scheduler.plan(self, now: Moment, put_off: [Request] = []) -> reclaim.Plan<Request> {
+fn Scheduler.plan(
+  self,
+  now: Moment,
+  is_due: Bool,
+  put_off: [Request] = [],
+) -> reclaim.Plan<Request> {
   claim every victim in result.victims { victim.is_for_a_claim(@waiting, @ledger.held, @tree) }
 
   is_put_off = Set.of(put_off + @deferred.keys())
@@ -439,22 +445,16 @@ fn Scheduler.plan(self, now: Moment, put_off: [Request] = []) -> reclaim.Plan<Re
   brief = reclaim.Brief {
     earlier,
     now,
+    is_due,
     notice: @notice,
     retries: @search_limit,
     repeaters: @history.repeaters(@ledger.held),
     may_keep_out: @may_keep_out(now),
   }
 
-  // Without the grants that it left out, the last plan might not come out the same. But it's only
-  // followed again if it still makes the same choices, and calls for no new notice.
-  choices = @last_plan.choices
-  if choices.size > @victims.size {
-    again = transfers.plan(@tree, @ledger, @waiting, reclaim.Brief { ..brief, earlier: choices })
-    is_earlier = Set.of(brief.earlier)
-    if again.choices == choices and again.victims.all(victim => is_earlier.has(victim.grant)) {
-      return again
-    }
+  if @is_unchanged and brief.may_keep_out == @last_plan.may_keep_out {
+    revision.confirm(@tree, @ledger, @waiting, brief, @last_plan)
+  } else {
+    revision.revise(@tree, @ledger, @waiting, brief, @last_plan)
   }
-
-  transfers.plan(@tree, @ledger, @waiting, brief)
 }

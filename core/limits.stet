@@ -2,19 +2,20 @@
 
 // No claim may start on that kind once `end` victims have been chosen. It's cut back in steps that
 // double, so that a long line takes few rehearsals.
-pub data Cutback { end: Int, step: Int = 1 }
+pub data Cutback { end: Int = Int.max_value(), step: Int = 1 }
 
 pub fn Cutback.cut_to(edit self, at_most: Int) {
   @end = min(@end - @step, at_most)
   @step *= 2
 }
 
-pub data Limits { transfers: Cutback, by_resource: Cutback, transfers_by_resource: Cutback }
-
-pub fn Limits.uncut(grant_count: Size) -> Limits {
-  whole = Cutback { end: grant_count }
-  Limits { transfers: whole, by_resource: whole, transfers_by_resource: whole }
+pub data Limits {
+  transfers: Cutback = Cutback {},
+  by_resource: Cutback = Cutback {},
+  transfers_by_resource: Cutback = Cutback {},
 }
+
+pub fn Limits.are_cut(self) -> Bool { self != Limits {} }
 
 pub fn Limits.allow(self, is_transfer: Bool, by_resource: Bool, chosen: Size) -> Bool {
   (not is_transfer or chosen < @transfers.end)

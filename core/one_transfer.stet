@@ -27,12 +27,12 @@ fn Planner.with_one_transfer<Id: Key + Copy + Owned>(
   var attempts = Deque<Attempt>(), seen = Set<Attempt>(), retries = @retries
   attempts.push_back(Attempt { first: 0 })
   while attempts.pop_front() is some(attempt) {
-    var trial = Planner { ..self, retries, limits: Limits.uncut(@grants.size) }
+    var trial = Planner { ..self, retries, limits: Limits {} }
     if trial.place_one_of(turns, attempt) is some(n) {
       taken = trial.victims[@victims.size..].map(victim => victim.grant)
       proposed = trial.finish(ledger, waiting, brief)
       if transfers.all_reach(@tree, ledger, waiting, proposed.victims, brief.may_keep_out) {
-        return proposed
+        return Plan { ..proposed, limits: @limits }
       }
 
       // Every claim has its first choice of grants before any has its second.

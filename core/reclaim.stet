@@ -1,9 +1,8 @@
 // Chooses which grants to take back, so that the claims that are waiting can be served.
 //
-// The plan is made afresh each time, so a notice lasts only while it's needed and safe. Grants that
-// are under notice are tried first, in the order that they were chosen. So if nothing has changed,
-// the same ones are chosen again, and their deadlines stand. The exception is a search that ran out
-// of retries, which may do better in that order, and so change the plan for the claims behind it.
+// The plan is made again after each change, so a notice lasts only while it's needed and safe.
+// Grants that are under notice are tried first, in the order that they were chosen, so that their
+// deadlines stand.
 part one_transfer
 
 import ./amounts { Amount, amount_of }
@@ -25,6 +24,11 @@ pub data Plan<Id: Key + Copy + Owned> {
   choices: List<Id> = [],
   // The claims that no room could be made for.
   blocked: List<Id> = [],
+  // How many claims there's room for.
+  placed: Size = 0,
+  // What it was made within.
+  limits: Limits = Limits {},
+  may_keep_out: Bool = false,
 }
 
 // How many grants had been chosen before the victim at this position.
@@ -52,6 +56,27 @@ pub spec fn Victim.is_for_a_claim(self, waiting: Map<Id, Work>, held: Usage, tre
     and asks_for(work.demand, @resource)
 }
 
+// The same, for a victim from an earlier plan.
+pub fn Victim.has_its_claim(self, waiting: Map<Id, Work>, held: Usage, tree: Tree) -> Bool {
+  claim if result { @is_for_a_claim(waiting, held, tree) }
+
+  work = waiting.get(@request) else return false
+  groups_claimed_in(work, held, tree).has(@group)
+    and if @resource is some(r) { work.demand[r] > 0 } else { true }
+}
+
+// The groups that this work is a claim from inside.
+pub fn groups_claimed_in(work: Work, held: Usage, tree: Tree) -> [Size] {
+  claim every group in result { is_claim_below(work, group, held, tree) }
+
+  nodes = work.lineage.nodes
+  deepest = nodes.find_last_where(node => {
+    amounts.shortage(work.demand, held[node], tree.nodes[node].minimum) is none
+  })
+
+  nodes[..deepest else 0]
+}
+
 spec fn Victim.has_terms_of(self, other: Victim<Id>) -> Bool {
   @request == other.request and @group == other.group and @resource == other.resource
 }
@@ -65,6 +90,8 @@ pub data Brief<Id: Key + Copy + Owned> {
   // The grants to try first.
   earlier: List<Id>,
   now: Moment,
+  // Whether any of them has had its full notice.
+  is_due: Bool,
   notice: Duration,
   retries: Size,
   // The tenants that may not take a grant for one resource, since they'd be going round in a
@@ -128,7 +155,7 @@ pub fn plan<Id: Key + Copy + Owned>(
     }
   }
 
-  if limits != Limits.uncut(grants.size)
+  if limits.are_cut()
       and not planner.victims.any(victim => victim.is_transfer())
       and planner.with_one_transfer(blocked_turns, ledger, waiting, brief) is some(fuller) {
     return fuller
@@ -165,7 +192,14 @@ fn Planner.finish<Id: Key + Copy + Owned>(
     victims.push(Victim { grant, request, group: victim.group, resource: victim.resource })
   }
 
-  Plan { victims, choices, blocked: @blocked.map(at => waiting.key_at(at)) }
+  Plan {
+    victims,
+    choices,
+    blocked: @blocked.map(at => waiting.key_at(at)),
+    placed: @placed.size,
+    limits: @limits,
+    may_keep_out: brief.may_keep_out,
+  }
 }
 
 spec fn Planner.is_planning<Id: Key + Copy + Owned>(

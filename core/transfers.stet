@@ -28,8 +28,7 @@ pub fn plan<Id: Key + Copy + Owned>(
   proved require every _, grant in ledger.grants { grant.work.is_in(tree) }
   claim every victim in result.victims { victim.is_for_a_claim(waiting, ledger.held, tree) }
 
-  uncut = Limits.uncut(ledger.grants.size)
-  var ends = copy uncut
+  var ends = Limits {}
   loop {
     proposed = reclaim.plan(tree, ledger, waiting, brief, ends)
     victims = proposed.victims
@@ -44,7 +43,7 @@ pub fn plan<Id: Key + Copy + Owned>(
         is some(n) {
       ends.by_resource.cut_to(proposed.when_chosen(first + n))
     } else {
-      ends.by_resource = uncut.by_resource
+      ends.by_resource = Cutback {}
       edit kind = if victims[first].resource is none {
         ends.transfers
       } else {
@@ -157,7 +156,7 @@ fn rehearse<Id: Key + Copy + Owned>(
       usage.add(edit held, requests[turn.at])
       queue.serve(turn, held)
       if not may_keep_out or turn.guarantor == root { continue }
-      for group in groups_claimed_in(requests[turn.at], ledger.held, tree) {
+      for group in reclaim.groups_claimed_in(requests[turn.at], ledger.held, tree) {
         invariant are_claims(stand_ins, waiting, ledger.held, tree)
 
         stand_ins.put(group, waiting.key_at(turn.at))
@@ -172,18 +171,6 @@ fn rehearse<Id: Key + Copy + Owned>(
   }
 
   Rehearsal { stand_ins }
-}
-
-// The groups that this work is a claim from inside.
-fn groups_claimed_in(work: Work, held: Usage, tree: Tree) -> [Size] {
-  claim every group in result { is_claim_below(work, group, held, tree) }
-
-  nodes = work.lineage.nodes
-  deepest = nodes.find_last_where(node => {
-    amounts.shortage(work.demand, held[node], tree.nodes[node].minimum) is none
-  })
-
-  nodes[..deepest else 0]
 }
 
 fn first_taken_for<Id: Key + Copy + Owned>(request: Id, victims: [Victim<Id>]) -> Int {

@@ -1,0 +1,108 @@
+// Decides whether the last plan stands, or a new one takes its place.
+//
+// A plan that had to be cut back depends on which grants were under notice when it was made. So if
+// it were just made afresh, it could cancel the very notices that it had called for, and call for
+// them again in the next call. Such a plan gives way only if it no longer works, or to one that
+// makes room for more claims.
+import ./ledger { Ledger }
+import ./reclaim { Brief, Plan }
+import ./transfers
+import ./tree { Tree }
+import ./usage { Work }
+
+// The plan to go by, if nothing but the time has changed since `last` was made.
+pub fn confirm<Id: Key + Copy + Owned>(
+  tree: Tree,
+  ledger: Ledger<Id>,
+  waiting: Map<Id, Work>,
+  brief: Brief<Id>,
+  last: Plan<Id>,
+) -> Plan<Id> {
+  proved require every _, work in waiting { work.is_in(tree) }
+  proved require every _, grant in ledger.grants { grant.work.is_in(tree) }
+  claim every victim in result.victims { victim.is_for_a_claim(waiting, ledger.held, tree) }
+
+  // Grants that are overdue together may make each other needless, and a search that ran out of
+  // retries may do better now that its choices come first.
+  may_do_better = not last.limits.are_cut() and not last.blocked.is_empty()
+  if (brief.is_due or may_do_better) and follow(tree, ledger, waiting, brief, last) is some(again) {
+    if again.placed > last.placed { return again }
+    if brief.is_due and again.placed == last.placed and gives_no_notice(again, brief) {
+      return again
+    }
+  }
+
+  if not last.victims.all(victim => victim.has_its_claim(waiting, ledger.held, tree)) {
+    panic("nothing has changed since the last plan")
+  }
+
+  last
+}
+
+// The plan to go by, if something has changed.
+pub fn revise<Id: Key + Copy + Owned>(
+  tree: Tree,
+  ledger: Ledger<Id>,
+  waiting: Map<Id, Work>,
+  brief: Brief<Id>,
+  last: Plan<Id>,
+) -> Plan<Id> {
+  proved require every _, work in waiting { work.is_in(tree) }
+  proved require every _, grant in ledger.grants { grant.work.is_in(tree) }
+  claim every victim in result.victims { victim.is_for_a_claim(waiting, ledger.held, tree) }
+
+  // Without its limits, or the grants that it left out, the last plan might not come out the same.
+  var standing: Plan<Id>? = none
+  if not brief.earlier.is_empty()
+      and (last.limits.are_cut() or last.choices.size > last.victims.size)
+      and follow(tree, ledger, waiting, brief, last) is some(again)
+      and gives_no_notice(again, brief) {
+    if again.choices == last.choices and (brief.is_due or not again.limits.are_cut()) {
+      return again
+    }
+
+    standing = again
+  }
+
+  fresh = transfers.plan(tree, ledger, waiting, brief)
+  if standing is some(again)
+      and (again.limits.are_cut() or fresh.limits.are_cut())
+      and again.placed >= fresh.placed {
+    return again
+  }
+
+  // The notices that it would cancel may be what led it astray.
+  if not fresh.limits.are_cut() { return fresh }
+  kept = fresh.victims.map(victim => victim.grant)
+  if Set.of(kept).has_all(Set.of(brief.earlier)) { return fresh }
+  second = transfers.plan(tree, ledger, waiting, Brief { ..brief, earlier: kept })
+  if second.placed > fresh.placed { second } else { fresh }
+}
+
+// Plans within the last plan's limits, and tries its choices first. Returns none if a transfer
+// wouldn't reach its claim.
+fn follow<Id: Key + Copy + Owned>(
+  tree: Tree,
+  ledger: Ledger<Id>,
+  waiting: Map<Id, Work>,
+  brief: Brief<Id>,
+  last: Plan<Id>,
+) -> Plan<Id>? {
+  proved require every _, work in waiting { work.is_in(tree) }
+  proved require every _, grant in ledger.grants { grant.work.is_in(tree) }
+  claim if result is some(again) {
+    every victim in again.victims { victim.is_for_a_claim(waiting, ledger.held, tree) }
+  }
+
+  again = reclaim.plan(tree, ledger, waiting, Brief { ..brief, earlier: last.choices }, last.limits)
+  if transfers.all_reach(tree, ledger, waiting, again.victims, brief.may_keep_out) {
+    again
+  } else {
+    none
+  }
+}
+
+fn gives_no_notice<Id: Key + Copy + Owned>(plan: Plan<Id>, brief: Brief<Id>) -> Bool {
+  is_earlier = Set.of(brief.earlier)
+  plan.victims.all(victim => is_earlier.has(victim.grant))
+}
