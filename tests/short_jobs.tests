@@ -1,37 +1,41 @@
 // A claim that waits while other tenants' short jobs come and go.
 import fairshare { Amount }
+import random
 import ./helpers { Cluster, both, cpu, run, submit_many }
 
 // A job that's submitted at `first` and every `period` after, and runs for `length` once it starts.
 data Routine { tenant: Text, demand: List<(Text, Amount)>, first: Int, period: Int, length: Int }
 
-// Submits a claim for a at 0, once the first short jobs have started, and returns when it starts.
-// Only x's grants may get notice.
-fn start_of_claim(
-  edit cluster: Cluster,
-  claim_demand: [(Text, Amount)],
-  routines: [Routine],
-) -> Int? {
-  var ends = Map<Text, Int>()
+// A claim is `put_off` if it neither starts in a quarter of an hour, nor is listed as blocked in
+// the last five minutes.
+type Fate = started(Int) | blocked | put_off
+
+// Submits a claim for a at 0, once the first short jobs have started.
+fn fate_of_claim(edit cluster: Cluster, demand: [(Text, Amount)], routines: [Routine]) -> Fate {
+  var ends = Map<Text, Int>(), fate = Fate.put_off
   for time in 0..=900 by 5 {
+    var words = List<Text>()
     for routine in routines {
-      if ends.get(routine.tenant) == time {
-        expect cluster.release(routine.tenant)
+      if ends.get(routine.tenant) == time and cluster.release(routine.tenant) {
         ends.swap_remove(routine.tenant)
-        schedule(edit cluster, time)
+        words.push(run(edit cluster, time))
       }
 
-      if time >= routine.first
-          and (time - routine.first) % routine.period == 0
-          and cluster.status(routine.tenant) is none {
+      is_time = time >= routine.first and (time - routine.first) % routine.period == 0
+      if is_time and cluster.status(routine.tenant) is none {
         cluster.submit(routine.tenant, routine.tenant, routine.demand)
-        schedule(edit cluster, time)
+        words.push(run(edit cluster, time))
       }
     }
 
-    if time == 0 { cluster.submit("claim", "a", claim_demand) }
-    schedule(edit cluster, time)
-    if cluster.status("claim") == :granted { return time }
+    if time == 0 { cluster.submit("claim", "a", demand) }
+    words.push(run(edit cluster, time))
+    for word in words.join(" ").words() {
+      expect word.starts_with("!x") or not word.starts_with("!")
+      if word == "?claim" and time >= 600 { fate = :blocked }
+    }
+
+    if cluster.status("claim") == :granted { return :started(time) }
     for routine in routines {
       if cluster.status(routine.tenant) == :granted {
         _ = ends.get_or_insert(routine.tenant, time + routine.length)
@@ -39,13 +43,7 @@ fn start_of_claim(
     }
   }
 
-  none
-}
-
-fn schedule(edit cluster: Cluster, time: Int) {
-  for word in run(edit cluster, time).words() {
-    expect word.starts_with("!x") or not word.starts_with("!")
-  }
+  fate
 }
 
 // a is owed all but the 1 cpu that's b's and the 1 memory that's c's. x holds these grants.
@@ -74,7 +72,37 @@ test "short jobs that take turns don't keep a claim from its minimum" {
     Routine { tenant: "c", demand: both(0, 1), first: 15, period: 30, length: 20 },
   ]
 
-  expect start_of_claim(edit cluster, both(2, 2), routines) is some(start) and start <= 120
+  expect fate_of_claim(edit cluster, both(2, 2), routines) is :started(start) and start <= 120
+}
+
+// The short jobs have any rhythm, the borrower's grants any shape, and all may be in one group.
+test "a claim is served or listed as blocked, however short jobs come and go" (seed: u64) {
+  set_time_limit(120s)
+  check_short_jobs(seed)
+}
+
+fn check_short_jobs(seed: u64) {
+  var rng = random.new(seed)
+  x_minimum = Amount(rng.below(2))
+  held = Amount(1 + 2 * x_minimum + rng.below(2))
+  var cpus: Int = held, memory: Int = held, grants = List<List<(Text, Amount)>>()
+  while cpus + memory > 0 {
+    (c, m) = (rng.below(min(cpus, 2) + 1), rng.below(min(memory, 2) + 1))
+    if c + m > 0 { grants.push(both(Amount(c), Amount(m))) }
+    cpus -= c
+    memory -= m
+  }
+
+  capacity = Amount(held + 2 + rng.below(2))
+  var cluster = lent_to_x(capacity, x_minimum, grants, if rng.below(2) == 0 { "all" } else { none })
+  period = 5 * (3 + rng.below(10))
+  routines = [("b", both(1, 0)), ("c", both(0, 1))].map(((tenant, demand)) => {
+    first = if tenant == "b" { 0 } else { 5 * rng.below(period / 5) }
+    Routine { tenant, demand, first, period, length: 5 + 5 * rng.below(min(period / 5, 6)) }
+  })
+
+  size = Amount(capacity - x_minimum - 1 - rng.below(2))
+  expect fate_of_claim(edit cluster, both(size, size), routines) != :put_off
 }
 
 test "the first grant that a claim turns out not to need is spared at once" {
