@@ -1,7 +1,12 @@
 # Notes
 
 ## Open questions about the spec
-None.
+- Rule 17 clashes with ending a notice that a minimum forbids. Say that a group's minimum is held by
+  one member, and its sibling's short jobs take the group over it. The holder gets notice for an
+  outsider's claim, and is within the group's minimum again before the deadline. Two such groups, on
+  different resources, can take turns for ever, and the claim isn't listed as blocked. The minimum, the
+  full notice and the order of grants win here. The last test in tests/short_jobs.tests has a case.
+  Should the sibling's job have to wait for the holder's room, and leave the outsider's alone?
 
 ## Rules that must always hold
 1. Nothing is handed out twice: grants, with those under notice, never add up to more than the
@@ -32,6 +37,9 @@ None.
 15. Claims on siblings never hold each other up for good when the rules allow one to be served.
 16. Asking again at the same time, with nothing changed or due, moves no notice, unless `search_limit`
     cut a search short.
+17. While my request stays a claim, other tenants' short jobs can't put it off for ever. The exceptions
+    are those below for a claim on a sibling, and that its notices still end whenever it's blocked or a
+    minimum forbids them.
 
 ## Other rules
 - A revoked request isn't queued again. Its name can be used again, as can that of one that's over.
@@ -57,12 +65,22 @@ None.
 - Grants that are already under notice are chosen first, and keep their deadlines. One that's spared
   and chosen again gets a full new notice, of the length that's set by then.
 - So shortening the notice doesn't hurry a claim whose grants are under notice already.
+- A claim has a setback when a grant that uses something it asks for is spared while it goes on
+  waiting, if any request has been released or withdrawn since a call first saw it. Notices that are
+  given in later calls, and that it comes to rely on, are firm. It starts afresh if it stops being a claim.
+- A firm notice stands, and is carried out, even if its room is free for the moment. It ends if the
+  claim starts without it, ends, is blocked or is shut out, or if a minimum forbids it.
+- If a minimum lets a firm notice stand or a newly needed grant go, but not both, the firm notice ends.
+  Once a claim has lost three, it keeps to those that it has until they're due. So they may not make
+  room for it just then, though it isn't listed as blocked.
+- A firm notice within the claim's own group's minimum is carried out only in a call that grants the
+  claim. Otherwise it starts again with the rest.
 - Grants that use nothing a claim is short of don't use up `search_limit`. All claims share the limit,
   so one claim's hard search can leave none for the next.
 - If `search_limit` cut a search short, calling `schedule` again with nothing changed may find room
   for that claim, and so move the notices that were given for the claims behind it.
 - Among grants that are given notice together, or revoked together, any that the others make needless
-  are left out. Those within a group's minimum are spared first, then those taken for one resource.
+  are left out, unless their notices are firm. Those within a group's minimum are spared first, then those taken for one resource.
 - What a revocation frees is granted in the usual order. So another claim may get it first, even one
   that was blocked or that the revocation made a claim, and some of it may then turn out to be spare.
 - A notice with an earlier deadline stands if it lets a claim start sooner. If no claim picks it

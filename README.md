@@ -95,7 +95,11 @@ check.
 - **Which grants go.** They go in the reverse of the order that fair sharing would hand them out, or
   if no room is found that way, the largest go first. Any that the others make needless are left out,
   but a notice with an earlier deadline stands if it lets a claim start sooner. A notice that's no
-  longer needed or allowed is canceled.
+  longer needed or allowed is canceled, unless it's firm and still allowed.
+- **Firm notices.** Once a grant has been spared while a claim goes on waiting, later notices for that
+  claim are firm. They stand, and are carried out, even if room has come free for the moment, so that
+  short jobs can't keep canceling them. They still end if the claim starts without them, ends or is
+  blocked, or if a minimum forbids them.
 - **Setting the notice.** A notice that's running keeps its deadline, whether the new one is longer or
   shorter. So a claim may still have to wait for a long notice after you've shortened it. In step 3,
   a long notice isn't started again if it would then end sooner. Grants that can't go without it are

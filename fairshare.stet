@@ -14,6 +14,7 @@ import ./core/queue { Queue }
 import ./core/reclaim { Victim }
 import ./core/reservations { Reservations, Wait }
 import ./core/revision
+import ./core/setbacks { Setbacks }
 import ./core/share
 import ./core/transfers
 import ./core/tree { Overpromised, Tree, root }
@@ -119,6 +120,7 @@ pub type Scheduler<Tenant: Key + Copy + Owned, Resource: Key + Copy + Owned, Req
   // The victims that aren't under notice, because they're waiting for a longer one to run out.
   deferred: Set<Request> = Set(),
   history: History<Request> = History.empty(),
+  setbacks: Setbacks<Request> = Setbacks.empty(),
 }
   claim every _, node in @tenants { node != root }
   claim @resources.size == @tree.resource_count and usage.covers(@ledger.held, @tree)
@@ -340,6 +342,7 @@ pub fn Scheduler.withdraw(edit self, request: Request) -> Bool {
   work = @waiting.swap_remove(request) else return false
   @reservations.remove(request)
   @history.forget(work)
+  @setbacks.note_exit(request)
   @is_unchanged = false
   true
 }
@@ -359,6 +362,7 @@ pub fn Scheduler.release(edit self, request: Request) -> Bool {
     @history.add_release(request, grant)
   }
 
+  @setbacks.note_exit(request)
   @is_unchanged = false
   @deferred.swap_remove(request)
   @ledger.release(request)
@@ -461,7 +465,7 @@ pub fn Scheduler.schedule(edit self, now: Moment) -> Outcome<Request> {
   claim no_deadline_comes_sooner(old @ledger.grants, @ledger.grants, now)
 
   var events = List<Event<Request>>()
-  @history.review_releases(@last_plan.victims, @waiting, @ledger.held)
+  @history.review_releases(@last_plan.victims, @setbacks.firm, @waiting, @ledger.held)
   @reservations.start_waits(now)
   settlement = @settle_due_notices(now, edit events)
   @lapse_if_due(now, edit events)
@@ -479,10 +483,12 @@ pub fn Scheduler.schedule(edit self, now: Moment) -> Outcome<Request> {
   prove no_new_notices(old @ledger.grants, @ledger.grants)
   prove long_notices_stand(old @ledger.grants, @ledger.grants, now, @notice)
   if not events.is_empty() { @is_unchanged = false }
-  plan = @plan(now, is_due: false, put_off: settlement.put_off)
-  proof victims_have_claims(self, plan.victims)
-  @deferred = @too_soon_for_notice(plan.victims, settlement.put_off, now)
-  @update_notices(plan.victims.map(victim => victim.grant), now, edit events)
+  (plan, victims) = @plan(now, is_due: false, put_off: settlement.put_off)
+  proof victims_have_claims(self, victims)
+  @deferred = @too_soon_for_notice(victims, settlement.put_off, now)
+  @update_notices(victims.map(victim => victim.grant), now, edit events)
+  spared = events.filter_map(event => if event is :spared(request) { copy request } else { none })
+  @setbacks.end_round(victims, spared, @submitted, @tree, @ledger, @waiting)
   @last_plan = plan
   @is_unchanged = true
   proof leaves_keep_minimums(old self, events, @waiting)

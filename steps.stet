@@ -32,7 +32,7 @@ fn Scheduler.settle_due_notices(
 
   // Much may have changed since the notices were given, so only those still in the plan are
   // enforced.
-  victims = @plan(now, is_due: true).victims
+  (_, victims) = @plan(now, is_due: true)
   var settlement =
     transfers.settle(@tree, @ledger, @waiting, victims, Set.of(due), @may_keep_out(now))
 
@@ -418,7 +418,7 @@ fn Scheduler.give_notice(
   claim @is_told_by(events, old self, old events)
 
   if @deadline_of(request) is not none { return }
-  @ledger.give_notice(request, Warning { start: now, length: @notice })
+  @ledger.give_notice(request, Warning { start: now, length: @notice, round: @setbacks.round })
   events.push(:noticed(request, now + @notice))
 }
 
@@ -431,14 +431,15 @@ fn Scheduler.spare(edit self, request: Request, edit events: List<Event<Request>
   events.push(:spared(request))
 }
 
-// Victims that were put off keep their places, so that the same ones are chosen again.
+// Returns the plan, and its victims together with those whose notices are firm. Victims that were
+// put off keep their places, so that the same ones are chosen again.
 fn Scheduler.plan(
   self,
   now: Moment,
   is_due: Bool,
   put_off: [Request] = [],
-) -> reclaim.Plan<Request> {
-  claim every victim in result.victims { victim.is_for_a_claim(@waiting, @ledger.held, @tree) }
+) -> (reclaim.Plan<Request>, List<Victim<Request>>) {
+  claim every victim in result.1 { victim.is_for_a_claim(@waiting, @ledger.held, @tree) }
 
   is_put_off = Set.of(put_off + @deferred.keys())
   earlier = @victims.filter(request => @deadline_of(request) is not none or is_put_off.has(request))
@@ -452,9 +453,12 @@ fn Scheduler.plan(
     may_keep_out: @may_keep_out(now),
   }
 
-  if @is_unchanged and brief.may_keep_out == @last_plan.may_keep_out {
+  plan = if @is_unchanged and brief.may_keep_out == @last_plan.may_keep_out {
     revision.confirm(@tree, @ledger, @waiting, brief, @last_plan)
   } else {
     revision.revise(@tree, @ledger, @waiting, brief, @last_plan)
   }
+
+  victims = @setbacks.victims(plan, brief, @tree, @ledger, @waiting)
+  (plan, victims)
 }

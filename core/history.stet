@@ -35,6 +35,7 @@ pub fn History.add_release(edit self, id: Id, grant: Grant) { @released.put(id, 
 pub fn History.review_releases(
   edit self,
   victims: [Victim<Id>],
+  firm: [Victim<Id>],
   waiting: Map<Id, Work>,
   held: Usage,
 ) {
@@ -42,7 +43,7 @@ pub fn History.review_releases(
   released = replace(edit @released, Map())
   var before = copy held
   for _, grant in released { usage.add(edit before, grant.work) }
-  for victim in victims {
+  for victim in victims + firm {
     if victim.resource is none { continue }
     grant = released.get(victim.grant) else continue
     if grant.warning is not none and waiting.get(victim.request) is some(request) {

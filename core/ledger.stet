@@ -4,8 +4,8 @@ import ./amounts { Amount, amount_of }
 import ./tree { Tree, root }
 import ./usage { Usage, Work }
 
-// A notice that has been given.
-pub data Warning { start: Moment, length: Duration }
+// A notice that has been given. `round` says which call gave it.
+pub data Warning { start: Moment, length: Duration, round: Size = 0 }
 
 pub fn Warning.deadline(self) -> Moment { @start + @length }
 

@@ -139,7 +139,7 @@ fn fits(demand: [Amount], room: [Amount]) -> Bool {
 }
 
 // Takes the demand out of the room if it fits, and returns whether it did.
-fn take_from(edit room: [Amount], demand: [Amount]) -> Bool {
+pub fn take_from(edit room: [Amount], demand: [Amount]) -> Bool {
   claim result != is_larger(demand, old room) and room.size == old room.size
   claim every r, was in old room {
     room[r] == was - if result { amount_of(demand, r) } else { 0 }

@@ -24,8 +24,10 @@ pub data Plan<Id: Key + Copy + Owned> {
   choices: List<Id> = [],
   // The claims that no room could be made for.
   blocked: List<Id> = [],
-  // How many claims there's room for.
-  placed: Size = 0,
+  // The claims that there's room for, as positions in what was waiting.
+  placed: List<Size> = [],
+  // For each resource, whether they need more than is free.
+  is_short: List<Bool> = [],
   // What it was made within.
   limits: Limits = Limits {},
   may_keep_out: Bool = false,
@@ -43,6 +45,8 @@ pub data Victim<Id: Key + Copy + Owned> {
   group: Size,
   // The one resource that it's taken for, or none if it leaves minimums whole in all that it uses.
   resource: Size?,
+  // Whether it's there only because its notice is firm, and the plan has no need for it.
+  is_extra: Bool = false,
 }
 
 // Whether it was chosen without regard to some group's minimum.
@@ -75,6 +79,10 @@ pub fn groups_claimed_in(work: Work, held: Usage, tree: Tree) -> [Size] {
   })
 
   nodes[..deepest else 0]
+}
+
+pub fn is_claim(work: Work, held: Usage, tree: Tree) -> Bool {
+  not groups_claimed_in(work, held, tree).is_empty()
 }
 
 spec fn Victim.has_terms_of(self, other: Victim<Id>) -> Bool {
@@ -196,7 +204,8 @@ fn Planner.finish<Id: Key + Copy + Owned>(
     victims,
     choices,
     blocked: @blocked.map(at => waiting.key_at(at)),
-    placed: @placed.size,
+    placed: @placed,
+    is_short: List.filled_by(@tree.resource_count, r => @is_short_for_claims(r)),
     limits: @limits,
     may_keep_out: brief.may_keep_out,
   }
@@ -359,7 +368,6 @@ fn Planner.add_standing_notices<Id: Key + Copy + Owned>(edit self, ledger: Ledge
     any was in old @victims { victim.has_terms_of(was) }
   }
 
-  free = usage.free(ledger.held, @tree)
   var precedents = List<Victim<Size>>()
   for victim in @victims {
     invariant every each in precedents { @victims.has(each) }
@@ -384,7 +392,7 @@ fn Planner.add_standing_notices<Id: Key + Copy + Owned>(edit self, ledger: Ledge
 
     is_harmless = every r, amount in grant.demand {
       amount == 0
-        or @planned[root][r] - @kept[root][r] <= free[r]
+        or not @is_short_for_claims(Size(r))
         or may_take(grant, root, Size(r), @kept, @tree)
     }
 
@@ -666,6 +674,11 @@ fn Planner.depends_on_order(self, demand: [Amount], step: Step) -> Bool {
 
 fn Planner.is_short(self, demand: [Amount], r: Size) -> Bool {
   demand[r] > Amount(@tree.capacity()[r] - @planned[root][r])
+}
+
+// Whether the claims that have been placed need more than is free now.
+fn Planner.is_short_for_claims(self, r: Size) -> Bool {
+  @planned[root][r] - @kept[root][r] > @tree.capacity()[r] - @held[root][r]
 }
 
 fn Planner.missing(self, demand: [Amount], r: Size) -> Amount {

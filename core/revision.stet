@@ -26,8 +26,8 @@ pub fn confirm<Id: Key + Copy + Owned>(
   // retries may do better now that its choices come first.
   may_do_better = not last.limits.are_cut() and not last.blocked.is_empty()
   if (brief.is_due or may_do_better) and follow(tree, ledger, waiting, brief, last) is some(again) {
-    if again.placed > last.placed { return again }
-    if brief.is_due and again.placed == last.placed and gives_no_notice(again, brief) {
+    if again.placed.size > last.placed.size { return again }
+    if brief.is_due and again.placed.size == last.placed.size and gives_no_notice(again, brief) {
       return again
     }
   }
@@ -67,7 +67,7 @@ pub fn revise<Id: Key + Copy + Owned>(
   fresh = transfers.plan(tree, ledger, waiting, brief)
   if standing is some(again)
       and (again.limits.are_cut() or fresh.limits.are_cut())
-      and again.placed >= fresh.placed {
+      and again.placed.size >= fresh.placed.size {
     return again
   }
 
@@ -76,7 +76,7 @@ pub fn revise<Id: Key + Copy + Owned>(
   kept = fresh.victims.map(victim => victim.grant)
   if Set.of(kept).has_all(Set.of(brief.earlier)) { return fresh }
   second = transfers.plan(tree, ledger, waiting, Brief { ..brief, earlier: kept })
-  if second.placed > fresh.placed { second } else { fresh }
+  if second.placed.size > fresh.placed.size { second } else { fresh }
 }
 
 // Plans within the last plan's limits, and tries its choices first. Returns none if a transfer

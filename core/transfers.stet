@@ -12,6 +12,7 @@ import ./amounts
 import ./claims { is_claim_below }
 import ./ledger { Ledger }
 import ./limits { Cutback, Limits }
+import ./needless
 import ./queue { Queue }
 import ./reclaim { Brief, Plan, Victim }
 import ./tree { Tree, root }
@@ -99,7 +100,78 @@ pub fn Settlement.is_honored(self, left: Map<Id, Work>) -> Bool {
   })
 }
 
+// Settles the victims that the plan needs, and then the extra ones whose claims that leaves
+// waiting.
 pub fn settle<Id: Key + Copy + Owned>(
+  tree: Tree,
+  ledger: Ledger<Id>,
+  waiting: Map<Id, Work>,
+  victims: [Victim<Id>],
+  due: Set<Id>,
+  may_keep_out: Bool,
+) -> Settlement<Id> {
+  proved require every _, work in waiting { work.is_in(tree) }
+  claim every victim in result.to_revoke { victims.has(victim) }
+  claim are_claims(result.stand_ins, waiting, ledger.held, tree)
+
+  if not victims.any(victim => victim.is_extra) {
+    return settle_all(tree, ledger, waiting, victims, due, may_keep_out)
+  }
+
+  needed = victims.filter(victim => not victim.is_extra)
+  plain = settle_all(tree, ledger, waiting, needed, due, may_keep_out)
+  is_served = grant_after(tree, ledger, waiting, plain.to_revoke, false).is_served
+  wanted = victims.filter(victim => not victim.is_extra or not is_served[place_of(victim, waiting)])
+  fuller = settle_all(tree, ledger, waiting, wanted, due, may_keep_out)
+
+  // An extra victim never holds up one that's needed.
+  is_revoked = Set.of(plain.to_revoke.map(victim => victim.grant))
+  if fuller.to_revoke.size == plain.to_revoke.size
+      or not Set.of(fuller.to_revoke.map(victim => victim.grant)).has_all(is_revoked) {
+    return Settlement {
+      ..plain,
+      put_off: fuller.put_off.filter(grant => not is_revoked.has(grant)),
+    }
+  }
+
+  to_revoke = without_surplus(tree, ledger, waiting, fuller.to_revoke)
+  rehearsal = rehearse(tree, ledger, waiting, to_revoke, may_keep_out)
+  if rehearsal.missed is not none { return fuller }
+  Settlement { ..fuller, to_revoke, stand_ins: rehearsal.stand_ins }
+}
+
+// Leaves out the victims whose claims would start now, and would have room without them.
+fn without_surplus<Id: Key + Copy + Owned>(
+  tree: Tree,
+  ledger: Ledger<Id>,
+  waiting: Map<Id, Work>,
+  victims: [Victim<Id>],
+) -> List<Victim<Id>> {
+  proved require every _, work in waiting { work.is_in(tree) }
+  claim every victim in result { victims.has(victim) }
+
+  is_served = grant_after(tree, ledger, waiting, victims, false).is_served
+  var room = usage.free(ledger.held, tree), needed = List<Victim<Id>>()
+  for victim in victims {
+    amounts.add(edit room, ledger.grants[victim.grant].work.demand)
+  }
+
+  for at, work in waiting.values() {
+    if is_served[at] and reclaim.is_claim(work, ledger.held, tree) {
+      amounts.add(edit room, work.demand, -1)
+    }
+  }
+
+  for victim in reverse victims {
+    demand = ledger.grants[victim.grant].work.demand
+    if is_served[place_of(victim, waiting)] and needless.take_from(edit room, demand) { continue }
+    needed.push(victim)
+  }
+
+  needed.reversed()
+}
+
+fn settle_all<Id: Key + Copy + Owned>(
   tree: Tree,
   ledger: Ledger<Id>,
   waiting: Map<Id, Work>,
@@ -131,8 +203,6 @@ pub fn settle<Id: Key + Copy + Owned>(
 // lacks the stand-in that it needs.
 data Rehearsal<Id: Key + Copy + Owned> { missed: Id? = none, stand_ins: Map<Size, Id> = Map() }
 
-// Sees what would happen if these victims were revoked, and all that's eligible were then granted
-// with no room reserved.
 fn rehearse<Id: Key + Copy + Owned>(
   tree: Tree,
   ledger: Ledger<Id>,
@@ -144,6 +214,31 @@ fn rehearse<Id: Key + Copy + Owned>(
   claim are_claims(result.stand_ins, waiting, ledger.held, tree)
 
   if not victims.any(victim => victim.is_transfer()) { return Rehearsal {} }
+  grants = grant_after(tree, ledger, waiting, victims, may_keep_out)
+  for victim in victims {
+    is_served = grants.is_served[place_of(victim, waiting)]
+      and (not may_keep_out or grants.stand_ins.has(victim.group))
+    if victim.is_transfer() and not is_served { return Rehearsal { missed: victim.request } }
+  }
+
+  Rehearsal { stand_ins: grants.stand_ins }
+}
+
+// `is_served` goes by position in what's waiting.
+data Grants<Id: Key + Copy + Owned> { is_served: List<Bool>, stand_ins: Map<Size, Id> }
+
+// Sees what would happen if these victims were revoked, and all that's eligible were then granted
+// with no room reserved.
+fn grant_after<Id: Key + Copy + Owned>(
+  tree: Tree,
+  ledger: Ledger<Id>,
+  waiting: Map<Id, Work>,
+  victims: [Victim<Id>],
+  may_keep_out: Bool,
+) -> Grants<Id> {
+  proved require every _, work in waiting { work.is_in(tree) }
+  claim are_claims(result.stand_ins, waiting, ledger.held, tree)
+
   var held = copy ledger.held
   for victim in victims { usage.subtract(edit held, ledger.grants[victim.grant].work) }
 
@@ -164,13 +259,11 @@ fn rehearse<Id: Key + Copy + Owned>(
     }
   }
 
-  for victim in victims {
-    at = waiting.position(victim.request) else panic("each victim is for a claim that's waiting")
-    is_served = queue.backlog.is_served[at] and (not may_keep_out or stand_ins.has(victim.group))
-    if victim.is_transfer() and not is_served { return Rehearsal { missed: victim.request } }
-  }
+  Grants { is_served: queue.backlog.is_served, stand_ins }
+}
 
-  Rehearsal { stand_ins }
+fn place_of<Id: Key + Copy + Owned>(victim: Victim<Id>, waiting: Map<Id, Work>) -> Int {
+  waiting.position(victim.request) else panic("each victim is for a claim that's waiting")
 }
 
 fn first_taken_for<Id: Key + Copy + Owned>(request: Id, victims: [Victim<Id>]) -> Int {

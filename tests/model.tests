@@ -9,6 +9,11 @@ pub data Job {
   demand: List<Int>,
   deadline: Moment? = none,
   wait: Wait? = none,
+  // For a claim, how many grants have been spared while it waited.
+  setbacks: Int = 0,
+  // For a grant under notice, the claims that had had a setback before it was given, and still
+  // wait.
+  stands_for: List<Int> = [],
 }
 
 pub data Wait { patience: Duration, term: Duration, start: Moment? = none }
@@ -122,6 +127,21 @@ pub fn Model.claims(self) -> List<Job> { @waiting.filter(job => @is_claim_below(
 
 pub fn Model.under_notice(self) -> List<Job> { @granted.filter(job => job.deadline is not none) }
 
+// The notice may stand and be carried out, even if room has come free for the moment.
+pub fn Job.is_firm(self) -> Bool { @stands_for != [] }
+
+// Ends a call, in which this many grants were spared.
+pub fn Model.note_setbacks(edit self, spared: Int) {
+  claims = @claims().map(job => job.id)
+  for edit job in @waiting {
+    job.setbacks = if claims.has(job.id) { job.setbacks + spared } else { 0 }
+  }
+
+  for edit job in @granted {
+    job.stands_for.retain(id => job.deadline is not none and claims.has(id))
+  }
+}
+
 pub fn Model.without(self, victims: [Job]) -> Model {
   Model { ..self, granted: @granted.filter(job => not victims.any(victim => victim.id == job.id)) }
 }
@@ -144,7 +164,7 @@ pub fn Model.own_groups(self, job: Job) -> List<Int> {
 pub fn Model.may_take(self, grant: Job, after: Model, served: [Job]) -> Bool {
   claims = @claims()
   used = @resources().filter(r => grant.demand[r] > 0)
-  short = used.filter(r => claims.sum(job => job.demand[r]) > @free(r))
+  short = used.filter(r => grant.is_firm() or claims.sum(job => job.demand[r]) > @free(r))
   claims.any(job => {
     own_groups = if served.has(job) { @own_groups(job) } else { [] }
     used.all(r => after.can_spare(grant, r, own_groups))

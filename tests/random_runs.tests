@@ -159,6 +159,8 @@ fn Run.queue(edit self, job: Job) {
   @model.waiting.push(Job {
     ..job,
     deadline: none,
+    setbacks: 0,
+    stands_for: [],
     wait: job.wait.map(wait => Wait { ..wait, start: none }),
   })
 }
@@ -169,8 +171,9 @@ fn Run.submit_name_in_use(edit self) {
 }
 
 // Releases or withdraws a recent request, which may be over already.
-fn Run.finish(edit self) {
-  id = @next_id - @rng.below(20)
+fn Run.finish(edit self) { @end(@next_id - @rng.below(20)) }
+
+fn Run.end(edit self, id: Int) {
   expect @scheduler.release(id) == @model.granted.any(job => job.id == id)
   expect @scheduler.withdraw(id) == @model.waiting.any(job => job.id == id)
   @model.granted.retain(job => job.id != id)
@@ -233,6 +236,7 @@ fn Run.schedule_once(edit self) -> Outcome<Int> {
         @noticed_at[id] = @now
         @spared.swap_remove(id)
         @grant(id).deadline = deadline
+        @grant(id).stands_for = @model.waiting.filter(job => job.setbacks > 0).map(job => job.id)
       }
       :spared(id) => {
         expect @grant(id).deadline is not none
@@ -262,6 +266,7 @@ fn Run.schedule_once(edit self) -> Outcome<Int> {
   }
 
   if ends_pause { @model.is_paused = false }
+  @model.note_setbacks(outcome.events.count(event => event is :spared(_)))
   served = before.waiting.filter(job => outcome.events.has(:granted(job.id)))
   for n, grant in revoked {
     expect before.may_take(grant, before.without(revoked[..n]), served)
@@ -307,8 +312,9 @@ fn Run.has_long_notice(self) -> Bool {
   })
 }
 
-// A lone claim is either blocked, or has just the grants that it needs under notice. While a long
-// notice runs, one from inside a group may also be waiting for grants that were spared.
+// A lone claim is either blocked, or has just the grants that it needs under notice, apart from
+// firm ones. While a long notice runs, one from inside a group may also be waiting for grants that
+// were spared.
 fn Run.check_room(self, job: Job, blocked: [Int]) {
   victims = @model.under_notice()
   put_off = @model.granted.filter(grant => @spared.has(grant.id))
@@ -317,13 +323,17 @@ fn Run.check_room(self, job: Job, blocked: [Int]) {
     return
   }
 
-  expect @model.without(victims).fits(job) == blocked.is_empty()
+  // One that has lost several firm notices keeps to those that it has, though a minimum may then
+  // forbid the grant that it needs just now.
+  plain = victims.filter(victim => not victim.is_firm())
+  is_insistent = job.setbacks > 3 and victims != plain
+  expect @model.without(victims).fits(job) == blocked.is_empty() or is_insistent
   expect victims.is_empty() or blocked.is_empty()
-  for spared in victims {
-    expect not @model.without(victims.filter(victim => victim.id != spared.id)).fits(job)
+  for spared in plain {
+    expect not @model.without(plain.filter(victim => victim.id != spared.id)).fits(job)
   }
 
-  if not victims.is_empty() { @check_steps(job, victims) }
+  if victims != [] and victims == plain { @check_steps(job, victims) }
 }
 
 // The victims are allowed at some step, and no earlier one had room, unless the search is limited.
@@ -340,17 +350,24 @@ fn Run.check_steps(self, job: Job, victims: [Job]) {
   panic("no step allows these victims")
 }
 
-// The grants that would go last can't be spared and still leave room for all the claims.
+// The grants that would go last can't be spared and still leave room for all the claims, unless
+// their notices are firm.
 fn Run.check_none_is_needless(self) {
   victims = @model.under_notice()
   last = victims.filter_map(victim => victim.deadline).max()
-  for spared in victims.filter(victim => victim.deadline == last) {
-    expect not @model.is_needless(spared, victims)
+  plain = victims.filter(victim => not victim.is_firm())
+  for spared in plain.filter(victim => victim.deadline == last) {
+    expect not @model.is_needless(spared, plain)
   }
 }
 
 fn Run.grant(self, id: Int) -> edit Job {
   @model.granted.first_where(job => job.id == id) else panic("request {id} isn't granted")
+}
+
+fn Run.job_of(self, tenant: Int) -> Job? {
+  @model.granted.first_where(job => job.tenant == tenant)
+    else @model.waiting.first_where(job => job.tenant == tenant)
 }
 
 fn Run.is_due(self, job: Job) -> Bool { job.deadline is some(deadline) and deadline <= @now }
@@ -499,6 +516,12 @@ test "claims on siblings don't hold each other up for good" (seed: u64, fidgets:
   check_sibling_run(seed, fidgets)
 }
 
+// Large claims wait for borrowers, while small ones keep starting and ending.
+test "it keeps the rules while short jobs come and go" (seed: u64) {
+  set_time_limit(120s)
+  check_busy_run(seed)
+}
+
 // One tenant holds everything, and claims that can all be served come a few at a time.
 test "a notice stands just if it lets some claim start sooner" (seed: u64) {
   check_staggered_run(seed)
@@ -523,6 +546,12 @@ test "asking again moves no notice for a claim on a sibling" {
 test "such a notice doesn't start again for ever, even if something is changed each time" {
   check_sibling_run(97677, fidgets: each(false, true))
 }
+
+test "a firm notice isn't carried out if its claim would start without it" {
+  check_busy_run(each(1571, 2344, 3178, 56765, 57521, 75505))
+}
+
+test "a claim that keeps to its firm notices is still served in the end" { check_busy_run(155869) }
 
 test "grants whose notices start again stay with the same claim, and so come due together" {
   check_crowded_run(1106368)
@@ -612,6 +641,41 @@ fn check_sibling_run(seed: u64, fidgets: Bool = false) {
 
     _ = run.schedule()
     run.now += rng.below(2) * 10s
+  }
+
+  run.settle()
+}
+
+fn check_busy_run(seed: u64) {
+  var rng = random.new(~seed)
+  capacity = List.filled_by(2 + rng.below(2), _ => 8 + rng.below(2))
+  setup = Setup { resubmits: true, obeys: rng.below(4) == 0, sets_notice: rng.below(4) == 0 }
+  var run = Run.with_capacity(random.new(seed), setup, capacity)
+  parent: Int? = if rng.below(2) == 0 { 0 } else { none }
+  run.add(Tenant {
+    parent: none,
+    weight: 1,
+    minimum: capacity.map(all => if parent is none { 0 } else { all }),
+  })
+
+  // Tenants 1 and 2 have the large claims, 3 and 4 the short jobs, and 5 borrows.
+  for amount in [4, 1, 1, 1, 1] {
+    run.add(Tenant { parent, weight: 1, minimum: capacity.map(_ => amount) })
+  }
+
+  for _ in 0..8 { _ = run.submit_up_to(5, capacity.map(_ => 2)) }
+  for _ in 0..40 {
+    _ = run.schedule()
+    run.resubmit()
+    run.now += rng.below(3) * 5s
+    tenant = 1 + rng.below(4)
+    if run.job_of(tenant) is some(job) {
+      if tenant > 1 or run.model.granted.has(job) { run.end(job.id) }
+    } else {
+      minimum = copy run.model.tenants[tenant].minimum
+      run.queue(Job { id: run.next_id, tenant, demand: minimum.map(most => most - rng.below(2)) })
+      run.next_id += 1
+    }
   }
 
   run.settle()

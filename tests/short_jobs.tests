@@ -65,14 +65,16 @@ fn lent_to_x(
   cluster
 }
 
-test "short jobs that take turns don't keep a claim from its minimum" {
-  var cluster = lent_to_x(3, 0, [both(1, 0), both(0, 1)])
-  routines = [
+fn taking_turns() -> List<Routine> {
+  [
     Routine { tenant: "b", demand: both(1, 0), first: 0, period: 30, length: 20 },
     Routine { tenant: "c", demand: both(0, 1), first: 15, period: 30, length: 20 },
   ]
+}
 
-  expect fate_of_claim(edit cluster, both(2, 2), routines) is :started(start) and start <= 120
+test "short jobs that take turns don't keep a claim from its minimum" {
+  var cluster = lent_to_x(3, 0, [both(1, 0), both(0, 1)], each(none, some("all")))
+  expect fate_of_claim(edit cluster, both(2, 2), taking_turns()) is :started(start) and start <= 120
 }
 
 // The short jobs have any rhythm, the borrower's grants any shape, and all may be in one group.
@@ -105,6 +107,74 @@ fn check_short_jobs(seed: u64) {
   expect fate_of_claim(edit cluster, both(size, size), routines) != :put_off
 }
 
+// x can lose either grant but not both. The first makes room while b runs, and the second while c
+// does.
+test "nor do jobs that have it need each of two grants in turn" {
+  var cluster = lent_to_x(5, 1, [both(2, 1), both(1, 2)])
+  routines = [
+    Routine { tenant: "b", demand: both(1, 0), first: 0, period: 40, length: 15 },
+    Routine { tenant: "c", demand: both(0, 1), first: 20, period: 40, length: 15 },
+  ]
+
+  expect fate_of_claim(edit cluster, both(3, 3), routines) is :started(start) and start <= 180
+}
+
+// x1 has a firm notice until 60, though b's job has ended. x2 has one until 75.
+fn with_firm_notices() -> Cluster {
+  var cluster = lent_to_x(3, 0, [both(1, 0)])
+  cluster.set_capacity("memory", 4)
+  cluster.submit("x2", "x", both(0, 2))
+  expect run(edit cluster) == "+x2"
+  cluster.submit("b1", "b", both(1, 0))
+  expect run(edit cluster) == "+b1"
+  cluster.submit("claim", "a", both(2, 2))
+  expect run(edit cluster) == "!x1@30"
+  cluster.submit("c1", "c", both(0, 1))
+  expect run(edit cluster, 15) == "+c1 !x2@45"
+  expect cluster.release("b1") and run(edit cluster, 20) == "~x1"
+  cluster.submit("b2", "b", both(1, 0))
+  expect run(edit cluster, 30) == "+b2 !x1@60"
+
+  // This one was given before the first sparing.
+  expect cluster.release("c1") and run(edit cluster, 35) == "~x2"
+  cluster.submit("c2", "c", both(0, 1))
+  expect run(edit cluster, 45) == "+c2 !x2@75"
+  expect cluster.release("b2") and run(edit cluster, 50) == ""
+  cluster
+}
+
+test "a firm notice is carried out, though its room is free for the moment" {
+  var cluster = with_firm_notices()
+  expect run(edit cluster, 60) == "-x1"
+  expect run(edit cluster, 75) == "-x2 +claim"
+}
+
+test "it ends if the claim starts without it, even at its deadline" {
+  var cluster = with_firm_notices()
+  expect cluster.release("c2")
+  expect run(edit cluster, 55 + 5 * each(0, 1)).words().list().sorted() == ["+claim", "~x1", "~x2"]
+}
+
+test "it ends with the claim, and doesn't pass to a new one of the same name" {
+  var cluster = with_firm_notices()
+  expect cluster.withdraw("claim")
+  cluster.submit("claim", "a", both(2, 2))
+  expect run(edit cluster, 55) == "~x1"
+}
+
+test "it ends if the claim is blocked" {
+  var cluster = with_firm_notices()
+  cluster.set_minimum("x", both(0, 1))
+  expect run(edit cluster, 55) == "~x2 ~x1 ?claim"
+}
+
+test "it ends if a minimum forbids it" {
+  var cluster = with_firm_notices()
+  cluster.set_minimum("b", [])
+  cluster.set_minimum("x", both(1, 0))
+  expect run(edit cluster, 55) == "~x1"
+}
+
 test "the first grant that a claim turns out not to need is spared at once" {
   var cluster = Cluster.new(cpu(8), 30s)
   cluster.add_tenant("a", minimum: cpu(4))
@@ -115,4 +185,19 @@ test "the first grant that a claim turns out not to need is spared at once" {
   expect run(edit cluster) == "!b8@30 !b7@30"
   expect cluster.release("b1") and run(edit cluster, 10) == "~b7"
   expect run(edit cluster, 30) == "-b8 +claim"
+}
+
+// This records today's answer. See the open question in NOTES.md.
+test "a claim is still put off if each short job's end puts the borrower within a minimum" {
+  var cluster = Cluster.new(both(3, 3), 30s)
+  cluster.add_tenant("a", minimum: both(2, 2))
+  for (tenant, demand) in [("b", both(1, 0)), ("c", both(0, 1))] {
+    cluster.add_tenant("{tenant}'s group", minimum: demand)
+    cluster.add_tenant(tenant, "{tenant}'s group", minimum: demand)
+    cluster.add_tenant("x{tenant}", "{tenant}'s group")
+    cluster.submit("x{tenant}", "x{tenant}", demand)
+  }
+
+  expect run(edit cluster) == "+xb +xc"
+  expect fate_of_claim(edit cluster, both(2, 2), taking_turns()) == :put_off
 }
