@@ -101,7 +101,7 @@
   because of a grant that a later claim would take for one resource, the later claim is blocked instead.
 - If that leaves no such claim with room, each is tried on its own, in order, and then with other
   choices of grants. The first that would be granted gets its notices, and the rest stay blocked for
-  now. Each try that fails uses up as much of `search_limit` as there are grants and waiting requests.
+  now. Each try that fails uses up as much of `search_limit` as there are tenants, grants and requests.
 - While some such claims are blocked that way, the notices for the others stand. They move only if
   they no longer work, or if a change before their deadline lets more claims be served.
 - Room isn't set aside for such a claim, so it waits while claims with smaller shares keep coming. If

@@ -9,7 +9,7 @@ part of reclaim
 data Attempt { first: Size, shielded: List<Size> = [] }
 
 // Returns the plan with room for one more of the blocked claims, if that room would reach it. Each
-// attempt that misses counts as a retry of every grant and request.
+// attempt that misses is paid for out of the retries.
 fn Planner.with_one_transfer<Id: Key + Copy + Owned>(
   self,
   blocked_turns: [Turn],
@@ -43,7 +43,7 @@ fn Planner.with_one_transfer<Id: Key + Copy + Owned>(
       }
     }
 
-    retries = try Size.of(trial.retries - @grants.size - @requests.size)
+    retries = try Size.of(trial.retries - cost_of_pass(@tree, ledger, waiting))
   }
 
   none

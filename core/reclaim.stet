@@ -31,6 +31,8 @@ pub data Plan<Id: Key + Copy + Owned> {
   // What it was made within.
   limits: Limits = Limits {},
   may_keep_out: Bool = false,
+  // How many times it was made, within ever tighter limits.
+  passes: Size = 1,
 }
 
 // How many grants had been chosen before the victim at this position.
@@ -107,6 +109,15 @@ pub data Brief<Id: Key + Copy + Owned> {
   repeaters: Set<Size>,
   // Whether a reservation stands or could begin.
   may_keep_out: Bool,
+}
+
+// What it counts for against the retries to make and rehearse a plan once more.
+pub fn cost_of_pass<Id: Key + Copy + Owned>(
+  tree: Tree,
+  ledger: Ledger<Id>,
+  waiting: Map<Id, Work>,
+) -> Int {
+  tree.nodes.size + ledger.grants.size + waiting.size
 }
 
 pub fn plan<Id: Key + Copy + Owned>(

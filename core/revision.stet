@@ -71,8 +71,10 @@ pub fn revise<Id: Key + Copy + Owned>(
     return again
   }
 
-  // The notices that it would cancel may be what led it astray.
-  if not fresh.limits.are_cut() { return fresh }
+  // The notices that it would cancel may be what led it astray. So it's made again without them, if
+  // the retries would pay for that.
+  cost = fresh.passes * reclaim.cost_of_pass(tree, ledger, waiting)
+  if not fresh.limits.are_cut() or cost > brief.retries { return fresh }
   kept = fresh.victims.map(victim => victim.grant)
   if Set.of(kept).has_all(Set.of(brief.earlier)) { return fresh }
   second = transfers.plan(tree, ledger, waiting, Brief { ..brief, earlier: kept })

@@ -29,12 +29,13 @@ pub fn plan<Id: Key + Copy + Owned>(
   proved require every _, grant in ledger.grants { grant.work.is_in(tree) }
   claim every victim in result.victims { victim.is_for_a_claim(waiting, ledger.held, tree) }
 
-  var ends = Limits {}
+  var ends = Limits {}, passes: Size = 0
   loop {
+    passes += 1
     proposed = reclaim.plan(tree, ledger, waiting, brief, ends)
     victims = proposed.victims
-    missed =
-      rehearse(tree, ledger, waiting, victims, brief.may_keep_out).missed else return proposed
+    missed = rehearse(tree, ledger, waiting, victims, brief.may_keep_out).missed
+      else return Plan { ..proposed, passes }
     first = first_taken_for(missed, victims)
 
     // A grant that's taken for one resource may give its holder a claim that gets the room first.
