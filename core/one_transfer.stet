@@ -4,9 +4,12 @@
 
 part of reclaim
 
-// A try for the blocked claim at position `first`, in which the `shielded` grants can't be taken.
-// With none shielded, it goes on to the next claim that finds room.
-data Attempt { first: Size, shielded: List<Size> = [] }
+// Grants with the same tenant and demand would all have the same effect.
+type Kind = (Size, List<Amount>)
+
+// A try for the blocked claim at position `first`, which may take no more than `caps` allows of
+// each kind. With no caps, it goes on to the next claim that finds room.
+data Attempt { first: Size, caps: List<(Kind, Int)> = [] }
 
 // Returns the plan with room for one more of the blocked claims, if that room would reach it. Each
 // attempt that misses is paid for out of the retries.
@@ -35,10 +38,14 @@ fn Planner.with_one_transfer<Id: Key + Copy + Owned>(
         return Plan { ..proposed, limits: @limits }
       }
 
-      // Every claim has its first choice of grants before any has its second.
-      if attempt.shielded.is_empty() { attempts.push_front(Attempt { first: n + 1 }) }
-      for grant in taken {
-        other = Attempt { first: n, shielded: (attempt.shielded + [grant]).sorted() }
+      // Every claim has its first choice of grants before any has its second, which has to have
+      // fewer of some kind.
+      if attempt.caps.is_empty() { attempts.push_front(Attempt { first: n + 1 }) }
+      var counts = Map<Kind, Int>()
+      for grant in taken { counts.increment(kind_of(@grants[grant])) }
+      for kind, count in counts {
+        caps = attempt.caps.filter(cap => cap.0 != kind) + [(copy kind, count - 1)]
+        other = Attempt { first: n, caps: caps.sorted() }
         if seen.add(other) { attempts.push_back(other) }
       }
     }
@@ -54,8 +61,17 @@ fn Planner.place_one_of(edit self, turns: [Turn], attempt: Attempt) -> Size? {
   proved require every turn in turns { @is_claim(turn) }
   claim if (old self).takes_only_for_claims() { @takes_only_for_claims() }
 
-  for candidate, grant in @candidates {
-    if attempt.shielded.has(grant) { @is_chosen[candidate] = true }
+  // Those beyond a cap count as chosen already, so that the search passes over them.
+  for ((tenant, demand), cap) in attempt.caps {
+    var left = cap
+    for candidate, at in reverse @candidates {
+      grant = @grants[at]
+      if @is_chosen[candidate] or grant.lineage.last() != tenant or grant.demand != demand {
+        continue
+      }
+
+      if left == 0 { @is_chosen[candidate] = true } else { left -= 1 }
+    }
   }
 
   @blocked_below = List.filled(@tree.nodes.size, 0)
@@ -65,10 +81,12 @@ fn Planner.place_one_of(edit self, turns: [Turn], attempt: Attempt) -> Size? {
     } else if @place(turn) {
       @blocked.retain(at => at != turn.at)
       return n
-    } else if not attempt.shielded.is_empty() {
+    } else if not attempt.caps.is_empty() {
       break
     }
   }
 
   none
 }
+
+fn kind_of(work: Work) -> Kind { (work.lineage.last(), work.demand) }

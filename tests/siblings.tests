@@ -1,6 +1,6 @@
 // Members of several groups that claim from their siblings at once.
 import fairshare { Amount }
-import ./helpers { Cluster, both, cpu, run }
+import ./helpers { Cluster, both, cpu, run, submit_many }
 
 // g and h are owed their groups' whole minimums, which their siblings g0 and h0 hold.
 fn two_groups(held: [(Text, Text, Amount)]) -> Cluster {
@@ -63,4 +63,23 @@ test "the first call gives the answer that asking again would" {
   expect run(edit cluster) == ""
   _ = run(edit cluster, 30)
   expect cluster.status("b1") == :granted and cluster.status("c1") == :granted
+}
+
+// Whichever five of b's twenty like grants were taken, b's waiting job would get their memory. But
+// the odd grant has too little memory for that job to be a claim. Each try uses up 30 of the limit.
+test "like grants aren't tried in every combination, on the way to one that would do" {
+  var cluster = Cluster.new(both(26, 23), 30s, search_limit: 200)
+  cluster.add_tenant("group", minimum: both(26, 23))
+  cluster.add_tenant("b", parent: "group", weight: 1000, minimum: both(20, 21))
+  cluster.add_tenant("a", parent: "group", minimum: both(6, 1))
+  cluster.add_tenant("c", parent: "group", minimum: both(0, 1))
+  cluster.submit("odd", "b", both(5, 1))
+  submit_many(edit cluster, "b", 20, both(1, 1))
+  cluster.submit("a1", "a", both(1, 0))
+  cluster.submit("c1", "c", both(0, 2))
+  _ = run(edit cluster)
+  cluster.submit("claim", "a", both(5, 1))
+  cluster.submit("waiting", "b", both(0, 5))
+  expect run(edit cluster) == "!odd@30"
+  expect run(edit cluster, 30) == "-odd +claim"
 }
