@@ -67,7 +67,8 @@
 - So shortening the notice doesn't hurry a claim whose grants are under notice already.
 - A claim has a setback when a grant that uses something it asks for is spared while it goes on
   waiting, if any request has been released or withdrawn since a call first saw it. Notices that are
-  given in later calls, and that it comes to rely on, are firm. It starts afresh if it stops being a claim.
+  given in later calls, and that it comes to rely on, are firm. It starts afresh if it stops being a
+  claim.
 - A firm notice stands, and is carried out, even if its room is free for the moment. It ends if the
   claim starts without it, ends, is blocked or is shut out, or if a minimum forbids it.
 - If a minimum lets a firm notice stand or a newly needed grant go, but not both, the firm notice ends.
@@ -80,7 +81,8 @@
 - If `search_limit` cut a search short, calling `schedule` again with nothing changed may find room
   for that claim, and so move the notices that were given for the claims behind it.
 - Among grants that are given notice together, or revoked together, any that the others make needless
-  are left out, unless their notices are firm. Those within a group's minimum are spared first, then those taken for one resource.
+  are left out, unless their notices are firm. Those within a group's minimum are spared first, then
+  those taken for one resource.
 - What a revocation frees is granted in the usual order. So another claim may get it first, even one
   that was blocked or that the revocation made a claim, and some of it may then turn out to be spare.
 - A notice with an earlier deadline stands if it lets a claim start sooner. If no claim picks it

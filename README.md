@@ -84,14 +84,13 @@ check.
   waiting claim shuts out every request that isn't one, and a member's claim shuts out those that
   rest only on its group's minimum.
 - **Preemption.** It happens only for claims, and never just to even out shares. Room is sought in
-  three steps:
-  1. From grants whose tenant, and each group above, would keep its minimum of all that they use.
-  2. Also from grants that are each taken for one resource. The claim has to be short of it, and the
-     tenant and each group above keep their minimums of it. They may go under in other resources.
-  3. From within the minimums of the claim's own groups, by the same two steps. Such a grant is
-     revoked only in a call that grants the claim: if that has to wait, the notices start again.
-     If claims that go first leave it no claim, and a reservation then keeps it out, another claim
-     from inside that group has to be granted instead.
+  three steps: 1. From grants whose tenant, and each group above, would keep its minimum of all that
+  they use. 2. Also from grants that are each taken for one resource. The claim has to be short of it,
+  and the tenant and each group above keep their minimums of it. They may go under in other resources.
+  3. From within the minimums of the claim's own groups, by the same two steps. Such a grant is revoked
+  only in a call that grants the claim: if that has to wait, the notices start again. If claims that go
+  first leave it no claim, and a reservation then keeps it out, another claim from inside that group
+  has to be granted instead.
 - **Which grants go.** They go in the reverse of the order that fair sharing would hand them out, or
   if no room is found that way, the largest go first. Any that the others make needless are left out,
   but a notice with an earlier deadline stands if it lets a claim start sooner. A notice that's no
@@ -105,11 +104,15 @@ check.
   a long notice isn't started again if it would then end sooner. Grants that can't go without it are
   spared at their deadlines, and get their new notice once it would end no sooner than the long one.
 - **Blocked claims.** If no step finds room, the claim is listed in `blocked`, and goes on shutting
-  others out until enough is released or you withdraw it. That's likeliest when grants are large
-  beside the minimums: a lone grant of 10 processors on a minimum of 4 stays. A claim is also blocked
-  if `search_limit` runs out before a workable combination of grants is found, or if step 2 would go
-  round in a circle, with two tenants stopping each other's work. So is one that needs step 3, if an
-  outsider's claim is blocked ahead of it, or another claim would get the room.
+  others out until enough is released or you withdraw it. That's likeliest when grants are large beside
+  the minimums: a lone grant of 10 processors on a minimum of 4 stays. A claim is also blocked if
+  `search_limit` runs out before a workable combination of grants is found, or if step 2 would go round
+  in a circle, with two tenants stopping each other's work, whether it's revoked or released under
+  notice. So is one that needs step 3, if an outsider's claim is blocked ahead of it, or another claim
+  would get the room. If that would block all such claims, the first that can be served on its own goes
+  ahead.
+- **Asking again** at the same time, with nothing changed or due, moves no notice, unless
+  `search_limit` cut a search short.
 - **Time.** The time that you pass in is believed, even if it's earlier than the last. Deadlines that
   stand are kept. But a notice that's given in a call with a stale time is dated then, so it's cut
   short, and its grant can be revoked at the very next call that has the right time. The same goes
@@ -117,14 +120,40 @@ check.
 
 `schedule` looks at all that's waiting, and while a claim waits, at every grant too, so call it once
 for a batch of changes. In bench/main.stet, with 1,000 teams and waves of 100,000 requests, the
-slowest call takes about 0.3 s. With waves of 10,000 it takes 0.03 s. But a claim looks at each
-grant that could help it until it has room. If 10,000 claims each have to try 10,000 grants that are
-far smaller, that takes over 5 s, and `search_limit` doesn't bound it. Giving a patience to each of
+slowest call takes about 0.4 s. With waves of 10,000 it takes 0.03 s. Giving a patience to each of
 100,000 waiting requests adds about a quarter to a call, or 5 to 10 ms.
+
+## Limits
+REVIEWS.md has inputs for most of these.
+
+- **A job can be stopped for nothing.** If a claim needs two of one tenant's grants and their deadlines
+  differ, losing the first can put the second within a minimum. The claim is then blocked.
+- **Short jobs can still put a claim off,** if they keep getting it blocked, or if each one's end puts
+  the borrower within its group's minimum. Either ends a firm notice. See the top of NOTES.md.
+- **Your own small jobs can keep your large claim out for ever,** if it stops being a claim whenever
+  one runs.
+- **A claim on a sibling waits** for as long as claims with smaller shares keep coming.
+- **A blocked claim shuts out** even requests for other resources that are free.
+- **The guard against circles is easily forgotten.** Setting a minimum or a capacity clears it, even to
+  the same amount. So does a withdrawal, or the release of a grant that has no notice, anywhere in the
+  claimant's top-level group. If that happens in every round, a circle can go on.
+- **Time.** A new claim may inherit a long notice after you've shortened it, and one stale time can cut
+  a notice short.
+
+These are slow, and `search_limit` doesn't bound them:
+
+| Case | Size | Time |
+|-|-|-|
+| Claims on siblings, for uneven amounts of three resources | 100,000 claims in 40 groups | Up to 10 s a call. Most are blocked at first, and the last starts after 25 to 40 notices |
+| Claims that trickle in during a notice of 600 s | 100 a second, after 100,000 requests | Up to 3 s a call |
+| Blocked claims that are submitted largest first | 10,000 claims, 100,000 grants | 3 minutes in one call, or 0.2 s if they're shuffled |
+| Claims that each try many grants that are far smaller | 10,000 of each | 7 to 9 s in one call |
+| A claim on a sibling in each of thousands of groups | 5,000 groups, 100,000 grants | 8 to 20 s a call |
+| Adding groups to a busy scheduler | 10,000 groups, 200,000 requests | 10 s in all |
 
 ## What's proved
 It isn't proved that you get your minimum in the end, or that stopping a job helps anyone. Those are
-only tested, and REVIEWS.md has cases in which they fail.
+only tested, and the limits above include cases in which they fail.
 
 - **Capacity.** The grants on record, with those under notice, never add up to more than any
   capacity. `held` and `free` are exactly the totals of those grants.
@@ -181,13 +210,14 @@ check. So in a call that returns:
   uses. It goes under its minimum of a resource only by losing a grant that uses another too.
 
 **Only tested,** by examples and by random runs against a plain model:
-- That the resource that a grant is taken for is really short, that the steps are tried in order, and
-  that a group loses no more than its claims need.
+- That the resource that a grant is taken for is really short, or was when its firm notice was last
+  needed, that the steps are tried in order, and that a group loses no more than its claims need.
 - Which grants are put under notice, that the steps allow them all to go, and that they keep their
   deadlines when you ask again.
 - That the grants under notice make room for their claims, and that none is given notice or revoked
-  needlessly. Parts of the search are proved, but not the totals that it works from, or what happens
-  when deadlines differ. Bug 3 in REVIEWS.md is a needless revocation.
+  needlessly, apart from firm notices. Parts of the search are proved, but not the totals that it works
+  from, or what happens when deadlines differ.
+- Which notices are firm and when they end, and that short jobs don't put a claim off for ever.
 - That a grant which waits for a longer notice gets its own in the end, and isn't given one after
   another meanwhile.
 - That submitting stopped work again never leads to endless preemption, whether it was revoked or
@@ -205,5 +235,6 @@ check. So in a call that returns:
 - That valid setups and requests are accepted, and which refusal the others get.
 
 The random runs vary the notice and `search_limit`, set the notice between calls, turn the clock back,
-submit revoked requests again, obey notices, give requests a patience, and promise groups nearly everything.
-test/large.sh runs the benchmark at its full size, with a time limit.
+submit revoked requests again, obey notices, give requests a patience, and promise groups nearly
+everything. Some have several groups claim from their siblings at once, or keep short jobs coming. The
+scripts in test/ run the benchmarks at their full size, with a time limit.

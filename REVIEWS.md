@@ -1,5 +1,7 @@
 # Reviews
 
+Bugs 1, 2, 5, 6 and 7 have since been fixed. README.md gives what remains as limits.
+
 ## 2027-01-07: four bugs
 I tried about ten million random runs through the public calls, with nested groups, one to three
 resources, reservations, a changing notice and resubmitted work. Each was followed to its end, by
