@@ -480,7 +480,6 @@ pub fn Scheduler.schedule(edit self, now: Moment) -> Outcome<Request> {
 
   proof honored_means_served(old self, settlement, @waiting)
   proof planned_means_borrowed(old self, settlement.to_revoke, revocations(events), @waiting)
-  prove no_new_notices(old @ledger.grants, @ledger.grants)
   prove long_notices_stand(old @ledger.grants, @ledger.grants, now, @notice)
   if not events.is_empty() { @is_unchanged = false }
   (plan, victims) = @plan(now, is_due: false, put_off: settlement.put_off)

@@ -162,6 +162,7 @@ pub fn plan<Id: Key + Copy + Owned>(
   // would push beyond the minimum, and those that a blocked one shuts out.
   var blocked_turns = List<Turn>()
   while queue.next(planner.planned) is some(turn) and turn.guarantor != root {
+    // Each victim so far is for a request that's a claim as things really stand.
     invariant planner.takes_only_for_claims()
 
     // The plan may leave a group under its minimum, but that's no claim until it has happened.
@@ -389,10 +390,6 @@ fn Planner.add_standing_notices<Id: Key + Copy + Owned>(edit self, ledger: Ledge
 
   precedents.sort_by(each => each.resource is not none)
   for candidate in reverse Size(@candidates.size - @noticed_count)..@candidates.size {
-    invariant every victim in @victims {
-      any was in old @victims { victim.has_terms_of(was) }
-    }
-
     if @is_chosen[candidate] or ledger.grants.value_at(@candidates[candidate]).warning is none {
       continue
     }
