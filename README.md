@@ -84,13 +84,14 @@ check.
   waiting claim shuts out every request that isn't one, and a member's claim shuts out those that
   rest only on its group's minimum.
 - **Preemption.** It happens only for claims, and never just to even out shares. Room is sought in
-  three steps: 1. From grants whose tenant, and each group above, would keep its minimum of all that
-  they use. 2. Also from grants that are each taken for one resource. The claim has to be short of it,
-  and the tenant and each group above keep their minimums of it. They may go under in other resources.
-  3. From within the minimums of the claim's own groups, by the same two steps. Such a grant is revoked
-  only in a call that grants the claim: if that has to wait, the notices start again. If claims that go
-  first leave it no claim, and a reservation then keeps it out, another claim from inside that group
-  has to be granted instead.
+  three steps:
+  1. From grants whose tenant, and each group above, would keep its minimum of all that they use.
+  2. Also from grants that are each taken for one resource. The claim has to be short of it, and the
+     tenant and each group above keep their minimums of it. They may go under in other resources.
+  3. From within the minimums of the claim's own groups, by the same two steps. Such a grant is
+     revoked only in a call that grants the claim: if that has to wait, the notices start again.
+     If claims that go first leave it no claim, and a reservation then keeps it out, another claim
+     from inside that group has to be granted instead.
 - **Which grants go.** They go in the reverse of the order that fair sharing would hand them out, or
   if no room is found that way, the largest go first. Any that the others make needless are left out,
   but a notice with an earlier deadline stands if it lets a claim start sooner. A notice that's no
@@ -217,7 +218,8 @@ check. So in a call that returns:
 - That the grants under notice make room for their claims, and that none is given notice or revoked
   needlessly, apart from firm notices. Parts of the search are proved, but not the totals that it works
   from, or what happens when deadlines differ.
-- Which notices are firm and when they end, and that short jobs don't put a claim off for ever.
+- Which notices are firm and when they end, and that short jobs don't put a claim off for ever, within
+  the limits above.
 - That a grant which waits for a longer notice gets its own in the end, and isn't given one after
   another meanwhile.
 - That submitting stopped work again never leads to endless preemption, whether it was revoked or
