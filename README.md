@@ -130,7 +130,8 @@ REVIEWS.md has inputs for most of these.
 - **A job can be stopped for nothing.** If a claim needs two of one tenant's grants and their deadlines
   differ, losing the first can put the second within a minimum. The claim is then blocked.
 - **Short jobs can still put a claim off,** if they keep getting it blocked, or if each one's end puts
-  the borrower within its group's minimum. Either ends a firm notice. See the top of NOTES.md.
+  the borrower within its group's minimum. Either ends a firm notice. The minimum, the full notice
+  and the order of grants win.
 - **Your own small jobs can keep your large claim out for ever,** if it stops being a claim whenever
   one runs.
 - **A claim on a sibling waits** for as long as claims with smaller shares keep coming.

@@ -187,7 +187,7 @@ test "the first grant that a claim turns out not to need is spared at once" {
   expect run(edit cluster, 30) == "-b8 +claim"
 }
 
-// This records today's answer. See the open question in NOTES.md.
+// This is one of README.md's limits. The minimum, the full notice and the order of grants win.
 test "a claim is still put off if each short job's end puts the borrower within a minimum" {
   var cluster = Cluster.new(both(3, 3), 30s)
   cluster.add_tenant("a", minimum: both(2, 2))
