@@ -125,7 +125,7 @@ slowest call takes about 0.4 s. With waves of 10,000 it takes 0.03 s. Giving a p
 100,000 waiting requests adds about a quarter to a call, or 5 to 10 ms.
 
 ## Limits
-REVIEWS.md has inputs for most of these.
+tests/known_limits.tests has examples of several of these.
 
 - **A job can be stopped for nothing.** If a claim needs two of one tenant's grants and their deadlines
   differ, losing the first can put the second within a minimum. The claim is then blocked.
