@@ -8,7 +8,7 @@ import ./core/amounts
 import ./core/backlog { Backlog }
 import ./core/claims
 import ./core/history { History }
-import ./core/ledger { Grant, Ledger, Warning }
+import ./core/ledger { Grant, Ledger, GivenNotice }
 import ./core/order
 import ./core/queue { Queue }
 import ./core/reclaim { Victim }
@@ -118,7 +118,7 @@ pub type Scheduler<Tenant: Key + Copy + Owned, Resource: Key + Copy + Owned, Req
   // Whether the tenants and their work are just as they were when it was made.
   is_unchanged: Bool = false,
   // The victims that aren't under notice, because they're waiting for a longer one to run out.
-  deferred: Set<Request> = Set(),
+  withheld: Set<Request> = Set(),
   history: History<Request> = History.empty(),
   setbacks: Setbacks<Request> = Setbacks.empty(),
 }
@@ -163,7 +163,7 @@ pub type Scheduler<Tenant: Key + Copy + Owned, Resource: Key + Copy + Owned, Req
   // Serial numbers are given out in order, so they say which work is older.
   claim every _, work in @waiting { work.serial < @submitted }
   // No deadline is forgotten.
-  claim every request, grant in @ledger.grants { grant.warning is none or @victims.has(request) }
+  claim every request, grant in @ledger.grants { grant.notice is none or @victims.has(request) }
   // A name stands for one request at a time.
   claim every request, _ in @waiting { not @ledger.grants.has(request) }
   // A patience or a reservation never outlasts its request's time in the queue.
@@ -364,7 +364,7 @@ pub fn Scheduler.release(edit self, request: Request) -> Bool {
 
   @setbacks.note_exit(request)
   @is_unchanged = false
-  @deferred.swap_remove(request)
+  @withheld.swap_remove(request)
   @ledger.release(request)
 }
 
@@ -482,9 +482,9 @@ pub fn Scheduler.schedule(edit self, now: Moment) -> Outcome<Request> {
   proof planned_means_borrowed(old self, settlement.to_revoke, revocations(events), @waiting)
   prove long_notices_stand(old @ledger.grants, @ledger.grants, now, @notice)
   if not events.is_empty() { @is_unchanged = false }
-  (plan, victims) = @plan(now, is_due: false, put_off: settlement.put_off)
+  (plan, victims) = @plan(now, is_due: false, to_restart: settlement.to_restart)
   proof victims_have_claims(self, victims)
-  @deferred = @too_soon_for_notice(victims, settlement.put_off, now)
+  @withheld = @too_soon_for_notice(victims, settlement.to_restart, now)
   @update_notices(victims.map(victim => victim.grant), now, edit events)
   spared = events.filter_map(event => if event is :spared(request) { copy request } else { none })
   @setbacks.end_round(victims, spared, @submitted, @tree, @ledger, @waiting)
@@ -533,7 +533,7 @@ pub fn Scheduler.notice(self) -> Notice { @notice }
 
 fn Scheduler.deadline_of(self, request: Request) -> Moment? {
   grant = try @ledger.grants.get(request)
-  grant.warning?.deadline()
+  grant.notice?.deadline()
 }
 
 fn Scheduler.next_deadline(self) -> Moment? {
@@ -556,16 +556,16 @@ fn Scheduler.next_deadline(self) -> Moment? {
 fn Scheduler.next_revocation(self) -> Moment? {
   claim if result is some(next) {
     any request, grant in @ledger.grants {
-      @victims.has(request) and grant.warning is some(given) and next == given.deadline()
+      @victims.has(request) and grant.notice is some(given) and next == given.deadline()
     }
   }
 
   claim every _, grant in @ledger.grants {
-    if grant.warning is some(given) { result is some(next) and next <= given.deadline() }
+    if grant.notice is some(given) { result is some(next) and next <= given.deadline() }
   }
 
   if @victims.is_empty() { return none }
-  @ledger.grants.filter_map((_, grant) => grant.warning?.deadline()).min()
+  @ledger.grants.filter_map((_, grant) => grant.notice?.deadline()).min()
 }
 
 fn Scheduler.has_own_work(self, node: Size) -> Bool {

@@ -124,8 +124,8 @@ spec fn new_notices_are_announced<Id: Key + Copy + Owned>(
   notice: Duration,
 ) -> Bool {
   every id, grant in after {
-    if grant.warning is some(given) {
-      (before.get(id) is some(was) and was.warning == given)
+    if grant.notice is some(given) {
+      (before.get(id) is some(was) and was.notice == given)
         or (given.start == now
           and given.length == notice
           and events.has(:noticed(id, now + notice)))
@@ -141,7 +141,7 @@ spec fn no_deadline_comes_sooner<Id: Key + Copy + Owned>(
   now: Moment,
 ) -> Bool {
   every id, grant in after {
-    if before.get(id)?.warning is some(was) and grant.warning is some(given) {
+    if before.get(id)?.notice is some(was) and grant.notice is some(given) {
       given.deadline() >= was.deadline() or (was.start > now and given.length >= was.length)
     }
   }

@@ -36,15 +36,15 @@ fn Scheduler.settle_due_notices(
   var settlement =
     transfers.settle(@tree, @ledger, @waiting, victims, Set.of(due), @may_keep_out(now))
 
-  // If the clock has gone back, what's put off would keep coming due before these.
-  if not settlement.put_off.is_empty() {
-    settlement.put_off += @victims.filter(request => {
+  // If the clock has gone back, what starts again would keep coming due before these.
+  if not settlement.to_restart.is_empty() {
+    settlement.to_restart += @victims.filter(request => {
       @deadline_of(request) is some(deadline) and deadline > now + @notice
     })
 
     // Only a running notice starts again, and not if a shorter one would bring its deadline
     // forward.
-    settlement.put_off.retain(request => {
+    settlement.to_restart.retain(request => {
       @deadline_of(request) is not none and not @outlasts_new_notice(request, now)
     })
   }
@@ -57,7 +57,7 @@ fn Scheduler.settle_due_notices(
   proof victims_have_claims(self, settlement.to_revoke)
   @revoke_planned(settlement.to_revoke, now, edit events)
   spec revoked = revocations(events)
-  for request in due + settlement.put_off {
+  for request in due + settlement.to_restart {
     invariant only_due_are_gone(before, @ledger.grants, now)
       and no_new_notices(before, @ledger.grants)
     invariant long_notices_stand(before, @ledger.grants, now, @notice)
@@ -71,7 +71,7 @@ fn Scheduler.settle_due_notices(
 
 // Whether the request has a longer notice than is given now, and a new one would end sooner.
 fn Scheduler.outlasts_new_notice(self, request: Request, now: Moment) -> Bool {
-  @ledger.grants.get(request)?.warning is some(given)
+  @ledger.grants.get(request)?.notice is some(given)
     and given.length > @notice
     and given.deadline() > now + @notice
 }
@@ -160,7 +160,7 @@ fn Scheduler.lapse_if_due(edit self, now: Moment, edit events: List<Event<Reques
 fn Scheduler.grant_waiting(edit self, now: Moment, edit events: List<Event<Request>>) -> Bool {
   claim every id, _ in old @ledger.grants { @ledger.grants.has(id) }
   claim no_new_notices(old @ledger.grants, @ledger.grants)
-  claim every id, grant in old @ledger.grants { @ledger.grants[id].warning == grant.warning }
+  claim every id, grant in old @ledger.grants { @ledger.grants[id].notice == grant.notice }
   claim revocations(events) == revocations(old events)
   claim if revocations_come_first(old events) { revocations_come_first(events) }
   claim @is_told_by(events, old self, old events)
@@ -194,7 +194,7 @@ fn Scheduler.grant_waiting(edit self, now: Moment, edit events: List<Event<Reque
     // Granting starts no notice, and leaves those that are running as they are.
     invariant no_new_notices(old @ledger.grants, @ledger.grants)
     invariant every id, grant in old @ledger.grants {
-      @ledger.grants.get(id) is some(kept) and kept.warning == grant.warning
+      @ledger.grants.get(id) is some(kept) and kept.notice == grant.notice
     }
 
     // Granting makes no new claims, so what has passed one so far was a claim from the start.
@@ -330,7 +330,7 @@ fn Scheduler.grant(
 
   claim every id, _ in old @ledger.grants { @ledger.grants.has(id) }
   claim no_new_notices(old @ledger.grants, @ledger.grants)
-  claim every id, grant in old @ledger.grants { @ledger.grants[id].warning == grant.warning }
+  claim every id, grant in old @ledger.grants { @ledger.grants[id].notice == grant.notice }
   claim revocations(events) == revocations(old events) and @notice == old @notice
   claim @is_told_by(events, old self, old events)
 
@@ -341,23 +341,24 @@ fn Scheduler.grant(
   true
 }
 
-// Returns the victims that have been put off, and would be again if they were given notice now,
-// since a longer one would still be running. With a notice of 0, they'd come due in every call.
+// Returns the victims whose notices are withheld. They're to start again, but would only be spared
+// again if they started now, since a longer one would still be running. With a notice of 0, they'd
+// come due in every call.
 fn Scheduler.too_soon_for_notice(
   self,
   victims: [Victim<Request>],
-  put_off: [Request],
+  to_restart: [Request],
   now: Moment,
 ) -> Set<Request> {
-  if put_off.is_empty() and @deferred.is_empty() { return Set() }
+  if to_restart.is_empty() and @withheld.is_empty() { return Set() }
   due = victims.map(victim => victim.grant).filter(grant => not @outlasts_new_notice(grant, now))
   if due.size == victims.size { return Set() }
   later = transfers.settle(@tree, @ledger, @waiting, victims, Set.of(due), @may_keep_out(now))
-  Set.of(later.put_off).intersection(Set.of(put_off).union(@deferred))
+  Set.of(later.to_restart).intersection(Set.of(to_restart).union(@withheld))
 }
 
-// Leaves exactly these grants under notice, apart from those that are deferred. Those that were
-// already keep their deadlines.
+// Leaves exactly these grants under notice, apart from those whose notices are withheld. Those that
+// were already keep their deadlines.
 fn Scheduler.update_notices(
   edit self,
   victims: [Request],
@@ -380,12 +381,12 @@ fn Scheduler.update_notices(
       invariant no_new_notices(old @ledger.grants, @ledger.grants)
       invariant every id, grant in old @ledger.grants {
         if is_victim.has(id) {
-          @ledger.grants.get(id) is some(kept) and kept.warning == grant.warning
+          @ledger.grants.get(id) is some(kept) and kept.notice == grant.notice
         }
       }
 
       invariant every id, grant in @ledger.grants {
-        grant.warning is none or is_victim.has(id) or earlier[done..].has(id)
+        grant.notice is none or is_victim.has(id) or earlier[done..].has(id)
       }
 
       if not is_victim.has(request) { @spare(request, edit events) }
@@ -398,12 +399,12 @@ fn Scheduler.update_notices(
     invariant new_notices_are_announced(old @ledger.grants, @ledger.grants, events, now, @notice)
     invariant no_notice_is_replaced(old @ledger.grants, @ledger.grants)
     invariant every id, grant in old @ledger.grants {
-      if victims.has(id) and grant.warning is some(was) {
-        @ledger.grants.get(id) is some(kept) and kept.warning == was
+      if victims.has(id) and grant.notice is some(was) {
+        @ledger.grants.get(id) is some(kept) and kept.notice == was
       }
     }
 
-    if not @deferred.has(request) { @give_notice(request, now, edit events) }
+    if not @withheld.has(request) { @give_notice(request, now, edit events) }
   }
 }
 
@@ -418,7 +419,7 @@ fn Scheduler.give_notice(
   claim @is_told_by(events, old self, old events)
 
   if @deadline_of(request) is not none { return }
-  @ledger.give_notice(request, Warning { start: now, length: @notice, round: @setbacks.round })
+  @ledger.give_notice(request, GivenNotice { start: now, length: @notice, round: @setbacks.round })
   events.push(:noticed(request, now + @notice))
 }
 
@@ -431,24 +432,25 @@ fn Scheduler.spare(edit self, request: Request, edit events: List<Event<Request>
   events.push(:spared(request))
 }
 
-// Returns the plan, and its victims together with those whose notices are firm. Victims that were
-// put off keep their places, so that the same ones are chosen again.
+// Returns the plan, and its victims together with those whose notices are firm. Victims whose
+// notices are to start again keep their places, so that the same ones are chosen again.
 fn Scheduler.plan(
   self,
   now: Moment,
   is_due: Bool,
-  put_off: [Request] = [],
+  to_restart: [Request] = [],
 ) -> (reclaim.Plan<Request>, List<Victim<Request>>) {
   claim every victim in result.1 { victim.is_for_a_claim(@waiting, @ledger.held, @tree) }
 
-  is_put_off = Set.of(put_off + @deferred.keys())
-  earlier = @victims.filter(request => @deadline_of(request) is not none or is_put_off.has(request))
+  is_between_notices = Set.of(to_restart + @withheld.keys())
+  earlier =
+    @victims.filter(request => @deadline_of(request) is not none or is_between_notices.has(request))
   brief = reclaim.Brief {
     earlier,
     now,
     is_due,
     notice: @notice,
-    retries: @search_limit,
+    search_limit: @search_limit,
     repeaters: @history.repeaters(@ledger.held),
     may_keep_out: @may_keep_out(now),
   }

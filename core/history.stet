@@ -46,13 +46,13 @@ pub fn History.review_releases(
   for victim in victims + firm {
     if victim.resource is none { continue }
     grant = released.get(victim.grant) else continue
-    if grant.warning is not none and waiting.get(victim.request) is some(request) {
+    if grant.notice is not none and waiting.get(victim.request) is some(request) {
       @record(request, grant.work, before)
     }
   }
 
   for _, grant in released {
-    if grant.warning is none { @forget(grant.work) }
+    if grant.notice is none { @forget(grant.work) }
   }
 }
 

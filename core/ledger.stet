@@ -5,19 +5,19 @@ import ./tree { Tree, root }
 import ./usage { Usage, Work }
 
 // A notice that has been given. `round` says which call gave it.
-pub data Warning { start: Moment, length: Duration, round: Size = 0 }
+pub data GivenNotice { start: Moment, length: Duration, round: Size = 0 }
 
-pub fn Warning.deadline(self) -> Moment { @start + @length }
+pub fn GivenNotice.deadline(self) -> Moment { @start + @length }
 
-pub data Grant { work: Work, warning: Warning? = none }
+pub data Grant { work: Work, notice: GivenNotice? = none }
 
 // Whether the grant has had its full notice. This subtracts, since a Moment plus a Duration stops
 // at the end of time, and would come early.
 pub fn Grant.is_due(self, now: Moment) -> Bool {
   claim result
-    == (@warning is some(given) and now.micros() >= given.start.micros() + given.length.micros())
+    == (@notice is some(given) and now.micros() >= given.start.micros() + given.length.micros())
 
-  @warning is some(given) and now - given.start >= given.length
+  @notice is some(given) and now - given.start >= given.length
 }
 
 pub type Ledger<Id: Key + Copy + Owned> {
@@ -81,18 +81,18 @@ pub fn Ledger.release(edit self, id: Id) -> Bool {
   true
 }
 
-pub fn Ledger.give_notice(edit self, id: Id, warning: Warning) {
-  claim @grants.get(id) is some(grant) and grant.warning == warning
+pub fn Ledger.give_notice(edit self, id: Id, notice: GivenNotice) {
+  claim @grants.get(id) is some(grant) and grant.notice == notice
   claim same_apart_from(id, old @grants, @grants)
 
-  @grants[id].warning = warning
+  @grants[id].notice = notice
 }
 
 pub fn Ledger.cancel_notice(edit self, id: Id) {
-  claim @grants.get(id) is some(grant) and grant.warning is none
+  claim @grants.get(id) is some(grant) and grant.notice is none
   claim same_apart_from(id, old @grants, @grants)
 
-  @grants[id].warning = none
+  @grants[id].notice = none
 }
 
 // Takes a grant back for a claim from inside `group`, if it has had its full notice. Returns

@@ -41,7 +41,7 @@ test "a grant is held until it has had its full notice" {
   start = Moment.epoch()
   expect ledger.grant("a", work_of(2, [1, 4]), [9, 18])
   expect not ledger.revoke_if_due("a", root, none, start + 1h, tree)
-  ledger.give_notice("a", Warning { start, length: 30s })
+  ledger.give_notice("a", GivenNotice { start, length: 30s })
   expect not ledger.revoke_if_due("a", root, none, start + 30s - 1us, tree)
   expect ledger.held[root] == [1, 4]
   expect ledger.revoke_if_due("a", root, none, start + 30s, tree)
@@ -50,8 +50,8 @@ test "a grant is held until it has had its full notice" {
 
 test "a notice isn't cut short by the end of time" {
   last = Moment.epoch() + Duration.from_seconds(Int.max_value())
-  warning = Warning { start: last - 1s, length: 30s }
-  expect not Grant { work: work_of(2, [1, 1]), warning }.is_due(last)
+  notice = GivenNotice { start: last - 1s, length: 30s }
+  expect not Grant { work: work_of(2, [1, 1]), notice }.is_due(last)
 }
 
 test "a minimum is protected at every level, in each resource that the work uses" {

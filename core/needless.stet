@@ -62,7 +62,7 @@ pub fn find(
   is_needless = Set.of(needless)
   left = List.filled_by(stops.size, at => Size(at)).filter(at => not is_needless.has(at))
   var timeline =
-    rehearse(left.map(at => stops[at]), claims.map(at => copy requests[at]), held, tree)
+    free_at_deadlines(left.map(at => stops[at]), claims.map(at => copy requests[at]), held, tree)
   suspects.sort_with((a, b) => stops[a].deadline > stops[b].deadline)
   for at in suspects {
     invariant every r, amount in surplus { total_of(needless, stops, r) + room[r] <= amount }
@@ -94,7 +94,7 @@ spec fn is_settled(at: Size, needless: [Size], stops: [Stop], surplus: [Amount])
 }
 
 // Returns each deadline but the last, in order, with what's free after the claims that start then.
-fn rehearse(
+fn free_at_deadlines(
   stops: [Stop],
   claims: [Work],
   take held: Usage,

@@ -12,7 +12,7 @@ type Kind = (Size, List<Amount>)
 data Attempt { first: Size, caps: List<(Kind, Int)> = [] }
 
 // Returns the plan with room for one more of the blocked claims, if that room would reach it. Each
-// attempt that misses is paid for out of the retries.
+// attempt that misses is paid for out of `search_limit`.
 fn Planner.with_one_transfer<Id: Key + Copy + Owned>(
   self,
   blocked_turns: [Turn],
@@ -27,15 +27,15 @@ fn Planner.with_one_transfer<Id: Key + Copy + Owned>(
   }
 
   turns = blocked_turns.filter(turn => @blocked.has(turn.at) and @is_within_minimum(turn, @planned))
-  var attempts = Deque<Attempt>(), seen = Set<Attempt>(), retries = @retries
+  var attempts = Deque<Attempt>(), seen = Set<Attempt>(), search_left = @search_left
   attempts.push_back(Attempt { first: 0 })
   while attempts.pop_front() is some(attempt) {
-    var trial = Planner { ..self, retries, limits: Limits {} }
+    var trial = Planner { ..self, search_left, cutbacks: Cutbacks {} }
     if trial.place_one_of(turns, attempt) is some(n) {
       taken = trial.victims[@victims.size..].map(victim => victim.grant)
       proposed = trial.finish(ledger, waiting, brief)
       if transfers.all_reach(@tree, ledger, waiting, proposed.victims, brief.may_keep_out) {
-        return Plan { ..proposed, limits: @limits }
+        return Plan { ..proposed, cutbacks: @cutbacks }
       }
 
       // Every claim has its first choice of grants before any has its second, which has to have
@@ -50,7 +50,7 @@ fn Planner.with_one_transfer<Id: Key + Copy + Owned>(
       }
     }
 
-    retries = try Size.of(trial.retries - cost_of_pass(@tree, ledger, waiting))
+    search_left = try Size.of(trial.search_left - cost_of_pass(@tree, ledger, waiting))
   }
 
   none

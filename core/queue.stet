@@ -133,7 +133,7 @@ pub fn Queue.reserve(edit self, at: Size?, held: Usage) {
   proof if (old self).is_sound() { ready_at_first(before, self) }
 }
 
-// Gives the work that's left a new turn, for a rehearsal in which usage has fallen.
+// Gives the work that's left a new turn, after usage has fallen.
 pub fn Queue.start_again(edit self, held: Usage) {
   @backlog.forget_usage(held)
   @line_up(root, held)

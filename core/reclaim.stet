@@ -9,7 +9,7 @@ import ./amounts { Amount, amount_of }
 import ./claims { is_claim_below }
 import ./givers { Givers }
 import ./ledger { Ledger, may_take }
-import ./limits { Limits }
+import ./cutbacks { Cutbacks }
 import ./needless { Stop }
 import ./queue { Queue, Turn }
 import ./share
@@ -29,9 +29,9 @@ pub data Plan<Id: Key + Copy + Owned> {
   // For each resource, whether they need more than is free.
   is_short: List<Bool> = [],
   // What it was made within.
-  limits: Limits = Limits {},
+  cutbacks: Cutbacks = Cutbacks {},
   may_keep_out: Bool = false,
-  // How many times it was made, within ever tighter limits.
+  // How many times it was made, with ever deeper cutbacks.
   passes: Size = 1,
 }
 
@@ -103,7 +103,7 @@ pub data Brief<Id: Key + Copy + Owned> {
   // Whether any of them has had its full notice.
   is_due: Bool,
   notice: Duration,
-  retries: Size,
+  search_limit: Size,
   // The tenants that may not take a grant for one resource, since they'd be going round in a
   // circle.
   repeaters: Set<Size>,
@@ -111,7 +111,7 @@ pub data Brief<Id: Key + Copy + Owned> {
   may_keep_out: Bool,
 }
 
-// What it counts for against the retries to make and rehearse a plan once more.
+// What it counts for against `search_limit` to make and rehearse a plan once more.
 pub fn cost_of_pass<Id: Key + Copy + Owned>(
   tree: Tree,
   ledger: Ledger<Id>,
@@ -125,7 +125,7 @@ pub fn plan<Id: Key + Copy + Owned>(
   ledger: Ledger<Id>,
   waiting: Map<Id, Work>,
   brief: Brief<Id>,
-  limits: Limits,
+  cutbacks: Cutbacks,
 ) -> Plan<Id> {
   proved require every _, work in waiting { work.is_in(tree) }
   proved require every _, grant in ledger.grants { grant.work.is_in(tree) }
@@ -152,9 +152,9 @@ pub fn plan<Id: Key + Copy + Owned>(
     kept: ledger.held,
     planned: ledger.held,
     blocked_below: List.filled(tree.nodes.size, 0),
-    retries: brief.retries,
+    search_left: brief.search_limit,
     repeaters: brief.repeaters,
-    limits,
+    cutbacks,
     has_mixed_grants: grants.any(grant => grant.demand.count(amount => amount > 0) > 1),
   }
 
@@ -175,7 +175,7 @@ pub fn plan<Id: Key + Copy + Owned>(
     }
   }
 
-  if limits.are_cut()
+  if cutbacks.are_any()
       and not planner.victims.any(victim => victim.is_transfer())
       and planner.with_one_transfer(blocked_turns, ledger, waiting, brief) is some(fuller) {
     return fuller
@@ -218,7 +218,7 @@ fn Planner.finish<Id: Key + Copy + Owned>(
     blocked: @blocked.map(at => waiting.key_at(at)),
     placed: @placed,
     is_short: List.filled_by(@tree.resource_count, r => @is_short_for_claims(r)),
-    limits: @limits,
+    cutbacks: @cutbacks,
     may_keep_out: brief.may_keep_out,
   }
 }
@@ -250,8 +250,8 @@ fn stop_of<Id: Key + Copy + Owned>(
   grant = ledger.grants.value_at(victim.grant)
   Stop {
     work: grant.work,
-    deadline: max(grant.warning?.deadline() else (brief.now + brief.notice), brief.now),
-    is_noticed: grant.warning is not none,
+    deadline: max(grant.notice?.deadline() else (brief.now + brief.notice), brief.now),
+    is_noticed: grant.notice is not none,
     harm: Step { group: victim.group, by_resource: victim.resource is not none }.position(),
   }
 }
@@ -299,10 +299,10 @@ type Planner {
   blocked_below: List<Int>,
   // One for each step.
   searches: List<Searches>,
-  // How many more candidates may be looked at again.
-  retries: Size,
+  // What's left of `search_limit`, which is how many more candidates may be looked at again.
+  search_left: Size,
   repeaters: read Set<Size>,
-  limits: Limits,
+  cutbacks: Cutbacks,
   // Whether any grant uses more than one resource.
   has_mixed_grants: Bool,
 }
@@ -336,7 +336,7 @@ fn Planner.place(edit self, turn: Turn) -> Bool {
 
   request = @requests[turn.at]
   for group in request.lineage.nodes {
-    if group == turn.guarantor or not @limits.allow(group != root, false, @victims.size) { break }
+    if group == turn.guarantor or not @cutbacks.allow(group != root, false, @victims.size) { break }
 
     // An outsider's blocked claim is ahead in line, and could take what the group gave up.
     if @blocked_below[group] < @blocked_below[root] { break }
@@ -390,7 +390,7 @@ fn Planner.add_standing_notices<Id: Key + Copy + Owned>(edit self, ledger: Ledge
 
   precedents.sort_by(each => each.resource is not none)
   for candidate in reverse Size(@candidates.size - @noticed_count)..@candidates.size {
-    if @is_chosen[candidate] or ledger.grants.value_at(@candidates[candidate]).warning is none {
+    if @is_chosen[candidate] or ledger.grants.value_at(@candidates[candidate]).notice is none {
       continue
     }
 
@@ -424,7 +424,7 @@ fn Planner.choose(edit self, request: Work, group: Size) -> List<(Size, Size?)>?
 
   // With no mixed grants, this would only pay for the same search again.
   if not @has_mixed_grants or @repeaters.has(request.lineage.last()) { return none }
-  if not @limits.allow(group != root, true, @victims.size) { return none }
+  if not @cutbacks.allow(group != root, true, @victims.size) { return none }
   step = Step { group, by_resource: true }
   taken = try @make_room(demand, step)
   @order_of_taking(taken, demand, step) else panic("the search only takes what it may")
@@ -448,7 +448,7 @@ fn Planner.make_room(edit self, demand: [Amount], step: Step) -> List<Size>? {
       not is_exhausted and @is_short(demand, Size(r))
     }
 
-    if not has_hope or @retries == 0 or not @depends_on_order(demand, step) { return none }
+    if not has_hope or @search_left == 0 or not @depends_on_order(demand, step) { return none }
     is_retry = true
   }
 
@@ -458,7 +458,7 @@ fn Planner.make_room(edit self, demand: [Amount], step: Step) -> List<Size>? {
 
   useful = @useful_candidates(demand, step)
   if is_retry {
-    @retries -= min(@searches[step.position()].failures.size + useful.size, @retries)
+    @search_left -= min(@searches[step.position()].failures.size + useful.size, @search_left)
   }
 
   missing = List.filled_by(demand.size, r => @missing(demand, r))
@@ -494,7 +494,7 @@ fn Planner.out_of_reach(self, useful: [Size], missing: [Amount]) -> List<Amount>
 }
 
 // Returns the candidates that could give something that's short, with the first to be tried at the
-// end. No others count toward `retries`.
+// end. No others count toward `search_limit`.
 fn Planner.useful_candidates(edit self, demand: [Amount], step: Step) -> List<Size> {
   @rewind(step)
   var useful = List<Size>()
@@ -508,7 +508,7 @@ fn Planner.useful_candidates(edit self, demand: [Amount], step: Step) -> List<Si
 // Takes candidates until the demand fits, and returns them. If it never does, it gives them back.
 //
 // Taking a small grant can put a tenant's larger one out of reach, so this backtracks. The problem
-// is as hard as subset sum, so it gives up once `retries` has run out.
+// is as hard as subset sum, so it gives up once `search_limit` has run out.
 fn Planner.take_any_of(edit self, useful: [Size], demand: [Amount], step: Step) -> List<Size>? {
   claim if result is not none { @has_room(demand) }
 
@@ -527,8 +527,8 @@ fn Planner.take_any_of(edit self, useful: [Size], demand: [Amount], step: Step) 
     } else {
       @give_back(try taken.pop())
       last = positions.pop() else panic("each candidate that's taken has a position")
-      if last <= @retries {
-        @retries -= last
+      if last <= @search_left {
+        @search_left -= last
         untried = last
       }
     }
@@ -546,8 +546,8 @@ fn Planner.could_go_earlier(
   step: Step,
 ) -> Bool {
   helps = any r, amount in @grant(candidate).demand { amount > 0 and @is_short(demand, Size(r)) }
-  if not helps or taken.size > @retries { return false }
-  @retries -= taken.size
+  if not helps or taken.size > @search_left { return false }
+  @search_left -= taken.size
   @take_away(candidate)
   order = @order_of_taking(copy taken + [candidate], demand, step)
   @give_back(candidate)

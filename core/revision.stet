@@ -23,8 +23,8 @@ pub fn confirm<Id: Key + Copy + Owned>(
   claim every victim in result.victims { victim.is_for_a_claim(waiting, ledger.held, tree) }
 
   // Grants that are overdue together may make each other needless, and a search that ran out of
-  // retries may do better now that its choices come first.
-  may_do_better = not last.limits.are_cut() and not last.blocked.is_empty()
+  // `search_limit` may do better now that its choices come first.
+  may_do_better = not last.cutbacks.are_any() and not last.blocked.is_empty()
   if (brief.is_due or may_do_better) and follow(tree, ledger, waiting, brief, last) is some(again) {
     if again.placed.size > last.placed.size { return again }
     if brief.is_due and again.placed.size == last.placed.size and gives_no_notice(again, brief) {
@@ -51,13 +51,14 @@ pub fn revise<Id: Key + Copy + Owned>(
   proved require every _, grant in ledger.grants { grant.work.is_in(tree) }
   claim every victim in result.victims { victim.is_for_a_claim(waiting, ledger.held, tree) }
 
-  // Without its limits, or the grants that it left out, the last plan might not come out the same.
+  // Without its cutbacks, or the grants that it left out, the last plan might not come out the
+  // same.
   var standing: Plan<Id>? = none
   if not brief.earlier.is_empty()
-      and (last.limits.are_cut() or last.choices.size > last.victims.size)
+      and (last.cutbacks.are_any() or last.choices.size > last.victims.size)
       and follow(tree, ledger, waiting, brief, last) is some(again)
       and gives_no_notice(again, brief) {
-    if again.choices == last.choices and (brief.is_due or not again.limits.are_cut()) {
+    if again.choices == last.choices and (brief.is_due or not again.cutbacks.are_any()) {
       return again
     }
 
@@ -66,22 +67,22 @@ pub fn revise<Id: Key + Copy + Owned>(
 
   fresh = transfers.plan(tree, ledger, waiting, brief)
   if standing is some(again)
-      and (again.limits.are_cut() or fresh.limits.are_cut())
+      and (again.cutbacks.are_any() or fresh.cutbacks.are_any())
       and again.placed.size >= fresh.placed.size {
     return again
   }
 
   // The notices that it would cancel may be what led it astray. So it's made again without them, if
-  // the retries would pay for that.
+  // `search_limit` would pay for that.
   cost = fresh.passes * reclaim.cost_of_pass(tree, ledger, waiting)
-  if not fresh.limits.are_cut() or cost > brief.retries { return fresh }
+  if not fresh.cutbacks.are_any() or cost > brief.search_limit { return fresh }
   kept = fresh.victims.map(victim => victim.grant)
   if Set.of(kept).has_all(Set.of(brief.earlier)) { return fresh }
   second = transfers.plan(tree, ledger, waiting, Brief { ..brief, earlier: kept })
   if second.placed.size > fresh.placed.size { second } else { fresh }
 }
 
-// Plans within the last plan's limits, and tries its choices first. Returns none if a transfer
+// Plans with the last plan's cutbacks, and tries its choices first. Returns none if a transfer
 // wouldn't reach its claim.
 fn follow<Id: Key + Copy + Owned>(
   tree: Tree,
@@ -96,7 +97,8 @@ fn follow<Id: Key + Copy + Owned>(
     every victim in again.victims { victim.is_for_a_claim(waiting, ledger.held, tree) }
   }
 
-  again = reclaim.plan(tree, ledger, waiting, Brief { ..brief, earlier: last.choices }, last.limits)
+  again =
+    reclaim.plan(tree, ledger, waiting, Brief { ..brief, earlier: last.choices }, last.cutbacks)
   if transfers.all_reach(tree, ledger, waiting, again.victims, brief.may_keep_out) {
     again
   } else {

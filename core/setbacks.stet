@@ -14,9 +14,9 @@ import ./usage { Usage, Work }
 // canceled since.
 data Setback { round: Size, losses: Size = 0 }
 
-// A claim's first few changes of victim are likely to be for the better. More than this many mean
-// that it's going back and forth.
-const most_losses = 2
+// A claim's first few changes of victim are likely to be for the better. Once it has lost this many
+// firm notices, it's going back and forth, and insists on those that it has.
+const losses_before_insisting = 3
 
 pub type Setbacks<Id: Key + Copy + Owned> {
   claims: Map<Id, Setback> = Map(),
@@ -64,7 +64,8 @@ pub fn Setbacks.victims(
         and not is_in_the_way(grant.work, victim.group, plan.is_short, ledger.held, kept, tree) {
       usage.subtract(edit kept, grant.work)
       victims.push(victim)
-    } else if @claims[victim.request].losses > most_losses and grant.warning is not none {
+    } else if @claims[victim.request].losses >= losses_before_insisting
+        and grant.notice is not none {
       insistent.add(victim.request)
     }
   }
@@ -180,13 +181,13 @@ fn Setbacks.firm_among(
   for victim in @firm {
     edit setback = @claims.get(victim.request) else continue
     grant = ledger.grants.get(victim.grant) else continue
-    if grant.warning is none { setback.losses += 1 } else { earlier.put(victim.grant, victim) }
+    if grant.notice is none { setback.losses += 1 } else { earlier.put(victim.grant, victim) }
   }
 
   victims.filter_map(victim => {
     was = earlier.get(victim.grant)
     is_later = @claims.get(victim.request) is some(setback)
-      and ledger.grants[victim.grant].warning is some(given)
+      and ledger.grants[victim.grant].notice is some(given)
       and given.round > setback.round
     if not is_later { return was }
     if was is some(other) and waiting[other.request].serial < waiting[victim.request].serial {

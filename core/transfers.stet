@@ -11,7 +11,7 @@
 import ./amounts
 import ./claims { is_claim_below }
 import ./ledger { Ledger }
-import ./limits { Cutback, Limits }
+import ./cutbacks { Cutback, Cutbacks }
 import ./needless
 import ./queue { Queue }
 import ./reclaim { Brief, Plan, Victim }
@@ -29,10 +29,10 @@ pub fn plan<Id: Key + Copy + Owned>(
   proved require every _, grant in ledger.grants { grant.work.is_in(tree) }
   claim every victim in result.victims { victim.is_for_a_claim(waiting, ledger.held, tree) }
 
-  var ends = Limits {}, passes: Size = 0
+  var cutbacks = Cutbacks {}, passes: Size = 0
   loop {
     passes += 1
-    proposed = reclaim.plan(tree, ledger, waiting, brief, ends)
+    proposed = reclaim.plan(tree, ledger, waiting, brief, cutbacks)
     victims = proposed.victims
     missed = rehearse(tree, ledger, waiting, victims, brief.may_keep_out).missed
       else return Plan { ..proposed, passes }
@@ -43,13 +43,13 @@ pub fn plan<Id: Key + Copy + Owned>(
     // no help.
     if victims[first..].find_where(each => each.request != missed and each.resource is not none)
         is some(n) {
-      ends.by_resource.cut_to(proposed.when_chosen(first + n))
+      cutbacks.by_resource.cut_to(proposed.when_chosen(first + n))
     } else {
-      ends.by_resource = Cutback {}
+      cutbacks.by_resource = Cutback {}
       edit kind = if victims[first].resource is none {
-        ends.transfers
+        cutbacks.transfers
       } else {
-        ends.transfers_by_resource
+        cutbacks.transfers_by_resource
       }
 
       kind.cut_to(proposed.when_chosen(first))
@@ -75,7 +75,7 @@ pub data Settlement<Id: Key + Copy + Owned> {
   to_revoke: List<Victim<Id>> = [],
   // The transfers that have to wait. Their notices are to start again together, or they might go on
   // coming due one at a time for ever.
-  put_off: List<Id> = [],
+  to_restart: List<Id> = [],
   // By group. It's empty unless a reservation could keep a request out.
   stand_ins: Map<Size, Id> = Map(),
 }
@@ -131,7 +131,7 @@ pub fn settle<Id: Key + Copy + Owned>(
       or not Set.of(fuller.to_revoke.map(victim => victim.grant)).has_all(is_revoked) {
     return Settlement {
       ..plain,
-      put_off: fuller.put_off.filter(grant => not is_revoked.has(grant)),
+      to_restart: fuller.to_restart.filter(grant => not is_revoked.has(grant)),
     }
   }
 
@@ -186,15 +186,16 @@ fn settle_all<Id: Key + Copy + Owned>(
 
   var cutback = Cutback { end: victims.size }
   loop {
-    put_off = victims[max(cutback.end, 0)..].filter_map(victim => {
+    to_restart = victims[max(cutback.end, 0)..].filter_map(victim => {
       if victim.is_transfer() { victim.grant } else { none }
     })
 
-    is_put_off = Set.of(put_off)
-    to_revoke = victims.filter(victim => due.has(victim.grant) and not is_put_off.has(victim.grant))
+    is_restarted = Set.of(to_restart)
+    to_revoke =
+      victims.filter(victim => due.has(victim.grant) and not is_restarted.has(victim.grant))
     rehearsal = rehearse(tree, ledger, waiting, to_revoke, may_keep_out)
     missed = rehearsal.missed
-      else return Settlement { to_revoke, put_off, stand_ins: rehearsal.stand_ins }
+      else return Settlement { to_revoke, to_restart, stand_ins: rehearsal.stand_ins }
 
     cutback.cut_to(first_taken_for(missed, victims))
   }

@@ -30,13 +30,13 @@ pub data Node {
   weight: Weight,
   minimum: List<Amount>,
   // The total of the children's minimums.
-  reserved: List<Amount>,
+  promised: List<Amount>,
 }
 
 pub type Tree { pub readonly resource_count: Size, pub readonly nodes: List<Node> }
   claim @nodes.size > 0
   claim every node in @nodes {
-    node.minimum.size == @resource_count and node.reserved.size == @resource_count
+    node.minimum.size == @resource_count and node.promised.size == @resource_count
   }
   claim every at, node in @nodes {
     if node.parent is some(parent) { parent < at } else { at == root }
@@ -61,7 +61,7 @@ pub type Tree { pub readonly resource_count: Size, pub readonly nodes: List<Node
   // All minimums can be met at once.
   claim every at, node in @nodes {
     every r in 0..@resource_count {
-      promised(@nodes, at, r) == node.reserved[r] and node.reserved[r] <= node.minimum[r]
+      promised(@nodes, at, r) == node.promised[r] and node.promised[r] <= node.minimum[r]
     }
   }
 
@@ -75,8 +75,15 @@ pub data Overpromised { resource: Size }
 
 pub fn Tree.new(take capacity: List<Amount>) -> Tree {
   resource_count = capacity.size
-  reserved = amounts.zeros(resource_count)
-  top = Node { parent: none, lineage: Lineage.of_root(), weight: 1, minimum: capacity, reserved }
+  nothing = amounts.zeros(resource_count)
+  top = Node {
+    parent: none,
+    lineage: Lineage.of_root(),
+    weight: 1,
+    minimum: capacity,
+    promised: nothing,
+  }
+
   Tree { resource_count, nodes: [top] }
 }
 
@@ -104,14 +111,14 @@ pub fn Tree.add(edit self, parent: Size, weight: Weight, take minimum: List<Amou
 
   added = @nodes.size
   edit above = @nodes[parent]
-  if amounts.shortage(minimum, above.reserved, above.minimum) is some(resource) {
+  if amounts.shortage(minimum, above.promised, above.minimum) is some(resource) {
     fail Overpromised { resource }
   }
 
-  amounts.add(edit above.reserved, minimum)
+  amounts.add(edit above.promised, minimum)
   above.children.push(added)
   lineage = above.lineage.child(added)
-  @nodes.push(Node { parent, lineage, weight, minimum, reserved: amounts.zeros(@resource_count) })
+  @nodes.push(Node { parent, lineage, weight, minimum, promised: amounts.zeros(@resource_count) })
   added
 }
 
@@ -132,19 +139,19 @@ pub fn Tree.set_minimum(edit self, node: Size, take minimum: List<Amount>) {
   claim if fails { identical(self, old self) } else { @nodes[node].minimum == old minimum }
 
   nothing = amounts.zeros(@resource_count)
-  if amounts.shortage(@nodes[node].reserved, nothing, minimum) is some(resource) {
+  if amounts.shortage(@nodes[node].promised, nothing, minimum) is some(resource) {
     fail Overpromised { resource }
   }
 
   if @nodes[node].parent is some(parent) {
-    var reserved = copy @nodes[parent].reserved
-    amounts.add(edit reserved, @nodes[node].minimum, -1)
-    if amounts.shortage(minimum, reserved, @nodes[parent].minimum) is some(resource) {
+    var total = copy @nodes[parent].promised
+    amounts.add(edit total, @nodes[node].minimum, -1)
+    if amounts.shortage(minimum, total, @nodes[parent].minimum) is some(resource) {
       fail Overpromised { resource }
     }
 
-    amounts.add(edit reserved, minimum)
-    @nodes[parent].reserved = reserved
+    amounts.add(edit total, minimum)
+    @nodes[parent].promised = total
   }
 
   @nodes[node].minimum = minimum

@@ -7,7 +7,7 @@ spec fn no_new_notices<Id: Key + Copy + Owned>(
   after: Map<Id, Grant>,
 ) -> Bool {
   every id, grant in after {
-    grant.warning is none or (before.get(id) is some(was) and was.warning == grant.warning)
+    grant.notice is none or (before.get(id) is some(was) and was.notice == grant.notice)
   }
 }
 
@@ -19,8 +19,8 @@ spec fn long_notices_stand<Id: Key + Copy + Owned>(
   notice: Duration,
 ) -> Bool {
   every id, grant in before {
-    if grant.warning is some(was) and was.length > notice and was.deadline() > now + notice {
-      after.get(id) is some(kept) and kept.warning == was
+    if grant.notice is some(was) and was.length > notice and was.deadline() > now + notice {
+      after.get(id) is some(kept) and kept.notice == was
     }
   }
 }
@@ -31,7 +31,7 @@ spec fn no_notice_is_replaced<Id: Key + Copy + Owned>(
   after: Map<Id, Grant>,
 ) -> Bool {
   every id, grant in after {
-    if before.get(id)?.warning is some(was) { grant.warning is none or grant.warning == was }
+    if before.get(id)?.notice is some(was) { grant.notice is none or grant.notice == was }
   }
 }
 

@@ -10,7 +10,7 @@ pub data Job {
   deadline: Moment? = none,
   wait: Wait? = none,
   // For a claim, how many grants have been spared while it waited.
-  setbacks: Int = 0,
+  sparings: Int = 0,
   // For a grant under notice, the claims that had had a setback before it was given, and still
   // wait.
   stands_for: List<Int> = [],
@@ -130,11 +130,17 @@ pub fn Model.under_notice(self) -> List<Job> { @granted.filter(job => job.deadli
 // The notice may stand and be carried out, even if room has come free for the moment.
 pub fn Job.is_firm(self) -> Bool { @stands_for != [] }
 
+// The claim may have lost three firm notices, after the sparing that made its notices firm.
+pub fn Job.may_insist(self) -> Bool {
+  losses = @sparings - 1
+  losses >= 3
+}
+
 // Ends a call, in which this many grants were spared.
 pub fn Model.note_setbacks(edit self, spared: Int) {
   claims = @claims().map(job => job.id)
   for edit job in @waiting {
-    job.setbacks = if claims.has(job.id) { job.setbacks + spared } else { 0 }
+    job.sparings = if claims.has(job.id) { job.sparings + spared } else { 0 }
   }
 
   for edit job in @granted {

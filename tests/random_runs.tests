@@ -159,7 +159,7 @@ fn Run.queue(edit self, job: Job) {
   @model.waiting.push(Job {
     ..job,
     deadline: none,
-    setbacks: 0,
+    sparings: 0,
     stands_for: [],
     wait: job.wait.map(wait => Wait { ..wait, start: none }),
   })
@@ -236,7 +236,7 @@ fn Run.schedule_once(edit self) -> Outcome<Int> {
         @noticed_at[id] = @now
         @spared.swap_remove(id)
         @grant(id).deadline = deadline
-        @grant(id).stands_for = @model.waiting.filter(job => job.setbacks > 0).map(job => job.id)
+        @grant(id).stands_for = @model.waiting.filter(job => job.sparings > 0).map(job => job.id)
       }
       :spared(id) => {
         expect @grant(id).deadline is not none
@@ -317,16 +317,16 @@ fn Run.has_long_notice(self) -> Bool {
 // were spared.
 fn Run.check_room(self, job: Job, blocked: [Int]) {
   victims = @model.under_notice()
-  put_off = @model.granted.filter(grant => @spared.has(grant.id))
-  if put_off != [] and blocked == [] and not @model.without(victims).fits(job) {
-    expect @model.own_groups(job) != [] and @model.without(victims + put_off).fits(job)
+  withheld = @model.granted.filter(grant => @spared.has(grant.id))
+  if withheld != [] and blocked == [] and not @model.without(victims).fits(job) {
+    expect @model.own_groups(job) != [] and @model.without(victims + withheld).fits(job)
     return
   }
 
-  // One that has lost several firm notices keeps to those that it has, though a minimum may then
+  // One that has lost three firm notices keeps to those that it has, though a minimum may then
   // forbid the grant that it needs just now.
   plain = victims.filter(victim => not victim.is_firm())
-  is_insistent = job.setbacks > 3 and victims != plain
+  is_insistent = job.may_insist() and victims != plain
   expect @model.without(victims).fits(job) == blocked.is_empty() or is_insistent
   expect victims.is_empty() or blocked.is_empty()
   for spared in plain {

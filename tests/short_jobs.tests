@@ -6,13 +6,13 @@ import ./helpers { Cluster, both, cpu, run, submit_many }
 // A job that's submitted at `first` and every `period` after, and runs for `length` once it starts.
 data Routine { tenant: Text, demand: List<(Text, Amount)>, first: Int, period: Int, length: Int }
 
-// A claim is `put_off` if it neither starts in a quarter of an hour, nor is listed as blocked in
+// A claim is `starved` if it neither starts in a quarter of an hour, nor is listed as blocked in
 // the last five minutes.
-type Fate = started(Int) | blocked | put_off
+type Fate = started(Int) | blocked | starved
 
 // Submits a claim for a at 0, once the first short jobs have started.
 fn fate_of_claim(edit cluster: Cluster, demand: [(Text, Amount)], routines: [Routine]) -> Fate {
-  var ends = Map<Text, Int>(), fate = Fate.put_off
+  var ends = Map<Text, Int>(), fate = Fate.starved
   for time in 0..=900 by 5 {
     var words = List<Text>()
     for routine in routines {
@@ -104,7 +104,7 @@ fn check_short_jobs(seed: u64) {
   })
 
   size = Amount(capacity - x_minimum - 1 - rng.below(2))
-  expect fate_of_claim(edit cluster, both(size, size), routines) != :put_off
+  expect fate_of_claim(edit cluster, both(size, size), routines) != :starved
 }
 
 // x can lose either grant but not both. The first makes room while b runs, and the second while c
@@ -199,5 +199,5 @@ test "a claim is still put off if each short job's end puts the borrower within 
   }
 
   expect run(edit cluster) == "+xb +xc"
-  expect fate_of_claim(edit cluster, both(2, 2), taking_turns()) == :put_off
+  expect fate_of_claim(edit cluster, both(2, 2), taking_turns()) == :starved
 }

@@ -9,15 +9,15 @@ pub fn Cutback.cut_to(edit self, at_most: Int) {
   @step *= 2
 }
 
-pub data Limits {
+pub data Cutbacks {
   transfers: Cutback = Cutback {},
   by_resource: Cutback = Cutback {},
   transfers_by_resource: Cutback = Cutback {},
 }
 
-pub fn Limits.are_cut(self) -> Bool { self != Limits {} }
+pub fn Cutbacks.are_any(self) -> Bool { self != Cutbacks {} }
 
-pub fn Limits.allow(self, is_transfer: Bool, by_resource: Bool, chosen: Size) -> Bool {
+pub fn Cutbacks.allow(self, is_transfer: Bool, by_resource: Bool, chosen: Size) -> Bool {
   (not is_transfer or chosen < @transfers.end)
     and (not by_resource or chosen < @by_resource.end)
     and (not (is_transfer and by_resource) or chosen < @transfers_by_resource.end)
