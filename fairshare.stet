@@ -9,6 +9,7 @@ import ./core/backlog { Backlog }
 import ./core/claims
 import ./core/history { History }
 import ./core/ledger { Grant, Ledger, GivenNotice }
+import ./core/minimums
 import ./core/order
 import ./core/queue { Queue }
 import ./core/reclaim { Victim }

@@ -224,7 +224,11 @@ fn Scheduler.grant_waiting(edit self, now: Moment, edit events: List<Event<Reque
     spec offered = queue.backlog
     if is_watching and @reservations.standing is none and turn.guarantor == root {
       if not @fits(works[turn.at]) {
-        if passed_over is none and @is_overdue(requests[turn.at], now) { passed_over = turn.at }
+        if passed_over is none
+            and @reservations.waits.get(requests[turn.at]) is some(wait)
+            and @is_overdue(requests[turn.at], wait, now) {
+          passed_over = turn.at
+        }
       } else if passed_over.take() is some(at) {
         @reserve(requests[at], now, edit events)
         queue.reserve(at, @ledger.held)
@@ -255,7 +259,7 @@ fn Scheduler.grant_waiting(edit self, now: Moment, edit events: List<Event<Reque
 fn Scheduler.fits(self, work: Work) -> Bool {
   claim result == claims.is_within(work, root, @ledger.held, @tree)
 
-  amounts.shortage(work.demand, @ledger.held[root], @tree.capacity()) is none
+  minimums.fits_under(work.demand, root, @ledger.held, @tree)
 }
 
 fn Scheduler.is_larger_than_capacity(self, request: Request) -> Bool {
@@ -264,20 +268,16 @@ fn Scheduler.is_larger_than_capacity(self, request: Request) -> Bool {
   any r, amount in @waiting[request].demand { amount > @tree.capacity()[r] }
 }
 
-// One that's larger than the capacity doesn't count.
-fn Scheduler.is_overdue(self, request: Request, now: Moment) -> Bool {
-  @reservations.waits.get(request) is some(wait)
-    and wait.is_overdue(now)
-    and not @is_larger_than_capacity(request)
+// A request that's larger than the capacity doesn't count.
+fn Scheduler.is_overdue(self, request: Request, wait: Wait, now: Moment) -> Bool {
+  wait.is_overdue(now) and not @is_larger_than_capacity(request)
 }
 
 // Whether a reservation stands, or could begin at this time.
 fn Scheduler.may_keep_out(self, now: Moment) -> Bool {
   if @reservations.is_paused { return false }
   @reservations.standing is not none
-    or @reservations.waits.any(
-      (request, wait) => wait.is_overdue(now) and not @is_larger_than_capacity(request)
-    )
+    or @reservations.waits.any((request, wait) => @is_overdue(request, wait, now))
 }
 
 // Begins a reservation. No other function does.

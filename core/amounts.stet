@@ -31,5 +31,27 @@ pub fn add(edit total: [Amount], more: [Amount], times: Int = 1) {
   for r, amount in more { total[r] += times * amount }
 }
 
+pub spec fn is_larger(demand: [Amount], room: [Amount]) -> Bool {
+  any r, amount in demand { amount > amount_of(room, r) }
+}
+
+pub fn fits(demand: [Amount], room: [Amount]) -> Bool {
+  claim result != is_larger(demand, room)
+
+  every r, amount in demand { amount <= room[r] }
+}
+
+// Takes the demand out of the room if it fits, and returns whether it did.
+pub fn take_from(edit room: [Amount], demand: [Amount]) -> Bool {
+  claim result != is_larger(demand, old room) and room.size == old room.size
+  claim every r, was in old room {
+    room[r] == was - if result { amount_of(demand, r) } else { 0 }
+  }
+
+  if not fits(demand, room) { return false }
+  add(edit room, demand, -1)
+  true
+}
+
 // The amount of resource r, for claims, which need an answer for any position.
 pub spec fn amount_of(amounts: [Amount], r: Int) -> Int { amounts.get(r) else 0 }

@@ -8,8 +8,8 @@
 // Granting only adds to usage, so a Backlog never looks back for work that has become a claim.
 part proofs/backlog
 
-import ./amounts
 import ./claims { is_claim_below, is_within, may_pass }
+import ./minimums { fits_under }
 import ./tree { Tree, root }
 import ./usage { Usage, Work }
 
@@ -301,5 +301,5 @@ fn Backlog.find_claim(edit self, node: Size, held: Usage) {
 fn Backlog.is_claim(self, at: Size, node: Size, held: Usage) -> Bool {
   claim result == is_within(@works[at], node, held, @tree)
 
-  amounts.shortage(@works[at].demand, held[node], @tree.nodes[node].minimum) is none
+  fits_under(@works[at].demand, node, held, @tree)
 }

@@ -3,7 +3,7 @@
 // Victims are chosen a claim at a time, so a large one for a later claim may free enough for an
 // earlier claim too. A notice that's running is still worth keeping if a claim starts sooner for
 // it.
-import ./amounts { Amount, amount_of }
+import ./amounts { Amount, amount_of, fits, is_larger, take_from }
 import ./queue { Queue }
 import ./tree { Tree, root }
 import ./usage { Usage, Work }
@@ -126,26 +126,4 @@ fn free_at_deadlines(
   }
 
   timeline
-}
-
-spec fn is_larger(demand: [Amount], room: [Amount]) -> Bool {
-  any r, amount in demand { amount > amount_of(room, r) }
-}
-
-fn fits(demand: [Amount], room: [Amount]) -> Bool {
-  claim result != is_larger(demand, room)
-
-  every r, amount in demand { amount <= room[r] }
-}
-
-// Takes the demand out of the room if it fits, and returns whether it did.
-pub fn take_from(edit room: [Amount], demand: [Amount]) -> Bool {
-  claim result != is_larger(demand, old room) and room.size == old room.size
-  claim every r, was in old room {
-    room[r] == was - if result { amount_of(demand, r) } else { 0 }
-  }
-
-  if not fits(demand, room) { return false }
-  amounts.add(edit room, demand, -1)
-  true
 }

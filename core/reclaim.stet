@@ -10,6 +10,7 @@ import ./claims { is_claim_below }
 import ./givers { Givers }
 import ./ledger { Ledger, may_take }
 import ./cutbacks { Cutbacks }
+import ./minimums { fits_under, groups_claimed_in }
 import ./needless { Stop }
 import ./queue { Queue, Turn }
 import ./share
@@ -69,22 +70,6 @@ pub fn Victim.has_its_claim(self, waiting: Map<Id, Work>, held: Usage, tree: Tre
   work = waiting.get(@request) else return false
   groups_claimed_in(work, held, tree).has(@group)
     and if @resource is some(r) { work.demand[r] > 0 } else { true }
-}
-
-// The groups that this work is a claim from inside.
-pub fn groups_claimed_in(work: Work, held: Usage, tree: Tree) -> [Size] {
-  claim every group in result { is_claim_below(work, group, held, tree) }
-
-  nodes = work.lineage.nodes
-  deepest = nodes.find_last_where(node => {
-    amounts.shortage(work.demand, held[node], tree.nodes[node].minimum) is none
-  })
-
-  nodes[..deepest else 0]
-}
-
-pub fn is_claim(work: Work, held: Usage, tree: Tree) -> Bool {
-  not groups_claimed_in(work, held, tree).is_empty()
 }
 
 spec fn Victim.has_terms_of(self, other: Victim<Id>) -> Bool {
@@ -362,8 +347,7 @@ fn Planner.block(edit self, turn: Turn) {
 }
 
 fn Planner.is_within_minimum(self, turn: Turn, held: Usage) -> Bool {
-  minimum = @tree.nodes[turn.guarantor].minimum
-  amounts.shortage(@requests[turn.at].demand, held[turn.guarantor], minimum) is none
+  fits_under(@requests[turn.at].demand, turn.guarantor, held, @tree)
 }
 
 spec fn Planner.is_claim(self, turn: Turn) -> Bool {
@@ -737,9 +721,7 @@ spec fn Planner.is_needed(self, candidate: Size, demand: [Amount]) -> Bool {
   }
 }
 
-fn Planner.fits(self, demand: [Amount]) -> Bool {
-  amounts.shortage(demand, @planned[root], @tree.capacity()) is none
-}
+fn Planner.fits(self, demand: [Amount]) -> Bool { fits_under(demand, root, @planned, @tree) }
 
 // Whether there's room for both.
 fn Planner.fits_beside(self, grant: Work, demand: [Amount]) -> Bool {

@@ -5,7 +5,8 @@
 // *setback*, and its later notices are *firm*. A firm notice that the plan has no need for just now
 // stands anyway, as an *extra* victim.
 import ./amounts
-import ./ledger { Ledger, may_take }
+import ./ledger { Ledger, goes_under_minimum, may_take }
+import ./minimums { is_claim }
 import ./reclaim { Brief, Plan, Victim }
 import ./tree { Tree }
 import ./usage { Usage, Work }
@@ -139,12 +140,9 @@ fn is_in_the_way(
   kept: Usage,
   tree: Tree,
 ) -> Bool {
-  own_groups = tree.nodes[group].lineage.nodes
   any r, amount in work.demand {
     amount > 0 and is_short[r] and work.lineage.nodes.any(node => {
-      kept[node][r] < held[node][r]
-        and kept[node][r] - amount < tree.nodes[node].minimum[r]
-        and not own_groups.has(node)
+      kept[node][r] < held[node][r] and goes_under_minimum(node, work, Size(r), group, kept, tree)
     })
   }
 }
@@ -160,7 +158,7 @@ pub fn Setbacks.end_round(
   waiting: Map<Id, Work>,
 ) {
   @claims.retain((request, _) => {
-    waiting.get(request) is some(work) and reclaim.is_claim(work, ledger.held, tree)
+    waiting.get(request) is some(work) and is_claim(work, ledger.held, tree)
   })
 
   @firm = if @claims.is_empty() { [] } else { @firm_among(victims, ledger, waiting) }
@@ -211,7 +209,7 @@ fn Setbacks.add_setbacks(
   for grant in spared { amounts.add(edit room, ledger.grants[grant].work.demand) }
   for request, work in waiting {
     could_use_it = any r, amount in work.demand { amount > 0 and room[r] > 0 }
-    if could_use_it and work.serial < @exposed and reclaim.is_claim(work, ledger.held, tree) {
+    if could_use_it and work.serial < @exposed and is_claim(work, ledger.held, tree) {
       _ = @claims.get_or_insert(request, Setback { round: @round })
     }
   }

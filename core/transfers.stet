@@ -12,7 +12,7 @@ import ./amounts
 import ./claims { is_claim_below }
 import ./ledger { Ledger }
 import ./cutbacks { Cutback, Cutbacks }
-import ./needless
+import ./minimums { fits_under, groups_claimed_in, is_claim }
 import ./queue { Queue }
 import ./reclaim { Brief, Plan, Victim }
 import ./tree { Tree, root }
@@ -158,14 +158,14 @@ fn without_surplus<Id: Key + Copy + Owned>(
   }
 
   for at, work in waiting.values() {
-    if is_served[at] and reclaim.is_claim(work, ledger.held, tree) {
+    if is_served[at] and is_claim(work, ledger.held, tree) {
       amounts.add(edit room, work.demand, -1)
     }
   }
 
   for victim in reverse victims {
     demand = ledger.grants[victim.grant].work.demand
-    if is_served[place_of(victim, waiting)] and needless.take_from(edit room, demand) { continue }
+    if is_served[place_of(victim, waiting)] and amounts.take_from(edit room, demand) { continue }
     needed.push(victim)
   }
 
@@ -249,11 +249,11 @@ fn grant_after<Id: Key + Copy + Owned>(
   while queue.next(held) is some(turn) {
     invariant are_claims(stand_ins, waiting, ledger.held, tree)
 
-    if amounts.shortage(requests[turn.at].demand, held[root], tree.capacity()) is none {
+    if fits_under(requests[turn.at].demand, root, held, tree) {
       usage.add(edit held, requests[turn.at])
       queue.serve(turn, held)
       if not may_keep_out or turn.guarantor == root { continue }
-      for group in reclaim.groups_claimed_in(requests[turn.at], ledger.held, tree) {
+      for group in groups_claimed_in(requests[turn.at], ledger.held, tree) {
         invariant are_claims(stand_ins, waiting, ledger.held, tree)
 
         stand_ins.put(group, waiting.key_at(turn.at))
