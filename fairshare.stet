@@ -20,6 +20,7 @@ import ./core/share
 import ./core/transfers
 import ./core/tree { Overpromised, Tree, root }
 import ./core/usage { Work }
+import ./core/view { View }
 
 // A quantity of one resource, in a unit that you choose. It can't be negative.
 pub type Amount = amounts.Amount
@@ -488,7 +489,7 @@ pub fn Scheduler.schedule(edit self, now: Moment) -> Outcome<Request> {
   @withheld = @too_soon_for_notice(victims, settlement.to_restart, now)
   @update_notices(victims.map(victim => victim.grant), now, edit events)
   spared = events.filter_map(event => if event is :spared(request) { copy request } else { none })
-  @setbacks.end_round(victims, spared, @submitted, @tree, @ledger, @waiting)
+  @setbacks.end_round(victims, spared, @submitted, View(@tree, @ledger, @waiting))
   @last_plan = plan
   @is_unchanged = true
   proof leaves_keep_minimums(old self, events, @waiting)
@@ -531,6 +532,8 @@ pub fn Scheduler.free(self, resource: Resource) -> Amount fails Refusal<Resource
 
 // The notice that was set last, or else the one that the scheduler was made with.
 pub fn Scheduler.notice(self) -> Notice { @notice }
+
+fn Scheduler.view(self) -> View<Request> { View(@tree, @ledger, @waiting) }
 
 fn Scheduler.deadline_of(self, request: Request) -> Moment? {
   grant = try @ledger.grants.get(request)

@@ -33,8 +33,7 @@ fn Scheduler.settle_due_notices(
   // Much may have changed since the notices were given, so only those still in the plan are
   // enforced.
   (_, victims) = @plan(now, is_due: true)
-  var settlement =
-    transfers.settle(@tree, @ledger, @waiting, victims, Set.of(due), @may_keep_out(now))
+  var settlement = transfers.settle(@view(), victims, Set.of(due), @may_keep_out(now))
 
   // If the clock has gone back, what starts again would keep coming due before these.
   if not settlement.to_restart.is_empty() {
@@ -353,7 +352,7 @@ fn Scheduler.too_soon_for_notice(
   if to_restart.is_empty() and @withheld.is_empty() { return Set() }
   due = victims.map(victim => victim.grant).filter(grant => not @outlasts_new_notice(grant, now))
   if due.size == victims.size { return Set() }
-  later = transfers.settle(@tree, @ledger, @waiting, victims, Set.of(due), @may_keep_out(now))
+  later = transfers.settle(@view(), victims, Set.of(due), @may_keep_out(now))
   Set.of(later.to_restart).intersection(Set.of(to_restart).union(@withheld))
 }
 
@@ -456,11 +455,11 @@ fn Scheduler.plan(
   }
 
   plan = if @is_unchanged and brief.may_keep_out == @last_plan.may_keep_out {
-    revision.confirm(@tree, @ledger, @waiting, brief, @last_plan)
+    revision.confirm(@view(), brief, @last_plan)
   } else {
-    revision.revise(@tree, @ledger, @waiting, brief, @last_plan)
+    revision.revise(@view(), brief, @last_plan)
   }
 
-  victims = @setbacks.victims(plan, brief, @tree, @ledger, @waiting)
+  victims = @setbacks.victims(plan, brief, @view())
   (plan, victims)
 }

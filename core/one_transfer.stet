@@ -16,15 +16,12 @@ data Attempt { first: Size, caps: List<(Kind, Int)> = [] }
 fn Planner.with_one_transfer<Id: Key + Copy + Owned>(
   self,
   blocked_turns: [Turn],
-  ledger: Ledger<Id>,
-  waiting: Map<Id, Work>,
+  view: View<Id>,
   brief: Brief<Id>,
 ) -> Plan<Id>? {
-  proved require @is_planning(ledger, waiting) and @takes_only_for_claims()
+  proved require @is_planning(view) and @takes_only_for_claims()
   proved require every turn in blocked_turns { @is_claim(turn) }
-  claim if result is some(found) {
-    every victim in found.victims { victim.is_for_a_claim(waiting, ledger.held, @tree) }
-  }
+  claim if result is some(found) { are_for_claims(found.victims, view) }
 
   turns = blocked_turns.filter(turn => @blocked.has(turn.at) and @is_within_minimum(turn, @planned))
   var attempts = Deque<Attempt>(), seen = Set<Attempt>(), search_left = @search_left
@@ -33,8 +30,8 @@ fn Planner.with_one_transfer<Id: Key + Copy + Owned>(
     var trial = Planner { ..self, search_left, cutbacks: Cutbacks {} }
     if trial.place_one_of(turns, attempt) is some(n) {
       taken = trial.victims[@victims.size..].map(victim => victim.grant)
-      proposed = trial.finish(ledger, waiting, brief)
-      if transfers.all_reach(@tree, ledger, waiting, proposed.victims, brief.may_keep_out) {
+      proposed = trial.finish(view, brief)
+      if transfers.all_reach(view, proposed.victims, brief.may_keep_out) {
         return Plan { ..proposed, cutbacks: @cutbacks }
       }
 
@@ -50,7 +47,7 @@ fn Planner.with_one_transfer<Id: Key + Copy + Owned>(
       }
     }
 
-    search_left = try Size.of(trial.search_left - cost_of_pass(@tree, ledger, waiting))
+    search_left = try Size.of(trial.search_left - cost_of_pass(view))
   }
 
   none

@@ -17,6 +17,7 @@ import ./share
 import ./transfers
 import ./tree { Tree, root }
 import ./usage { Usage, Work }
+import ./view { View }
 
 pub data Plan<Id: Key + Copy + Owned> {
   victims: List<Victim<Id>> = [],
@@ -63,12 +64,18 @@ pub spec fn Victim.is_for_a_claim(self, waiting: Map<Id, Work>, held: Usage, tre
     and asks_for(work.demand, @resource)
 }
 
-// The same, for a victim from an earlier plan.
-pub fn Victim.has_its_claim(self, waiting: Map<Id, Work>, held: Usage, tree: Tree) -> Bool {
-  claim if result { @is_for_a_claim(waiting, held, tree) }
+pub spec fn are_for_claims<Id: Key + Copy + Owned>(victims: [Victim<Id>], view: View<Id>) -> Bool {
+  every victim in victims {
+    victim.is_for_a_claim(view.waiting, view.ledger.held, view.tree)
+  }
+}
 
-  work = waiting.get(@request) else return false
-  groups_claimed_in(work, held, tree).has(@group)
+// Tests that for a victim from an earlier plan.
+pub fn Victim.has_its_claim(self, view: View<Id>) -> Bool {
+  claim if result { @is_for_a_claim(view.waiting, view.ledger.held, view.tree) }
+
+  work = view.waiting.get(@request) else return false
+  groups_claimed_in(work, view.ledger.held, view.tree).has(@group)
     and if @resource is some(r) { work.demand[r] > 0 } else { true }
 }
 
@@ -97,46 +104,38 @@ pub data Brief<Id: Key + Copy + Owned> {
 }
 
 // What it counts for against `search_limit` to make and rehearse a plan once more.
-pub fn cost_of_pass<Id: Key + Copy + Owned>(
-  tree: Tree,
-  ledger: Ledger<Id>,
-  waiting: Map<Id, Work>,
-) -> Int {
-  tree.nodes.size + ledger.grants.size + waiting.size
+pub fn cost_of_pass<Id: Key + Copy + Owned>(view: View<Id>) -> Int {
+  view.tree.nodes.size + view.ledger.grants.size + view.waiting.size
 }
 
 pub fn plan<Id: Key + Copy + Owned>(
-  tree: Tree,
-  ledger: Ledger<Id>,
-  waiting: Map<Id, Work>,
+  view: View<Id>,
   brief: Brief<Id>,
   cutbacks: Cutbacks,
 ) -> Plan<Id> {
-  proved require every _, work in waiting { work.is_in(tree) }
-  proved require every _, grant in ledger.grants { grant.work.is_in(tree) }
-  claim every victim in result.victims { victim.is_for_a_claim(waiting, ledger.held, tree) }
+  claim are_for_claims(result.victims, view)
 
-  requests = waiting.values()
-  var queue = Queue.new(tree, requests, ledger.held)
+  requests = view.waiting.values()
+  var queue = Queue.new(view.tree, requests, view.ledger.held)
   if not queue.has_claims() { return Plan {} }
 
-  grants = ledger.grants.map((_, grant) => grant.work)
-  noticed = brief.earlier.filter_map(id => ledger.grants.position(id).map(at => Size(at)))
-  candidates = candidates_in_order(tree, grants, noticed)
+  grants = view.ledger.grants.map((_, grant) => grant.work)
+  noticed = brief.earlier.filter_map(id => view.ledger.grants.position(id).map(at => Size(at)))
+  candidates = candidates_in_order(view.tree, grants, noticed)
   var planner = Planner {
-    tree,
-    held: ledger.held,
+    tree: view.tree,
+    held: view.ledger.held,
     requests,
     grants,
     noticed_count: noticed.size,
     is_chosen: List.filled(candidates.size, false),
-    searches: List.filled(2 * tree.nodes.size, Searches {
-      givers: List.filled(tree.resource_count, Givers.new(candidates.size)),
+    searches: List.filled(2 * view.tree.nodes.size, Searches {
+      givers: List.filled(view.tree.resource_count, Givers.new(candidates.size)),
     }),
     candidates,
-    kept: ledger.held,
-    planned: ledger.held,
-    blocked_below: List.filled(tree.nodes.size, 0),
+    kept: view.ledger.held,
+    planned: view.ledger.held,
+    blocked_below: List.filled(view.tree.nodes.size, 0),
     search_left: brief.search_limit,
     repeaters: brief.repeaters,
     cutbacks,
@@ -151,7 +150,7 @@ pub fn plan<Id: Key + Copy + Owned>(
     invariant planner.takes_only_for_claims()
 
     // The plan may leave a group under its minimum, but that's no claim until it has happened.
-    if not planner.is_within_minimum(turn, ledger.held) { continue }
+    if not planner.is_within_minimum(turn, view.ledger.held) { continue }
     if planner.place(turn) {
       queue.serve(turn, planner.planned)
       planner.blocked.swap_remove(turn.at)
@@ -162,45 +161,40 @@ pub fn plan<Id: Key + Copy + Owned>(
 
   if cutbacks.are_any()
       and not planner.victims.any(victim => victim.is_transfer())
-      and planner.with_one_transfer(blocked_turns, ledger, waiting, brief) is some(fuller) {
+      and planner.with_one_transfer(blocked_turns, view, brief) is some(fuller) {
     return fuller
   }
 
-  planner.finish(ledger, waiting, brief)
+  planner.finish(view, brief)
 }
 
 // Leaves out the victims that are needless, and names the rest.
-fn Planner.finish<Id: Key + Copy + Owned>(
-  edit self,
-  ledger: Ledger<Id>,
-  waiting: Map<Id, Work>,
-  brief: Brief<Id>,
-) -> Plan<Id> {
-  proved require @is_planning(ledger, waiting) and @takes_only_for_claims()
-  claim every victim in result.victims { victim.is_for_a_claim(waiting, ledger.held, @tree) }
+fn Planner.finish<Id: Key + Copy + Owned>(edit self, view: View<Id>, brief: Brief<Id>) -> Plan<Id> {
+  proved require @is_planning(view) and @takes_only_for_claims()
+  claim are_for_claims(result.victims, view)
 
   chosen_count = @victims.size
-  @add_standing_notices(ledger)
-  stops = @victims.map(victim => stop_of(victim, ledger, brief))
+  @add_standing_notices(view.ledger)
+  stops = @victims.map(victim => stop_of(victim, view.ledger, brief))
   surplus = usage.free(@planned, @tree)
   var is_needless = List.filled(stops.size, false)
-  for at in needless.find(stops, @requests, @placed, surplus, ledger.held, @tree) {
+  for at in needless.find(stops, @requests, @placed, surplus, view.ledger.held, @tree) {
     is_needless[at] = true
   }
 
   var victims = List<Victim<Id>>(), choices = List<Id>()
   for at, victim in @victims {
-    grant = ledger.grants.key_at(victim.grant)
+    grant = view.ledger.grants.key_at(victim.grant)
     if at < chosen_count or not is_needless[at] { choices.push(grant) }
     if is_needless[at] { continue }
-    request = waiting.key_at(victim.request)
+    request = view.waiting.key_at(victim.request)
     victims.push(Victim { grant, request, group: victim.group, resource: victim.resource })
   }
 
   Plan {
     victims,
     choices,
-    blocked: @blocked.map(at => waiting.key_at(at)),
+    blocked: @blocked.map(at => view.waiting.key_at(at)),
     placed: @placed,
     is_short: List.filled_by(@tree.resource_count, r => @is_short_for_claims(r)),
     cutbacks: @cutbacks,
@@ -208,14 +202,8 @@ fn Planner.finish<Id: Key + Copy + Owned>(
   }
 }
 
-spec fn Planner.is_planning<Id: Key + Copy + Owned>(
-  self,
-  ledger: Ledger<Id>,
-  waiting: Map<Id, Work>,
-) -> Bool {
-  @held == ledger.held
-    and @requests == waiting.values()
-    and every work in @requests { work.is_in(@tree) }
+spec fn Planner.is_planning<Id: Key + Copy + Owned>(self, view: View<Id>) -> Bool {
+  identical(@tree, view.tree) and @held == view.ledger.held and @requests == view.waiting.values()
 }
 
 spec fn Planner.takes_only_for_claims(self) -> Bool {

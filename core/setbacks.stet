@@ -5,11 +5,11 @@
 // *setback*, and its later notices are *firm*. A firm notice that the plan has no need for just now
 // stands anyway, as an *extra* victim.
 import ./amounts
-import ./ledger { Ledger, goes_under_minimum, may_take }
-import ./minimums { is_claim }
-import ./reclaim { Brief, Plan, Victim }
+import ./ledger { goes_under_minimum, may_take }
+import ./reclaim { Brief, Plan, Victim, are_for_claims }
 import ./tree { Tree }
 import ./usage { Usage, Work }
+import ./view { View }
 
 // `round` is that of the claim's first setback, and `losses` counts its firm notices that have been
 // canceled since.
@@ -44,25 +44,25 @@ pub fn Setbacks.victims(
   self,
   plan: Plan<Id>,
   brief: Brief<Id>,
-  tree: Tree,
-  ledger: Ledger<Id>,
-  waiting: Map<Id, Work>,
+  view: View<Id>,
 ) -> List<Victim<Id>> {
-  proved require every victim in plan.victims { victim.is_for_a_claim(waiting, ledger.held, tree) }
-  claim every victim in result { victim.is_for_a_claim(waiting, ledger.held, tree) }
+  proved require are_for_claims(plan.victims, view)
+  claim are_for_claims(result, view)
 
-  running = @running(plan, brief, tree, ledger, waiting)
+  running = @running(plan, brief, view)
   if running.is_empty() { return plan.victims }
   is_planned = Set.of(plan.victims.map(victim => victim.grant))
   if running.all(victim => is_planned.has(victim.grant)) { return plan.victims }
 
-  var kept = copy ledger.held, victims = copy plan.victims, insistent = Set<Id>()
-  for victim in victims { usage.subtract(edit kept, ledger.grants[victim.grant].work) }
+  var kept = copy view.ledger.held, victims = copy plan.victims, insistent = Set<Id>()
+  for victim in victims { usage.subtract(edit kept, view.work_of(victim.grant)) }
   for victim in running {
     if is_planned.has(victim.grant) { continue }
-    grant = ledger.grants[victim.grant]
-    if may_take(grant.work, victim.group, victim.resource, kept, tree)
-        and not is_in_the_way(grant.work, victim.group, plan.is_short, ledger.held, kept, tree) {
+    grant = view.ledger.grants[victim.grant]
+    if may_take(grant.work, victim.group, victim.resource, kept, view.tree)
+        and not is_in_the_way(
+          grant.work, victim.group, plan.is_short, view.ledger.held, kept, view.tree,
+        ) {
       usage.subtract(edit kept, grant.work)
       victims.push(victim)
     } else if @claims[victim.request].losses >= losses_before_insisting
@@ -75,7 +75,7 @@ pub fn Setbacks.victims(
   // each in turn. So one that's going back and forth keeps to its firm notices until they're due.
   if insistent.is_empty() { return victims }
   first = running.filter(victim => insistent.has(victim.request))
-  with_first(first, victims, tree, ledger) else victims
+  with_first(first, victims, view) else victims
 }
 
 // Puts these victims first, and leaves out the others that minimums then forbid. Returns none if
@@ -83,8 +83,7 @@ pub fn Setbacks.victims(
 fn with_first<Id: Key + Copy + Owned>(
   first: [Victim<Id>],
   victims: [Victim<Id>],
-  tree: Tree,
-  ledger: Ledger<Id>,
+  view: View<Id>,
 ) -> List<Victim<Id>>? {
   claim if result is some(found) {
     every victim in found { first.has(victim) or victims.has(victim) }
@@ -92,10 +91,10 @@ fn with_first<Id: Key + Copy + Owned>(
 
   is_first = Set.of(first.map(victim => victim.grant))
   claims = Set.of(first.map(victim => victim.request))
-  var kept = copy ledger.held, allowed = List<Victim<Id>>()
+  var kept = copy view.ledger.held, allowed = List<Victim<Id>>()
   for victim in first + victims.filter(victim => not is_first.has(victim.grant)) {
-    work = ledger.grants[victim.grant].work
-    if may_take(work, victim.group, victim.resource, kept, tree) {
+    work = view.work_of(victim.grant)
+    if may_take(work, victim.group, victim.resource, kept, view.tree) {
       usage.subtract(edit kept, work)
       allowed.push(victim)
     } else if is_first.has(victim.grant) or not (victim.is_extra or claims.has(victim.request)) {
@@ -107,27 +106,21 @@ fn with_first<Id: Key + Copy + Owned>(
 }
 
 // The firm notices that are running, for claims that the plan has room for.
-fn Setbacks.running(
-  self,
-  plan: Plan<Id>,
-  brief: Brief<Id>,
-  tree: Tree,
-  ledger: Ledger<Id>,
-  waiting: Map<Id, Work>,
-) -> List<Victim<Id>> {
-  claim every victim in result { victim.is_for_a_claim(waiting, ledger.held, tree) }
+fn Setbacks.running(self, plan: Plan<Id>, brief: Brief<Id>, view: View<Id>) -> List<Victim<Id>> {
+  claim are_for_claims(result, view)
 
   if @firm.is_empty() { return [] }
   is_running = Set.of(brief.earlier)
-  var is_placed = List.filled(waiting.size, false)
+  var is_placed = List.filled(view.waiting.size, false)
   for at in plan.placed { is_placed[at] = true }
   @firm.filter(victim => {
     is_running.has(victim.grant)
       and @claims.has(victim.request)
-      and victim.has_its_claim(waiting, ledger.held, tree)
-      and waiting.position(victim.request) is some(at)
+      and victim.has_its_claim(view)
+      and view.waiting.position(victim.request) is some(at)
       and is_placed[at]
-      and (victim.resource is none or not brief.repeaters.has(waiting.value_at(at).lineage.last()))
+      and (victim.resource is none
+        or not brief.repeaters.has(view.waiting.value_at(at).lineage.last()))
   })
 }
 
@@ -153,42 +146,36 @@ pub fn Setbacks.end_round(
   victims: [Victim<Id>],
   spared: [Id],
   submitted: Size,
-  tree: Tree,
-  ledger: Ledger<Id>,
-  waiting: Map<Id, Work>,
+  view: View<Id>,
 ) {
   @claims.retain((request, _) => {
-    waiting.get(request) is some(work) and is_claim(work, ledger.held, tree)
+    view.waiting.get(request) is some(work) and view.is_claim(work)
   })
 
-  @firm = if @claims.is_empty() { [] } else { @firm_among(victims, ledger, waiting) }
-  if not spared.is_empty() { @add_setbacks(spared, tree, ledger, waiting) }
+  @firm = if @claims.is_empty() { [] } else { @firm_among(victims, view) }
+  if not spared.is_empty() { @add_setbacks(spared, view) }
   @round += 1
   @seen = submitted
 }
 
 // A notice that serves several claims in turn is firm for the oldest, so that newer ones can't keep
 // taking it away with them.
-fn Setbacks.firm_among(
-  edit self,
-  victims: [Victim<Id>],
-  ledger: Ledger<Id>,
-  waiting: Map<Id, Work>,
-) -> List<Victim<Id>> {
+fn Setbacks.firm_among(edit self, victims: [Victim<Id>], view: View<Id>) -> List<Victim<Id>> {
   var earlier = Map<Id, Victim<Id>>()
   for victim in @firm {
     edit setback = @claims.get(victim.request) else continue
-    grant = ledger.grants.get(victim.grant) else continue
+    grant = view.ledger.grants.get(victim.grant) else continue
     if grant.notice is none { setback.losses += 1 } else { earlier.put(victim.grant, victim) }
   }
 
   victims.filter_map(victim => {
     was = earlier.get(victim.grant)
     is_later = @claims.get(victim.request) is some(setback)
-      and ledger.grants[victim.grant].notice is some(given)
+      and view.ledger.grants[victim.grant].notice is some(given)
       and given.round > setback.round
     if not is_later { return was }
-    if was is some(other) and waiting[other.request].serial < waiting[victim.request].serial {
+    if was is some(other)
+        and view.waiting[other.request].serial < view.waiting[victim.request].serial {
       return other
     }
 
@@ -198,18 +185,12 @@ fn Setbacks.firm_among(
 
 // A plan may swap its claims' victims around, so it's a setback for each claim that could have used
 // the room.
-fn Setbacks.add_setbacks(
-  edit self,
-  spared: [Id],
-  tree: Tree,
-  ledger: Ledger<Id>,
-  waiting: Map<Id, Work>,
-) {
-  var room = amounts.zeros(tree.resource_count)
-  for grant in spared { amounts.add(edit room, ledger.grants[grant].work.demand) }
-  for request, work in waiting {
+fn Setbacks.add_setbacks(edit self, spared: [Id], view: View<Id>) {
+  var room = amounts.zeros(view.tree.resource_count)
+  for grant in spared { amounts.add(edit room, view.work_of(grant).demand) }
+  for request, work in view.waiting {
     could_use_it = any r, amount in work.demand { amount > 0 and room[r] > 0 }
-    if could_use_it and work.serial < @exposed and is_claim(work, ledger.held, tree) {
+    if could_use_it and work.serial < @exposed and view.is_claim(work) {
       _ = @claims.get_or_insert(request, Setback { round: @round })
     }
   }

@@ -10,31 +10,24 @@
 // needs a *stand-in*: a claim from inside the same group that is granted while it's still a claim.
 import ./amounts
 import ./claims { is_claim_below }
-import ./ledger { Ledger }
 import ./cutbacks { Cutback, Cutbacks }
-import ./minimums { fits_under, groups_claimed_in, is_claim }
+import ./minimums { fits_under, groups_claimed_in }
 import ./queue { Queue }
-import ./reclaim { Brief, Plan, Victim }
+import ./reclaim { Brief, Plan, Victim, are_for_claims }
 import ./tree { Tree, root }
 import ./usage { Usage, Work }
+import ./view { View }
 
 // Returns a plan whose transfers would all reach their claims, if its victims went together.
-pub fn plan<Id: Key + Copy + Owned>(
-  tree: Tree,
-  ledger: Ledger<Id>,
-  waiting: Map<Id, Work>,
-  brief: Brief<Id>,
-) -> Plan<Id> {
-  proved require every _, work in waiting { work.is_in(tree) }
-  proved require every _, grant in ledger.grants { grant.work.is_in(tree) }
-  claim every victim in result.victims { victim.is_for_a_claim(waiting, ledger.held, tree) }
+pub fn plan<Id: Key + Copy + Owned>(view: View<Id>, brief: Brief<Id>) -> Plan<Id> {
+  claim are_for_claims(result.victims, view)
 
   var cutbacks = Cutbacks {}, passes: Size = 0
   loop {
     passes += 1
-    proposed = reclaim.plan(tree, ledger, waiting, brief, cutbacks)
+    proposed = reclaim.plan(view, brief, cutbacks)
     victims = proposed.victims
-    missed = rehearse(tree, ledger, waiting, victims, brief.may_keep_out).missed
+    missed = rehearse(view, victims, brief.may_keep_out).missed
       else return Plan { ..proposed, passes }
     first = first_taken_for(missed, victims)
 
@@ -59,15 +52,11 @@ pub fn plan<Id: Key + Copy + Owned>(
 
 // Whether each transfer would reach its claim, if these victims went together.
 pub fn all_reach<Id: Key + Copy + Owned>(
-  tree: Tree,
-  ledger: Ledger<Id>,
-  waiting: Map<Id, Work>,
+  view: View<Id>,
   victims: [Victim<Id>],
   may_keep_out: Bool,
 ) -> Bool {
-  proved require every _, work in waiting { work.is_in(tree) }
-
-  rehearse(tree, ledger, waiting, victims, may_keep_out).missed is none
+  rehearse(view, victims, may_keep_out).missed is none
 }
 
 // What becomes of a plan's victims at a deadline.
@@ -104,26 +93,23 @@ pub fn Settlement.is_honored(self, left: Map<Id, Work>) -> Bool {
 // Settles the victims that the plan needs, and then the extra ones whose claims that leaves
 // waiting.
 pub fn settle<Id: Key + Copy + Owned>(
-  tree: Tree,
-  ledger: Ledger<Id>,
-  waiting: Map<Id, Work>,
+  view: View<Id>,
   victims: [Victim<Id>],
   due: Set<Id>,
   may_keep_out: Bool,
 ) -> Settlement<Id> {
-  proved require every _, work in waiting { work.is_in(tree) }
   claim every victim in result.to_revoke { victims.has(victim) }
-  claim are_claims(result.stand_ins, waiting, ledger.held, tree)
+  claim are_claims(result.stand_ins, view.waiting, view.ledger.held, view.tree)
 
   if not victims.any(victim => victim.is_extra) {
-    return settle_all(tree, ledger, waiting, victims, due, may_keep_out)
+    return settle_all(view, victims, due, may_keep_out)
   }
 
   needed = victims.filter(victim => not victim.is_extra)
-  plain = settle_all(tree, ledger, waiting, needed, due, may_keep_out)
-  is_served = grant_after(tree, ledger, waiting, plain.to_revoke, false).is_served
-  wanted = victims.filter(victim => not victim.is_extra or not is_served[place_of(victim, waiting)])
-  fuller = settle_all(tree, ledger, waiting, wanted, due, may_keep_out)
+  plain = settle_all(view, needed, due, may_keep_out)
+  is_served = grant_after(view, plain.to_revoke, false).is_served
+  wanted = victims.filter(victim => not victim.is_extra or not is_served[place_of(victim, view)])
+  fuller = settle_all(view, wanted, due, may_keep_out)
 
   // An extra victim never holds up one that's needed.
   is_revoked = Set.of(plain.to_revoke.map(victim => victim.grant))
@@ -135,37 +121,30 @@ pub fn settle<Id: Key + Copy + Owned>(
     }
   }
 
-  to_revoke = without_surplus(tree, ledger, waiting, fuller.to_revoke)
-  rehearsal = rehearse(tree, ledger, waiting, to_revoke, may_keep_out)
+  to_revoke = without_surplus(view, fuller.to_revoke)
+  rehearsal = rehearse(view, to_revoke, may_keep_out)
   if rehearsal.missed is not none { return fuller }
   Settlement { ..fuller, to_revoke, stand_ins: rehearsal.stand_ins }
 }
 
 // Leaves out the victims whose claims would start now, and would have room without them.
 fn without_surplus<Id: Key + Copy + Owned>(
-  tree: Tree,
-  ledger: Ledger<Id>,
-  waiting: Map<Id, Work>,
+  view: View<Id>,
   victims: [Victim<Id>],
 ) -> List<Victim<Id>> {
-  proved require every _, work in waiting { work.is_in(tree) }
   claim every victim in result { victims.has(victim) }
 
-  is_served = grant_after(tree, ledger, waiting, victims, false).is_served
-  var room = usage.free(ledger.held, tree), needed = List<Victim<Id>>()
-  for victim in victims {
-    amounts.add(edit room, ledger.grants[victim.grant].work.demand)
-  }
+  is_served = grant_after(view, victims, false).is_served
+  var room = usage.free(view.ledger.held, view.tree), needed = List<Victim<Id>>()
+  for victim in victims { amounts.add(edit room, view.work_of(victim.grant).demand) }
 
-  for at, work in waiting.values() {
-    if is_served[at] and is_claim(work, ledger.held, tree) {
-      amounts.add(edit room, work.demand, -1)
-    }
+  for at, work in view.waiting.values() {
+    if is_served[at] and view.is_claim(work) { amounts.add(edit room, work.demand, -1) }
   }
 
   for victim in reverse victims {
-    demand = ledger.grants[victim.grant].work.demand
-    if is_served[place_of(victim, waiting)] and amounts.take_from(edit room, demand) { continue }
+    demand = view.work_of(victim.grant).demand
+    if is_served[place_of(victim, view)] and amounts.take_from(edit room, demand) { continue }
     needed.push(victim)
   }
 
@@ -173,16 +152,13 @@ fn without_surplus<Id: Key + Copy + Owned>(
 }
 
 fn settle_all<Id: Key + Copy + Owned>(
-  tree: Tree,
-  ledger: Ledger<Id>,
-  waiting: Map<Id, Work>,
+  view: View<Id>,
   victims: [Victim<Id>],
   due: Set<Id>,
   may_keep_out: Bool,
 ) -> Settlement<Id> {
-  proved require every _, work in waiting { work.is_in(tree) }
   claim every victim in result.to_revoke { victims.has(victim) }
-  claim are_claims(result.stand_ins, waiting, ledger.held, tree)
+  claim are_claims(result.stand_ins, view.waiting, view.ledger.held, view.tree)
 
   var cutback = Cutback { end: victims.size }
   loop {
@@ -193,7 +169,7 @@ fn settle_all<Id: Key + Copy + Owned>(
     is_restarted = Set.of(to_restart)
     to_revoke =
       victims.filter(victim => due.has(victim.grant) and not is_restarted.has(victim.grant))
-    rehearsal = rehearse(tree, ledger, waiting, to_revoke, may_keep_out)
+    rehearsal = rehearse(view, to_revoke, may_keep_out)
     missed = rehearsal.missed
       else return Settlement { to_revoke, to_restart, stand_ins: rehearsal.stand_ins }
 
@@ -206,19 +182,16 @@ fn settle_all<Id: Key + Copy + Owned>(
 data Rehearsal<Id: Key + Copy + Owned> { missed: Id? = none, stand_ins: Map<Size, Id> = Map() }
 
 fn rehearse<Id: Key + Copy + Owned>(
-  tree: Tree,
-  ledger: Ledger<Id>,
-  waiting: Map<Id, Work>,
+  view: View<Id>,
   victims: [Victim<Id>],
   may_keep_out: Bool,
 ) -> Rehearsal<Id> {
-  proved require every _, work in waiting { work.is_in(tree) }
-  claim are_claims(result.stand_ins, waiting, ledger.held, tree)
+  claim are_claims(result.stand_ins, view.waiting, view.ledger.held, view.tree)
 
   if not victims.any(victim => victim.is_transfer()) { return Rehearsal {} }
-  grants = grant_after(tree, ledger, waiting, victims, may_keep_out)
+  grants = grant_after(view, victims, may_keep_out)
   for victim in victims {
-    is_served = grants.is_served[place_of(victim, waiting)]
+    is_served = grants.is_served[place_of(victim, view)]
       and (not may_keep_out or grants.stand_ins.has(victim.group))
     if victim.is_transfer() and not is_served { return Rehearsal { missed: victim.request } }
   }
@@ -232,31 +205,28 @@ data Grants<Id: Key + Copy + Owned> { is_served: List<Bool>, stand_ins: Map<Size
 // Sees what would happen if these victims were revoked, and all that's eligible were then granted
 // with no room reserved.
 fn grant_after<Id: Key + Copy + Owned>(
-  tree: Tree,
-  ledger: Ledger<Id>,
-  waiting: Map<Id, Work>,
+  view: View<Id>,
   victims: [Victim<Id>],
   may_keep_out: Bool,
 ) -> Grants<Id> {
-  proved require every _, work in waiting { work.is_in(tree) }
-  claim are_claims(result.stand_ins, waiting, ledger.held, tree)
+  claim are_claims(result.stand_ins, view.waiting, view.ledger.held, view.tree)
 
-  var held = copy ledger.held
-  for victim in victims { usage.subtract(edit held, ledger.grants[victim.grant].work) }
+  var held = copy view.ledger.held
+  for victim in victims { usage.subtract(edit held, view.work_of(victim.grant)) }
 
-  requests = waiting.values()
-  var queue = Queue.new(tree, requests, held), stand_ins = Map<Size, Id>()
+  requests = view.waiting.values()
+  var queue = Queue.new(view.tree, requests, held), stand_ins = Map<Size, Id>()
   while queue.next(held) is some(turn) {
-    invariant are_claims(stand_ins, waiting, ledger.held, tree)
+    invariant are_claims(stand_ins, view.waiting, view.ledger.held, view.tree)
 
-    if fits_under(requests[turn.at].demand, root, held, tree) {
+    if fits_under(requests[turn.at].demand, root, held, view.tree) {
       usage.add(edit held, requests[turn.at])
       queue.serve(turn, held)
       if not may_keep_out or turn.guarantor == root { continue }
-      for group in groups_claimed_in(requests[turn.at], ledger.held, tree) {
-        invariant are_claims(stand_ins, waiting, ledger.held, tree)
+      for group in groups_claimed_in(requests[turn.at], view.ledger.held, view.tree) {
+        invariant are_claims(stand_ins, view.waiting, view.ledger.held, view.tree)
 
-        stand_ins.put(group, waiting.key_at(turn.at))
+        stand_ins.put(group, view.waiting.key_at(turn.at))
       }
     }
   }
@@ -264,8 +234,8 @@ fn grant_after<Id: Key + Copy + Owned>(
   Grants { is_served: queue.backlog.is_served, stand_ins }
 }
 
-fn place_of<Id: Key + Copy + Owned>(victim: Victim<Id>, waiting: Map<Id, Work>) -> Int {
-  waiting.position(victim.request) else panic("each victim is for a claim that's waiting")
+fn place_of<Id: Key + Copy + Owned>(victim: Victim<Id>, view: View<Id>) -> Int {
+  view.waiting.position(victim.request) else panic("each victim is for a claim that's waiting")
 }
 
 fn first_taken_for<Id: Key + Copy + Owned>(request: Id, victims: [Victim<Id>]) -> Int {
