@@ -7,20 +7,20 @@ part rules, steps, proofs/steps
 import ./core/amounts
 import ./core/backlog { Backlog }
 import ./core/claims
-import ./core/history { History }
 import ./core/ledger { Grant, Ledger, GivenNotice }
 import ./core/minimums
 import ./core/order
+import ./core/preemption/history { History }
+import ./core/preemption/planner { Victim }
+import ./core/preemption/revision
+import ./core/preemption/setbacks { Setbacks }
+import ./core/preemption/transfers
+import ./core/preemption/view { View }
 import ./core/queue { Queue }
-import ./core/reclaim { Victim }
 import ./core/reservations { Reservations, Wait }
-import ./core/revision
-import ./core/setbacks { Setbacks }
 import ./core/share
-import ./core/transfers
 import ./core/tree { Overpromised, Tree, root }
 import ./core/usage { Work }
-import ./core/view { View }
 
 // A quantity of one resource, in a unit that you choose. It can't be negative.
 pub type Amount = amounts.Amount
@@ -116,7 +116,7 @@ pub type Scheduler<Tenant: Key + Copy + Owned, Resource: Key + Copy + Owned, Req
   // The grants that were to be taken after the last `schedule`, in the order they were chosen.
   victims: List<Request> = [],
   // The plan that they come from.
-  last_plan: reclaim.Plan<Request> = reclaim.Plan {},
+  last_plan: planner.Plan<Request> = planner.Plan {},
   // Whether the tenants and their work are just as they were when it was made.
   is_unchanged: Bool = false,
   // The victims that aren't under notice, because they're waiting for a longer one to run out.

@@ -438,13 +438,13 @@ fn Scheduler.plan(
   now: Moment,
   is_due: Bool,
   to_restart: [Request] = [],
-) -> (reclaim.Plan<Request>, List<Victim<Request>>) {
+) -> (planner.Plan<Request>, List<Victim<Request>>) {
   claim every victim in result.1 { victim.is_for_a_claim(@waiting, @ledger.held, @tree) }
 
   is_between_notices = Set.of(to_restart + @withheld.keys())
   earlier =
     @victims.filter(request => @deadline_of(request) is not none or is_between_notices.has(request))
-  brief = reclaim.Brief {
+  brief = planner.Brief {
     earlier,
     now,
     is_due,

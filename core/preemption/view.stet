@@ -1,8 +1,8 @@
 // What planning reads: the tenants, their grants and their waiting requests.
-import ./ledger { Ledger }
-import ./minimums
-import ./tree { Tree }
-import ./usage { Work }
+import ../ledger { Ledger }
+import ../minimums
+import ../tree { Tree }
+import ../usage { Work }
 
 pub type View<Id: Key + Copy + Owned> {
   pub readonly tree: read Tree,

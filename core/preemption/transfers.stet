@@ -8,24 +8,24 @@
 // Rarely, the claims that go first use up the minimum that a claim rested on, and it's then granted
 // as ordinary work. A reservation could keep that out. So if there may be one, the transfer also
 // needs a *stand-in*: a claim from inside the same group that is granted while it's still a claim.
-import ./amounts
-import ./claims { is_claim_below }
+import ../amounts
+import ../claims { is_claim_below }
+import ../minimums { fits_under, groups_claimed_in }
+import ../queue { Queue }
+import ../tree { Tree, root }
+import ../usage { Usage, Work }
 import ./cutbacks { Cutback, Cutbacks }
-import ./minimums { fits_under, groups_claimed_in }
-import ./queue { Queue }
-import ./reclaim { Brief, Plan, Victim, are_for_claims }
-import ./tree { Tree, root }
-import ./usage { Usage, Work }
+import ./planner { Brief, Plan, Victim, are_for_claims }
 import ./view { View }
 
 // Returns a plan whose transfers would all reach their claims, if its victims went together.
-pub fn plan<Id: Key + Copy + Owned>(view: View<Id>, brief: Brief<Id>) -> Plan<Id> {
+pub fn workable_plan<Id: Key + Copy + Owned>(view: View<Id>, brief: Brief<Id>) -> Plan<Id> {
   claim are_for_claims(result.victims, view)
 
   var cutbacks = Cutbacks {}, passes: Size = 0
   loop {
     passes += 1
-    proposed = reclaim.plan(view, brief, cutbacks)
+    proposed = planner.propose(view, brief, cutbacks)
     victims = proposed.victims
     missed = rehearse(view, victims, brief.may_keep_out).missed
       else return Plan { ..proposed, passes }

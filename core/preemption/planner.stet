@@ -5,18 +5,18 @@
 // deadlines stand.
 part one_transfer
 
-import ./amounts { Amount, amount_of }
-import ./claims { is_claim_below }
-import ./givers { Givers }
-import ./ledger { Ledger, may_take }
+import ../amounts { Amount, amount_of }
+import ../claims { is_claim_below }
+import ../ledger { Ledger, may_take }
+import ../minimums { fits_under, groups_claimed_in }
+import ../queue { Queue, Turn }
+import ../share
+import ../tree { Tree, root }
+import ../usage { Usage, Work }
 import ./cutbacks { Cutbacks }
-import ./minimums { fits_under, groups_claimed_in }
+import ./givers { Givers }
 import ./needless { Stop }
-import ./queue { Queue, Turn }
-import ./share
 import ./transfers
-import ./tree { Tree, root }
-import ./usage { Usage, Work }
 import ./view { View }
 
 pub data Plan<Id: Key + Copy + Owned> {
@@ -108,7 +108,7 @@ pub fn cost_of_pass<Id: Key + Copy + Owned>(view: View<Id>) -> Int {
   view.tree.nodes.size + view.ledger.grants.size + view.waiting.size
 }
 
-pub fn plan<Id: Key + Copy + Owned>(
+pub fn propose<Id: Key + Copy + Owned>(
   view: View<Id>,
   brief: Brief<Id>,
   cutbacks: Cutbacks,

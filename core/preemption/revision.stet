@@ -4,7 +4,7 @@
 // it were just made afresh, it could cancel the very notices that it had called for, and call for
 // them again in the next call. Such a plan gives way only if it no longer works, or to one that
 // makes room for more claims.
-import ./reclaim { Brief, Plan, are_for_claims }
+import ./planner { Brief, Plan, are_for_claims }
 import ./transfers
 import ./view { View }
 
@@ -55,7 +55,7 @@ pub fn revise<Id: Key + Copy + Owned>(
     standing = again
   }
 
-  fresh = transfers.plan(view, brief)
+  fresh = transfers.workable_plan(view, brief)
   if standing is some(again)
       and (again.cutbacks.are_any() or fresh.cutbacks.are_any())
       and again.placed.size >= fresh.placed.size {
@@ -64,11 +64,11 @@ pub fn revise<Id: Key + Copy + Owned>(
 
   // The notices that it would cancel may be what led it astray. So it's made again without them, if
   // `search_limit` would pay for that.
-  cost = fresh.passes * reclaim.cost_of_pass(view)
+  cost = fresh.passes * planner.cost_of_pass(view)
   if not fresh.cutbacks.are_any() or cost > brief.search_limit { return fresh }
   kept = fresh.victims.map(victim => victim.grant)
   if Set.of(kept).has_all(Set.of(brief.earlier)) { return fresh }
-  second = transfers.plan(view, Brief { ..brief, earlier: kept })
+  second = transfers.workable_plan(view, Brief { ..brief, earlier: kept })
   if second.placed.size > fresh.placed.size { second } else { fresh }
 }
 
@@ -77,7 +77,7 @@ pub fn revise<Id: Key + Copy + Owned>(
 fn follow<Id: Key + Copy + Owned>(view: View<Id>, brief: Brief<Id>, last: Plan<Id>) -> Plan<Id>? {
   claim if result is some(again) { are_for_claims(again.victims, view) }
 
-  again = reclaim.plan(view, Brief { ..brief, earlier: last.choices }, last.cutbacks)
+  again = planner.propose(view, Brief { ..brief, earlier: last.choices }, last.cutbacks)
   if transfers.all_reach(view, again.victims, brief.may_keep_out) { again } else { none }
 }
 

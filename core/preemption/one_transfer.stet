@@ -2,7 +2,7 @@
 // it were the only one. This looks for such a claim, so that claims on siblings can't hold each
 // other up for good.
 
-part of reclaim
+part of planner
 
 // Grants with the same tenant and demand would all have the same effect.
 type Kind = (Size, List<Amount>)

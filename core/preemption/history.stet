@@ -4,10 +4,10 @@
 // taken for one resource can leave its holder with a claim to another, and so round in a circle.
 // There are only so many ways for things to stand, so it's enough to refuse the same step twice.
 // A grant that's released under notice counts as taken, just like one that's revoked.
-import ./amounts { Amount }
-import ./ledger { Grant }
-import ./reclaim { Victim }
-import ./usage { Usage, Work }
+import ../amounts { Amount }
+import ../ledger { Grant }
+import ../usage { Usage, Work }
+import ./planner { Victim }
 
 data Holding { tenant: Size, amounts: List<Amount> }
 

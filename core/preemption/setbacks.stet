@@ -4,11 +4,11 @@
 // room again. So once a grant has been spared while a claim goes on waiting, the claim has had a
 // *setback*, and its later notices are *firm*. A firm notice that the plan has no need for just now
 // stands anyway, as an *extra* victim.
-import ./amounts
-import ./ledger { goes_under_minimum, may_take }
-import ./reclaim { Brief, Plan, Victim, are_for_claims }
-import ./tree { Tree }
-import ./usage { Usage, Work }
+import ../amounts
+import ../ledger { goes_under_minimum, may_take }
+import ../tree { Tree }
+import ../usage { Usage, Work }
+import ./planner { Brief, Plan, Victim, are_for_claims }
 import ./view { View }
 
 // `round` is that of the claim's first setback, and `losses` counts its firm notices that have been

@@ -3,10 +3,10 @@
 // Victims are chosen a claim at a time, so a large one for a later claim may free enough for an
 // earlier claim too. A notice that's running is still worth keeping if a claim starts sooner for
 // it.
-import ./amounts { Amount, amount_of, fits, is_larger, take_from }
-import ./queue { Queue }
-import ./tree { Tree, root }
-import ./usage { Usage, Work }
+import ../amounts { Amount, amount_of, fits, is_larger, take_from }
+import ../queue { Queue }
+import ../tree { Tree }
+import ../usage { Usage, Work }
 
 // A victim, and when it would go. Of those that go together, the highest `harm` is spared first.
 pub data Stop { work: read Work, deadline: Moment, is_noticed: Bool, harm: Size }
