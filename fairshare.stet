@@ -11,10 +11,11 @@ import ./core/ledger { Grant, Ledger, GivenNotice }
 import ./core/minimums
 import ./core/order
 import ./core/preemption/history { History }
-import ./core/preemption/planner { Victim }
+import ./core/preemption/plan { Brief, Plan, Victim }
+import ./core/preemption/rehearsal { are_claims }
 import ./core/preemption/revision
 import ./core/preemption/setbacks { Setbacks }
-import ./core/preemption/transfers
+import ./core/preemption/settlement { Settlement, settle }
 import ./core/preemption/view { View }
 import ./core/queue { Queue }
 import ./core/reservations { Reservations, Wait }
@@ -116,7 +117,7 @@ pub type Scheduler<Tenant: Key + Copy + Owned, Resource: Key + Copy + Owned, Req
   // The grants that were to be taken after the last `schedule`, in the order they were chosen.
   victims: List<Request> = [],
   // The plan that they come from.
-  last_plan: planner.Plan<Request> = planner.Plan {},
+  last_plan: Plan<Request> = Plan {},
   // Whether the tenants and their work are just as they were when it was made.
   is_unchanged: Bool = false,
   // The victims that aren't under notice, because they're waiting for a longer one to run out.

@@ -6,7 +6,7 @@ fn Scheduler.settle_due_notices(
   edit self,
   now: Moment,
   edit events: List<Event<Request>>,
-) -> transfers.Settlement<Request> {
+) -> Settlement<Request> {
   spec before = old @ledger.grants
   proved require events.is_empty()
   claim only_due_are_gone(before, @ledger.grants, now) and no_new_notices(before, @ledger.grants)
@@ -22,18 +22,18 @@ fn Scheduler.settle_due_notices(
     victim.is_for_a_claim(@waiting, old @ledger.held, @tree)
   }
 
-  claim transfers.are_claims(result.stand_ins, @waiting, old @ledger.held, @tree)
+  claim are_claims(result.stand_ins, @waiting, old @ledger.held, @tree)
 
   due = @victims.filter(request => {
     @ledger.grants.get(request) is some(grant) and grant.is_due(now)
   })
 
-  if due.is_empty() { return transfers.Settlement {} }
+  if due.is_empty() { return Settlement {} }
 
   // Much may have changed since the notices were given, so only those still in the plan are
   // enforced.
   (_, victims) = @plan(now, is_due: true)
-  var settlement = transfers.settle(@view(), victims, Set.of(due), @may_keep_out(now))
+  var settlement = settle(@view(), victims, Set.of(due), @may_keep_out(now))
 
   // If the clock has gone back, what starts again would keep coming due before these.
   if not settlement.to_restart.is_empty() {
@@ -352,7 +352,7 @@ fn Scheduler.too_soon_for_notice(
   if to_restart.is_empty() and @withheld.is_empty() { return Set() }
   due = victims.map(victim => victim.grant).filter(grant => not @outlasts_new_notice(grant, now))
   if due.size == victims.size { return Set() }
-  later = transfers.settle(@view(), victims, Set.of(due), @may_keep_out(now))
+  later = settle(@view(), victims, Set.of(due), @may_keep_out(now))
   Set.of(later.to_restart).intersection(Set.of(to_restart).union(@withheld))
 }
 
@@ -438,13 +438,13 @@ fn Scheduler.plan(
   now: Moment,
   is_due: Bool,
   to_restart: [Request] = [],
-) -> (planner.Plan<Request>, List<Victim<Request>>) {
+) -> (Plan<Request>, List<Victim<Request>>) {
   claim every victim in result.1 { victim.is_for_a_claim(@waiting, @ledger.held, @tree) }
 
   is_between_notices = Set.of(to_restart + @withheld.keys())
   earlier =
     @victims.filter(request => @deadline_of(request) is not none or is_between_notices.has(request))
-  brief = planner.Brief {
+  brief = Brief {
     earlier,
     now,
     is_due,

@@ -213,11 +213,11 @@ proof fn served_claims_reach_upward<Tenant: Key + Copy + Owned, Resource: Key + 
 // Each group whose minimum doesn't shield a victim has had a claim from inside it granted.
 proof fn honored_means_served<Tenant: Key + Copy + Owned, Resource: Key + Copy + Owned, Request: Key + Copy + Owned>(
   start: Scheduler<Tenant, Resource, Request>,
-  settlement: transfers.Settlement<Request>,
+  settlement: Settlement<Request>,
   left: Map<Request, Work>,
 ) {
   require settlement.is_honored(left)
-  require transfers.are_claims(settlement.stand_ins, start.waiting, start.ledger.held, start.tree)
+  require are_claims(settlement.stand_ins, start.waiting, start.ledger.held, start.tree)
   require every victim in settlement.to_revoke {
     victim.is_for_a_claim(start.waiting, start.ledger.held, start.tree)
   }

@@ -7,7 +7,7 @@
 import ../amounts { Amount }
 import ../ledger { Grant }
 import ../usage { Usage, Work }
-import ./planner { Victim }
+import ./plan { Victim }
 
 data Holding { tenant: Size, amounts: List<Amount> }
 

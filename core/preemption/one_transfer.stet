@@ -31,7 +31,7 @@ fn Planner.with_one_transfer<Id: Key + Copy + Owned>(
     if trial.place_one_of(turns, attempt) is some(n) {
       taken = trial.victims[@victims.size..].map(victim => victim.grant)
       proposed = trial.finish(view, brief)
-      if transfers.all_reach(view, proposed.victims, brief.may_keep_out) {
+      if all_reach(view, proposed.victims, brief.may_keep_out) {
         return Plan { ..proposed, cutbacks: @cutbacks }
       }
 

@@ -1,14 +1,14 @@
-// Chooses which grants to take back, so that the claims that are waiting can be served.
+// Proposes a plan, in one pass over the claims in the order that they'd be granted.
 //
-// The plan is made again after each change, so a notice lasts only while it's needed and safe.
 // Grants that are under notice are tried first, in the order that they were chosen, so that their
-// deadlines stand.
+// deadlines stand. A plan has only the victims that its claims need just now. setbacks.stet adds
+// those whose notices are firm.
 part one_transfer
 
 import ../amounts { Amount, amount_of }
 import ../claims { is_claim_below }
 import ../ledger { Ledger, may_take }
-import ../minimums { fits_under, groups_claimed_in }
+import ../minimums { fits_under }
 import ../queue { Queue, Turn }
 import ../share
 import ../tree { Tree, root }
@@ -16,97 +16,9 @@ import ../usage { Usage, Work }
 import ./cutbacks { Cutbacks }
 import ./givers { Givers }
 import ./needless { Stop }
-import ./transfers
+import ./plan { Brief, Plan, Victim, are_for_claims, asks_for, cost_of_pass }
+import ./rehearsal { all_reach }
 import ./view { View }
-
-pub data Plan<Id: Key + Copy + Owned> {
-  victims: List<Victim<Id>> = [],
-  // The grants that were chosen, with those that turned out to be needless. If they're tried first
-  // and nothing has changed, the same plan is made again.
-  choices: List<Id> = [],
-  // The claims that no room could be made for.
-  blocked: List<Id> = [],
-  // The claims that there's room for, as positions in what was waiting.
-  placed: List<Size> = [],
-  // For each resource, whether they need more than is free.
-  is_short: List<Bool> = [],
-  // What it was made within.
-  cutbacks: Cutbacks = Cutbacks {},
-  may_keep_out: Bool = false,
-  // How many times it was made, with ever deeper cutbacks.
-  passes: Size = 1,
-}
-
-// How many grants had been chosen before the victim at this position.
-pub fn Plan.when_chosen(self, at: Int) -> Int {
-  @choices.find(@victims[at].grant) else panic("each victim was chosen")
-}
-
-// A grant that's to be taken for `request`, which is a claim from inside `group`.
-pub data Victim<Id: Key + Copy + Owned> {
-  grant: Id,
-  request: Id,
-  group: Size,
-  // The one resource that it's taken for, or none if it leaves minimums whole in all that it uses.
-  resource: Size?,
-  // Whether it's there only because its notice is firm, and the plan has no need for it.
-  is_extra: Bool = false,
-}
-
-// Whether it was chosen without regard to some group's minimum.
-pub fn Victim.is_transfer(self) -> Bool { @group != root }
-
-// Its group, whose minimum doesn't shield it, really has that claim waiting inside it, and the
-// claim asks for the resource that it's taken for.
-pub spec fn Victim.is_for_a_claim(self, waiting: Map<Id, Work>, held: Usage, tree: Tree) -> Bool {
-  waiting.get(@request) is some(work)
-    and is_claim_below(work, @group, held, tree)
-    and asks_for(work.demand, @resource)
-}
-
-pub spec fn are_for_claims<Id: Key + Copy + Owned>(victims: [Victim<Id>], view: View<Id>) -> Bool {
-  every victim in victims {
-    victim.is_for_a_claim(view.waiting, view.ledger.held, view.tree)
-  }
-}
-
-// Tests that for a victim from an earlier plan.
-pub fn Victim.has_its_claim(self, view: View<Id>) -> Bool {
-  claim if result { @is_for_a_claim(view.waiting, view.ledger.held, view.tree) }
-
-  work = view.waiting.get(@request) else return false
-  groups_claimed_in(work, view.ledger.held, view.tree).has(@group)
-    and if @resource is some(r) { work.demand[r] > 0 } else { true }
-}
-
-spec fn Victim.has_terms_of(self, other: Victim<Id>) -> Bool {
-  @request == other.request and @group == other.group and @resource == other.resource
-}
-
-spec fn asks_for(demand: [Amount], resource: Size?) -> Bool {
-  if resource is some(r) { amount_of(demand, r) > 0 } else { true }
-}
-
-// What a plan goes by, apart from the tenants and their work.
-pub data Brief<Id: Key + Copy + Owned> {
-  // The grants to try first.
-  earlier: List<Id>,
-  now: Moment,
-  // Whether any of them has had its full notice.
-  is_due: Bool,
-  notice: Duration,
-  search_limit: Size,
-  // The tenants that may not take a grant for one resource, since they'd be going round in a
-  // circle.
-  repeaters: Set<Size>,
-  // Whether a reservation stands or could begin.
-  may_keep_out: Bool,
-}
-
-// What it counts for against `search_limit` to make and rehearse a plan once more.
-pub fn cost_of_pass<Id: Key + Copy + Owned>(view: View<Id>) -> Int {
-  view.tree.nodes.size + view.ledger.grants.size + view.waiting.size
-}
 
 pub fn propose<Id: Key + Copy + Owned>(
   view: View<Id>,

@@ -4,7 +4,9 @@
 // it were just made afresh, it could cancel the very notices that it had called for, and call for
 // them again in the next call. Such a plan gives way only if it no longer works, or to one that
 // makes room for more claims.
-import ./planner { Brief, Plan, are_for_claims }
+import ./plan { Brief, Plan, are_for_claims, cost_of_pass }
+import ./planner
+import ./rehearsal { all_reach }
 import ./transfers
 import ./view { View }
 
@@ -64,7 +66,7 @@ pub fn revise<Id: Key + Copy + Owned>(
 
   // The notices that it would cancel may be what led it astray. So it's made again without them, if
   // `search_limit` would pay for that.
-  cost = fresh.passes * planner.cost_of_pass(view)
+  cost = fresh.passes * cost_of_pass(view)
   if not fresh.cutbacks.are_any() or cost > brief.search_limit { return fresh }
   kept = fresh.victims.map(victim => victim.grant)
   if Set.of(kept).has_all(Set.of(brief.earlier)) { return fresh }
@@ -78,7 +80,7 @@ fn follow<Id: Key + Copy + Owned>(view: View<Id>, brief: Brief<Id>, last: Plan<I
   claim if result is some(again) { are_for_claims(again.victims, view) }
 
   again = planner.propose(view, Brief { ..brief, earlier: last.choices }, last.cutbacks)
-  if transfers.all_reach(view, again.victims, brief.may_keep_out) { again } else { none }
+  if all_reach(view, again.victims, brief.may_keep_out) { again } else { none }
 }
 
 fn gives_no_notice<Id: Key + Copy + Owned>(plan: Plan<Id>, brief: Brief<Id>) -> Bool {

@@ -8,7 +8,7 @@ import ../amounts
 import ../ledger { goes_under_minimum, may_take }
 import ../tree { Tree }
 import ../usage { Usage, Work }
-import ./planner { Brief, Plan, Victim, are_for_claims }
+import ./plan { Brief, Plan, Victim, are_for_claims }
 import ./view { View }
 
 // `round` is that of the claim's first setback, and `losses` counts its firm notices that have been
