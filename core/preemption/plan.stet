@@ -26,6 +26,10 @@ pub data Plan<Id: Key + Copy + Owned> {
   passes: Size = 1,
 }
 
+pub fn Plan.serves_more_than(self, other: Plan<Id>) -> Bool { @placed.size > other.placed.size }
+
+pub fn Plan.is_cut_back(self) -> Bool { @cutbacks.are_any() }
+
 // How many grants had been chosen before the victim at this position.
 pub fn Plan.when_chosen(self, at: Int) -> Int {
   @choices.find(@victims[at].grant) else panic("each victim was chosen")

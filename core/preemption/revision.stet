@@ -18,14 +18,15 @@ pub fn confirm<Id: Key + Copy + Owned>(
 ) -> Plan<Id> {
   claim are_for_claims(result.victims, view)
 
-  // Grants that are overdue together may make each other needless, and a search that ran out of
-  // `search_limit` may do better now that its choices come first.
-  may_do_better = not last.cutbacks.are_any() and not last.blocked.is_empty()
-  if (brief.is_due or may_do_better) and follow(view, brief, last) is some(again) {
-    if again.placed.size > last.placed.size { return again }
-    if brief.is_due and again.placed.size == last.placed.size and gives_no_notice(again, brief) {
-      return again
-    }
+  // If a claim was blocked because `search_limit` ran out, the search may get further now that its
+  // choices come first.
+  may_have_run_out = not last.blocked.is_empty() and not last.is_cut_back()
+  if (brief.is_due or may_have_run_out) and follow(view, brief, last) is some(again) {
+    if again.serves_more_than(last) { return again }
+
+    // Grants that are overdue together may make each other needless.
+    is_as_good = not last.serves_more_than(again)
+    if brief.is_due and is_as_good and gives_no_notice(again, brief) { return again }
   }
 
   if not last.victims.all(victim => victim.has_its_claim(view)) {
@@ -43,35 +44,54 @@ pub fn revise<Id: Key + Copy + Owned>(
 ) -> Plan<Id> {
   claim are_for_claims(result.victims, view)
 
-  // Without its cutbacks, or the grants that it left out, the last plan might not come out the
-  // same.
-  var standing: Plan<Id>? = none
-  if not brief.earlier.is_empty()
-      and (last.cutbacks.are_any() or last.choices.size > last.victims.size)
-      and follow(view, brief, last) is some(again)
-      and gives_no_notice(again, brief) {
-    if again.choices == last.choices and (brief.is_due or not again.cutbacks.are_any()) {
-      return again
-    }
+  standing = standing_plan(view, brief, last)
+    else return with_second_look(view, brief, transfers.workable_plan(view, brief))
 
-    standing = again
-  }
+  // The same choices still work. Only lifting a cutback could serve more claims, and once a notice
+  // is due it's too late for that.
+  may_be_bettered = standing.is_cut_back() and not brief.is_due
+  if standing.choices == last.choices and not may_be_bettered { return standing }
 
+  // Where a cutback is involved, notices move only if that serves more claims.
   fresh = transfers.workable_plan(view, brief)
-  if standing is some(again)
-      and (again.cutbacks.are_any() or fresh.cutbacks.are_any())
-      and again.placed.size >= fresh.placed.size {
-    return again
-  }
+  has_cutback = standing.is_cut_back() or fresh.is_cut_back()
+  if has_cutback and not fresh.serves_more_than(standing) { return standing }
+  with_second_look(view, brief, fresh)
+}
 
-  // The notices that it would cancel may be what led it astray. So it's made again without them, if
-  // `search_limit` would pay for that.
-  cost = fresh.passes * cost_of_pass(view)
-  if not fresh.cutbacks.are_any() or cost > brief.search_limit { return fresh }
+// Returns the last plan, brought up to date, if it still works with the notices that are running.
+// That's only worth asking if a fresh plan might come out differently and cancel them.
+fn standing_plan<Id: Key + Copy + Owned>(
+  view: View<Id>,
+  brief: Brief<Id>,
+  last: Plan<Id>,
+) -> Plan<Id>? {
+  claim if result is some(again) { are_for_claims(again.victims, view) }
+
+  // A fresh plan knows nothing of its cutbacks, or of the needless grants that it left out.
+  is_hard_to_repeat = last.is_cut_back() or last.choices.size > last.victims.size
+  if brief.earlier.is_empty() or not is_hard_to_repeat { return none }
+  again = try follow(view, brief, last)
+  if gives_no_notice(again, brief) { again } else { none }
+}
+
+// If a fresh plan was cut back, the notices that it would cancel may be what led it astray. So it's
+// made again without them, if `search_limit` would pay for that.
+fn with_second_look<Id: Key + Copy + Owned>(
+  view: View<Id>,
+  brief: Brief<Id>,
+  take fresh: Plan<Id>,
+) -> Plan<Id> {
+  proved require are_for_claims(fresh.victims, view)
+  claim are_for_claims(result.victims, view)
+
+  is_affordable = fresh.passes * cost_of_pass(view) <= brief.search_limit
+  if not fresh.is_cut_back() or not is_affordable { return fresh }
   kept = fresh.victims.map(victim => victim.grant)
-  if Set.of(kept).has_all(Set.of(brief.earlier)) { return fresh }
+  cancels_no_notice = Set.of(kept).has_all(Set.of(brief.earlier))
+  if cancels_no_notice { return fresh }
   second = transfers.workable_plan(view, Brief { ..brief, earlier: kept })
-  if second.placed.size > fresh.placed.size { second } else { fresh }
+  if second.serves_more_than(fresh) { second } else { fresh }
 }
 
 // Plans with the last plan's cutbacks, and tries its choices first. Returns none if a transfer
