@@ -23,11 +23,14 @@ fn Planner.with_one_transfer<Id: Key + Copy + Owned>(
   proved require every turn in blocked_turns { @is_claim(turn) }
   claim if result is some(found) { are_for_claims(found.victims, view) }
 
-  turns = blocked_turns.filter(turn => @blocked.has(turn.at) and @is_within_minimum(turn, @planned))
-  var attempts = Deque<Attempt>(), seen = Set<Attempt>(), search_left = @search_left
+  turns = blocked_turns.filter(
+    turn => @blocked.has(turn.at) and @is_within_minimum(turn, @search.planned)
+  )
+  var attempts = Deque<Attempt>(), seen = Set<Attempt>(), limit_left = @search.limit_left
   attempts.push_back(Attempt { first: 0 })
   while attempts.pop_front() is some(attempt) {
-    var trial = Planner { ..self, search_left, cutbacks: Cutbacks {} }
+    var trial = Planner { ..self, cutbacks: Cutbacks {} }
+    trial.search.limit_left = limit_left
     if trial.place_one_of(turns, attempt) is some(n) {
       taken = trial.victims[@victims.size..].map(victim => victim.grant)
       proposed = trial.finish(view, brief)
@@ -47,7 +50,7 @@ fn Planner.with_one_transfer<Id: Key + Copy + Owned>(
       }
     }
 
-    search_left = try Size.of(trial.search_left - cost_of_pass(view))
+    limit_left = try Size.of(trial.search.limit_left - cost_of_pass(view))
   }
 
   none
@@ -58,19 +61,7 @@ fn Planner.place_one_of(edit self, turns: [Turn], attempt: Attempt) -> Size? {
   proved require every turn in turns { @is_claim(turn) }
   claim if (old self).takes_only_for_claims() { @takes_only_for_claims() }
 
-  // Those beyond a cap count as chosen already, so that the search passes over them.
-  for ((tenant, demand), cap) in attempt.caps {
-    var left = cap
-    for candidate, at in reverse @candidates {
-      grant = @grants[at]
-      if @is_chosen[candidate] or grant.lineage.last() != tenant or grant.demand != demand {
-        continue
-      }
-
-      if left == 0 { @is_chosen[candidate] = true } else { left -= 1 }
-    }
-  }
-
+  for ((tenant, demand), cap) in attempt.caps { @search.allow_at_most(cap, tenant, demand) }
   @blocked_below = List.filled(@tree.nodes.size, 0)
   for n, turn in turns {
     if n < attempt.first {
