@@ -7,14 +7,12 @@ part rules, steps, proofs/steps
 import ./core/amounts
 import ./core/backlog { Backlog }
 import ./core/claims
-import ./core/ledger { Grant, Ledger, GivenNotice }
+import ./core/ledger { GivenNotice, Grant, Ledger }
 import ./core/minimums
 import ./core/order
-import ./core/preemption/history { History }
-import ./core/preemption/plan { Brief, Plan, Victim }
+import ./core/preemption/memory { Decision, Memory }
+import ./core/preemption/plan { Brief, Victim }
 import ./core/preemption/rehearsal { are_claims }
-import ./core/preemption/revision
-import ./core/preemption/setbacks { Setbacks }
 import ./core/preemption/settlement { Settlement, settle }
 import ./core/preemption/view { View }
 import ./core/queue { Queue }
@@ -114,16 +112,7 @@ pub type Scheduler<Tenant: Key + Copy + Owned, Resource: Key + Copy + Owned, Req
   // The length of the next notice. Those that are running have their own.
   notice: Notice,
   search_limit: Size,
-  // The grants that were to be taken after the last `schedule`, in the order they were chosen.
-  victims: List<Request> = [],
-  // The plan that they come from.
-  last_plan: Plan<Request> = Plan {},
-  // Whether the tenants and their work are just as they were when it was made.
-  is_unchanged: Bool = false,
-  // The victims that aren't under notice, because they're waiting for a longer one to run out.
-  withheld: Set<Request> = Set(),
-  history: History<Request> = History.empty(),
-  setbacks: Setbacks<Request> = Setbacks.empty(),
+  memory: Memory<Request> = Memory.empty(),
 }
   claim every _, node in @tenants { node != root }
   claim @resources.size == @tree.resource_count and usage.covers(@ledger.held, @tree)
@@ -157,7 +146,7 @@ pub type Scheduler<Tenant: Key + Copy + Owned, Resource: Key + Copy + Owned, Req
   }
   // The last plan is never relied on after a change that could matter to it.
   claim every pub method except [schedule, set_notice] {
-    if @is_unchanged { identical(self, old self) }
+    if @memory.is_unchanged { identical(self, old self) }
   }
   // A refused call changes nothing.
   claim every pub method {
@@ -166,7 +155,9 @@ pub type Scheduler<Tenant: Key + Copy + Owned, Resource: Key + Copy + Owned, Req
   // Serial numbers are given out in order, so they say which work is older.
   claim every _, work in @waiting { work.serial < @submitted }
   // No deadline is forgotten.
-  claim every request, grant in @ledger.grants { grant.notice is none or @victims.has(request) }
+  claim every request, grant in @ledger.grants {
+    grant.notice is none or @memory.victims.has(request)
+  }
   // A name stands for one request at a time.
   claim every request, _ in @waiting { not @ledger.grants.has(request) }
   // A patience or a reservation never outlasts its request's time in the queue.
@@ -233,7 +224,7 @@ pub fn Scheduler.add_tenant(
 
   @tenants.put(tenant, node)
   @ledger.add_node()
-  @is_unchanged = false
+  @memory.note(:tenant_added)
 }
 
 // Affects the order of later grants. Nothing is preempted for it.
@@ -247,7 +238,7 @@ pub fn Scheduler.set_weight(edit self, tenant: Tenant, weight: Weight) fails Ref
   claim @has_same_terms_as(old self, apart_from: @tenants.get(tenant))
 
   @tree.set_weight(@node_of(tenant), weight)
-  @is_unchanged = false
+  @memory.note(:weight_set)
 }
 
 // Replaces a tenant's whole minimum. It has to cover its members' and fit beside its siblings'.
@@ -260,8 +251,7 @@ pub fn Scheduler.set_minimum(edit self, tenant: Tenant, minimum: [(Resource, Amo
     fail :minimums_cannot_be_met(@resources.key_at(resource))
   }
 
-  @history = History.empty()
-  @is_unchanged = false
+  @memory.note(:minimum_set)
 }
 
 // Changes the capacity of one resource. It has to cover the minimums, and all that's held.
@@ -278,8 +268,7 @@ pub fn Scheduler.set_capacity(edit self, resource: Resource, amount: Amount)
   var capacity = copy @tree.capacity()
   capacity[r] = amount
   @tree.set_minimum(root, capacity) catch _ { fail :minimums_cannot_be_met(resource) }
-  @history = History.empty()
-  @is_unchanged = false
+  @memory.note(:capacity_set)
 }
 
 // Sets the notice that's given from now on. Those that are running keep their deadlines.
@@ -329,7 +318,7 @@ pub fn Scheduler.submit(
   if reserve is some(asked) { @reservations.add(request, asked) }
   @waiting.put(request, work)
   @submitted += 1
-  @is_unchanged = false
+  @memory.note(:submitted)
 }
 
 // Drops a request that's waiting, and any reservation that it has. Returns false if it isn't
@@ -344,9 +333,7 @@ pub fn Scheduler.withdraw(edit self, request: Request) -> Bool {
 
   work = @waiting.swap_remove(request) else return false
   @reservations.remove(request)
-  @history.forget(work)
-  @setbacks.note_exit(request)
-  @is_unchanged = false
+  @memory.note(:withdrawn(request, work))
   true
 }
 
@@ -359,15 +346,7 @@ pub fn Scheduler.release(edit self, request: Request) -> Bool {
   }
 
   grant = @ledger.grants.get(request) else return false
-  if @victims.is_empty() {
-    @history.forget(grant.work)
-  } else {
-    @history.add_release(request, grant)
-  }
-
-  @setbacks.note_exit(request)
-  @is_unchanged = false
-  @withheld.swap_remove(request)
+  @memory.note(:released(request, grant))
   @ledger.release(request)
 }
 
@@ -457,7 +436,7 @@ pub fn Scheduler.schedule(edit self, now: Moment) -> Outcome<Request> {
 
   claim if result.next_deadline is some(next) {
     (@reservations.standing is some(standing) and @status(standing.request) == :reserved(next))
-      or any request in @victims { @status(request) == :under_notice(next) }
+      or any request in @memory.victims { @status(request) == :under_notice(next) }
   }
 
   claim only_due_are_gone(old @ledger.grants, @ledger.grants, now)
@@ -467,10 +446,10 @@ pub fn Scheduler.schedule(edit self, now: Moment) -> Outcome<Request> {
   // However the notice has been set, no call brings forward a deadline that I've been given.
   claim no_deadline_comes_sooner(old @ledger.grants, @ledger.grants, now)
 
-  var events = List<Event<Request>>()
-  @history.review_releases(@last_plan.victims, @setbacks.firm, @waiting, @ledger.held)
+  var events = List<Event<Request>>(), spared = List<Request>()
+  @memory.begin_call(View(@tree, @ledger, @waiting))
   @reservations.start_waits(now)
-  settlement = @settle_due_notices(now, edit events)
+  settlement = @settle_due_notices(now, edit events, edit spared)
   @lapse_if_due(now, edit events)
   prove every request: Request {
     @reservations.waits.get(request) == (old self).wait_after_call(request, now)
@@ -484,17 +463,9 @@ pub fn Scheduler.schedule(edit self, now: Moment) -> Outcome<Request> {
   proof honored_means_served(old self, settlement, @waiting)
   proof planned_means_borrowed(old self, settlement.to_revoke, revocations(events), @waiting)
   prove long_notices_stand(old @ledger.grants, @ledger.grants, now, @notice)
-  if not events.is_empty() { @is_unchanged = false }
-  (plan, victims) = @plan(now, is_due: false, to_restart: settlement.to_restart)
-  proof victims_have_claims(self, victims)
-  @withheld = @too_soon_for_notice(victims, settlement.to_restart, now)
-  @update_notices(victims.map(victim => victim.grant), now, edit events)
-  spared = events.filter_map(event => if event is :spared(request) { copy request } else { none })
-  @setbacks.end_round(victims, spared, @submitted, View(@tree, @ledger, @waiting))
-  @last_plan = plan
-  @is_unchanged = true
+  @renew_notices(settlement.to_restart, now, edit events, edit spared)
   proof leaves_keep_minimums(old self, events, @waiting)
-  Outcome { events, next_deadline: @next_deadline(), blocked: @last_plan.blocked }
+  Outcome { events, next_deadline: @next_deadline(), blocked: @memory.blocked() }
 }
 
 // Returns none for a request that was never made, or is over.
@@ -544,7 +515,7 @@ fn Scheduler.deadline_of(self, request: Request) -> Moment? {
 fn Scheduler.next_deadline(self) -> Moment? {
   claim if result is some(next) {
     (@reservations.standing is some(standing) and @status(standing.request) == :reserved(next))
-      or any request in @victims { @status(request) == :under_notice(next) }
+      or any request in @memory.victims { @status(request) == :under_notice(next) }
   }
 
   claim every request: Request {
@@ -561,7 +532,7 @@ fn Scheduler.next_deadline(self) -> Moment? {
 fn Scheduler.next_revocation(self) -> Moment? {
   claim if result is some(next) {
     any request, grant in @ledger.grants {
-      @victims.has(request) and grant.notice is some(given) and next == given.deadline()
+      @memory.victims.has(request) and grant.notice is some(given) and next == given.deadline()
     }
   }
 
@@ -569,7 +540,7 @@ fn Scheduler.next_revocation(self) -> Moment? {
     if grant.notice is some(given) { result is some(next) and next <= given.deadline() }
   }
 
-  if @victims.is_empty() { return none }
+  if @memory.victims.is_empty() { return none }
   @ledger.grants.filter_map((_, grant) => grant.notice?.deadline()).min()
 }
 

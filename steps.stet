@@ -6,6 +6,7 @@ fn Scheduler.settle_due_notices(
   edit self,
   now: Moment,
   edit events: List<Event<Request>>,
+  edit spared: List<Request>,
 ) -> Settlement<Request> {
   spec before = old @ledger.grants
   proved require events.is_empty()
@@ -24,7 +25,7 @@ fn Scheduler.settle_due_notices(
 
   claim are_claims(result.stand_ins, @waiting, old @ledger.held, @tree)
 
-  due = @victims.filter(request => {
+  due = @memory.victims.filter(request => {
     @ledger.grants.get(request) is some(grant) and grant.is_due(now)
   })
 
@@ -32,12 +33,12 @@ fn Scheduler.settle_due_notices(
 
   // Much may have changed since the notices were given, so only those still in the plan are
   // enforced.
-  (_, victims) = @plan(now, is_due: true)
+  victims = @decide(now, is_due: true).victims
   var settlement = settle(@view(), victims, Set.of(due), @may_keep_out(now))
 
   // If the clock has gone back, what starts again would keep coming due before these.
   if not settlement.to_restart.is_empty() {
-    settlement.to_restart += @victims.filter(request => {
+    settlement.to_restart += @memory.victims.filter(request => {
       @deadline_of(request) is some(deadline) and deadline > now + @notice
     })
 
@@ -48,11 +49,7 @@ fn Scheduler.settle_due_notices(
     })
   }
 
-  for victim in settlement.to_revoke {
-    if victim.resource is none { continue }
-    @history.record(@waiting[victim.request], @ledger.grants[victim.grant].work, @ledger.held)
-  }
-
+  @memory.note_takings(settlement.to_revoke, View(@tree, @ledger, @waiting))
   proof victims_have_claims(self, settlement.to_revoke)
   @revoke_planned(settlement.to_revoke, now, edit events)
   spec revoked = revocations(events)
@@ -62,7 +59,7 @@ fn Scheduler.settle_due_notices(
     invariant long_notices_stand(before, @ledger.grants, now, @notice)
     invariant @is_told_by(events, old self, old events) and revocations(events) == revoked
 
-    @spare(request, edit events)
+    @spare(request, edit events, edit spared)
   }
 
   settlement
@@ -340,6 +337,33 @@ fn Scheduler.grant(
   true
 }
 
+// Decides again which grants are to go, now that the call's revocations and grants are done, and
+// makes the notices match.
+fn Scheduler.renew_notices(
+  edit self,
+  to_restart: [Request],
+  now: Moment,
+  edit events: List<Event<Request>>,
+  edit spared: List<Request>,
+) {
+  claim every id, _ in old @ledger.grants { @ledger.grants.has(id) }
+  claim new_notices_are_announced(old @ledger.grants, @ledger.grants, events, now, @notice)
+  claim no_notice_is_replaced(old @ledger.grants, @ledger.grants)
+  claim revocations(events) == revocations(old events)
+  claim if revocations_come_first(old events) { revocations_come_first(events) }
+  claim @is_told_by(events, old self, old events)
+  claim identical(@ledger.held, old @ledger.held)
+  claim @memory.victims.is_empty() or @has_claim_below(root)
+
+  if not events.is_empty() { @memory.note(:event) }
+  decision = @decide(now, is_due: false, to_restart: to_restart)
+  proof victims_have_claims(self, decision.victims)
+  withheld = @too_soon_for_notice(decision.victims, to_restart, now)
+  grants = decision.victims.map(victim => victim.grant)
+  @update_notices(grants, withheld, now, edit events, edit spared)
+  @memory.end_call(decision, spared, @submitted, View(@tree, @ledger, @waiting))
+}
+
 // Returns the victims whose notices are withheld. They're to start again, but would only be spared
 // again if they started now, since a longer one would still be running. With a notice of 0, they'd
 // come due in every call.
@@ -349,11 +373,11 @@ fn Scheduler.too_soon_for_notice(
   to_restart: [Request],
   now: Moment,
 ) -> Set<Request> {
-  if to_restart.is_empty() and @withheld.is_empty() { return Set() }
+  if to_restart.is_empty() and @memory.withheld.is_empty() { return Set() }
   due = victims.map(victim => victim.grant).filter(grant => not @outlasts_new_notice(grant, now))
   if due.size == victims.size { return Set() }
   later = settle(@view(), victims, Set.of(due), @may_keep_out(now))
-  Set.of(later.to_restart).intersection(Set.of(to_restart).union(@withheld))
+  Set.of(later.to_restart).intersection(Set.of(to_restart).union(@memory.withheld))
 }
 
 // Leaves exactly these grants under notice, apart from those whose notices are withheld. Those that
@@ -361,8 +385,10 @@ fn Scheduler.too_soon_for_notice(
 fn Scheduler.update_notices(
   edit self,
   victims: [Request],
+  take withheld: Set<Request>,
   now: Moment,
   edit events: List<Event<Request>>,
+  edit spared: List<Request>,
 ) {
   claim every id, _ in old @ledger.grants { @ledger.grants.has(id) }
   claim new_notices_are_announced(old @ledger.grants, @ledger.grants, events, now, @notice)
@@ -370,11 +396,11 @@ fn Scheduler.update_notices(
   claim revocations(events) == revocations(old events)
   claim if revocations_come_first(old events) { revocations_come_first(events) }
   claim @is_told_by(events, old self, old events)
-  claim @victims == victims and identical(@ledger.held, old @ledger.held)
+  claim @memory.victims == victims and identical(@ledger.held, old @ledger.held)
 
-  if not @victims.is_empty() {
+  if not @memory.victims.is_empty() {
     is_victim = Set.of(victims)
-    earlier = copy @victims
+    earlier = copy @memory.victims
     for done, request in earlier {
       invariant @is_told_by(events, old self, old events)
       invariant no_new_notices(old @ledger.grants, @ledger.grants)
@@ -388,11 +414,11 @@ fn Scheduler.update_notices(
         grant.notice is none or is_victim.has(id) or earlier[done..].has(id)
       }
 
-      if not is_victim.has(request) { @spare(request, edit events) }
+      if not is_victim.has(request) { @spare(request, edit events, edit spared) }
     }
   }
 
-  @victims = victims
+  @memory.set_victims(victims, withheld)
   for request in victims {
     invariant @is_told_by(events, old self, old events)
     invariant new_notices_are_announced(old @ledger.grants, @ledger.grants, events, now, @notice)
@@ -403,7 +429,7 @@ fn Scheduler.update_notices(
       }
     }
 
-    if not @withheld.has(request) { @give_notice(request, now, edit events) }
+    if not @memory.withheld.has(request) { @give_notice(request, now, edit events) }
   }
 }
 
@@ -414,52 +440,50 @@ fn Scheduler.give_notice(
   now: Moment,
   edit events: List<Event<Request>>,
 ) {
-  proved require @victims.has(request)
+  proved require @memory.victims.has(request)
   claim @is_told_by(events, old self, old events)
 
   if @deadline_of(request) is not none { return }
-  @ledger.give_notice(request, GivenNotice { start: now, length: @notice, round: @setbacks.round })
+  @ledger.give_notice(request, GivenNotice { start: now, length: @notice, round: @memory.round() })
   events.push(:noticed(request, now + @notice))
 }
 
 // Cancels a request's notice, if it still has one.
-fn Scheduler.spare(edit self, request: Request, edit events: List<Event<Request>>) {
+fn Scheduler.spare(
+  edit self,
+  request: Request,
+  edit events: List<Event<Request>>,
+  edit spared: List<Request>,
+) {
   claim @is_told_by(events, old self, old events)
 
   if @deadline_of(request) is none { return }
   @ledger.cancel_notice(request)
   events.push(:spared(request))
+  spared.push(request)
 }
 
-// Returns the plan, and its victims together with those whose notices are firm. Victims whose
+// Decides which grants are to go. The map in core/preemption/plan.stet says how. Victims whose
 // notices are to start again keep their places, so that the same ones are chosen again.
-fn Scheduler.plan(
+fn Scheduler.decide(
   self,
   now: Moment,
   is_due: Bool,
   to_restart: [Request] = [],
-) -> (Plan<Request>, List<Victim<Request>>) {
-  claim every victim in result.1 { victim.is_for_a_claim(@waiting, @ledger.held, @tree) }
+) -> Decision<Request> {
+  claim every victim in result.victims { victim.is_for_a_claim(@waiting, @ledger.held, @tree) }
 
-  is_between_notices = Set.of(to_restart + @withheld.keys())
-  earlier =
-    @victims.filter(request => @deadline_of(request) is not none or is_between_notices.has(request))
-  brief = Brief {
+  is_between_notices = Set.of(to_restart + @memory.withheld.keys())
+  earlier = @memory.victims.filter(
+    request => @deadline_of(request) is not none or is_between_notices.has(request)
+  )
+  @memory.decide(@view(), Brief {
     earlier,
     now,
     is_due,
     notice: @notice,
     search_limit: @search_limit,
-    repeaters: @history.repeaters(@ledger.held),
+    repeaters: @memory.repeaters(@view()),
     may_keep_out: @may_keep_out(now),
-  }
-
-  plan = if @is_unchanged and brief.may_keep_out == @last_plan.may_keep_out {
-    revision.confirm(@view(), brief, @last_plan)
-  } else {
-    revision.revise(@view(), brief, @last_plan)
-  }
-
-  victims = @setbacks.victims(plan, brief, @view())
-  (plan, victims)
+  })
 }

@@ -1,4 +1,23 @@
-// The types that the modules in this folder share.
+// A map of this folder, and the types that its modules share.
+//
+// `schedule` decides which grants are to go when a notice comes due, and again after its grants.
+// Each of these layers calls the next:
+//
+// 1. `Scheduler.decide`, in steps.stet, writes a Brief, and takes a View of the tenants and work.
+// 2. `Memory.decide` gets a plan from the layer below. `Setbacks.with_firm_notices` then amends its
+//    victims, so that notices which are firm stand even if the plan doesn't need them.
+// 3. `revision.confirm` or `revision.revise` chooses between the last plan and a fresh one. To see
+//    whether the last one still works, they go straight to `planner.propose`.
+// 4. `transfers.workable_plan` makes a fresh plan. It asks for proposals, with ever deeper
+//    Cutbacks, until each transfer would reach its claim.
+// 5. `planner.propose` goes through the claims once. If cutbacks leave it no transfer at all,
+//    one_transfer.stet tries the blocked claims one at a time. needless.stet then leaves out the
+//    victims that the others make needless.
+// 6. `Search.make_room` finds the grants for one claim, with the help of givers.stet.
+//
+// At a deadline, `settlement.settle` picks which of the victims really go. It and layers 3 to 5 ask
+// rehearsal.stet whether transfers would reach their claims. history.stet tells the Brief which
+// tenants would be going round in a circle.
 import ../amounts { Amount, amount_of }
 import ../claims { is_claim_below }
 import ../minimums { groups_claimed_in }

@@ -40,7 +40,7 @@ pub fn Setbacks.note_exit(edit self, request: Id) {
 }
 
 // Returns the plan's victims and the extra ones, in an order in which they may all be taken.
-pub fn Setbacks.victims(
+pub fn Setbacks.with_firm_notices(
   self,
   plan: Plan<Id>,
   brief: Brief<Id>,
