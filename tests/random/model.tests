@@ -37,6 +37,10 @@ pub fn Model.members(self, group: Int?) -> List<Int> {
   List.filled_by(@tenants.size, t => t).filter(t => @tenants[t].parent == group)
 }
 
+pub fn Model.leaves(self) -> List<Int> {
+  List.filled_by(@tenants.size, t => t).filter(t => @members(t).is_empty())
+}
+
 // The tenant, and then each group above it.
 pub fn Model.upward(self, tenant: Int) -> List<Int> {
   var path: List<Int> = [tenant]
@@ -105,6 +109,21 @@ pub fn Model.must_lapse(self, now: Moment) -> Bool {
   @reservation is some(reserved) and (now >= reserved.end or @is_too_large(reserved.demand))
 }
 
+pub fn Model.lapse(edit self, id: Int, now: Moment) {
+  @is_paused = true
+  @reservation = none
+  for edit job in @waiting {
+    if job.id == id and edit job.wait is some(wait) { wait.start = now }
+  }
+}
+
+// A wait starts in the first call that sees it.
+pub fn Model.start_waits(edit self, now: Moment) {
+  for edit job in @waiting {
+    if edit job.wait is some(wait) and wait.start is none { wait.start = now }
+  }
+}
+
 // The job is granted or withdrawn.
 pub fn Model.stop_waiting(edit self, id: Int) {
   @waiting.retain(job => job.id != id)
@@ -126,6 +145,8 @@ fn Model.choose(self, group: Int?, fitting: [Job]) -> Job? {
 pub fn Model.claims(self) -> List<Job> { @waiting.filter(job => @is_claim_below(job, none)) }
 
 pub fn Model.under_notice(self) -> List<Job> { @granted.filter(job => job.deadline is not none) }
+
+pub fn Job.is_due(self, now: Moment) -> Bool { @deadline is some(deadline) and deadline <= now }
 
 // The notice may stand and be carried out, even if room has come free for the moment.
 pub fn Job.is_firm(self) -> Bool { @stands_for != [] }
@@ -296,6 +317,11 @@ pub fn Model.can_meet_minimums(self) -> Bool {
     @promised(none, r) <= @capacity[r]
       and every t, tenant in @tenants { @promised(t, r) <= tenant.minimum[r] }
   })
+}
+
+// A group's minimum, or at the top, the capacity.
+pub fn Model.all_to_promise(self, group: Int?) -> List<Int> {
+  if group is some(top) { @tenants[top].minimum } else { @capacity }
 }
 
 pub fn Model.promised(self, group: Int?, r: Int) -> Int {
