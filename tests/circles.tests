@@ -58,7 +58,7 @@ test "two tenants don't stop each other's work for ever, even while others come 
   expect run(edit cluster, 90) == "?b-job"
 }
 
-test "nor do they if they obey their notices" {
+test "two tenants that obey their notices don't stop each other's work for ever" {
   var cluster = at_the_first_notices()
   for job in each(["a-loan", "a-job"], ["a-job", "a-loan"]) { expect cluster.release(job) }
   expect run(edit cluster, 10) == "+b-job +b-loan"
@@ -125,7 +125,7 @@ test "a borrower gives back the same each time that new work claims it" {
   }
 }
 
-test "it does so too if it obeys its notice" {
+test "a borrower that obeys its notice gives back the same each time that new work claims it" {
   var cluster = Cluster.new([("cpu", 1), ("memory", 1)], 30s)
   cluster.add_tenant("a", minimum: one_each(["memory"]))
   cluster.add_tenant("b", minimum: one_each(["cpu"]))
@@ -139,7 +139,7 @@ test "it does so too if it obeys its notice" {
   }
 }
 
-test "or if the claim was withdrawn just as it obeyed" {
+test "a borrower gets notice again after a claim that was withdrawn just as it obeyed" {
   var cluster = Cluster.new([("cpu", 1), ("memory", 1)], 30s)
   cluster.add_tenant("a", minimum: one_each(["memory"]))
   cluster.add_tenant("b", minimum: one_each(["cpu"]))
@@ -156,7 +156,7 @@ test "or if the claim was withdrawn just as it obeyed" {
   }
 }
 
-test "or if the claimant's own job ended just then, and it comes to hold the same again" {
+test "a borrower gets notice again if the claimant's own job ended just as it obeyed" {
   var cluster = Cluster.new([("cpu", 2), ("memory", 1)], 30s)
   cluster.add_tenant("a", minimum: one_each(["memory"]))
   cluster.add_tenant("b", minimum: [("cpu", 2)])

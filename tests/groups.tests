@@ -140,7 +140,7 @@ test "a long notice isn't cut short by starting again with a shorter one" {
   expect cluster.status("b4") == :under_notice(at(600))
 }
 
-test "nor is it cut short if the clock has gone back to before it was given" {
+test "a long notice isn't cut short if the clock has gone back to before it was given" {
   var cluster = group_and_a_borrower(2)
   cluster.set_notice(600s)
   cluster.submit("from a", "a", cpu(4))
@@ -171,14 +171,14 @@ test "a grant that has to wait for a long notice isn't given short ones again an
   expect run(edit cluster, 600 + seconds) == "-b4 -b3 +from a"
 }
 
-test "it's given notice in a call from which the two would end together" {
+test "a grant that waits for a long notice gets its own once the two would end together" {
   var cluster = with_a_shortened_notice(30s)
   expect run(edit cluster, 50) == "~b3"
   expect run(edit cluster, 570) == "!b3@600"
   expect run(edit cluster, 600) == "-b4 -b3 +from a"
 }
 
-test "it's given notice at once if the grant with the long one is released" {
+test "a grant that waits for a long notice gets its own once the other grant is released" {
   var cluster = with_a_shortened_notice(30s)
   expect run(edit cluster, 50) == "~b3"
   expect cluster.release("b4")

@@ -140,7 +140,7 @@ fn borrow_behind_a_decoy(edit cluster: Cluster) {
   _ = run(edit cluster)
 }
 
-test "another combination is tried if the largest leaves too little to take too" {
+test "another combination of grants is tried if the first choice and the largest both fail" {
   search_limit = each(0, 100)
   var cluster = Cluster.new(both(14, 4), 30s, Size(search_limit))
   cluster.add_tenant("a", minimum: cpu(8))

@@ -65,7 +65,7 @@ test "a reservation begins only when it's the request's turn, and something woul
   expect run(edit cluster, 75) == "" and cluster.status("L") == :reserved(at(670))
 }
 
-test "it has to be the request's turn at every level" {
+test "a reservation begins only if it's the request's turn at every level" {
   var cluster = three_tenants()
   cluster.add_tenant("d")
   for member in ["x", "y"] { cluster.add_tenant(member, parent: "d") }
@@ -80,7 +80,7 @@ test "it has to be the request's turn at every level" {
   expect run(edit cluster, 70) == "[L@670"
 }
 
-test "others are granted if they leave the reserved room free in all that they ask for" {
+test "a request is granted if it leaves the reserved room free in all that it asks for" {
   var cluster = three_tenants([("cpu", 8), ("gpu", 2)])
   cluster.submit("b1", "b", [("cpu", 1), ("gpu", 1)])
   _ = run(edit cluster)
@@ -158,7 +158,7 @@ test "a reservation lapses if the capacity shrinks under its request" {
   expect cluster.status("L") == :waiting and next_deadline(edit cluster, 200) is none
 }
 
-test "it stands if the capacity is put back before the next call" {
+test "a reservation stands if the capacity shrinks and is put back before the next call" {
   var cluster = usual_start(8)
   cluster.set_capacity("cpu", 7)
   cluster.set_capacity("cpu", 8)
@@ -273,13 +273,13 @@ test "a group gives up nothing in a call in which all its claims might be kept o
   expect run(edit cluster, 60) == "-b1 +a1 [L@660"
 }
 
-test "it does give it up for such a claim if no request is overdue" {
+test "a group gives up a grant for a claim that will be displaced, if no request is overdue" {
   var cluster = with_a_claim_that_is_displaced(each(none, some(usual)))
   expect run(edit cluster) == "!mixed@30 !b1@30"
   expect run(edit cluster, 30) == "-mixed -b1 +a1 +c1 +a2"
 }
 
-test "it does so too if one is overdue, but reservations are paused after a lapse" {
+test "an overdue request blocks no claim during the pause after a lapse" {
   var cluster = with_a_claim_that_is_displaced(Reserve { patience: 0s, term: 600s })
   for request in ["a1", "a2", "c1"] { expect cluster.withdraw(request) }
   cluster.set_capacity("cpu", 9)
@@ -293,7 +293,7 @@ test "it does so too if one is overdue, but reservations are paused after a laps
   expect run(edit cluster, 630) == "-mixed -b1 +a1 +c1 +a2"
 }
 
-test "the group's grant is spared if a request has become overdue by the deadline" {
+test "a grant for a claim that will be displaced is spared if a request is overdue by then" {
   var cluster = with_a_claim_that_is_displaced(Reserve { patience: 30s, term: 600s })
   expect run(edit cluster) == "!mixed@30 !b1@30"
   expect run(edit cluster, 30) == "-mixed ~b1 +c1 !b1@60"

@@ -77,8 +77,9 @@ test "at any search limit, grants of a resource that isn't short change nothing"
   }
 }
 
-// The same sizes, behind claims that can never have their tape, however much disk c gives back.
-test "nor do they block it by way of other claims that are plainly out of reach" {
+// Only b's two oldest grants can make room for the claim. The claims ahead of it can never have
+// their tape, however much disk c gives back.
+test "jobs that are no use to a claim don't block it by way of claims that are out of reach" {
   var cluster = Cluster.new([("cpu", 92), ("disk", 10_000), ("memory", 10_000), ("tape", 2)], 30s)
   cluster.add_tenant("d", minimum: [("disk", 100), ("tape", 1)])
   cluster.add_tenant("a", minimum: cpu(12))

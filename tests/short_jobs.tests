@@ -109,7 +109,7 @@ fn check_short_jobs(seed: u64) {
 
 // x can lose either grant but not both. The first makes room while b runs, and the second while c
 // does.
-test "nor do jobs that have it need each of two grants in turn" {
+test "a claim is served even if short jobs have it need each of two grants in turn" {
   var cluster = lent_to_x(5, 1, [both(2, 1), both(1, 2)])
   routines = [
     Routine { tenant: "b", demand: both(1, 0), first: 0, period: 40, length: 15 },
@@ -149,26 +149,26 @@ test "a firm notice is carried out, though its room is free for the moment" {
   expect run(edit cluster, 75) == "-x2 +claim"
 }
 
-test "it ends if the claim starts without it, even at its deadline" {
+test "a firm notice ends if the claim starts without it, even at its deadline" {
   var cluster = with_firm_notices()
   expect cluster.release("c2")
   expect run(edit cluster, 55 + 5 * each(0, 1)).words().list().sorted() == ["+claim", "~x1", "~x2"]
 }
 
-test "it ends with the claim, and doesn't pass to a new one of the same name" {
+test "a firm notice ends with its claim, and doesn't pass to a new one of the same name" {
   var cluster = with_firm_notices()
   expect cluster.withdraw("claim")
   cluster.submit("claim", "a", both(2, 2))
   expect run(edit cluster, 55) == "~x1"
 }
 
-test "it ends if the claim is blocked" {
+test "a firm notice ends if its claim is blocked" {
   var cluster = with_firm_notices()
   cluster.set_minimum("x", both(0, 1))
   expect run(edit cluster, 55) == "~x2 ~x1 ?claim"
 }
 
-test "it ends if a minimum forbids it" {
+test "a firm notice ends if a minimum forbids it" {
   var cluster = with_firm_notices()
   cluster.set_minimum("b", [])
   cluster.set_minimum("x", both(1, 0))

@@ -20,7 +20,7 @@ fn submit_all(edit cluster: Cluster, jobs: [(Text, Text, Amount)]) {
   for (request, tenant, cpus) in jobs { cluster.submit(request, tenant, cpu(cpus)) }
 }
 
-test "claims that can't all be served at once are served in turn" {
+test "claims on siblings that can't all be served at once are served in turn" {
   var cluster = two_groups([("x1", "g0", 2), ("y1", "h0", 3), ("y2", "h0", 1)])
   submit_all(edit cluster, [("x2", "g0", 1), ("g1", "g", 1), ("h1", "h", 2), ("h2", "h", 2)])
   expect run(edit cluster) == "!x1@30 ?h1 ?h2"
@@ -29,7 +29,7 @@ test "claims that can't all be served at once are served in turn" {
   expect cluster.status("h1") == :granted and cluster.status("h2") == :granted
 }
 
-test "a notice for such a claim runs to its end, whether or not I ask meanwhile" {
+test "a notice for a claim on a sibling runs to its end, whether or not I ask meanwhile" {
   var cluster = two_groups([("x1", "g0", 1), ("x2", "g0", 1), ("y", "h0", 3)])
   submit_all(edit cluster, [("g1", "g", 2), ("h1", "h", 4), ("h2", "h", 2)])
   expect run(edit cluster) == "!x2@30 ?h1 ?h2"
@@ -39,7 +39,7 @@ test "a notice for such a claim runs to its end, whether or not I ask meanwhile"
   expect cluster.status("h1") == :granted
 }
 
-test "the first call gives the answer that asking again would" {
+test "the first call gives claims on siblings the notices that asking again would" {
   var cluster = Cluster.new(both(5, 15), 30s)
   cluster.add_tenant("P", weight: 3, minimum: both(3, 11))
   cluster.add_tenant("Q", weight: 5, minimum: both(2, 4))

@@ -8,7 +8,7 @@ test "a claim that could be served on its own isn't left blocked with the rest" 
   check_sibling_run(each(128, 182, 395, 767))
 }
 
-test "nor is one whose first choice of grants would go to someone else, if another wouldn't" {
+test "a claim whose first choice of grants would go to someone else is served by another" {
   check_sibling_run(each(5210, 27930, 47340, 58396))
 }
 
@@ -16,7 +16,7 @@ test "asking again moves no notice for a claim on a sibling" {
   check_sibling_run(each(863, 1459, 3592, 5795, 6895))
 }
 
-test "such a notice doesn't start again for ever, even if something is changed each time" {
+test "a sibling's notice doesn't start again for ever, even if something is changed each time" {
   check_sibling_run(97677, fidgets: each(false, true))
 }
 
@@ -42,7 +42,7 @@ test "a claim on a sibling is blocked if the sibling would claim the room back f
   check_crowded_run(34218)
 }
 
-test "that doesn't hold up a claim on a sibling that leaves its minimums whole" {
+test "a blocked claim on a sibling doesn't hold up one that leaves its sibling's minimums whole" {
   check_crowded_run(56714)
 }
 
