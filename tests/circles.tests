@@ -1,6 +1,6 @@
 // Stopped work that's submitted again, and could go on stopping other work for ever.
-import fairshare { Amount }
-import ./helpers { Cluster, at, next_deadline, run }
+import fairshare { Amount, Notice }
+import ./helpers { Cluster, at, both, cpu, next_deadline, run }
 
 fn one_each(resources: [Text]) -> List<(Text, Amount)> { resources.map(r => (copy r, Amount(1))) }
 
@@ -111,43 +111,44 @@ test "a tenant may take the same again once it has given something up, or the te
   expect run(edit cluster, 60) == "!a-job@90 !a-loan@90"
 }
 
-test "a borrower gives back the same each time that new work claims it" {
-  var cluster = Cluster.new([("cpu", 1), ("memory", 1)], 0s)
+// a is owed the memory and b the processors, so a's loan can be taken only for its processor.
+fn a_borrows_from_b(cpus: Amount, notice: Notice) -> Cluster {
+  var cluster = Cluster.new(both(cpus, 1), notice)
   cluster.add_tenant("a", minimum: one_each(["memory"]))
-  cluster.add_tenant("b", minimum: one_each(["cpu"]))
+  cluster.add_tenant("b", minimum: cpu(cpus))
+  cluster
+}
+
+// a starts its loan, and b's claim puts that under notice.
+fn lend_and_claim(edit cluster: Cluster, request: Text, time: Int = 0) {
+  cluster.submit("loan", "a", both(1, 1))
+  expect run(edit cluster, time) == "+loan"
+  cluster.submit(request, "b", cpu(1))
+  expect run(edit cluster, time) == "!loan@{time + cluster.notice().seconds()}"
+}
+
+test "a borrower gives back the same each time that new work claims it" {
+  var cluster = a_borrows_from_b(1, 0s)
   for _ in 0..3 {
-    cluster.submit("loan", "a", one_each(["cpu", "memory"]))
-    expect run(edit cluster) == "+loan"
-    cluster.submit("claim", "b", one_each(["cpu"]))
-    expect run(edit cluster) == "!loan@0"
+    lend_and_claim(edit cluster, "claim")
     expect run(edit cluster) == "-loan +claim"
     expect cluster.release("claim")
   }
 }
 
 test "a borrower that obeys its notice gives back the same each time that new work claims it" {
-  var cluster = Cluster.new([("cpu", 1), ("memory", 1)], 30s)
-  cluster.add_tenant("a", minimum: one_each(["memory"]))
-  cluster.add_tenant("b", minimum: one_each(["cpu"]))
+  var cluster = a_borrows_from_b(1, 30s)
   for start in [0, 20, 40] {
-    cluster.submit("loan", "a", one_each(["cpu", "memory"]))
-    expect run(edit cluster, start) == "+loan"
-    cluster.submit("claim", "b", one_each(["cpu"]))
-    expect run(edit cluster, start) == "!loan@{start + 30}"
+    lend_and_claim(edit cluster, "claim", start)
     expect cluster.release("loan") and run(edit cluster, start + 10) == "+claim"
     expect cluster.release("claim") and run(edit cluster, start + 20) == ""
   }
 }
 
 test "a borrower gets notice again after a claim that was withdrawn just as it obeyed" {
-  var cluster = Cluster.new([("cpu", 1), ("memory", 1)], 30s)
-  cluster.add_tenant("a", minimum: one_each(["memory"]))
-  cluster.add_tenant("b", minimum: one_each(["cpu"]))
+  var cluster = a_borrows_from_b(1, 30s)
   for _ in 0..3 {
-    cluster.submit("loan", "a", one_each(["cpu", "memory"]))
-    expect run(edit cluster) == "+loan"
-    cluster.submit("claim", "b", one_each(["cpu"]))
-    expect run(edit cluster) == "!loan@30"
+    lend_and_claim(edit cluster, "claim")
     if each(false, true) {
       expect cluster.withdraw("claim") and cluster.release("loan")
     } else {
@@ -157,16 +158,11 @@ test "a borrower gets notice again after a claim that was withdrawn just as it o
 }
 
 test "a borrower gets notice again if the claimant's own job ended just as it obeyed" {
-  var cluster = Cluster.new([("cpu", 2), ("memory", 1)], 30s)
-  cluster.add_tenant("a", minimum: one_each(["memory"]))
-  cluster.add_tenant("b", minimum: [("cpu", 2)])
+  var cluster = a_borrows_from_b(2, 30s)
   cluster.submit("b0", "b", one_each(["cpu"]))
   expect run(edit cluster) == "+b0"
   for n in 1..=3 {
-    cluster.submit("loan", "a", one_each(["cpu", "memory"]))
-    expect run(edit cluster) == "+loan"
-    cluster.submit("b{n}", "b", one_each(["cpu"]))
-    expect run(edit cluster) == "!loan@30"
+    lend_and_claim(edit cluster, "b{n}")
     ended: List<Text> = ["loan", "b{n - 1}"]
     for job in if each(false, true) { ended } else { ended.reversed() } {
       expect cluster.release(job)
