@@ -1,11 +1,14 @@
 // Times the scheduler on a large cluster. Its argument is the number of requests in each wave.
 import fairshare { Amount, Reserve, Scheduler, Weight }
 import random
+import ./timing { time }
 
 type Cluster = Scheduler<Int, Text, Int>
 
 const departments = 40
 const teams_each = 25
+const all_teams = departments * teams_each
+const half = all_teams / 2
 
 // Departments are numbered below 0, and teams from 0. The minimums add up to the whole capacity.
 fn build(size: Amount) -> Cluster {
@@ -42,41 +45,48 @@ fn submit_wave(
   }
 }
 
-fn time(edit cluster: Cluster, label: Str, seconds: Int) {
-  start = Clock.monotonic()
-  outcome = cluster.schedule(Moment.from_seconds(seconds))
-  took = Clock.monotonic() - start
-  Console.print(
-    "{label}: {outcome.events.size} events, {outcome.blocked.size} blocked, {took.ms()} ms"
-  )
-}
-
 fn main() {
   count = Env.args().first()?.to_int() else 100_000
-  half = departments * teams_each / 2
+  time_borrowing(count)
+  time_claims_on_siblings(count)
+  time_mixed_grants(count)
+  time_blocked_claims(count)
+  time_small_grant_in_the_way(count)
+  time_other_resource_in_the_way(count)
+  time_large_requests(count, "no patience", none)
+  time_large_requests(count, "with a patience", Reserve { patience: 10s, term: 10s })
+  time_shortened_notice(count)
+}
+
+// Half of the teams borrow everything, and then the others claim their minimums.
+fn time_borrowing(count: Int) {
   var cluster = build(Amount(count * 4))
   submit_wave(edit cluster, 0, count, (0, half), 8)
   time(edit cluster, "half of the teams borrow everything", 0)
   time(edit cluster, "nothing has changed", 1)
-  submit_wave(edit cluster, count, count, (half, 2 * half), 8)
+  submit_wave(edit cluster, count, count, (half, all_teams), 8)
   time(edit cluster, "the others claim their minimums", 2)
   time(edit cluster, "the notices stand", 3)
   time(edit cluster, "the deadline comes", 32)
   time(edit cluster, "the next deadline comes", 62)
+}
 
-  // Every department is at its minimum, all of which one of its teams holds.
-  cluster = build(Amount(count))
+// Every department is at its minimum, all of which one of its teams holds.
+fn time_claims_on_siblings(count: Int) {
+  var cluster = build(Amount(count))
   for request in 0..count {
     cluster.submit(request, request % departments * teams_each, of_each(1))
   }
 
   _ = cluster.schedule(Moment.epoch())
-  submit_wave(edit cluster, count, count, (0, 2 * half), 1)
+  submit_wave(edit cluster, count, count, (0, all_teams), 1)
   time(edit cluster, "teams claim from their siblings", 1)
   time(edit cluster, "their deadline comes", 31)
+}
 
-  // One tenant borrows processors with grants that also use memory within its minimum.
-  cluster = Cluster.new(of_each(Amount(count)), 30s)
+// One tenant borrows processors with grants that also use memory within its minimum.
+fn time_mixed_grants(count: Int) {
+  var cluster = Cluster.new(of_each(Amount(count)), 30s)
   cluster.add_tenant(-1, minimum: [("memory", Amount(count))])
   cluster.add_tenant(0, -1)
   for team in 1..=half {
@@ -87,10 +97,12 @@ fn main() {
   _ = cluster.schedule(Moment.epoch())
   for n in 0..count { cluster.submit(count + n, 1 + n % half, [("cpu", 1)]) }
   time(edit cluster, "a borrower is within its minimum of memory", 1)
+}
 
-  // All the disk is in one grant that can't be taken. Each claim asks for different amounts, and
-  // could get its processors from thousands of grants.
-  cluster = Cluster.new(of_each(Amount(count)), 30s)
+// All the disk is in one grant that can't be taken. Each claim asks for different amounts, and
+// could get its processors from thousands of grants.
+fn time_blocked_claims(count: Int) {
+  var cluster = Cluster.new(of_each(Amount(count)), 30s)
   cluster.add_tenant(-1, minimum: [("disk", 1)])
   cluster.add_tenant(0, minimum: [("memory", Amount(count))])
   cluster.add_tenant(1, minimum: [("cpu", Amount(count)), ("disk", Amount(count - 1))])
@@ -102,9 +114,11 @@ fn main() {
   }
 
   time(edit cluster, "every claim is blocked", 1)
+}
 
-  // The grant that's tried first is too small to help, so every claim passes over it.
-  cluster = Cluster.new(of_each(Amount(8 * count + 1)), 30s)
+// The grant that's tried first is too small to help, so every claim passes over it.
+fn time_small_grant_in_the_way(count: Int) {
+  var cluster = Cluster.new(of_each(Amount(8 * count + 1)), 30s)
   cluster.add_tenant(0)
   cluster.add_tenant(1, minimum: of_each(Amount(8 * count)))
   for request in 0..2 * count { cluster.submit(request, 0, of_each(4)) }
@@ -112,9 +126,11 @@ fn main() {
   _ = cluster.schedule(Moment.epoch())
   for n in 0..2 * count { cluster.submit(2 * count + n, 1, of_each(4)) }
   time(edit cluster, "one small grant is in the way", 1)
+}
 
-  // Each claim needs two resources, and all the grants of one are tried before any of the other.
-  cluster = Cluster.new(of_each(Amount(count)), 30s)
+// Each claim needs two resources, and all the grants of one are tried before any of the other.
+fn time_other_resource_in_the_way(count: Int) {
+  var cluster = Cluster.new(of_each(Amount(count)), 30s)
   cluster.add_tenant(0)
   cluster.add_tenant(1, minimum: of_each(Amount(count)))
   for n in 0..count { cluster.submit(n, 0, [("disk", 1)]) }
@@ -122,10 +138,6 @@ fn main() {
   _ = cluster.schedule(Moment.epoch())
   for n in 0..count { cluster.submit(2 * count + n, 1, [("cpu", 1), ("disk", 1)]) }
   time(edit cluster, "grants of another resource are in the way", 1)
-
-  time_large_requests(count, "no patience", none)
-  time_large_requests(count, "with a patience", Reserve { patience: 10s, term: 10s })
-  time_shortened_notice(count)
 }
 
 // A team claims from its sibling, and claims as much again once the notice has been shortened. The
@@ -151,19 +163,18 @@ fn time_shortened_notice(count: Int) {
 // Half of the teams wait with requests that are too large for the room that's left, and the others
 // have small ones that fit.
 fn time_large_requests(count: Int, label: Str, reserve: Reserve?) {
-  teams = departments * teams_each
   var cluster = Cluster.new(of_each(Amount(count)), 30s)
-  for team in 0..teams { cluster.add_tenant(team) }
-  cluster.submit(-1, teams - 1, of_each(Amount(count / 4)))
+  for team in 0..all_teams { cluster.add_tenant(team) }
+  cluster.submit(-1, all_teams - 1, of_each(Amount(count / 4)))
   _ = cluster.schedule(Moment.epoch())
   for n in 0..count {
-    cluster.submit(n, n % (teams / 2), of_each(Amount(count * 4 / 5)), reserve)
+    cluster.submit(n, n % half, of_each(Amount(count * 4 / 5)), reserve)
   }
 
   time(edit cluster, "{label}, nothing fits", 1)
-  submit_wave(edit cluster, count, count / 2, (teams / 2, teams), 1, reserve)
+  submit_wave(edit cluster, count, count / 2, (half, all_teams), 1, reserve)
   time(edit cluster, "{label}, small requests come", 2)
-  submit_wave(edit cluster, 2 * count, count / 2, (teams / 2, teams), 1, reserve)
+  submit_wave(edit cluster, 2 * count, count / 2, (half, all_teams), 1, reserve)
   time(edit cluster, "{label}, more come 10 s later", 12)
   time(edit cluster, "{label}, another 10 s pass", 22)
 }

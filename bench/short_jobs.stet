@@ -1,18 +1,12 @@
 // Times a large claim that short jobs keep setting back, and a large cluster whose jobs obey their
 // notices. Its argument is the number of grants.
 import fairshare { Amount, Scheduler }
+import ./timing { time }
 
 type Cluster = Scheduler<Text, Text, Int>
 
 fn both(cpus: Int, memory: Int) -> List<(Text, Amount)> {
   [("cpu", Amount(cpus)), ("memory", Amount(memory))]
-}
-
-fn time(edit cluster: Cluster, label: Str, seconds: Int) {
-  start = Clock.monotonic()
-  outcome = cluster.schedule(Moment.from_seconds(seconds))
-  took = Clock.monotonic() - start
-  Console.print("{label}: {outcome.events.size} events, {took.ms()} ms")
 }
 
 fn main() {
