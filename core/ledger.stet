@@ -153,25 +153,25 @@ pub fn may_take(work: Work, group: Size, resource: Size?, held: Usage, tree: Tre
 }
 
 fn cuts_into_minimum(work: Work, r: Size, group: Size, held: Usage, tree: Tree) -> Bool {
-  require group < tree.nodes.size
   claim if not result { can_spare(work, r, group, held, tree) }
 
-  work.lineage.nodes.any(node => goes_under_minimum(node, work, r, group, held, tree))
+  own_groups = tree.nodes[group].lineage.nodes
+  work.lineage.nodes.any(node => goes_under_minimum(node, work, r, own_groups, held, tree))
 }
 
-// Whether the node would hold less than its minimum of resource r without this work, and isn't
-// `group` or above it.
+// Whether the node would hold less than its minimum of resource r without this work, and isn't one
+// of the claim's own groups.
 pub fn goes_under_minimum(
   node: Size,
   work: Work,
   r: Size,
-  group: Size,
+  own_groups: [Size],
   held: Usage,
   tree: Tree,
 ) -> Bool {
   node != root
     and held[node][r] - work.demand[r] < tree.nodes[node].minimum[r]
-    and not tree.nodes[group].lineage.nodes.has(node)
+    and not own_groups.has(node)
 }
 
 pub spec fn same_apart_from<Id: Key + Copy + Owned>(

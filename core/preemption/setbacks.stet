@@ -6,7 +6,6 @@
 // stands anyway, as an *extra* victim.
 import ../amounts
 import ../ledger { goes_under_minimum, may_take }
-import ../tree { Tree }
 import ../usage { Usage, Work }
 import ./plan { Brief, Plan, Victim, are_for_claims }
 import ./view { View }
@@ -60,9 +59,7 @@ pub fn Setbacks.with_firm_notices(
     if is_planned.has(victim.grant) { continue }
     grant = view.ledger.grants[victim.grant]
     if may_take(grant.work, victim.group, victim.resource, kept, view.tree)
-        and not is_in_the_way(
-          grant.work, victim.group, plan.is_short, view.ledger.held, kept, view.tree,
-        ) {
+        and not is_in_the_way(grant.work, victim.group, plan, kept, view) {
       usage.subtract(edit kept, grant.work)
       victims.push(victim)
     } else if @claims[victim.request].losses >= losses_before_insisting
@@ -124,18 +121,20 @@ fn Setbacks.running(self, plan: Plan<Id>, brief: Brief<Id>, view: View<Id>) -> L
   })
 }
 
-// Whether a minimum could shield one of the other victims, if this work went before them.
-fn is_in_the_way(
+// Whether a minimum could shield one of the other victims, if this work went before them. `kept` is
+// what's held without those.
+fn is_in_the_way<Id: Key + Copy + Owned>(
   work: Work,
   group: Size,
-  is_short: [Bool],
-  held: Usage,
+  plan: Plan<Id>,
   kept: Usage,
-  tree: Tree,
+  view: View<Id>,
 ) -> Bool {
+  own_groups = view.tree.nodes[group].lineage.nodes
   any r, amount in work.demand {
-    amount > 0 and is_short[r] and work.lineage.nodes.any(node => {
-      kept[node][r] < held[node][r] and goes_under_minimum(node, work, Size(r), group, kept, tree)
+    amount > 0 and plan.is_short[r] and work.lineage.nodes.any(node => {
+      kept[node][r] < view.ledger.held[node][r]
+        and goes_under_minimum(node, work, Size(r), own_groups, kept, view.tree)
     })
   }
 }
