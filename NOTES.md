@@ -48,7 +48,8 @@ README.md explains the words that are used here, and gives the main rules and th
 ### Reservations
 - A patience runs from the first call that sees the request, and starts again at a lapse.
 - An overdue request is reserved when one that isn't a claim is about to be granted, and the turn would
-  be its own if it fit. Reserved room counts as free, and toward nobody's share.
+  be its own if it fit, unless it's larger than the capacity. Reserved room counts as free, and toward
+  nobody's share.
 - A reservation ends with no event of its own if its request is granted or withdrawn. Otherwise it
   lapses in the first call that reaches its end or finds the request larger than the capacity, after
   that call's revocations and before its grants. It lapses even if the request fits by then. The
