@@ -505,6 +505,7 @@ pub fn Scheduler.free(self, resource: Resource) -> Amount fails Refusal<Resource
 // The notice that was set last, or else the one that the scheduler was made with.
 pub fn Scheduler.notice(self) -> Notice { @notice }
 
+// This borrows the whole scheduler, so a call that edits `memory` makes its View from the fields.
 fn Scheduler.view(self) -> View<Request> { View(@tree, @ledger, @waiting) }
 
 fn Scheduler.deadline_of(self, request: Request) -> Moment? {

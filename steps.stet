@@ -31,8 +31,8 @@ fn Scheduler.settle_due_notices(
 
   if due.is_empty() { return Settlement {} }
 
-  // Much may have changed since the notices were given, so only those still in the plan are
-  // enforced.
+  // Much may have changed since the notices were given, so only the grants that are still
+  // victims may be revoked.
   victims = @decide(now, is_due: true).victims
   var settlement = settle(@view(), victims, Set.of(due), @may_keep_out(now))
 
