@@ -187,8 +187,10 @@ fn Scheduler.grant_waiting(edit self, now: Moment, edit events: List<Event<Reque
   loop {
     invariant if revocations_come_first(old events) { revocations_come_first(events) }
 
-    // Granting starts no notice, and leaves those that are running as they are.
+    // Granting starts no notice.
     invariant no_new_notices(old @ledger.grants, @ledger.grants)
+
+    // It leaves those that are running as they are.
     invariant every id, grant in old @ledger.grants {
       @ledger.grants.get(id) is some(kept) and kept.notice == grant.notice
     }
@@ -196,12 +198,15 @@ fn Scheduler.grant_waiting(edit self, now: Moment, edit events: List<Event<Reque
     // Granting makes no new claims, so what has passed one so far was a claim from the start.
     invariant @has_only_granted_since(old self) and @only_claims_overtook(old self)
     invariant queue.is_ready(@ledger.held) and @is_mirrored_by(queue.backlog, requests)
+
+    // A reservation stands until its request is granted, and a new one is for an overdue request.
     invariant @keeps_reservation_of(old self) and @reserves_only_overdue(old self, now)
 
     // Only a claim takes room that was gathered.
     invariant (old self).has_claim_below(root) or @keeps_room_of(old self)
     invariant @keeps_waits_of(old self)
 
+    // Once something that isn't a claim has been granted, no claim is left.
     invariant if is_past_claims { @has_gone_past_claims(old self) }
 
     // The queue keeps out just the work that the scheduler's reservation does.
@@ -228,7 +233,6 @@ fn Scheduler.grant_waiting(edit self, now: Moment, edit events: List<Event<Reque
       } else if passed_over.take() is some(at) {
         @reserve(requests[at], now, edit events)
         queue.reserve(at, @ledger.held)
-        proof reserving_keeps_mirror(before, self, offered, queue.backlog, requests)
         continue
       }
     }
@@ -244,10 +248,7 @@ fn Scheduler.grant_waiting(edit self, now: Moment, edit events: List<Event<Reque
 
       spec served = queue.backlog
       proof granting_keeps_mirror(before, self, offered, served, requests, turn.at)
-      if queue.backlog.reserved == turn.at {
-        queue.reserve(none, @ledger.held)
-        proof reserving_keeps_mirror(self, self, served, queue.backlog, requests)
-      }
+      if queue.backlog.reserved == turn.at { queue.reserve(none, @ledger.held) }
     }
   }
 }

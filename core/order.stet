@@ -99,6 +99,7 @@ proof fn larger_share_is_larger(a: Member, b: Member, held: Usage, tree: Tree) {
   prove every r, whole in tree.nodes[root].minimum {
     if whole > 0 and b.share.is_below(a.share) { fraction(b.node, r, held, tree).is_below(a.share) }
   } by {
+    // Being below is transitive.
     shares_are_ordered(b.share, fraction(b.node, r, held, tree), a.share)
   }
 }

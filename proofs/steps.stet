@@ -307,20 +307,6 @@ spec fn Scheduler.is_reserved_for(self, reserved: Size?, requests: [Request]) ->
   }
 }
 
-// The backlog still mirrors the scheduler, if they've changed only in what's reserved.
-proof fn reserving_keeps_mirror<Tenant: Key + Copy + Owned, Resource: Key + Copy + Owned, Request: Key + Copy + Owned>(
-  before: Scheduler<Tenant, Resource, Request>,
-  after: Scheduler<Tenant, Resource, Request>,
-  was: Backlog,
-  backlog: Backlog,
-  requests: [Request],
-) {
-  require before.is_mirrored_by(was, requests) and after.has_same_work_as(before)
-  require identical(backlog.tree, was.tree) and identical(backlog.works, was.works)
-  require backlog.held == was.held and backlog.is_served == was.is_served
-  claim after.is_mirrored_by(backlog, requests)
-}
-
 proof fn granting_keeps_mirror<Tenant: Key + Copy + Owned, Resource: Key + Copy + Owned, Request: Key + Copy + Owned>(
   before: Scheduler<Tenant, Resource, Request>,
   after: Scheduler<Tenant, Resource, Request>,
